@@ -1,0 +1,56 @@
+// What payroll supplies. A caller builds an Input, or reads one from JSON with `parse`.
+import json { Json }
+import ./clock_times { Length, Time }
+
+pub type Rate = Decimal(4) where it >= 0, "can't be negative"
+
+// A premium is a percentage of the person's hourly rate.
+pub type Percent = Decimal(2) where it >= 0, "can't be negative"
+
+// `versions` is in order of publication. The first is the posted roster, which earns nothing.
+pub data Input { agreement: Agreement, staff: List<Person>, versions: List<Version> }
+pub Input is Json
+
+pub data Agreement {
+  time_zone: Text,      // An IANA name, such as America/Toronto.
+  move_within: Length,  // How far a shift's start can move and still be the same shift.
+  notice_bands: List<Band>,
+}
+
+// What a changed minute earns if the notice was less than `under`.
+pub data Band { under: Length, moved: Percent, canceled: Percent, added: Percent }
+
+pub data Person { id: Text, hourly_rate: Rate }
+
+// A whole roster as it was published, and who asked for its edits.
+pub data Version { id: Text, published: Time, shifts: List<Shift>, requests: List<Request> = [] }
+
+pub data Shift { person: Text, start: Time, end: Time }
+
+// Says who asked for these shifts to be removed or added. Each name in `by` is a person's id or
+// "employer". An edit that no request lists is the employer's.
+pub data Request { by: List<Text>, shifts: List<Shift> }
+
+pub const employer: Str = "employer"
+
+// An unknown field is refused, since a misspelled one would silently change someone's pay.
+pub fn parse(source: [u8]) -> Input { json.decode_strict<Input>(source) }
+
+// Input that's refused. `place` is a path such as versions[1].shifts[0].
+pub data Invalid { place: Text, problem: Problem }
+
+pub Invalid is Shown {
+  fn text(self) -> Text { "{@place}: {@problem.message}" }
+}
+
+pub table Problem | message: Str {
+  unknown_zone    | "there's no such time zone"
+  repeated_id     | "this id is already in use"
+  unknown_person  | "this person isn't in the staff list"
+  unclear_time    | "a clock change skips or repeats this time, so it needs an offset"
+  partial_minute  | "a shift has to start and end on a whole minute"
+  empty_shift     | "a shift has to end after it starts"
+  overlap         | "this shift overlaps another of the same person's"
+  out_of_order    | "this is earlier than the version before it"
+  not_an_edit     | "this version didn't remove or add this shift"
+}
