@@ -1,5 +1,7 @@
 // What payroll supplies. A caller builds an Input, or reads one from JSON with `parse`.
 import json { Json }
+import tzdata
+import zone
 import ./clock_times { Length, Time }
 
 pub type Rate = Decimal(4) where it >= 0, "can't be negative"
@@ -36,6 +38,10 @@ pub const employer: Str = "employer"
 // An unknown field is refused, since a misspelled one would silently change someone's pay.
 pub fn parse(source: [u8]) -> Input { json.decode_strict<Input>(source) }
 
+pub fn load_zone(name: Str) -> zone.Zone {
+  tzdata.load(name) else fail Invalid { place: "agreement.time_zone", problem: :unknown_zone }
+}
+
 // Input that's refused. `place` is a path such as versions[1].shifts[0].
 pub data Invalid { place: Text, problem: Problem }
 
@@ -53,4 +59,5 @@ pub table Problem | message: Str {
   overlap         | "this shift overlaps another of the same person's"
   out_of_order    | "this is earlier than the version before it"
   not_an_edit     | "this version didn't remove or add this shift"
+  too_large       | "the pay is too large to work out"
 }

@@ -1,0 +1,101 @@
+// The library's entry point. It reads no file and no clock, so the same input always gives the same
+// statement.
+import ./awards { Award, Money }
+import ./changes { Change }
+import ./clock_times { moment_of }
+import ./edits { Edit }
+import ./input { Input, Invalid, Rate }
+import ./minutes { Span }
+import ./premiums
+import ./rosters { Roster }
+import ./statement { Compensation, Interval, Kind, Outcome, Payment, Statement }
+
+// Works out what everyone is owed for the whole history of a roster.
+pub fn calculate(given: Input) -> Statement fails Invalid {
+  time_zone = input.load_zone(given.agreement.time_zone)
+  history = rosters.read_all(given, time_zone)
+  var people = List<Compensation>(), total: Money = 0
+  for at in 0..given.staff.size {
+    too_large = Invalid { place: "staff[{at}]", problem: :too_large }
+    owed = compensate(given, history, at) else fail too_large
+    total = total.checked_add(owed.total) else fail too_large
+    people.push(owed)
+  }
+
+  Statement { time_zone: given.agreement.time_zone, total, people }
+}
+
+// Returns none if the amounts are too large to work out.
+fn compensate(given: Input, history: [Roster], at: Size) -> Compensation? {
+  person = given.staff[at]
+  agreement = given.agreement
+  published = edits.of_person(history, at, person.id, agreement.move_within.minutes)
+  unrequested = changes.unrequested(published)
+  kept =
+    awards.keep_highest(premiums.earned(unrequested, agreement)).sorted_by(award => award.change)
+  payments = try itemize(kept, unrequested, person.hourly_rate)
+  outcomes = outcomes_of(published, unrequested, kept, agreement.notice_bands)
+
+  Compensation {
+    person: person.id,
+    total: payments.sum(payment => payment.amount),
+    edits: List.filled_by(published.size, index => statement.Edit {
+      number: index + 1,
+      version: given.versions[published[index].version].id,
+      kind: kind_of(published[index]),
+      before: published[index].before.map(interval_of),
+      after: published[index].after.map(interval_of),
+      requested_by: published[index].requested_by,
+      outcome: outcomes[index],
+    }),
+    payments,
+  }
+}
+
+fn itemize(kept: [Award], unrequested: [Change], rate: Rate) -> List<Payment>? {
+  amounts = try awards.price(kept, rate)
+  var payments = List<Payment>()
+  for at, award in kept {
+    change = unrequested[award.change]
+    payments.push(Payment {
+      edits: change.edits.map(index => index + 1),
+      notice_minutes: change.notice().round_down(1m) / 1m,
+      premium: award.premium,
+      percent: award.percent,
+      minutes: award.minutes.count(),
+      times: award.minutes.spans.map(interval_of),
+      amount: amounts[at],
+    })
+  }
+
+  payments
+}
+
+// Says why each edit was paid or wasn't.
+fn outcomes_of(
+  published: [Edit],
+  unrequested: [Change],
+  kept: [Award],
+  bands: [input.Band],
+) -> List<Outcome> {
+  var outcomes =
+    published.map(found => if found.is_requested { Outcome.requested } else { :no_premium })
+  for change in unrequested {
+    if premiums.is_short_notice(bands, change.notice()) { continue }
+    for index in change.edits { outcomes[index] = :enough_notice }
+  }
+
+  for award in kept {
+    for index in unrequested[award.change].edits { outcomes[index] = :paid }
+  }
+
+  outcomes
+}
+
+fn kind_of(found: Edit) -> Kind {
+  if found.before is none { :addition } else if found.after is none { :cancellation } else { :move }
+}
+
+fn interval_of(span: Span) -> Interval {
+  Interval { start: moment_of(span.start), end: moment_of(span.end) }
+}

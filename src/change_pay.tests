@@ -1,0 +1,70 @@
+import ./samples { asked, outcomes, pay, posted, sample, version }
+
+const day: Str = "ann 10 07:00-15:00"
+
+// The pay when Ann's day shift is replaced.
+fn replaced(published: Str, listed: Str) -> Text {
+  pay(sample([posted(day), version(published, listed)]))
+}
+
+test replaced {
+  "09 12:00", day                  => ""
+  "09 12:00", ""                   => "ann #1 canceled 8h 240.00"
+  "09 12:00", "ann 10 15:00-23:00" => "ann #1 moved 8h 120.00"
+  "09 12:00", "ann 10 09:00-17:00" => "ann #1 moved 2h 30.00"
+  "09 12:00", "ann 10 07:00-15:01" => "ann #1 added 1m 0.40"
+  "09 12:00", "ann 10 15:00-17:00" => "ann #1 canceled 6h 180.00, ann #1 moved 2h 30.00"
+  "09 12:00", "ann 10 09:00-19:00" => "ann #1 added 2h 48.00, ann #1 moved 2h 30.00"
+  "09 12:00", "ann 12 07:00-15:00" => "ann #1 canceled 8h 240.00, ann #2 added 8h 48.00"
+  "09 12:00", "bo 10 07:00-15:00"  => "ann #1 canceled 8h 240.00, bo #1 added 8h 192.00"
+  "07 07:00", ""                   => ""
+  "07 07:00:01", ""                => "ann #1 canceled 8h 72.00"
+  "09 07:00", ""                   => "ann #1 canceled 8h 72.00"
+  "09 07:01", ""                   => "ann #1 canceled 8h 240.00"
+  "09 08:00", "ann 10 07:00-16:00" => "ann #1 added 1h 24.00"
+  "09 12:00", "ann 11 07:00-15:00" => "ann #1 moved 8h 120.00"
+  "08 12:00", "ann 09 07:00-15:00" => "ann #1 moved 8h 120.00"
+  "12 12:00", "ann 10 07:00-16:00" => "ann #1 added 1h 24.00"
+}
+
+fn swap_asked_by(by: Str) -> Input {
+  before = "ann 10 07:00-15:00, bo 10 15:00-23:00"
+  after = "bo 10 07:00-15:00, ann 10 15:00-23:00"
+  sample([posted(before), asked(version("09 20:00", after), by, "{before}, {after}")])
+}
+
+test "a swap earns nothing for whoever asked for it" {
+  expect pay(swap_asked_by("ann bo")) == ""
+  expect pay(swap_asked_by("ann")) == "bo #1 moved 8h 120.00"
+  expect pay(swap_asked_by("employer")) == "ann #1 moved 8h 120.00, bo #1 moved 8h 120.00"
+}
+
+test "a request doesn't excuse the employer's edit in the same version" {
+  given = sample([posted(day), asked(version("09 20:00", "ann 10 15:00-23:00"), "ann", day)])
+  expect pay(given) == "ann #2 added 8h 192.00"
+  expect outcomes(given) == "cancellation requested, addition paid"
+}
+
+test "a minute that changes twice is paid once, at the higher premium" {
+  given = sample([posted(day), version("08 12:00", ""), version("09 12:00", "ann 10 07:00-11:00")])
+  expect pay(given) == "ann #1 canceled 4h 36.00, ann #2 added 4h 96.00"
+}
+
+test "putting a shift back doesn't erase its cancellation" {
+  given = sample([posted(day), version("09 12:00", ""), version("09 14:00", day)])
+  expect pay(given) == "ann #1 canceled 8h 240.00"
+  expect outcomes(given) == "cancellation paid, addition no_premium"
+}
+
+test "everyone is listed, even if nothing is owed" {
+  expect calculate(sample([])).people.map(owed => owed.total) == [0.00, 0.00]
+  expect outcomes(sample([posted(day), version("02 12:00", "")])) == "cancellation enough_notice"
+}
+
+test "an unknown zone and an impossible amount are refused" {
+  var given = sample([posted(day), version("09 12:00", "")])
+  given.agreement.notice_bands[0].canceled = 90_000_000_000_000_000
+  expect calculate(given) fails Invalid { place: "staff[0]", problem: :too_large }
+  given.agreement.time_zone = "Toronto"
+  expect calculate(given) fails Invalid { problem: :unknown_zone, .. }
+}

@@ -1,0 +1,71 @@
+// Builds the inputs for tests, and sums up the results. Everything happens in March 2027.
+import ./change_pay
+import ./clock_times { Length, Time }
+import ./input { Agreement, Band, Input, Person, Request, Shift, Version }
+
+pub fn hours(count: Int) -> Length { Length { minutes: count * 60 } }
+
+// Reads a day and a time, such as "10 07:00".
+pub fn at(text: Str) -> Time {
+  Time.read("2027-03-{text}") else panic("a test's time is valid")
+}
+
+// Reads shifts such as "ann 10 07:00-15:00, bo 10 23:00-07:00". The second ends on the 11th.
+pub fn shifts(text: Str) -> List<Shift> {
+  if text.is_empty() { return [] }
+  text.split(',').map(part => {
+    [person, day, start, end] =
+      part.replace("-", " ").words().map(word => Text(word)) else panic("a shift has four parts")
+    first_day = day.to_int() else panic("a day is a number")
+    last_day = if end <= start { first_day + 1 } else { first_day }
+    Shift { person, start: at("{day} {start}"), end: at("{last_day.zero_pad(2)} {end}") }
+  })
+}
+
+pub fn version(published: Str, listed: Str) -> Version {
+  Version { id: published, published: at(published), shifts: shifts(listed) }
+}
+
+pub fn posted(listed: Str) -> Version { version("01 00:00", listed) }
+
+// Adds a request by these people, such as "ann bo".
+pub fn asked(take base: Version, by: Str, listed: Str) -> Version {
+  request = Request { by: by.words().map(word => Text(word)), shifts: shifts(listed) }
+  Version { ..base, requests: base.requests + [request] }
+}
+
+// At 60 an hour, a payment's amount is its minutes times its percentage.
+pub fn sample(versions: [Version]) -> Input {
+  Input {
+    agreement: Agreement {
+      time_zone: "America/Toronto",
+      move_within: hours(24),
+      notice_bands: [
+        Band { under: hours(72), moved: 5, canceled: 15, added: 10 },
+        Band { under: hours(24), moved: 25, canceled: 50, added: 40 },
+      ],
+    },
+    staff: [Person { id: "ann", hourly_rate: 60 }, Person { id: "bo", hourly_rate: 60 }],
+    versions: copy versions,
+  }
+}
+
+// Lists the payments, as in "ann #1 canceled 8h 240.00".
+pub fn pay(given: Input) -> Text {
+  var lines = List<Text>()
+  for owed in change_pay.calculate(given).people {
+    for payment in owed.payments {
+      numbers = payment.edits.map(number => "#{number}").join("")
+      length = Length { minutes: payment.minutes }
+      lines.push("{owed.person} {numbers} {payment.premium.name} {length} {payment.amount}")
+    }
+  }
+
+  lines.join(", ")
+}
+
+// Lists Ann's edits, as in "move paid, addition requested".
+pub fn outcomes(given: Input) -> Text {
+  edits = change_pay.calculate(given).people[0].edits
+  edits.map(found => "{found.kind.name} {found.outcome.name}").join(", ")
+}

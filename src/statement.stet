@@ -1,0 +1,42 @@
+// What the library returns: what each person is owed, and why.
+import json { Json }
+import ./awards { Money, Premium }
+import ./input { Percent }
+
+// `people` has everyone in the staff list, in its order.
+pub data Statement { time_zone: Text, total: Money, people: List<Compensation> }
+pub Statement is Json
+
+pub data Compensation { person: Text, total: Money, edits: List<Edit>, payments: List<Payment> }
+
+// An edit as it was published. Each person's are numbered from 1.
+pub data Edit {
+  number: Int,
+  version: Text,
+  kind: Kind,
+  before: Interval?,
+  after: Interval?,
+  requested_by: List<Text>,
+  outcome: Outcome,
+}
+
+pub type Kind = move | cancellation | addition
+
+pub table Outcome | text: Str {
+  paid            | "paid"
+  requested       | "asked for"
+  enough_notice   | "enough notice"
+  no_premium      | "no further premium"
+}
+
+pub data Payment {
+  edits: List<Int>,     // The numbers of the edits that caused it.
+  notice_minutes: Int,  // Negative if the shift had already begun.
+  premium: Premium,
+  percent: Percent,
+  minutes: Int,
+  times: List<Interval>,
+  amount: Money,
+}
+
+pub data Interval { start: Moment, end: Moment }
