@@ -1,0 +1,72 @@
+{
+  "agreement": {
+    "time_zone": "America/Toronto",
+    "move_within": "24h",
+    "notice_bands": [
+      {"under": "72h", "moved": 10, "canceled": 15, "added": 10},
+      {"under": "24h", "moved": 25, "canceled": 50, "added": 50}
+    ]
+  },
+  "staff": [
+    {"id": "ann", "hourly_rate": 48.00},
+    {"id": "bo", "hourly_rate": 42.50},
+    {"id": "cy", "hourly_rate": 45.00}
+  ],
+  "versions": [
+    {
+      "id": "posted",
+      "published": "2027-02-12T09:00",
+      "shifts": [
+        {"person": "ann", "start": "2027-03-01T15:00", "end": "2027-03-01T23:00"},
+        {"person": "ann", "start": "2027-03-02T15:00", "end": "2027-03-02T23:00"},
+        {"person": "ann", "start": "2027-03-05T07:00", "end": "2027-03-05T15:00"},
+        {"person": "bo", "start": "2027-03-03T23:00", "end": "2027-03-04T07:00"},
+        {"person": "bo", "start": "2027-03-05T15:00", "end": "2027-03-05T23:00"},
+        {"person": "cy", "start": "2027-03-02T07:00", "end": "2027-03-02T15:00"}
+      ]
+    },
+    {
+      "id": "v2",
+      "published": "2027-03-01T12:00",
+      "shifts": [
+        {"person": "ann", "start": "2027-03-01T15:00", "end": "2027-03-01T23:00"},
+        {"person": "ann", "start": "2027-03-02T07:00", "end": "2027-03-02T15:00"},
+        {"person": "ann", "start": "2027-03-05T07:00", "end": "2027-03-05T15:00"},
+        {"person": "bo", "start": "2027-03-05T15:00", "end": "2027-03-05T23:00"}
+      ]
+    },
+    {
+      "id": "v3",
+      "published": "2027-03-01T12:20",
+      "shifts": [
+        {"person": "ann", "start": "2027-03-01T15:00", "end": "2027-03-01T23:00"},
+        {"person": "ann", "start": "2027-03-02T07:00", "end": "2027-03-02T15:00"},
+        {"person": "ann", "start": "2027-03-05T07:00", "end": "2027-03-05T15:00"},
+        {"person": "bo", "start": "2027-03-05T15:00", "end": "2027-03-05T23:00"},
+        {"person": "cy", "start": "2027-03-02T07:00", "end": "2027-03-02T15:00"}
+      ]
+    },
+    {
+      "id": "v4",
+      "published": "2027-03-04T18:00",
+      "shifts": [
+        {"person": "ann", "start": "2027-03-01T15:00", "end": "2027-03-01T23:00"},
+        {"person": "ann", "start": "2027-03-02T07:00", "end": "2027-03-02T15:00"},
+        {"person": "ann", "start": "2027-03-05T15:00", "end": "2027-03-05T23:00"},
+        {"person": "bo", "start": "2027-03-05T07:00", "end": "2027-03-05T15:00"},
+        {"person": "cy", "start": "2027-03-02T07:00", "end": "2027-03-02T15:00"}
+      ],
+      "requests": [
+        {
+          "by": ["ann", "bo"],
+          "shifts": [
+            {"person": "ann", "start": "2027-03-05T07:00", "end": "2027-03-05T15:00"},
+            {"person": "ann", "start": "2027-03-05T15:00", "end": "2027-03-05T23:00"},
+            {"person": "bo", "start": "2027-03-05T15:00", "end": "2027-03-05T23:00"},
+            {"person": "bo", "start": "2027-03-05T07:00", "end": "2027-03-05T15:00"}
+          ]
+        }
+      ]
+    }
+  ]
+}

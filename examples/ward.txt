@@ -1,0 +1,16 @@
+ann: 96.00
+  #1  v2  move  2027-03-02 15:00-23:00 to 2027-03-02 07:00-15:00  paid
+  #2  v4  move  2027-03-05 07:00-15:00 to 2027-03-05 15:00-23:00  asked for (by ann, bo)
+  for #1  96.00  moved  8h at 25%  19h notice  2027-03-02 07:00-15:00
+
+bo: 51.00
+  #1  v2  cancellation  2027-03-03 23:00-07:00                            paid
+  #2  v4  move          2027-03-05 15:00-23:00 to 2027-03-05 07:00-15:00  asked for (by ann, bo)
+  for #1  51.00  canceled  8h at 15%  59h notice  2027-03-03 23:00-07:00
+
+cy: 180.00
+  #1  v2  cancellation  2027-03-02 07:00-15:00  paid
+  #2  v3  addition      2027-03-02 07:00-15:00  no further premium
+  for #1  180.00  canceled  8h at 50%  19h notice  2027-03-02 07:00-15:00
+
+Total: 327.00
