@@ -2,6 +2,7 @@
   "agreement": {
     "time_zone": "America/Toronto",
     "move_within": "24h",
+    "correction_window": "30m",
     "notice_bands": [
       {"under": "72h", "moved": 10, "canceled": 15, "added": 10},
       {"under": "24h", "moved": 25, "canceled": 50, "added": 50}

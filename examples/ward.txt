@@ -8,9 +8,8 @@ bo: 51.00
   #2  v4  move          2027-03-05 15:00-23:00 to 2027-03-05 07:00-15:00  asked for (by ann, bo)
   for #1  51.00  canceled  8h at 15%  59h notice  2027-03-03 23:00-07:00
 
-cy: 180.00
-  #1  v2  cancellation  2027-03-02 07:00-15:00  paid
-  #2  v3  addition      2027-03-02 07:00-15:00  no further premium
-  for #1  180.00  canceled  8h at 50%  19h notice  2027-03-02 07:00-15:00
+cy: 0.00
+  #1  v2  cancellation  2027-03-02 07:00-15:00  withdrawn in the correction window
+  #2  v3  addition      2027-03-02 07:00-15:00  corrects an earlier edit
 
-Total: 327.00
+Total: 147.00

@@ -3,6 +3,7 @@
 import ./awards { Award, Money }
 import ./changes { Change }
 import ./clock_times { moment_of }
+import ./corrections
 import ./edits { Edit }
 import ./input { Input, Invalid, Rate }
 import ./minutes { Span }
@@ -29,7 +30,8 @@ pub fn calculate(given: Input) -> Statement fails Invalid {
 fn compensate(given: Input, history: [Roster], at: Size) -> Compensation? {
   person = given.staff[at]
   agreement = given.agreement
-  published = edits.of_person(history, at, person.id, agreement.move_within.minutes)
+  var published = edits.of_person(history, at, person.id, agreement.move_within.minutes)
+  corrections.erase_withdrawn(edit published, agreement.correction_window.duration())
   unrequested = changes.unrequested(published)
   kept =
     awards.keep_highest(premiums.earned(unrequested, agreement)).sorted_by(award => award.change)
@@ -78,8 +80,16 @@ fn outcomes_of(
   kept: [Award],
   bands: [input.Band],
 ) -> List<Outcome> {
-  var outcomes =
-    published.map(found => if found.is_requested { Outcome.requested } else { :no_premium })
+  var outcomes = List.filled(published.size, Outcome.no_premium)
+  for at, found in published {
+    if found.changes_nothing() and not found.withdraws.is_empty() { outcomes[at] = :correction }
+    for index in found.withdraws {
+      if published[index].changes_nothing() { outcomes[index] = :withdrawn }
+    }
+
+    if found.is_requested { outcomes[at] = :requested }
+  }
+
   for change in unrequested {
     if premiums.is_short_notice(bands, change.notice()) { continue }
     for index in change.edits { outcomes[index] = :enough_notice }

@@ -19,7 +19,7 @@ pub data Change {
 pub fn unrequested(published: [Edit]) -> List<Change> {
   var changes = List<Change>()
   for at, next in published {
-    if next.is_requested or (next.gained.is_empty() and next.lost.is_empty()) { continue }
+    if next.is_requested or next.changes_nothing() { continue }
     changes.push(Change {
       edits: [at],
       version: next.version,

@@ -17,7 +17,12 @@ pub data Edit {
   // The lost minutes that no new ones replace, or if it's negative, the gained minutes that replace
   // none. It comes from the shifts' lengths, so a handover with a neighboring shift doesn't count.
   shortened_by: Int,
+
+  // The positions of the earlier edits that it wholly or partly withdrew.
+  withdraws: List<Size> = [],
 }
+
+pub fn Edit.changes_nothing(self) -> Bool { @gained.is_empty() and @lost.is_empty() }
 
 // Returns the edits in order of version, and then of time.
 pub fn of_person(history: [Roster], person: Size, id: Str, reach: Int) -> List<Edit> {

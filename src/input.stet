@@ -16,6 +16,7 @@ pub Input is Json
 pub data Agreement {
   time_zone: Text,      // An IANA name, such as America/Toronto.
   move_within: Length,  // How far a shift's start can move and still be the same shift.
+  correction_window: Length,
   notice_bands: List<Band>,
 }
 

@@ -2,7 +2,10 @@ import tzdata
 
 const sample: Str = `
   {
-    "agreement": {"time_zone": "America/Toronto", "move_within": "24h", "notice_bands": []},
+    "agreement": {
+      "time_zone": "America/Toronto", "move_within": "24h", "correction_window": "0m",
+      "notice_bands": []
+    },
     "staff": [{"id": "ann", "hourly_rate": 40}, {"id": "bo", "hourly_rate": 41.125}],
     "versions": [
       {"id": "posted", "published": "2027-02-01T09:00", "shifts": [

@@ -23,7 +23,7 @@ pub fn shifts(text: Str) -> List<Shift> {
 }
 
 pub fn version(published: Str, listed: Str) -> Version {
-  Version { id: published, published: at(published), shifts: shifts(listed) }
+  Version { id: "{published} {listed}", published: at(published), shifts: shifts(listed) }
 }
 
 pub fn posted(listed: Str) -> Version { version("01 00:00", listed) }
@@ -40,6 +40,7 @@ pub fn sample(versions: [Version]) -> Input {
     agreement: Agreement {
       time_zone: "America/Toronto",
       move_within: hours(24),
+      correction_window: Length { minutes: 30 },
       notice_bands: [
         Band { under: hours(72), moved: 5, canceled: 15, added: 10 },
         Band { under: hours(24), moved: 25, canceled: 50, added: 40 },

@@ -26,6 +26,8 @@ pub table Outcome | text: Str {
   paid            | "paid"
   requested       | "asked for"
   enough_notice   | "enough notice"
+  withdrawn       | "withdrawn in the correction window"
+  correction      | "corrects an earlier edit"
   no_premium      | "no further premium"
 }
 
