@@ -31,8 +31,9 @@ fn compensate(given: Input, history: [Roster], at: Size) -> Compensation? {
   person = given.staff[at]
   agreement = given.agreement
   var published = edits.of_person(history, at, person.id, agreement.move_within.minutes)
-  corrections.erase_withdrawn(edit published, agreement.correction_window.duration())
-  unrequested = changes.unrequested(published)
+  window = agreement.correction_window.duration()
+  corrections.erase_withdrawn(edit published, window)
+  unrequested = changes.unrequested(published, window)
   kept =
     awards.keep_highest(premiums.earned(unrequested, agreement)).sorted_by(award => award.change)
   payments = try itemize(kept, unrequested, person.hourly_rate)

@@ -3,7 +3,8 @@ import ./clock_times { moment_of }
 import ./edits { Edit }
 import ./minutes { MinuteSet, Span }
 
-// Its other fields mean what an Edit's do.
+// An edit, together with any that corrected it. It takes effect in the first edit's version, as if
+// that had been right, but its notice runs from the last. Its other fields mean what an Edit's do.
 pub data Change {
   edits: List<Size>,  // The positions of the edits that made it.
   version: Size,
@@ -15,24 +16,56 @@ pub data Change {
   shortened_by: Int,
 }
 
-// Returns the changes in order of version, and then of time.
-pub fn unrequested(published: [Edit]) -> List<Change> {
+// Returns the changes in order of version, and then of time. Withdrawn minutes have to be erased
+// from the edits first.
+pub fn unrequested(published: [Edit], correction_window: Duration) -> List<Change> {
   var changes = List<Change>()
   for at, next in published {
-    if next.is_requested or next.changes_nothing() { continue }
-    changes.push(Change {
-      edits: [at],
-      version: next.version,
-      published: next.published,
-      before: next.before,
-      after: next.after,
-      gained: next.gained,
-      lost: next.lost,
-      shortened_by: next.shortened_by,
-    })
+    if next.is_requested { continue }
+    corrected = if next.withdraws.is_empty() {
+      none
+    } else {
+      changes.find_last_where(change => corrects(next, change, published, correction_window))
+    }
+
+    if corrected is some(index) {
+      changes[index].absorb(at, next)
+    } else {
+      changes.push(Change.of(at, next))
+    }
   }
 
-  changes
+  changes.filter(change => not (change.gained.is_empty() and change.lost.is_empty()))
+}
+
+// A shift that's moved to the wrong time, and then to the right one, has moved once. On their own,
+// what's left of those two edits would be a cancellation and an addition.
+fn corrects(next: Edit, change: Change, published: [Edit], window: Duration) -> Bool {
+  next.before == change.after
+    and change.edits.any(index => next.withdraws.has(index))
+    and next.published - published[change.edits[0]].published <= window
+}
+
+fn Change.of(at: Size, first: Edit) -> Change {
+  Change {
+    edits: [at],
+    version: first.version,
+    published: first.published,
+    before: first.before,
+    after: first.after,
+    gained: first.gained,
+    lost: first.lost,
+    shortened_by: first.shortened_by,
+  }
+}
+
+fn Change.absorb(edit self, at: Size, correction: Edit) {
+  @edits.push(at)
+  @published = correction.published
+  @after = correction.after
+  @gained = @gained.union(correction.gained)
+  @lost = @lost.union(correction.lost)
+  @shortened_by += correction.shortened_by
 }
 
 // Notice runs to the start of the earliest shift that lost or gained minutes. It's negative if that

@@ -12,7 +12,7 @@ test put_back {
   "09 12:00", day                  => ""
   "09 12:30", day                  => ""
   "09 12:30:01", day               => "ann #1 canceled 8h 240.00"
-  "09 12:10", "ann 10 07:00-11:00" => "ann #1 canceled 4h 120.00"
+  "09 12:10", "ann 10 07:00-11:00" => "ann #1#2 canceled 4h 120.00"
 }
 
 test "a withdrawn edit is still listed" {
@@ -43,7 +43,7 @@ test "publishing again and again doesn't extend the window" {
     version("09 12:40", day),
   ])
 
-  expect pay(given) == "ann #1 moved 8h 120.00, ann #3 moved 8h 120.00"
+  expect pay(given) == "ann #1 moved 8h 120.00, ann #2#3 moved 8h 120.00"
 }
 
 test "a change that's made again after its withdrawal counts" {

@@ -1,0 +1,52 @@
+import ./samples { asked, pay, posted, sample, version }
+
+const day: Str = "ann 10 07:00-15:00"
+
+// The pay when Ann's day shift is replaced at noon the day before, and again ten minutes later.
+fn corrected(mistake: Str, meant: Str) -> Text {
+  pay(sample([posted(day), version("09 12:00", mistake), version("09 12:10", meant)]))
+}
+
+test corrected {
+  "ann 10 23:00-07:00", "ann 10 15:00-23:00"               => "ann #1#2 moved 8h 120.00"
+  "ann 10 19:00-03:00", "ann 10 08:00-16:00"               => "ann #1#2 moved 1h 15.00"
+  "ann 10 15:00-23:00", ""                                 => "ann #1#2 canceled 8h 240.00"
+  "", "ann 10 09:00-17:00"                                 => "ann #1#2 moved 2h 30.00"
+  "{day}, ann 10 16:00-18:00", "{day}, ann 10 20:00-22:00" => "ann #1#2 added 2h 12.00"
+}
+
+test "notice runs from the correction, and to the shift that was meant" {
+  late = "ann 10 15:00-23:00"
+  expect pay(sample([
+    posted(day),
+    version("09 06:50", "ann 10 23:00-07:00"),
+    version("09 07:10", late),
+  ])) == "ann #1#2 moved 8h 120.00"
+  expect pay(sample([
+    posted(day),
+    version("09 06:00", "ann 09 15:00-23:00"),
+    version("09 06:10", late),
+  ])) == "ann #1#2 moved 8h 24.00"
+}
+
+test "a chain of corrections can't cancel a shift for free" {
+  given = sample([
+    posted(day),
+    version("09 12:00", "ann 10 15:00-23:00"),
+    version("09 12:20", "ann 10 23:00-07:00"),
+    version("09 12:40", ""),
+  ])
+
+  expect pay(given) == "ann #1#2 canceled 8h 240.00"
+}
+
+test "correcting a requested edit doesn't make the request earn anything" {
+  shorter = "ann 10 07:00-09:00"
+  given = sample([
+    posted(day),
+    asked(version("09 12:00", shorter), "ann", "{day}, {shorter}"),
+    version("09 12:10", "ann 10 07:00-10:00"),
+  ])
+
+  expect pay(given) == ""
+}
