@@ -6,7 +6,8 @@
     "notice_bands": [
       {"under": "72h", "moved": 10, "canceled": 15, "added": 10},
       {"under": "24h", "moved": 25, "canceled": 50, "added": 50}
-    ]
+    ],
+    "rest": {"minimum": "11h", "percent": 100}
   },
   "staff": [
     {"id": "ann", "hourly_rate": 48.00},

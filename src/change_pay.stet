@@ -6,7 +6,7 @@ import ./clock_times { moment_of }
 import ./corrections
 import ./edits { Edit }
 import ./input { Input, Invalid, Rate }
-import ./minutes { Span }
+import ./minutes { MinuteSet, Span }
 import ./premiums
 import ./rosters { Roster }
 import ./statement { Compensation, Interval, Kind, Outcome, Payment, Statement }
@@ -34,8 +34,9 @@ fn compensate(given: Input, history: [Roster], at: Size) -> Compensation? {
   window = agreement.correction_window.duration()
   corrections.erase_withdrawn(edit published, window)
   unrequested = changes.unrequested(published, window)
-  kept =
-    awards.keep_highest(premiums.earned(unrequested, agreement)).sorted_by(award => award.change)
+  posted = MinuteSet.of(history[0].shifts[at])
+  earned = premiums.earned(posted, published, unrequested, agreement)
+  kept = awards.keep_highest(earned).sorted_by(award => award.change)
   payments = try itemize(kept, unrequested, person.hourly_rate)
   outcomes = outcomes_of(published, unrequested, kept, agreement.notice_bands)
 

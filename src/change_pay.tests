@@ -57,11 +57,12 @@ test "putting a shift back doesn't erase its cancellation" {
 }
 
 test "everyone is listed, even if nothing is owed" {
-  expect calculate(sample([])).people.map(owed => owed.total) == [0.00, 0.00]
+  expect calculate(sample([posted(day)])).people.map(owed => owed.total) == [0.00, 0.00]
   expect outcomes(sample([posted(day), version("02 12:00", "")])) == "cancellation enough_notice"
 }
 
-test "an unknown zone and an impossible amount are refused" {
+test "no roster, an unknown zone and an impossible amount are refused" {
+  expect calculate(sample([])) fails Invalid { place: "versions", problem: :no_versions }
   var given = sample([posted(day), version("09 12:00", "")])
   given.agreement.notice_bands[0].canceled = 90_000_000_000_000_000
   expect calculate(given) fails Invalid { place: "staff[0]", problem: :too_large }

@@ -18,10 +18,14 @@ pub data Agreement {
   move_within: Length,  // How far a shift's start can move and still be the same shift.
   correction_window: Length,
   notice_bands: List<Band>,
+  rest: Rest? = none,
 }
 
 // What a changed minute earns if the notice was less than `under`.
 pub data Band { under: Length, moved: Percent, canceled: Percent, added: Percent }
+
+// What a new minute earns if it cuts into the minimum rest between two shifts.
+pub data Rest { minimum: Length, percent: Percent }
 
 pub data Person { id: Text, hourly_rate: Rate }
 
@@ -52,6 +56,7 @@ pub Invalid is Shown {
 
 pub table Problem | message: Str {
   unknown_zone    | "there's no such time zone"
+  no_versions     | "there has to be a posted roster"
   repeated_id     | "this id is already in use"
   unknown_person  | "this person isn't in the staff list"
   unclear_time    | "a clock change skips or repeats this time, so it needs an offset"

@@ -1,7 +1,10 @@
 // Works out every premium that a person's changes earn, before the highest is chosen.
-import ./awards { Award }
+import ./awards { Award, Premium }
 import ./changes { Change }
-import ./input { Agreement, Band }
+import ./edits { Edit }
+import ./input { Agreement, Band, Percent }
+import ./minutes { MinuteSet }
+import ./rest
 
 // Every band applies to a change that was published after its shift began.
 fn applies(band: Band, notice: Duration) -> Bool { notice < band.under.duration() }
@@ -11,14 +14,77 @@ pub fn is_short_notice(bands: [Band], notice: Duration) -> Bool {
   bands.any(band => applies(band, notice))
 }
 
-// Returns the awards in the order that they were earned. They may overlap.
-pub fn earned(unrequested: [Change], agreement: Agreement) -> List<Award> {
-  var awards = List<Award>()
-  for at, change in unrequested {
-    awards.append(for_notice(at, change, agreement.notice_bands))
+// Returns the awards in order of version. They may overlap. `posted` is the person's minutes in the
+// first version.
+pub fn earned(
+  posted: MinuteSet,
+  published: [Edit],
+  unrequested: [Change],
+  agreement: Agreement,
+) -> List<Award> {
+  var awards = List<Award>(), rostered = posted
+  for step in steps(published, unrequested, agreement.notice_bands) {
+    // The edits that earn nothing count as made first, so that nothing they cause is paid for.
+    before = rostered.without(step.unpaid_lost).union(step.unpaid_gained)
+    made = step.positions.map(at => unrequested[at])
+    rostered = before
+    for change in made {
+      rostered = rostered.without(change.lost).union(change.gained)
+    }
+
+    for at in step.positions {
+      awards.append(for_notice(at, unrequested[at], agreement.notice_bands))
+    }
+
+    if agreement.rest is some(rule) {
+      found = rest.lost(made, before, rostered, rule.minimum.minutes)
+      awards.append(step.awards(:lost_rest, rule.percent, found))
+    }
   }
 
   awards.filter(award => award.percent > 0)
+}
+
+// What one version did to the person's roster.
+type Step {
+  positions: List<Size> = [],  // Those of its short-notice changes.
+  unpaid_gained: MinuteSet = MinuteSet.new(),
+  unpaid_lost: MinuteSet = MinuteSet.new(),
+}
+
+// Returns a Step for each version that changed the person's roster, in order.
+fn steps(published: [Edit], unrequested: [Change], bands: [Band]) -> List<Step> {
+  var by_version = Map<Size, Step>()
+  for found in published {
+    edit step = by_version.get_or_insert(found.version, Step {})
+    if found.is_requested { step.add_unpaid(found.gained, found.lost) }
+  }
+
+  for at, change in unrequested {
+    edit step = by_version.get(change.version) else panic("a change has an edit in its version")
+    if is_short_notice(bands, change.notice()) {
+      step.positions.push(at)
+    } else {
+      step.add_unpaid(change.gained, change.lost)
+    }
+  }
+
+  by_version.values()
+}
+
+fn Step.add_unpaid(edit self, gained: MinuteSet, lost: MinuteSet) {
+  @unpaid_gained = @unpaid_gained.union(gained)
+  @unpaid_lost = @unpaid_lost.union(lost)
+}
+
+// `found` has the minutes for each of the step's changes.
+fn Step.awards(self, premium: Premium, percent: Percent, found: [MinuteSet]) -> List<Award> {
+  List.filled_by(found.size, at => Award {
+    change: @positions[at],
+    premium,
+    percent,
+    minutes: found[at],
+  })
 }
 
 // A move is paid on its new minutes, and not on those that they replace. If the shift also got

@@ -11,8 +11,9 @@ pub data Roster {
   requested_by: Map<(Size, Span), List<Text>>,
 }
 
-// Returns a Roster for each version.
+// Returns a Roster for each version, and there's at least one.
 pub fn read_all(given: Input, time_zone: zone.Zone) -> List<Roster> {
+  if given.versions.is_empty() { fail Invalid { place: "versions", problem: :no_versions } }
   var people = Map<Text, Size>()
   for at, person in given.staff {
     if people.has(person.id) or person.id == employer {

@@ -1,0 +1,47 @@
+// Finds the minutes of rest that one version's changes took away.
+import ./changes { Change }
+import ./minutes { MinuteSet, Span }
+
+// Returns, for each change, its new minutes that cut into the minimum rest before or after its
+// shift. Rest that was already short only counts as far as it got shorter.
+//
+// `before` and `after` are the person's rostered minutes without these changes and with them. The
+// changes have to be in order of time.
+pub fn lost(made: [Change], before: MinuteSet, after: MinuteSet, minimum: Int) -> List<MinuteSet> {
+  var found = List.filled(made.size, MinuteSet.new())
+
+  // If the shifts on both sides of a rest changed, it's only lost once. So this has the minutes
+  // that the later shift has taken from each rest, by the minute at which that rest starts.
+  var counted = Map<Int, Int>()
+  for at, change in reverse made {
+    shift = change.after else continue
+    (had_earlier, had_later) = if change.before is some(old_shift) {
+      rests_around(old_shift, before, minimum)
+    } else {
+      (minimum, minimum)
+    }
+
+    (has_earlier, has_later) = rests_around(shift, after, minimum)
+    lost_later = had_later - has_later - (counted.get(shift.end) else 0)
+    at_start = within(change.gained, shift.start, shift.start + had_earlier - has_earlier)
+    at_end = within(change.gained, shift.end - lost_later, shift.end)
+    if not at_start.is_empty() { counted[shift.start - has_earlier] = at_start.count() }
+    found[at] = at_start.union(at_end)
+  }
+
+  found
+}
+
+// Returns the free minutes just before a shift and just after it, each counted up to `minimum`.
+fn rests_around(shift: Span, rostered: MinuteSet, minimum: Int) -> (Int, Int) {
+  earlier = within(rostered, shift.start - minimum, shift.start).spans.last()
+  later = within(rostered, shift.end, shift.end + minimum).spans.first()
+  (
+    if earlier is some(work) { shift.start - work.end } else { minimum },
+    if later is some(work) { work.start - shift.end } else { minimum },
+  )
+}
+
+fn within(set: MinuteSet, start: Int, end: Int) -> MinuteSet {
+  if start < end { MinuteSet.of([Span { start, end }]).intersection(set) } else { MinuteSet.new() }
+}

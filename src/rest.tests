@@ -1,0 +1,57 @@
+import ./input { Rest }
+import ./samples { asked, hours, pay, posted, sample, version }
+
+// Lists just the payments for lost rest, which is 11 hours at 100%.
+fn rest_pay(versions: [input.Version]) -> Text {
+  var given = sample(versions)
+  given.agreement.rest = Rest { minimum: hours(11), percent: 100 }
+  pay(given).split_text(", ").filter(line => line.contains("lost_rest")).join(", ")
+}
+
+fn replaced(before: Str, after: Str) -> Text {
+  rest_pay([posted(before), version("09 12:00", after)])
+}
+
+const late: Str = "ann 10 15:00-23:00"
+
+test replaced {
+  "{late}, ann 11 15:00-23:00", "{late}, ann 11 07:00-15:00" => "ann #1 lost_rest 3h 180.00"
+  "{late}, ann 11 15:00-23:00", "{late}, ann 11 10:00-18:00" => ""
+  "{late}, ann 11 15:00-23:00", "{late}, ann 11 09:59-18:00" => "ann #1 lost_rest 1m 1.00"
+  "ann 11 07:00-15:00", "{late}, ann 11 07:00-15:00"         => "ann #1 lost_rest 3h 180.00"
+  late, "{late}, ann 10 23:00-07:00"                         => "ann #1 lost_rest 8h 480.00"
+  late, "ann 10 15:00-07:00"                                 => ""
+}
+
+test "rest that was already short counts only as far as it got shorter" {
+  expect replaced("{late}, ann 11 07:00-15:00", "{late}, ann 11 08:00-16:00") == ""
+  expect replaced("{late}, ann 11 07:00-15:00", "{late}, ann 11 06:00-14:00")
+    == "ann #1 lost_rest 1h 60.00"
+}
+
+test "a rest that's cut from both sides is lost once" {
+  expect replaced("", "{late}, ann 11 07:00-15:00") == "ann #2 lost_rest 3h 180.00"
+  expect replaced("ann 10 14:00-22:00, ann 11 09:00-17:00", "{late}, ann 11 07:00-15:00")
+    == "ann #1 lost_rest 1h 60.00, ann #2 lost_rest 2h 120.00"
+}
+
+test "rest is real time, so the night that the clocks go forward is an hour short" {
+  before = "ann 13 15:00-23:00"
+  expect rest_pay([posted(before), version("13 12:00", "{before}, ann 14 10:00-18:00")])
+    == "ann #1 lost_rest 1h 60.00"
+}
+
+test "a request, enough notice or a withdrawal loses no rest" {
+  early = "ann 11 07:00-15:00"
+  both = "{late}, {early}"
+  expect rest_pay([posted(late), asked(version("09 12:00", both), "ann", early)]) == ""
+  expect rest_pay([posted(late), version("02 12:00", both)]) == ""
+  expect rest_pay([posted(""), version("09 12:00", both), version("09 12:10", early)]) == ""
+}
+
+test "a shift that was asked for still needs rest around it" {
+  early = "ann 11 07:00-15:00"
+  picked_up = asked(version("05 12:00", late), "ann", late)
+  expect rest_pay([posted(""), picked_up, version("09 12:00", "{late}, {early}")])
+    == "ann #2 lost_rest 3h 180.00"
+}
