@@ -7,7 +7,8 @@
       {"under": "72h", "moved": 10, "canceled": 15, "added": 10},
       {"under": "24h", "moved": 25, "canceled": 50, "added": 50}
     ],
-    "rest": {"minimum": "11h", "percent": 100}
+    "rest": {"minimum": "11h", "percent": 100},
+    "night": {"from": "23:00", "to": "07:00", "percent": 20}
   },
   "staff": [
     {"id": "ann", "hourly_rate": 48.00},

@@ -4,7 +4,7 @@ import ./minutes { MinuteSet }
 
 pub type Money = Decimal(2)
 
-pub type Premium = moved | canceled | added | lost_rest
+pub type Premium = moved | canceled | added | lost_rest | lost_night
 
 // Says that some minutes earn a premium because of a change, which is known by its position.
 pub data Award { change: Size, premium: Premium, percent: Percent, minutes: MinuteSet }

@@ -1,5 +1,6 @@
 // The library's entry point. It reads no file and no clock, so the same input always gives the same
 // statement.
+import zone
 import ./awards { Award, Money }
 import ./changes { Change }
 import ./clock_times { moment_of }
@@ -18,7 +19,7 @@ pub fn calculate(given: Input) -> Statement fails Invalid {
   var people = List<Compensation>(), total: Money = 0
   for at in 0..given.staff.size {
     too_large = Invalid { place: "staff[{at}]", problem: :too_large }
-    owed = compensate(given, history, at) else fail too_large
+    owed = compensate(given, time_zone, history, at) else fail too_large
     total = total.checked_add(owed.total) else fail too_large
     people.push(owed)
   }
@@ -27,7 +28,7 @@ pub fn calculate(given: Input) -> Statement fails Invalid {
 }
 
 // Returns none if the amounts are too large to work out.
-fn compensate(given: Input, history: [Roster], at: Size) -> Compensation? {
+fn compensate(given: Input, time_zone: zone.Zone, history: [Roster], at: Size) -> Compensation? {
   person = given.staff[at]
   agreement = given.agreement
   var published = edits.of_person(history, at, person.id, agreement.move_within.minutes)
@@ -35,7 +36,7 @@ fn compensate(given: Input, history: [Roster], at: Size) -> Compensation? {
   corrections.erase_withdrawn(edit published, window)
   unrequested = changes.unrequested(published, window)
   posted = MinuteSet.of(history[0].shifts[at])
-  earned = premiums.earned(posted, published, unrequested, agreement)
+  earned = premiums.earned(posted, published, unrequested, agreement, time_zone)
   kept = awards.keep_highest(earned).sorted_by(award => award.change)
   payments = try itemize(kept, unrequested, person.hourly_rate)
   outcomes = outcomes_of(published, unrequested, kept, agreement.notice_bands)

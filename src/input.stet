@@ -1,5 +1,6 @@
 // What payroll supplies. A caller builds an Input, or reads one from JSON with `parse`.
 import json { Json }
+import time
 import tzdata
 import zone
 import ./clock_times { Length, Time }
@@ -19,6 +20,7 @@ pub data Agreement {
   correction_window: Length,
   notice_bands: List<Band>,
   rest: Rest? = none,
+  night: Night? = none,
 }
 
 // What a changed minute earns if the notice was less than `under`.
@@ -26,6 +28,13 @@ pub data Band { under: Length, moved: Percent, canceled: Percent, added: Percent
 
 // What a new minute earns if it cuts into the minimum rest between two shifts.
 pub data Rest { minimum: Length, percent: Percent }
+
+// The premium that night work carries, by the hospital's clocks. It's owed for night minutes that
+// a change takes away.
+pub data Night { from: ClockTime, to: ClockTime, percent: Percent }
+  where from != to, "can't start and end at the same time"
+
+pub type ClockTime = time.TimeOfDay where it.second == 0 and it.ms == 0, "must be a whole minute"
 
 pub data Person { id: Text, hourly_rate: Rate }
 

@@ -1,8 +1,10 @@
 // Works out every premium that a person's changes earn, before the highest is chosen.
+import zone
 import ./awards { Award, Premium }
+import ./calendar
 import ./changes { Change }
 import ./edits { Edit }
-import ./input { Agreement, Band, Percent }
+import ./input { Agreement, Band, Night, Percent }
 import ./minutes { MinuteSet }
 import ./rest
 
@@ -21,6 +23,7 @@ pub fn earned(
   published: [Edit],
   unrequested: [Change],
   agreement: Agreement,
+  time_zone: zone.Zone,
 ) -> List<Award> {
   var awards = List<Award>(), rostered = posted
   for step in steps(published, unrequested, agreement.notice_bands) {
@@ -39,6 +42,11 @@ pub fn earned(
     if agreement.rest is some(rule) {
       found = rest.lost(made, before, rostered, rule.minimum.minutes)
       awards.append(step.awards(:lost_rest, rule.percent, found))
+    }
+
+    if agreement.night is some(rule) {
+      found = made.map(change => lost_nights(change, rule, time_zone))
+      awards.append(step.awards(:lost_night, rule.percent, found))
     }
   }
 
@@ -99,4 +107,13 @@ fn for_notice(at: Size, change: Change, bands: [Band]) -> List<Award> {
     Award { change: at, premium: :canceled, percent: band.canceled, minutes: canceled },
     Award { change: at, premium: :added, percent: band.added, minutes: added },
   ])
+}
+
+// Returns the night minutes that a change took away, less as many as it gave.
+fn lost_nights(change: Change, night: Night, time_zone: zone.Zone) -> MinuteSet {
+  from = night.from.hour * 60 + night.from.minute
+  to = night.to.hour * 60 + night.to.minute
+  lost = calendar.between_times(change.lost, time_zone, from, to)
+  gained = calendar.between_times(change.gained, time_zone, from, to)
+  lost.last_minutes(lost.count() - gained.count())
 }

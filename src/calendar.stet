@@ -1,0 +1,56 @@
+// Places minutes on the hospital's clocks and calendar.
+import zone
+import ./clock_times { minute_of, moment_of }
+import ./minutes { MinuteSet, Span }
+
+const minutes_per_day = 24 * 60
+
+// Minutes of one local day, during which the clocks don't change. `day` counts from the start of
+// 1970, and `midnight` is the minute at which the day would begin by these clocks.
+data Stretch { span: Span, day: Int, midnight: Int }
+
+fn stretches(set: MinuteSet, time_zone: zone.Zone) -> List<Stretch> {
+  var found = List<Stretch>()
+  for span in set.spans {
+    var start = span.start
+    while start < span.end {
+      local = start + time_zone.offset_at(moment_of(start)).seconds.floor_div(60)
+      midnight = start - local.floor_mod(minutes_per_day)
+      var end = min(span.end, midnight + minutes_per_day)
+      if time_zone.next_change(moment_of(start)) is some(change) {
+        end = min(end, minute_of(change.round_up(1m)))
+      }
+
+      found.push(Stretch {
+        span: Span { start, end },
+        day: local.floor_div(minutes_per_day),
+        midnight,
+      })
+
+      start = end
+    }
+  }
+
+  found
+}
+
+// Returns the minutes at which the clocks show from `from` up to `to`, both counted in minutes
+// after midnight. If `to` is the earlier, it's on the next day.
+pub fn between_times(set: MinuteSet, time_zone: zone.Zone, from: Int, to: Int) -> MinuteSet {
+  windows: List<(Int, Int)> = if from <= to {
+    [(from, to)]
+  } else {
+    [(0, to), (from, minutes_per_day)]
+  }
+
+  var found = List<Span>()
+  for stretch in stretches(set, time_zone) {
+    for (opens, closes) in windows {
+      start = max(stretch.span.start, stretch.midnight + opens)
+      end = min(stretch.span.end, stretch.midnight + closes)
+      if start < end { found.push(Span { start, end }) }
+    }
+  }
+
+  MinuteSet.of(found)
+}

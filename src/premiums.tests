@@ -1,0 +1,39 @@
+import time
+import ./input { Night }
+import ./samples { asked, pay, posted, sample, version }
+
+fn hour(number: Int) -> time.TimeOfDay {
+  time.TimeOfDay.of(number, 0, 0) else panic("it's an hour")
+}
+
+// Nights are from 23:00 to 07:00, at 20%. That's between the two bands' rates for a cancellation.
+fn with_nights(versions: [input.Version]) -> Text {
+  var given = sample(versions)
+  given.agreement.night = Night { from: hour(23), to: hour(7), percent: 20 }
+  pay(given)
+}
+
+const night: Str = "ann 10 23:00-07:00"
+
+fn night_replaced(published: Str, listed: Str) -> Text {
+  with_nights([posted(night), version(published, listed)])
+}
+
+test night_replaced {
+  "09 12:00", "ann 10 15:00-23:00" => "ann #1 lost_night 8h 96.00, ann #1 moved 8h 24.00"
+  "09 12:00", "ann 10 21:00-05:00" => "ann #1 lost_night 2h 24.00, ann #1 moved 2h 6.00"
+  "09 12:00", "ann 11 23:00-07:00" => "ann #1 moved 8h 24.00"
+  "09 12:00", ""                   => "ann #1 lost_night 8h 96.00"
+  "10 12:00", ""                   => "ann #1 canceled 8h 240.00"
+  "02 12:00", ""                   => ""
+}
+
+test "giving up a night earns nothing, and being given one earns no night premium here" {
+  expect with_nights([posted(night), asked(version("09 12:00", ""), "ann", night)]) == ""
+  expect with_nights([posted(""), version("09 12:00", night)]) == "ann #1 added 8h 48.00"
+}
+
+test "the night that the clocks go forward has seven hours" {
+  expect with_nights([posted("ann 13 23:00-07:00"), version("12 12:00", "")])
+    == "ann #1 lost_night 7h 84.00"
+}
