@@ -8,11 +8,12 @@
       {"under": "24h", "moved": 25, "canceled": 50, "added": 50}
     ],
     "rest": {"minimum": "11h", "percent": 100},
-    "night": {"from": "23:00", "to": "07:00", "percent": 20}
+    "night": {"from": "23:00", "to": "07:00", "percent": 20},
+    "guarantee": {"period_start": "2027-03-01", "period_days": 7, "percent": 100}
   },
   "staff": [
     {"id": "ann", "hourly_rate": 48.00},
-    {"id": "bo", "hourly_rate": 42.50},
+    {"id": "bo", "hourly_rate": 42.50, "guaranteed_hours": "12h"},
     {"id": "cy", "hourly_rate": 45.00}
   ],
   "versions": [

@@ -4,7 +4,7 @@ import ./minutes { MinuteSet }
 
 pub type Money = Decimal(2)
 
-pub type Premium = moved | canceled | added | lost_rest | lost_night
+pub type Premium = moved | canceled | added | lost_rest | lost_night | guarantee
 
 // Says that some minutes earn a premium because of a change, which is known by its position.
 pub data Award { change: Size, premium: Premium, percent: Percent, minutes: MinuteSet }
@@ -16,7 +16,7 @@ pub fn keep_highest(earned: [Award]) -> List<Award> {
   for award in earned.sorted_by(award => -award.percent.units) {
     minutes = award.minutes.without(paid)
     if minutes.is_empty() { continue }
-    paid = paid.union(minutes)
+    paid.add(minutes)
     kept.push(Award { ..award, minutes })
   }
 

@@ -1,4 +1,5 @@
 // Places minutes on the hospital's clocks and calendar.
+import time
 import zone
 import ./clock_times { minute_of, moment_of }
 import ./minutes { MinuteSet, Span }
@@ -53,4 +54,18 @@ pub fn between_times(set: MinuteSet, time_zone: zone.Zone, from: Int, to: Int) -
   }
 
   MinuteSet.of(found)
+}
+
+// Pay periods of `days` days, which start at local midnight. Period 0 starts on `first_day`.
+pub data Periods { time_zone: read zone.Zone, first_day: time.Date, days: Int } where days >= 1
+
+// Sorts minutes by their period's number.
+pub fn Periods.split(self, set: MinuteSet) -> Map<Int, MinuteSet> {
+  var spans = Map<Int, List<Span>>()
+  for stretch in stretches(set, @time_zone) {
+    period = (stretch.day - @first_day.day_number()).floor_div(@days)
+    spans.get_or_insert(period, []).push(stretch.span)
+  }
+
+  Map.of_pairs(spans.map((period, found) => (period, MinuteSet.of(found))))
 }

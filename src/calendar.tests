@@ -1,4 +1,3 @@
-import time
 import ./input
 
 // Each has a clock change on its day: forward, back, back at midnight, and by half an hour.
@@ -34,4 +33,16 @@ test "night minutes are those at which the clocks show a night time" {
     shown = time_zone.to_local(moment).time.ms_since_midnight() / 60_000
     if from < to { from <= shown < to } else { shown >= from or shown < to }
   })
+}
+
+test "a period has the minutes of its local dates" {
+  place = each(Place.all)
+  time_zone = input.load_zone(place.zone_name)
+  first_day = time.Date.read(place.date) else panic("the date is valid")
+  span = days_around(place)
+  split = Periods { time_zone, first_day, days: 7 }.split(MinuteSet.of([span]))
+  expect split == Map.of_pairs([
+    (-1, minutes_where(span, moment => time_zone.to_local(moment).date < first_day)),
+    (0, minutes_where(span, moment => time_zone.to_local(moment).date >= first_day)),
+  ])
 }

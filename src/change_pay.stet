@@ -36,7 +36,7 @@ fn compensate(given: Input, time_zone: zone.Zone, history: [Roster], at: Size) -
   corrections.erase_withdrawn(edit published, window)
   unrequested = changes.unrequested(published, window)
   posted = MinuteSet.of(history[0].shifts[at])
-  earned = premiums.earned(posted, published, unrequested, agreement, time_zone)
+  earned = premiums.earned(person, posted, published, unrequested, agreement, time_zone)
   kept = awards.keep_highest(earned).sorted_by(award => award.change)
   payments = try itemize(kept, unrequested, person.hourly_rate)
   outcomes = outcomes_of(published, unrequested, kept, agreement.notice_bands)

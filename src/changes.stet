@@ -63,8 +63,8 @@ fn Change.absorb(edit self, at: Size, correction: Edit) {
   @edits.push(at)
   @published = correction.published
   @after = correction.after
-  @gained = @gained.union(correction.gained)
-  @lost = @lost.union(correction.lost)
+  @gained.add(correction.gained)
+  @lost.add(correction.lost)
   @shortened_by += correction.shortened_by
 }
 

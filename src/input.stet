@@ -21,6 +21,7 @@ pub data Agreement {
   notice_bands: List<Band>,
   rest: Rest? = none,
   night: Night? = none,
+  guarantee: Guarantee? = none,
 }
 
 // What a changed minute earns if the notice was less than `under`.
@@ -36,7 +37,17 @@ pub data Night { from: ClockTime, to: ClockTime, percent: Percent }
 
 pub type ClockTime = time.TimeOfDay where it.second == 0 and it.ms == 0, "must be a whole minute"
 
-pub data Person { id: Text, hourly_rate: Rate }
+// What a lost minute earns if it takes a person below their guaranteed hours for a pay period.
+// `period_start` is the first day of any period.
+pub data Guarantee { period_start: time.Date, period_days: Days, percent: Percent }
+
+pub type Days = Int where it >= 1, "must be at least 1"
+
+pub data Person {
+  id: Text,
+  hourly_rate: Rate,
+  guaranteed_hours: Length = Length { minutes: 0 },  // For each pay period.
+}
 
 // A whole roster as it was published, and who asked for its edits.
 pub data Version { id: Text, published: Time, shifts: List<Shift>, requests: List<Request> = [] }
@@ -67,6 +78,7 @@ pub table Problem | message: Str {
   unknown_zone    | "there's no such time zone"
   no_versions     | "there has to be a posted roster"
   repeated_id     | "this id is already in use"
+  no_guarantee    | "the agreement has no guarantee to say what period this is for"
   unknown_person  | "this person isn't in the staff list"
   unclear_time    | "a clock change skips or repeats this time, so it needs an offset"
   partial_minute  | "a shift has to start and end on a whole minute"

@@ -4,7 +4,8 @@ import ./awards { Award, Premium }
 import ./calendar
 import ./changes { Change }
 import ./edits { Edit }
-import ./input { Agreement, Band, Night, Percent }
+import ./guarantee
+import ./input { Agreement, Band, Night, Percent, Person }
 import ./minutes { MinuteSet }
 import ./rest
 
@@ -19,13 +20,14 @@ pub fn is_short_notice(bands: [Band], notice: Duration) -> Bool {
 // Returns the awards in order of version. They may overlap. `posted` is the person's minutes in the
 // first version.
 pub fn earned(
+  person: Person,
   posted: MinuteSet,
   published: [Edit],
   unrequested: [Change],
   agreement: Agreement,
   time_zone: zone.Zone,
 ) -> List<Award> {
-  var awards = List<Award>(), rostered = posted
+  var awards = List<Award>(), rostered = posted, made_up = Map<Int, Int>()
   for step in steps(published, unrequested, agreement.notice_bands) {
     // The edits that earn nothing count as made first, so that nothing they cause is paid for.
     before = rostered.without(step.unpaid_lost).union(step.unpaid_gained)
@@ -47,6 +49,13 @@ pub fn earned(
     if agreement.night is some(rule) {
       found = made.map(change => lost_nights(change, rule, time_zone))
       awards.append(step.awards(:lost_night, rule.percent, found))
+    }
+
+    if agreement.guarantee is some(rule) {
+      periods = calendar.Periods { time_zone, first_day: rule.period_start, days: rule.period_days }
+      guaranteed = person.guaranteed_hours.minutes
+      found = guarantee.shortfall(made, rostered, periods, guaranteed, edit made_up)
+      awards.append(step.awards(:guarantee, rule.percent, found))
     }
   }
 
@@ -81,8 +90,8 @@ fn steps(published: [Edit], unrequested: [Change], bands: [Band]) -> List<Step> 
 }
 
 fn Step.add_unpaid(edit self, gained: MinuteSet, lost: MinuteSet) {
-  @unpaid_gained = @unpaid_gained.union(gained)
-  @unpaid_lost = @unpaid_lost.union(lost)
+  @unpaid_gained.add(gained)
+  @unpaid_lost.add(lost)
 }
 
 // `found` has the minutes for each of the step's changes.

@@ -20,6 +20,10 @@ pub fn read_all(given: Input, time_zone: zone.Zone) -> List<Roster> {
       fail Invalid { place: "staff[{at}].id", problem: :repeated_id }
     }
 
+    if person.guaranteed_hours.minutes > 0 and given.agreement.guarantee is none {
+      fail Invalid { place: "staff[{at}].guaranteed_hours", problem: :no_guarantee }
+    }
+
     people[person.id] = at
   }
 

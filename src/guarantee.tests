@@ -1,0 +1,68 @@
+import time
+import ./input { Guarantee, Input, Invalid }
+import ./samples { asked, hours, pay, posted, sample, version }
+
+// Ann is guaranteed some hours in each week, and one of those starts on the 8th.
+fn guaranteed(count: Int, versions: [input.Version]) -> Input {
+  var given = sample(versions)
+  period_start = time.Date.of(2027, 3, 15) else panic("it's a date")
+  given.agreement.guarantee = Guarantee { period_start, period_days: 7, percent: 100 }
+  given.staff[0].guaranteed_hours = hours(count)
+  given
+}
+
+const first: Str = "ann 10 07:00-15:00"
+const second: Str = "ann 11 07:00-15:00"
+const both: Str = "ann 10 07:00-15:00, ann 11 07:00-15:00"
+
+fn replaced(count: Int, listed: Str) -> Text {
+  pay(guaranteed(count, [posted(both), version("09 12:00", listed)]))
+}
+
+test replaced {
+  8, second                          => "ann #1 canceled 8h 240.00"
+  11, second                         => "ann #1 guarantee 3h 180.00, ann #1 canceled 5h 150.00"
+  16, second                         => "ann #1 guarantee 8h 480.00"
+  40, second                         => "ann #1 guarantee 8h 480.00"
+  8, ""                              => "ann #1 canceled 8h 240.00, ann #2 guarantee 8h 480.00"
+  16, "ann 10 15:00-23:00, {second}" => "ann #1 moved 8h 120.00"
+  16, "{second}, ann 14 07:00-15:00" => "ann #1 canceled 8h 240.00"
+}
+
+test "minutes that move into the next period leave this one short" {
+  given = guaranteed(8, [posted("ann 14 15:00-23:00"), version("14 12:00", "ann 14 19:00-03:00")])
+  expect pay(given) == "ann #1 guarantee 3h 180.00, ann #1 moved 4h 60.00"
+}
+
+test "hours that were given up aren't made up" {
+  expect pay(guaranteed(16, [posted(both), asked(version("09 12:00", ""), "ann", second)]))
+    == "ann #1 guarantee 8h 480.00"
+  expect pay(guaranteed(16, [posted(both), asked(version("09 12:00", first), "ann", second)])) == ""
+}
+
+test "the same shortfall isn't made up twice" {
+  given = guaranteed(16, [
+    posted(both),
+    version("09 12:00", second),
+    version("09 14:00", both),
+    version("09 16:00", first),
+  ])
+
+  expect pay(given) == "ann #1 guarantee 8h 480.00, ann #3 canceled 8h 72.00"
+}
+
+test "a move that's corrected leaves no shortfall in between" {
+  given = guaranteed(8, [
+    posted(both),
+    version("09 12:00", "ann 09 23:00-07:00"),
+    version("09 12:10", "ann 10 15:00-23:00"),
+  ])
+
+  expect pay(given) == "ann #1#3 moved 8h 120.00, ann #2 canceled 8h 72.00"
+}
+
+test "guaranteed hours need a period" {
+  var given = guaranteed(8, [posted(both)])
+  given.agreement.guarantee = none
+  expect pay(given) fails Invalid { place: "staff[0].guaranteed_hours", problem: :no_guarantee }
+}
