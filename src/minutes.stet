@@ -36,7 +36,9 @@ pub fn MinuteSet.count(self) -> Int { @spans.sum(span => span.length()) }
 
 pub fn MinuteSet.union(self, other: MinuteSet) -> MinuteSet { MinuteSet.of(@spans + other.spans) }
 
-pub fn MinuteSet.add(edit self, other: MinuteSet) { self = @union(other) }
+pub fn MinuteSet.add(edit self, other: MinuteSet) {
+  @spans = MinuteSet.of(@spans + other.spans).spans
+}
 
 pub fn MinuteSet.without(self, other: MinuteSet) -> MinuteSet {
   var kept = List<Span>()

@@ -5,15 +5,16 @@ import ./minutes { MinuteSet, Span }
 // Returns, for each change, its new minutes that cut into the minimum rest before or after its
 // shift. Rest that was already short only counts as far as it got shorter.
 //
-// `before` and `after` are the person's rostered minutes without these changes and with them. The
-// changes have to be in order of time.
+// `before` and `after` are the person's rostered minutes without these changes and with them.
 pub fn lost(made: [Change], before: MinuteSet, after: MinuteSet, minimum: Int) -> List<MinuteSet> {
   var found = List.filled(made.size, MinuteSet.new())
 
   // If the shifts on both sides of a rest changed, it's only lost once. So this has the minutes
   // that the later shift has taken from each rest, by the minute at which that rest starts.
   var counted = Map<Int, Int>()
-  for at, change in reverse made {
+  in_order = List.filled_by(made.size, at => at).sorted_by(at => made[at].after?.start else 0)
+  for at in reverse in_order {
+    change = made[at]
     shift = change.after else continue
     (had_earlier, had_later) = if change.before is some(old_shift) {
       rests_around(old_shift, before, minimum)

@@ -55,3 +55,12 @@ test "a shift that was asked for still needs rest around it" {
   expect rest_pay([posted(""), picked_up, version("09 12:00", "{late}, {early}")])
     == "ann #2 lost_rest 3h 180.00"
 }
+
+test "a rest is lost once, even if a correction puts the shifts in another order" {
+  short = "ann 11 02:00-06:00"
+  expect rest_pay([
+    posted("ann 10 07:00-15:00"),
+    version("09 12:00", "{late}, {short}"),
+    version("09 12:10", "{short}, ann 11 09:00-17:00"),
+  ]) == "ann #1#3 lost_rest 8h 480.00"
+}
