@@ -13,7 +13,6 @@ pub data Change {
   after: Span?,
   gained: MinuteSet,
   lost: MinuteSet,
-  shortened_by: Int,
 }
 
 // Returns the changes in order of version, and then of time. Withdrawn minutes have to be erased
@@ -55,7 +54,6 @@ fn Change.of(at: Size, first: Edit) -> Change {
     after: first.after,
     gained: first.gained,
     lost: first.lost,
-    shortened_by: first.shortened_by,
   }
 }
 
@@ -65,7 +63,6 @@ fn Change.absorb(edit self, at: Size, correction: Edit) {
   @after = correction.after
   @gained.add(correction.gained)
   @lost.add(correction.lost)
-  @shortened_by += correction.shortened_by
 }
 
 // Notice runs to the start of the earliest shift that lost or gained minutes. It's negative if that

@@ -34,5 +34,4 @@ fn can_withdraw(later: Edit, earlier: Edit) -> Bool {
 fn erase(edit found: Edit, gained: MinuteSet, lost: MinuteSet) {
   found.gained = found.gained.without(gained)
   found.lost = found.lost.without(lost)
-  found.shortened_by += gained.count() - lost.count()
 }

@@ -14,10 +14,6 @@ pub data Edit {
   gained: MinuteSet,   // The minutes that were free and are now rostered.
   lost: MinuteSet,     // The minutes that were rostered and are now free.
 
-  // The lost minutes that no new ones replace, or if it's negative, the gained minutes that replace
-  // none. It comes from the shifts' lengths, so a handover with a neighboring shift doesn't count.
-  shortened_by: Int,
-
   // The positions of the earlier edits that it wholly or partly withdrew.
   withdraws: List<Size> = [],
 }
@@ -54,7 +50,6 @@ pub fn of_person(history: [Roster], person: Size, id: Str, reach: Int) -> List<E
       for name in requesters(roster, person, paired.after) { requested_by.push_unique(name) }
       gained = minutes_of(paired.after).without(was_rostered)
       lost = minutes_of(paired.before).without(is_rostered)
-      shorter = minutes_of(paired.before).count() - minutes_of(paired.after).count()
       edits.push(Edit {
         version,
         published: roster.published,
@@ -62,7 +57,6 @@ pub fn of_person(history: [Roster], person: Size, id: Str, reach: Int) -> List<E
         after: paired.after,
         is_requested: requested_by.has(id),
         requested_by,
-        shortened_by: shorter.clamp(-gained.count(), lost.count()),
         gained,
         lost,
       })

@@ -16,20 +16,18 @@ test "only the minutes that differ are gained or lost" {
   [moved] = edits_between([span(7, 15), span(31, 39)], [span(9, 16), span(31, 39)])
     else panic("one shift changed")
   expect moved.lost.spans == [span(7, 9)] and moved.gained.spans == [span(15, 16)]
-  expect moved.shortened_by == 1 and not moved.is_requested
+  expect not moved.is_requested
 }
 
 test "splitting a shift in two changes no minutes" {
   edits = edits_between([span(7, 19)], [span(7, 15), span(15, 19)])
   expect edits.size == 2
   expect edits.all(found => found.gained.is_empty() and found.lost.is_empty())
-  expect edits.all(found => found.shortened_by == 0)
 }
 
-test "days that become nights aren't shortened by their handovers" {
+test "a handover that was rostered anyway is neither gained nor lost" {
   edits = edits_between([span(7, 20), span(31, 44)], [span(19, 32), span(43, 56)])
-  expect edits.map(found => (found.lost.count(), found.gained.count(), found.shortened_by))
-    == [(12, 11, 0), (11, 12, 0)]
+  expect edits.map(found => (found.lost.count(), found.gained.count())) == [(12, 11), (11, 12)]
 }
 
 test "a shift that was given up isn't paired with one that the employer added" {

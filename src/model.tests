@@ -34,9 +34,14 @@ fn rest(worked: [Int], first: Int, step: Int) -> Int {
 
 fn is_night(hour: Int) -> Bool { hour % 24 == 23 or hour % 24 < 7 }
 
-fn pay_notice_and_nights(edit best: List<Int>, made: ModelEdit) {
+fn longer_shift(one: ModelEdit) -> Int {
+  one.after.sum(shift => shift.1 - shift.0) - one.before.sum(shift => shift.1 - shift.0)
+}
+
+fn more_hours(one: ModelEdit) -> Int { one.gained.size - one.lost.size }
+
+fn pay_notice_and_nights(edit best: List<Int>, made: ModelEdit, longer: Int) {
   (moved, canceled, added) = if made.notice < 24h { (25, 50, 40) } else { (5, 15, 10) }
-  longer = made.after.sum(shift => shift.1 - shift.0) - made.before.sum(shift => shift.1 - shift.0)
   extra = tail(made.gained, longer)
   raise(edit best, tail(made.lost, -longer), canceled)
   raise(edit best, extra, added)
@@ -90,7 +95,16 @@ fn model(history: [Published], edits: [statement.Edit], guaranteed: Int) -> List
     worked = hours_where(hour => has_hour(later.shifts, hour))
     without =
       hours_where(hour => worked.has(hour) != made.any(one => (one.gained + one.lost).has(hour)))
-    for one in made { pay_notice_and_nights(edit best, one) }
+    lengths_add_up = made.sum(longer_shift) == made.sum(more_hours)
+      and made.all(one => -one.lost.size <= longer_shift(one) <= one.gained.size)
+    for one in made {
+      pay_notice_and_nights(
+        edit best,
+        one,
+        if lengths_add_up { longer_shift(one) } else { more_hours(one) },
+      )
+    }
+
     pay_rest(edit best, made, without, worked)
 
     for period in 0..2 {

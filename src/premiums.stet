@@ -6,7 +6,7 @@ import ./changes { Change }
 import ./edits { Edit }
 import ./guarantee
 import ./input { Agreement, Band, Night, Percent, Person }
-import ./minutes { MinuteSet }
+import ./minutes { MinuteSet, Span }
 import ./rest
 
 // Every band applies to a change that was published after its shift began.
@@ -37,8 +37,8 @@ pub fn earned(
       rostered = rostered.without(change.lost).union(change.gained)
     }
 
-    for at in step.positions {
-      awards.append(for_notice(at, unrequested[at], agreement.notice_bands))
+    for at, shortened_by in shortenings(made) {
+      awards.append(for_notice(step.positions[at], made[at], shortened_by, agreement.notice_bands))
     }
 
     if agreement.rest is some(rule) {
@@ -104,11 +104,29 @@ fn Step.awards(self, premium: Premium, percent: Percent, found: [MinuteSet]) -> 
   })
 }
 
+// Returns how many of each change's lost minutes weren't replaced, or if it's negative, how many of
+// its gained minutes replace none.
+//
+// When a run of days become nights, each night overlaps the next day's handover, so the first move
+// loses more minutes than it gains and the last gains more, though no shift's length changed. So
+// this goes by the shifts' lengths, as long as those account for all of the changed minutes.
+fn shortenings(made: [Change]) -> List<Int> {
+  by_minutes = made.map(change => change.lost.count() - change.gained.count())
+  by_lengths = made.map(change => length_of(change.before) - length_of(change.after))
+  for at, change in made {
+    if not -change.gained.count() <= by_lengths[at] <= change.lost.count() { return by_minutes }
+  }
+
+  if by_lengths.sum() == by_minutes.sum() { by_lengths } else { by_minutes }
+}
+
+fn length_of(shift: Span?) -> Int { (shift else return 0).length() }
+
 // A move is paid on its new minutes, and not on those that they replace. If the shift also got
 // shorter or longer, the difference is canceled or added, and is taken from the end.
-fn for_notice(at: Size, change: Change, bands: [Band]) -> List<Award> {
-  canceled = change.lost.last_minutes(change.shortened_by)
-  added = change.gained.last_minutes(-change.shortened_by)
+fn for_notice(at: Size, change: Change, shortened_by: Int, bands: [Band]) -> List<Award> {
+  canceled = change.lost.last_minutes(shortened_by)
+  added = change.gained.last_minutes(-shortened_by)
   moved = change.gained.without(added)
   notice = change.notice()
   bands.filter(band => applies(band, notice)).flat_map(band => [

@@ -37,3 +37,19 @@ test "the night that the clocks go forward has seven hours" {
   expect with_nights([posted("ann 13 23:00-07:00"), version("12 12:00", "")])
     == "ann #1 lost_night 7h 84.00"
 }
+
+fn replaced(before: Str, after: Str) -> Text {
+  pay(sample([posted(before), version("10 06:00", after)]))
+}
+
+test "days that become nights are just moved, in spite of their handovers" {
+  expect replaced(
+    "ann 10 07:00-19:30, ann 11 07:00-19:30",
+    "ann 10 19:00-07:30, ann 11 19:00-07:30",
+  ) == "ann #1 moved 11h30m 172.50, ann #2 moved 12h 36.00"
+}
+
+test "a double shift that's cut to one in the middle is paid for all that it lost" {
+  expect replaced("ann 10 07:00-15:00, ann 10 15:00-23:00", "ann 10 11:00-19:00")
+    == "ann #1 canceled 4h 120.00, ann #2 canceled 4h 120.00"
+}
