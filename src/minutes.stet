@@ -11,15 +11,38 @@ pub fn Span.overlap(self, other: Span) -> Int {
   max(0, min(@end, other.end) - max(@start, other.start))
 }
 
+spec fn covers(spans: [Span], minute: Int) -> Bool {
+  any span in spans { span.start <= minute < span.end }
+}
+
+spec fn are_apart(spans: [Span]) -> Bool {
+  every later in 0..spans.size {
+    every earlier in 0..later { spans[earlier].end < spans[later].start }
+  }
+}
+
 // The spans are in order and never touch, so equal sets have equal spans.
 pub type MinuteSet { pub readonly spans: List<Span> }
+  claim are_apart(@spans)
+
+pub spec fn MinuteSet.has(self, minute: Int) -> Bool { covers(@spans, minute) }
 
 pub fn MinuteSet.new() -> MinuteSet { MinuteSet { spans: [] } }
 
 // The spans may be in any order, and may overlap.
 pub fn MinuteSet.of(spans: [Span]) -> MinuteSet {
+  claim every minute: Int { result.has(minute) == covers(spans, minute) }
+
+  sorted = spans.sorted_by(span => span.start)
   var merged = List<Span>()
-  for span in spans.sorted_by(span => span.start) {
+  for at, span in sorted {
+    invariant are_apart(merged)
+    invariant every done in merged {
+      every later in at..sorted.size { done.start <= sorted[later].start }
+    }
+
+    invariant every minute: Int { covers(merged, minute) == covers(sorted[..at], minute) }
+
     if merged.last() is some(last) and span.start <= last.end {
       merged[merged.size - 1] = Span { start: last.start, end: max(last.end, span.end) }
     } else {
@@ -34,29 +57,78 @@ pub fn MinuteSet.is_empty(self) -> Bool { @spans.is_empty() }
 
 pub fn MinuteSet.count(self) -> Int { @spans.sum(span => span.length()) }
 
-pub fn MinuteSet.union(self, other: MinuteSet) -> MinuteSet { MinuteSet.of(@spans + other.spans) }
+pub fn MinuteSet.union(self, other: MinuteSet) -> MinuteSet {
+  claim every minute: Int { result.has(minute) == (@has(minute) or other.has(minute)) }
+
+  MinuteSet.of(@spans + other.spans)
+}
 
 pub fn MinuteSet.add(edit self, other: MinuteSet) {
+  claim every minute: Int {
+    @has(minute) == ((old self).has(minute) or other.has(minute))
+  }
+
   @spans = MinuteSet.of(@spans + other.spans).spans
 }
 
 pub fn MinuteSet.without(self, other: MinuteSet) -> MinuteSet {
+  claim every minute: Int {
+    result.has(minute) == (@has(minute) and not other.has(minute))
+  }
+
   var kept = List<Span>()
-  for span in @spans {
-    var start = span.start
-    for cut in other.spans[other.spans.partition_point(cut => cut.end <= span.start)..] {
-      if cut.start >= span.end { break }
-      if start < cut.start { kept.push(Span { start, end: cut.start }) }
-      start = cut.end
+  for at, span in @spans {
+    invariant are_apart(kept)
+    invariant every done in kept {
+      every later in at..@spans.size { done.end < @spans[later].start }
     }
 
-    if start < span.end { kept.push(Span { start, end: span.end }) }
+    invariant every minute: Int {
+      covers(kept, minute) == (covers(@spans[..at], minute) and not other.has(minute))
+    }
+
+    kept.append(other.gaps_in(span))
   }
 
   MinuteSet { spans: kept }
 }
 
-pub fn MinuteSet.intersection(self, other: MinuteSet) -> MinuteSet { @without(@without(other)) }
+// Returns the parts of a span that aren't in the set.
+fn MinuteSet.gaps_in(self, span: Span) -> List<Span> {
+  claim are_apart(result)
+  claim every gap in result { span.start <= gap.start and gap.end <= span.end }
+  claim every minute: Int {
+    covers(result, minute) == (span.start <= minute < span.end and not @has(minute))
+  }
+
+  var gaps = List<Span>(), start = span.start
+  var next = @spans.partition_point(cut => cut.end <= span.start)
+  while next < @spans.size and @spans[next].start < span.end {
+    invariant span.start <= start and are_apart(gaps)
+    invariant every gap in gaps {
+      span.start <= gap.start and gap.end <= span.end and gap.end < start
+    }
+
+    invariant every at in 0..@spans.size { (@spans[at].end <= start) == (at < next) }
+    invariant every minute: Int {
+      covers(gaps, minute) == (span.start <= minute < min(start, span.end) and not @has(minute))
+    }
+
+    cut = @spans[next]
+    if start < cut.start { gaps.push(Span { start, end: cut.start }) }
+    start = cut.end
+    next += 1
+  }
+
+  if start < span.end { gaps.push(Span { start, end: span.end }) }
+  gaps
+}
+
+pub fn MinuteSet.intersection(self, other: MinuteSet) -> MinuteSet {
+  claim every minute: Int { result.has(minute) == (@has(minute) and other.has(minute)) }
+
+  @without(@without(other))
+}
 
 // Returns the last `count` minutes, or all of them if there are fewer. A count below 1 gives none.
 pub fn MinuteSet.last_minutes(self, count: Int) -> MinuteSet {
