@@ -9,11 +9,64 @@ pub type Premium = moved | canceled | added | lost_rest | lost_night | guarantee
 // Says that some minutes earn a premium because of a change, which is known by its position.
 pub data Award { change: Size, premium: Premium, percent: Percent, minutes: MinuteSet }
 
+pub spec fn are_disjoint(awards: [Award]) -> Bool {
+  every a in 0..awards.size {
+    every b in 0..awards.size {
+      every minute: Int {
+        if awards[a].minutes.has(minute) and awards[b].minutes.has(minute) { a == b }
+      }
+    }
+  }
+}
+
+spec fn is_honored(award: Award, kept: [Award]) -> Bool {
+  every minute: Int {
+    if award.minutes.has(minute) {
+      any paid in kept { paid.minutes.has(minute) and paid.percent >= award.percent }
+    }
+  }
+}
+
+spec fn is_part_of(part: Award, whole: Award) -> Bool {
+  part.change == whole.change
+    and part.premium == whole.premium
+    and part.percent == whole.percent
+    and every minute: Int {
+      if part.minutes.has(minute) { whole.minutes.has(minute) }
+    }
+}
+
 // Leaves each minute in only the award that pays most for it, and drops the awards that are left
 // with none. The highest comes first in the result, and a tie goes to the first in `earned`.
 pub fn keep_highest(earned: [Award]) -> List<Award> {
+  // No minute is paid twice.
+  claim are_disjoint(result)
+
+  // Every minute that earned a premium is paid at least that much.
+  claim every award in earned { is_honored(award, result) }
+
+  // Nothing is paid that wasn't earned.
+  claim every award in result {
+    any whole in earned { is_part_of(award, whole) }
+  }
+
+  highest_first = earned.sorted_by(award => -award.percent.units)
   var kept = List<Award>(), paid = MinuteSet.new()
-  for award in earned.sorted_by(award => -award.percent.units) {
+  for at, award in highest_first {
+    invariant are_disjoint(kept)
+    invariant every minute: Int {
+      paid.has(minute) == any done in kept { done.minutes.has(minute) }
+    }
+
+    invariant every done in kept {
+      every later in at..highest_first.size { done.percent >= highest_first[later].percent }
+    }
+
+    invariant every earlier in 0..at { is_honored(highest_first[earlier], kept) }
+    invariant every done in kept {
+      any whole in earned { is_part_of(done, whole) }
+    }
+
     minutes = award.minutes.without(paid)
     if minutes.is_empty() { continue }
     paid.add(minutes)
@@ -26,11 +79,31 @@ pub fn keep_highest(earned: [Award]) -> List<Award> {
 // A rate's units times a percent's units times minutes come to this many for each cent.
 const parts_per_cent = 100 * 10_000 * 60
 
+// In hundredths of a percent, times minutes.
+spec fn weight_of(awards: [Award]) -> Int {
+  awards.sum(award => award.percent.units * award.minutes.spans.sum(span => span.end - span.start))
+}
+
+// A whole hour at 100% weighs 600,000, and a rate is in hundredths of a cent.
+spec fn is_nearest_cent(cents: Int, weight: Int, rate: Rate) -> Bool {
+  (cents * 100 - 50) * 600_000 <= weight * rate.units < (cents * 100 + 50) * 600_000
+}
+
 // Returns an amount for each award, or none if the total is too large to work out. It rounds the
 // running total, half up, so the amounts add up to the exact total rounded just once.
 pub fn price(awards: [Award], rate: Rate) -> List<Money>? {
+  claim if result is some(amounts) {
+    amounts.size == awards.size
+      and is_nearest_cent(amounts.sum(amount => amount.units), weight_of(awards), rate)
+  }
+
   var amounts = List<Money>(), weight = 0, total = 0
-  for award in awards {
+  for at, award in awards {
+    invariant amounts.size == at and total == amounts.sum(amount => amount.units)
+    invariant weight == weight_of(awards[..at])
+      and weight >= 0
+      and is_nearest_cent(total, weight, rate)
+
     weight = try weight.checked_add(try award.percent.units.checked_mul(award.minutes.count()))
     cents = try weight.mul_div(rate.units, parts_per_cent, :half_up)
     amounts.push(Money.units(cents - total))

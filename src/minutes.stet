@@ -55,7 +55,11 @@ pub fn MinuteSet.of(spans: [Span]) -> MinuteSet {
 
 pub fn MinuteSet.is_empty(self) -> Bool { @spans.is_empty() }
 
-pub fn MinuteSet.count(self) -> Int { @spans.sum(span => span.length()) }
+pub fn MinuteSet.count(self) -> Int {
+  claim result == @spans.sum(span => span.end - span.start) and result >= 0
+
+  @spans.sum(span => span.end - span.start)
+}
 
 pub fn MinuteSet.union(self, other: MinuteSet) -> MinuteSet {
   claim every minute: Int { result.has(minute) == (@has(minute) or other.has(minute)) }
