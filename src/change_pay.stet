@@ -12,8 +12,46 @@ import ./premiums
 import ./rosters { Roster }
 import ./statement { Compensation, Interval, Kind, Outcome, Payment, Statement }
 
+// Says that each payment names some edits, and that the person isn't among those who asked for
+// them.
+spec fn pays_no_request(owed: Compensation) -> Bool {
+  every payment in owed.payments {
+    payment.edits.size > 0 and every number in payment.edits {
+      1 <= number <= owed.edits.size and not owed.edits[number - 1].requested_by.has(owed.person)
+    }
+  }
+}
+
+spec fn is_paid_at(payment: Payment, minute: Int) -> Bool {
+  any part in payment.times { part.start.seconds() <= minute * 60 < part.end.seconds() }
+}
+
+spec fn pay_each_minute_once(payments: [Payment]) -> Bool {
+  every a in 0..payments.size {
+    every b in 0..payments.size {
+      every minute: Int {
+        if is_paid_at(payments[a], minute) and is_paid_at(payments[b], minute) { a == b }
+      }
+    }
+  }
+}
+
+spec fn is_sound(owed: Compensation) -> Bool {
+  pays_no_request(owed)
+    and pay_each_minute_once(owed.payments)
+    and owed.total.units == owed.payments.sum(payment => payment.amount.units)
+}
+
 // Works out what everyone is owed for the whole history of a roster.
 pub fn calculate(given: Input) -> Statement fails Invalid {
+  claim if succeeds {
+    every owed in result.people { is_sound(owed) }
+  }
+
+  claim if succeeds {
+    result.total.units == result.people.sum(owed => owed.total.units)
+  }
+
   time_zone = input.load_zone(given.agreement.time_zone)
   history = rosters.read_all(given, time_zone)
   var people = List<Compensation>(), total: Money = 0
@@ -29,6 +67,8 @@ pub fn calculate(given: Input) -> Statement fails Invalid {
 
 // Returns none if the amounts are too large to work out.
 fn compensate(given: Input, time_zone: zone.Zone, history: [Roster], at: Size) -> Compensation? {
+  claim if result is some(owed) { is_sound(owed) }
+
   person = given.staff[at]
   agreement = given.agreement
   var published = edits.of_person(history, at, person.id, agreement.move_within.minutes)
@@ -57,10 +97,25 @@ fn compensate(given: Input, time_zone: zone.Zone, history: [Roster], at: Size) -
   }
 }
 
+spec fn describes(payment: Payment, award: Award, unrequested: [Change]) -> Bool {
+  award.change < unrequested.size
+    and payment.edits == unrequested[award.change].edits.map(index => index + 1)
+    and payment.percent == award.percent
+    and every minute: Int { is_paid_at(payment, minute) == award.minutes.has(minute) }
+}
+
 fn itemize(kept: [Award], unrequested: [Change], rate: Rate) -> List<Payment>? {
+  claim if result is some(payments) {
+    payments.size == kept.size
+      and every at in 0..kept.size { describes(payments[at], kept[at], unrequested) }
+  }
+
   amounts = try awards.price(kept, rate)
   var payments = List<Payment>()
   for at, award in kept {
+    invariant payments.size == at
+    invariant every done in 0..at { describes(payments[done], kept[done], unrequested) }
+
     change = unrequested[award.change]
     payments.push(Payment {
       edits: change.edits.map(index => index + 1),

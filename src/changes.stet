@@ -15,11 +15,21 @@ pub data Change {
   lost: MinuteSet,
 }
 
+// Says that a change is made of at least one edit, and that the person asked for none of them.
+pub spec fn is_imposed(change: Change, published: [Edit]) -> Bool {
+  change.edits.size > 0
+    and every index in change.edits { index < published.size and not published[index].is_requested }
+}
+
 // Returns the changes in order of version, and then of time. Withdrawn minutes have to be erased
 // from the edits first.
 pub fn unrequested(published: [Edit], correction_window: Duration) -> List<Change> {
+  claim every change in result { is_imposed(change, published) }
+
   var changes = List<Change>()
   for at, next in published {
+    invariant every change in changes { is_imposed(change, published) }
+
     if next.is_requested { continue }
     corrected = if next.withdraws.is_empty() {
       none

@@ -2,14 +2,57 @@
 import ./edits { Edit }
 import ./minutes { MinuteSet }
 
+spec fn are_within(edits: [Edit], a: Int, b: Int, window: Duration) -> Bool {
+  0 <= a < edits.size
+    and 0 <= b < edits.size
+    and a != b
+    and edits[max(a, b)].published - edits[min(a, b)].published <= window
+}
+
+spec fn only_withdrawn(before: [Edit], after: [Edit], window: Duration) -> Bool {
+  after.size == before.size and every at in 0..before.size {
+    after[at].published == before[at].published
+      and after[at].requested_by == before[at].requested_by
+      and after[at].is_requested == before[at].is_requested
+      and every minute: Int {
+        if after[at].gained.has(minute) != before[at].gained.has(minute) {
+          before[at].gained.has(minute) and any other in 0..before.size {
+            are_within(before, at, other, window) and before[other].lost.has(minute)
+          }
+        }
+      }
+      and every minute: Int {
+        if after[at].lost.has(minute) != before[at].lost.has(minute) {
+          before[at].lost.has(minute) and any other in 0..before.size {
+            are_within(before, at, other, window) and before[other].gained.has(minute)
+          }
+        }
+      }
+  }
+}
+
 // If one edit changes a minute and another changes it back within the window, neither counts as
 // having changed it. Each minute's window starts when it's changed, so publishing again doesn't
 // extend it. The edits have to be in order of publication.
 pub fn erase_withdrawn(edit published: List<Edit>, window: Duration) {
+  // A changed minute only stops counting if an opposite edit was published within the window.
+  claim only_withdrawn(old published, published, window)
+
   for later in 0..published.size {
+    invariant only_withdrawn(old published, published, window)
+
     // A minute is only matched with its latest change, even if that one can't be withdrawn.
     var gained = published[later].gained, lost = published[later].lost
     for earlier in reverse 0..later {
+      invariant only_withdrawn(old published, published, window)
+      invariant every minute: Int {
+        if gained.has(minute) { (old published)[later].gained.has(minute) }
+      }
+
+      invariant every minute: Int {
+        if lost.has(minute) { (old published)[later].lost.has(minute) }
+      }
+
       if published[later].published - published[earlier].published > window { break }
       given_back = gained.intersection(published[earlier].lost)
       taken_back = lost.intersection(published[earlier].gained)

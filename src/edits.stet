@@ -22,6 +22,8 @@ pub fn Edit.changes_nothing(self) -> Bool { @gained.is_empty() and @lost.is_empt
 
 // Returns the edits in order of version, and then of time.
 pub fn of_person(history: [Roster], person: Size, id: Str, reach: Int) -> List<Edit> {
+  claim every found in result { found.is_requested == found.requested_by.has(id) }
+
   var edits = List<Edit>()
   for version in 1..history.size {
     roster = history[version]
