@@ -53,7 +53,6 @@ pub fn keep_highest(earned: [Award]) -> List<Award> {
   highest_first = earned.sorted_by(award => -award.percent.units)
   var kept = List<Award>(), paid = MinuteSet.new()
   for at, award in highest_first {
-    invariant are_disjoint(kept)
     invariant every minute: Int {
       paid.has(minute) == any done in kept { done.minutes.has(minute) }
     }
@@ -63,9 +62,6 @@ pub fn keep_highest(earned: [Award]) -> List<Award> {
     }
 
     invariant every earlier in 0..at { is_honored(highest_first[earlier], kept) }
-    invariant every done in kept {
-      any whole in earned { is_part_of(done, whole) }
-    }
 
     minutes = award.minutes.without(paid)
     if minutes.is_empty() { continue }

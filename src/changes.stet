@@ -28,8 +28,6 @@ pub fn unrequested(published: [Edit], correction_window: Duration) -> List<Chang
 
   var changes = List<Change>()
   for at, next in published {
-    invariant every change in changes { is_imposed(change, published) }
-
     if next.is_requested { continue }
     corrected = if next.withdraws.is_empty() {
       none

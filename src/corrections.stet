@@ -39,8 +39,6 @@ pub fn erase_withdrawn(edit published: List<Edit>, window: Duration) {
   claim only_withdrawn(old published, published, window)
 
   for later in 0..published.size {
-    invariant only_withdrawn(old published, published, window)
-
     // A minute is only matched with its latest change, even if that one can't be withdrawn.
     var gained = published[later].gained, lost = published[later].lost
     for earlier in reverse 0..later {

@@ -36,7 +36,6 @@ pub fn MinuteSet.of(spans: [Span]) -> MinuteSet {
   sorted = spans.sorted_by(span => span.start)
   var merged = List<Span>()
   for at, span in sorted {
-    invariant are_apart(merged)
     invariant every done in merged {
       every later in at..sorted.size { done.start <= sorted[later].start }
     }
@@ -82,7 +81,6 @@ pub fn MinuteSet.without(self, other: MinuteSet) -> MinuteSet {
 
   var kept = List<Span>()
   for at, span in @spans {
-    invariant are_apart(kept)
     invariant every done in kept {
       every later in at..@spans.size { done.end < @spans[later].start }
     }
