@@ -69,3 +69,10 @@ test "no roster, an unknown zone and an impossible amount are refused" {
   given.agreement.time_zone = "Toronto"
   expect calculate(given) fails Invalid { problem: :unknown_zone, .. }
 }
+
+test "totals that only overflow together are refused" {
+  var given = sample([posted("{day}, bo 10 07:00-15:00"), version("09 12:00", "")])
+  given.agreement.notice_bands[0].canceled = 1_000
+  for edit person in given.staff { person.hourly_rate = 900_000_000_000_000 }
+  expect calculate(given) fails Invalid { place: "staff[1]", problem: :too_large }
+}

@@ -37,3 +37,9 @@ test "a moment before 1970 is in the minute that began before it" {
   expect minute_of(Moment.from_ms(-1)) == -1
   expect minute_of(moment_of(-7)) == -7
 }
+
+test "a time reads back as it's written" {
+  written =
+    Time.read(each("2027-03-01T07:00", "2027-03-01T07:00:30-05:00")) else panic("it's valid")
+  expect Time.read("{written}") == written
+}
