@@ -23,6 +23,42 @@ SPEC.md is a brief, so each of these was decided here. Check them against the re
 2. No minute is paid twice, and each is paid at the highest premium that it earned.
 3. A later version never takes away pay that I've earned, once the correction window has passed.
 4. A change that's withdrawn within the correction window costs nothing, and nor does withdrawing it.
-5. I'm paid for every short-notice change that I didn't ask for, and only for minutes that changed.
+5. Minutes that I'm given at short notice, or lose with nothing in their place, earn a premium. A
+   minute that didn't change never does.
 6. A shift that moved is paid as one move, and not as a cancellation and an addition.
 7. My total is the sum of my payments, and each payment names the edits that caused it.
+
+## Other rules
+
+Edits
+- A shift is a person, a start and an end. Wards and roles aren't compared.
+- Moves keep their order. Pairing keeps the most minutes in place, then makes the most moves, then
+  the shortest, and a tie goes to the earlier shift.
+- A shift that the person asked about is only paired with another that they asked about.
+- Every length is real elapsed time. Only nights and pay periods go by the local clocks.
+- A person's shifts may touch, but not overlap. Two versions may be published at the same moment.
+- A request is refused if it lists a shift that its version didn't remove or add, and so is a local
+  time that a clock change skips or repeats.
+
+Corrections
+- The window includes its last moment. Each minute has its own, which republishing doesn't extend.
+- After the window, a withdrawal is a new change, and can earn premiums of its own.
+- If the employer partly withdraws its edit within the window, by changing the same shift again, the
+  two are paid as one change from the first times to the last, with notice from the correction.
+  A cancellation and a later addition that share no minute stay separate.
+- A person's own request withdraws an edit only if it exactly reverses it.
+
+Premiums
+- Notice of exactly 24h isn't under 24h. Bands may be in any order, and every one that fits applies.
+- Where only some of an edit's minutes are canceled, added, lost nights or guaranteed, they're its
+  last ones. Of several edits in a version, the last ones make up the guarantee.
+- Whether a shift got shorter or longer goes by its length. If lengths don't account for all that a
+  version's paid edits changed, as when they overlap each other, it goes by the changed minutes.
+- Rest that was already short counts only as far as it's shorter than the old shift's. A rest that's
+  cut from both sides is paid once, on the later shift first. A shift that's added back to back with
+  another has no rest, but making one shift longer doesn't count as that.
+- For rest and the guarantee, a version's requested and long-notice edits count as made first.
+- The same shortfall isn't made up twice, and hours that a later version adds don't take it back.
+- A minute belongs to the pay period that it's in, so a shift can be split between two.
+- If premiums tie, the minute stays with the earlier version.
+- A person's total is rounded once, half up, so a single payment can be off by less than a cent.
