@@ -1,139 +1,216 @@
-// Builds generated histories of Ann's roster, in whole hours of UTC. Hour 0 starts a Saturday, two
-// days before a pay period ends.
-import time
-import ./input { Guarantee, Input, Night, Request, Rest, Shift, Version }
-import ./samples { hours, sample }
-import ./statement { Compensation, Interval }
+// Builds generated histories of Ann's and Bo's rosters, over the three days of agreements.tests.
+import ./agreements { Place, Terms }
+import ./change_pay
+import ./clock_times { Length }
+import ./input { Input, Percent, Person, Rate, Request, Shift, Version }
+import ./statement { Compensation, Interval, Payment }
 
-pub const last_hour = 72
+pub const last_minute = 72 * 60
+
+pub table Nurse | rate: Rate {
+  ann           | 60
+  bo            | 41.1275
+}
+
+fn Nurse.colleague(self) -> Nurse {
+  if self == :ann { :bo } else { :ann }
+}
+
+// A time is some hours and one of these, so that shifts often touch, or miss by a minute.
+pub table Part | minutes: Size {
+  whole        | 0
+  half         | 30
+  just_after   | 1
+  just_before  | 59
+}
 
 pub type Start = Int where 0 <= it <= 60
 pub type Hours = Int where 1 <= it <= 12
 pub type Offset = Int where -12 <= it <= 12
 pub type Guaranteed = Int where 0 <= it <= 30
-pub type Action = add(Start, Hours) | cancel(u8) | move(u8, Offset) | resize(u8, Hours) | undo
+pub data NewShift { nurse: Nurse, start: Start, hours: Hours, part: Part }
 
-// The samples' correction window is 30 minutes.
+// A shift is picked by counting back from the latest, so one shift is often edited several times.
+pub type Pick = Int where 0 <= it <= 7
+
+pub type Action =
+  | move(Pick, Offset, Part)
+  | resize(Pick, Hours, Part)
+  | add(NewShift)
+  | cancel(Pick)
+  | hand_over(Pick)
+  | swap(Pick)
+  | undo
+
+// Who asked for an action. Its owner is whoever had the shift that it picked, or got the new one.
+pub type Asker = nobody | employer | owner | colleague | both
+
 pub table Wait   | duration: Duration {
-  brief          | 10m
-  most_of_window | 20m
-  past_window    | 31m
+  most_of_window | 25m
+  brief          | 5m
+  past_window    | 30m + 1s
   half_day       | 12h
   day            | 24h
 }
 
-pub type Actions = List<(Action, Bool)> where 1 <= it.size <= 3  // Each says if Ann asked for it.
-pub type Posted = List<(Start, Hours)> where it.size <= 6
+pub type Actions = List<(Action, Asker)> where 1 <= it.size <= 3
+pub type Posted = List<NewShift> where it.size <= 8
 pub type Updates = List<(Wait, Actions)> where it.size <= 6
-pub data Script { posted: Posted, updates: Updates, guaranteed: Guaranteed }
+pub data Script { terms: Terms, guaranteed: [Guaranteed; 2], posted: Posted, updates: Updates }
 
-// A shift is its first hour and the hour after its last.
-pub data Published { at: Moment, shifts: List<(Int, Int)>, asked: List<(Int, Int)> = [] }
+// A shift, from its first minute to the minute after its last.
+pub data Duty { nurse: Nurse, start: Int, end: Int }
 
-pub fn moment(hour: Int) -> Moment {
-  (time.parse("2027-03-06T00:00:00Z") else panic("it's a time")) + 1h * hour
+// `asked` has a name and a shift for each request.
+pub data Published { at: Moment, shifts: List<Duty>, asked: List<(Text, Duty)> = [] }
+
+pub fn Published.has_minute(self, nurse: Nurse, minute: Int) -> Bool {
+  @shifts.any(shift => shift.nurse == nurse and shift.start <= minute < shift.end)
 }
 
-pub fn hours_of(interval: Interval) -> (Int, Int) {
-  ((interval.start - moment(0)) / 1h, (interval.end - moment(0)) / 1h)
-}
-
-pub fn has_hour(shifts: [(Int, Int)], hour: Int) -> Bool {
-  shifts.any(((start, end)) => start <= hour < end)
-}
+pub fn Duty.minutes(self) -> List<Int> { List.filled_by(@end - @start, at => @start + at) }
 
 // Adds a shift, unless it would overlap another.
-fn add(edit shifts: List<(Int, Int)>, start: Int, end: Int) {
-  is_free = shifts.all(other => other.1 <= start or end <= other.0)
-  if is_free and 0 <= start and end <= last_hour { shifts.push((start, end)) }
+fn add(edit shifts: List<Duty>, new: Duty) {
+  is_free = shifts.all(
+    other => other.nurse != new.nurse or other.end <= new.start or new.end <= other.start
+  )
+  if is_free and 0 <= new.start and new.end <= last_minute { shifts.push(new) }
 }
 
-pub fn play(script: Script) -> List<Published> {
-  var shifts = List<(Int, Int)>(), now = moment(-48)
-  for (start, length) in script.posted { add(edit shifts, start, start + length) }
+fn NewShift.duty(self) -> Duty {
+  start = @start * 60 + @part.minutes
+  Duty { nurse: @nurse, start, end: start + @hours * 60 }
+}
+
+pub fn Script.play(self) -> List<Published> {
+  var shifts = List<Duty>(), now = @terms.place.moment(-24 * 60 - 30)
+  for new in @posted { add(edit shifts, new.duty()) }
   var history: List<Published> = [Published { at: now, shifts }]
-  for (wait, actions) in script.updates {
+  for (wait, actions) in @updates {
     now += wait.duration
     previous = history[history.size - 1].shifts
-    var asked = List<(Int, Int)>()
-    for (action, is_asked) in actions {
+    var asked = List<(Text, Duty)>()
+    for (action, asker) in actions {
       before = shifts
       apply(edit shifts, action, history[max(history.size - 2, 0)].shifts)
-      if is_asked { asked.append(differing(before, shifts)) }
+      edited = differing(before, shifts)
+      for shift in edited {
+        for name in asker.names(edited[0].nurse) { asked.push((name, shift)) }
+      }
     }
 
-    asked.retain(shift => previous.has(shift) != shifts.has(shift))
+    asked.retain(((_, shift)) => previous.has(shift) != shifts.has(shift))
     history.push(Published { at: now, shifts, asked })
   }
 
   history
 }
 
-pub fn differing(a: [(Int, Int)], b: [(Int, Int)]) -> List<(Int, Int)> {
+fn Asker.names(self, owner: Nurse) -> List<Text> {
+  match self {
+    :nobody => []
+    :employer => [input.employer]
+    :owner => [owner.name]
+    :colleague => [owner.colleague().name]
+    :both => [owner.colleague().name, owner.name]
+  }
+}
+
+pub fn differing(a: [Duty], b: [Duty]) -> List<Duty> {
   (a + b).filter(shift => a.has(shift) != b.has(shift))
 }
 
-fn apply(edit shifts: List<(Int, Int)>, action: Action, older: [(Int, Int)]) {
+// `older` is the roster that :undo goes back to.
+pub fn apply(edit shifts: List<Duty>, action: Action, older: [Duty]) {
   match action {
-    :add(start, length) => add(edit shifts, start, start + length)
+    :add(new) => add(edit shifts, new.duty())
     :undo => shifts = copy older
     _ if shifts.is_empty() => {}
-    :cancel(which) => _ = shifts.remove(Int(which) % shifts.size)
-    :move(which, by) => {
-      (start, end) = shifts.remove(Int(which) % shifts.size)
-      add(edit shifts, start + by, end + by)
+    :cancel(pick) => _ = remove(edit shifts, pick)
+    :move(pick, hours, part) => {
+      shift = remove(edit shifts, pick)
+      by = hours * 60 + part.minutes
+      add(edit shifts, Duty { ..shift, start: shift.start + by, end: shift.end + by })
     }
-    :resize(which, length) => {
-      (start, _) = shifts.remove(Int(which) % shifts.size)
-      add(edit shifts, start, start + length)
+    :resize(pick, hours, part) => {
+      shift = remove(edit shifts, pick)
+      add(edit shifts, Duty { ..shift, end: shift.start + hours * 60 + part.minutes })
     }
-  }
-}
-
-fn listed(shifts: [(Int, Int)]) -> List<Shift> {
-  shifts.map(((start, end)) => Shift {
-    person: "ann",
-    start: :exact(moment(start)),
-    end: :exact(moment(end)),
-  })
-}
-
-// Each version's id is its position. The agreement has every premium, each at its own percentage.
-pub fn input_of(history: [Published], guaranteed: Int) -> Input {
-  var given = sample(List.filled_by(history.size, at => Version {
-    id: "{at}",
-    published: :exact(history[at].at),
-    shifts: listed(history[at].shifts),
-    requests: [Request { by: ["ann"], shifts: listed(history[at].asked) }],
-  }))
-
-  given.agreement.time_zone = "UTC"
-  given.agreement.rest = Rest { minimum: hours(11), percent: 45 }
-  given.agreement.night = Night {
-    from: time.time_of_day(moment(23)),
-    to: time.time_of_day(moment(7)),
-    percent: 20,
-  }
-
-  given.agreement.guarantee = Guarantee {
-    period_start: time.date(moment(48)),
-    period_days: 7,
-    percent: 100,
-  }
-
-  given.staff[0].guaranteed_hours = hours(guaranteed)
-  given
-}
-
-// Returns the whole percentage that each hour is paid at, and expects that none is paid twice.
-pub fn percents(owed: Compensation) -> List<Int> {
-  var found = List.filled(last_hour, 0)
-  for payment in owed.payments {
-    for (start, end) in payment.times.map(hours_of) {
-      for hour in start..end {
-        expect found[hour] == 0
-        found[hour] = payment.percent.to_int(:down)
+    :hand_over(pick) => {
+      shift = remove(edit shifts, pick)
+      add(edit shifts, Duty { ..shift, nurse: shift.nurse.colleague() })
+    }
+    :swap(pick) => {
+      shift = remove(edit shifts, pick)
+      if shifts.find_last_where(other => other.nurse != shift.nurse) is some(at) {
+        other = shifts.remove(at)
+        add(edit shifts, Duty { ..other, nurse: shift.nurse })
       }
+
+      add(edit shifts, Duty { ..shift, nurse: shift.nurse.colleague() })
+    }
+  }
+}
+
+fn remove(edit shifts: List<Duty>, pick: Pick) -> Duty {
+  shifts.remove(shifts.size - 1 - pick % shifts.size)
+}
+
+fn Duty.listed(self, place: Place) -> Shift {
+  Shift {
+    person: @nurse.name,
+    start: :exact(place.moment(@start)),
+    end: :exact(place.moment(@end)),
+  }
+}
+
+// Each version's id is its position.
+pub fn Script.input(self, history: [Published]) -> Input {
+  place = @terms.place
+  Input {
+    agreement: @terms.agreement(),
+    staff: Nurse.all.map(nurse => Person {
+      id: nurse.name,
+      hourly_rate: nurse.rate,
+      guaranteed_hours: Length { minutes: @guaranteed_minutes(nurse) },
+    }),
+    versions: List.filled_by(history.size, at => Version {
+      id: "{at}",
+      published: :exact(history[at].at),
+      shifts: history[at].shifts.map(shift => shift.listed(place)),
+      requests: history[at].asked.map(((name, shift)) => Request {
+        by: [name],
+        shifts: [shift.listed(place)],
+      }),
+    }),
+  }
+}
+
+pub fn Script.guaranteed_minutes(self, nurse: Nurse) -> Size {
+  if @terms.guarantee is none { 0 } else { @guaranteed[Int(nurse)] * 60 }
+}
+
+pub fn Script.owed(self, history: [Published], nurse: Nurse) -> Compensation {
+  change_pay.calculate(@input(history)).people[Int(nurse)]
+}
+
+pub fn Script.duty(self, nurse: Nurse, interval: Interval) -> Duty {
+  origin = @terms.place.moment(0)
+  Duty { nurse, start: (interval.start - origin) / 1m, end: (interval.end - origin) / 1m }
+}
+
+pub fn Script.paid_minutes(self, nurse: Nurse, payment: Payment) -> List<Int> {
+  payment.times.flat_map(interval => @duty(nurse, interval).minutes())
+}
+
+// Returns the percentage for each minute that's paid, and expects that none is paid twice.
+pub fn Script.percents(self, history: [Published], nurse: Nurse) -> Map<Int, Percent> {
+  var found = Map<Int, Percent>()
+  for payment in @owed(history, nurse).payments {
+    for minute in @paid_minutes(nurse, payment) {
+      expect not found.has(minute)
+      found[minute] = payment.percent
     }
   }
 

@@ -1,135 +1,253 @@
-// Compares the library with a slow model of README.md's rules, which looks at one hour at a time.
+// Compares the library with a slow model of README.md's rules, which looks at one minute at a time.
 // The model takes the pairs of shifts from the statement, since pairing.tests checks those. It has
 // no corrections, which rules.tests covers.
-import ./change_pay
-import ./statement
-import ./histories {
-  Published, Script, has_hour, hours_of, input_of, last_hour, moment, percents, play,
-}
+import ./awards { Premium }
+import ./histories { Duty, Nurse, Published, Script, differing }
+import ./input { Percent }
 
-data ModelEdit {
-  before: List<(Int, Int)>,
-  after: List<(Int, Int)>,
+// `before` and `after` each have one shift or none.
+data ModelChange {
+  edits: List<Int>,
+  version: Int,
+  published: Moment,
+  is_asked: Bool,
+  before: List<Duty>,
+  after: List<Duty>,
   gained: List<Int>,
   lost: List<Int>,
-  notice: Duration,
 }
 
-fn hours_where(is_wanted: fn(Int) -> Bool) -> List<Int> {
-  List.filled_by(last_hour, hour => hour).filter(is_wanted)
+// What one minute is paid, and why.
+data Paid { percent: Percent, premium: Premium, edits: List<Int>, notice_minutes: Int }
+
+// One nurse's pay. `made_up` has the guaranteed minutes that were paid in each period.
+type Model {
+  script: Script,
+  nurse: Nurse,
+  best: Map<Int, Paid> = Map(),
+  made_up: Map<Int, Int> = Map(),
 }
 
-fn tail(hours: [Int], count: Int) -> List<Int> { copy hours.last_items(max(count, 0)) }
+fn tail(minutes: [Int], count: Int) -> List<Int> { copy minutes.sorted().last_items(max(count, 0)) }
 
-fn raise(edit best: List<Int>, hours: [Int], percent: Int) {
-  for hour in hours { best[hour] = max(best[hour], percent) }
+fn Model.notice_minutes(self, one: ModelChange) -> Int {
+  changed = one.before.filter(_ => not one.lost.is_empty())
+    + one.after.filter(_ => not one.gained.is_empty())
+  start = (changed.map(shift => shift.start) + one.gained + one.lost).min()
+    else panic("it changed a minute")
+  (@script.terms.place.moment(start) - one.published).seconds().floor_div(60)
 }
 
-// Counts free hours, up to the minimum rest, going one way from `first`.
-fn rest(worked: [Int], first: Int, step: Int) -> Int {
+fn Model.raise(edit self, one: ModelChange, minutes: [Int], premium: Premium, percent: Percent) {
+  paid = Paid { percent, premium, edits: one.edits, notice_minutes: @notice_minutes(one) }
+  for minute in minutes {
+    if percent > (@best.get(minute)?.percent else 0) { @best[minute] = paid }
+  }
+}
+
+fn longer_shift(one: ModelChange) -> Int {
+  one.after.sum(shift => shift.end - shift.start) - one.before.sum(shift => shift.end - shift.start)
+}
+
+fn more_minutes(one: ModelChange) -> Int { one.gained.size - one.lost.size }
+
+fn Model.pay_notice(edit self, made: [ModelChange]) {
+  lengths_add_up = made.sum(longer_shift) == made.sum(more_minutes)
+    and made.all(one => -one.lost.size <= longer_shift(one) <= one.gained.size)
+  for one in made {
+    longer = if lengths_add_up { longer_shift(one) } else { more_minutes(one) }
+    moved = copy one.gained.sorted().first_items(one.gained.size - max(longer, 0))
+    for band in @script.terms.agreement().notice_bands {
+      if @notice_minutes(one) >= band.under.minutes { continue }
+      @raise(one, moved, :moved, band.moved)
+      @raise(one, tail(one.lost, -longer), :canceled, band.canceled)
+      @raise(one, tail(one.gained, longer), :added, band.added)
+    }
+  }
+}
+
+// The minutes that are worked without one version's paid changes, and with them.
+data Rests { without: Set<Int>, worked: Set<Int>, minimum: Int }
+
+// Counts free minutes, up to the minimum rest, going one way from `first`.
+fn Rests.free(self, worked: Set<Int>, first: Int?, step: Int) -> Int {
+  from = first else return @minimum
   var count = 0
-  while count < 11 and not worked.has(first + count * step) { count += 1 }
+  while count < @minimum and not worked.has(from + count * step) { count += 1 }
   count
 }
 
-fn is_night(hour: Int) -> Bool { hour % 24 == 23 or hour % 24 < 7 }
-
-fn longer_shift(one: ModelEdit) -> Int {
-  one.after.sum(shift => shift.1 - shift.0) - one.before.sum(shift => shift.1 - shift.0)
+fn Rests.lost_at_start(self, one: ModelChange) -> List<Int> {
+  start = one.after[0].start
+  had = @free(@without, one.before.first().map(shift => shift.start - 1), -1)
+  has = @free(@worked, start - 1, -1)
+  one.gained.filter(minute => 0 <= minute - start < had - has)
 }
 
-fn more_hours(one: ModelEdit) -> Int { one.gained.size - one.lost.size }
-
-fn pay_notice_and_nights(edit best: List<Int>, made: ModelEdit, longer: Int) {
-  (moved, canceled, added) = if made.notice < 24h { (25, 50, 40) } else { (5, 15, 10) }
-  extra = tail(made.gained, longer)
-  raise(edit best, tail(made.lost, -longer), canceled)
-  raise(edit best, extra, added)
-  raise(edit best, made.gained.filter(hour => not extra.has(hour)), moved)
-  nights = made.lost.filter(is_night)
-  raise(edit best, tail(nights, nights.size - made.gained.count(is_night)), 20)
-}
-
-fn pay_rest(edit best: List<Int>, made: [ModelEdit], without: [Int], worked: [Int]) {
+fn Model.pay_rest(edit self, made: [ModelChange], without: Set<Int>, worked: Set<Int>) {
+  (limit, share) = @script.terms.rest else return
+  rests = Rests { without, worked, minimum: limit.minutes }
   for one in made {
-    (start, end) = one.after.first() else continue
-    raise(edit best, rest_lost_at_start(one, without, worked), 45)
+    end = (one.after.first() else continue).end
+    @raise(one, rests.lost_at_start(one), :lost_rest, share.percent)
 
-    has = rest(worked, end, 1)
-    had = if one.before.first() is some(shift) { rest(without, shift.1, 1) } else { 11 }
-    next = made.filter(other => other.after.any(shift => shift.0 == end + has))
-    short = had - has - next.sum(other => rest_lost_at_start(other, without, worked).size)
-    raise(edit best, one.gained.filter(hour => hour >= max(start, end - short)), 45)
+    has = rests.free(worked, end, 1)
+    had = rests.free(without, one.before.first()?.end, 1)
+    next = made.filter(other => other.after.any(shift => shift.start == end + has))
+    short = had - has - next.sum(other => rests.lost_at_start(other).size)
+    @raise(one, one.gained.filter(minute => end - short <= minute < end), :lost_rest, share.percent)
   }
 }
 
-fn rest_lost_at_start(one: ModelEdit, without: [Int], worked: [Int]) -> List<Int> {
-  start = one.after[0].0
-  had = if one.before.first() is some(shift) { rest(without, shift.0 - 1, -1) } else { 11 }
-  one.gained.filter(hour => hour - start < had - rest(worked, start - 1, -1))
+fn Model.nights(self, minutes: [Int]) -> List<Int> {
+  (night, _) = @script.terms.night else return []
+  minutes.filter(minute => {
+    (@script.terms.place.clock(minute) - night.from).floor_mod(24 * 60)
+      < (night.to - night.from).floor_mod(24 * 60)
+  })
 }
 
-fn model(history: [Published], edits: [statement.Edit], guaranteed: Int) -> List<Int> {
-  var best = List.filled(last_hour, 0), made_up = [0, 0]
-  for at in 1..history.size {
-    earlier = history[at - 1].shifts
-    later = history[at]
-    var made = List<ModelEdit>()
-    for listed in edits.filter(listed => listed.version == "{at}") {
-      before = [listed.before].filter_map(shift => shift.map(hours_of))
-      after = [listed.after].filter_map(shift => shift.map(hours_of))
-      gained = hours_where(hour => has_hour(after, hour) and not has_hour(earlier, hour))
-      lost = hours_where(hour => has_hour(before, hour) and not has_hour(later.shifts, hour))
-      changed = (before + after).filter(shift => (gained + lost).any(hour => if before.has(shift) {
-        lost.has(hour)
-      } else {
-        gained.has(hour)
-      }))
+fn Model.pay_nights(edit self, made: [ModelChange]) {
+  (_, share) = @script.terms.night else return
+  for one in made {
+    lost = @nights(one.lost)
+    @raise(one, tail(lost, lost.size - @nights(one.gained).size), :lost_night, share.percent)
+  }
+}
 
-      notice = moment(changed.map(shift => shift.0).min() else continue) - later.at
-      if notice < 72h and not (before + after).any(shift => later.asked.has(shift)) {
-        made.push(ModelEdit { before, after, gained, lost, notice })
-      }
-    }
+fn Model.in_period(self, minutes: [Int], period: Int) -> List<Int> {
+  (first_day, days, _) = @script.terms.guarantee else return []
+  minutes.filter(minute => {
+    (@script.terms.place.clock(minute) / (24 * 60) - first_day).floor_div(days) == period
+  })
+}
 
-    worked = hours_where(hour => has_hour(later.shifts, hour))
-    without =
-      hours_where(hour => worked.has(hour) != made.any(one => (one.gained + one.lost).has(hour)))
-    lengths_add_up = made.sum(longer_shift) == made.sum(more_hours)
-      and made.all(one => -one.lost.size <= longer_shift(one) <= one.gained.size)
-    for one in made {
-      pay_notice_and_nights(
-        edit best,
-        one,
-        if lengths_add_up { longer_shift(one) } else { more_hours(one) },
-      )
-    }
-
-    pay_rest(edit best, made, without, worked)
-
-    for period in 0..2 {
-      short_now = guaranteed - worked.count(hour => hour / 48 == period)
-      short_anyway = guaranteed - without.count(hour => hour / 48 == period)
-      var owed = short_now - max(short_anyway, made_up[period])
-      for one in reverse made {
-        lost = one.lost.filter(hour => hour / 48 == period)
-        taken = tail(lost, min(owed, lost.size - one.gained.count(hour => hour / 48 == period)))
-        raise(edit best, taken, 100)
-        owed -= taken.size
-        made_up[period] += taken.size
-      }
+fn Model.pay_guarantee(edit self, made: [ModelChange], without: Set<Int>, worked: Set<Int>) {
+  (_, _, share) = @script.terms.guarantee else return
+  guaranteed = @script.guaranteed_minutes(@nurse)
+  for period in -2..=3 {
+    short_now = guaranteed - @in_period(worked.keys(), period).size
+    short_anyway = guaranteed - @in_period(without.keys(), period).size
+    var owed = short_now - max(short_anyway, @made_up.get(period) else 0)
+    for one in reverse made {
+      lost = @in_period(one.lost, period)
+      taken = tail(lost, min(owed, lost.size - @in_period(one.gained, period).size))
+      @raise(one, taken, :guarantee, share.percent)
+      owed -= taken.size
+      @made_up.get_or_insert(period, 0) += taken.size
     }
   }
-
-  best
 }
 
-test "every hour is paid what the model says" (script: Script) {
-  history = play(script)
-  var given = input_of(history, script.guaranteed)
-  given.agreement.correction_window.minutes = 0
-  owed = change_pay.calculate(given).people[0]
-  expected = model(history, owed.edits, script.guaranteed)
-  expect percents(owed) == expected
-  expect owed.total.units == expected.sum() * 60
+fn apply(edit worked: Set<Int>, changes: [ModelChange]) {
+  for one in changes {
+    for minute in one.lost { _ = worked.swap_remove(minute) }
+    worked.extend(one.gained)
+  }
+}
+
+fn model(script: Script, history: [Published], nurse: Nurse) -> Map<Int, Paid> {
+  changes = changes_of(script, history, nurse).filter(one => one.gained.size + one.lost.size > 0)
+  bands = script.terms.agreement().notice_bands
+  posted = history[0].shifts.filter(shift => shift.nurse == nurse)
+  var pay = Model { script, nurse }, worked = Set.of(posted.flat_map(shift => shift.minutes()))
+  for version in 1..history.size {
+    all = changes.filter(one => one.version == version)
+    made = all.filter(one => {
+      not one.is_asked and bands.any(band => pay.notice_minutes(one) < band.under.minutes)
+    })
+
+    apply(edit worked, all.filter(one => not made.has(one)))
+    if made.is_empty() { continue }
+    without = worked
+    apply(edit worked, made)
+    pay.pay_notice(made)
+    pay.pay_rest(made, without, worked)
+    pay.pay_nights(made)
+    pay.pay_guarantee(made, without, worked)
+  }
+
+  pay.best
+}
+
+// Returns a change for each of the statement's edits.
+fn changes_of(script: Script, history: [Published], nurse: Nurse) -> List<ModelChange> {
+  script.owed(history, nurse).edits.map(listed => {
+    version = listed.version.to_int() else panic("a version's id is its position")
+    before = [listed.before].filter_map(shift => shift.map(it => script.duty(nurse, it)))
+    after = [listed.after].filter_map(shift => shift.map(it => script.duty(nurse, it)))
+    ModelChange {
+      edits: [listed.number],
+      version,
+      published: history[version].at,
+      is_asked: (before + after).any(shift => history[version].asked.has((nurse.name, shift))),
+      before,
+      after,
+      gained: minutes_outside(after, history[version - 1]),
+      lost: minutes_outside(before, history[version]),
+    }
+  })
+}
+
+fn minutes_outside(shifts: [Duty], roster: Published) -> List<Int> {
+  shifts.flat_map(
+    shift => shift.minutes().filter(minute => not roster.has_minute(shift.nurse, minute))
+  )
+}
+
+pub fn expect_model(script: Script, history: [Published], nurse: Nurse) {
+  owed = script.owed(history, nurse)
+  var expected = model(script, history, nurse)
+
+  // Exact amounts are in 60,000,000ths of a cent.
+  exact_total = expected.values().sum(paid => paid.percent.units) * nurse.rate.units
+  expect owed.total.units == (exact_total + 30_000_000) / 60_000_000
+  for payment in owed.payments {
+    minutes = script.paid_minutes(nurse, payment)
+    exact = minutes.size * payment.percent.units * nurse.rate.units
+    expect payment.minutes == minutes.size
+    expect (payment.amount.units * 60_000_000 - exact).abs() < 60_000_000
+    paid = Paid {
+      percent: payment.percent,
+      premium: payment.premium,
+      edits: payment.edits,
+      notice_minutes: payment.notice_minutes,
+    }
+
+    for minute in minutes { expect expected.swap_remove(minute) == paid }
+  }
+
+  expect expected.is_empty()
+}
+
+test "every minute is paid what the model says, for the same edits" (generated: Script) {
+  var script = generated
+  script.terms.window = :no_window
+  for nurse in Nurse.all { expect_model(script, script.play(), nurse) }
+}
+
+test "the edits list each shift that was removed or added, and who asked for it" (script: Script) {
+  history = script.play()
+  for nurse in Nurse.all {
+    listed = script.owed(history, nurse).edits
+    changes = changes_of(script, history, nurse)
+    for version in 1..history.size {
+      made = changes.filter(one => one.version == version)
+      edited = differing(history[version - 1].shifts, history[version].shifts)
+        .filter(shift => shift.nurse == nurse)
+      expect made.sum(one => one.before.size + one.after.size) == edited.size
+      for shift in edited {
+        is_added = history[version].shifts.has(shift)
+        expect made.any(one => (if is_added { one.after } else { one.before }).has(shift))
+      }
+    }
+
+    for at, one in changes {
+      asked = history[one.version].asked.filter(((_, shift)) => (one.before + one.after).has(shift))
+      expect listed[at].requested_by.sorted()
+        == Set.of(asked.map(((name, _)) => name)).keys().sorted()
+      outcome = listed[at].outcome
+      if outcome != :withdrawn { expect (outcome == :requested) == one.is_asked }
+    }
+  }
 }

@@ -1,109 +1,136 @@
 // Tries NOTES.md's rules on generated histories, with corrections and every premium.
-import ./change_pay
-import ./histories {
-  Published, Script, differing, has_hour, hours_of, input_of, last_hour, moment, percents, play,
-}
-import ./statement { Compensation }
+import ./histories { Nurse, Published, Script, differing }
 
-fn owed_for(history: [Published], script: Script) -> Compensation {
-  change_pay.calculate(input_of(history, script.guaranteed)).people[0]
-}
+fn window_of(script: Script) -> Duration { 1m * script.terms.window.minutes }
 
-test "someone who asks for every change is paid nothing" (script: Script) {
-  var history = play(script)
-  for at in 1..history.size {
-    history[at].asked = differing(history[at - 1].shifts, history[at].shifts)
+// Returns a version in which the nurse also asked for every edit.
+fn asked_by(nurse: Nurse, history: [Published], at: Int) -> Published {
+  edited = differing(history[at - 1].shifts, history[at].shifts)
+  Published {
+    ..history[at],
+    asked: history[at].asked + edited.map(shift => (Text(nurse.name), shift)),
   }
-
-  expect owed_for(history, script).payments.is_empty()
 }
 
-test "a version after the window lowers no hour's pay, and a request raises none" (script: Script) {
-  var history = play(script)
-  for at in 1..history.size {
-    if history[at].at - history[at - 1].at <= 30m { continue }
-    earned = percents(owed_for(history[..at], script))
-    later = percents(owed_for(history, script))
-    for hour, percent in earned { expect later[hour] >= percent }
+test "someone who asks for every change is paid nothing" (script: Script, nurse: Nurse) {
+  var history = script.play()
+  for at in 1..history.size { history[at] = asked_by(nurse, history, at) }
+  expect script.owed(history, nurse).payments.is_empty()
+}
 
-    asked = differing(history[at - 1].shifts, history[at].shifts)
-    expect percents(owed_for(history[..at] + [Published { ..history[at], asked }], script))
-      == earned
+test "a colleague's shifts and requests change nobody's pay" (script: Script, nurse: Nurse) {
+  history = script.play()
+  alone = history.map(version => Published {
+    at: version.at,
+    shifts: version.shifts.filter(shift => shift.nurse == nurse).reversed(),
+    asked: version.asked.filter(((name, shift)) => name == nurse.name and shift.nurse == nurse),
+  })
+
+  expect script.owed(alone, nurse).payments == script.owed(history, nurse).payments
+}
+
+test "a version after the window lowers no minute's pay, and a request raises none" (
+  script: Script,
+  nurse: Nurse,
+) {
+  history = script.play()
+  later = script.percents(history, nurse)
+  for at in 1..history.size {
+    if history[at].at - history[at - 1].at <= window_of(script) { continue }
+    earned = script.percents(history[..at], nurse)
+    for minute, percent in earned { expect (later.get(minute) else 0) >= percent }
+    expect script.percents(history[..at] + [asked_by(nurse, history, at)], nurse) == earned
   }
 }
 
 test "any mistake that's withdrawn in the window changes nobody's pay" (
   script: Script,
   mistake: Script,
+  nurse: Nurse,
 ) {
-  history = play(script)
-  wrong = play(mistake).last() else panic("a history has a posted roster")
+  history = script.play()
+  wrong = mistake.play().last() else panic("a history has a posted roster")
   for at in 1..history.size {
     if history[at].at - history[at - 1].at < 2h { continue }
-    slip = Published { at: history[at].at - 35m, shifts: wrong.shifts }
     fix = Published { at: history[at].at - 5m, shifts: history[at - 1].shifts }
+    slip = Published { at: fix.at - window_of(script), shifts: wrong.shifts }
     with_slip = history[..at] + [slip, fix] + history[at..]
-    expect percents(owed_for(with_slip, script)) == percents(owed_for(history, script))
+    expect script.percents(with_slip, nurse) == script.percents(history, nurse)
   }
 }
 
-// Returns the versions that changed an hour, without the pairs that changed it back in the window.
-fn lasting_changes(history: [Published], hour: Int) -> List<Int> {
-  var versions = List<Int>()
+// Returns the versions that changed each minute, without the pairs that changed it back in the
+// window. A minute that's left with none is left out.
+fn lasting_changes(history: [Published], nurse: Nurse, window: Duration) -> Map<Int, List<Int>> {
+  var changes = Map<Int, List<Int>>()
   for at in 1..history.size {
-    if has_hour(history[at - 1].shifts, hour) == has_hour(history[at].shifts, hour) { continue }
-    if versions.last() is some(last) and history[at].at - history[last].at <= 30m {
-      _ = versions.pop()
-    } else {
-      versions.push(at)
+    for shift in differing(history[at - 1].shifts, history[at].shifts) {
+      if shift.nurse != nurse { continue }
+      for minute in shift.start..shift.end {
+        if history[at - 1].has_minute(nurse, minute) == history[at].has_minute(nurse, minute) {
+          continue
+        }
+
+        edit versions = changes.get_or_insert(minute, [])
+        if versions.last() is some(last) and history[at].at - history[last].at <= window {
+          _ = versions.pop()
+        } else {
+          versions.push(at)
+        }
+      }
     }
   }
 
-  versions
+  changes.retain((_, versions) => not versions.is_empty())
+  changes
 }
 
-test "the employer pays for the hours that stay changed, and for no others" (script: Script) {
-  history = play(script).map(version => Published { ..version, asked: [] })
-  owed = owed_for(history, script)
-  for hour, percent in percents(owed) {
-    versions = lasting_changes(history, hour)
-    if versions.is_empty() { expect percent == 0 }
+test "the employer pays for the minutes that stay changed, and for no others" (
+  script: Script,
+  nurse: Nurse,
+) {
+  history = script.play().map(version => Published { ..version, asked: [] })
+  paid = script.percents(history, nurse)
+  changes = lasting_changes(history, nurse, window_of(script))
+  for minute, _ in paid { expect changes.has(minute) }
+  for minute, versions in changes {
     for at in versions {
-      if has_hour(history[at].shifts, hour) and moment(hour) - history[at].at < 24h {
-        expect percent >= 25
+      notice = script.terms.place.moment(minute) - history[at].at
+      if history[at].has_minute(nurse, minute) and notice < 24h {
+        expect (paid.get(minute) else 0) >= 25
       }
     }
   }
 }
 
-test "hours that are lost at short notice and never replaced are paid as canceled" (
+test "minutes that are lost at short notice and never replaced are paid as canceled" (
   script: Script,
+  nurse: Nurse,
 ) {
   // With every version published after the shifts, none has any notice.
-  history = play(script).map(version => Published { ..version, at: version.at + 200h, asked: [] })
-  owed = owed_for(history, script)
-  kept = history[history.size - 1].shifts
-  has_new_hours = List.filled_by(last_hour, hour => hour).any(hour => {
-    lasting_changes(history, hour).any(at => has_hour(history[at].shifts, hour))
-  })
-
-  if has_new_hours { return }
-  for hour, percent in percents(owed) {
-    if has_hour(history[0].shifts, hour) and not has_hour(kept, hour) { expect percent >= 50 }
-  }
+  history = script.play().map(version => Published { ..version, at: version.at + 200h, asked: [] })
+  paid = script.percents(history, nurse)
+  changes = lasting_changes(history, nurse, window_of(script))
+  has_new_minutes =
+    changes.any((minute, versions) => versions.any(at => history[at].has_minute(nurse, minute)))
+  if has_new_minutes { return }
+  for minute, _ in changes { expect (paid.get(minute) else 0) >= 50 }
 }
 
-test "each payment names edits that weren't asked for, and that touch its hours" (script: Script) {
-  history = play(script)
-  owed = owed_for(history, script)
+test "each payment names edits that weren't asked for, and that touch its minutes" (
+  script: Script,
+  nurse: Nurse,
+) {
+  owed = script.owed(script.play(), nurse)
   expect owed.total == owed.payments.sum(payment => payment.amount)
   for payment in owed.payments {
     causes = payment.edits.map(number => owed.edits[number - 1])
-    expect causes.all(cause => cause.outcome == :paid and cause.requested_by.is_empty())
-    shifts =
-      causes.flat_map(cause => [cause.before, cause.after]).filter_map(shift => shift.map(hours_of))
-    for (start, end) in payment.times.map(hours_of) {
-      for hour in start..end { expect has_hour(shifts, hour) }
+    expect causes.all(cause => cause.outcome == :paid and not cause.requested_by.has(nurse.name))
+    shifts = causes
+      .flat_map(cause => [cause.before, cause.after])
+      .filter_map(shift => shift.map(it => script.duty(nurse, it)))
+    for minute in script.paid_minutes(nurse, payment) {
+      expect shifts.any(shift => shift.start <= minute < shift.end)
     }
   }
 }
