@@ -42,6 +42,8 @@ Edits
 
 Corrections
 - The window includes its last moment. Each minute has its own, which republishing doesn't extend.
+- If the employer exactly reverses its own edit within the window, neither was ever made, so they
+  withdraw nothing else. Of three edits that go back and forth, the first two cancel out.
 - After the window, a withdrawal is a new change, and can earn premiums of its own.
 - If the employer partly withdraws its edit within the window, by changing the same shift again, the
   two are paid as one change from the first times to the last, with notice from the correction.

@@ -32,10 +32,48 @@ spec fn only_withdrawn(before: [Edit], after: [Edit], window: Duration) -> Bool 
 }
 
 // If one edit changes a minute and another changes it back within the window, neither counts as
-// having changed it. Each minute's window starts when it's changed, so publishing again doesn't
-// extend it. The edits have to be in order of publication.
+// having changed it. The edits have to be in order of publication.
 pub fn erase_withdrawn(edit published: List<Edit>, window: Duration) {
   // A changed minute only stops counting if an opposite edit was published within the window.
+  claim only_withdrawn(old published, published, window)
+
+  erase_reversed(edit published, window)
+  erase_changed_back(edit published, window)
+}
+
+// Erases the employer's mistakes that it reversed exactly. This comes first, so that such a mistake
+// doesn't withdraw any of an earlier edit, which would leave the reversal to be paid as a new one.
+fn erase_reversed(edit published: List<Edit>, window: Duration) {
+  claim only_withdrawn(old published, published, window)
+
+  for later in 0..published.size {
+    earlier = reversed_by(published, later, window) else continue
+    erase_all(edit published[earlier])
+    erase_all(edit published[later])
+    published[later].withdraws.push(earlier)
+  }
+}
+
+// Returns the last edit that changed any of a later one's minutes the other way, if it's in the
+// window, changed just those minutes, and neither was asked for.
+fn reversed_by(published: [Edit], later: Size, window: Duration) -> Size? {
+  fix = published[later]
+  if fix.is_requested { return none }
+  for earlier in reverse 0..later {
+    mistake = published[earlier]
+    if fix.published - mistake.published > window { break }
+    given_back = fix.gained.intersection(mistake.lost)
+    taken_back = fix.lost.intersection(mistake.gained)
+    if given_back.is_empty() and taken_back.is_empty() { continue }
+    is_exact = fix.gained == mistake.lost and fix.lost == mistake.gained
+    return if is_exact and not mistake.is_requested { earlier } else { none }
+  }
+
+  none
+}
+
+// Each minute's window starts when it's changed, so publishing again doesn't extend it.
+fn erase_changed_back(edit published: List<Edit>, window: Duration) {
   claim only_withdrawn(old published, published, window)
 
   for later in 0..published.size {
@@ -75,4 +113,9 @@ fn can_withdraw(later: Edit, earlier: Edit) -> Bool {
 fn erase(edit found: Edit, gained: MinuteSet, lost: MinuteSet) {
   found.gained = found.gained.without(gained)
   found.lost = found.lost.without(lost)
+}
+
+fn erase_all(edit found: Edit) {
+  found.gained = MinuteSet.new()
+  found.lost = MinuteSet.new()
 }

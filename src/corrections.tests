@@ -73,3 +73,47 @@ test "undoing a swap is the employer's change, once the window has passed" {
   expect pay(sample([posted(day), swapped, version("09 12:30", day)])) == ""
   expect pay(sample([posted(day), swapped, version("09 12:31", day)])) == "ann #2 moved 8h 120.00"
 }
+
+test "a mistake that's reversed in its window leaves an earlier move as it was" {
+  late = "ann 10 15:00-23:00"
+  given = sample([
+    posted(day),
+    version("09 12:00", late),
+    version("09 12:25", each("", "ann 10 23:00-07:00", "ann 10 15:00-16:00")),
+    version(each("09 12:26", "09 12:55"), late),
+  ])
+
+  expect pay(given) == "ann #1 moved 8h 120.00"
+}
+
+test "losing a swap by mistake, and putting it back, doesn't make it the employer's" {
+  late = "ann 10 15:00-23:00"
+  swapped = asked(version("09 12:00", late), "ann", "{day}, {late}")
+  given = sample([posted(day), swapped, version("09 12:10", day), version("09 12:20", late)])
+  expect pay(given) == ""
+  expect outcomes(given) == "move requested, move withdrawn, move correction"
+}
+
+test "asking for a change that the employer withdrew doesn't bring its premium back" {
+  given = sample([
+    posted(day),
+    version("09 12:00", ""),
+    version("09 12:25", day),
+    asked(version("09 12:50", ""), "ann", day),
+  ])
+
+  expect pay(given) == ""
+}
+
+test "a correction that's reversed doesn't hold the window open" {
+  shorter = "ann 10 07:00-11:00"
+  given = sample([
+    posted(day),
+    version("09 12:00", ""),
+    version("09 12:25", shorter),
+    version("09 12:30", ""),
+    version("09 12:35", shorter),
+  ])
+
+  expect pay(given) == "ann #1 canceled 8h 240.00"
+}

@@ -6,7 +6,7 @@ import ./histories { Duty, Nurse, Published, Script, differing }
 import ./input { Percent }
 
 // `before` and `after` each have one shift or none.
-data ModelChange {
+pub data ModelChange {
   edits: List<Int>,
   version: Int,
   published: Moment,
@@ -15,6 +15,13 @@ data ModelChange {
   after: List<Duty>,
   gained: List<Int>,
   lost: List<Int>,
+}
+
+pub fn ModelChange.reverses(self, earlier: ModelChange, window: Duration) -> Bool {
+  not (@is_asked or earlier.is_asked)
+    and @published - earlier.published <= window
+    and @gained.size + @lost.size > 0
+    and (@gained, @lost) == (earlier.lost, earlier.gained)
 }
 
 // What one minute is paid, and why.
@@ -171,7 +178,7 @@ fn model(script: Script, history: [Published], nurse: Nurse) -> Map<Int, Paid> {
 }
 
 // Returns a change for each of the statement's edits.
-fn changes_of(script: Script, history: [Published], nurse: Nurse) -> List<ModelChange> {
+pub fn changes_of(script: Script, history: [Published], nurse: Nurse) -> List<ModelChange> {
   script.owed(history, nurse).edits.map(listed => {
     version = listed.version.to_int() else panic("a version's id is its position")
     before = [listed.before].filter_map(shift => shift.map(it => script.duty(nurse, it)))
@@ -187,6 +194,22 @@ fn changes_of(script: Script, history: [Published], nurse: Nurse) -> List<ModelC
       lost: minutes_outside(before, history[version]),
     }
   })
+}
+
+// Returns the changes that the employer reversed exactly, and those that reversed them.
+pub fn reversals(changes: [ModelChange], window: Duration) -> List<ModelChange> {
+  var standing = List<ModelChange>(), found = List<ModelChange>()
+  for one in changes {
+    minutes = Set.of(one.gained + one.lost)
+    last = standing.find_last_where(other => (other.gained + other.lost).any(it => minutes.has(it)))
+    if last is some(at) and one.reverses(standing[at], window) {
+      found += [standing.remove(at), one]
+    } else {
+      standing.push(one)
+    }
+  }
+
+  found
 }
 
 fn minutes_outside(shifts: [Duty], roster: Published) -> List<Int> {

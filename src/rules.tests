@@ -1,5 +1,7 @@
 // Tries NOTES.md's rules on generated histories, with corrections and every premium.
-import ./histories { Nurse, Published, Script, differing }
+import ./histories { Actions, Nurse, Published, Script, differing }
+import ./model
+import ./statement { Payment }
 
 fn window_of(script: Script) -> Duration { 1m * script.terms.window.minutes }
 
@@ -59,24 +61,60 @@ test "any mistake that's withdrawn in the window changes nobody's pay" (
   }
 }
 
-// Returns the versions that changed each minute, without the pairs that changed it back in the
-// window. A minute that's left with none is left out.
-fn lasting_changes(history: [Published], nurse: Nurse, window: Duration) -> Map<Int, List<Int>> {
+// Returns the payments without their edits' numbers, which any edit in between would shift.
+fn unnumbered(script: Script, history: [Published], nurse: Nurse) -> List<Payment> {
+  script.owed(history, nurse).payments.map(payment => Payment { ..payment, edits: [] })
+}
+
+test "nor does a mistake that's made and withdrawn among other corrections" (
+  script: Script,
+  mistake: Actions,
+  nurse: Nurse,
+) {
+  history = script.play()
+  for at in 1..=history.size {
+    previous = history[at - 1]
+    next_at = history.get(at)?.at else previous.at + 24h
+    var slip = Published { at: min(previous.at + 20m, next_at), shifts: previous.shifts }
+    for (action, _) in mistake {
+      histories.apply(edit slip.shifts, action, history[max(at - 2, 0)].shifts)
+    }
+
+    fix = Published { at: min(slip.at + window_of(script), next_at), shifts: previous.shifts }
+    with_slip = history[..at] + [slip, fix] + history[at..]
+
+    // To reverse the employer's last edit isn't a mistake but a withdrawal, and the "fix" then
+    // makes that edit again, with less notice. The model has the pay for that.
+    edits = model.changes_of(script, with_slip, nurse)
+    is_withdrawal = edits.any(
+      later => later.version == at and edits.any(earlier => {
+        earlier.version < at and later.reverses(earlier, window_of(script))
+      })
+    )
+
+    if is_withdrawal { continue }
+    expect unnumbered(script, with_slip, nurse) == unnumbered(script, history, nurse)
+  }
+}
+
+// Returns the versions that changed each minute, without the edits that were exactly reversed in
+// the window, or the other pairs that changed it back in it. A minute that has none is left out.
+fn lasting_changes(script: Script, history: [Published], nurse: Nurse) -> Map<Int, List<Int>> {
+  window = window_of(script)
+  reversals = model.reversals(model.changes_of(script, history, nurse), window)
   var changes = Map<Int, List<Int>>()
   for at in 1..history.size {
-    for shift in differing(history[at - 1].shifts, history[at].shifts) {
-      if shift.nurse != nurse { continue }
-      for minute in shift.start..shift.end {
-        if history[at - 1].has_minute(nurse, minute) == history[at].has_minute(nurse, minute) {
-          continue
-        }
-
-        edit versions = changes.get_or_insert(minute, [])
-        if versions.last() is some(last) and history[at].at - history[last].at <= window {
-          _ = versions.pop()
-        } else {
-          versions.push(at)
-        }
+    undone =
+      Set.of(reversals.filter(one => one.version == at).flat_map(one => one.gained + one.lost))
+    edited = differing(history[at - 1].shifts, history[at].shifts)
+    for minute in edited.filter(shift => shift.nurse == nurse).flat_map(shift => shift.minutes()) {
+      is_same = history[at - 1].has_minute(nurse, minute) == history[at].has_minute(nurse, minute)
+      if is_same or undone.has(minute) { continue }
+      edit versions = changes.get_or_insert(minute, [])
+      if versions.last() is some(last) and history[at].at - history[last].at <= window {
+        _ = versions.pop()
+      } else {
+        versions.push(at)
       }
     }
   }
@@ -91,7 +129,7 @@ test "the employer pays for the minutes that stay changed, and for no others" (
 ) {
   history = script.play().map(version => Published { ..version, asked: [] })
   paid = script.percents(history, nurse)
-  changes = lasting_changes(history, nurse, window_of(script))
+  changes = lasting_changes(script, history, nurse)
   for minute, _ in paid { expect changes.has(minute) }
   for minute, versions in changes {
     for at in versions {
@@ -110,7 +148,7 @@ test "minutes that are lost at short notice and never replaced are paid as cance
   // With every version published after the shifts, none has any notice.
   history = script.play().map(version => Published { ..version, at: version.at + 200h, asked: [] })
   paid = script.percents(history, nurse)
-  changes = lasting_changes(history, nurse, window_of(script))
+  changes = lasting_changes(script, history, nurse)
   has_new_minutes =
     changes.any((minute, versions) => versions.any(at => history[at].has_minute(nurse, minute)))
   if has_new_minutes { return }
