@@ -1,4 +1,5 @@
 // Builds generated histories of Ann's and Bo's rosters, over the three days of agreements.tests.
+import random { Rng }
 import ./agreements { Place, Terms }
 import ./change_pay
 import ./clock_times { Length }
@@ -45,9 +46,12 @@ pub type Action =
 // Who asked for an action. Its owner is whoever had the shift that it picked, or got the new one.
 pub type Asker = nobody | employer | owner | colleague | both
 
+// The first four are within a 30-minute window.
 pub table Wait   | duration: Duration {
   most_of_window | 25m
   brief          | 5m
+  whole_window   | 30m
+  at_once        | 0m
   past_window    | 30m + 1s
   half_day       | 12h
   day            | 24h
@@ -56,7 +60,16 @@ pub table Wait   | duration: Duration {
 pub type Actions = List<(Action, Asker)> where 1 <= it.size <= 3
 pub type Posted = List<NewShift> where it.size <= 8
 pub type Updates = List<(Wait, Actions)> where it.size <= 6
-pub data Script { terms: Terms, guaranteed: [Guaranteed; 2], posted: Posted, updates: Updates }
+
+// Generated values lean toward short shifts and few edits. So `rush` is a seed for more, mostly
+// made to one shift in quick succession.
+pub data Script {
+  terms: Terms,
+  guaranteed: [Guaranteed; 2],
+  posted: Posted,
+  updates: Updates,
+  rush: u64?,
+}
 
 // A shift, from its first minute to the minute after its last.
 pub data Duty { nurse: Nurse, start: Int, end: Int }
@@ -83,11 +96,53 @@ fn NewShift.duty(self) -> Duty {
   Duty { nurse: @nurse, start, end: start + @hours * 60 }
 }
 
+fn draw<T: Copy>(edit rng: Rng, items: [T]) -> T { rng.choice(items) else panic("there are some") }
+
+fn draw_part(edit rng: Rng) -> Part {
+  if rng.chance(0.7) { :whole } else { draw(edit rng, Part.all) }
+}
+
+fn draw_shift(edit rng: Rng) -> NewShift {
+  NewShift {
+    nurse: draw(edit rng, Nurse.all),
+    start: rng.below(61),
+    hours: 1 + rng.below(12),
+    part: draw_part(edit rng),
+  }
+}
+
+fn draw_action(edit rng: Rng) -> (Action, Asker) {
+  pick = if rng.chance(0.7) { 0 } else { rng.below(8) }
+  action: Action = match rng.below(12) {
+    0 => :add(draw_shift(edit rng))
+    1 => :cancel(pick)
+    2 => :swap(pick)
+    3 | 4 => :undo
+    5 | 6 => :resize(pick, 1 + rng.below(12), draw_part(edit rng))
+    else => :move(pick, rng.below(25) - 12, draw_part(edit rng))
+  }
+
+  (action, if rng.chance(0.7) { :nobody } else { draw(edit rng, Asker.all) })
+}
+
+fn add_rush(seed: u64, edit posted: List<NewShift>, edit updates: List<(Wait, Actions)>) {
+  var rng = random.new(seed)
+  for _ in 0..1 + rng.below(6) { posted.push(draw_shift(edit rng)) }
+  for _ in 0..3 + rng.below(3) {
+    wait = Wait.all[rng.below(if rng.chance(0.8) { 4 } else { Wait.all.size })]
+    var actions: List<(Action, Asker)> = [draw_action(edit rng)]
+    if rng.chance(0.3) { actions.push(draw_action(edit rng)) }
+    updates.push((wait, actions))
+  }
+}
+
 pub fn Script.play(self) -> List<Published> {
+  var posted: List<NewShift> = @posted, updates: List<(Wait, Actions)> = @updates
+  if @rush is some(seed) { add_rush(seed, edit posted, edit updates) }
   var shifts = List<Duty>(), now = @terms.place.moment(-24 * 60 - 30)
-  for new in @posted { add(edit shifts, new.duty()) }
+  for new in posted { add(edit shifts, new.duty()) }
   var history: List<Published> = [Published { at: now, shifts }]
-  for (wait, actions) in @updates {
+  for (wait, actions) in updates {
     now += wait.duration
     previous = history[history.size - 1].shifts
     var asked = List<(Text, Duty)>()

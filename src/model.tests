@@ -1,6 +1,5 @@
 // Compares the library with a slow model of README.md's rules, which looks at one minute at a time.
-// The model takes the pairs of shifts from the statement, since pairing.tests checks those. It has
-// no corrections, which rules.tests covers.
+// The model takes the pairs of shifts from the statement, since pairing.tests checks those.
 import ./awards { Premium }
 import ./histories { Duty, Nurse, Published, Script, differing }
 import ./input { Percent }
@@ -15,6 +14,7 @@ pub data ModelChange {
   after: List<Duty>,
   gained: List<Int>,
   lost: List<Int>,
+  withdraws: List<Int> = [],
 }
 
 pub fn ModelChange.reverses(self, earlier: ModelChange, window: Duration) -> Bool {
@@ -154,7 +154,7 @@ fn apply(edit worked: Set<Int>, changes: [ModelChange]) {
 }
 
 fn model(script: Script, history: [Published], nurse: Nurse) -> Map<Int, Paid> {
-  changes = changes_of(script, history, nurse).filter(one => one.gained.size + one.lost.size > 0)
+  changes = corrected(changes_of(script, history, nurse), 1m * script.terms.window.minutes)
   bands = script.terms.agreement().notice_bands
   posted = history[0].shifts.filter(shift => shift.nurse == nurse)
   var pay = Model { script, nurse }, worked = Set.of(posted.flat_map(shift => shift.minutes()))
@@ -212,6 +212,58 @@ pub fn reversals(changes: [ModelChange], window: Duration) -> List<ModelChange> 
   found
 }
 
+// Follows each minute through the edits, and takes it out of any two that cancel out.
+fn without_withdrawn(edits: [ModelChange], window: Duration) -> List<ModelChange> {
+  reversed = reversals(edits, window)
+  var left = edits.filter(one => not reversed.has(one)), changed_by = Map<Int, List<Int>>()
+  for at, one in copy left {
+    for minute in one.gained + one.lost {
+      edit standing = changed_by.get_or_insert(minute, [])
+      if standing.last() is some(last)
+          and one.published - left[last].published <= window
+          and (not one.is_asked
+            or (one.before, one.after) == (left[last].after, left[last].before)) {
+        _ = standing.pop()
+        left[at].withdraws.push_unique(left[last].edits[0])
+      } else {
+        standing.push(at)
+      }
+    }
+  }
+
+  for at in 0..left.size {
+    left[at].gained.retain(minute => changed_by[minute].has(at))
+    left[at].lost.retain(minute => changed_by[minute].has(at))
+  }
+
+  left
+}
+
+// Joins each of the employer's corrections to the change that it corrects.
+fn corrected(edits: [ModelChange], window: Duration) -> List<ModelChange> {
+  var changes = List<ModelChange>()
+  for one in without_withdrawn(edits, window) {
+    found = changes.find_last_where(change => {
+      not (one.is_asked or change.is_asked)
+        and change.after == one.before
+        and one.withdraws.any(number => change.edits.has(number))
+        and one.published - edits[change.edits[0] - 1].published <= window
+    })
+
+    if found is some(at) {
+      changes[at].edits += one.edits
+      changes[at].published = one.published
+      changes[at].after = one.after
+      changes[at].gained += one.gained
+      changes[at].lost += one.lost
+    } else {
+      changes.push(one)
+    }
+  }
+
+  changes.filter(one => one.gained.size + one.lost.size > 0)
+}
+
 fn minutes_outside(shifts: [Duty], roster: Published) -> List<Int> {
   shifts.flat_map(
     shift => shift.minutes().filter(minute => not roster.has_minute(shift.nurse, minute))
@@ -243,9 +295,7 @@ pub fn expect_model(script: Script, history: [Published], nurse: Nurse) {
   expect expected.is_empty()
 }
 
-test "every minute is paid what the model says, for the same edits" (generated: Script) {
-  var script = generated
-  script.terms.window = :no_window
+test "every minute is paid what the model says, for the same edits" (script: Script) {
   for nurse in Nurse.all { expect_model(script, script.play(), nurse) }
 }
 
