@@ -48,6 +48,9 @@ Corrections
 - If the employer partly withdraws its edit within the window, by changing the same shift again, the
   two are paid as one change from the first times to the last, with notice from the correction.
   A cancellation and a later addition that share no minute stay separate.
+- An edit that's in time for a correction, but too late for the first edit, joins them only if it
+  just replaces the minutes that it withdraws. It can't have more of them, in all or in any pay
+  period, make up for a lost night, or give back a minute that was lost since the first edit.
 - A person's own request withdraws an edit only if it exactly reverses it.
 
 Premiums

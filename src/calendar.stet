@@ -2,6 +2,7 @@
 import time
 import zone
 import ./clock_times { minute_of, moment_of }
+import ./input { Guarantee, Night }
 import ./minutes { MinuteSet, Span }
 
 const minutes_per_day = 24 * 60
@@ -56,8 +57,18 @@ pub fn between_times(set: MinuteSet, time_zone: zone.Zone, from: Int, to: Int) -
   MinuteSet.of(found)
 }
 
+pub fn nights(set: MinuteSet, night: Night, time_zone: zone.Zone) -> MinuteSet {
+  from = night.from.hour * 60 + night.from.minute
+  to = night.to.hour * 60 + night.to.minute
+  between_times(set, time_zone, from, to)
+}
+
 // Pay periods of `days` days, which start at local midnight. Period 0 starts on `first_day`.
 pub data Periods { time_zone: read zone.Zone, first_day: time.Date, days: Int } where days >= 1
+
+pub fn Periods.of(rule: Guarantee, time_zone: zone.Zone) -> Periods {
+  Periods { time_zone, first_day: rule.period_start, days: rule.period_days }
+}
 
 // Sorts minutes by their period's number.
 pub fn Periods.split(self, set: MinuteSet) -> Map<Int, MinuteSet> {

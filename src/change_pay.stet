@@ -72,9 +72,8 @@ fn compensate(given: Input, time_zone: zone.Zone, history: [Roster], at: Size) -
   person = given.staff[at]
   agreement = given.agreement
   var published = edits.of_person(history, at, person.id, agreement.move_within.minutes)
-  window = agreement.correction_window.duration()
-  corrections.erase_withdrawn(edit published, window)
-  unrequested = changes.unrequested(published, window)
+  corrections.erase_withdrawn(edit published, agreement.correction_window.duration())
+  unrequested = changes.unrequested(published, agreement, time_zone)
   posted = MinuteSet.of(history[0].shifts[at])
   earned = premiums.earned(person, posted, published, unrequested, agreement, time_zone)
   kept = awards.keep_highest(earned).sorted_by(award => award.change)
@@ -141,7 +140,7 @@ fn outcomes_of(
   var outcomes = List.filled(published.size, Outcome.no_premium)
   for at, found in published {
     if found.changes_nothing() and not found.withdraws.is_empty() { outcomes[at] = :correction }
-    for index in found.withdraws {
+    for index, _ in found.withdraws {
       if published[index].changes_nothing() { outcomes[index] = :withdrawn }
     }
 

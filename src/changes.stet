@@ -1,6 +1,9 @@
 // Picks out the changes that a person didn't ask for, and the notice that they had of each.
+import zone
+import ./calendar
 import ./clock_times { moment_of }
 import ./edits { Edit }
+import ./input { Agreement }
 import ./minutes { MinuteSet, Span }
 
 // An edit, together with any that corrected it. It takes effect in the first edit's version, as if
@@ -23,7 +26,7 @@ pub spec fn is_imposed(change: Change, published: [Edit]) -> Bool {
 
 // Returns the changes in order of version, and then of time. Withdrawn minutes have to be erased
 // from the edits first.
-pub fn unrequested(published: [Edit], correction_window: Duration) -> List<Change> {
+pub fn unrequested(published: [Edit], agreement: Agreement, time_zone: zone.Zone) -> List<Change> {
   claim every change in result { is_imposed(change, published) }
 
   var changes = List<Change>()
@@ -32,7 +35,7 @@ pub fn unrequested(published: [Edit], correction_window: Duration) -> List<Chang
     corrected = if next.withdraws.is_empty() {
       none
     } else {
-      changes.find_last_where(change => corrects(next, change, published, correction_window))
+      changes.find_last_where(change => corrects(next, change, published, agreement, time_zone))
     }
 
     if corrected is some(index) {
@@ -47,10 +50,53 @@ pub fn unrequested(published: [Edit], correction_window: Duration) -> List<Chang
 
 // A shift that's moved to the wrong time, and then to the right one, has moved once. On their own,
 // what's left of those two edits would be a cancellation and an addition.
-fn corrects(next: Edit, change: Change, published: [Edit], window: Duration) -> Bool {
-  next.before == change.after
-    and change.edits.any(index => next.withdraws.has(index))
-    and next.published - published[change.edits[0]].published <= window
+fn corrects(
+  next: Edit,
+  change: Change,
+  published: [Edit],
+  agreement: Agreement,
+  time_zone: zone.Zone,
+) -> Bool {
+  if next.before != change.after or not change.edits.any(index => next.withdraws.has(index)) {
+    return false
+  }
+
+  next.published - published[change.edits[0]].published <= agreement.correction_window.duration()
+    or leaves_earned_pay(next, change, published, agreement, time_zone)
+}
+
+// An edit can be in time to correct a correction, but too late for the change's first edit, whose
+// pay has been earned. It then joins the change only if it does no more than replace the minutes
+// that it took back, with ones that make up for no more of what was lost.
+fn leaves_earned_pay(
+  next: Edit,
+  change: Change,
+  published: [Edit],
+  agreement: Agreement,
+  time_zone: zone.Zone,
+) -> Bool {
+  var replaced = MinuteSet.new()
+  for index in change.edits { replaced.add(next.withdraws.get(index) else continue) }
+  if not next.lost.is_empty() or next.gained.count() > replaced.count() { return false }
+
+  gives_back = published.any(other => {
+    change.version <= other.version < next.version
+      and not other.lost.intersection(next.gained).is_empty()
+  })
+
+  if gives_back { return false }
+
+  if agreement.night is some(night)
+      and not calendar.nights(change.lost, night, time_zone).is_empty() {
+    had = calendar.nights(replaced, night, time_zone)
+    if calendar.nights(next.gained, night, time_zone).count() > had.count() { return false }
+  }
+
+  periods = calendar.Periods.of(agreement.guarantee else return true, time_zone)
+  had = periods.split(replaced)
+  periods.split(next.gained).all((period, new) => {
+    had.get(period) is some(old_minutes) and new.count() <= old_minutes.count()
+  })
 }
 
 fn Change.of(at: Size, first: Edit) -> Change {

@@ -37,7 +37,25 @@ test "a chain of corrections can't cancel a shift for free" {
     version("09 12:40", ""),
   ])
 
-  expect pay(given) == "ann #1#2 canceled 8h 240.00"
+  expect pay(given) == "ann #1#2#3 canceled 8h 240.00"
+}
+
+// The pay when Ann's day shift is moved at noon, corrected at 12:25, and corrected again at 12:50.
+fn corrected_twice(meant: Str) -> Text {
+  pay(sample([
+    posted(day),
+    version("09 12:00", "ann 10 15:00-23:00"),
+    version("09 12:25", "ann 10 23:00-07:00"),
+    version("09 12:50", meant),
+  ]))
+}
+
+test corrected_twice {
+  "ann 11 07:00-15:00" => "ann #1#2#3 moved 8h 120.00"
+  "ann 10 22:00-06:00" => "ann #1#2#3 moved 8h 120.00"
+  "ann 10 23:00-03:00" => "ann #1#2#3 canceled 4h 120.00, ann #1#2#3 moved 4h 60.00"
+  day                  => "ann #1#2 canceled 8h 240.00"
+  "ann 11 07:00-16:00" => "ann #1#2 canceled 8h 240.00, ann #3 added 9h 54.00"
 }
 
 test "correcting a requested edit doesn't make the request earn anything" {

@@ -48,9 +48,9 @@ fn erase_reversed(edit published: List<Edit>, window: Duration) {
 
   for later in 0..published.size {
     earlier = reversed_by(published, later, window) else continue
+    published[later].withdraws[earlier] = published[earlier].gained
     erase_all(edit published[earlier])
     erase_all(edit published[later])
-    published[later].withdraws.push(earlier)
   }
 }
 
@@ -99,7 +99,7 @@ fn erase_changed_back(edit published: List<Edit>, window: Duration) {
 
       erase(edit published[earlier], gained: taken_back, lost: given_back)
       erase(edit published[later], gained: given_back, lost: taken_back)
-      published[later].withdraws.push(earlier)
+      published[later].withdraws[earlier] = taken_back
     }
   }
 }

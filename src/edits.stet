@@ -14,8 +14,9 @@ pub data Edit {
   gained: MinuteSet,   // The minutes that were free and are now rostered.
   lost: MinuteSet,     // The minutes that were rostered and are now free.
 
-  // The positions of the earlier edits that it wholly or partly withdrew.
-  withdraws: List<Size> = [],
+  // The earlier edits that it wholly or partly withdrew, by position, each with any of that edit's
+  // new minutes that it took back.
+  withdraws: Map<Size, MinuteSet> = Map(),
 }
 
 pub fn Edit.changes_nothing(self) -> Bool { @gained.is_empty() and @lost.is_empty() }

@@ -15,9 +15,10 @@ pub data ModelChange {
   gained: List<Int>,
   lost: List<Int>,
   withdraws: List<Int> = [],
+  taken_back: List<(Int, Int)> = [],  // An earlier edit's number, and a minute that it had gained.
 }
 
-pub fn ModelChange.reverses(self, earlier: ModelChange, window: Duration) -> Bool {
+fn ModelChange.reverses(self, earlier: ModelChange, window: Duration) -> Bool {
   not (@is_asked or earlier.is_asked)
     and @published - earlier.published <= window
     and @gained.size + @lost.size > 0
@@ -100,7 +101,10 @@ fn Model.pay_rest(edit self, made: [ModelChange], without: Set<Int>, worked: Set
 
     has = rests.free(worked, end, 1)
     had = rests.free(without, one.before.first()?.end, 1)
-    next = made.filter(other => other.after.any(shift => shift.start == end + has))
+    next = made.filter(other => {
+      other.after.any(shift => shift.start - rests.free(worked, shift.start - 1, -1) == end)
+    })
+
     short = had - has - next.sum(other => rests.lost_at_start(other).size)
     @raise(one, one.gained.filter(minute => end - short <= minute < end), :lost_rest, share.percent)
   }
@@ -122,6 +126,9 @@ fn Model.pay_nights(edit self, made: [ModelChange]) {
   }
 }
 
+// Every pay period that a generated history can reach.
+const periods = [-2, -1, 0, 1, 2, 3]
+
 fn Model.in_period(self, minutes: [Int], period: Int) -> List<Int> {
   (first_day, days, _) = @script.terms.guarantee else return []
   minutes.filter(minute => {
@@ -132,7 +139,7 @@ fn Model.in_period(self, minutes: [Int], period: Int) -> List<Int> {
 fn Model.pay_guarantee(edit self, made: [ModelChange], without: Set<Int>, worked: Set<Int>) {
   (_, _, share) = @script.terms.guarantee else return
   guaranteed = @script.guaranteed_minutes(@nurse)
-  for period in -2..=3 {
+  for period in periods {
     short_now = guaranteed - @in_period(worked.keys(), period).size
     short_anyway = guaranteed - @in_period(without.keys(), period).size
     var owed = short_now - max(short_anyway, @made_up.get(period) else 0)
@@ -154,7 +161,7 @@ fn apply(edit worked: Set<Int>, changes: [ModelChange]) {
 }
 
 fn model(script: Script, history: [Published], nurse: Nurse) -> Map<Int, Paid> {
-  changes = corrected(changes_of(script, history, nurse), 1m * script.terms.window.minutes)
+  changes = Model { script, nurse }.corrected(changes_of(script, history, nurse))
   bands = script.terms.agreement().notice_bands
   posted = history[0].shifts.filter(shift => shift.nurse == nurse)
   var pay = Model { script, nurse }, worked = Set.of(posted.flat_map(shift => shift.minutes()))
@@ -212,12 +219,23 @@ pub fn reversals(changes: [ModelChange], window: Duration) -> List<ModelChange> 
   found
 }
 
+// Says whether a version exactly reverses one of the employer's edits in the window. That's a
+// withdrawal and not a mistake, so to go back on it is to make the edit again, with less notice.
+pub fn reverses_an_edit(script: Script, history: [Published], nurse: Nurse, version: Int) -> Bool {
+  edits = changes_of(script, history, nurse)
+  edits.any(
+    later => later.version == version and edits.any(earlier => {
+      earlier.version < version and later.reverses(earlier, 1m * script.terms.window.minutes)
+    })
+  )
+}
+
 // Follows each minute through the edits, and takes it out of any two that cancel out.
 fn without_withdrawn(edits: [ModelChange], window: Duration) -> List<ModelChange> {
   reversed = reversals(edits, window)
   var left = edits.filter(one => not reversed.has(one)), changed_by = Map<Int, List<Int>>()
   for at, one in copy left {
-    for minute in one.gained + one.lost {
+    for index, minute in one.gained + one.lost {
       edit standing = changed_by.get_or_insert(minute, [])
       if standing.last() is some(last)
           and one.published - left[last].published <= window
@@ -225,6 +243,7 @@ fn without_withdrawn(edits: [ModelChange], window: Duration) -> List<ModelChange
             or (one.before, one.after) == (left[last].after, left[last].before)) {
         _ = standing.pop()
         left[at].withdraws.push_unique(left[last].edits[0])
+        if index >= one.gained.size { left[at].taken_back.push((left[last].edits[0], minute)) }
       } else {
         standing.push(at)
       }
@@ -239,15 +258,36 @@ fn without_withdrawn(edits: [ModelChange], window: Duration) -> List<ModelChange
   left
 }
 
+// Says whether an edit only swaps minutes that it took back from a change for ones like them.
+fn Model.is_like_for_like(
+  self,
+  one: ModelChange,
+  change: ModelChange,
+  left: [ModelChange],
+) -> Bool {
+  taken =
+    one.taken_back.filter(((number, _)) => change.edits.has(number)).map(((_, minute)) => minute)
+  since = left.filter(other => change.version <= other.version < one.version)
+  lost = Set.of(since.flat_map(other => other.lost))
+  one.lost.is_empty()
+    and one.gained.size <= taken.size
+    and not one.gained.any(minute => lost.has(minute))
+    and (@nights(change.lost).is_empty() or @nights(one.gained).size <= @nights(taken).size)
+    and periods.all(period => @in_period(one.gained, period).size <= @in_period(taken, period).size)
+}
+
 // Joins each of the employer's corrections to the change that it corrects.
-fn corrected(edits: [ModelChange], window: Duration) -> List<ModelChange> {
+fn Model.corrected(self, edits: [ModelChange]) -> List<ModelChange> {
+  window = 1m * @script.terms.window.minutes
+  left = without_withdrawn(edits, window)
   var changes = List<ModelChange>()
-  for one in without_withdrawn(edits, window) {
+  for one in left {
     found = changes.find_last_where(change => {
       not (one.is_asked or change.is_asked)
         and change.after == one.before
         and one.withdraws.any(number => change.edits.has(number))
-        and one.published - edits[change.edits[0] - 1].published <= window
+        and (one.published - edits[change.edits[0] - 1].published <= window
+          or @is_like_for_like(one, change, left))
     })
 
     if found is some(at) {

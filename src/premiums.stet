@@ -52,7 +52,7 @@ pub fn earned(
     }
 
     if agreement.guarantee is some(rule) {
-      periods = calendar.Periods { time_zone, first_day: rule.period_start, days: rule.period_days }
+      periods = calendar.Periods.of(rule, time_zone)
       guaranteed = person.guaranteed_hours.minutes
       found = guarantee.shortfall(made, rostered, periods, guaranteed, edit made_up)
       awards.append(step.awards(:guarantee, rule.percent, found))
@@ -138,9 +138,7 @@ fn for_notice(at: Size, change: Change, shortened_by: Int, bands: [Band]) -> Lis
 
 // Returns the night minutes that a change took away, less as many as it gave.
 fn lost_nights(change: Change, night: Night, time_zone: zone.Zone) -> MinuteSet {
-  from = night.from.hour * 60 + night.from.minute
-  to = night.to.hour * 60 + night.to.minute
-  lost = calendar.between_times(change.lost, time_zone, from, to)
-  gained = calendar.between_times(change.gained, time_zone, from, to)
+  lost = calendar.nights(change.lost, night, time_zone)
+  gained = calendar.nights(change.gained, night, time_zone)
   lost.last_minutes(lost.count() - gained.count())
 }

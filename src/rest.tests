@@ -64,3 +64,14 @@ test "a rest is lost once, even if a correction puts the shifts in another order
     version("09 12:10", "{short}, ann 11 09:00-17:00"),
   ]) == "ann #1#3 lost_rest 8h 480.00"
 }
+
+test "a rest that's cut from both sides is paid once, though a minute of the cut is withdrawn" {
+  added = "ann 11 07:00-15:00"
+  shorter = "ann 11 07:00-08:00"
+  expect rest_pay([
+    posted("ann 10 14:00-22:00"),
+    version("09 12:00", "{late}, {added}"),
+    asked(version("09 12:10", "{late}, {shorter}"), "ann", "{added}, {shorter}"),
+    version("09 12:20", "{late}, ann 11 07:01-08:01"),
+  ]) == "ann #2 lost_rest 2h59m 179.00"
+}

@@ -45,6 +45,25 @@ test "a version after the window lowers no minute's pay, and a request raises no
   }
 }
 
+test "within the window too, a version that changes nothing back lowers no pay" (
+  script: Script,
+  nurse: Nurse,
+) {
+  history = script.play()
+  edits = model.changes_of(script, history, nurse)
+  for at in 1..history.size {
+    recent =
+      edits.filter(one => one.version < at and history[at].at - one.published <= window_of(script))
+    open = Set.of(recent.flat_map(one => one.gained + one.lost))
+    changed = edits.filter(one => one.version == at).flat_map(one => one.gained + one.lost)
+    if changed.any(minute => open.has(minute)) { continue }
+    later = script.percents(history[..at + 1], nurse)
+    for minute, percent in script.percents(history[..at], nurse) {
+      expect (later.get(minute) else 0) >= percent
+    }
+  }
+}
+
 test "any mistake that's withdrawn in the window changes nobody's pay" (
   script: Script,
   mistake: Script,
@@ -83,16 +102,7 @@ test "nor does a mistake that's made and withdrawn among other corrections" (
     fix = Published { at: min(slip.at + window_of(script), next_at), shifts: previous.shifts }
     with_slip = history[..at] + [slip, fix] + history[at..]
 
-    // To reverse the employer's last edit isn't a mistake but a withdrawal, and the "fix" then
-    // makes that edit again, with less notice. The model has the pay for that.
-    edits = model.changes_of(script, with_slip, nurse)
-    is_withdrawal = edits.any(
-      later => later.version == at and edits.any(earlier => {
-        earlier.version < at and later.reverses(earlier, window_of(script))
-      })
-    )
-
-    if is_withdrawal { continue }
+    if model.reverses_an_edit(script, with_slip, nurse, at) { continue }
     expect unnumbered(script, with_slip, nurse) == unnumbered(script, history, nurse)
   }
 }

@@ -1,0 +1,77 @@
+// Tries every chain of three edits to one shift, at 0, 25 and 50 minutes. The window is 30 minutes,
+// so the third edit is in time to correct the second, and too late to correct the first.
+import ./agreements { Terms }
+import ./histories { Duty, Published, Script }
+import ./model
+
+// In hours. The second pay period starts at 48.
+table Slot   | start: Int | end: Int {
+  off        | 0          | 0
+  day        | 7          | 15
+  nudged     | 9          | 17
+  short      | 7          | 10
+  late       | 15         | 23
+  night      | 23         | 31
+  next_day   | 31         | 39
+  long       | 31         | 43
+  next_late  | 39         | 47
+  next_night | 47         | 55
+}
+
+// Its one band has every edit here, so notice makes no difference.
+const script = Script {
+  terms: Terms {
+    place: :utc,
+    window: :half_hour,
+    reach: :day,
+    bands: :single,
+    rest: none,
+    night: (:overnight, :full),
+    guarantee: (2, 7, :full),
+  },
+  guaranteed: [4, 0],
+  posted: [],
+  updates: [],
+  rush: none,
+}
+
+fn chain(slots: [Slot]) -> List<Published> {
+  List.filled_by(slots.size, at => Published {
+    at: script.terms.place.moment(25 * (at - 1)),
+    shifts: [Duty { nurse: :ann, start: slots[at].start * 60, end: slots[at].end * 60 }].filter(
+      _ => slots[at] != :off
+    ),
+  })
+}
+
+fn each_chain() -> List<Slot> {
+  [each(Slot.off, :day, :night), each(Slot.all), each(Slot.all), each(Slot.all)]
+}
+
+test "a chain is paid what the model says, for the same edits" {
+  model.expect_model(script, chain(each_chain()), :ann)
+}
+
+test "the third edit can't take away what the first earned for the posted shift" {
+  slots = each_chain()
+  first = script.percents(chain(slots[..2]), :ann)
+  second = script.percents(chain(slots[..3]), :ann)
+  third = script.percents(chain(slots), :ann)
+  for minute in slots[0].start * 60..slots[0].end * 60 {
+    expect (third.get(minute) else 0) >= min(first.get(minute) else 0, second.get(minute) else 0)
+  }
+}
+
+test "a second edit that the third reverses costs nothing" {
+  slots = [each(Slot.all), each(Slot.all), each(Slot.all)]
+  if model.reverses_an_edit(script, chain(slots), :ann, 2) { return }
+  expect script.percents(chain(slots[..] + [slots[1]]), :ann)
+    == script.percents(chain(slots[..2]), :ann)
+}
+
+test "three moves are paid as one, which names them all" {
+  slots = [Slot.day, :late, each(Slot.night, :next_day), :next_late]
+  payments = script.owed(chain(slots), :ann).payments
+  expect payments.map(payment => (payment.premium, payment.minutes, payment.edits))
+    == [(:moved, 480, [1, 2, 3])]
+}
