@@ -76,13 +76,19 @@ pub fn keep_highest(earned: [Award]) -> List<Award> {
 const parts_per_cent = 100 * 10_000 * 60
 
 // In hundredths of a percent, times minutes.
-spec fn weight_of(awards: [Award]) -> Int {
-  awards.sum(award => award.percent.units * award.minutes.spans.sum(span => span.end - span.start))
+pub spec fn Award.weight(self) -> Int {
+  @percent.units * @minutes.spans.sum(span => span.end - span.start)
 }
+
+pub spec fn weight_of(awards: [Award]) -> Int { awards.sum(award => award.weight()) }
 
 // A whole hour at 100% weighs 600,000, and a rate is in hundredths of a cent.
 spec fn is_nearest_cent(cents: Int, weight: Int, rate: Rate) -> Bool {
   (cents * 100 - 50) * 600_000 <= weight * rate.units < (cents * 100 + 50) * 600_000
+}
+
+spec fn is_within_a_cent(cents: Int, weight: Int, rate: Rate) -> Bool {
+  (cents - 1) * 100 * 600_000 < weight * rate.units < (cents + 1) * 100 * 600_000
 }
 
 // Returns an amount for each award, or none if the total is too large to work out. It rounds the
@@ -91,6 +97,10 @@ pub fn price(awards: [Award], rate: Rate) -> List<Money>? {
   claim if result is some(amounts) {
     amounts.size == awards.size
       and is_nearest_cent(amounts.sum(amount => amount.units), weight_of(awards), rate)
+  }
+
+  claim if result is some(amounts) {
+    every at, amount in amounts { is_within_a_cent(amount.units, awards[at].weight(), rate) }
   }
 
   var amounts = List<Money>(), weight = 0, total = 0

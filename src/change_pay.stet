@@ -6,46 +6,26 @@ import ./changes { Change }
 import ./clock_times { moment_of }
 import ./corrections
 import ./edits { Edit }
-import ./input { Input, Invalid, Rate }
+import ./input { Input, Invalid, Person, Rate }
 import ./minutes { MinuteSet, Span }
 import ./premiums
+import ./promises { is_paid_at }
 import ./rosters { Roster }
 import ./statement { Compensation, Interval, Kind, Outcome, Payment, Statement }
 
-// Says that each payment names some edits, and that the person isn't among those who asked for
-// them.
-spec fn pays_no_request(owed: Compensation) -> Bool {
-  every payment in owed.payments {
-    payment.edits.size > 0 and every number in payment.edits {
-      1 <= number <= owed.edits.size and not owed.edits[number - 1].requested_by.has(owed.person)
-    }
-  }
-}
-
-spec fn is_paid_at(payment: Payment, minute: Int) -> Bool {
-  any part in payment.times { part.start.seconds() <= minute * 60 < part.end.seconds() }
-}
-
-spec fn pay_each_minute_once(payments: [Payment]) -> Bool {
-  every a in 0..payments.size {
-    every b in 0..payments.size {
-      every minute: Int {
-        if is_paid_at(payments[a], minute) and is_paid_at(payments[b], minute) { a == b }
-      }
-    }
-  }
-}
-
-spec fn is_sound(owed: Compensation) -> Bool {
-  pays_no_request(owed)
-    and pay_each_minute_once(owed.payments)
+spec fn is_sound(owed: Compensation, person: Person) -> Bool {
+  owed.person == person.id
+    and promises.pays_no_request(owed)
+    and promises.pay_each_minute_once(owed.payments)
+    and promises.are_priced_at(owed.payments, person.hourly_rate)
     and owed.total.units == owed.payments.sum(payment => payment.amount.units)
 }
 
 // Works out what everyone is owed for the whole history of a roster.
 pub fn calculate(given: Input) -> Statement fails Invalid {
   claim if succeeds {
-    every owed in result.people { is_sound(owed) }
+    result.people.size == given.staff.size
+      and every at, owed in result.people { is_sound(owed, given.staff[at]) }
   }
 
   claim if succeeds {
@@ -67,7 +47,7 @@ pub fn calculate(given: Input) -> Statement fails Invalid {
 
 // Returns none if the amounts are too large to work out.
 fn compensate(given: Input, time_zone: zone.Zone, history: [Roster], at: Size) -> Compensation? {
-  claim if result is some(owed) { is_sound(owed) }
+  claim if result is some(owed) { is_sound(owed, given.staff[at]) }
 
   person = given.staff[at]
   agreement = given.agreement
@@ -109,11 +89,22 @@ fn itemize(kept: [Award], unrequested: [Change], rate: Rate) -> List<Payment>? {
       and every at in 0..kept.size { describes(payments[at], kept[at], unrequested) }
   }
 
+  claim if result is some(payments) { promises.are_priced_at(payments, rate) }
+
   amounts = try awards.price(kept, rate)
   var payments = List<Payment>()
   for at, award in kept {
     invariant payments.size == at
     invariant every done in 0..at { describes(payments[done], kept[done], unrequested) }
+    invariant every done in 0..at {
+      promises.counts_its_times(payments[done])
+        and promises.weight(payments[done]) == kept[done].weight()
+        and payments[done].amount == amounts[done]
+    }
+
+    invariant payments.sum(promises.weight) == awards.weight_of(kept[..at])
+    invariant payments.sum(payment => payment.amount.units)
+      == amounts[..at].sum(amount => amount.units)
 
     change = unrequested[award.change]
     payments.push(Payment {
