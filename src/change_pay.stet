@@ -9,7 +9,7 @@ import ./edits { Edit }
 import ./input { Input, Invalid, Person, Rate }
 import ./minutes { MinuteSet, Span }
 import ./premiums
-import ./promises { is_paid_at }
+import ./promises { View, is_paid_at }
 import ./rosters { Roster }
 import ./statement { Compensation, Interval, Kind, Outcome, Payment, Statement }
 
@@ -32,6 +32,12 @@ pub fn calculate(given: Input) -> Statement fails Invalid {
     result.total.units == result.people.sum(owed => owed.total.units)
   }
 
+  claim if succeeds and input.load_zone(given.agreement.time_zone) returns hospital_zone {
+    every owed in result.people {
+      View { id: owed.person, time_zone: hospital_zone }.has_true_edits(owed, given.versions)
+    }
+  }
+
   time_zone = input.load_zone(given.agreement.time_zone)
   history = rosters.read_all(given, time_zone)
   var people = List<Compensation>(), total: Money = 0
@@ -47,7 +53,16 @@ pub fn calculate(given: Input) -> Statement fails Invalid {
 
 // Returns none if the amounts are too large to work out.
 fn compensate(given: Input, time_zone: zone.Zone, history: [Roster], at: Size) -> Compensation? {
+  proved require at < given.staff.size
+    and rosters.match_versions(history, given.versions, at, View {
+      id: given.staff[at].id,
+      time_zone,
+    })
+
   claim if result is some(owed) { is_sound(owed, given.staff[at]) }
+  claim if result is some(owed) {
+    View { id: owed.person, time_zone }.has_true_edits(owed, given.versions)
+  }
 
   person = given.staff[at]
   agreement = given.agreement

@@ -12,6 +12,9 @@ spec fn are_within(edits: [Edit], a: Int, b: Int, window: Duration) -> Bool {
 spec fn only_withdrawn(before: [Edit], after: [Edit], window: Duration) -> Bool {
   after.size == before.size and every at in 0..before.size {
     after[at].published == before[at].published
+      and after[at].version == before[at].version
+      and after[at].before == before[at].before
+      and after[at].after == before[at].after
       and after[at].requested_by == before[at].requested_by
       and after[at].is_requested == before[at].is_requested
       and every minute: Int {

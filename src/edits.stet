@@ -1,6 +1,6 @@
 // Works out the edits that each version made to one person's shifts.
 import ./minutes { MinuteSet, Span }
-import ./pairing
+import ./pairing { Pairing }
 import ./rosters { Roster }
 
 // A move, a cancellation or an addition, as one version published it.
@@ -21,52 +21,99 @@ pub data Edit {
 
 pub fn Edit.changes_nothing(self) -> Bool { @gained.is_empty() and @lost.is_empty() }
 
+// Says that an edit's version removed and added its shifts, and that it names who asked for them.
+pub spec fn Edit.is_from(self, history: [Roster], person: Size) -> Bool {
+  if not 1 <= @version < history.size { return false }
+  roster = history[@version]
+  earlier = history[@version - 1].shifts.get(person) else return false
+  later = roster.shifts.get(person) else return false
+  @published == roster.published
+    and (if @before is some(shift) { earlier.has(shift) and not later.has(shift) })
+    and (if @after is some(shift) { later.has(shift) and not earlier.has(shift) })
+    and every name: Text {
+      @requested_by.has(name)
+        == (roster.is_asked(person, name, @before) or roster.is_asked(person, name, @after))
+    }
+}
+
 // Returns the edits in order of version, and then of time.
 pub fn of_person(history: [Roster], person: Size, id: Str, reach: Int) -> List<Edit> {
   claim every found in result { found.is_requested == found.requested_by.has(id) }
+  claim every found in result { found.is_from(history, person) }
 
   var edits = List<Edit>()
   for version in 1..history.size {
-    roster = history[version]
-    earlier = history[version - 1].shifts[person]
-    later = roster.shifts[person]
-    if earlier == later { continue }
-
-    // A shift that the person gave up is never paired with one that the employer added, or the
-    // reverse, since one edit would then hide the other.
-    var pairings = List<pairing.Pairing>()
-    for is_requested in [false, true] {
-      removed = missing_from(earlier, later)
-        .filter(shift => requesters(roster, person, shift).has(id) == is_requested)
-      added = missing_from(later, earlier)
-        .filter(shift => requesters(roster, person, shift).has(id) == is_requested)
-      pairings.append(pairing.pair(removed, added, reach))
-    }
-
-    pairings.sort_by(
-      paired => (paired.before else paired.after)?.start else panic("it has a shift")
-    )
-    was_rostered = MinuteSet.of(earlier)
-    is_rostered = MinuteSet.of(later)
-    for paired in pairings {
-      var requested_by = requesters(roster, person, paired.before)
-      for name in requesters(roster, person, paired.after) { requested_by.push_unique(name) }
-      gained = minutes_of(paired.after).without(was_rostered)
-      lost = minutes_of(paired.before).without(is_rostered)
-      edits.push(Edit {
-        version,
-        published: roster.published,
-        before: paired.before,
-        after: paired.after,
-        is_requested: requested_by.has(id),
-        requested_by,
-        gained,
-        lost,
-      })
-    }
+    edits.append(in_version(history, version, person, id, reach))
   }
 
   edits
+}
+
+fn in_version(history: [Roster], version: Size, person: Size, id: Str, reach: Int) -> List<Edit> {
+  claim every found in result { found.is_requested == found.requested_by.has(id) }
+  claim every found in result { found.is_from(history, person) }
+
+  roster = history[version]
+  earlier = history[version - 1].shifts[person]
+  later = roster.shifts[person]
+  if earlier == later { return [] }
+
+  was_rostered = MinuteSet.of(earlier)
+  is_rostered = MinuteSet.of(later)
+  var edits = List<Edit>()
+  for paired in pairings(earlier, roster, person, id, reach) {
+    invariant every found in edits { found.is_from(history, person) }
+
+    requested_by =
+      merged(requesters(roster, person, paired.before), requesters(roster, person, paired.after))
+    edits.push(Edit {
+      version,
+      published: roster.published,
+      before: paired.before,
+      after: paired.after,
+      is_requested: requested_by.has(id),
+      requested_by,
+      gained: minutes_of(paired.after).without(was_rostered),
+      lost: minutes_of(paired.before).without(is_rostered),
+    })
+  }
+
+  edits
+}
+
+// Pairs the person's `earlier` shifts that a roster removed with those that it added.
+fn pairings(earlier: [Span], roster: Roster, person: Size, id: Str, reach: Int) -> List<Pairing> {
+  claim every paired in result {
+    (if paired.before is some(shift) {
+      earlier.has(shift) and not roster.shifts[person].has(shift)
+    })
+      and (if paired.after is some(shift) {
+        roster.shifts[person].has(shift) and not earlier.has(shift)
+      })
+  }
+
+  // A shift that the person gave up is never paired with one that the employer added, or the
+  // reverse, since one edit would then hide the other.
+  later = roster.shifts[person]
+  var found = List<Pairing>()
+  for is_requested in [false, true] {
+    removed = missing_from(earlier, later)
+      .filter(shift => requesters(roster, person, shift).has(id) == is_requested)
+    added = missing_from(later, earlier)
+      .filter(shift => requesters(roster, person, shift).has(id) == is_requested)
+    found.append(pairing.pair(removed, added, reach))
+  }
+
+  found.sorted_by(paired => (paired.before else paired.after)?.start else panic("it has a shift"))
+}
+
+fn merged(take names: List<Text>, more: [Text]) -> List<Text> {
+  claim every name: Text {
+    result.has(name) == ((old names).has(name) or more.has(name))
+  }
+
+  for name in more { names.push_unique(name) }
+  names
 }
 
 fn missing_from(shifts: [Span], others: [Span]) -> List<Span> {

@@ -11,6 +11,12 @@ pub data Pairing { before: Span?, after: Span? }
 //
 // Each list has to be in order, with no overlaps.
 pub fn pair(removed: [Span], added: [Span], reach: Int) -> List<Pairing> {
+  // No shift is made up, and none is left out.
+  claim every paired in result {
+    (if paired.before is some(shift) { removed.has(shift) })
+      and (if paired.after is some(shift) { added.has(shift) })
+  }
+
   var became = List<Span?>.filled(removed.size, none), is_paired = List.filled(added.size, false)
   for move in best_moves(removed, added, reach) {
     became[move.from] = added[move.to]

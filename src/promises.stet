@@ -1,7 +1,64 @@
-// The terms of the claims on `calculate`. They read only the input and the statement, and share
-// nothing with the code that works out the pay.
-import ./input { Rate }
-import ./statement { Compensation, Payment }
+// The terms of the claims on `calculate`. They read only the input and the statement. All that they
+// share with the code is `moment_in`, which reads a time on the hospital's clocks.
+import zone { Zone }
+import ./clock_times { Time }
+import ./input { Rate, Request, Shift, Version }
+import ./statement { Compensation, Edit, Interval, Payment }
+
+// Minutes are counted from the start of 1970.
+pub spec fn is_at(written: Time, minute: Int, time_zone: Zone) -> Bool {
+  written.moment_in(time_zone) is some(moment) and moment.seconds() == minute * 60
+}
+
+// One person's side of the input.
+pub spec data View { id: Text, time_zone: Zone }
+
+pub spec fn View.owns(self, shift: Shift, start: Int, end: Int) -> Bool {
+  shift.person == @id
+    and is_at(shift.start, start, @time_zone)
+    and is_at(shift.end, end, @time_zone)
+}
+
+// Says that one of the shifts is the person's, and has these times.
+pub spec fn View.is_listed(self, shifts: [Shift], start: Int, end: Int) -> Bool {
+  any shift in shifts { @owns(shift, start, end) }
+}
+
+// Says that there's a request by `name` for the person's shift with these times.
+pub spec fn View.is_asked(self, requests: [Request], name: Str, start: Int, end: Int) -> Bool {
+  any request in requests {
+    request.by.has(name) and @is_listed(request.shifts, start, end)
+  }
+}
+
+spec fn View.is_only_in(self, shift: Interval, version: Version, other: Version) -> Bool {
+  start = shift.start.seconds() / 60
+  end = shift.end.seconds() / 60
+  @is_listed(version.shifts, start, end) and not @is_listed(other.shifts, start, end)
+}
+
+spec fn View.has_request(self, version: Version, name: Str, shift: Interval?) -> Bool {
+  shift is some(times)
+    and @is_asked(version.requests, name, times.start.seconds() / 60, times.end.seconds() / 60)
+}
+
+// Says that a version made this edit to the person's shifts, and that the edit names just those who
+// asked for it there.
+pub spec fn View.is_edit(self, found: Edit, earlier: Version, later: Version) -> Bool {
+  found.version == later.id
+    and (if found.before is some(shift) { @is_only_in(shift, earlier, later) })
+    and (if found.after is some(shift) { @is_only_in(shift, later, earlier) })
+    and every name: Text {
+      found.requested_by.has(name)
+        == (@has_request(later, name, found.before) or @has_request(later, name, found.after))
+    }
+}
+
+pub spec fn View.has_true_edits(self, owed: Compensation, versions: [Version]) -> Bool {
+  every found in owed.edits {
+    any at in 1..versions.size { @is_edit(found, versions[at - 1], versions[at]) }
+  }
+}
 
 // Says that each payment names some edits, and that the person isn't among those who asked for
 // them.
