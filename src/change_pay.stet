@@ -53,6 +53,7 @@ pub fn calculate(given: Input) -> Statement fails Invalid {
 
 // Returns none if the amounts are too large to work out.
 fn compensate(given: Input, time_zone: zone.Zone, history: [Roster], at: Size) -> Compensation? {
+  proved require rosters.are_in_order(history)
   proved require at < given.staff.size
     and rosters.match_versions(history, given.versions, at, View {
       id: given.staff[at].id,

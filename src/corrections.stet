@@ -1,5 +1,5 @@
 // Erases the changes that were withdrawn within the correction window.
-import ./edits { Edit }
+import ./edits { Edit, are_in_order }
 import ./minutes { MinuteSet }
 
 spec fn are_within(edits: [Edit], a: Int, b: Int, window: Duration) -> Bool {
@@ -9,36 +9,79 @@ spec fn are_within(edits: [Edit], a: Int, b: Int, window: Duration) -> Bool {
     and edits[max(a, b)].published - edits[min(a, b)].published <= window
 }
 
+// Says that an edit is as it was, except that it may have fewer changed minutes.
+pub spec fn is_rest_of(now: Edit, was: Edit) -> Bool {
+  now.version == was.version
+    and now.published == was.published
+    and now.before == was.before
+    and now.after == was.after
+    and now.requested_by == was.requested_by
+    and now.is_requested == was.is_requested
+    and (every minute: Int {
+      if now.gained.has(minute) { was.gained.has(minute) }
+    })
+    and (every minute: Int {
+      if now.lost.has(minute) { was.lost.has(minute) }
+    })
+}
+
 spec fn only_withdrawn(before: [Edit], after: [Edit], window: Duration) -> Bool {
   after.size == before.size and every at in 0..before.size {
-    after[at].published == before[at].published
-      and after[at].version == before[at].version
-      and after[at].before == before[at].before
-      and after[at].after == before[at].after
-      and after[at].requested_by == before[at].requested_by
-      and after[at].is_requested == before[at].is_requested
+    is_rest_of(after[at], before[at])
       and every minute: Int {
-        if after[at].gained.has(minute) != before[at].gained.has(minute) {
-          before[at].gained.has(minute) and any other in 0..before.size {
-            are_within(before, at, other, window) and before[other].lost.has(minute)
+        if before[at].gained.has(minute) and not after[at].gained.has(minute) {
+          any other in 0..before.size {
+            are_within(before, at, other, window)
+              and before[other].lost.has(minute)
+              and not after[other].lost.has(minute)
           }
         }
       }
       and every minute: Int {
-        if after[at].lost.has(minute) != before[at].lost.has(minute) {
-          before[at].lost.has(minute) and any other in 0..before.size {
-            are_within(before, at, other, window) and before[other].gained.has(minute)
+        if before[at].lost.has(minute) and not after[at].lost.has(minute) {
+          any other in 0..before.size {
+            are_within(before, at, other, window)
+              and before[other].gained.has(minute)
+              and not after[other].gained.has(minute)
           }
         }
       }
   }
 }
 
+// How many more of the edits gain a minute than lose it.
+spec fn net_change(edits: [Edit], minute: Int) -> Int {
+  edits.count(found => found.gained.has(minute)) - edits.count(found => found.lost.has(minute))
+}
+
+spec fn are_balanced(before: [Edit], after: [Edit]) -> Bool {
+  every minute: Int { net_change(after, minute) == net_change(before, minute) }
+}
+
+// Says that if the edit at `later` is the employer's, it changes back no minute of an edit whose
+// window it's in.
+spec fn changes_nothing_back(edits: [Edit], later: Int, window: Duration) -> Bool {
+  every earlier in 0..later {
+    if are_within(edits, earlier, later, window) and not edits[later].is_requested {
+      every minute: Int {
+        not (edits[earlier].lost.has(minute) and edits[later].gained.has(minute))
+          and not (edits[earlier].gained.has(minute) and edits[later].lost.has(minute))
+      }
+    }
+  }
+}
+
 // If one edit changes a minute and another changes it back within the window, neither counts as
-// having changed it. The edits have to be in order of publication.
+// having changed it.
 pub fn erase_withdrawn(edit published: List<Edit>, window: Duration) {
-  // A changed minute only stops counting if an opposite edit was published within the window.
+  proved require are_in_order(published)
+
+  // A minute is only erased along with its opposite in an edit within the window, and one for one.
   claim only_withdrawn(old published, published, window)
+  claim are_balanced(old published, published)
+
+  // All that the employer changed back in time is erased.
+  claim every later in 0..published.size { changes_nothing_back(published, later, window) }
 
   erase_reversed(edit published, window)
   erase_changed_back(edit published, window)
@@ -48,8 +91,12 @@ pub fn erase_withdrawn(edit published: List<Edit>, window: Duration) {
 // doesn't withdraw any of an earlier edit, which would leave the reversal to be paid as a new one.
 fn erase_reversed(edit published: List<Edit>, window: Duration) {
   claim only_withdrawn(old published, published, window)
+  claim are_balanced(old published, published)
 
   for later in 0..published.size {
+    invariant only_withdrawn(old published, published, window)
+    invariant are_balanced(old published, published)
+
     earlier = reversed_by(published, later, window) else continue
     published[later].withdraws[earlier] = published[earlier].gained
     erase_all(edit published[earlier])
@@ -60,6 +107,12 @@ fn erase_reversed(edit published: List<Edit>, window: Duration) {
 // Returns the last edit that changed any of a later one's minutes the other way, if it's in the
 // window, changed just those minutes, and neither was asked for.
 fn reversed_by(published: [Edit], later: Size, window: Duration) -> Size? {
+  claim if result is some(earlier) {
+    are_within(published, earlier, later, window)
+      and published[later].gained == published[earlier].lost
+      and published[later].lost == published[earlier].gained
+  }
+
   fix = published[later]
   if fix.is_requested { return none }
   for earlier in reverse 0..later {
@@ -77,33 +130,62 @@ fn reversed_by(published: [Edit], later: Size, window: Duration) -> Size? {
 
 // Each minute's window starts when it's changed, so publishing again doesn't extend it.
 fn erase_changed_back(edit published: List<Edit>, window: Duration) {
+  proved require are_in_order(published)
+
   claim only_withdrawn(old published, published, window)
+  claim are_balanced(old published, published)
+  claim every later in 0..published.size { changes_nothing_back(published, later, window) }
 
   for later in 0..published.size {
-    // A minute is only matched with its latest change, even if that one can't be withdrawn.
-    var gained = published[later].gained, lost = published[later].lost
-    for earlier in reverse 0..later {
-      invariant only_withdrawn(old published, published, window)
-      invariant every minute: Int {
-        if gained.has(minute) { (old published)[later].gained.has(minute) }
-      }
+    invariant only_withdrawn(old published, published, window)
+    invariant are_balanced(old published, published)
+    invariant every done in 0..later { changes_nothing_back(published, done, window) }
 
-      invariant every minute: Int {
-        if lost.has(minute) { (old published)[later].lost.has(minute) }
-      }
+    withdraw_by(edit published, later, window)
+  }
+}
 
-      if published[later].published - published[earlier].published > window { break }
-      given_back = gained.intersection(published[earlier].lost)
-      taken_back = lost.intersection(published[earlier].gained)
-      if given_back.is_empty() and taken_back.is_empty() { continue }
-      gained = gained.without(given_back)
-      lost = lost.without(taken_back)
-      if not can_withdraw(published[later], published[earlier]) { continue }
+// Erases the minutes that the edit at `later` changes back, from it and from the earlier edits.
+fn withdraw_by(edit published: List<Edit>, later: Size, window: Duration) {
+  proved require are_in_order(published)
 
-      erase(edit published[earlier], gained: taken_back, lost: given_back)
-      erase(edit published[later], gained: given_back, lost: taken_back)
-      published[later].withdraws[earlier] = taken_back
+  claim only_withdrawn(old published, published, window)
+  claim are_balanced(old published, published)
+  claim changes_nothing_back(published, later, window)
+
+  // A minute is only matched with its latest change, even if that one can't be withdrawn.
+  var gained = published[later].gained, lost = published[later].lost
+  for earlier in reverse 0..later {
+    invariant only_withdrawn(old published, published, window)
+    invariant are_balanced(old published, published)
+    invariant every minute: Int {
+      (if gained.has(minute) { published[later].gained.has(minute) })
+        and (if lost.has(minute) { published[later].lost.has(minute) })
     }
+
+    invariant published[later].is_requested or every minute: Int {
+      gained.has(minute) == published[later].gained.has(minute)
+        and lost.has(minute) == published[later].lost.has(minute)
+    }
+
+    invariant every done in earlier..later {
+      every minute: Int {
+        not (gained.has(minute) and published[done].lost.has(minute))
+          and not (lost.has(minute) and published[done].gained.has(minute))
+      }
+    }
+
+    if published[later].published - published[earlier].published > window { break }
+    given_back = gained.intersection(published[earlier].lost)
+    taken_back = lost.intersection(published[earlier].gained)
+    if given_back.is_empty() and taken_back.is_empty() { continue }
+    gained = gained.without(given_back)
+    lost = lost.without(taken_back)
+    if not can_withdraw(published[later], published[earlier]) { continue }
+
+    erase(edit published[earlier], gained: taken_back, lost: given_back)
+    erase(edit published[later], gained: given_back, lost: taken_back)
+    published[later].withdraws[earlier] = taken_back
   }
 }
 

@@ -36,13 +36,23 @@ pub spec fn Edit.is_from(self, history: [Roster], person: Size) -> Bool {
     }
 }
 
+pub spec fn are_in_order(edits: [Edit]) -> Bool {
+  every later in 0..edits.size {
+    every earlier in 0..later { edits[earlier].published <= edits[later].published }
+  }
+}
+
 // Returns the edits in order of version, and then of time.
 pub fn of_person(history: [Roster], person: Size, id: Str, reach: Int) -> List<Edit> {
   claim every found in result { found.is_requested == found.requested_by.has(id) }
   claim every found in result { found.is_from(history, person) }
+  claim if rosters.are_in_order(history) { are_in_order(result) }
 
   var edits = List<Edit>()
   for version in 1..history.size {
+    invariant every found in edits { found.is_from(history, person) and found.version < version }
+    invariant if rosters.are_in_order(history) { are_in_order(edits) }
+
     edits.append(in_version(history, version, person, id, reach))
   }
 
@@ -51,7 +61,7 @@ pub fn of_person(history: [Roster], person: Size, id: Str, reach: Int) -> List<E
 
 fn in_version(history: [Roster], version: Size, person: Size, id: Str, reach: Int) -> List<Edit> {
   claim every found in result { found.is_requested == found.requested_by.has(id) }
-  claim every found in result { found.is_from(history, person) }
+  claim every found in result { found.is_from(history, person) and found.version == version }
 
   roster = history[version]
   earlier = history[version - 1].shifts[person]

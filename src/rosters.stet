@@ -63,6 +63,12 @@ pub spec fn match_versions(
     and every at, roster in history { roster.matches(versions[at], person, view) }
 }
 
+pub spec fn are_in_order(history: [Roster]) -> Bool {
+  every later in 0..history.size {
+    every earlier in 0..later { history[earlier].published <= history[later].published }
+  }
+}
+
 // Returns a Roster for each version, and there's at least one.
 pub fn read_all(given: Input, time_zone: zone.Zone) -> List<Roster> {
   claim if succeeds {
@@ -70,6 +76,8 @@ pub fn read_all(given: Input, time_zone: zone.Zone) -> List<Roster> {
       match_versions(result, given.versions, at, View { id: person.id, time_zone })
     }
   }
+
+  claim if succeeds { are_in_order(result) }
 
   if given.versions.is_empty() { fail Invalid { place: "versions", problem: :no_versions } }
   var people = Map<Text, Size>()
@@ -92,7 +100,7 @@ pub fn read_all(given: Input, time_zone: zone.Zone) -> List<Roster> {
   reader = Reader { time_zone, people }
   var rosters = List<Roster>(), ids = Set<Text>()
   for at, version in given.versions {
-    invariant rosters.size == at
+    invariant rosters.size == at and are_in_order(rosters)
     invariant every done in 0..at {
       every id, person in reader.people {
         rosters[done].matches(given.versions[done], person, reader.view(id))
@@ -131,6 +139,8 @@ fn Reader.roster(self, version: Version, previous: read Roster?) -> Roster {
   claim if succeeds {
     every id, person in @people { result.matches(version, person, @view(id)) }
   }
+
+  claim if succeeds and previous is some(earlier) { earlier.published <= result.published }
 
   published = version.published.moment_in(@time_zone)
     else fail Invalid { place: "published", problem: :unclear_time }
