@@ -21,6 +21,24 @@ spec fn is_sound(owed: Compensation, person: Person) -> Bool {
     and owed.total.units == owed.payments.sum(payment => payment.amount.units)
 }
 
+// Says that each minute is paid at the highest premium that was found for it, and no other is paid.
+spec fn pay_the_highest(payments: [Payment], earned: [Award]) -> Bool {
+  (every award in earned {
+    every minute: Int {
+      if award.minutes.has(minute) { promises.pay_at_least(payments, minute, award.percent) }
+    }
+  })
+    and every payment in payments {
+      any award in earned {
+        award.premium == payment.premium
+          and award.percent == payment.percent
+          and every minute: Int {
+            if is_paid_at(payment, minute) { award.minutes.has(minute) }
+          }
+      }
+    }
+}
+
 // Works out what everyone is owed for the whole history of a roster.
 pub fn calculate(given: Input) -> Statement fails Invalid {
   claim if succeeds {
@@ -38,6 +56,16 @@ pub fn calculate(given: Input) -> Statement fails Invalid {
     }
   }
 
+  claim if succeeds
+      and input.load_zone(given.agreement.time_zone) returns hospital_zone
+      and rosters.read_all(given, hospital_zone) returns versions {
+    every at, owed in result.people {
+      if assess(given, hospital_zone, versions, at) returns found {
+        pay_the_highest(owed.payments, found.earned)
+      }
+    }
+  }
+
   time_zone = input.load_zone(given.agreement.time_zone)
   history = rosters.read_all(given, time_zone)
   var people = List<Compensation>(), total: Money = 0
@@ -49,6 +77,22 @@ pub fn calculate(given: Input) -> Statement fails Invalid {
   }
 
   Statement { time_zone: given.agreement.time_zone, total, people }
+}
+
+// A person's edits, the changes among them, and every premium that those earn.
+data Findings { published: List<Edit>, unrequested: List<Change>, earned: List<Award> }
+
+fn assess(given: Input, time_zone: zone.Zone, history: [Roster], at: Size) -> Findings {
+  proved require rosters.are_in_order(history)
+
+  person = given.staff[at]
+  agreement = given.agreement
+  var published = edits.of_person(history, at, person.id, agreement.move_within.minutes)
+  corrections.erase_withdrawn(edit published, agreement.correction_window.duration())
+  unrequested = changes.unrequested(published, agreement, time_zone)
+  posted = MinuteSet.of(history[0].shifts[at])
+  earned = premiums.earned(person, posted, published, unrequested, agreement, time_zone)
+  Findings { published, unrequested, earned }
 }
 
 // Returns none if the amounts are too large to work out.
@@ -65,16 +109,15 @@ fn compensate(given: Input, time_zone: zone.Zone, history: [Roster], at: Size) -
     View { id: owed.person, time_zone }.has_true_edits(owed, given.versions)
   }
 
+  claim if result is some(owed) and assess(given, time_zone, history, at) returns found {
+    pay_the_highest(owed.payments, found.earned)
+  }
+
   person = given.staff[at]
-  agreement = given.agreement
-  var published = edits.of_person(history, at, person.id, agreement.move_within.minutes)
-  corrections.erase_withdrawn(edit published, agreement.correction_window.duration())
-  unrequested = changes.unrequested(published, agreement, time_zone)
-  posted = MinuteSet.of(history[0].shifts[at])
-  earned = premiums.earned(person, posted, published, unrequested, agreement, time_zone)
+  Findings { published, unrequested, earned } = assess(given, time_zone, history, at)
   kept = awards.keep_highest(earned).sorted_by(award => award.change)
   payments = try itemize(kept, unrequested, person.hourly_rate)
-  outcomes = outcomes_of(published, unrequested, kept, agreement.notice_bands)
+  outcomes = outcomes_of(published, unrequested, kept, given.agreement.notice_bands)
 
   Compensation {
     person: person.id,
@@ -95,6 +138,7 @@ fn compensate(given: Input, time_zone: zone.Zone, history: [Roster], at: Size) -
 spec fn describes(payment: Payment, award: Award, unrequested: [Change]) -> Bool {
   award.change < unrequested.size
     and payment.edits == unrequested[award.change].edits.map(index => index + 1)
+    and payment.premium == award.premium
     and payment.percent == award.percent
     and every minute: Int { is_paid_at(payment, minute) == award.minutes.has(minute) }
 }

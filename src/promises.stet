@@ -2,7 +2,7 @@
 // share with the code is `moment_in`, which reads a time on the hospital's clocks.
 import zone { Zone }
 import ./clock_times { Time }
-import ./input { Rate, Request, Shift, Version }
+import ./input { Percent, Rate, Request, Shift, Version }
 import ./statement { Compensation, Edit, Interval, Payment }
 
 // Minutes are counted from the start of 1970.
@@ -72,6 +72,10 @@ pub spec fn pays_no_request(owed: Compensation) -> Bool {
 
 pub spec fn is_paid_at(payment: Payment, minute: Int) -> Bool {
   any part in payment.times { part.start.seconds() <= minute * 60 < part.end.seconds() }
+}
+
+pub spec fn pay_at_least(payments: [Payment], minute: Int, percent: Percent) -> Bool {
+  any payment in payments { is_paid_at(payment, minute) and payment.percent >= percent }
 }
 
 pub spec fn pay_each_minute_once(payments: [Payment]) -> Bool {
