@@ -11,7 +11,13 @@ const minutes_per_day = 24 * 60
 // 1970, and `midnight` is the minute at which the day would begin by these clocks.
 data Stretch { span: Span, day: Int, midnight: Int }
 
+spec fn is_inside(part: Span, set: MinuteSet) -> Bool {
+  any span in set.spans { span.start <= part.start and part.end <= span.end }
+}
+
 fn stretches(set: MinuteSet, time_zone: zone.Zone) -> List<Stretch> {
+  claim every stretch in result { is_inside(stretch.span, set) }
+
   var found = List<Stretch>()
   for span in set.spans {
     var start = span.start
@@ -39,6 +45,8 @@ fn stretches(set: MinuteSet, time_zone: zone.Zone) -> List<Stretch> {
 // Returns the minutes at which the clocks show from `from` up to `to`, both counted in minutes
 // after midnight. If `to` is the earlier, it's on the next day.
 pub fn between_times(set: MinuteSet, time_zone: zone.Zone, from: Int, to: Int) -> MinuteSet {
+  claim result.is_within(set)
+
   windows: List<(Int, Int)> = if from <= to {
     [(from, to)]
   } else {
@@ -47,7 +55,11 @@ pub fn between_times(set: MinuteSet, time_zone: zone.Zone, from: Int, to: Int) -
 
   var found = List<Span>()
   for stretch in stretches(set, time_zone) {
+    invariant every span in found { is_inside(span, set) }
+
     for (opens, closes) in windows {
+      invariant every span in found { is_inside(span, set) }
+
       start = max(stretch.span.start, stretch.midnight + opens)
       end = min(stretch.span.end, stretch.midnight + closes)
       if start < end { found.push(Span { start, end }) }
@@ -72,8 +84,14 @@ pub fn Periods.of(rule: Guarantee, time_zone: zone.Zone) -> Periods {
 
 // Sorts minutes by their period's number.
 pub fn Periods.split(self, set: MinuteSet) -> Map<Int, MinuteSet> {
+  claim every _, part in result { part.is_within(set) }
+
   var spans = Map<Int, List<Span>>()
   for stretch in stretches(set, @time_zone) {
+    invariant every _, found in spans {
+      every span in found { is_inside(span, set) }
+    }
+
     period = (stretch.day - @first_day.day_number()).floor_div(@days)
     spans.get_or_insert(period, []).push(stretch.span)
   }

@@ -1,12 +1,14 @@
 // The library's entry point. It reads no file and no clock, so the same input always gives the same
 // statement.
+part lemmas/change_pay
+
 import zone
 import ./awards { Award, Money }
 import ./changes { Change }
 import ./clock_times { moment_of }
-import ./corrections
 import ./edits { Edit }
-import ./input { Input, Invalid, Person, Rate }
+import ./findings { Findings }
+import ./input { Input, Invalid, Person, Rate, Version }
 import ./minutes { MinuteSet, Span }
 import ./premiums
 import ./promises { View, is_paid_at }
@@ -19,6 +21,11 @@ spec fn is_sound(owed: Compensation, person: Person) -> Bool {
     and promises.pay_each_minute_once(owed.payments)
     and promises.are_priced_at(owed.payments, person.hourly_rate)
     and owed.total.units == owed.payments.sum(payment => payment.amount.units)
+}
+
+spec fn follows_from(owed: Compensation, given: Input, time_zone: zone.Zone) -> Bool {
+  view = View { id: owed.person, time_zone }
+  view.has_true_edits(owed, given.versions) and view.pays_only_changes(owed, given.versions)
 }
 
 // Says that each minute is paid at the highest premium that was found for it, and no other is paid.
@@ -51,16 +58,14 @@ pub fn calculate(given: Input) -> Statement fails Invalid {
   }
 
   claim if succeeds and input.load_zone(given.agreement.time_zone) returns hospital_zone {
-    every owed in result.people {
-      View { id: owed.person, time_zone: hospital_zone }.has_true_edits(owed, given.versions)
-    }
+    every owed in result.people { follows_from(owed, given, hospital_zone) }
   }
 
   claim if succeeds
       and input.load_zone(given.agreement.time_zone) returns hospital_zone
       and rosters.read_all(given, hospital_zone) returns versions {
     every at, owed in result.people {
-      if assess(given, hospital_zone, versions, at) returns found {
+      if findings.of_person(given, hospital_zone, versions, at) returns found {
         pay_the_highest(owed.payments, found.earned)
       }
     }
@@ -79,22 +84,6 @@ pub fn calculate(given: Input) -> Statement fails Invalid {
   Statement { time_zone: given.agreement.time_zone, total, people }
 }
 
-// A person's edits, the changes among them, and every premium that those earn.
-data Findings { published: List<Edit>, unrequested: List<Change>, earned: List<Award> }
-
-fn assess(given: Input, time_zone: zone.Zone, history: [Roster], at: Size) -> Findings {
-  proved require rosters.are_in_order(history)
-
-  person = given.staff[at]
-  agreement = given.agreement
-  var published = edits.of_person(history, at, person.id, agreement.move_within.minutes)
-  corrections.erase_withdrawn(edit published, agreement.correction_window.duration())
-  unrequested = changes.unrequested(published, agreement, time_zone)
-  posted = MinuteSet.of(history[0].shifts[at])
-  earned = premiums.earned(person, posted, published, unrequested, agreement, time_zone)
-  Findings { published, unrequested, earned }
-}
-
 // Returns none if the amounts are too large to work out.
 fn compensate(given: Input, time_zone: zone.Zone, history: [Roster], at: Size) -> Compensation? {
   proved require rosters.are_in_order(history)
@@ -105,34 +94,67 @@ fn compensate(given: Input, time_zone: zone.Zone, history: [Roster], at: Size) -
     })
 
   claim if result is some(owed) { is_sound(owed, given.staff[at]) }
-  claim if result is some(owed) {
-    View { id: owed.person, time_zone }.has_true_edits(owed, given.versions)
-  }
+  claim if result is some(owed) { follows_from(owed, given, time_zone) }
 
-  claim if result is some(owed) and assess(given, time_zone, history, at) returns found {
+  claim if result is some(owed)
+      and findings.of_person(given, time_zone, history, at) returns found {
     pay_the_highest(owed.payments, found.earned)
   }
 
   person = given.staff[at]
-  Findings { published, unrequested, earned } = assess(given, time_zone, history, at)
+  Findings { published, unrequested, earned } = findings.of_person(given, time_zone, history, at)
   kept = awards.keep_highest(earned).sorted_by(award => award.change)
   payments = try itemize(kept, unrequested, person.hourly_rate)
   outcomes = outcomes_of(published, unrequested, kept, given.agreement.notice_bands)
+  shown = show(published, outcomes, given.versions)
 
-  Compensation {
-    person: person.id,
-    total: payments.sum(payment => payment.amount),
-    edits: List.filled_by(published.size, index => statement.Edit {
-      number: index + 1,
-      version: given.versions[published[index].version].id,
-      kind: kind_of(published[index]),
-      before: published[index].before.map(interval_of),
-      after: published[index].after.map(interval_of),
-      requested_by: published[index].requested_by,
-      outcome: outcomes[index],
-    }),
-    payments,
+  spec view = View { id: person.id, time_zone }
+  prove every index, found in published {
+    1 <= found.version < given.versions.size
+      and view.is_edit(
+        shown[index],
+        given.versions[found.version - 1],
+        given.versions[found.version],
+      )
+      and every minute: Int {
+        if found.has(minute) { view.is_changed_by(minute, shown[index], given.versions) }
+      }
+  } by {
+    is_shown_truly(shown[index], found, history, given.versions, at, view)
   }
+
+  total = payments.sum(payment => payment.amount)
+  Compensation { person: person.id, total, edits: shown, payments }
+}
+
+spec fn is_same(shown: Interval?, shift: Span?) -> Bool {
+  span = shift else return shown is none
+  shown is some(times)
+    and times.start.seconds() == span.start * 60
+    and times.end.seconds() == span.end * 60
+}
+
+spec fn shows(shown: statement.Edit, found: Edit, versions: [Version]) -> Bool {
+  found.version < versions.size
+    and shown.version == versions[found.version].id
+    and is_same(shown.before, found.before)
+    and is_same(shown.after, found.after)
+    and shown.requested_by == found.requested_by
+}
+
+fn show(published: [Edit], outcomes: [Outcome], versions: [Version]) -> List<statement.Edit> {
+  claim result.size == published.size
+    and every at, found in published { shows(result[at], found, versions) }
+
+  List.filled_by(published.size, index => statement.Edit {
+    number: index + 1,
+    version: versions[published[index].version].id,
+    kind: kind_of(published[index]),
+    before: published[index].before.map(interval_of),
+    after: published[index].after.map(interval_of),
+    requested_by: published[index].requested_by,
+    outcome: outcomes[index],
+  })
 }
 
 spec fn describes(payment: Payment, award: Award, unrequested: [Change]) -> Bool {

@@ -24,10 +24,22 @@ pub spec fn is_imposed(change: Change, published: [Edit]) -> Bool {
     and every index in change.edits { index < published.size and not published[index].is_requested }
 }
 
+pub spec fn Change.has(self, minute: Int) -> Bool { @gained.has(minute) or @lost.has(minute) }
+
+// Says that a change has no minute that one of its edits doesn't.
+pub spec fn Change.is_made_of(self, published: [Edit]) -> Bool {
+  every minute: Int {
+    if @has(minute) {
+      any index in @edits { index < published.size and published[index].has(minute) }
+    }
+  }
+}
+
 // Returns the changes in order of version, and then of time. Withdrawn minutes have to be erased
 // from the edits first.
 pub fn unrequested(published: [Edit], agreement: Agreement, time_zone: zone.Zone) -> List<Change> {
   claim every change in result { is_imposed(change, published) }
+  claim every change in result { change.is_made_of(published) }
 
   var changes = List<Change>()
   for at, next in published {

@@ -1,5 +1,5 @@
 // Works out the edits that each version made to one person's shifts.
-import ./minutes { MinuteSet, Span }
+import ./minutes { MinuteSet, Span, covers }
 import ./pairing { Pairing }
 import ./rosters { Roster }
 
@@ -19,9 +19,16 @@ pub data Edit {
   withdraws: Map<Size, MinuteSet> = Map(),
 }
 
+pub spec fn Edit.has(self, minute: Int) -> Bool { @gained.has(minute) or @lost.has(minute) }
+
 pub fn Edit.changes_nothing(self) -> Bool { @gained.is_empty() and @lost.is_empty() }
 
-// Says that an edit's version removed and added its shifts, and that it names who asked for them.
+spec fn is_only_in(minute: Int, shift: Span?, others: [Span]) -> Bool {
+  shift is some(span) and span.start <= minute < span.end and not covers(others, minute)
+}
+
+// Says that an edit's version removed and added its shifts, that it has just their changed minutes,
+// and that it names who asked for them.
 pub spec fn Edit.is_from(self, history: [Roster], person: Size) -> Bool {
   if not 1 <= @version < history.size { return false }
   roster = history[@version]
@@ -30,6 +37,8 @@ pub spec fn Edit.is_from(self, history: [Roster], person: Size) -> Bool {
   @published == roster.published
     and (if @before is some(shift) { earlier.has(shift) and not later.has(shift) })
     and (if @after is some(shift) { later.has(shift) and not earlier.has(shift) })
+    and (every minute: Int { @gained.has(minute) == is_only_in(minute, @after, earlier) })
+    and (every minute: Int { @lost.has(minute) == is_only_in(minute, @before, later) })
     and every name: Text {
       @requested_by.has(name)
         == (roster.is_asked(person, name, @before) or roster.is_asked(person, name, @after))

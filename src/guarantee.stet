@@ -13,6 +13,8 @@ pub fn shortfall(
   guaranteed: Int,
   edit paid: Map<Int, Int>,
 ) -> List<MinuteSet> {
+  claim result.size == made.size and every at, part in result { part.is_within(made[at].lost) }
+
   var found = List.filled(made.size, MinuteSet.new())
   lost = made.map(change => periods.split(change.lost))
   gained = made.map(change => periods.split(change.gained))

@@ -11,7 +11,7 @@ pub fn Span.overlap(self, other: Span) -> Int {
   max(0, min(@end, other.end) - max(@start, other.start))
 }
 
-spec fn covers(spans: [Span], minute: Int) -> Bool {
+pub spec fn covers(spans: [Span], minute: Int) -> Bool {
   any span in spans { span.start <= minute < span.end }
 }
 
@@ -26,6 +26,12 @@ pub type MinuteSet { pub readonly spans: List<Span> }
   claim are_apart(@spans)
 
 pub spec fn MinuteSet.has(self, minute: Int) -> Bool { covers(@spans, minute) }
+
+pub spec fn MinuteSet.is_within(self, other: MinuteSet) -> Bool {
+  every minute: Int {
+    if @has(minute) { other.has(minute) }
+  }
+}
 
 pub fn MinuteSet.new() -> MinuteSet { MinuteSet { spans: [] } }
 
@@ -134,8 +140,14 @@ pub fn MinuteSet.intersection(self, other: MinuteSet) -> MinuteSet {
 
 // Returns the last `count` minutes, or all of them if there are fewer. A count below 1 gives none.
 pub fn MinuteSet.last_minutes(self, count: Int) -> MinuteSet {
+  claim result.is_within(self)
+
   var taken = List<Span>(), wanted = count
   for span in reverse @spans {
+    invariant every minute: Int {
+      if covers(taken, minute) { @has(minute) }
+    }
+
     if wanted <= 0 { break }
     length = min(wanted, span.length())
     taken.push(Span { start: span.end - length, end: span.end })

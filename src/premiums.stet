@@ -17,6 +17,12 @@ pub fn is_short_notice(bands: [Band], notice: Duration) -> Bool {
   bands.any(band => applies(band, notice))
 }
 
+pub spec fn is_for_changed_minutes(award: Award, unrequested: [Change]) -> Bool {
+  award.change < unrequested.size and every minute: Int {
+    if award.minutes.has(minute) { unrequested[award.change].has(minute) }
+  }
+}
+
 // Returns the awards in order of version. They may overlap. `posted` is the person's minutes in the
 // first version.
 pub fn earned(
@@ -27,8 +33,12 @@ pub fn earned(
   agreement: Agreement,
   time_zone: zone.Zone,
 ) -> List<Award> {
+  claim every award in result { is_for_changed_minutes(award, unrequested) }
+
   var awards = List<Award>(), rostered = posted, made_up = Map<Int, Int>()
   for step in steps(published, unrequested, agreement.notice_bands) {
+    invariant every award in awards { is_for_changed_minutes(award, unrequested) }
+
     // The edits that earn nothing count as made first, so that nothing they cause is paid for.
     before = rostered.without(step.unpaid_lost).union(step.unpaid_gained)
     made = step.positions.map(at => unrequested[at])
@@ -38,6 +48,8 @@ pub fn earned(
     }
 
     for at, shortened_by in shortenings(made) {
+      invariant every award in awards { is_for_changed_minutes(award, unrequested) }
+
       awards.append(for_notice(step.positions[at], made[at], shortened_by, agreement.notice_bands))
     }
 
@@ -125,6 +137,11 @@ fn length_of(shift: Span?) -> Int { (shift else return 0).length() }
 // A move is paid on its new minutes, and not on those that they replace. If the shift also got
 // shorter or longer, the difference is canceled or added, and is taken from the end.
 fn for_notice(at: Size, change: Change, shortened_by: Int, bands: [Band]) -> List<Award> {
+  claim every award in result {
+    award.change == at
+      and (award.minutes.is_within(change.gained) or award.minutes.is_within(change.lost))
+  }
+
   canceled = change.lost.last_minutes(shortened_by)
   added = change.gained.last_minutes(-shortened_by)
   moved = change.gained.without(added)
@@ -138,6 +155,8 @@ fn for_notice(at: Size, change: Change, shortened_by: Int, bands: [Band]) -> Lis
 
 // Returns the night minutes that a change took away, less as many as it gave.
 fn lost_nights(change: Change, night: Night, time_zone: zone.Zone) -> MinuteSet {
+  claim result.is_within(change.lost)
+
   lost = calendar.nights(change.lost, night, time_zone)
   gained = calendar.nights(change.gained, night, time_zone)
   lost.last_minutes(lost.count() - gained.count())

@@ -60,6 +60,43 @@ pub spec fn View.has_true_edits(self, owed: Compensation, versions: [Version]) -
   }
 }
 
+// Says that one of the shifts is the person's, and includes this minute.
+pub spec fn View.works(self, shifts: [Shift], minute: Int) -> Bool {
+  any shift in shifts {
+    shift.person == @id
+      and shift.start.moment_in(@time_zone) is some(start)
+      and shift.end.moment_in(@time_zone) is some(end)
+      and start.seconds() <= minute * 60 < end.seconds()
+  }
+}
+
+spec fn includes(shift: Interval?, minute: Int) -> Bool {
+  shift is some(times) and times.start.seconds() <= minute * 60 < times.end.seconds()
+}
+
+// Says that a version made this edit, and so took a minute from free to rostered, or back.
+pub spec fn View.is_changed_by(self, minute: Int, found: Edit, versions: [Version]) -> Bool {
+  any at in 1..versions.size {
+    @is_edit(found, versions[at - 1], versions[at])
+      and ((includes(found.after, minute) and not @works(versions[at - 1].shifts, minute))
+        or (includes(found.before, minute) and not @works(versions[at].shifts, minute)))
+  }
+}
+
+// Says that each minute in a payment was changed by one of the edits that the payment names.
+pub spec fn View.pays_only_changes(self, owed: Compensation, versions: [Version]) -> Bool {
+  every payment in owed.payments {
+    every minute: Int {
+      if is_paid_at(payment, minute) {
+        any number in payment.edits {
+          1 <= number <= owed.edits.size
+            and @is_changed_by(minute, owed.edits[number - 1], versions)
+        }
+      }
+    }
+  }
+}
+
 // Says that each payment names some edits, and that the person isn't among those who asked for
 // them.
 pub spec fn pays_no_request(owed: Compensation) -> Bool {

@@ -7,6 +7,8 @@ import ./minutes { MinuteSet, Span }
 //
 // `before` and `after` are the person's rostered minutes without these changes and with them.
 pub fn lost(made: [Change], before: MinuteSet, after: MinuteSet, minimum: Int) -> List<MinuteSet> {
+  claim result.size == made.size and every at, part in result { part.is_within(made[at].gained) }
+
   var found = List.filled(made.size, MinuteSet.new())
 
   // If the shifts on both sides of a rest changed, it's only lost once. So this has the minutes

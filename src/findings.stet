@@ -1,0 +1,44 @@
+// Takes one person's history through each step, up to the premiums that it earns.
+import zone
+import ./awards { Award }
+import ./changes { Change }
+import ./corrections
+import ./edits { Edit }
+import ./input { Input, Version }
+import ./minutes { MinuteSet, Span }
+import ./premiums
+import ./rosters { Roster }
+
+// A person's edits, the changes among them, and every premium that those earn.
+pub data Findings { published: List<Edit>, unrequested: List<Change>, earned: List<Award> }
+
+// Says that an edit is what's left of one that the person's history has.
+pub spec fn is_left_from(found: Edit, history: [Roster], person: Size) -> Bool {
+  any whole: Edit {
+    whole.is_from(history, person) and corrections.is_rest_of(found, whole)
+  }
+}
+
+pub fn of_person(given: Input, time_zone: zone.Zone, history: [Roster], at: Size) -> Findings {
+  proved require rosters.are_in_order(history)
+
+  claim every found in result.published {
+    is_left_from(found, history, at)
+      and found.is_requested == found.requested_by.has(given.staff[at].id)
+  }
+
+  claim every change in result.unrequested {
+    changes.is_imposed(change, result.published) and change.is_made_of(result.published)
+  }
+
+  claim every award in result.earned { premiums.is_for_changed_minutes(award, result.unrequested) }
+
+  person = given.staff[at]
+  agreement = given.agreement
+  var published = edits.of_person(history, at, person.id, agreement.move_within.minutes)
+  corrections.erase_withdrawn(edit published, agreement.correction_window.duration())
+  unrequested = changes.unrequested(published, agreement, time_zone)
+  posted = MinuteSet.of(history[0].shifts[at])
+  earned = premiums.earned(person, posted, published, unrequested, agreement, time_zone)
+  Findings { published, unrequested, earned }
+}
