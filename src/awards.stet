@@ -19,6 +19,10 @@ pub spec fn are_disjoint(awards: [Award]) -> Bool {
   }
 }
 
+pub spec fn offer(awards: [Award], minute: Int, percent: Percent) -> Bool {
+  any award in awards { award.minutes.has(minute) and award.percent >= percent }
+}
+
 spec fn is_honored(award: Award, kept: [Award]) -> Bool {
   every minute: Int {
     if award.minutes.has(minute) {

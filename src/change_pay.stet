@@ -25,25 +25,26 @@ spec fn is_sound(owed: Compensation, person: Person) -> Bool {
 
 spec fn follows_from(owed: Compensation, given: Input, time_zone: zone.Zone) -> Bool {
   view = View { id: owed.person, time_zone }
-  view.has_true_edits(owed, given.versions) and view.pays_only_changes(owed, given.versions)
+  view.has_true_edits(owed, given.versions)
+    and view.pays_only_changes(owed, given.versions)
+    and view.pays_new_minutes(owed, given)
 }
 
 // Says that each minute is paid at the highest premium that was found for it, and no other is paid.
-spec fn pay_the_highest(payments: [Payment], earned: [Award]) -> Bool {
+spec fn pay_the_highest(payments: [Payment], earned: [Award], unrequested: [Change]) -> Bool {
   (every award in earned {
     every minute: Int {
       if award.minutes.has(minute) { promises.pay_at_least(payments, minute, award.percent) }
     }
-  })
-    and every payment in payments {
-      any award in earned {
-        award.premium == payment.premium
-          and award.percent == payment.percent
-          and every minute: Int {
-            if is_paid_at(payment, minute) { award.minutes.has(minute) }
-          }
-      }
+  }) and every payment in payments { is_earned(payment, earned, unrequested) }
+}
+
+spec fn is_earned(payment: Payment, earned: [Award], unrequested: [Change]) -> Bool {
+  any award in earned {
+    is_for(payment, award, unrequested) and every minute: Int {
+      if is_paid_at(payment, minute) { award.minutes.has(minute) }
     }
+  }
 }
 
 // Works out what everyone is owed for the whole history of a roster.
@@ -66,7 +67,7 @@ pub fn calculate(given: Input) -> Statement fails Invalid {
       and rosters.read_all(given, hospital_zone) returns versions {
     every at, owed in result.people {
       if findings.of_person(given, hospital_zone, versions, at) returns found {
-        pay_the_highest(owed.payments, found.earned)
+        pay_the_highest(owed.payments, found.earned, found.unrequested)
       }
     }
   }
@@ -98,14 +99,13 @@ fn compensate(given: Input, time_zone: zone.Zone, history: [Roster], at: Size) -
 
   claim if result is some(owed)
       and findings.of_person(given, time_zone, history, at) returns found {
-    pay_the_highest(owed.payments, found.earned)
+    pay_the_highest(owed.payments, found.earned, found.unrequested)
   }
 
   person = given.staff[at]
   Findings { published, unrequested, earned } = findings.of_person(given, time_zone, history, at)
-  kept = awards.keep_highest(earned).sorted_by(award => award.change)
-  payments = try itemize(kept, unrequested, person.hourly_rate)
-  outcomes = outcomes_of(published, unrequested, kept, given.agreement.notice_bands)
+  payments = try settle(earned, unrequested, person.hourly_rate)
+  outcomes = outcomes_of(published, unrequested, payments, given.agreement.notice_bands)
   shown = show(published, outcomes, given.versions)
 
   spec view = View { id: person.id, time_zone }
@@ -121,6 +121,14 @@ fn compensate(given: Input, time_zone: zone.Zone, history: [Roster], at: Size) -
       }
   } by {
     is_shown_truly(shown[index], found, history, given.versions, at, view)
+  }
+
+  prove every payment in payments {
+    every minute: Int {
+      if is_paid_at(payment, minute) { names_an_edit_of(payment, minute, published) }
+    }
+  } by {
+    names_its_cause(payment, minute, published, unrequested, earned)
   }
 
   total = payments.sum(payment => payment.amount)
@@ -157,11 +165,25 @@ fn show(published: [Edit], outcomes: [Outcome], versions: [Version]) -> List<sta
   })
 }
 
-spec fn describes(payment: Payment, award: Award, unrequested: [Change]) -> Bool {
+spec fn is_for(payment: Payment, award: Award, unrequested: [Change]) -> Bool {
   award.change < unrequested.size
     and payment.edits == unrequested[award.change].edits.map(index => index + 1)
     and payment.premium == award.premium
     and payment.percent == award.percent
+}
+
+fn settle(earned: [Award], unrequested: [Change], rate: Rate) -> List<Payment>? {
+  claim if result is some(payments) {
+    pay_the_highest(payments, earned, unrequested)
+      and promises.pay_each_minute_once(payments)
+      and promises.are_priced_at(payments, rate)
+  }
+
+  itemize(awards.keep_highest(earned).sorted_by(award => award.change), unrequested, rate)
+}
+
+spec fn describes(payment: Payment, award: Award, unrequested: [Change]) -> Bool {
+  is_for(payment, award, unrequested)
     and every minute: Int { is_paid_at(payment, minute) == award.minutes.has(minute) }
 }
 
@@ -207,7 +229,7 @@ fn itemize(kept: [Award], unrequested: [Change], rate: Rate) -> List<Payment>? {
 fn outcomes_of(
   published: [Edit],
   unrequested: [Change],
-  kept: [Award],
+  payments: [Payment],
   bands: [input.Band],
 ) -> List<Outcome> {
   var outcomes = List.filled(published.size, Outcome.no_premium)
@@ -225,8 +247,8 @@ fn outcomes_of(
     for index in change.edits { outcomes[index] = :enough_notice }
   }
 
-  for award in kept {
-    for index in unrequested[award.change].edits { outcomes[index] = :paid }
+  for payment in payments {
+    for number in payment.edits { outcomes[number - 1] = :paid }
   }
 
   outcomes

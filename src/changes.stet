@@ -35,14 +35,34 @@ pub spec fn Change.is_made_of(self, published: [Edit]) -> Bool {
   }
 }
 
+// Says that a change gained a minute, and wasn't published before `since`.
+pub spec fn gain(changes: [Change], minute: Int, since: Moment) -> Bool {
+  any change in changes { change.gained.has(minute) and change.published >= since }
+}
+
+spec fn keep_new_minutes(changes: [Change], found: Edit) -> Bool {
+  found.is_requested or every minute: Int {
+    if found.gained.has(minute) { gain(changes, minute, found.published) }
+  }
+}
+
 // Returns the changes in order of version, and then of time. Withdrawn minutes have to be erased
 // from the edits first.
 pub fn unrequested(published: [Edit], agreement: Agreement, time_zone: zone.Zone) -> List<Change> {
+  proved require edits.are_in_order(published)
+
   claim every change in result { is_imposed(change, published) }
   claim every change in result { change.is_made_of(published) }
+  claim every found in published { keep_new_minutes(result, found) }
 
   var changes = List<Change>()
   for at, next in published {
+    invariant every change in changes {
+      every later in at..published.size { change.published <= published[later].published }
+    }
+
+    invariant every done in 0..at { keep_new_minutes(changes, published[done]) }
+
     if next.is_requested { continue }
     corrected = if next.withdraws.is_empty() {
       none
@@ -134,6 +154,10 @@ fn Change.absorb(edit self, at: Size, correction: Edit) {
 // Notice runs to the start of the earliest shift that lost or gained minutes. It's negative if that
 // shift had already begun.
 pub fn Change.notice(self) -> Duration {
+  claim every minute: Int {
+    if @has(minute) { result.micros() <= minute * 60_000_000 - @published.micros() }
+  }
+
   first = @gained.union(@lost).spans.first() else panic("a change has changed minutes")
   var start = first.start
   if @before is some(shift) and not @lost.is_empty() { start = min(start, shift.start) }

@@ -25,7 +25,7 @@ pub spec fn is_rest_of(now: Edit, was: Edit) -> Bool {
     })
 }
 
-spec fn only_withdrawn(before: [Edit], after: [Edit], window: Duration) -> Bool {
+pub spec fn only_withdrawn(before: [Edit], after: [Edit], window: Duration) -> Bool {
   after.size == before.size and every at in 0..before.size {
     is_rest_of(after[at], before[at])
       and every minute: Int {

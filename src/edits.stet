@@ -51,16 +51,36 @@ pub spec fn are_in_order(edits: [Edit]) -> Bool {
   }
 }
 
+// Says that each shift that a version removed or added without the person's asking is in an edit
+// that doesn't count as asked for.
+pub spec fn cover(edits: [Edit], history: [Roster], version: Int, person: Size, id: Str) -> Bool {
+  if not 1 <= version < history.size { return false }
+  earlier = history[version - 1].shifts.get(person) else return false
+  later = history[version].shifts.get(person) else return false
+  (every shift in earlier {
+    later.has(shift) or history[version].is_asked(person, id, shift) or any found in edits {
+      found.version == version and found.before == shift and not found.is_requested
+    }
+  })
+    and every shift in later {
+      earlier.has(shift) or history[version].is_asked(person, id, shift) or any found in edits {
+        found.version == version and found.after == shift and not found.is_requested
+      }
+    }
+}
+
 // Returns the edits in order of version, and then of time.
 pub fn of_person(history: [Roster], person: Size, id: Str, reach: Int) -> List<Edit> {
   claim every found in result { found.is_requested == found.requested_by.has(id) }
   claim every found in result { found.is_from(history, person) }
   claim if rosters.are_in_order(history) { are_in_order(result) }
+  claim every version in 1..history.size { cover(result, history, version, person, id) }
 
   var edits = List<Edit>()
   for version in 1..history.size {
     invariant every found in edits { found.is_from(history, person) and found.version < version }
     invariant if rosters.are_in_order(history) { are_in_order(edits) }
+    invariant every done in 1..version { cover(edits, history, done, person, id) }
 
     edits.append(in_version(history, version, person, id, reach))
   }
@@ -71,6 +91,7 @@ pub fn of_person(history: [Roster], person: Size, id: Str, reach: Int) -> List<E
 fn in_version(history: [Roster], version: Size, person: Size, id: Str, reach: Int) -> List<Edit> {
   claim every found in result { found.is_requested == found.requested_by.has(id) }
   claim every found in result { found.is_from(history, person) and found.version == version }
+  claim cover(result, history, version, person, id)
 
   roster = history[version]
   earlier = history[version - 1].shifts[person]
@@ -80,8 +101,12 @@ fn in_version(history: [Roster], version: Size, person: Size, id: Str, reach: In
   was_rostered = MinuteSet.of(earlier)
   is_rostered = MinuteSet.of(later)
   var edits = List<Edit>()
-  for paired in pairings(earlier, roster, person, id, reach) {
+  pairs = pairings(earlier, roster, person, id, reach)
+  for at, paired in pairs {
     invariant every found in edits { found.is_from(history, person) }
+    invariant edits.size == at and every done in 0..at {
+      edits[done].before == pairs[done].before and edits[done].after == pairs[done].after
+    }
 
     requested_by =
       merged(requesters(roster, person, paired.before), requesters(roster, person, paired.after))
@@ -100,6 +125,10 @@ fn in_version(history: [Roster], version: Size, person: Size, id: Str, reach: In
   edits
 }
 
+spec fn is_unasked(paired: Pairing, roster: Roster, person: Size, id: Str) -> Bool {
+  not roster.is_asked(person, id, paired.before) and not roster.is_asked(person, id, paired.after)
+}
+
 // Pairs the person's `earlier` shifts that a roster removed with those that it added.
 fn pairings(earlier: [Span], roster: Roster, person: Size, id: Str, reach: Int) -> List<Pairing> {
   claim every paired in result {
@@ -111,19 +140,39 @@ fn pairings(earlier: [Span], roster: Roster, person: Size, id: Str, reach: Int) 
       })
   }
 
-  // A shift that the person gave up is never paired with one that the employer added, or the
-  // reverse, since one edit would then hide the other.
-  later = roster.shifts[person]
-  var found = List<Pairing>()
-  for is_requested in [false, true] {
-    removed = missing_from(earlier, later)
-      .filter(shift => requesters(roster, person, shift).has(id) == is_requested)
-    added = missing_from(later, earlier)
-      .filter(shift => requesters(roster, person, shift).has(id) == is_requested)
-    found.append(pairing.pair(removed, added, reach))
+  claim every shift in earlier {
+    roster.shifts[person].has(shift) or roster.is_asked(person, id, shift) or any paired in result {
+      paired.before == shift and is_unasked(paired, roster, person, id)
+    }
   }
 
+  claim every shift in roster.shifts[person] {
+    earlier.has(shift) or roster.is_asked(person, id, shift) or any paired in result {
+      paired.after == shift and is_unasked(paired, roster, person, id)
+    }
+  }
+
+  // A shift that the person gave up is never paired with one that the employer added, or the
+  // reverse, since one edit would then hide the other.
+  (given_up, removed) = by_request(missing_from(earlier, roster.shifts[person]), roster, person, id)
+  (taken_on, added) = by_request(missing_from(roster.shifts[person], earlier), roster, person, id)
+  unasked = pairing.pair(removed, added, reach)
+  prove every paired in unasked { is_unasked(paired, roster, person, id) }
+  found = unasked + pairing.pair(given_up, taken_on, reach)
   found.sorted_by(paired => (paired.before else paired.after)?.start else panic("it has a shift"))
+}
+
+// Returns the shifts that the person asked about, and then the others.
+fn by_request(shifts: [Span], roster: Roster, person: Size, id: Str) -> (List<Span>, List<Span>) {
+  claim every shift: Span {
+    result.0.has(shift) == (shifts.has(shift) and roster.is_asked(person, id, shift))
+      and result.1.has(shift) == (shifts.has(shift) and not roster.is_asked(person, id, shift))
+  }
+
+  (
+    shifts.filter(shift => requesters(roster, person, shift).has(id)),
+    shifts.filter(shift => not requesters(roster, person, shift).has(id)),
+  )
 }
 
 fn merged(take names: List<Text>, more: [Text]) -> List<Text> {
@@ -136,6 +185,10 @@ fn merged(take names: List<Text>, more: [Text]) -> List<Text> {
 }
 
 fn missing_from(shifts: [Span], others: [Span]) -> List<Span> {
+  claim every shift: Span {
+    result.has(shift) == (shifts.has(shift) and not others.has(shift))
+  }
+
   known = Set.of(others)
   shifts.filter(shift => not known.has(shift))
 }

@@ -1,4 +1,6 @@
 // Takes one person's history through each step, up to the premiums that it earns.
+part lemmas/findings
+
 import zone
 import ./awards { Award }
 import ./changes { Change }
@@ -7,6 +9,7 @@ import ./edits { Edit }
 import ./input { Input, Version }
 import ./minutes { MinuteSet, Span }
 import ./premiums
+import ./promises { View }
 import ./rosters { Roster }
 
 // A person's edits, the changes among them, and every premium that those earn.
@@ -19,8 +22,26 @@ pub spec fn is_left_from(found: Edit, history: [Roster], person: Size) -> Bool {
   }
 }
 
+// Says that each minute that the person is given, and that isn't withdrawn, is in a change.
+pub spec fn has_new_minutes(unrequested: [Change], given: Input, view: View) -> Bool {
+  every at in 1..given.versions.size {
+    every minute: Int {
+      every published: Moment {
+        if view.is_given(minute, given, at, published) {
+          changes.gain(unrequested, minute, published)
+        }
+      }
+    }
+  }
+}
+
 pub fn of_person(given: Input, time_zone: zone.Zone, history: [Roster], at: Size) -> Findings {
   proved require rosters.are_in_order(history)
+  proved require at < given.staff.size
+    and rosters.match_versions(history, given.versions, at, View {
+      id: given.staff[at].id,
+      time_zone,
+    })
 
   claim every found in result.published {
     is_left_from(found, history, at)
@@ -32,11 +53,33 @@ pub fn of_person(given: Input, time_zone: zone.Zone, history: [Roster], at: Size
   }
 
   claim every award in result.earned { premiums.is_for_changed_minutes(award, result.unrequested) }
+  claim every change in result.unrequested {
+    premiums.pay_new_minutes(result.earned, change, given.agreement.notice_bands)
+  }
+
+  claim has_new_minutes(result.unrequested, given, View { id: given.staff[at].id, time_zone })
 
   person = given.staff[at]
   agreement = given.agreement
   var published = edits.of_person(history, at, person.id, agreement.move_within.minutes)
+  spec whole = published
   corrections.erase_withdrawn(edit published, agreement.correction_window.duration())
+  spec view = View { id: person.id, time_zone }
+  prove every version in 1..given.versions.size {
+    every minute: Int {
+      every moment: Moment {
+        if view.is_given(minute, given, version, moment) { is_gained(published, minute, moment) }
+      }
+    }
+  } by {
+    new_minute_stands(
+      Trail { given, view, person: at, history, whole, left: published },
+      version,
+      minute,
+      moment,
+    )
+  }
+
   unrequested = changes.unrequested(published, agreement, time_zone)
   posted = MinuteSet.of(history[0].shifts[at])
   earned = premiums.earned(person, posted, published, unrequested, agreement, time_zone)

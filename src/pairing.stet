@@ -17,14 +17,33 @@ pub fn pair(removed: [Span], added: [Span], reach: Int) -> List<Pairing> {
       and (if paired.after is some(shift) { added.has(shift) })
   }
 
-  var became = List<Span?>.filled(removed.size, none), is_paired = List.filled(added.size, false)
-  for move in best_moves(removed, added, reach) {
-    became[move.from] = added[move.to]
-    is_paired[move.to] = true
+  claim every shift in removed {
+    any paired in result { paired.before == shift }
   }
 
-  var pairings = List<Pairing>()
-  for at, shift in removed { pairings.push(Pairing { before: shift, after: became[at] }) }
+  claim every shift in added {
+    any paired in result { paired.after == shift }
+  }
+
+  var became = List<Size?>.filled(removed.size, none)
+  for move in best_moves(removed, added, reach) { became[move.from] = move.to }
+
+  var pairings = List<Pairing>(), is_paired = List.filled(added.size, false)
+  for at, shift in removed {
+    invariant every to in 0..added.size {
+      if is_paired[to] {
+        any paired in pairings { paired.after == added[to] }
+      }
+    }
+
+    if became[at] is some(to) {
+      pairings.push(Pairing { before: shift, after: added[to] })
+      is_paired[to] = true
+    } else {
+      pairings.push(Pairing { before: shift, after: none })
+    }
+  }
+
   for at, shift in added {
     if not is_paired[at] { pairings.push(Pairing { before: none, after: shift }) }
   }

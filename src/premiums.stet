@@ -1,12 +1,13 @@
 // Works out every premium that a person's changes earn, before the highest is chosen.
 import zone
-import ./awards { Award, Premium }
+import ./awards { Award, Premium, offer }
 import ./calendar
 import ./changes { Change }
 import ./edits { Edit }
 import ./guarantee
 import ./input { Agreement, Band, Night, Percent, Person }
 import ./minutes { MinuteSet, Span }
+import ./promises
 import ./rest
 
 // Every band applies to a change that was published after its shift began.
@@ -23,6 +24,27 @@ pub spec fn is_for_changed_minutes(award: Award, unrequested: [Change]) -> Bool 
   }
 }
 
+// Says that each of a change's new minutes earns a premium from each band that it's in.
+pub spec fn pay_new_minutes(found: [Award], change: Change, bands: [Band]) -> Bool {
+  every band in bands {
+    every minute: Int {
+      if change.gained.has(minute)
+          and promises.is_under(band, change.published, minute)
+          and min(band.moved, band.added) > 0 {
+        offer(found, minute, min(band.moved, band.added))
+      }
+    }
+  }
+}
+
+spec fn is_in_a_band(change: Change, bands: [Band]) -> Bool {
+  any band in bands {
+    any minute: Int {
+      change.has(minute) and promises.is_under(band, change.published, minute)
+    }
+  }
+}
+
 // Returns the awards in order of version. They may overlap. `posted` is the person's minutes in the
 // first version.
 pub fn earned(
@@ -34,9 +56,17 @@ pub fn earned(
   time_zone: zone.Zone,
 ) -> List<Award> {
   claim every award in result { is_for_changed_minutes(award, unrequested) }
+  claim every change in unrequested { pay_new_minutes(result, change, agreement.notice_bands) }
 
   var awards = List<Award>(), rostered = posted, made_up = Map<Int, Int>()
-  for step in steps(published, unrequested, agreement.notice_bands) {
+  all_steps = steps(published, unrequested, agreement.notice_bands)
+  for count, step in all_steps {
+    invariant every done in 0..count {
+      every at in all_steps[done].positions {
+        at < unrequested.size and pay_new_minutes(awards, unrequested[at], agreement.notice_bands)
+      }
+    }
+
     invariant every award in awards { is_for_changed_minutes(award, unrequested) }
 
     // The edits that earn nothing count as made first, so that nothing they cause is paid for.
@@ -47,11 +77,7 @@ pub fn earned(
       rostered = rostered.without(change.lost).union(change.gained)
     }
 
-    for at, shortened_by in shortenings(made) {
-      invariant every award in awards { is_for_changed_minutes(award, unrequested) }
-
-      awards.append(for_notice(step.positions[at], made[at], shortened_by, agreement.notice_bands))
-    }
+    awards.append(step.for_notice(made, agreement.notice_bands))
 
     if agreement.rest is some(rule) {
       found = rest.lost(made, before, rostered, rule.minimum.minutes)
@@ -83,6 +109,12 @@ type Step {
 
 // Returns a Step for each version that changed the person's roster, in order.
 fn steps(published: [Edit], unrequested: [Change], bands: [Band]) -> List<Step> {
+  claim every at, change in unrequested {
+    if is_in_a_band(change, bands) {
+      any step in result { step.positions.has(at) }
+    }
+  }
+
   var by_version = Map<Size, Step>()
   for found in published {
     edit step = by_version.get_or_insert(found.version, Step {})
@@ -90,6 +122,12 @@ fn steps(published: [Edit], unrequested: [Change], bands: [Band]) -> List<Step> 
   }
 
   for at, change in unrequested {
+    invariant every done in 0..at {
+      if is_in_a_band(unrequested[done], bands) {
+        by_version.get(unrequested[done].version) is some(found) and found.positions.has(done)
+      }
+    }
+
     edit step = by_version.get(change.version) else panic("a change has an edit in its version")
     if is_short_notice(bands, change.notice()) {
       step.positions.push(at)
@@ -134,13 +172,35 @@ fn shortenings(made: [Change]) -> List<Int> {
 
 fn length_of(shift: Span?) -> Int { (shift else return 0).length() }
 
+// `made` has the step's changes.
+fn Step.for_notice(self, made: [Change], bands: [Band]) -> List<Award> {
+  claim every award in result {
+    any at in 0..made.size {
+      @positions.get(at) == award.change and is_part_of(award, made[at])
+    }
+  }
+
+  claim every change in made { pay_new_minutes(result, change, bands) }
+
+  var awards = List<Award>()
+  for at, shortened_by in shortenings(made) {
+    invariant every done in 0..at { pay_new_minutes(awards, made[done], bands) }
+
+    awards.append(for_notice(@positions[at], made[at], shortened_by, bands))
+  }
+
+  awards
+}
+
+spec fn is_part_of(award: Award, change: Change) -> Bool {
+  award.minutes.is_within(change.gained) or award.minutes.is_within(change.lost)
+}
+
 // A move is paid on its new minutes, and not on those that they replace. If the shift also got
 // shorter or longer, the difference is canceled or added, and is taken from the end.
 fn for_notice(at: Size, change: Change, shortened_by: Int, bands: [Band]) -> List<Award> {
-  claim every award in result {
-    award.change == at
-      and (award.minutes.is_within(change.gained) or award.minutes.is_within(change.lost))
-  }
+  claim every award in result { award.change == at and is_part_of(award, change) }
+  claim pay_new_minutes(result, change, bands)
 
   canceled = change.lost.last_minutes(shortened_by)
   added = change.gained.last_minutes(-shortened_by)

@@ -2,7 +2,7 @@
 // share with the code is `moment_in`, which reads a time on the hospital's clocks.
 import zone { Zone }
 import ./clock_times { Time }
-import ./input { Percent, Rate, Request, Shift, Version }
+import ./input { Band, Input, Percent, Rate, Request, Shift, Version }
 import ./statement { Compensation, Edit, Interval, Payment }
 
 // Minutes are counted from the start of 1970.
@@ -91,6 +91,55 @@ pub spec fn View.pays_only_changes(self, owed: Compensation, versions: [Version]
         any number in payment.edits {
           1 <= number <= owed.edits.size
             and @is_changed_by(minute, owed.edits[number - 1], versions)
+        }
+      }
+    }
+  }
+}
+
+// Says that a minute starts less than a band's notice after a version was published.
+pub spec fn is_under(band: Band, published: Moment, minute: Int) -> Bool {
+  minute * 60_000_000 - published.micros() < (1m * band.under.minutes).micros()
+}
+
+// Says that a version was published within the correction window of a moment, on either side.
+pub spec fn View.is_near(self, version: Version, moment: Moment, given: Input) -> Bool {
+  window = 1m * given.agreement.correction_window.minutes
+  version.published.moment_in(@time_zone) is some(published)
+    and published - moment <= window
+    and moment - published <= window
+}
+
+// Says that the version at `at` rostered a free minute, that the person asked about no shift with
+// that minute in it, and that no version within the correction window freed it.
+pub spec fn View.is_given(self, minute: Int, given: Input, at: Int, published: Moment) -> Bool {
+  versions = given.versions
+  1 <= at < versions.size
+    and versions[at].published.moment_in(@time_zone) == published
+    and @works(versions[at].shifts, minute)
+    and not @works(versions[at - 1].shifts, minute)
+    and not (any request in versions[at].requests {
+      request.by.has(@id) and @works(request.shifts, minute)
+    })
+    and every other in 1..versions.size {
+      if @is_near(versions[other], published, given)
+          and @works(versions[other - 1].shifts, minute) {
+        @works(versions[other].shifts, minute)
+      }
+    }
+}
+
+// Says that each minute that the person is given at short notice is paid as moved or added, or
+// better.
+pub spec fn View.pays_new_minutes(self, owed: Compensation, given: Input) -> Bool {
+  every at, version in given.versions {
+    every band in given.agreement.notice_bands {
+      every minute: Int {
+        if version.published.moment_in(@time_zone) is some(published)
+            and @is_given(minute, given, at, published)
+            and is_under(band, published, minute)
+            and min(band.moved, band.added) > 0 {
+          pay_at_least(owed.payments, minute, min(band.moved, band.added))
         }
       }
     }

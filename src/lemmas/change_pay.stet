@@ -18,3 +18,27 @@ proof fn is_shown_truly(
     if found.has(minute) { view.is_changed_by(minute, shown, versions) }
   }
 }
+
+spec fn names_an_edit_of(payment: Payment, minute: Int, published: [Edit]) -> Bool {
+  any number in payment.edits {
+    1 <= number <= published.size and published[number - 1].has(minute)
+  }
+}
+
+proof fn names_its_cause(
+  payment: Payment,
+  minute: Int,
+  published: [Edit],
+  unrequested: [Change],
+  earned: [Award],
+) {
+  require is_paid_at(payment, minute), is_earned(payment, earned, unrequested)
+  require every award in earned { premiums.is_for_changed_minutes(award, unrequested) }
+  require every change in unrequested { change.is_made_of(published) }
+
+  claim names_an_edit_of(payment, minute, published)
+
+  prove any at in 0..payment.edits.size {
+    1 <= payment.edits[at] <= published.size and published[payment.edits[at] - 1].has(minute)
+  }
+}
