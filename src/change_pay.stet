@@ -28,6 +28,7 @@ spec fn follows_from(owed: Compensation, given: Input, time_zone: zone.Zone) -> 
   view.has_true_edits(owed, given.versions)
     and view.pays_only_changes(owed, given.versions)
     and view.pays_new_minutes(owed, given)
+    and view.pays_cancellations(owed, given)
 }
 
 // Says that each minute is paid at the highest premium that was found for it, and no other is paid.

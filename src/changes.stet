@@ -2,7 +2,7 @@
 import zone
 import ./calendar
 import ./clock_times { moment_of }
-import ./edits { Edit }
+import ./edits { Edit, are_within }
 import ./input { Agreement }
 import ./minutes { MinuteSet, Span }
 
@@ -40,9 +40,56 @@ pub spec fn gain(changes: [Change], minute: Int, since: Moment) -> Bool {
   any change in changes { change.gained.has(minute) and change.published >= since }
 }
 
-spec fn keep_new_minutes(changes: [Change], found: Edit) -> Bool {
+pub spec fn keep_new_minutes(changes: [Change], found: Edit) -> Bool {
   found.is_requested or every minute: Int {
     if found.gained.has(minute) { gain(changes, minute, found.published) }
+  }
+}
+
+pub spec fn Change.is_cancellation(self) -> Bool {
+  @after is none and @gained.is_empty() and @before is some(shift) and @lost.is_inside(shift)
+}
+
+// Says that a cancellation that was published at this moment lost a minute.
+pub spec fn cancel(changes: [Change], minute: Int, moment: Moment) -> Bool {
+  any change in changes {
+    change.is_cancellation() and change.lost.has(minute) and change.published == moment
+  }
+}
+
+// Says that the edit at `at` is the employer's cancellation, with only cancellations in its window.
+pub spec fn stands_alone(published: [Edit], at: Int, window: Duration) -> Bool {
+  0 <= at < published.size and not published[at].is_requested and every other, found in published {
+    if other == at or are_within(published, at, other, window) {
+      found.before is not none and found.after is none
+    }
+  }
+}
+
+pub spec fn withdraw_in_time(published: [Edit], window: Duration) -> Bool {
+  every at, found in published {
+    every other: Size {
+      if found.withdraws.has(other) { are_within(published, at, other, window) }
+    }
+  }
+}
+
+pub spec fn Change.is_just(self, at: Int, found: Edit) -> Bool {
+  @edits.size == 1
+    and @edits[0] == at
+    and @published == found.published
+    and @before == found.before
+    and @after == found.after
+    and @gained == found.gained
+    and @lost == found.lost
+}
+
+// Says that a cancellation with only cancellations in its window is a change of its own.
+pub spec fn keep_cancellations(changes: [Change], published: [Edit], window: Duration) -> Bool {
+  every at, found in published {
+    if stands_alone(published, at, window) and not found.lost.is_empty() {
+      any change in changes { change.is_just(at, found) }
+    }
   }
 }
 
@@ -50,10 +97,12 @@ spec fn keep_new_minutes(changes: [Change], found: Edit) -> Bool {
 // from the edits first.
 pub fn unrequested(published: [Edit], agreement: Agreement, time_zone: zone.Zone) -> List<Change> {
   proved require edits.are_in_order(published)
+  proved require withdraw_in_time(published, agreement.correction_window.duration())
 
   claim every change in result { is_imposed(change, published) }
   claim every change in result { change.is_made_of(published) }
   claim every found in published { keep_new_minutes(result, found) }
+  claim keep_cancellations(result, published, agreement.correction_window.duration())
 
   var changes = List<Change>()
   for at, next in published {
@@ -61,7 +110,20 @@ pub fn unrequested(published: [Edit], agreement: Agreement, time_zone: zone.Zone
       every later in at..published.size { change.published <= published[later].published }
     }
 
+    invariant every change in changes { change.is_made_of(published) }
     invariant every done in 0..at { keep_new_minutes(changes, published[done]) }
+
+    invariant every change in changes {
+      every index in change.edits {
+        any last in index..at { published[last].after == change.after }
+      }
+    }
+
+    invariant every done in 0..at {
+      if stands_alone(published, done, agreement.correction_window.duration()) {
+        any change in changes { change.is_just(done, published[done]) }
+      }
+    }
 
     if next.is_requested { continue }
     corrected = if next.withdraws.is_empty() {
@@ -89,6 +151,10 @@ fn corrects(
   agreement: Agreement,
   time_zone: zone.Zone,
 ) -> Bool {
+  claim if result {
+    next.before == change.after and any index in change.edits { next.withdraws.has(index) }
+  }
+
   if next.before != change.after or not change.edits.any(index => next.withdraws.has(index)) {
     return false
   }

@@ -1,13 +1,6 @@
 // Erases the changes that were withdrawn within the correction window.
-import ./edits { Edit, are_in_order }
+import ./edits { Edit, are_in_order, are_within }
 import ./minutes { MinuteSet }
-
-spec fn are_within(edits: [Edit], a: Int, b: Int, window: Duration) -> Bool {
-  0 <= a < edits.size
-    and 0 <= b < edits.size
-    and a != b
-    and edits[max(a, b)].published - edits[min(a, b)].published <= window
-}
 
 // Says that an edit is as it was, except that it may have fewer changed minutes.
 pub spec fn is_rest_of(now: Edit, was: Edit) -> Bool {
@@ -28,6 +21,11 @@ pub spec fn is_rest_of(now: Edit, was: Edit) -> Bool {
 pub spec fn only_withdrawn(before: [Edit], after: [Edit], window: Duration) -> Bool {
   after.size == before.size and every at in 0..before.size {
     is_rest_of(after[at], before[at])
+      and every other: Size {
+        if after[at].withdraws.has(other) {
+          before[at].withdraws.has(other) or are_within(before, at, other, window)
+        }
+      }
       and every minute: Int {
         if before[at].gained.has(minute) and not after[at].gained.has(minute) {
           any other in 0..before.size {

@@ -35,6 +35,8 @@ pub spec fn Edit.is_from(self, history: [Roster], person: Size) -> Bool {
   earlier = history[@version - 1].shifts.get(person) else return false
   later = roster.shifts.get(person) else return false
   @published == roster.published
+    and @withdraws.is_empty()
+    and (@before is not none or @after is not none)
     and (if @before is some(shift) { earlier.has(shift) and not later.has(shift) })
     and (if @after is some(shift) { later.has(shift) and not earlier.has(shift) })
     and (every minute: Int { @gained.has(minute) == is_only_in(minute, @after, earlier) })
@@ -43,6 +45,13 @@ pub spec fn Edit.is_from(self, history: [Roster], person: Size) -> Bool {
       @requested_by.has(name)
         == (roster.is_asked(person, name, @before) or roster.is_asked(person, name, @after))
     }
+}
+
+pub spec fn are_within(edits: [Edit], a: Int, b: Int, window: Duration) -> Bool {
+  0 <= a < edits.size
+    and 0 <= b < edits.size
+    and a != b
+    and edits[max(a, b)].published - edits[min(a, b)].published <= window
 }
 
 pub spec fn are_in_order(edits: [Edit]) -> Bool {
@@ -131,6 +140,7 @@ spec fn is_unasked(paired: Pairing, roster: Roster, person: Size, id: Str) -> Bo
 
 // Pairs the person's `earlier` shifts that a roster removed with those that it added.
 fn pairings(earlier: [Span], roster: Roster, person: Size, id: Str, reach: Int) -> List<Pairing> {
+  claim every paired in result { paired.before is not none or paired.after is not none }
   claim every paired in result {
     (if paired.before is some(shift) {
       earlier.has(shift) and not roster.shifts[person].has(shift)

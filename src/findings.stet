@@ -35,6 +35,18 @@ pub spec fn has_new_minutes(unrequested: [Change], given: Input, view: View) -> 
   }
 }
 
+pub spec fn has_cancellations(unrequested: [Change], given: Input, view: View) -> Bool {
+  every at in 1..given.versions.size {
+    every minute: Int {
+      every published: Moment {
+        if view.is_canceled(minute, given, at, published) {
+          changes.cancel(unrequested, minute, published)
+        }
+      }
+    }
+  }
+}
+
 pub fn of_person(given: Input, time_zone: zone.Zone, history: [Roster], at: Size) -> Findings {
   proved require rosters.are_in_order(history)
   proved require at < given.staff.size
@@ -54,9 +66,10 @@ pub fn of_person(given: Input, time_zone: zone.Zone, history: [Roster], at: Size
 
   claim every award in result.earned { premiums.is_for_changed_minutes(award, result.unrequested) }
   claim every change in result.unrequested {
-    premiums.pay_new_minutes(result.earned, change, given.agreement.notice_bands)
+    premiums.pay_for_notice(result.earned, change, given.agreement.notice_bands)
   }
 
+  claim has_cancellations(result.unrequested, given, View { id: given.staff[at].id, time_zone })
   claim has_new_minutes(result.unrequested, given, View { id: given.staff[at].id, time_zone })
 
   person = given.staff[at]
@@ -64,23 +77,13 @@ pub fn of_person(given: Input, time_zone: zone.Zone, history: [Roster], at: Size
   var published = edits.of_person(history, at, person.id, agreement.move_within.minutes)
   spec whole = published
   corrections.erase_withdrawn(edit published, agreement.correction_window.duration())
-  spec view = View { id: person.id, time_zone }
-  prove every version in 1..given.versions.size {
-    every minute: Int {
-      every moment: Moment {
-        if view.is_given(minute, given, version, moment) { is_gained(published, minute, moment) }
-      }
-    }
-  } by {
-    new_minute_stands(
-      Trail { given, view, person: at, history, whole, left: published },
-      version,
-      minute,
-      moment,
-    )
-  }
-
   unrequested = changes.unrequested(published, agreement, time_zone)
+  spec view = View { id: person.id, time_zone }
+  proof changes_stand(
+    Trail { given, view, person: at, history, whole, left: published },
+    unrequested,
+  )
+
   posted = MinuteSet.of(history[0].shifts[at])
   earned = premiums.earned(person, posted, published, unrequested, agreement, time_zone)
   Findings { published, unrequested, earned }

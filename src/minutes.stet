@@ -33,6 +33,34 @@ pub spec fn MinuteSet.is_within(self, other: MinuteSet) -> Bool {
   }
 }
 
+pub spec fn MinuteSet.is_inside(self, outer: Span) -> Bool {
+  every minute: Int {
+    if @has(minute) { outer.start <= minute < outer.end }
+  }
+}
+
+pub spec fn length_of(spans: [Span]) -> Int { spans.sum(span => span.end - span.start) }
+
+// A set has no more minutes than a span that it's inside.
+pub proof fn fits_inside(set: MinuteSet, outer: Span) {
+  require set.is_inside(outer)
+
+  claim length_of(set.spans) <= outer.end - outer.start
+
+  prove every span in set.spans { set.has(span.start) and set.has(span.end - 1) }
+
+  fit_between(set.spans, outer.start, outer.end)
+}
+
+proof fn fit_between(spans: [Span], start: Int, end: Int) {
+  require are_apart(spans), start <= end
+  require every span in spans { start <= span.start and span.end <= end }
+
+  claim length_of(spans) <= end - start
+
+  if spans.last() is some(last) { fit_between(spans[..spans.size - 1], start, last.start) }
+}
+
 pub fn MinuteSet.new() -> MinuteSet { MinuteSet { spans: [] } }
 
 // The spans may be in any order, and may overlap.
@@ -141,9 +169,15 @@ pub fn MinuteSet.intersection(self, other: MinuteSet) -> MinuteSet {
 // Returns the last `count` minutes, or all of them if there are fewer. A count below 1 gives none.
 pub fn MinuteSet.last_minutes(self, count: Int) -> MinuteSet {
   claim result.is_within(self)
+  claim if count >= length_of(@spans) { @is_within(result) }
 
   var taken = List<Span>(), wanted = count
-  for span in reverse @spans {
+  for at, span in reverse @spans {
+    invariant if count >= length_of(@spans) {
+      wanted >= length_of(@spans[..at])
+        and every done in at..@spans.size { taken.has(@spans[done]) }
+    }
+
     invariant every minute: Int {
       if covers(taken, minute) { @has(minute) }
     }

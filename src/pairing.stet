@@ -13,7 +13,8 @@ pub data Pairing { before: Span?, after: Span? }
 pub fn pair(removed: [Span], added: [Span], reach: Int) -> List<Pairing> {
   // No shift is made up, and none is left out.
   claim every paired in result {
-    (if paired.before is some(shift) { removed.has(shift) })
+    (paired.before is not none or paired.after is not none)
+      and (if paired.before is some(shift) { removed.has(shift) })
       and (if paired.after is some(shift) { added.has(shift) })
   }
 

@@ -24,14 +24,17 @@ pub spec fn is_for_changed_minutes(award: Award, unrequested: [Change]) -> Bool 
   }
 }
 
-// Says that each of a change's new minutes earns a premium from each band that it's in.
-pub spec fn pay_new_minutes(found: [Award], change: Change, bands: [Band]) -> Bool {
+// Says that each band pays for a change's new minutes, and for those of a cancellation.
+pub spec fn pay_for_notice(found: [Award], change: Change, bands: [Band]) -> Bool {
   every band in bands {
     every minute: Int {
-      if change.gained.has(minute)
-          and promises.is_under(band, change.published, minute)
-          and min(band.moved, band.added) > 0 {
-        offer(found, minute, min(band.moved, band.added))
+      if promises.is_under(band, change.published, minute) {
+        (if change.gained.has(minute) and min(band.moved, band.added) > 0 {
+          offer(found, minute, min(band.moved, band.added))
+        })
+          and if change.is_cancellation() and change.lost.has(minute) and band.canceled > 0 {
+            offer(found, minute, band.canceled)
+          }
       }
     }
   }
@@ -56,14 +59,14 @@ pub fn earned(
   time_zone: zone.Zone,
 ) -> List<Award> {
   claim every award in result { is_for_changed_minutes(award, unrequested) }
-  claim every change in unrequested { pay_new_minutes(result, change, agreement.notice_bands) }
+  claim every change in unrequested { pay_for_notice(result, change, agreement.notice_bands) }
 
   var awards = List<Award>(), rostered = posted, made_up = Map<Int, Int>()
   all_steps = steps(published, unrequested, agreement.notice_bands)
   for count, step in all_steps {
     invariant every done in 0..count {
       every at in all_steps[done].positions {
-        at < unrequested.size and pay_new_minutes(awards, unrequested[at], agreement.notice_bands)
+        at < unrequested.size and pay_for_notice(awards, unrequested[at], agreement.notice_bands)
       }
     }
 
@@ -161,6 +164,18 @@ fn Step.awards(self, premium: Premium, percent: Percent, found: [MinuteSet]) -> 
 // loses more minutes than it gains and the last gains more, though no shift's length changed. So
 // this goes by the shifts' lengths, as long as those account for all of the changed minutes.
 fn shortenings(made: [Change]) -> List<Int> {
+  claim result.size == made.size and every at, change in made {
+    if change.is_cancellation() { result[at] >= minutes.length_of(change.lost.spans) }
+  }
+
+  prove every change in made {
+    if change.before is some(shift) and change.lost.is_inside(shift) {
+      minutes.length_of(change.lost.spans) <= shift.end - shift.start
+    }
+  } by {
+    if change.before is some(shift) { minutes.fits_inside(change.lost, shift) }
+  }
+
   by_minutes = made.map(change => change.lost.count() - change.gained.count())
   by_lengths = made.map(change => length_of(change.before) - length_of(change.after))
   for at, change in made {
@@ -180,11 +195,11 @@ fn Step.for_notice(self, made: [Change], bands: [Band]) -> List<Award> {
     }
   }
 
-  claim every change in made { pay_new_minutes(result, change, bands) }
+  claim every change in made { pay_for_notice(result, change, bands) }
 
   var awards = List<Award>()
   for at, shortened_by in shortenings(made) {
-    invariant every done in 0..at { pay_new_minutes(awards, made[done], bands) }
+    invariant every done in 0..at { pay_for_notice(awards, made[done], bands) }
 
     awards.append(for_notice(@positions[at], made[at], shortened_by, bands))
   }
@@ -199,8 +214,12 @@ spec fn is_part_of(award: Award, change: Change) -> Bool {
 // A move is paid on its new minutes, and not on those that they replace. If the shift also got
 // shorter or longer, the difference is canceled or added, and is taken from the end.
 fn for_notice(at: Size, change: Change, shortened_by: Int, bands: [Band]) -> List<Award> {
+  proved require if change.is_cancellation() {
+    shortened_by >= minutes.length_of(change.lost.spans)
+  }
+
   claim every award in result { award.change == at and is_part_of(award, change) }
-  claim pay_new_minutes(result, change, bands)
+  claim pay_for_notice(result, change, bands)
 
   canceled = change.lost.last_minutes(shortened_by)
   added = change.gained.last_minutes(-shortened_by)

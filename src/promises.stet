@@ -110,17 +110,20 @@ pub spec fn View.is_near(self, version: Version, moment: Moment, given: Input) -
     and moment - published <= window
 }
 
-// Says that the version at `at` rostered a free minute, that the person asked about no shift with
-// that minute in it, and that no version within the correction window freed it.
+// Says that a version has a request by the person for a shift of theirs that includes this minute.
+spec fn View.asks_about(self, minute: Int, version: Version) -> Bool {
+  any request in version.requests { request.by.has(@id) and @works(request.shifts, minute) }
+}
+
+// Says that the version at `at` rostered a free minute without being asked to, and that no version
+// within the correction window freed it.
 pub spec fn View.is_given(self, minute: Int, given: Input, at: Int, published: Moment) -> Bool {
   versions = given.versions
   1 <= at < versions.size
     and versions[at].published.moment_in(@time_zone) == published
     and @works(versions[at].shifts, minute)
     and not @works(versions[at - 1].shifts, minute)
-    and not (any request in versions[at].requests {
-      request.by.has(@id) and @works(request.shifts, minute)
-    })
+    and not @asks_about(minute, versions[at])
     and every other in 1..versions.size {
       if @is_near(versions[other], published, given)
           and @works(versions[other - 1].shifts, minute) {
@@ -140,6 +143,46 @@ pub spec fn View.pays_new_minutes(self, owed: Compensation, given: Input) -> Boo
             and is_under(band, published, minute)
             and min(band.moved, band.added) > 0 {
           pay_at_least(owed.payments, minute, min(band.moved, band.added))
+        }
+      }
+    }
+  }
+}
+
+// Says that the version at `at` freed a rostered minute without being asked to, and that neither it
+// nor any version within the correction window has a new or altered shift for the person.
+pub spec fn View.is_canceled(self, minute: Int, given: Input, at: Int, published: Moment) -> Bool {
+  versions = given.versions
+  1 <= at < versions.size
+    and versions[at].published.moment_in(@time_zone) == published
+    and @works(versions[at - 1].shifts, minute)
+    and not @works(versions[at].shifts, minute)
+    and not @asks_about(minute, versions[at])
+    and every other in 1..versions.size {
+      if @is_near(versions[other], published, given) {
+        @adds_nothing(versions[other - 1], versions[other])
+      }
+    }
+}
+
+spec fn View.adds_nothing(self, earlier: Version, later: Version) -> Bool {
+  every start: Int {
+    every end: Int {
+      if @is_listed(later.shifts, start, end) { @is_listed(earlier.shifts, start, end) }
+    }
+  }
+}
+
+// Says that each minute that's canceled at short notice is paid as canceled, or better.
+pub spec fn View.pays_cancellations(self, owed: Compensation, given: Input) -> Bool {
+  every at, version in given.versions {
+    every band in given.agreement.notice_bands {
+      every minute: Int {
+        if version.published.moment_in(@time_zone) is some(published)
+            and @is_canceled(minute, given, at, published)
+            and is_under(band, published, minute)
+            and band.canceled > 0 {
+          pay_at_least(owed.payments, minute, band.canceled)
         }
       }
     }
