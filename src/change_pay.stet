@@ -17,6 +17,7 @@ import ./statement { Compensation, Interval, Kind, Outcome, Payment, Statement }
 
 spec fn is_sound(owed: Compensation, person: Person) -> Bool {
   owed.person == person.id
+    and (every at, found in owed.edits { found.number == at + 1 })
     and promises.pays_no_request(owed)
     and promises.pay_each_minute_once(owed.payments)
     and promises.are_priced_at(owed.payments, person.hourly_rate)
@@ -152,8 +153,9 @@ spec fn shows(shown: statement.Edit, found: Edit, versions: [Version]) -> Bool {
 }
 
 fn show(published: [Edit], outcomes: [Outcome], versions: [Version]) -> List<statement.Edit> {
-  claim result.size == published.size
-    and every at, found in published { shows(result[at], found, versions) }
+  claim result.size == published.size and every at, found in published {
+    result[at].number == at + 1 and shows(result[at], found, versions)
+  }
 
   List.filled_by(published.size, index => statement.Edit {
     number: index + 1,
