@@ -75,3 +75,11 @@ test "three moves are paid as one, which names them all" {
   expect payments.map(payment => (payment.premium, payment.minutes, payment.edits))
     == [(:moved, 480, [1, 2, 3])]
 }
+
+test "a third move to another night doesn't take back the premium for the first" {
+  var nights_only = script
+  nights_only.terms.guarantee = none
+  payments = nights_only.owed(chain([:night, :next_day, :next_late, :next_night]), :ann).payments
+  expect payments.map(payment => (payment.premium, payment.minutes, payment.edits))
+    == [(:lost_night, 480, [1, 2]), (:added, 480, [3])]
+}

@@ -117,3 +117,51 @@ test "a correction that's reversed doesn't hold the window open" {
 
   expect pay(given) == "ann #1 canceled 8h 240.00"
 }
+
+test "a minute is only changed back from its latest change" {
+  half = "ann 10 07:00-11:00"
+  brief = "ann 10 07:00-09:00"
+  (by, causes) = each(("ann", "#1"), ("employer", "#1#5"))
+  expect pay(sample([
+    posted(day),
+    version("09 12:00", ""),
+    asked(version("09 12:05", half), "ann", half),
+    asked(version("09 12:10", brief), "ann", "{half}, {brief}"),
+    asked(version("09 12:15", ""), "ann", brief),
+    asked(version("09 12:20", day), by, day),
+  ])) == "ann {causes} canceled 4h 120.00"
+}
+
+test "and so is a minute that was added" {
+  half = "ann 10 07:00-11:00"
+  longer = "ann 10 07:00-13:00"
+  expect pay(sample([
+    posted(""),
+    version("09 12:00", day),
+    asked(version("09 12:05", half), "ann", "{day}, {half}"),
+    asked(version("09 12:10", longer), "ann", "{half}, {longer}"),
+    asked(version("09 12:15", day), "ann", "{longer}, {day}"),
+    asked(version("09 12:20", ""), "ann", day),
+  ])) == "ann #1 added 4h 96.00"
+}
+
+test "an edit that's only partly withdrawn isn't listed as withdrawn" {
+  var given = sample([
+    posted(day),
+    version("09 12:00", "ann 10 15:00-23:00"),
+    version("09 12:10", "ann 10 23:00-07:00"),
+  ])
+
+  for edit band in given.agreement.notice_bands { band.moved = 0 }
+  expect outcomes(given) == "move no_premium, move no_premium"
+}
+
+// NOTES.md has this as an open question.
+test "the employer can withdraw just the new shift of a swap" {
+  late = "ann 10 15:00-23:00"
+  swapped = asked(version("09 12:00", late), "ann", "{day}, {late}")
+  expect pay(sample([posted(day), swapped, version("09 12:30", "")])) == ""
+  expect pay(sample([posted(day), swapped, version("09 12:31", "")])) == "ann #2 canceled 8h 72.00"
+  expect pay(sample([posted(day), swapped, version("09 12:30", "ann 10 23:00-07:00")]))
+    == "ann #2 added 8h 48.00"
+}
