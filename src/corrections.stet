@@ -116,6 +116,7 @@ fn reversed_by(published: [Edit], later: Size, window: Duration) -> Size? {
   for earlier in reverse 0..later {
     mistake = published[earlier]
     if fix.published - mistake.published > window { break }
+    if mistake.version == fix.version { continue }
     given_back = fix.gained.intersection(mistake.lost)
     taken_back = fix.lost.intersection(mistake.gained)
     if given_back.is_empty() and taken_back.is_empty() { continue }
