@@ -58,8 +58,6 @@ pub fn between_times(set: MinuteSet, time_zone: zone.Zone, from: Int, to: Int) -
     invariant every span in found { is_inside(span, set) }
 
     for (opens, closes) in windows {
-      invariant every span in found { is_inside(span, set) }
-
       start = max(stretch.span.start, stretch.midnight + opens)
       end = min(stretch.span.end, stretch.midnight + closes)
       if start < end { found.push(Span { start, end }) }

@@ -106,10 +106,6 @@ pub fn unrequested(published: [Edit], agreement: Agreement, time_zone: zone.Zone
 
   var changes = List<Change>()
   for at, next in published {
-    invariant every change in changes {
-      every later in at..published.size { change.published <= published[later].published }
-    }
-
     invariant every change in changes { change.is_made_of(published) }
     invariant every done in 0..at { keep_new_minutes(changes, published[done]) }
 

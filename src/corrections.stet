@@ -135,13 +135,7 @@ fn erase_changed_back(edit published: List<Edit>, window: Duration) {
   claim are_balanced(old published, published)
   claim every later in 0..published.size { changes_nothing_back(published, later, window) }
 
-  for later in 0..published.size {
-    invariant only_withdrawn(old published, published, window)
-    invariant are_balanced(old published, published)
-    invariant every done in 0..later { changes_nothing_back(published, done, window) }
-
-    withdraw_by(edit published, later, window)
-  }
+  for later in 0..published.size { withdraw_by(edit published, later, window) }
 }
 
 // Erases the minutes that the edit at `later` changes back, from it and from the earlier edits.
@@ -156,7 +150,6 @@ fn withdraw_by(edit published: List<Edit>, later: Size, window: Duration) {
   var gained = published[later].gained, lost = published[later].lost
   for earlier in reverse 0..later {
     invariant only_withdrawn(old published, published, window)
-    invariant are_balanced(old published, published)
     invariant every minute: Int {
       (if gained.has(minute) { published[later].gained.has(minute) })
         and (if lost.has(minute) { published[later].lost.has(minute) })

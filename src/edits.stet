@@ -88,8 +88,6 @@ pub fn of_person(history: [Roster], person: Size, id: Str, reach: Int) -> List<E
   var edits = List<Edit>()
   for version in 1..history.size {
     invariant every found in edits { found.is_from(history, person) and found.version < version }
-    invariant if rosters.are_in_order(history) { are_in_order(edits) }
-    invariant every done in 1..version { cover(edits, history, done, person, id) }
 
     edits.append(in_version(history, version, person, id, reach))
   }
@@ -166,9 +164,7 @@ fn pairings(earlier: [Span], roster: Roster, person: Size, id: Str, reach: Int) 
   // reverse, since one edit would then hide the other.
   (given_up, removed) = by_request(missing_from(earlier, roster.shifts[person]), roster, person, id)
   (taken_on, added) = by_request(missing_from(roster.shifts[person], earlier), roster, person, id)
-  unasked = pairing.pair(removed, added, reach)
-  prove every paired in unasked { is_unasked(paired, roster, person, id) }
-  found = unasked + pairing.pair(given_up, taken_on, reach)
+  found = pairing.pair(removed, added, reach) + pairing.pair(given_up, taken_on, reach)
   found.sorted_by(paired => (paired.before else paired.after)?.start else panic("it has a shift"))
 }
 

@@ -70,8 +70,6 @@ pub fn earned(
       }
     }
 
-    invariant every award in awards { is_for_changed_minutes(award, unrequested) }
-
     // The edits that earn nothing count as made first, so that nothing they cause is paid for.
     before = rostered.without(step.unpaid_lost).union(step.unpaid_gained)
     made = step.positions.map(at => unrequested[at])
@@ -199,8 +197,6 @@ fn Step.for_notice(self, made: [Change], bands: [Band]) -> List<Award> {
 
   var awards = List<Award>()
   for at, shortened_by in shortenings(made) {
-    invariant every done in 0..at { pay_for_notice(awards, made[done], bands) }
-
     awards.append(for_notice(@positions[at], made[at], shortened_by, bands))
   }
 

@@ -84,7 +84,6 @@ pub fn read_all(given: Input, time_zone: zone.Zone) -> List<Roster> {
   for at, person in given.staff {
     invariant people.size == at
     invariant every done in 0..at { people.get(given.staff[done].id) == done }
-    invariant every id, index in people { index < at and given.staff[index].id == id }
 
     if people.has(person.id) or person.id == employer {
       fail Invalid { place: "staff[{at}].id", problem: :repeated_id }
@@ -212,7 +211,6 @@ fn Reader.shifts_by_person(self, shifts: [Shift]) -> List<List<Span>> {
 
   var listed = List.filled(@people.size, List<(Span, Size)>())
   for at, shift in shifts {
-    invariant listed.size == @people.size
     invariant every id, owner in @people {
       every entry in listed[owner] {
         entry.1 < at and @view(id).owns(shifts[entry.1], entry.0.start, entry.0.end)

@@ -37,8 +37,4 @@ proof fn names_its_cause(
   require every change in unrequested { change.is_made_of(published) }
 
   claim names_an_edit_of(payment, minute, published)
-
-  prove any at in 0..payment.edits.size {
-    1 <= payment.edits[at] <= published.size and published[payment.edits[at] - 1].has(minute)
-  }
 }

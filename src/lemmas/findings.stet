@@ -111,14 +111,11 @@ proof fn adds_no_shift(trail: Trail, found: Edit, version: Int, minute: Int, mom
   claim found.after is none
 
   versions = trail.given.versions
-  prove trail.view.is_near(versions[found.version], moment, trail.given)
   if found.after is some(shift) {
-    prove trail.view.is_listed(versions[found.version].shifts, shift.start, shift.end)
     prove trail.view.is_listed(versions[found.version - 1].shifts, shift.start, shift.end)
   }
 }
 
-// Every edit in the window is a cancellation, so none gives the minute back.
 proof fn is_not_erased(
   whole: [Edit],
   left: [Edit],
@@ -140,11 +137,11 @@ proof fn is_not_erased(
 
   claim changes.cancel(unrequested, minute, whole[at].published)
 
-  prove changes.stands_alone(left, at, window)
+  // Every edit in the window is a cancellation, so none gives the minute back.
   prove left[at].lost.has(minute)
 
+  // A set that has no minutes has no spans.
   if left[at].gained.spans.first() is some(span) { prove left[at].gained.has(span.start) }
-  prove left[at].gained.is_empty()
 }
 
 proof fn changes_stand(trail: Trail, unrequested: [Change]) {
