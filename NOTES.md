@@ -16,6 +16,14 @@ SPEC.md is a brief, so each of these was decided here. Check them against the re
 5. **What about an edit that's published after its shift began?** It counts as no notice at all, so
    that publishing late never saves money. So each version has to list past shifts too, or they
    would count as canceled.
+6. **Does a correction restart the window?** Taken as no. With edits at 0, 25 and 50 minutes and a
+   30-minute window, the third is too late to lower what the first earned. Where paying all three as
+   one move could lower it, as when the third makes the shift longer or gives a night back, rule 3
+   wins over rule 6: the old shift is paid as canceled, and the new one as added.
+7. **Can the employer withdraw half of a swap?** Taken as yes, since the window goes minute by minute.
+   If it cancels my new shift within the window of a swap that I asked for, I get nothing, though I
+   now have neither shift. If it moves that shift, or lists it again at other times, I'm paid for an
+   addition. There rules 1 and 4 win over rules 5 and 6.
 
 ## Rules that must always hold
 
@@ -42,8 +50,9 @@ Edits
 
 Corrections
 - The window includes its last moment. Each minute has its own, which republishing doesn't extend.
-- If the employer exactly reverses its own edit within the window, neither was ever made, so they
-  withdraw nothing else. Of three edits that go back and forth, the first two cancel out.
+- If the employer exactly reverses its own edit within the window, with no other change to those
+  minutes in between, neither was ever made, so they withdraw nothing else. Of three such edits that
+  go back and forth, the first two cancel out.
 - After the window, a withdrawal is a new change, and can earn premiums of its own.
 - If the employer partly withdraws its edit within the window, by changing the same shift again, the
   two are paid as one change from the first times to the last, with notice from the correction.

@@ -85,20 +85,44 @@ pub fn print_payments(source: Str) {
 
 ## What's proved, and what's tested
 
-Proved of every statement that the library returns:
-- Each payment names at least one edit, and none that lists the person among those who asked for it.
-- No minute is in two of a person's payments.
-- A person's total is the sum of their payments, and the grand total is the sum of those.
+**Proved of every statement that the library returns,** against the input that it was given. The
+terms are in [src/promises.stet](src/promises.stet).
+- Everyone in the staff list is in it, in order.
+- Each edit's shifts were removed or added by its version, and it names just the people who asked
+  for them in the input. No payment names an edit that the person asked for.
+- Each paid minute went from free to rostered, or back, in an edit that its payment names.
+- A minute that you're given without asking, with less than a band's notice, is paid at least the
+  lower of that band's `moved` and `added`. This leaves out a minute that another version freed
+  within the correction window, before or after.
+- A minute that you lose without asking, with less than a band's notice, is paid at least that band's
+  `canceled`, if neither that version nor another within the window gives you a new or altered shift.
+- No minute is paid twice, and each is paid at the highest of the premiums that were found for it.
+- A payment's `minutes` is the length of its `times`, and its amount is less than a cent from those
+  minutes at its percentage of the person's rate.
+- A person's total is the sum of their payments, and is the exact total rounded once, half up. The
+  grand total is the sum of those.
 
-Proved of single steps, for any input to the step:
-- Among the premiums that were found, each minute gets the highest, and nothing else is paid.
-- The amounts for a person's premiums add up to the exact total, rounded once to the nearest cent.
-- The correction step erases a changed minute only if another edit changed it the opposite way
-  within the window.
+**Proved of the correction step alone:** a minute is only erased together with its opposite in another
+edit within the window, one for one. Afterward, no edit that the person didn't ask for still changes
+back a minute of an edit whose window it's in.
 
-Only tested: matching requests to edits, pairing shifts (against an exhaustive search), finding which
-minutes earn which premium (against an hour-by-hour model), that a withdrawal in the window costs
-nothing and a later one lowers no pay (on generated histories), each payment's own amount, clock
-changes, refusing bad input, and both kinds of output. Arithmetic and indexes are checked at run time.
+**Where the proofs stop.** They run from an `Input` to a `Statement`, and say nothing of an input that's
+refused. They share the code that turns a local time into a moment, so they don't check it. They count
+notice to the minute itself, so the better band that a shift's later minutes get from its start is only
+tested.
+
+**Only tested:**
+- Which shifts are paired as moves, against an exhaustive search.
+- Exactly which minutes earn which premium, including a shortened shift and all lost rest, lost nights
+  and guarantees; that enough notice earns nothing; when a person's own request withdraws an edit; and
+  each payment's notice and full list of edits. These are compared with a minute-by-minute model, on
+  generated histories of two people with swaps, corrections, clock changes and varied agreements, and on
+  3,000 chains of edits at 0, 25 and 50 minutes.
+- That a mistake that's withdrawn in the window costs nothing, and that a later version lowers no pay,
+  on the same histories. Questions 6 and 7 in NOTES.md have the cases where the rules pull apart.
+- Each edit's kind and outcome, reading JSON and local times, accepting good input and refusing bad,
+  and both kinds of output.
+
+Arithmetic and indexes are checked at run time.
 
 A roster of 1,000 nurses in 43 versions (900,000 shifts, 72 MB) takes about a second and 270 MB.
