@@ -51,6 +51,27 @@ test "the same shortfall isn't made up twice" {
   expect pay(given) == "ann #1 guarantee 8h 480.00, ann #3 canceled 8h 72.00"
 }
 
+// The pay when Ann's second shift is canceled, and two more versions follow after the window.
+fn canceled_and_then(count: Int, next: Str, last: Str) -> Text {
+  pay(guaranteed(count, [
+    posted(both),
+    version("09 12:00", first),
+    version("09 14:00", next),
+    version("09 16:00", last),
+  ]))
+}
+
+test "a deeper shortfall is made up in full, though some of its minutes were paid before" {
+  expect canceled_and_then(16, both, "") == "ann #1 guarantee 8h 480.00, ann #3 guarantee 8h 480.00"
+  expect canceled_and_then(16, second, "")
+    == "ann #1 guarantee 8h 480.00, ann #2 guarantee 8h 480.00"
+}
+
+test "a roster that was short to begin with doesn't have a shortfall made up twice" {
+  expect canceled_and_then(24, both, second)
+    == "ann #1 guarantee 8h 480.00, ann #3 canceled 8h 240.00"
+}
+
 test "a move that's corrected leaves no shortfall in between" {
   given = guaranteed(8, [
     posted(both),
