@@ -81,6 +81,10 @@ pub fn Published.has_minute(self, nurse: Nurse, minute: Int) -> Bool {
   @shifts.any(shift => shift.nurse == nurse and shift.start <= minute < shift.end)
 }
 
+pub fn Published.minutes(self, nurse: Nurse) -> List<Int> {
+  @shifts.filter(shift => shift.nurse == nurse).flat_map(shift => shift.minutes())
+}
+
 pub fn Duty.minutes(self) -> List<Int> { List.filled_by(@end - @start, at => @start + at) }
 
 // Adds a shift, unless it would overlap another.

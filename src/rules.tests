@@ -1,4 +1,5 @@
 // Tries NOTES.md's rules on generated histories, with corrections and every premium.
+import ./agreements { Day, PeriodDays, Terms }
 import ./histories { Actions, Nurse, Published, Script, differing }
 import ./model
 import ./statement { Payment }
@@ -163,6 +164,44 @@ test "minutes that are lost at short notice and never replaced are paid as cance
     changes.any((minute, versions) => versions.any(at => history[at].has_minute(nurse, minute)))
   if has_new_minutes { return }
   for minute, _ in changes { expect (paid.get(minute) else 0) >= 50 }
+}
+
+// Returns the history as the employer's alone, with no notice and no version in another's window.
+fn imposed(script: Script) -> List<Published> {
+  history = script.play()
+  List.filled_by(history.size, at => Published {
+    at: history[0].at + 200h + 2h * at,
+    shifts: history[at].shifts,
+  })
+}
+
+fn period_of(script: Script, minute: Int) -> Int {
+  (first_day, days, _) = script.terms.guarantee else panic("it has a guarantee")
+  (script.terms.place.clock(minute) / (24 * 60) - first_day).floor_div(days)
+}
+
+test "the guarantee makes up the furthest that a period's hours ever fell, no more and no less" (
+  drawn: Script,
+  first_day: Day,
+  days: PeriodDays,
+  nurse: Nurse,
+) {
+  terms = Terms { ..drawn.terms, rest: none, night: none, guarantee: (first_day, days, :full) }
+  script = Script { ..drawn, terms }
+  history = imposed(script)
+  made_up = script.owed(history, nurse).payments
+    .filter(payment => payment.premium == :guarantee)
+    .flat_map(payment => script.paid_minutes(nurse, payment))
+  for period in -2..=3 {
+    var most = 0, furthest = 0
+    for version in history {
+      rostered = version.minutes(nurse).count(minute => period_of(script, minute) == period)
+      most = max(most, min(rostered, script.guaranteed_minutes(nurse)))
+      furthest = max(furthest, most - rostered)
+    }
+
+    expect made_up.count(minute => period_of(script, minute) == period) == furthest
+  }
 }
 
 test "each payment names edits that weren't asked for, and that touch its minutes" (
