@@ -72,7 +72,9 @@ Premiums
   cut from both sides is paid once, on the later shift first. A shift that's added back to back with
   another has no rest, but making one shift longer doesn't count as that.
 - For rest and the guarantee, a version's requested and long-notice edits count as made first.
-- The same shortfall isn't made up twice, and hours that a later version adds don't take it back.
+- The guarantee pays for the deepest shortfall that short-notice changes ever caused in a period. So
+  none is made up twice, and hours that a later version adds don't take it back. If the minutes that
+  deepen it were already made up, it's paid on those of the latest edit that are still lost.
 - A minute belongs to the pay period that it's in, so a shift can be split between two.
 - If premiums tie, the minute stays with the earlier version.
 - A person's total is rounded once, half up, so a single payment can be off by less than a cent.

@@ -1,44 +1,96 @@
 // Finds the guaranteed minutes that changes took away.
+import ./awards { Award }
 import ./calendar { Periods }
 import ./changes { Change }
+import ./input { Percent }
 import ./minutes { MinuteSet }
 
-// Returns, for each of one version's changes, its lost minutes that took a period below the
-// guarantee, starting from the last change. `rostered` is the person's minutes after the changes.
-// `paid` has the minutes that earlier versions made up, by period, and these are added to it.
-pub fn shortfall(
-  made: [Change],
-  rostered: MinuteSet,
-  periods: Periods,
-  guaranteed: Int,
-  edit paid: Map<Int, Int>,
-) -> List<MinuteSet> {
-  claim result.size == made.size and every at, part in result { part.is_within(made[at].lost) }
+// What one person is guaranteed in each period, in minutes, and what a shortfall earns.
+pub data Terms { periods: Periods, guaranteed: Int, percent: Percent }
 
-  var found = List.filled(made.size, MinuteSet.new())
-  lost = made.map(change => periods.split(change.lost))
-  gained = made.map(change => periods.split(change.gained))
-  left = periods.split(rostered)
-  for period in Set.of(lost.flat_map(by_period => by_period.keys())) {
-    removed = List.filled_by(made.size, at => count(lost[at], period) - count(gained[at], period))
-    edit made_up = paid.get_or_insert(period, 0)
-    var owed = newly_owed(guaranteed, count(left, period), removed.sum(), made_up)
-    for at in reverse 0..made.size {
-      taken = (lost[at].get(period) else continue).last_minutes(min(owed, removed[at]))
-      found[at].add(taken)
-      owed -= taken.count()
-      made_up += taken.count()
+// What one person's short-notice changes have done so far, by period.
+pub type Ledger { accounts: Map<Int, Account> }
+
+type Account {
+  positions: List<Size> = [],  // Those of the changes that lost minutes, in order.
+  lost: MinuteSet = MinuteSet.new(),
+  removed: Int = 0,  // How many minutes they took away, less those that were given since.
+  made_up: MinuteSet = MinuteSet.new(),
+}
+
+pub fn Ledger.new() -> Ledger { Ledger { accounts: Map() } }
+
+spec fn are_for_lost_minutes(found: [Award], unrequested: [Change]) -> Bool {
+  every award in found {
+    award.change < unrequested.size and award.minutes.is_within(unrequested[award.change].lost)
+  }
+}
+
+// Records one version's short-notice changes, which are at `positions`, and returns awards for as
+// far as they deepened a shortfall. `rostered` is the person's minutes after them.
+pub fn Ledger.make_up(
+  edit self,
+  unrequested: [Change],
+  positions: [Size],
+  rostered: MinuteSet,
+  terms: Terms,
+) -> List<Award> {
+  claim are_for_lost_minutes(result, unrequested)
+
+  // For each period, the changes in it and how many more minutes each lost than it gained.
+  var removed = Map<Int, Map<Size, Int>>()
+  for at in positions {
+    for period, lost in terms.periods.split(unrequested[at].lost) {
+      removed.get_or_insert(period, Map())[at] = lost.count()
+      edit account = @accounts.get_or_insert(period, Account {})
+      account.positions.push(at)
+      account.lost.add(lost)
     }
+
+    for period, gained in terms.periods.split(unrequested[at].gained) {
+      removed.get_or_insert(period, Map()).get_or_insert(at, 0) -= gained.count()
+    }
+  }
+
+  var found = List<Award>()
+  left = terms.periods.split(rostered)
+  for period, by_change in removed {
+    edit account = @accounts.get_or_insert(period, Account {})
+    found.append(
+      account.make_up(unrequested, by_change, left.get(period) else MinuteSet.new(), terms)
+    )
   }
 
   found
 }
 
-// Hours that were made up once aren't owed again if they're restored and then canceled again.
-fn newly_owed(guaranteed: Int, left: Int, removed: Int, made_up: Int) -> Int {
-  max(0, min(removed, guaranteed - left - made_up))
-}
+fn Account.make_up(
+  edit self,
+  unrequested: [Change],
+  by_change: Map<Size, Int>,
+  left: MinuteSet,
+  terms: Terms,
+) -> List<Award> {
+  claim are_for_lost_minutes(result, unrequested)
 
-fn count(by_period: Map<Int, MinuteSet>, period: Int) -> Int {
-  (by_period.get(period) else return 0).count()
+  // Hours that were made up once aren't owed again if they're restored and then canceled again.
+  removed_now = by_change.values().sum()
+  @removed = max(0, @removed + removed_now)
+  caused = min(@removed, terms.guaranteed - left.count())
+  var owed = min(removed_now, caused - @made_up.count())
+
+  // A minute is only paid once. So where this version's changes lost minutes that were already made
+  // up, the rest goes on others that are still lost, from the latest change back.
+  shares = @positions.map(at => (at, owed)) + by_change.map((at, count) => (at, count))
+  var found = List<Award>()
+  for (at, most) in reverse shares {
+    if owed <= 0 { break }
+    unpaid = unrequested[at].lost.intersection(@lost).without(left).without(@made_up)
+    minutes = unpaid.last_minutes(min(owed, most))
+    owed -= minutes.count()
+    @made_up.add(minutes)
+    found.push(Award { change: at, premium: :guarantee, percent: terms.percent, minutes })
+  }
+
+  found
 }

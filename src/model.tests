@@ -28,12 +28,15 @@ fn ModelChange.reverses(self, earlier: ModelChange, window: Duration) -> Bool {
 // What one minute is paid, and why.
 data Paid { percent: Percent, premium: Premium, edits: List<Int>, notice_minutes: Int }
 
-// One nurse's pay. `made_up` has the guaranteed minutes that were paid in each period.
+// One nurse's pay. `so_far` has the short-notice changes, `removed` how many minutes they've taken
+// from each period, and `made_up` the minutes that the guarantee has paid.
 type Model {
   script: Script,
   nurse: Nurse,
   best: Map<Int, Paid> = Map(),
-  made_up: Map<Int, Int> = Map(),
+  so_far: List<ModelChange> = [],
+  removed: Map<Int, Int> = Map(),
+  made_up: Set<Int> = Set(),
 }
 
 fn tail(minutes: [Int], count: Int) -> List<Int> { copy minutes.sorted().last_items(max(count, 0)) }
@@ -139,16 +142,20 @@ fn Model.in_period(self, minutes: [Int], period: Int) -> List<Int> {
 fn Model.pay_guarantee(edit self, made: [ModelChange], without: Set<Int>, worked: Set<Int>) {
   (_, _, share) = @script.terms.guarantee else return
   guaranteed = @script.guaranteed_minutes(@nurse)
+  @so_far.extend(made)
   for period in periods {
-    short_now = guaranteed - @in_period(worked.keys(), period).size
-    short_anyway = guaranteed - @in_period(without.keys(), period).size
-    var owed = short_now - max(short_anyway, @made_up.get(period) else 0)
-    for one in reverse made {
+    left = @in_period(worked.keys(), period).size
+    removed_now = @in_period(without.keys(), period).size - left
+    @removed[period] = max(0, (@removed.get(period) else 0) + removed_now)
+    caused = min(@removed[period], guaranteed - left)
+    var owed = min(removed_now, caused - @in_period(@made_up.keys(), period).size)
+    for at, one in reverse @so_far[..] + made {
       lost = @in_period(one.lost, period)
-      taken = tail(lost, min(owed, lost.size - @in_period(one.gained, period).size))
+      most = if at < @so_far.size { owed } else { lost.size - @in_period(one.gained, period).size }
+      taken = tail(lost.filter(it => not worked.has(it) and not @made_up.has(it)), min(owed, most))
       @raise(one, taken, :guarantee, share.percent)
       owed -= taken.size
-      @made_up.get_or_insert(period, 0) += taken.size
+      @made_up.extend(taken)
     }
   }
 }

@@ -61,7 +61,7 @@ pub fn earned(
   claim every award in result { is_for_changed_minutes(award, unrequested) }
   claim every change in unrequested { pay_for_notice(result, change, agreement.notice_bands) }
 
-  var awards = List<Award>(), rostered = posted, made_up = Map<Int, Int>()
+  var awards = List<Award>(), rostered = posted, ledger = guarantee.Ledger.new()
   all_steps = steps(published, unrequested, agreement.notice_bands)
   for count, step in all_steps {
     invariant every done in 0..count {
@@ -91,10 +91,13 @@ pub fn earned(
     }
 
     if agreement.guarantee is some(rule) {
-      periods = calendar.Periods.of(rule, time_zone)
-      guaranteed = person.guaranteed_hours.minutes
-      found = guarantee.shortfall(made, rostered, periods, guaranteed, edit made_up)
-      awards.append(step.awards(:guarantee, rule.percent, found))
+      terms = guarantee.Terms {
+        periods: calendar.Periods.of(rule, time_zone),
+        guaranteed: person.guaranteed_hours.minutes,
+        percent: rule.percent,
+      }
+
+      awards.append(ledger.make_up(unrequested, step.positions, rostered, terms))
     }
   }
 
