@@ -1,0 +1,24 @@
+import ./samples { asked, pay, posted, sample, version }
+import ./input
+
+const day: Str = "ann 10 07:00-15:00"
+const late: Str = "ann 10 15:00-23:00"
+const next_day: Str = "ann 11 15:00-23:00"  // Too far from `day` to be a move.
+
+fn swap(published: Str, from: Str, to: Str) -> input.Version {
+  asked(version(published, to), "ann", "{from}, {to}")
+}
+
+// The pay when Ann swaps her day shift at noon, and the employer publishes again within the window.
+fn after_swap(taken_on: Str, listed: Str) -> Text {
+  pay(sample([posted(day), swap("09 12:00", day, taken_on), version("09 12:30", listed)]))
+}
+
+test after_swap {
+  late, day                  => ""
+  late, ""                   => "ann #2 canceled 8h 72.00"
+  late, "{day}, {late}"      => "ann #2 added 8h 192.00"
+  late, "ann 10 23:00-07:00" => "ann #2 moved 8h 24.00"
+  next_day, day              => ""
+  next_day, ""               => "ann #3 canceled 8h 72.00"
+}
