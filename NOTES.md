@@ -20,10 +20,10 @@ SPEC.md is a brief, so each of these was decided here. Check them against the re
    30-minute window, the third is too late to lower what the first earned. Where paying all three as
    one move could lower it, as when the third makes the shift longer or gives a night back, rule 3
    wins over rule 6: the old shift is paid as canceled, and the new one as added.
-7. **Can the employer withdraw half of a swap?** Taken as yes, since the window goes minute by minute.
-   If it cancels my new shift within the window of a swap that I asked for, I get nothing, though I
-   now have neither shift. If it moves that shift, or lists it again at other times, I'm paid for an
-   addition. There rules 1 and 4 win over rules 5 and 6.
+7. **Can the employer withdraw half of a swap?** Taken as no. A request that both gives up minutes and
+   takes some on is only withdrawn if all of them are changed back in its window. Otherwise it stands,
+   and the employer's edit is paid like any other. A request that only gives up minutes, or only
+   takes some on, can be partly withdrawn for nothing.
 
 ## Rules that must always hold
 
@@ -60,6 +60,7 @@ Corrections
 - An edit that's in time for a correction, but too late for the first edit, joins them only if it
   just replaces the minutes that it withdraws. It can't have more of them, in all or in any pay
   period, make up for a lost night, or give back a minute that was lost since the first edit.
+- A swap is all the edits that one request lists. A requested move is one even if two requests list it.
 - A person's own request withdraws an edit only if it exactly reverses it.
 
 Premiums

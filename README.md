@@ -104,7 +104,7 @@ terms are in [src/promises.stet](src/promises.stet).
 
 **Proved of the correction step alone:** a minute is only erased together with its opposite in another
 edit within the window, one for one. Afterward, no edit that the person didn't ask for still changes
-back a minute of an edit whose window it's in.
+back a minute of an edit whose window it's in, unless a request in that window changed the minute.
 
 **Where the proofs stop.** They run from an `Input` to a `Statement`, and say nothing of an input that's
 refused. They share the code that turns a local time into a moment, so they don't check it. They count
@@ -114,8 +114,8 @@ tested.
 **Only tested:**
 - Which shifts are paired as moves, against an exhaustive search.
 - Exactly which minutes earn which premium, including a shortened shift and all lost rest, lost nights
-  and guarantees; that enough notice earns nothing; when a person's own request withdraws an edit; and
-  each payment's notice and full list of edits. These are compared with a minute-by-minute model, on
+  and guarantees; that enough notice earns nothing; when a request withdraws an edit, or is withdrawn;
+  and each payment's notice and full list of edits. These are compared with a minute-by-minute model, on
   generated histories of two people with swaps, corrections, clock changes and varied agreements, and on
   3,000 chains of edits at 0, 25 and 50 minutes.
 - That a mistake that's withdrawn in the window costs nothing, and that a later version lowers no pay,

@@ -155,8 +155,20 @@ fn corrects(
     return false
   }
 
+  // Joining would put it ahead of the edits in between, so it mustn't change their minutes again.
+  overtakes = published.any(other => {
+    change.version < other.version < next.version and share_minutes(other, next)
+  })
+
+  if overtakes { return false }
+
   next.published - published[change.edits[0]].published <= agreement.correction_window.duration()
     or leaves_earned_pay(next, change, published, agreement, time_zone)
+}
+
+fn share_minutes(earlier: Edit, later: Edit) -> Bool {
+  not earlier.lost.intersection(later.gained).is_empty()
+    or not earlier.gained.intersection(later.lost).is_empty()
 }
 
 // An edit can be in time to correct a correction, but too late for the change's first edit, whose

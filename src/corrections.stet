@@ -1,6 +1,7 @@
 // Erases the changes that were withdrawn within the correction window.
 import ./edits { Edit, are_in_order, are_within }
 import ./minutes { MinuteSet }
+import ./swaps
 
 // Says that an edit is as it was, except that it may have fewer changed minutes.
 pub spec fn is_rest_of(now: Edit, was: Edit) -> Bool {
@@ -56,14 +57,25 @@ spec fn are_balanced(before: [Edit], after: [Edit]) -> Bool {
   every minute: Int { net_change(after, minute) == net_change(before, minute) }
 }
 
+// Says that the edit at `later` is in the window of a request that changed this minute.
+spec fn follows_request(edits: [Edit], later: Int, minute: Int, window: Duration) -> Bool {
+  any earlier in 0..later {
+    are_within(edits, earlier, later, window)
+      and edits[earlier].is_requested
+      and edits[earlier].has(minute)
+  }
+}
+
 // Says that if the edit at `later` is the employer's, it changes back no minute of an edit whose
-// window it's in.
-spec fn changes_nothing_back(edits: [Edit], later: Int, window: Duration) -> Bool {
+// window it's in. This leaves out the minutes of a recent request, since a swap may have to stand.
+spec fn changes_nothing_back(before: [Edit], after: [Edit], later: Int, window: Duration) -> Bool {
   every earlier in 0..later {
-    if are_within(edits, earlier, later, window) and not edits[later].is_requested {
+    if are_within(after, earlier, later, window) and not after[later].is_requested {
       every minute: Int {
-        not (edits[earlier].lost.has(minute) and edits[later].gained.has(minute))
-          and not (edits[earlier].gained.has(minute) and edits[later].lost.has(minute))
+        if (after[earlier].lost.has(minute) and after[later].gained.has(minute))
+            or (after[earlier].gained.has(minute) and after[later].lost.has(minute)) {
+          follows_request(before, later, minute, window)
+        }
       }
     }
   }
@@ -79,7 +91,9 @@ pub fn erase_withdrawn(edit published: List<Edit>, window: Duration) {
   claim are_balanced(old published, published)
 
   // All that the employer changed back in time is erased.
-  claim every later in 0..published.size { changes_nothing_back(published, later, window) }
+  claim every later in 0..published.size {
+    changes_nothing_back(old published, published, later, window)
+  }
 
   erase_reversed(edit published, window)
   erase_changed_back(edit published, window)
@@ -133,18 +147,22 @@ fn erase_changed_back(edit published: List<Edit>, window: Duration) {
 
   claim only_withdrawn(old published, published, window)
   claim are_balanced(old published, published)
-  claim every later in 0..published.size { changes_nothing_back(published, later, window) }
+  claim every later in 0..published.size {
+    changes_nothing_back(old published, published, later, window)
+  }
 
-  for later in 0..published.size { withdraw_by(edit published, later, window) }
+  standing = swaps.broken(published, window)
+  for later in 0..published.size { withdraw_by(edit published, later, standing, window) }
 }
 
 // Erases the minutes that the edit at `later` changes back, from it and from the earlier edits.
-fn withdraw_by(edit published: List<Edit>, later: Size, window: Duration) {
+// The employer can't withdraw the requested edits in `standing`.
+fn withdraw_by(edit published: List<Edit>, later: Size, standing: Set<Size>, window: Duration) {
   proved require are_in_order(published)
 
   claim only_withdrawn(old published, published, window)
   claim are_balanced(old published, published)
-  claim changes_nothing_back(published, later, window)
+  claim changes_nothing_back(old published, published, later, window)
 
   // A minute is only matched with its latest change, even if that one can't be withdrawn.
   var gained = published[later].gained, lost = published[later].lost
@@ -156,8 +174,9 @@ fn withdraw_by(edit published: List<Edit>, later: Size, window: Duration) {
     }
 
     invariant published[later].is_requested or every minute: Int {
-      gained.has(minute) == published[later].gained.has(minute)
-        and lost.has(minute) == published[later].lost.has(minute)
+      follows_request(old published, later, minute, window)
+        or (gained.has(minute) == published[later].gained.has(minute)
+          and lost.has(minute) == published[later].lost.has(minute))
     }
 
     invariant every done in earlier..later {
@@ -173,7 +192,7 @@ fn withdraw_by(edit published: List<Edit>, later: Size, window: Duration) {
     if given_back.is_empty() and taken_back.is_empty() { continue }
     gained = gained.without(given_back)
     lost = lost.without(taken_back)
-    if not can_withdraw(published[later], published[earlier]) { continue }
+    if not can_withdraw(published[later], published[earlier], standing.has(earlier)) { continue }
 
     erase(edit published[earlier], gained: taken_back, lost: given_back)
     erase(edit published[later], gained: given_back, lost: taken_back)
@@ -183,8 +202,12 @@ fn withdraw_by(edit published: List<Edit>, later: Size, window: Duration) {
 
 // A person who swaps a moved shift for a third one hasn't had the move withdrawn. So their own
 // request only withdraws an edit that it exactly reverses.
-fn can_withdraw(later: Edit, earlier: Edit) -> Bool {
-  not later.is_requested or (later.before == earlier.after and later.after == earlier.before)
+fn can_withdraw(later: Edit, earlier: Edit, stands: Bool) -> Bool {
+  if later.is_requested {
+    later.before == earlier.after and later.after == earlier.before
+  } else {
+    not (earlier.is_requested and stands)
+  }
 }
 
 fn erase(edit found: Edit, gained: MinuteSet, lost: MinuteSet) {

@@ -155,13 +155,3 @@ test "an edit that's only partly withdrawn isn't listed as withdrawn" {
   for edit band in given.agreement.notice_bands { band.moved = 0 }
   expect outcomes(given) == "move no_premium, move no_premium"
 }
-
-// NOTES.md has this as an open question.
-test "the employer can withdraw just the new shift of a swap" {
-  late = "ann 10 15:00-23:00"
-  swapped = asked(version("09 12:00", late), "ann", "{day}, {late}")
-  expect pay(sample([posted(day), swapped, version("09 12:30", "")])) == ""
-  expect pay(sample([posted(day), swapped, version("09 12:31", "")])) == "ann #2 canceled 8h 72.00"
-  expect pay(sample([posted(day), swapped, version("09 12:30", "ann 10 23:00-07:00")]))
-    == "ann #2 added 8h 48.00"
-}

@@ -14,6 +14,9 @@ pub data Edit {
   gained: MinuteSet,   // The minutes that were free and are now rostered.
   lost: MinuteSet,     // The minutes that were rostered and are now free.
 
+  // The positions, in its version, of the person's own requests that list its shifts.
+  own_requests: List<Size>,
+
   // The earlier edits that it wholly or partly withdrew, by position, each with any of that edit's
   // new minutes that it took back.
   withdraws: Map<Size, MinuteSet> = Map(),
@@ -124,6 +127,8 @@ fn in_version(history: [Roster], version: Size, person: Size, id: Str, reach: In
       after: paired.after,
       is_requested: requested_by.has(id),
       requested_by,
+      own_requests: own_requests(roster, person, paired.before)
+        + own_requests(roster, person, paired.after),
       gained: minutes_of(paired.after).without(was_rostered),
       lost: minutes_of(paired.before).without(is_rostered),
     })
@@ -201,6 +206,10 @@ fn missing_from(shifts: [Span], others: [Span]) -> List<Span> {
 
 fn requesters(roster: Roster, person: Size, shift: Span?) -> List<Text> {
   roster.requested_by.get((person, shift else return [])) else []
+}
+
+fn own_requests(roster: Roster, person: Size, shift: Span?) -> List<Size> {
+  roster.own_requests.get((person, shift else return [])) else []
 }
 
 fn minutes_of(shift: Span?) -> MinuteSet { MinuteSet.of([shift else return MinuteSet.new()]) }

@@ -69,6 +69,8 @@ pub data Script {
   posted: Posted,
   updates: Updates,
   rush: u64?,
+  // Whether each name has one request in a version, or one a shift.
+  has_long_requests: Bool = false,
 }
 
 // A shift, from its first minute to the minute after its last.
@@ -238,12 +240,23 @@ pub fn Script.input(self, history: [Published]) -> Input {
       id: "{at}",
       published: :exact(history[at].at),
       shifts: history[at].shifts.map(shift => shift.listed(place)),
-      requests: history[at].asked.map(((name, shift)) => Request {
-        by: [name],
-        shifts: [shift.listed(place)],
-      }),
+      requests: @requests(history[at].asked),
     }),
   }
+}
+
+fn Script.requests(self, asked: [(Text, Duty)]) -> List<Request> {
+  var requests = List<Request>()
+  for (name, shift) in asked {
+    listed = shift.listed(@terms.place)
+    if @has_long_requests and requests.find_where(request => request.by.has(name)) is some(at) {
+      requests[at].shifts.push(listed)
+    } else {
+      requests.push(Request { by: [name], shifts: [listed] })
+    }
+  }
+
+  requests
 }
 
 pub fn Script.guaranteed_minutes(self, nurse: Nurse) -> Size {

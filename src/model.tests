@@ -237,15 +237,54 @@ pub fn reverses_an_edit(script: Script, history: [Published], nurse: Nurse, vers
   )
 }
 
+// Says whether requested edits come to nothing, apart from what the employer changed back in time.
+fn come_to_nothing(asked: [ModelChange], edits: [ModelChange], window: Duration) -> Bool {
+  left = asked.map(one => not_changed_back(one, edits, window))
+  left.flat_map(one => one.gained).sorted() == left.flat_map(one => one.lost).sorted()
+}
+
+fn not_changed_back(one: ModelChange, edits: [ModelChange], window: Duration) -> ModelChange {
+  later = edits.filter(other => {
+    not other.is_asked and other.version > one.version and other.published - one.published <= window
+  })
+
+  taken = Set.of(later.flat_map(other => other.lost))
+  given = Set.of(later.flat_map(other => other.gained))
+  ModelChange {
+    ..one,
+    gained: one.gained.filter(minute => not taken.has(minute)),
+    lost: one.lost.filter(minute => not given.has(minute)),
+  }
+}
+
+// Returns the numbers of the edits in swaps that the employer changed only part of.
+fn Model.broken_swaps(self, edits: [ModelChange], window: Duration) -> List<Int> {
+  asked = edits.filter(one => one.is_asked)
+  asked.flat_map(one => {
+    request = asked.filter(
+      other => other == one or (@script.has_long_requests and other.version == one.version)
+    )
+    nearby = asked.filter(other => -window <= other.published - one.published <= window)
+    is_broken = not_changed_back(one, edits, window) != one
+      and request.sum(other => other.gained.size) > 0
+      and request.sum(other => other.lost.size) > 0
+      and not come_to_nothing(request, edits, window)
+      and not come_to_nothing(nearby, edits, window)
+    request.filter(_ => is_broken).map(other => other.edits[0])
+  })
+}
+
 // Follows each minute through the edits, and takes it out of any two that cancel out.
-fn without_withdrawn(edits: [ModelChange], window: Duration) -> List<ModelChange> {
+fn Model.without_withdrawn(self, edits: [ModelChange], window: Duration) -> List<ModelChange> {
   reversed = reversals(edits, window)
   var left = edits.filter(one => not reversed.has(one)), changed_by = Map<Int, List<Int>>()
+  broken = @broken_swaps(left, window)
   for at, one in copy left {
     for index, minute in one.gained + one.lost {
       edit standing = changed_by.get_or_insert(minute, [])
       if standing.last() is some(last)
           and one.published - left[last].published <= window
+          and (one.is_asked or not broken.has(left[last].edits[0]))
           and (not one.is_asked
             or (one.before, one.after) == (left[last].after, left[last].before)) {
         _ = standing.pop()
@@ -286,13 +325,18 @@ fn Model.is_like_for_like(
 // Joins each of the employer's corrections to the change that it corrects.
 fn Model.corrected(self, edits: [ModelChange]) -> List<ModelChange> {
   window = 1m * @script.terms.window.minutes
-  left = without_withdrawn(edits, window)
+  left = @without_withdrawn(edits, window)
   var changes = List<ModelChange>()
   for one in left {
     found = changes.find_last_where(change => {
       not (one.is_asked or change.is_asked)
         and change.after == one.before
         and one.withdraws.any(number => change.edits.has(number))
+        and not left.any(other => {
+          change.version < other.version < one.version
+            and (Set.of(other.lost).has_any(Set.of(one.gained))
+              or Set.of(other.gained).has_any(Set.of(one.lost)))
+        })
         and (one.published - edits[change.edits[0] - 1].published <= window
           or @is_like_for_like(one, change, left))
     })

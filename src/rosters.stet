@@ -10,6 +10,9 @@ pub data Roster {
   published: Moment,
   shifts: List<List<Span>>,  // Each person's are in order, and don't overlap.
   requested_by: Requesters,
+
+  // The positions of the requests that list each person's shift, among those that they made.
+  own_requests: Map<(Size, Span), List<Size>> = Map(),
 }
 
 // Who asked for each person's shift to be removed or added.
@@ -149,6 +152,7 @@ fn Reader.roster(self, version: Version, previous: read Roster?) -> Roster {
 
   shifts = @shifts_by_person(version.shifts)
   var requested_by = Map<(Size, Span), List<Text>>()
+  var own_requests = Map<(Size, Span), List<Size>>()
   for at, request in version.requests {
     invariant every id, person in @people {
       has_requests(requested_by, version.requests[..at], person, @view(id))
@@ -179,10 +183,11 @@ fn Reader.roster(self, version: Version, previous: read Roster?) -> Roster {
         previous is some(earlier) and earlier.shifts[person].has(span) != shifts[person].has(span)
       if not is_edit { fail Invalid { place, problem: :not_an_edit } }
       add_names(edit requested_by, person, span, request.by)
+      if request.by.has(shift.person) { own_requests.get_or_insert((person, span), []).push(at) }
     }
   }
 
-  Roster { published, shifts, requested_by }
+  Roster { published, shifts, requested_by, own_requests }
 }
 
 fn add_names(edit requested_by: Requesters, person: Size, span: Span, names: [Text]) {
