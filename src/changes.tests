@@ -29,6 +29,11 @@ test "notice runs from the correction, and to the shift that was meant" {
   ])) == "ann #1#2 moved 8h 24.00"
 }
 
+test "a correction can't walk a shift further than a move can go" {
+  expect corrected("ann 11 07:00-15:00", "ann 12 07:00-15:00")
+    == "ann #1#2 canceled 8h 240.00, ann #1#2 added 8h 48.00"
+}
+
 test "a chain of corrections can't cancel a shift for free" {
   given = sample([
     posted(day),
