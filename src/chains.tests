@@ -1,6 +1,7 @@
 // Tries every chain of three edits to one shift, at 0, 25 and 50 minutes. The window is 30 minutes,
 // so the third edit is in time to correct the second, and too late to correct the first.
 import ./agreements { Terms }
+import ./awards { Premium }
 import ./histories { Duty, Published, Script }
 import ./model
 
@@ -67,6 +68,24 @@ test "a second edit that the third reverses costs nothing" {
   if model.reverses_an_edit(script, chain(slots), :ann, 2) { return }
   expect script.percents(chain(slots[..] + [slots[1]]), :ann)
     == script.percents(chain(slots[..2]), :ann)
+}
+
+fn each_full_shift() -> Slot { each(Slot.all.filter(slot => slot.end - slot.start == 8)) }
+
+test "a move that's corrected to another time is paid as if it had been right" {
+  (first, wrong, meant) = (each_full_shift(), each_full_shift(), each_full_shift())
+  corrected = chain([first, wrong, meant])
+  if script.owed(corrected, :ann).edits.any(found => found.kind != :move) { return }
+  expect premiums(corrected) == premiums(chain([first, first, meant]))
+}
+
+fn premiums(history: [Published]) -> Map<Int, Premium> {
+  var found = Map<Int, Premium>()
+  for payment in script.owed(history, :ann).payments {
+    for minute in script.paid_minutes(:ann, payment) { found[minute] = payment.premium }
+  }
+
+  found
 }
 
 test "three moves are paid as one, which names them all" {
