@@ -56,10 +56,12 @@ Corrections
 - After the window, a withdrawal is a new change, and can earn premiums of its own.
 - If the employer partly withdraws its edit within the window, by changing the same shift again, the
   two are paid as one change from the first times to the last, with notice from the correction.
+  If those times are too far apart for a move, that's a cancellation and an addition.
   A cancellation and a later addition that share no minute stay separate.
 - An edit that's in time for a correction, but too late for the first edit, joins them only if it
   just replaces the minutes that it withdraws. It can't have more of them, in all or in any pay
-  period, make up for a lost night, or give back a minute that was lost since the first edit.
+  period, make up for a lost night, give back a minute that was lost since the first edit, or bring
+  back within `move_within` a shift that had left it.
 - A swap is all the edits that one request lists. A requested move is one even if two requests list it.
 - A person's own request withdraws an edit only if it exactly reverses it.
 

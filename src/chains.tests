@@ -88,11 +88,19 @@ fn premiums(history: [Published]) -> Map<Int, Premium> {
   found
 }
 
-test "three moves are paid as one, which names them all" {
-  slots = [Slot.day, :late, each(Slot.night, :next_day), :next_late]
+fn paid(slots: [Slot]) -> List<(Premium, Int, List<Int>)> {
   payments = script.owed(chain(slots), :ann).payments
-  expect payments.map(payment => (payment.premium, payment.minutes, payment.edits))
-    == [(:moved, 480, [1, 2, 3])]
+  payments.map(payment => (payment.premium, payment.minutes, payment.edits))
+}
+
+test "three moves are paid as one, which names them all" {
+  expect paid([:day, :late, :night, :next_day]) == [(:moved, 480, [1, 2, 3])]
+  expect paid([:day, :late, :next_day, :night]) == [(:moved, 480, [1, 2, 3])]
+}
+
+test "three moves that end out of reach are a cancellation and an addition" {
+  expect paid([:day, :late, each(Slot.night, :next_day), :next_late])
+    == [(:canceled, 480, [1, 2, 3]), (:added, 480, [1, 2, 3])]
 }
 
 test "a third move to another night doesn't take back the premium for the first" {

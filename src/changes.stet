@@ -5,6 +5,7 @@ import ./clock_times { moment_of }
 import ./edits { Edit, are_within }
 import ./input { Agreement }
 import ./minutes { MinuteSet, Span }
+import ./pairing
 
 // An edit, together with any that corrected it. It takes effect in the first edit's version, as if
 // that had been right, but its notice runs from the last. Its other fields mean what an Edit's do.
@@ -135,7 +136,8 @@ pub fn unrequested(published: [Edit], agreement: Agreement, time_zone: zone.Zone
     }
   }
 
-  changes.filter(change => not (change.gained.is_empty() and change.lost.is_empty()))
+  split_far(changes, agreement.move_within.minutes)
+    .filter(change => not (change.gained.is_empty() and change.lost.is_empty()))
 }
 
 // A shift that's moved to the wrong time, and then to the right one, has moved once. On their own,
@@ -185,6 +187,13 @@ fn leaves_earned_pay(
   for index in change.edits { replaced.add(next.withdraws.get(index) else continue) }
   if not next.lost.is_empty() or next.gained.count() > replaced.count() { return false }
 
+  reach = agreement.move_within.minutes
+  if is_too_far(change.before, change.after, reach)
+      and next.after is not none
+      and not is_too_far(change.before, next.after, reach) {
+    return false
+  }
+
   gives_back = published.any(other => {
     change.version <= other.version < next.version
       and not other.lost.intersection(next.gained).is_empty()
@@ -203,6 +212,51 @@ fn leaves_earned_pay(
   periods.split(next.gained).all((period, new) => {
     had.get(period) is some(old_minutes) and new.count() <= old_minutes.count()
   })
+}
+
+fn is_too_far(before: Span?, after: Span?, reach: Int) -> Bool {
+  before is some(from) and after is some(to) and not pairing.can_move(from, to, reach)
+}
+
+spec fn Change.is_part_of(self, whole: Change) -> Bool {
+  @edits == whole.edits and @gained.is_within(whole.gained) and @lost.is_within(whole.lost)
+}
+
+// Says that one of the parts has a change's new minutes, and is all of it if it leaves no shift.
+spec fn is_kept(whole: Change, parts: [Change]) -> Bool {
+  any part in parts {
+    part.gained == whole.gained
+      and part.published == whole.published
+      and (whole.after is not none or part == whole)
+  }
+}
+
+// Corrections can take a shift further than one move could, which makes it a cancellation and an
+// addition.
+fn split_far(changes: [Change], reach: Int) -> List<Change> {
+  claim every part in result {
+    any whole in changes { part.is_part_of(whole) }
+  }
+
+  claim every whole in changes { is_kept(whole, result) }
+
+  var parts = List<Change>()
+  for at, change in changes {
+    invariant every part in parts {
+      any whole in changes { part.is_part_of(whole) }
+    }
+
+    invariant every done in 0..at { is_kept(changes[done], parts) }
+
+    if is_too_far(change.before, change.after, reach) {
+      parts.push(Change { ..change, after: none, gained: MinuteSet.new() })
+      parts.push(Change { ..change, before: none, lost: MinuteSet.new() })
+    } else {
+      parts.push(change)
+    }
+  }
+
+  parts
 }
 
 fn Change.of(at: Size, first: Edit) -> Change {

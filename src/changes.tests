@@ -63,6 +63,15 @@ test corrected_twice {
   "ann 11 07:00-16:00" => "ann #1#2 canceled 8h 240.00, ann #3 added 9h 54.00"
 }
 
+test "a third move that comes back in reach is too late to undo the cancellation" {
+  expect pay(sample([
+    posted(day),
+    version("09 12:00", "ann 10 15:00-23:00"),
+    version("09 12:25", "ann 11 15:00-23:00"),
+    version("09 12:50", "ann 11 07:00-15:00"),
+  ])) == "ann #1#2 canceled 8h 240.00, ann #3 added 8h 48.00"
+}
+
 test "correcting a requested edit doesn't make the request earn anything" {
   shorter = "ann 10 07:00-09:00"
   given = sample([

@@ -304,6 +304,13 @@ fn Model.without_withdrawn(self, edits: [ModelChange], window: Duration) -> List
   left
 }
 
+fn Model.is_too_far(self, before: [Duty], after: [Duty]) -> Bool {
+  before.any(from => after.any(to => {
+    (from.start - to.start).abs() > @script.terms.reach.minutes
+      and min(from.end, to.end) <= max(from.start, to.start)
+  }))
+}
+
 // Says whether an edit only swaps minutes that it took back from a change for ones like them.
 fn Model.is_like_for_like(
   self,
@@ -315,7 +322,11 @@ fn Model.is_like_for_like(
     one.taken_back.filter(((number, _)) => change.edits.has(number)).map(((_, minute)) => minute)
   since = left.filter(other => change.version <= other.version < one.version)
   lost = Set.of(since.flat_map(other => other.lost))
+  comes_in_reach = @is_too_far(change.before, change.after)
+    and not one.after.is_empty()
+    and not @is_too_far(change.before, one.after)
   one.lost.is_empty()
+    and not comes_in_reach
     and one.gained.size <= taken.size
     and not one.gained.any(minute => lost.has(minute))
     and (@nights(change.lost).is_empty() or @nights(one.gained).size <= @nights(taken).size)
@@ -350,6 +361,12 @@ fn Model.corrected(self, edits: [ModelChange]) -> List<ModelChange> {
     } else {
       changes.push(one)
     }
+  }
+
+  for at, one in reverse copy changes {
+    if not @is_too_far(one.before, one.after) { continue }
+    changes[at] = ModelChange { ..one, after: [], gained: [] }
+    changes.insert(at + 1, ModelChange { ..one, before: [], lost: [] })
   }
 
   changes.filter(one => one.gained.size + one.lost.size > 0)

@@ -101,6 +101,10 @@ fn best_moves(removed: [Span], added: [Span], reach: Int) -> List<Move> {
   moves
 }
 
+pub fn can_move(before: Span, after: Span, reach: Int) -> Bool {
+  not is_out_of_reach(before, after, reach) and not is_out_of_reach(after, before, reach)
+}
+
 fn is_out_of_reach(earlier: Span, later: Span, reach: Int) -> Bool {
   earlier.end <= later.start and later.start - earlier.start > reach
 }
