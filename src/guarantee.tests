@@ -82,6 +82,27 @@ test "a move that's corrected leaves no shortfall in between" {
   expect pay(given) == "ann #1#3 moved 8h 120.00, ann #2 canceled 8h 72.00"
 }
 
+test "nor does a replacement that's put on the wrong day, and then the right one" {
+  given = guaranteed(each(8, 16), [
+    posted(first),
+    version("09 12:00", "ann 12 07:00-15:00"),
+    version("09 12:10", "ann 14 07:00-15:00"),
+  ])
+
+  expect pay(given) == "ann #1 canceled 8h 240.00"
+}
+
+test "nor does a third edit that's too late to join the first" {
+  given = guaranteed(8, [
+    posted(first),
+    version("09 12:00", "ann 10 15:00-23:00"),
+    version("09 12:25", "ann 10 23:00-07:00"),
+    version("09 12:50", "ann 11 07:00-16:00"),
+  ])
+
+  expect pay(given) == "ann #1#2 canceled 8h 240.00, ann #3 added 9h 54.00"
+}
+
 test "guaranteed hours need a period" {
   var given = guaranteed(8, [posted(both)])
   given.agreement.guarantee = none
