@@ -130,7 +130,7 @@ fn Model.pay_nights(edit self, made: [ModelChange]) {
 }
 
 // Every pay period that a generated history can reach.
-const periods = [-2, -1, 0, 1, 2, 3]
+pub const periods = [-2, -1, 0, 1, 2, 3]
 
 fn Model.in_period(self, minutes: [Int], period: Int) -> List<Int> {
   (first_day, days, _) = @script.terms.guarantee else return []

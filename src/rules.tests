@@ -180,27 +180,54 @@ fn period_of(script: Script, minute: Int) -> Int {
   (script.terms.place.clock(minute) / (24 * 60) - first_day).floor_div(days)
 }
 
+// Returns the script with a guarantee that's the highest premium.
+fn with_guarantee(script: Script, first_day: Day, days: PeriodDays) -> Script {
+  terms = Terms { ..script.terms, rest: none, night: none, guarantee: (first_day, days, :full) }
+  Script { ..script, terms }
+}
+
+// For each period, returns the minutes that each version has in it, and those that were made up.
+fn by_period(script: Script, history: [Published], nurse: Nurse) -> List<(List<Int>, Int)> {
+  made_up = script.owed(history, nurse).payments
+    .filter(payment => payment.premium == :guarantee)
+    .flat_map(payment => script.paid_minutes(nurse, payment))
+  model.periods.map(
+    period => (
+      history.map(
+        version => Int(version.minutes(nurse).count(it => period_of(script, it) == period))
+      ),
+      Int(made_up.count(it => period_of(script, it) == period)),
+    )
+  )
+}
+
 test "the guarantee makes up the furthest that a period's hours ever fell, no more and no less" (
   drawn: Script,
   first_day: Day,
   days: PeriodDays,
   nurse: Nurse,
 ) {
-  terms = Terms { ..drawn.terms, rest: none, night: none, guarantee: (first_day, days, :full) }
-  script = Script { ..drawn, terms }
-  history = imposed(script)
-  made_up = script.owed(history, nurse).payments
-    .filter(payment => payment.premium == :guarantee)
-    .flat_map(payment => script.paid_minutes(nurse, payment))
-  for period in -2..=3 {
+  script = with_guarantee(drawn, first_day, days)
+  for (versions, made_up) in by_period(script, imposed(script), nurse) {
     var most = 0, furthest = 0
-    for version in history {
-      rostered = version.minutes(nurse).count(minute => period_of(script, minute) == period)
+    for rostered in versions {
       most = max(most, min(rostered, script.guaranteed_minutes(nurse)))
       furthest = max(furthest, most - rostered)
     }
 
-    expect made_up.count(minute => period_of(script, minute) == period) == furthest
+    expect made_up == furthest
+  }
+}
+
+test "with corrections and requests too, it makes up no more than some version was short" (
+  drawn: Script,
+  first_day: Day,
+  days: PeriodDays,
+  nurse: Nurse,
+) {
+  script = with_guarantee(drawn, first_day, days)
+  for (versions, made_up) in by_period(script, script.play(), nurse) {
+    expect versions.any(rostered => made_up <= max(0, script.guaranteed_minutes(nurse) - rostered))
   }
 }
 
