@@ -78,6 +78,8 @@ Premiums
 - The guarantee pays for the deepest shortfall that short-notice changes ever caused in a period. So
   none is made up twice, and hours that a later version adds don't take it back. If the minutes that
   deepen it were already made up, it's paid on those of the latest edit that are still lost.
+- A shift that's withdrawn still counts toward the guarantee, as far as the version that withdrew it
+  left other hours in its place.
 - A minute belongs to the pay period that it's in, so a shift can be split between two.
 - If premiums tie, the minute stays with the earlier version.
 - A person's total is rounded once, half up, so a single payment can be off by less than a cent.

@@ -212,4 +212,4 @@ fn own_requests(roster: Roster, person: Size, shift: Span?) -> List<Size> {
   roster.own_requests.get((person, shift else return [])) else []
 }
 
-fn minutes_of(shift: Span?) -> MinuteSet { MinuteSet.of([shift else return MinuteSet.new()]) }
+pub fn minutes_of(shift: Span?) -> MinuteSet { MinuteSet.of([shift else return MinuteSet.new()]) }

@@ -1,12 +1,36 @@
 // Finds the guaranteed minutes that changes took away.
+import zone
 import ./awards { Award }
 import ./calendar { Periods }
 import ./changes { Change }
-import ./input { Percent }
+import ./edits { Edit }
+import ./input { Guarantee, Percent, Person }
 import ./minutes { MinuteSet }
+import ./stand_ins
 
-// What one person is guaranteed in each period, in minutes, and what a shortfall earns.
-pub data Terms { periods: Periods, guaranteed: Int, percent: Percent }
+// How one person's guarantee is counted, in minutes, and what a shortfall earns.
+pub type Terms {
+  periods: Periods,
+  guaranteed: Int,
+  percent: Percent,
+  stand_ins: List<Map<Int, Int>>,  // By version and period.
+}
+
+pub fn Terms.of(
+  rule: Guarantee,
+  person: Person,
+  published: [Edit],
+  unrequested: [Change],
+  time_zone: zone.Zone,
+) -> Terms {
+  periods = Periods.of(rule, time_zone)
+  Terms {
+    periods,
+    guaranteed: person.guaranteed_hours.minutes,
+    percent: rule.percent,
+    stand_ins: stand_ins.by_version(published, unrequested, periods),
+  }
+}
 
 // What one person's short-notice changes have done so far, by period.
 pub type Ledger { accounts: Map<Int, Account> }
@@ -31,6 +55,7 @@ spec fn are_for_lost_minutes(found: [Award], unrequested: [Change]) -> Bool {
 pub fn Ledger.make_up(
   edit self,
   unrequested: [Change],
+  version: Size,
   positions: [Size],
   rostered: MinuteSet,
   terms: Terms,
@@ -56,9 +81,9 @@ pub fn Ledger.make_up(
   left = terms.periods.split(rostered)
   for period, by_change in removed {
     edit account = @accounts.get_or_insert(period, Account {})
-    found.append(
-      account.make_up(unrequested, by_change, left.get(period) else MinuteSet.new(), terms)
-    )
+    in_period = left.get(period) else MinuteSet.new()
+    standing_in = terms.stand_ins[version].get(period) else 0
+    found.append(account.make_up(unrequested, by_change, in_period, standing_in, terms))
   }
 
   found
@@ -69,6 +94,7 @@ fn Account.make_up(
   unrequested: [Change],
   by_change: Map<Size, Int>,
   left: MinuteSet,
+  standing_in: Int,
   terms: Terms,
 ) -> List<Award> {
   claim are_for_lost_minutes(result, unrequested)
@@ -76,7 +102,7 @@ fn Account.make_up(
   // Hours that were made up once aren't owed again if they're restored and then canceled again.
   removed_now = by_change.values().sum()
   @removed = max(0, @removed + removed_now)
-  caused = min(@removed, terms.guaranteed - left.count())
+  caused = min(@removed, terms.guaranteed - left.count()) - standing_in
   var owed = min(removed_now, caused - @made_up.count())
 
   // A minute is only paid once. So where this version's changes lost minutes that were already made

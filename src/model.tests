@@ -33,6 +33,9 @@ data Paid { percent: Percent, premium: Premium, edits: List<Int>, notice_minutes
 type Model {
   script: Script,
   nurse: Nurse,
+  history: List<Published>,
+  changes: List<ModelChange> = [],
+  withdrawals: List<(Int, Int)> = [],  // The versions of each edit and of one that withdrew it.
   best: Map<Int, Paid> = Map(),
   so_far: List<ModelChange> = [],
   removed: Map<Int, Int> = Map(),
@@ -139,6 +142,21 @@ fn Model.in_period(self, minutes: [Int], period: Int) -> List<Int> {
   })
 }
 
+// Counts a version's lasting minutes in a period, and its withdrawn ones as far as they're
+// replaced.
+fn Model.counted(self, version: Int, period: Int) -> Int {
+  var worked = Set.of(@history[0].minutes(@nurse))
+  for at in 1..=version {
+    apply(edit worked, @changes.filter(one => one.version == at))
+  }
+
+  lasting = @in_period(worked.keys(), period).size
+  later = @withdrawals.filter(((made, withdrawn)) => made <= version < withdrawn)
+  settled = later.map(((_, withdrawn)) => withdrawn).max() else return lasting
+  listed = @in_period(@history[version].minutes(@nurse), period).size
+  max(lasting, min(listed, @counted(settled, period)))
+}
+
 fn Model.pay_guarantee(edit self, made: [ModelChange], without: Set<Int>, worked: Set<Int>) {
   (_, _, share) = @script.terms.guarantee else return
   guaranteed = @script.guaranteed_minutes(@nurse)
@@ -147,7 +165,7 @@ fn Model.pay_guarantee(edit self, made: [ModelChange], without: Set<Int>, worked
     left = @in_period(worked.keys(), period).size
     removed_now = @in_period(without.keys(), period).size - left
     @removed[period] = max(0, (@removed.get(period) else 0) + removed_now)
-    caused = min(@removed[period], guaranteed - left)
+    caused = min(@removed[period], guaranteed - left) - (@counted(made[0].version, period) - left)
     var owed = min(removed_now, caused - @in_period(@made_up.keys(), period).size)
     for at, one in reverse @so_far[..] + made {
       lost = @in_period(one.lost, period)
@@ -168,12 +186,12 @@ fn apply(edit worked: Set<Int>, changes: [ModelChange]) {
 }
 
 fn model(script: Script, history: [Published], nurse: Nurse) -> Map<Int, Paid> {
-  changes = Model { script, nurse }.corrected(changes_of(script, history, nurse))
+  var pay = Model { script, nurse, history: copy history }
+  pay.correct(changes_of(script, history, nurse))
   bands = script.terms.agreement().notice_bands
-  posted = history[0].shifts.filter(shift => shift.nurse == nurse)
-  var pay = Model { script, nurse }, worked = Set.of(posted.flat_map(shift => shift.minutes()))
+  var worked = Set.of(history[0].minutes(nurse))
   for version in 1..history.size {
-    all = changes.filter(one => one.version == version)
+    all = pay.changes.filter(one => one.version == version)
     made = all.filter(one => {
       not one.is_asked and bands.any(band => pay.notice_minutes(one) < band.under.minutes)
     })
@@ -334,7 +352,7 @@ fn Model.is_like_for_like(
 }
 
 // Joins each of the employer's corrections to the change that it corrects.
-fn Model.corrected(self, edits: [ModelChange]) -> List<ModelChange> {
+fn Model.correct(edit self, edits: [ModelChange]) {
   window = 1m * @script.terms.window.minutes
   left = @without_withdrawn(edits, window)
   var changes = List<ModelChange>()
@@ -369,7 +387,14 @@ fn Model.corrected(self, edits: [ModelChange]) -> List<ModelChange> {
     changes.insert(at + 1, ModelChange { ..one, before: [], lost: [] })
   }
 
-  changes.filter(one => one.gained.size + one.lost.size > 0)
+  @changes = changes.filter(one => one.gained.size + one.lost.size > 0)
+  for pair in reversals(edits, window).chunks(2) {
+    @withdrawals.push((pair[0].version, pair[1].version))
+  }
+
+  for one in left {
+    for number in one.withdraws { @withdrawals.push((edits[number - 1].version, one.version)) }
+  }
 }
 
 fn minutes_outside(shifts: [Duty], roster: Published) -> List<Int> {

@@ -62,6 +62,9 @@ pub fn earned(
   claim every change in unrequested { pay_for_notice(result, change, agreement.notice_bands) }
 
   var awards = List<Award>(), rostered = posted, ledger = guarantee.Ledger.new()
+  guarantee_terms = agreement.guarantee.map(
+    rule => guarantee.Terms.of(rule, person, published, unrequested, time_zone)
+  )
   all_steps = steps(published, unrequested, agreement.notice_bands)
   for count, step in all_steps {
     invariant every done in 0..count {
@@ -90,14 +93,8 @@ pub fn earned(
       awards.append(step.awards(:lost_night, rule.percent, found))
     }
 
-    if agreement.guarantee is some(rule) {
-      terms = guarantee.Terms {
-        periods: calendar.Periods.of(rule, time_zone),
-        guaranteed: person.guaranteed_hours.minutes,
-        percent: rule.percent,
-      }
-
-      awards.append(ledger.make_up(unrequested, step.positions, rostered, terms))
+    if guarantee_terms is some(terms) {
+      awards.append(ledger.make_up(unrequested, step.version, step.positions, rostered, terms))
     }
   }
 
@@ -106,6 +103,7 @@ pub fn earned(
 
 // What one version did to the person's roster.
 type Step {
+  version: Size,
   positions: List<Size> = [],  // Those of its short-notice changes.
   unpaid_gained: MinuteSet = MinuteSet.new(),
   unpaid_lost: MinuteSet = MinuteSet.new(),
@@ -121,7 +119,7 @@ fn steps(published: [Edit], unrequested: [Change], bands: [Band]) -> List<Step> 
 
   var by_version = Map<Size, Step>()
   for found in published {
-    edit step = by_version.get_or_insert(found.version, Step {})
+    edit step = by_version.get_or_insert(found.version, Step { version: found.version })
     if found.is_requested { step.add_unpaid(found.gained, found.lost) }
   }
 
