@@ -53,3 +53,25 @@ test "a double shift that's cut to one in the middle is paid for all that it los
   expect replaced("ann 10 07:00-15:00, ann 10 15:00-23:00", "ann 10 11:00-19:00")
     == "ann #1 canceled 4h 120.00, ann #2 canceled 4h 120.00"
 }
+
+test "a run of moves isn't paid as shortened because its last one had enough notice" {
+  expect replaced(
+    "ann 12 07:00-19:30, ann 13 07:00-19:30",
+    "ann 12 19:00-07:30, ann 13 19:00-07:30",
+  ) == "ann #1 moved 12h 36.00"
+}
+
+test "nor because a double shift was cut on another day" {
+  expect replaced(
+    "ann 10 07:00-19:30, ann 11 07:00-19:30, ann 12 18:00-20:00, ann 12 20:00-22:00",
+    "ann 10 19:00-07:30, ann 11 19:00-07:30, ann 12 19:00-21:00",
+  )
+    == "ann #1 moved 11h30m 172.50, ann #2 moved 12h 36.00, ann #3 canceled 1h 9.00, ann #4 canceled 1h 9.00"
+}
+
+test "a night in two parts loses nothing by moving within the night" {
+  expect with_nights([
+    posted("ann 10 23:00-03:00, ann 11 03:00-06:00"),
+    version("09 12:00", "ann 11 00:00-04:00, ann 11 04:00-07:00"),
+  ]) == "ann #2 moved 1h 3.00"
+}
