@@ -1,6 +1,7 @@
 import time
 import ./input { Night }
 import ./samples { asked, pay, posted, sample, version }
+import ./change_pay
 
 fn hour(number: Int) -> time.TimeOfDay {
   time.TimeOfDay.of(number, 0, 0) else panic("it's an hour")
@@ -74,4 +75,37 @@ test "a night in two parts loses nothing by moving within the night" {
     posted("ann 10 23:00-03:00, ann 11 03:00-06:00"),
     version("09 12:00", "ann 11 00:00-04:00, ann 11 04:00-07:00"),
   ]) == "ann #2 moved 1h 3.00"
+}
+
+// Returns three shifts from `start`, in minutes from 18:00 on the 10th.
+fn run(start: Int, length: Int, gap: Int) -> List<input.Shift> {
+  origin = time.parse("2027-03-10T18:00:00-05:00") else panic("it's a time")
+  List.filled_by(3, at => input.Shift {
+    person: "ann",
+    start: :exact(origin + 1m * (start + at * (length + gap))),
+    end: :exact(origin + 1m * (start + at * (length + gap) + length)),
+  })
+}
+
+// The night is from 18:00 to 17:00, so it has all of the shifts. A band ends in the middle of them.
+test "a run of shifts that all move earns only moved, whichever of them are paid" {
+  (length, gap, by) = (each(120, 240), each(0, 10, 60), each(-50, -1, 1, 20, 50))
+  (before, after) = (run(60, length, gap), run(60 + by, length, gap))
+  (double, cut) = each(("", ""), ("ann 09 07:00-11:00, ann 09 11:00-15:00", "ann 09 09:00-13:00"))
+  var given = sample([posted(double), version(each("07 20:00", "07 23:30", "09 06:00"), cut)])
+  given.agreement.night = Night { from: hour(18), to: hour(17), percent: 20 }
+  given.versions[0].shifts += before
+  given.versions[1].shifts += after
+  own = each(0..=3)
+  if own < 3 {
+    given.versions[1].requests.push(input.Request {
+      by: ["ann"],
+      shifts: [before[own], after[own]],
+    })
+  }
+
+  owed = change_pay.calculate(given).people[0]
+  for payment in owed.payments {
+    if payment.edits[0] > owed.edits.size - 3 { expect payment.premium == :moved }
+  }
 }
