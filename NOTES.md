@@ -69,8 +69,10 @@ Premiums
 - Notice of exactly 24h isn't under 24h. Bands may be in any order, and every one that fits applies.
 - Where only some of an edit's minutes are canceled, added, lost nights or guaranteed, they're its
   last ones. Of several edits in a version, the last ones make up the guarantee.
-- Whether a shift got shorter or longer goes by its length. If lengths don't account for all that a
-  version's paid edits changed, as when they overlap each other, it goes by the changed minutes.
+- Whether a shift got shorter or longer, or lost nights, goes by its own times. Where a version's
+  edits overlap or touch, and their times don't account for all that they changed, it goes by the
+  changed minutes.
+- A move onto minutes that a requested or long-notice edit freed is paid on as many of its old ones.
 - Rest that was already short counts only as far as it's shorter than the old shift's. A rest that's
   cut from both sides is paid once, on the later shift first. A shift that's added back to back with
   another has no rest, but making one shift longer doesn't count as that.

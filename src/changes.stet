@@ -259,7 +259,7 @@ fn split_far(changes: [Change], reach: Int) -> List<Change> {
   parts
 }
 
-fn Change.of(at: Size, first: Edit) -> Change {
+pub fn Change.of(at: Size, first: Edit) -> Change {
   Change {
     edits: [at],
     version: first.version,

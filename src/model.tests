@@ -59,18 +59,53 @@ fn Model.raise(edit self, one: ModelChange, minutes: [Int], premium: Premium, pe
   }
 }
 
-fn longer_shift(one: ModelChange) -> Int {
-  one.after.sum(shift => shift.end - shift.start) - one.before.sum(shift => shift.end - shift.start)
+// One version's paid changes, its others, and the minutes that are worked after it.
+data Together { made: List<ModelChange>, unpaid: List<ModelChange>, worked: Set<Int> }
+
+fn minutes_in(shifts: [Duty]) -> List<Int> { shifts.flat_map(shift => shift.minutes()) }
+
+// Returns the changes that can be reached from one, through minutes that are or were worked.
+fn Together.run_of(self, one: ModelChange) -> List<ModelChange> {
+  all = @made + @unpaid
+  var unseen = @worked.union(Set.of(all.flat_map(other => minutes_in(other.before + other.after))))
+  var run = List<ModelChange>(), next = (one.before + one.after).map(shift => shift.start)
+  while next.pop() is some(minute) {
+    if not unseen.swap_remove(minute) { continue }
+    next += [minute - 1, minute + 1]
+    for other in all {
+      starts = (other.before + other.after).map(shift => shift.start)
+      if not starts.has(minute) { continue }
+      run.push_unique(other)
+      next += starts
+    }
+  }
+
+  run.push_unique(one)
+  run
 }
 
-fn more_minutes(one: ModelChange) -> Int { one.gained.size - one.lost.size }
+// Returns how many more minutes of some kind a change lost than it gained, when it's `among` these.
+fn Together.net_loss(self, one: ModelChange, among: [ModelChange], count: fn([Int]) -> Int) -> Int {
+  run = @run_of(one).filter(other => among.has(other))
+  by_shifts = run.map(other => count(minutes_in(other.before)) - count(minutes_in(other.after)))
+  by_minutes = run.map(other => count(other.lost) - count(other.gained))
+  var adds_up = by_shifts.sum() == by_minutes.sum()
+  for at, other in run {
+    if @made.has(other) and not -count(other.gained) <= by_shifts[at] <= count(other.lost) {
+      adds_up = false
+    }
+  }
 
-fn Model.pay_notice(edit self, made: [ModelChange]) {
-  lengths_add_up = made.sum(longer_shift) == made.sum(more_minutes)
-    and made.all(one => -one.lost.size <= longer_shift(one) <= one.gained.size)
-  for one in made {
-    longer = if lengths_add_up { longer_shift(one) } else { more_minutes(one) }
-    moved = copy one.gained.sorted().first_items(one.gained.size - max(longer, 0))
+  own = run.find(one) else panic("a change is in its own run")
+  if adds_up { by_shifts[own] } else { by_minutes[own] }
+}
+
+fn Model.pay_notice(edit self, version: Together) {
+  for one in version.made {
+    longer = -version.net_loss(one, version.made + version.unpaid, minutes => minutes.size)
+    unreplaced = tail(one.lost, version.net_loss(one, version.made, minutes => minutes.size))
+    moved = one.gained.sorted().first_items(one.gained.size - max(longer, 0))
+      + unreplaced.first_items(max(0, unreplaced.size - max(-longer, 0)))
     for band in @script.terms.agreement().notice_bands {
       if @notice_minutes(one) >= band.under.minutes { continue }
       @raise(one, moved, :moved, band.moved)
@@ -124,11 +159,11 @@ fn Model.nights(self, minutes: [Int]) -> List<Int> {
   })
 }
 
-fn Model.pay_nights(edit self, made: [ModelChange]) {
+fn Model.pay_nights(edit self, version: Together) {
   (_, share) = @script.terms.night else return
-  for one in made {
-    lost = @nights(one.lost)
-    @raise(one, tail(lost, lost.size - @nights(one.gained).size), :lost_night, share.percent)
+  for one in version.made {
+    fewer = version.net_loss(one, version.made + version.unpaid, minutes => @nights(minutes).size)
+    @raise(one, tail(@nights(one.lost), fewer), :lost_night, share.percent)
   }
 }
 
@@ -196,13 +231,14 @@ fn model(script: Script, history: [Published], nurse: Nurse) -> Map<Int, Paid> {
       not one.is_asked and bands.any(band => pay.notice_minutes(one) < band.under.minutes)
     })
 
-    apply(edit worked, all.filter(one => not made.has(one)))
+    unpaid = all.filter(one => not made.has(one))
+    apply(edit worked, unpaid)
     if made.is_empty() { continue }
     without = worked
     apply(edit worked, made)
-    pay.pay_notice(made)
+    pay.pay_notice(Together { made, unpaid, worked })
     pay.pay_rest(made, without, worked)
-    pay.pay_nights(made)
+    pay.pay_nights(Together { made, unpaid, worked })
     pay.pay_guarantee(made, without, worked)
   }
 

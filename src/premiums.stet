@@ -1,11 +1,13 @@
 // Works out every premium that a person's changes earn, before the highest is chosen.
+import arrays
 import zone
 import ./awards { Award, Premium, offer }
 import ./calendar
 import ./changes { Change }
-import ./edits { Edit }
+import ./edits { Edit, minutes_of }
 import ./guarantee
 import ./input { Agreement, Band, Night, Percent, Person }
+import ./losses { Loss }
 import ./minutes { MinuteSet, Span }
 import ./promises
 import ./rest
@@ -74,14 +76,11 @@ pub fn earned(
     }
 
     // The edits that earn nothing count as made first, so that nothing they cause is paid for.
-    before = rostered.without(step.unpaid_lost).union(step.unpaid_gained)
+    before = with_changes(rostered, step.unpaid)
     made = step.positions.map(at => unrequested[at])
-    rostered = before
-    for change in made {
-      rostered = rostered.without(change.lost).union(change.gained)
-    }
-
-    awards.append(step.for_notice(made, agreement.notice_bands))
+    rostered = with_changes(before, made)
+    run_of = losses.runs(made + step.unpaid, rostered)
+    awards.append(step.for_notice(made, run_of, agreement.notice_bands))
 
     if agreement.rest is some(rule) {
       found = rest.lost(made, before, rostered, rule.minimum.minutes)
@@ -89,7 +88,7 @@ pub fn earned(
     }
 
     if agreement.night is some(rule) {
-      found = made.map(change => lost_nights(change, rule, time_zone))
+      found = lost_nights(made, step.unpaid, run_of, rule, time_zone)
       awards.append(step.awards(:lost_night, rule.percent, found))
     }
 
@@ -101,12 +100,17 @@ pub fn earned(
   awards.filter(award => award.percent > 0)
 }
 
+fn with_changes(rostered: MinuteSet, made: [Change]) -> MinuteSet {
+  lost = MinuteSet.of(made.flat_map(change => change.lost.spans))
+  gained = MinuteSet.of(made.flat_map(change => change.gained.spans))
+  rostered.without(lost).union(gained)
+}
+
 // What one version did to the person's roster.
 type Step {
   version: Size,
   positions: List<Size> = [],  // Those of its short-notice changes.
-  unpaid_gained: MinuteSet = MinuteSet.new(),
-  unpaid_lost: MinuteSet = MinuteSet.new(),
+  unpaid: List<Change> = [],   // Those that were asked for, or had enough notice.
 }
 
 // Returns a Step for each version that changed the person's roster, in order.
@@ -118,9 +122,9 @@ fn steps(published: [Edit], unrequested: [Change], bands: [Band]) -> List<Step> 
   }
 
   var by_version = Map<Size, Step>()
-  for found in published {
+  for at, found in published {
     edit step = by_version.get_or_insert(found.version, Step { version: found.version })
-    if found.is_requested { step.add_unpaid(found.gained, found.lost) }
+    if found.is_requested and not found.changes_nothing() { step.unpaid.push(Change.of(at, found)) }
   }
 
   for at, change in unrequested {
@@ -134,16 +138,11 @@ fn steps(published: [Edit], unrequested: [Change], bands: [Band]) -> List<Step> 
     if is_short_notice(bands, change.notice()) {
       step.positions.push(at)
     } else {
-      step.add_unpaid(change.gained, change.lost)
+      step.unpaid.push(change)
     }
   }
 
   by_version.values()
-}
-
-fn Step.add_unpaid(edit self, gained: MinuteSet, lost: MinuteSet) {
-  @unpaid_gained.add(gained)
-  @unpaid_lost.add(lost)
 }
 
 // `found` has the minutes for each of the step's changes.
@@ -158,11 +157,7 @@ fn Step.awards(self, premium: Premium, percent: Percent, found: [MinuteSet]) -> 
 
 // Returns how many of each change's lost minutes weren't replaced, or if it's negative, how many of
 // its gained minutes replace none.
-//
-// When a run of days become nights, each night overlaps the next day's handover, so the first move
-// loses more minutes than it gains and the last gains more, though no shift's length changed. So
-// this goes by the shifts' lengths, as long as those account for all of the changed minutes.
-fn shortenings(made: [Change]) -> List<Int> {
+fn shortenings(made: [Change], unpaid: [Change], run_of: [Size]) -> List<Int> {
   claim result.size == made.size and every at, change in made {
     if change.is_cancellation() { result[at] >= minutes.length_of(change.lost.spans) }
   }
@@ -175,19 +170,19 @@ fn shortenings(made: [Change]) -> List<Int> {
     if change.before is some(shift) { minutes.fits_inside(change.lost, shift) }
   }
 
-  by_minutes = made.map(change => change.lost.count() - change.gained.count())
-  by_lengths = made.map(change => length_of(change.before) - length_of(change.after))
-  for at, change in made {
-    if not -change.gained.count() <= by_lengths[at] <= change.lost.count() { return by_minutes }
-  }
+  counts = (made + unpaid).map(change => Loss {
+    by_shifts: length_of(change.before) - length_of(change.after),
+    lost: change.lost.count(),
+    gained: change.gained.count(),
+  })
 
-  if by_lengths.sum() == by_minutes.sum() { by_lengths } else { by_minutes }
+  losses.net(counts, run_of, made.size)
 }
 
 fn length_of(shift: Span?) -> Int { (shift else return 0).length() }
 
 // `made` has the step's changes.
-fn Step.for_notice(self, made: [Change], bands: [Band]) -> List<Award> {
+fn Step.for_notice(self, made: [Change], run_of: [Size], bands: [Band]) -> List<Award> {
   claim every award in result {
     any at in 0..made.size {
       @positions.get(at) == award.change and is_part_of(award, made[at])
@@ -197,20 +192,32 @@ fn Step.for_notice(self, made: [Change], bands: [Band]) -> List<Award> {
   claim every change in made { pay_for_notice(result, change, bands) }
 
   var awards = List<Award>()
-  for at, shortened_by in shortenings(made) {
-    awards.append(for_notice(@positions[at], made[at], shortened_by, bands))
+  unreplaced = shortenings(made, [], run_of)
+  for at, shortened_by in shortenings(made, @unpaid, run_of) {
+    awards.append(for_notice(@positions[at], made[at], shortened_by, unreplaced[at], bands))
   }
 
   awards
 }
 
 spec fn is_part_of(award: Award, change: Change) -> Bool {
-  award.minutes.is_within(change.gained) or award.minutes.is_within(change.lost)
+  every minute: Int {
+    if award.minutes.has(minute) { change.has(minute) }
+  }
 }
 
 // A move is paid on its new minutes, and not on those that they replace. If the shift also got
 // shorter or longer, the difference is canceled or added, and is taken from the end.
-fn for_notice(at: Size, change: Change, shortened_by: Int, bands: [Band]) -> List<Award> {
+//
+// A move onto minutes that an unpaid edit freed has too few new ones. So it's also paid on the
+// `unreplaced` old ones, which no paid change makes up for.
+fn for_notice(
+  at: Size,
+  change: Change,
+  shortened_by: Int,
+  unreplaced: Int,
+  bands: [Band],
+) -> List<Award> {
   proved require if change.is_cancellation() {
     shortened_by >= minutes.length_of(change.lost.spans)
   }
@@ -220,7 +227,7 @@ fn for_notice(at: Size, change: Change, shortened_by: Int, bands: [Band]) -> Lis
 
   canceled = change.lost.last_minutes(shortened_by)
   added = change.gained.last_minutes(-shortened_by)
-  moved = change.gained.without(added)
+  moved = change.gained.without(added).union(change.lost.last_minutes(unreplaced).without(canceled))
   notice = change.notice()
   bands.filter(band => applies(band, notice)).flat_map(band => [
     Award { change: at, premium: :moved, percent: band.moved, minutes: moved },
@@ -229,11 +236,29 @@ fn for_notice(at: Size, change: Change, shortened_by: Int, bands: [Band]) -> Lis
   ])
 }
 
-// Returns the night minutes that a change took away, less as many as it gave.
-fn lost_nights(change: Change, night: Night, time_zone: zone.Zone) -> MinuteSet {
-  claim result.is_within(change.lost)
+// Returns the night minutes that each change took away, less as many as it gave.
+fn lost_nights(
+  made: [Change],
+  unpaid: [Change],
+  run_of: [Size],
+  night: Night,
+  time_zone: zone.Zone,
+) -> List<MinuteSet> {
+  claim result.size == made.size and every at, part in result { part.is_within(made[at].lost) }
 
-  lost = calendar.nights(change.lost, night, time_zone)
-  gained = calendar.nights(change.gained, night, time_zone)
-  lost.last_minutes(lost.count() - gained.count())
+  counts = (made + unpaid).map(change => night_loss(change, night, time_zone))
+  fewer = losses.net(counts, run_of, made.size)
+  List.filled_by(
+    made.size,
+    at => calendar.nights(made[at].lost, night, time_zone).last_minutes(fewer[at]),
+  )
+}
+
+fn night_loss(change: Change, night: Night, time_zone: zone.Zone) -> Loss {
+  [before, after, lost, gained] = arrays.map(
+    [minutes_of(change.before), minutes_of(change.after), change.lost, change.gained],
+    set => calendar.nights(set, night, time_zone).count(),
+  )
+
+  Loss { by_shifts: before - after, lost, gained }
 }
