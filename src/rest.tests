@@ -75,3 +75,10 @@ test "a rest that's cut from both sides is paid once, though a minute of the cut
     version("09 12:20", "{late}, ann 11 07:01-08:01"),
   ]) == "ann #2 lost_rest 2h59m 179.00"
 }
+
+test "two shifts that are joined into a longer one still lose their rest" {
+  expect replaced(
+    "ann 10 07:00-15:00, ann 10 15:00-19:00, ann 11 06:00-14:00",
+    "ann 10 07:00-22:00, ann 11 06:00-14:00",
+  ) == "ann #1 lost_rest 3h 180.00"
+}
