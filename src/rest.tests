@@ -82,3 +82,12 @@ test "two shifts that are joined into a longer one still lose their rest" {
     "ann 10 07:00-22:00, ann 11 06:00-14:00",
   ) == "ann #1 lost_rest 3h 180.00"
 }
+
+test "a shift that grows loses the same rest, whatever parts it was listed in" {
+  around = "ann 09 13:00-21:00, ann 11 06:00-14:00"
+  (end, start) = each(("09", "09"), ("17", "17"), ("09", "10"), ("14", "17"), ("08", "18"))
+  parts = "ann 10 07:00-{end}:00, ann 10 {start}:00-19:00"
+  grown = "{around}, ann 10 {each("04", "07")}:00-{each("19", "20", "23")}:00"
+  expect replaced("{around}, {parts}", grown).replace("#2", "#1")
+    == replaced("{around}, ann 10 07:00-19:00", grown)
+}
