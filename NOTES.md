@@ -75,7 +75,8 @@ Premiums
 - A move onto minutes that a requested or long-notice edit freed is paid on as many of its old ones.
 - Rest that was already short counts only as far as it's shorter than the old shift's. A rest that's
   cut from both sides is paid once, on the later shift first. A shift that's added back to back with
-  another has no rest, but making one shift longer doesn't count as that.
+  another has no rest, but making one shift longer doesn't count as that. Shifts that are joined
+  into one had the rest that was around them all.
 - For rest and the guarantee, a version's requested and long-notice edits count as made first.
 - The guarantee pays for the deepest shortfall that short-notice changes ever caused in a period. So
   none is made up twice, and hours that a later version adds don't take it back. If the minutes that

@@ -126,9 +126,16 @@ fn Rests.free(self, worked: Set<Int>, first: Int?, step: Int) -> Int {
   count
 }
 
+// Returns the minutes just outside the old shift, and just past any old work in the new one.
+fn Rests.old_edges(self, one: ModelChange, step: Int) -> List<Int> {
+  shift = one.before.first() else return []
+  last = minutes_in(one.after).filter(it => @without.has(it) and not @without.has(it + step))
+  last.map(minute => minute + step) + [shift.start - 1, shift.end]
+}
+
 fn Rests.lost_at_start(self, one: ModelChange) -> List<Int> {
   start = one.after[0].start
-  had = @free(@without, one.before.first().map(shift => shift.start - 1), -1)
+  had = @free(@without, @old_edges(one, -1).min(), -1)
   has = @free(@worked, start - 1, -1)
   one.gained.filter(minute => 0 <= minute - start < had - has)
 }
@@ -141,7 +148,7 @@ fn Model.pay_rest(edit self, made: [ModelChange], without: Set<Int>, worked: Set
     @raise(one, rests.lost_at_start(one), :lost_rest, share.percent)
 
     has = rests.free(worked, end, 1)
-    had = rests.free(without, one.before.first()?.end, 1)
+    had = rests.free(without, rests.old_edges(one, 1).max(), 1)
     next = made.filter(other => {
       other.after.any(shift => shift.start - rests.free(worked, shift.start - 1, -1) == end)
     })

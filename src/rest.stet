@@ -19,7 +19,7 @@ pub fn lost(made: [Change], before: MinuteSet, after: MinuteSet, minimum: Int) -
     change = made[at]
     shift = change.after else continue
     (had_earlier, had_later) = if change.before is some(old_shift) {
-      rests_around(old_shift, before, minimum)
+      rests_around(with_joined(old_shift, shift, before), before, minimum)
     } else {
       (minimum, minimum)
     }
@@ -33,6 +33,18 @@ pub fn lost(made: [Change], before: MinuteSet, after: MinuteSet, minimum: Int) -
   }
 
   found
+}
+
+// Stretches an old shift over any other work that the new one takes in, since the rest that can be
+// lost is the one beyond that.
+fn with_joined(old_shift: Span, shift: Span, rostered: MinuteSet) -> Span {
+  var start = old_shift.start, end = old_shift.end
+  for work in rostered.spans {
+    if shift.start <= work.start < shift.end { start = min(start, work.start) }
+    if shift.start < work.end <= shift.end { end = max(end, work.end) }
+  }
+
+  Span { start, end }
 }
 
 // Returns the free minutes just before a shift and just after it, each counted up to `minimum`.
