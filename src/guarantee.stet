@@ -44,10 +44,11 @@ type Account {
 
 pub fn Ledger.new() -> Ledger { Ledger { accounts: Map() } }
 
-spec fn are_for_lost_minutes(found: [Award], unrequested: [Change]) -> Bool {
-  every award in found {
-    award.change < unrequested.size and award.minutes.is_within(unrequested[award.change].lost)
-  }
+// Minutes that are made up, by the position of the change that lost them.
+type Shares = Map<Size, MinuteSet>
+
+spec fn is_lost_by(at: Size, minutes: MinuteSet, unrequested: [Change]) -> Bool {
+  at < unrequested.size and minutes.is_within(unrequested[at].lost)
 }
 
 // Records one version's short-notice changes, which are at `positions`, and returns awards for as
@@ -60,7 +61,7 @@ pub fn Ledger.make_up(
   rostered: MinuteSet,
   terms: Terms,
 ) -> List<Award> {
-  claim are_for_lost_minutes(result, unrequested)
+  claim every award in result { is_lost_by(award.change, award.minutes, unrequested) }
 
   // For each period, the changes in it and how many more minutes each lost than it gained.
   var removed = Map<Int, Map<Size, Int>>()
@@ -77,46 +78,57 @@ pub fn Ledger.make_up(
     }
   }
 
-  var found = List<Award>()
+  var found: Shares = Map()
   left = terms.periods.split(rostered)
   for period, by_change in removed {
+    invariant every at, minutes in found { is_lost_by(at, minutes, unrequested) }
+
     edit account = @accounts.get_or_insert(period, Account {})
     in_period = left.get(period) else MinuteSet.new()
     standing_in = terms.stand_ins[version].get(period) else 0
-    found.append(account.make_up(unrequested, by_change, in_period, standing_in, terms))
+    owed =
+      account.record(by_change.values().sum(), terms.guaranteed - in_period.count(), standing_in)
+    account.share_out(owed, unrequested, by_change, in_period, edit found)
   }
 
-  found
+  found.map((at, minutes) => Award {
+    change: at,
+    premium: :guarantee,
+    percent: terms.percent,
+    minutes,
+  })
 }
 
-fn Account.make_up(
+// Returns how many minutes are newly owed. Hours that were made up once aren't owed again if
+// they're restored and then canceled again.
+fn Account.record(edit self, removed: Int, short_by: Int, standing_in: Int) -> Int {
+  @removed = max(0, @removed + removed)
+  min(removed, min(@removed, short_by) - standing_in - @made_up.count())
+}
+
+// Picks the minutes to pay. A minute is only paid once, so where this version's changes lost
+// minutes that were already made up, the rest goes on others that are still lost, from the latest
+// change back.
+fn Account.share_out(
   edit self,
+  owed: Int,
   unrequested: [Change],
   by_change: Map<Size, Int>,
   left: MinuteSet,
-  standing_in: Int,
-  terms: Terms,
-) -> List<Award> {
-  claim are_for_lost_minutes(result, unrequested)
+  edit found: Shares,
+) {
+  proved require every at, minutes in found { is_lost_by(at, minutes, unrequested) }
 
-  // Hours that were made up once aren't owed again if they're restored and then canceled again.
-  removed_now = by_change.values().sum()
-  @removed = max(0, @removed + removed_now)
-  caused = min(@removed, terms.guaranteed - left.count()) - standing_in
-  var owed = min(removed_now, caused - @made_up.count())
+  claim every at, minutes in found { is_lost_by(at, minutes, unrequested) }
 
-  // A minute is only paid once. So where this version's changes lost minutes that were already made
-  // up, the rest goes on others that are still lost, from the latest change back.
-  shares = @positions.map(at => (at, owed)) + by_change.map((at, count) => (at, count))
-  var found = List<Award>()
-  for (at, most) in reverse shares {
-    if owed <= 0 { break }
+  limits = @positions.map(at => (at, owed)) + by_change.map((at, count) => (at, count))
+  var remaining = owed
+  for (at, most) in reverse limits {
+    if remaining <= 0 { break }
     unpaid = unrequested[at].lost.intersection(@lost).without(left).without(@made_up)
-    minutes = unpaid.last_minutes(min(owed, most))
-    owed -= minutes.count()
-    @made_up.add(minutes)
-    found.push(Award { change: at, premium: :guarantee, percent: terms.percent, minutes })
+    taken = unpaid.last_minutes(min(remaining, most))
+    remaining -= taken.count()
+    @made_up.add(taken)
+    found.get_or_insert(at, MinuteSet.new()).add(taken)
   }
-
-  found
 }

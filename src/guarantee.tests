@@ -34,6 +34,11 @@ test "minutes that move into the next period leave this one short" {
   expect pay(given) == "ann #1 guarantee 3h 180.00, ann #1 moved 4h 60.00"
 }
 
+test "a shift that leaves two periods short is one payment" {
+  given = guaranteed(8, [posted("ann 14 23:00-07:00"), version("14 12:00", "")])
+  expect pay(given) == "ann #1 guarantee 8h 480.00"
+}
+
 test "hours that were given up aren't made up" {
   expect pay(guaranteed(16, [posted(both), asked(version("09 12:00", ""), "ann", second)]))
     == "ann #1 guarantee 8h 480.00"
