@@ -97,6 +97,8 @@ terms are in [src/promises.stet](src/promises.stet).
 - A minute that you lose without asking, with less than a band's notice, is paid at least that band's
   `canceled`, if neither that version nor another within the window gives you a new or altered shift.
 - No minute is paid twice, and each is paid at the highest of the premiums that were found for it.
+- The notice that a payment states is in a band, and its percentage is one that the agreement gives for
+  its premium at that notice.
 - A payment's `minutes` is the length of its `times`, and its amount is less than a cent from those
   minutes at its percentage of the person's rate.
 - A person's total is the sum of their payments, and is the exact total rounded once, half up. The

@@ -57,6 +57,10 @@ pub fn calculate(given: Input) -> Statement fails Invalid {
   }
 
   claim if succeeds {
+    every owed in result.people { promises.are_agreed(owed.payments, given.agreement) }
+  }
+
+  claim if succeeds {
     result.total.units == result.people.sum(owed => owed.total.units)
   }
 
@@ -97,6 +101,7 @@ fn compensate(given: Input, time_zone: zone.Zone, history: [Roster], at: Size) -
     })
 
   claim if result is some(owed) { is_sound(owed, given.staff[at]) }
+  claim if result is some(owed) { promises.are_agreed(owed.payments, given.agreement) }
   claim if result is some(owed) { follows_from(owed, given, time_zone) }
 
   claim if result is some(owed)
@@ -171,6 +176,7 @@ fn show(published: [Edit], outcomes: [Outcome], versions: [Version]) -> List<sta
 spec fn is_for(payment: Payment, award: Award, unrequested: [Change]) -> Bool {
   award.change < unrequested.size
     and payment.edits == unrequested[award.change].edits.map(index => index + 1)
+    and payment.notice_minutes == unrequested[award.change].notice_minutes()
     and payment.premium == award.premium
     and payment.percent == award.percent
 }
@@ -216,7 +222,7 @@ fn itemize(kept: [Award], unrequested: [Change], rate: Rate) -> List<Payment>? {
     change = unrequested[award.change]
     payments.push(Payment {
       edits: change.edits.map(index => index + 1),
-      notice_minutes: change.notice().round_down(1m) / 1m,
+      notice_minutes: change.notice_minutes(),
       premium: award.premium,
       percent: award.percent,
       minutes: award.minutes.count(),

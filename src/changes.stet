@@ -292,3 +292,5 @@ pub fn Change.notice(self) -> Duration {
   if @after is some(shift) and not @gained.is_empty() { start = min(start, shift.start) }
   moment_of(start) - @published
 }
+
+pub fn Change.notice_minutes(self) -> Int { @notice().round_down(1m) / 1m }

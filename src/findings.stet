@@ -65,6 +65,10 @@ pub fn of_person(given: Input, time_zone: zone.Zone, history: [Roster], at: Size
   }
 
   claim every award in result.earned { premiums.is_for_changed_minutes(award, result.unrequested) }
+  claim every award in result.earned {
+    premiums.is_agreed(award, result.unrequested, given.agreement)
+  }
+
   claim every change in result.unrequested {
     premiums.pay_for_notice(result.earned, change, given.agreement.notice_bands)
   }

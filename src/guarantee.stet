@@ -12,7 +12,7 @@ import ./stand_ins
 pub type Terms {
   periods: Periods,
   guaranteed: Int,
-  percent: Percent,
+  pub readonly percent: Percent,
   stand_ins: List<Map<Int, Int>>,  // By version and period.
 }
 
@@ -32,23 +32,29 @@ pub fn Terms.of(
   }
 }
 
-// What one person's short-notice changes have done so far, by period.
-pub type Ledger { accounts: Map<Int, Account> }
+// What one person's short-notice changes have done so far.
+pub type Ledger {
+  pub readonly positions: List<Size>,  // Those of the changes, in order.
+  accounts: Map<Int, Account>,         // By period.
+}
 
 type Account {
-  positions: List<Size> = [],  // Those of the changes that lost minutes, in order.
   lost: MinuteSet = MinuteSet.new(),
   removed: Int = 0,  // How many minutes they took away, less those that were given since.
   made_up: MinuteSet = MinuteSet.new(),
 }
 
-pub fn Ledger.new() -> Ledger { Ledger { accounts: Map() } }
+pub fn Ledger.new() -> Ledger { Ledger { positions: [], accounts: Map() } }
 
 // Minutes that are made up, by the position of the change that lost them.
 type Shares = Map<Size, MinuteSet>
 
 spec fn is_lost_by(at: Size, minutes: MinuteSet, unrequested: [Change]) -> Bool {
   at < unrequested.size and minutes.is_within(unrequested[at].lost)
+}
+
+spec fn are_lost_by(found: Shares, positions: [Size], unrequested: [Change]) -> Bool {
+  every at, minutes in found { positions.has(at) and is_lost_by(at, minutes, unrequested) }
 }
 
 // Records one version's short-notice changes, which are at `positions`, and returns awards for as
@@ -62,15 +68,19 @@ pub fn Ledger.make_up(
   terms: Terms,
 ) -> List<Award> {
   claim every award in result { is_lost_by(award.change, award.minutes, unrequested) }
+  claim @positions == old @positions + positions
+  claim every award in result {
+    @positions.has(award.change) and award.premium == :guarantee and award.percent == terms.percent
+  }
+
+  @positions.extend(positions)
 
   // For each period, the changes in it and how many more minutes each lost than it gained.
   var removed = Map<Int, Map<Size, Int>>()
   for at in positions {
     for period, lost in terms.periods.split(unrequested[at].lost) {
       removed.get_or_insert(period, Map())[at] = lost.count()
-      edit account = @accounts.get_or_insert(period, Account {})
-      account.positions.push(at)
-      account.lost.add(lost)
+      @accounts.get_or_insert(period, Account {}).lost.add(lost)
     }
 
     for period, gained in terms.periods.split(unrequested[at].gained) {
@@ -81,14 +91,14 @@ pub fn Ledger.make_up(
   var found: Shares = Map()
   left = terms.periods.split(rostered)
   for period, by_change in removed {
-    invariant every at, minutes in found { is_lost_by(at, minutes, unrequested) }
+    invariant are_lost_by(found, @positions, unrequested)
 
     edit account = @accounts.get_or_insert(period, Account {})
     in_period = left.get(period) else MinuteSet.new()
     standing_in = terms.stand_ins[version].get(period) else 0
     owed =
       account.record(by_change.values().sum(), terms.guaranteed - in_period.count(), standing_in)
-    account.share_out(owed, unrequested, by_change, in_period, edit found)
+    account.share_out(owed, unrequested, @positions, by_change, in_period, edit found)
   }
 
   found.map((at, minutes) => Award {
@@ -113,18 +123,20 @@ fn Account.share_out(
   edit self,
   owed: Int,
   unrequested: [Change],
+  positions: [Size],
   by_change: Map<Size, Int>,
   left: MinuteSet,
   edit found: Shares,
 ) {
-  proved require every at, minutes in found { is_lost_by(at, minutes, unrequested) }
+  proved require are_lost_by(found, positions, unrequested)
 
-  claim every at, minutes in found { is_lost_by(at, minutes, unrequested) }
+  claim are_lost_by(found, positions, unrequested)
 
-  limits = @positions.map(at => (at, owed)) + by_change.map((at, count) => (at, count))
+  limits = positions.map(at => (at, owed)) + positions.map(at => (at, by_change.get(at) else 0))
   var remaining = owed
   for (at, most) in reverse limits {
     if remaining <= 0 { break }
+    if most <= 0 { continue }
     unpaid = unrequested[at].lost.intersection(@lost).without(left).without(@made_up)
     taken = unpaid.last_minutes(min(remaining, most))
     remaining -= taken.count()

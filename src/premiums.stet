@@ -26,6 +26,16 @@ pub spec fn is_for_changed_minutes(award: Award, unrequested: [Change]) -> Bool 
   }
 }
 
+pub spec fn is_agreed(award: Award, unrequested: [Change], agreement: Agreement) -> Bool {
+  award.change < unrequested.size
+    and promises.is_agreed(
+      award.premium,
+      award.percent,
+      unrequested[award.change].notice_minutes(),
+      agreement,
+    )
+}
+
 // Says that each band pays for a change's new minutes, and for those of a cancellation.
 pub spec fn pay_for_notice(found: [Award], change: Change, bands: [Band]) -> Bool {
   every band in bands {
@@ -61,6 +71,7 @@ pub fn earned(
   time_zone: zone.Zone,
 ) -> List<Award> {
   claim every award in result { is_for_changed_minutes(award, unrequested) }
+  claim every award in result { is_agreed(award, unrequested, agreement) }
   claim every change in unrequested { pay_for_notice(result, change, agreement.notice_bands) }
 
   var awards = List<Award>(), rostered = posted, ledger = guarantee.Ledger.new()
@@ -69,6 +80,8 @@ pub fn earned(
   )
   all_steps = steps(published, unrequested, agreement.notice_bands)
   for count, step in all_steps {
+    invariant every award in awards { is_agreed(award, unrequested, agreement) }
+    invariant are_short_notice(ledger.positions, unrequested, agreement.notice_bands)
     invariant every done in 0..count {
       every at in all_steps[done].positions {
         at < unrequested.size and pay_for_notice(awards, unrequested[at], agreement.notice_bands)
@@ -113,6 +126,13 @@ type Step {
   unpaid: List<Change> = [],   // Those that were asked for, or had enough notice.
 }
 
+spec fn are_short_notice(positions: [Size], unrequested: [Change], bands: [Band]) -> Bool {
+  every at in positions {
+    at < unrequested.size
+      and any band in bands { unrequested[at].notice_minutes() < band.under.minutes }
+  }
+}
+
 // Returns a Step for each version that changed the person's roster, in order.
 fn steps(published: [Edit], unrequested: [Change], bands: [Band]) -> List<Step> {
   claim every at, change in unrequested {
@@ -120,6 +140,8 @@ fn steps(published: [Edit], unrequested: [Change], bands: [Band]) -> List<Step> 
       any step in result { step.positions.has(at) }
     }
   }
+
+  claim every step in result { are_short_notice(step.positions, unrequested, bands) }
 
   var by_version = Map<Size, Step>()
   for at, found in published {
@@ -185,7 +207,9 @@ fn length_of(shift: Span?) -> Int { (shift else return 0).length() }
 fn Step.for_notice(self, made: [Change], run_of: [Size], bands: [Band]) -> List<Award> {
   claim every award in result {
     any at in 0..made.size {
-      @positions.get(at) == award.change and is_part_of(award, made[at])
+      @positions.get(at) == award.change
+        and is_part_of(award, made[at])
+        and is_from_a_band(award, made[at], bands)
     }
   }
 
@@ -198,6 +222,17 @@ fn Step.for_notice(self, made: [Change], run_of: [Size], bands: [Band]) -> List<
   }
 
   awards
+}
+
+spec fn is_from_a_band(award: Award, change: Change, bands: [Band]) -> Bool {
+  any band in bands {
+    change.notice_minutes() < band.under.minutes and match award.premium {
+      :moved => award.percent == band.moved
+      :canceled => award.percent == band.canceled
+      :added => award.percent == band.added
+      else => false
+    }
+  }
 }
 
 spec fn is_part_of(award: Award, change: Change) -> Bool {
@@ -223,6 +258,7 @@ fn for_notice(
   }
 
   claim every award in result { award.change == at and is_part_of(award, change) }
+  claim every award in result { is_from_a_band(award, change, bands) }
   claim pay_for_notice(result, change, bands)
 
   canceled = change.lost.last_minutes(shortened_by)

@@ -1,8 +1,9 @@
 // The terms of the claims on `calculate`. They read only the input and the statement. All that they
 // share with the code is `moment_in`, which reads a time on the hospital's clocks.
 import zone { Zone }
+import ./awards { Premium }
 import ./clock_times { Time }
-import ./input { Band, Input, Percent, Rate, Request, Shift, Version }
+import ./input { Agreement, Band, Input, Percent, Rate, Request, Shift, Version }
 import ./statement { Compensation, Edit, Interval, Payment }
 
 // Minutes are counted from the start of 1970.
@@ -196,6 +197,32 @@ pub spec fn pays_no_request(owed: Compensation) -> Bool {
     payment.edits.size > 0 and every number in payment.edits {
       1 <= number <= owed.edits.size and not owed.edits[number - 1].requested_by.has(owed.person)
     }
+  }
+}
+
+// Says that a band has this much notice, in whole minutes, and that the agreement then gives this
+// percentage for this premium.
+pub spec fn is_agreed(
+  premium: Premium,
+  percent: Percent,
+  notice: Int,
+  agreement: Agreement,
+) -> Bool {
+  any band in agreement.notice_bands {
+    notice < band.under.minutes and match premium {
+      :moved => percent == band.moved
+      :canceled => percent == band.canceled
+      :added => percent == band.added
+      :lost_rest => agreement.rest is some(rule) and percent == rule.percent
+      :lost_night => agreement.night is some(rule) and percent == rule.percent
+      :guarantee => agreement.guarantee is some(rule) and percent == rule.percent
+    }
+  }
+}
+
+pub spec fn are_agreed(payments: [Payment], agreement: Agreement) -> Bool {
+  every payment in payments {
+    is_agreed(payment.premium, payment.percent, payment.notice_minutes, agreement)
   }
 }
 
