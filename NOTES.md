@@ -19,11 +19,20 @@ SPEC.md is a brief, so each of these was decided here. Check them against the re
 6. **Does a correction restart the window?** Taken as no. With edits at 0, 25 and 50 minutes and a
    30-minute window, the third is too late to lower what the first earned. Where paying all three as
    one move could lower it, as when the third makes the shift longer or gives a night back, rule 3
-   wins over rule 6: the old shift is paid as canceled, and the new one as added.
+   wins over rule 6: the old shift is paid as canceled, and the new one as added. But the third can
+   still withdraw the second's shift, and any lost rest or shorter notice that came from that shift
+   goes with it, even from the first's minutes. The alternative is to freeze those minutes' pay when
+   the first window closes.
 7. **Can the employer withdraw half of a swap?** Taken as no. A request that both gives up minutes and
    takes some on is only withdrawn if all of them are changed back in its window. Otherwise it stands,
    and the employer's edit is paid like any other. A request that only gives up minutes, or only
    takes some on, can be partly withdrawn for nothing.
+8. **Does a partial withdrawal shorten the notice?** Taken as yes. A shift that's canceled with 72h10m
+   of notice, and half put back 20 minutes later, has its other half paid at 71h50m. The alternative
+   is for each minute to keep the notice of the edit that changed it.
+9. **Is rest lost if a shift moves from one short rest to another?** Taken as no, since the shift has
+   as much rest as it had. The alternative is to pay for every rest that's newly short.
+10. **Is there a longest shift?** Taken as no. So a shift whose end has the wrong year is paid in full.
 
 ## Rules that must always hold
 

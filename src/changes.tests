@@ -82,3 +82,35 @@ test "correcting a requested edit doesn't make the request earn anything" {
 
   expect pay(given) == ""
 }
+
+test "a correction that could join either of two changes joins the later" {
+  (late, night) = ("ann 10 15:00-23:00", "ann 10 23:00-07:00")
+  expect pay(sample([
+    posted("{day}, {night}"),
+    version("09 12:00", "{late}, {night}"),
+    asked(version("09 12:05", night), "ann", late),
+    version("09 12:10", late),
+    version("09 12:15", "ann 11 00:00-08:00"),
+  ])) == "ann #1 canceled 8h 240.00, ann #3#4 moved 1h 3.00"
+}
+
+// NOTES.md has these two as open questions.
+test "the short notice of a wrong shift goes when its correction is withdrawn" {
+  versions = [
+    posted("ann 10 15:00-23:00"),
+    version("09 12:00", "ann 10 03:00-07:00"),
+    version("09 12:25", "ann 10 07:00-11:00"),
+    version("09 12:50", ""),
+  ]
+
+  expect pay(sample(versions[..3])) == "ann #1#2 canceled 4h 120.00, ann #1#2 moved 4h 60.00"
+  expect pay(sample(versions)) == "ann #1#2#3 canceled 8h 72.00"
+}
+
+test "putting part of a shift back can bring its cancellation into a band" {
+  expect pay(sample([
+    posted(day),
+    version("07 06:50", ""),
+    version("07 07:10", "ann 10 07:00-11:00"),
+  ])) == "ann #1#2 canceled 4h 36.00"
+}

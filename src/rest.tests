@@ -91,3 +91,9 @@ test "a shift that grows loses the same rest, whatever parts it was listed in" {
   expect replaced("{around}, {parts}", grown).replace("#2", "#1")
     == replaced("{around}, ann 10 07:00-19:00", grown)
 }
+
+// NOTES.md has this as an open question.
+test "a shift that moves from one short rest to another loses none" {
+  days = "ann 10 07:00-15:00, ann 11 07:00-15:00"
+  expect replaced("{days}, ann 10 15:00-19:00", "{days}, ann 11 15:00-19:00") == ""
+}
