@@ -67,7 +67,8 @@ pub fn print_payments(source: Str) {
 1. **Edits.** Each version is compared with the one before. A person's removed and added shifts are
    paired as moves if they overlap or start within `move_within`. The rest are cancellations and
    additions. A minute has changed if it went from free to rostered, or back.
-2. **Corrections.** A minute that's changed back within the correction window never changed.
+2. **Corrections.** A minute that's changed back within the correction window never changed. A swap
+   is withdrawn whole, or not at all.
 3. **Notice** runs from publication to the start of the earlier shift. An edit earns premiums only if
    its notice is in a band, and the person didn't ask for it.
 4. **Premiums.** Each changed minute is paid once, at the highest of these that it ever earned.
@@ -109,9 +110,10 @@ edit within the window, one for one. Afterward, no edit that the person didn't a
 back a minute of an edit whose window it's in, unless a request in that window changed the minute.
 
 **Where the proofs stop.** They run from an `Input` to a `Statement`, and say nothing of an input that's
-refused. They share the code that turns a local time into a moment, so they don't check it. They count
-notice to the minute itself, so the better band that a shift's later minutes get from its start is only
-tested.
+refused. They share the code that loads a time zone and turns a local time into a moment, so they don't
+check it. They count notice to the minute itself, so the better band that a shift's later minutes get
+from its start is only tested. They would allow a changed minute to be paid at too high a premium of the
+agreement's, or with too little notice stated.
 
 **Only tested:**
 - Which shifts are paired as moves, against an exhaustive search.
@@ -121,7 +123,10 @@ tested.
   generated histories of two people with swaps, corrections, clock changes and varied agreements, and on
   3,000 chains of edits at 0, 25 and 50 minutes.
 - That a mistake that's withdrawn in the window costs nothing, and that a later version lowers no pay,
-  on the same histories. Questions 6 and 7 in NOTES.md have the cases where the rules pull apart.
+  on the same histories. Question 6 in NOTES.md has the cases where the rules pull apart.
+- Without the model, which follows the same rules as the code: that the guarantee makes up just the
+  deepest fall in the published hours, that a swapped shift is as safe as a posted one, that a corrected
+  move is paid as if it had been right, and that a run of moves earns no other premium.
 - Each edit's kind and outcome, reading JSON and local times, accepting good input and refusing bad,
   and both kinds of output.
 
