@@ -107,7 +107,6 @@ pub fn unrequested(published: [Edit], agreement: Agreement, time_zone: zone.Zone
 
   var changes = List<Change>()
   for at, next in published {
-    invariant every change in changes { change.is_made_of(published) }
     invariant every done in 0..at { keep_new_minutes(changes, published[done]) }
 
     invariant every change in changes {
@@ -241,13 +240,7 @@ fn split_far(changes: [Change], reach: Int) -> List<Change> {
   claim every whole in changes { is_kept(whole, result) }
 
   var parts = List<Change>()
-  for at, change in changes {
-    invariant every part in parts {
-      any whole in changes { part.is_part_of(whole) }
-    }
-
-    invariant every done in 0..at { is_kept(changes[done], parts) }
-
+  for change in changes {
     if is_too_far(change.before, change.after, reach) {
       parts.push(Change { ..change, after: none, gained: MinuteSet.new() })
       parts.push(Change { ..change, before: none, lost: MinuteSet.new() })

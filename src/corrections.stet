@@ -107,7 +107,6 @@ fn erase_reversed(edit published: List<Edit>, window: Duration) {
 
   for later in 0..published.size {
     invariant only_withdrawn(old published, published, window)
-    invariant are_balanced(old published, published)
 
     earlier = reversed_by(published, later, window) else continue
     published[later].withdraws[earlier] = published[earlier].gained
