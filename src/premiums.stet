@@ -1,5 +1,4 @@
 // Works out every premium that a person's changes earn, before the highest is chosen.
-import arrays
 import zone
 import ./awards { Award, Premium, offer }
 import ./calendar
@@ -291,10 +290,11 @@ fn lost_nights(
 }
 
 fn night_loss(change: Change, night: Night, time_zone: zone.Zone) -> Loss {
-  [before, after, lost, gained] = arrays.map(
-    [minutes_of(change.before), minutes_of(change.after), change.lost, change.gained],
-    set => calendar.nights(set, night, time_zone).count(),
-  )
-
-  Loss { by_shifts: before - after, lost, gained }
+  before = calendar.nights(minutes_of(change.before), night, time_zone)
+  after = calendar.nights(minutes_of(change.after), night, time_zone)
+  Loss {
+    by_shifts: before.count() - after.count(),
+    lost: calendar.nights(change.lost, night, time_zone).count(),
+    gained: calendar.nights(change.gained, night, time_zone).count(),
+  }
 }
