@@ -2,37 +2,7 @@
 
 ## Open questions about the spec
 
-SPEC.md is a brief, so each of these was decided here. Check them against the real agreement.
-
-1. **Does "lost rest and night premiums" mean night premiums that were lost?** Taken as yes. Night
-   minutes that a change takes away earn the night premium that they would have carried. Night work
-   that a change adds is left to ordinary payroll.
-2. **What do guaranteed hours guarantee?** Taken as hours for each person in each pay period, and
-   not as a minimum length for a shift. Only a shortfall that a short-notice change caused is paid.
-3. **Is "the highest premium" for each edit, or for the whole history?** Taken as the whole history.
-   A minute that's canceled and later put back is paid once, at the best rate that either edit gave.
-4. **What if only one side of a swap asked for it?** Whoever asked earns nothing, and the other
-   person is paid as for any change that they didn't ask for.
-5. **What about an edit that's published after its shift began?** It counts as no notice at all, so
-   that publishing late never saves money. So each version has to list past shifts too, or they
-   would count as canceled.
-6. **Does a correction restart the window?** Taken as no. With edits at 0, 25 and 50 minutes and a
-   30-minute window, the third is too late to lower what the first earned. Where paying all three as
-   one move could lower it, as when the third makes the shift longer or gives a night back, rule 3
-   wins over rule 6: the old shift is paid as canceled, and the new one as added. But the third can
-   still withdraw the second's shift, and any lost rest or shorter notice that came from that shift
-   goes with it, even from the first's minutes. The alternative is to freeze those minutes' pay when
-   the first window closes.
-7. **Can the employer withdraw half of a swap?** Taken as no. A request that both gives up minutes and
-   takes some on is only withdrawn if all of them are changed back in its window. Otherwise it stands,
-   and the employer's edit is paid like any other. A request that only gives up minutes, or only
-   takes some on, can be partly withdrawn for nothing.
-8. **Does a partial withdrawal shorten the notice?** Taken as yes. A shift that's canceled with 72h10m
-   of notice, and half put back 20 minutes later, has its other half paid at 71h50m. The alternative
-   is for each minute to keep the notice of the edit that changed it.
-9. **Is rest lost if a shift moves from one short rest to another?** Taken as no, since the shift has
-   as much rest as it had. The alternative is to pay for every rest that's newly short.
-10. **Is there a longest shift?** Taken as no. So a shift whose end has the wrong year is paid in full.
+None. The owner has decided questions 1 to 10, which are under "Other rules".
 
 ## Rules that must always hold
 
@@ -44,8 +14,41 @@ SPEC.md is a brief, so each of these was decided here. Check them against the re
    minute that didn't change never does.
 6. A shift that moved is paid as one move, and not as a cancellation and an addition.
 7. My total is the sum of my payments, and each payment names the edits that caused it.
+8. A correction that only takes back part of a change, in time, never shortens the notice of the rest.
+9. No statement is ever made from a roster with a shift that's longer than the agreement's longest.
 
 ## Other rules
+
+Questions that the owner has decided
+1. **"Lost rest and night premiums" means night premiums that were lost.** Night minutes that a change
+   takes away earn the night premium that they would have carried. Night work that a change adds is
+   left to ordinary payroll.
+2. **Guaranteed hours are for each person in each pay period,** and aren't a minimum length for a
+   shift. Only a shortfall that a short-notice change caused is paid.
+3. **"The highest premium" is for the whole history.** A minute that's canceled and later put back is
+   paid once, at the best rate that either edit gave.
+4. **If only one side of a swap asked for it,** whoever asked earns nothing, and the other person is
+   paid as for any change that they didn't ask for.
+5. **An edit that's published after its shift began has no notice at all,** so that publishing late
+   never saves money. So each version has to list past shifts too, or they would count as canceled.
+6. **A correction doesn't restart the window.** With edits at 0, 25 and 50 minutes and a 30-minute
+   window, the third is too late to lower what the first earned. Where paying all three as one move
+   could lower it, as when the third makes the shift longer or gives a night back, rule 3 wins over
+   rule 6: the old shift is paid as canceled, and the new one as added. But the third can still
+   withdraw the second's shift, and any lost rest or shorter notice that came from that shift goes
+   with it, even from the first's minutes.
+7. **The employer can't withdraw half of a swap.** A request that both gives up minutes and takes some
+   on is only withdrawn if all of them are changed back in its window. Otherwise it stands, and the
+   employer's edit is paid like any other. A request that only gives up minutes, or only takes some
+   on, can be partly withdrawn for nothing.
+8. **A partial withdrawal doesn't restart the notice.** Where an edit and its corrections are paid as
+   one change, notice runs from the last of them that still has a changed minute of its own, once the
+   minutes that were changed back in time are set aside. If that's in no band, the change earns no
+   premium of any kind, and is reported as having enough notice.
+9. **A shift that moves from one short rest to another loses no rest,** if it has as much as it had.
+10. **There is a longest shift,** which is 30h unless the agreement sets `longest_shift`. A longer one
+    in any version, or in its requests, refuses the input. Exactly the limit is allowed, and each
+    listed shift is measured alone, even if it touches another.
 
 Edits
 - A shift is a person, a start and an end. Wards and roles aren't compared.
@@ -64,7 +67,7 @@ Corrections
   go back and forth, the first two cancel out.
 - After the window, a withdrawal is a new change, and can earn premiums of its own.
 - If the employer partly withdraws its edit within the window, by changing the same shift again, the
-  two are paid as one change from the first times to the last, with notice from the correction.
+  two are paid as one change from the first times to the last, with notice as in question 8.
   If those times are too far apart for a move, that's a cancellation and an addition.
   A cancellation and a later addition that share no minute stay separate.
 - An edit that's in time for a correction, but too late for the first edit, joins them only if it
