@@ -50,6 +50,7 @@ pub fn print_payments(source: Str) {
 | `agreement.move_within` | How far a shift's start can move and still be the same shift |
 | `agreement.correction_window` | How long a change can be withdrawn for at no cost |
 | `agreement.notice_bands` | For notice `under` a length, the percentages for `moved`, `canceled` and `added` minutes |
+| `agreement.longest_shift`? | The longest that a shift can be, or `30h` if it's left out. A longer one refuses the input |
 | `agreement.rest`? | The `minimum` rest between shifts, and the `percent` for cutting into it |
 | `agreement.night`? | Night runs `from` one time `to` another, and carries `percent` |
 | `agreement.guarantee`? | Pay periods of `period_days`, one of which begins on `period_start`, and the `percent` for a shortfall |

@@ -7,6 +7,7 @@
       {"under": "72h", "moved": 10, "canceled": 15, "added": 10},
       {"under": "24h", "moved": 25, "canceled": 50, "added": 50}
     ],
+    "longest_shift": "16h",
     "rest": {"minimum": "11h", "percent": 100},
     "night": {"from": "23:00", "to": "07:00", "percent": 20},
     "guarantee": {"period_start": "2027-03-01", "period_days": 7, "percent": 100}

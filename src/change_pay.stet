@@ -68,6 +68,10 @@ pub fn calculate(given: Input) -> Statement fails Invalid {
     every owed in result.people { follows_from(owed, given, hospital_zone) }
   }
 
+  claim if succeeds and input.load_zone(given.agreement.time_zone) returns hospital_zone {
+    promises.has_no_long_shift(given, hospital_zone)
+  }
+
   claim if succeeds
       and input.load_zone(given.agreement.time_zone) returns hospital_zone
       and rosters.read_all(given, hospital_zone) returns versions {

@@ -1,3 +1,4 @@
+import ./clock_times { Time }
 import ./samples { asked, outcomes, pay, posted, sample, version }
 
 const day: Str = "ann 10 07:00-15:00"
@@ -75,4 +76,39 @@ test "totals that only overflow together are refused" {
   given.agreement.notice_bands[0].canceled = 1_000
   for edit person in given.staff { person.hourly_rate = 900_000_000_000_000 }
   expect calculate(given) fails Invalid { place: "staff[1]", problem: :too_large }
+}
+
+fn one_shift(start: Str, end: Str) -> Version {
+  [from, to] = [start, end].filter_map(text => Time.read("2027-{text}")) else panic("they're times")
+  Version { ..posted(""), shifts: [input.Shift { person: "ann", start: from, end: to }] }
+}
+
+// The samples' agreement leaves out `longest_shift`.
+fn is_too_long(start: Str, end: Str) -> Bool {
+  _ = calculate(sample([one_shift(start, end)])) catch Invalid { problem: :long_shift, .. } {
+    return true
+  }
+
+  false
+}
+
+// The clocks go forward on March 14, and back on November 7.
+test is_too_long {
+  "03-03T07:00", "03-04T13:00" => false
+  "03-03T07:00", "03-04T13:01" => true
+  "03-13T07:00", "03-14T14:00" => false
+  "03-13T07:00", "03-14T14:01" => true
+  "11-06T07:00", "11-07T12:00" => false
+  "11-06T07:00", "11-07T13:00" => true
+}
+
+test "shifts that touch are measured alone" {
+  expect calculate(sample([posted("ann 10 07:00-07:00, ann 11 07:00-07:00")])) succeeds
+}
+
+test "a hospital with weekend call can allow a longer shift" {
+  var given = sample([one_shift("03-05T16:00", "03-08T08:00"), version("03 16:00", "")])
+  expect calculate(given) fails Invalid { place: "versions[0].shifts[0]", problem: :long_shift }
+  given.agreement.longest_shift = samples.hours(64)
+  expect pay(given) == "ann #1 canceled 64h 576.00"
 }

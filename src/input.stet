@@ -19,6 +19,7 @@ pub data Agreement {
   move_within: Length,  // How far a shift's start can move and still be the same shift.
   correction_window: Length,
   notice_bands: List<Band>,
+  longest_shift: Length = Length { minutes: 30 * 60 },  // A longer one is refused as a slip.
   rest: Rest? = none,
   night: Night? = none,
   guarantee: Guarantee? = none,
@@ -83,6 +84,7 @@ pub table Problem | message: Str {
   unclear_time    | "a clock change skips or repeats this time, so it needs an offset"
   partial_minute  | "a shift has to start and end on a whole minute"
   empty_shift     | "a shift has to end after it starts"
+  long_shift      | "this shift is longer than the agreement's longest_shift"
   overlap         | "this shift overlaps another of the same person's"
   out_of_order    | "this is earlier than the version before it"
   not_an_edit     | "this version didn't remove or add this shift"

@@ -34,5 +34,9 @@ test "input that's refused prints where and why, and no pay" with scenarios {
       == refused(1, "versions[0].shifts[5]: this person isn't in the staff list")
     expect run_command("-", input: ward.replace("48.00", "-48.00"))
       == refused(1, `"staff[0].hourly_rate": can't be negative`)
+    expect run_command(each("-", "- --json"), input: ward.replace(`"16h"`, `"7h59m"`)) == refused(
+      1,
+      "versions[0].shifts[0]: this shift is longer than the agreement's longest_shift",
+    )
   })
 }

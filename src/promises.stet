@@ -2,13 +2,28 @@
 // share with the code is `moment_in`, which reads a time on the hospital's clocks.
 import zone { Zone }
 import ./awards { Premium }
-import ./clock_times { Time }
+import ./clock_times { Length, Time }
 import ./input { Agreement, Band, Input, Percent, Rate, Request, Shift, Version }
 import ./statement { Compensation, Edit, Interval, Payment }
 
 // Minutes are counted from the start of 1970.
 pub spec fn is_at(written: Time, minute: Int, time_zone: Zone) -> Bool {
   written.moment_in(time_zone) is some(moment) and moment.seconds() == minute * 60
+}
+
+// Says that no more than `longest` really passes from a shift's start to its end.
+pub spec fn lasts_at_most(shift: Shift, longest: Length, time_zone: Zone) -> Bool {
+  shift.start.moment_in(time_zone) is some(start)
+    and shift.end.moment_in(time_zone) is some(end)
+    and end.micros() - start.micros() <= longest.minutes * 60_000_000
+}
+
+pub spec fn has_no_long_shift(given: Input, time_zone: Zone) -> Bool {
+  every version in given.versions {
+    every shift in version.shifts {
+      lasts_at_most(shift, given.agreement.longest_shift, time_zone)
+    }
+  }
 }
 
 // One person's side of the input.

@@ -1,9 +1,9 @@
 // Checks the published versions, and sorts out each person's shifts.
 import zone
-import ./clock_times { Time, minute_of, moment_of }
+import ./clock_times { Length, Time, minute_of, moment_of }
 import ./input { Input, Invalid, Problem, Request, Shift, Version, employer }
 import ./minutes { Span }
-import ./promises { View }
+import ./promises { View, lasts_at_most }
 
 // One version of the roster. A person is known by their position in the staff list.
 pub data Roster {
@@ -81,6 +81,7 @@ pub fn read_all(given: Input, time_zone: zone.Zone) -> List<Roster> {
   }
 
   claim if succeeds { are_in_order(result) }
+  claim if succeeds { promises.has_no_long_shift(given, time_zone) }
 
   if given.versions.is_empty() { fail Invalid { place: "versions", problem: :no_versions } }
   var people = Map<Text, Size>()
@@ -99,7 +100,7 @@ pub fn read_all(given: Input, time_zone: zone.Zone) -> List<Roster> {
     people[person.id] = at
   }
 
-  reader = Reader { time_zone, people }
+  reader = Reader { time_zone, people, longest_shift: given.agreement.longest_shift }
   var rosters = List<Roster>(), ids = Set<Text>()
   for at, version in given.versions {
     invariant rosters.size == at and are_in_order(rosters)
@@ -124,7 +125,7 @@ pub fn read_all(given: Input, time_zone: zone.Zone) -> List<Roster> {
   rosters
 }
 
-type Reader { time_zone: read zone.Zone, people: Map<Text, Size> }
+type Reader { time_zone: read zone.Zone, people: Map<Text, Size>, longest_shift: Length }
 
 spec fn Reader.view(self, id: Str) -> View { View { id, time_zone: @time_zone } }
 
@@ -143,6 +144,9 @@ fn Reader.roster(self, version: Version, previous: read Roster?) -> Roster {
   }
 
   claim if succeeds and previous is some(earlier) { earlier.published <= result.published }
+  claim if succeeds {
+    every shift in version.shifts { lasts_at_most(shift, @longest_shift, @time_zone) }
+  }
 
   published = version.published.moment_in(@time_zone)
     else fail Invalid { place: "published", problem: :unclear_time }
@@ -214,6 +218,10 @@ fn Reader.shifts_by_person(self, shifts: [Shift]) -> List<List<Span>> {
       and every id, person in @people { has_shifts(result[person], shifts, @view(id)) }
   }
 
+  claim if succeeds {
+    every shift in shifts { lasts_at_most(shift, @longest_shift, @time_zone) }
+  }
+
   var listed = List.filled(@people.size, List<(Span, Size)>())
   for at, shift in shifts {
     invariant every id, owner in @people {
@@ -272,10 +280,13 @@ fn Reader.shift(self, shift: Shift) -> (Size, Span) {
       and @view(shift.person).owns(shift, result.1.start, result.1.end)
   }
 
+  claim if succeeds { lasts_at_most(shift, @longest_shift, @time_zone) }
+
   person = @people.get(shift.person) else fail Problem.unknown_person
   start = @minute(shift.start)
   end = @minute(shift.end)
   if end <= start { fail Problem.empty_shift }
+  if end - start > @longest_shift.minutes { fail Problem.long_shift }
   (person, Span { start, end })
 }
 

@@ -57,6 +57,10 @@ test refusal {
   "03-14T15:00", "03-14T07:00"                               => "versions[0].shifts[0] empty_shift"
   "03-13T23:00", "03-14T08:00"                               => "versions[0].shifts[1] empty_shift"
   `"end": "2027-03-14T11:00Z"`, `"end": "2027-03-14T11:01Z"` => "versions[0].shifts[0] overlap"
+  "2027-03-14T15:00", "2028-03-14T15:00"                     => "versions[0].shifts[0] long_shift"
+  `"end": "2027-03-14T11:00Z"`, `"end": "4027-03-14T11:00Z"` => "versions[0].shifts[1] long_shift"
+  `"end": "2027-03-14T07:00"`, `"end": "2028-03-14T07:00"`   => "versions[1].shifts[1] long_shift"
+  "2027-03-14T19:00Z", "2028-03-14T19:00Z"                   => "versions[1].requests[0].shifts[0] long_shift"
   "T19:00Z", "T10:00Z"                                       => "versions[1].requests[0].shifts[0] empty_shift"
   "T19:00Z", "T18:00Z"                                       => "versions[1].requests[0].shifts[0] not_an_edit"
   `"person": "bo"`, `"person": "ann"`                        => "versions[1].requests[0].shifts[0] not_an_edit"
