@@ -8,7 +8,8 @@ import ./minutes { MinuteSet, Span }
 import ./pairing
 
 // An edit, together with any that corrected it. It takes effect in the first edit's version, as if
-// that had been right, but its notice runs from the last. Its other fields mean what an Edit's do.
+// that had been right, but its notice runs from the last one that still has a changed minute. Its
+// other fields mean what an Edit's do.
 pub data Change {
   edits: List<Size>,  // The positions of the edits that made it.
   version: Size,
@@ -266,7 +267,7 @@ pub fn Change.of(at: Size, first: Edit) -> Change {
 
 fn Change.absorb(edit self, at: Size, correction: Edit) {
   @edits.push(at)
-  @published = correction.published
+  if not correction.changes_nothing() { @published = correction.published }
   @after = correction.after
   @gained.add(correction.gained)
   @lost.add(correction.lost)

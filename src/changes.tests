@@ -1,3 +1,6 @@
+import time
+import ./change_pay
+import ./clock_times { Length }
 import ./samples { asked, pay, posted, sample, version }
 
 const day: Str = "ann 10 07:00-15:00"
@@ -94,7 +97,7 @@ test "a correction that could join either of two changes joins the later" {
   ])) == "ann #1 canceled 8h 240.00, ann #3#4 moved 1h 3.00"
 }
 
-// NOTES.md has these two as open questions.
+// This is question 6 in NOTES.md.
 test "the short notice of a wrong shift goes when its correction is withdrawn" {
   versions = [
     posted("ann 10 15:00-23:00"),
@@ -107,10 +110,56 @@ test "the short notice of a wrong shift goes when its correction is withdrawn" {
   expect pay(sample(versions)) == "ann #1#2#3 canceled 8h 72.00"
 }
 
-test "putting part of a shift back can bring its cancellation into a band" {
+// The pay and its notice, when an edit just meets the 24h deadline and its correction just misses.
+fn across_deadline(first: Str, second: Str, third: Str) -> Text {
+  given = sample([posted(first), version("09 06:50", second), version("09 07:10", third)])
+  [payment] = change_pay.calculate(given).people[0].payments else panic("there's one payment")
+  "{pay(given)} at {Length { minutes: payment.notice_minutes }}"
+}
+
+test across_deadline {
+  day, "", "ann 10 07:00-11:00"                   => "ann #1#2 canceled 4h 36.00 at 24h10m"
+  day, "", "ann 10 11:00-15:00"                   => "ann #1#2 canceled 4h 36.00 at 24h10m"
+  "", "ann 10 07:00-19:00", day                   => "ann #1#2 added 8h 48.00 at 24h10m"
+  "", "ann 10 03:00-15:00", day                   => "ann #1#2 added 8h 48.00 at 24h10m"
+  day, "ann 10 15:00-23:00", ""                   => "ann #1#2 canceled 8h 72.00 at 24h10m"
+  day, "ann 10 16:00-00:00", "ann 10 15:00-23:00" => "ann #1#2 moved 8h 120.00 at 23h50m"
+  "", "ann 10 07:01-19:00", day                   => "ann #1#2 added 8h 192.00 at 23h50m"
+}
+
+test "notice runs from a correction for as long as it keeps a minute of its own" {
+  (last, expected) =
+    each(("ann 10 07:00-15:01", "ann #1#2#3 added 8h1m 192.40"), (day, "ann #1#2#3 added 8h 48.00"))
   expect pay(sample([
-    posted(day),
-    version("07 06:50", ""),
-    version("07 07:10", "ann 10 07:00-11:00"),
-  ])) == "ann #1#2 canceled 4h 36.00"
+    posted(""),
+    version("09 06:50", "ann 10 06:00-15:00"),
+    version("09 07:05", "ann 10 07:00-17:00"),
+    version("09 07:15", last),
+  ])) == expected
+}
+
+test "a change that had enough notice earns no premium of any kind when it's partly taken back" {
+  (evening, night) = ("ann 09 15:00-23:00", "ann 10 23:00-07:00")
+  var given = sample(
+    each(
+      [posted(night), version("07 22:50", ""), version("07 23:10", "ann 10 23:00-03:00")],
+      [posted(day), version("07 06:50", ""), version("07 07:10", "ann 10 07:00-11:00")],
+      [
+        posted(evening),
+        version("07 06:50", "{evening}, ann 10 07:00-19:00"),
+        version("07 07:10", "{evening}, {day}"),
+      ],
+    )
+  )
+
+  [from, to] =
+    ["23:00", "07:00"].filter_map(text => time.TimeOfDay.read(text)) else panic("they're times")
+  period_start = time.Date.read("2027-03-01") else panic("it's a date")
+  given.agreement.rest = input.Rest { minimum: samples.hours(11), percent: 100 }
+  given.agreement.night = input.Night { from, to, percent: 20 }
+  given.agreement.guarantee = input.Guarantee { period_start, period_days: 7, percent: 100 }
+  given.staff[0].guaranteed_hours = samples.hours(8)
+  expect pay(given) == ""
+  expect change_pay.calculate(given).people[0].edits.map(found => found.outcome)
+    == [:enough_notice, :enough_notice]
 }

@@ -415,13 +415,18 @@ fn Model.correct(edit self, edits: [ModelChange]) {
 
     if found is some(at) {
       changes[at].edits += one.edits
-      changes[at].published = one.published
       changes[at].after = one.after
       changes[at].gained += one.gained
       changes[at].lost += one.lost
     } else {
       changes.push(one)
     }
+  }
+
+  for edit change in changes {
+    with_minutes =
+      left.filter(one => change.edits.has(one.edits[0]) and one.gained.size + one.lost.size > 0)
+    if with_minutes.last() is some(last) { change.published = last.published }
   }
 
   for at, one in reverse copy changes {
