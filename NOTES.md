@@ -2,7 +2,19 @@
 
 ## Open questions about the spec
 
-None. The owner has decided questions 1 to 10, which are under "Other rules".
+The owner has decided questions 1 to 10, which are under "Other rules". In these two, a decision meets
+a rule that must always hold.
+
+11. **Does rule 8 cover a correction that also joins two shifts?** Taken as no, since the moment that
+    notice runs to is to stay as it is. If 15-23 is added after a posted 11-15, and the two are
+    corrected to one shift of 11-21, notice runs from the addition, but to 11:00 and not 15:00. So it
+    can cost more. That's so whenever a corrected shift starts earlier, on another shift's minutes.
+    The alternative is to keep the start that the shift had before the correction.
+12. **Is it meant that question 8 lets a late third edit lower more pay?** Taken as yes, since question
+    6 stands. A 07-15 shift is moved to 03-07 at 06:50 the day before, to 15-19 at 07:15, and canceled
+    at 07:40. Only the first edit has minutes left, so the notice is 24h10m, and at 60.00 an hour the
+    pay falls from 180.00 to 72.00 after the first window has closed. The alternative, a stricter
+    rule 3, is to freeze the pay for the first edit's minutes when its window closes.
 
 ## Rules that must always hold
 

@@ -163,3 +163,30 @@ test "a change that had enough notice earns no premium of any kind when it's par
   expect change_pay.calculate(given).people[0].edits.map(found => found.outcome)
     == [:enough_notice, :enough_notice]
 }
+
+// NOTES.md has these two as open questions 11 and 12.
+test "a correction that also joins an earlier shift has its notice run to that one's start" {
+  morning = "ann 10 11:00-15:00"
+  (listed, expected) = each(
+    ("{morning}, ann 10 15:00-21:00", "ann #1#2 added 6h 36.00"),
+    ("ann 10 11:00-21:00", "ann #1#3 added 6h 144.00"),
+  )
+  expect pay(sample([
+    posted(morning),
+    version("09 12:00", "{morning}, ann 10 15:00-23:00"),
+    version("09 12:10", listed),
+  ])) == expected
+}
+
+test "a late withdrawal of a correction's shift leaves the first edit's notice" {
+  versions = [
+    posted(day),
+    version("09 06:50", "ann 10 03:00-07:00"),
+    version("09 07:15", "ann 10 15:00-19:00"),
+    version("09 07:40", ""),
+  ]
+
+  expect pay(sample(versions[..2])) == "ann #1 canceled 4h 120.00, ann #1 moved 4h 60.00"
+  expect pay(sample(versions[..3])) == "ann #1#2 canceled 4h 120.00, ann #1#2 moved 4h 60.00"
+  expect pay(sample(versions)) == "ann #1#2#3 canceled 8h 72.00"
+}
