@@ -37,6 +37,24 @@ pub spec fn Change.is_made_of(self, published: [Edit]) -> Bool {
   }
 }
 
+spec fn has_own_minute(published: [Edit], at: Int) -> Bool {
+  0 <= at < published.size and published[at].gained.spans.size + published[at].lost.spans.size > 0
+}
+
+// Says that a change's notice runs from the last of its edits that still has a changed minute.
+pub spec fn Change.keeps_notice(self, published: [Edit]) -> Bool {
+  (every index in @edits {
+    if has_own_minute(published, index) { published[index].published <= @published }
+  })
+    and every minute: Int {
+      if @has(minute) {
+        any index in @edits {
+          has_own_minute(published, index) and published[index].published == @published
+        }
+      }
+    }
+}
+
 // Says that a change gained a minute, and wasn't published before `since`.
 pub spec fn gain(changes: [Change], minute: Int, since: Moment) -> Bool {
   any change in changes { change.gained.has(minute) and change.published >= since }
@@ -103,6 +121,7 @@ pub fn unrequested(published: [Edit], agreement: Agreement, time_zone: zone.Zone
 
   claim every change in result { is_imposed(change, published) }
   claim every change in result { change.is_made_of(published) }
+  claim every change in result { change.keeps_notice(published) }
   claim every found in published { keep_new_minutes(result, found) }
   claim keep_cancellations(result, published, agreement.correction_window.duration())
 
@@ -116,6 +135,11 @@ pub fn unrequested(published: [Edit], agreement: Agreement, time_zone: zone.Zone
       }
     }
 
+    invariant every change in changes {
+      every later in at..published.size { change.published <= published[later].published }
+    }
+
+    invariant every change in changes { change.keeps_notice(published) }
     invariant every done in 0..at {
       if stands_alone(published, done, agreement.correction_window.duration()) {
         any change in changes { change.is_just(done, published[done]) }
@@ -219,7 +243,10 @@ fn is_too_far(before: Span?, after: Span?, reach: Int) -> Bool {
 }
 
 spec fn Change.is_part_of(self, whole: Change) -> Bool {
-  @edits == whole.edits and @gained.is_within(whole.gained) and @lost.is_within(whole.lost)
+  @edits == whole.edits
+    and @published == whole.published
+    and @gained.is_within(whole.gained)
+    and @lost.is_within(whole.lost)
 }
 
 // Says that one of the parts has a change's new minutes, and is all of it if it leaves no shift.
@@ -278,6 +305,11 @@ fn Change.absorb(edit self, at: Size, correction: Edit) {
 pub fn Change.notice(self) -> Duration {
   claim every minute: Int {
     if @has(minute) { result.micros() <= minute * 60_000_000 - @published.micros() }
+  }
+
+  claim any start: Int {
+    result.micros() == start * 60_000_000 - @published.micros()
+      and (@has(start) or @before?.start == start or @after?.start == start)
   }
 
   first = @gained.union(@lost).spans.first() else panic("a change has changed minutes")

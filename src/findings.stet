@@ -64,6 +64,7 @@ pub fn of_person(given: Input, time_zone: zone.Zone, history: [Roster], at: Size
     changes.is_imposed(change, result.published) and change.is_made_of(result.published)
   }
 
+  claim every change in result.unrequested { change.keeps_notice(result.published) }
   claim every award in result.earned { premiums.is_for_changed_minutes(award, result.unrequested) }
   claim every award in result.earned {
     premiums.is_agreed(award, result.unrequested, given.agreement)
