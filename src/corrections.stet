@@ -57,25 +57,42 @@ spec fn are_balanced(before: [Edit], after: [Edit]) -> Bool {
   every minute: Int { net_change(after, minute) == net_change(before, minute) }
 }
 
-// Says that the edit at `later` is in the window of a request that changed this minute.
-spec fn follows_request(edits: [Edit], later: Int, minute: Int, window: Duration) -> Bool {
-  any earlier in 0..later {
-    are_within(edits, earlier, later, window)
-      and edits[earlier].is_requested
-      and edits[earlier].has(minute)
+// Says that the edit at `later` is the employer's, and changes an earlier one's minute back in
+// time.
+spec fn changes_back(
+  edits: [Edit],
+  earlier: Int,
+  later: Int,
+  minute: Int,
+  window: Duration,
+) -> Bool {
+  are_within(edits, earlier, later, window)
+    and not edits[later].is_requested
+    and ((edits[earlier].lost.has(minute) and edits[later].gained.has(minute))
+      or (edits[earlier].gained.has(minute) and edits[later].lost.has(minute)))
+}
+
+// Says that a swap that stands changed this minute, in the edit at `earlier` or one after it and
+// before `later`.
+spec fn is_held_by_swap(
+  edits: [Edit],
+  earlier: Int,
+  later: Int,
+  minute: Int,
+  window: Duration,
+) -> Bool {
+  any at, found in edits {
+    earlier <= at < later and found.has(minute) and swaps.stands(found, edits, window)
   }
 }
 
 // Says that if the edit at `later` is the employer's, it changes back no minute of an edit whose
-// window it's in. This leaves out the minutes of a recent request, since a swap may have to stand.
+// window it's in, unless a swap that stands is in the way.
 spec fn changes_nothing_back(before: [Edit], after: [Edit], later: Int, window: Duration) -> Bool {
   every earlier in 0..later {
-    if are_within(after, earlier, later, window) and not after[later].is_requested {
-      every minute: Int {
-        if (after[earlier].lost.has(minute) and after[later].gained.has(minute))
-            or (after[earlier].gained.has(minute) and after[later].lost.has(minute)) {
-          follows_request(before, later, minute, window)
-        }
+    every minute: Int {
+      if changes_back(after, earlier, later, minute, window) {
+        is_held_by_swap(before, earlier, later, minute, window)
       }
     }
   }
@@ -90,20 +107,24 @@ pub fn erase_withdrawn(edit published: List<Edit>, window: Duration) {
   claim only_withdrawn(old published, published, window)
   claim are_balanced(old published, published)
 
-  // All that the employer changed back in time is erased.
-  claim every later in 0..published.size {
-    changes_nothing_back(old published, published, later, window)
+  // All that the employer changed back in time is erased, except in a swap that stands. A mistake
+  // that was exactly reversed was never made, so it doesn't count toward undoing a swap.
+  claim if without_reversed(old published, window) returns made {
+    every later in 0..published.size { changes_nothing_back(made, published, later, window) }
   }
 
-  erase_reversed(edit published, window)
+  published = without_reversed(published, window)
   erase_changed_back(edit published, window)
 }
 
 // Erases the employer's mistakes that it reversed exactly. This comes first, so that such a mistake
 // doesn't withdraw any of an earlier edit, which would leave the reversal to be paid as a new one.
-fn erase_reversed(edit published: List<Edit>, window: Duration) {
-  claim only_withdrawn(old published, published, window)
-  claim are_balanced(old published, published)
+fn without_reversed(take published: List<Edit>, window: Duration) -> List<Edit> {
+  claim only_withdrawn(old published, result, window)
+  claim are_balanced(old published, result)
+  claim every at, found in old published {
+    if found.is_requested { result[at] == found }
+  }
 
   for later in 0..published.size {
     invariant only_withdrawn(old published, published, window)
@@ -113,6 +134,8 @@ fn erase_reversed(edit published: List<Edit>, window: Duration) {
     erase_all(edit published[earlier])
     erase_all(edit published[later])
   }
+
+  published
 }
 
 // Returns the last edit that changed any of a later one's minutes the other way, if it's in the
@@ -120,6 +143,8 @@ fn erase_reversed(edit published: List<Edit>, window: Duration) {
 fn reversed_by(published: [Edit], later: Size, window: Duration) -> Size? {
   claim if result is some(earlier) {
     are_within(published, earlier, later, window)
+      and not published[earlier].is_requested
+      and not published[later].is_requested
       and published[later].gained == published[earlier].lost
       and published[later].lost == published[earlier].gained
   }
@@ -151,7 +176,37 @@ fn erase_changed_back(edit published: List<Edit>, window: Duration) {
   }
 
   standing = swaps.broken(published, window)
-  for later in 0..published.size { withdraw_by(edit published, later, standing, window) }
+  for later in 0..published.size {
+    invariant only_withdrawn(old published, published, window)
+    invariant every done in 0..later {
+      leaves_only_standing(old published, published, done, standing, window)
+    }
+
+    withdraw_by(edit published, later, standing, window)
+  }
+}
+
+spec fn is_held(edits: [Edit], earlier: Int, later: Int, minute: Int, standing: Set<Size>) -> Bool {
+  any at, found in edits {
+    earlier <= at < later and found.has(minute) and standing.has(at)
+  }
+}
+
+// This is `changes_nothing_back`, given the positions of the swaps that stand.
+spec fn leaves_only_standing(
+  before: [Edit],
+  after: [Edit],
+  later: Int,
+  standing: Set<Size>,
+  window: Duration,
+) -> Bool {
+  every earlier in 0..later {
+    every minute: Int {
+      if changes_back(after, earlier, later, minute, window) {
+        is_held(before, earlier, later, minute, standing)
+      }
+    }
+  }
 }
 
 // Erases the minutes that the edit at `later` changes back, from it and from the earlier edits.
@@ -161,7 +216,7 @@ fn withdraw_by(edit published: List<Edit>, later: Size, standing: Set<Size>, win
 
   claim only_withdrawn(old published, published, window)
   claim are_balanced(old published, published)
-  claim changes_nothing_back(old published, published, later, window)
+  claim leaves_only_standing(old published, published, later, standing, window)
 
   // A minute is only matched with its latest change, even if that one can't be withdrawn.
   var gained = published[later].gained, lost = published[later].lost
@@ -173,7 +228,7 @@ fn withdraw_by(edit published: List<Edit>, later: Size, standing: Set<Size>, win
     }
 
     invariant published[later].is_requested or every minute: Int {
-      follows_request(old published, later, minute, window)
+      is_held(old published, earlier, later, minute, standing)
         or (gained.has(minute) == published[later].gained.has(minute)
           and lost.has(minute) == published[later].lost.has(minute))
     }
@@ -182,6 +237,14 @@ fn withdraw_by(edit published: List<Edit>, later: Size, standing: Set<Size>, win
       every minute: Int {
         not (gained.has(minute) and published[done].lost.has(minute))
           and not (lost.has(minute) and published[done].gained.has(minute))
+      }
+    }
+
+    invariant every done in earlier..later {
+      every minute: Int {
+        if changes_back(published, done, later, minute, window) {
+          is_held(old published, done, later, minute, standing)
+        }
       }
     }
 

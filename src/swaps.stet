@@ -1,12 +1,99 @@
 // Finds the swaps that the employer changed only part of. That isn't a withdrawal, since it leaves
 // the person with neither what they had nor what they asked for.
-import ./edits { Edit }
-import ./minutes { MinuteSet }
+part lemmas/swaps
+
+import ./edits { Edit, are_in_order }
+import ./minutes { MinuteSet, covers }
+
+spec fn are_in_one_request(a: Edit, b: Edit) -> Bool {
+  a.is_requested
+    and b.is_requested
+    and a.version == b.version
+    and any request in a.own_requests { b.own_requests.has(request) }
+}
+
+// Says that an edit's request both gives up minutes and takes some on.
+spec fn is_in_a_swap(found: Edit, published: [Edit]) -> Bool {
+  (any other in published {
+    are_in_one_request(found, other) and not other.lost.is_empty()
+  })
+    and any other in published {
+      are_in_one_request(found, other) and not other.gained.is_empty()
+    }
+}
+
+// Says that the employer published `other` before a request's window had closed.
+spec fn is_in_time(other: Edit, request: Edit, window: Duration) -> Bool {
+  not other.is_requested and other.published - request.published <= window
+}
+
+// This is 1 if an edit gained a minute and -1 if it lost it, unless the employer changed it back in
+// time.
+spec fn lasting_change(published: [Edit], at: Int, minute: Int, window: Duration) -> Int {
+  found = published.get(at) else return 0
+  later = published[at + 1..]
+  is_taken = any other in later { is_in_time(other, found, window) and other.lost.has(minute) }
+  is_given = any other in later {
+    is_in_time(other, found, window) and other.gained.has(minute)
+  }
+
+  (if is_taken { 0 } else { count_in(found.gained, minute) })
+    - (if is_given { 0 } else { count_in(found.lost, minute) })
+}
+
+spec fn count_in(set: MinuteSet, minute: Int) -> Int {
+  if set.has(minute) { 1 } else { 0 }
+}
+
+spec fn are_undone(published: [Edit], positions: [Int], window: Duration) -> Bool {
+  every minute: Int {
+    positions.sum(at => lasting_change(published, at, minute, window)) == 0
+  }
+}
+
+// Returns the positions of the requested edits before `end`.
+spec fn requested(published: [Edit], end: Int) -> [Int] {
+  claim every at in result { 0 <= at < published.size }
+
+  range_list(0, end).filter(at => published.get(at) is some(found) and found.is_requested)
+}
+
+spec fn asked_with(found: Edit, published: [Edit], asked: [Int]) -> [Int] {
+  asked.filter(at => published.get(at) is some(other) and are_in_one_request(found, other))
+}
+
+spec fn asked_near(found: Edit, published: [Edit], asked: [Int], window: Duration) -> [Int] {
+  asked.filter(
+    at => published.get(at) is some(other)
+      and -window <= other.published - found.published <= window
+  )
+}
+
+// Says that an edit is in a swap that the employer didn't wholly undo in time, either alone or
+// together with the other requests in its window.
+pub spec fn stands(found: Edit, published: [Edit], window: Duration) -> Bool {
+  asked = requested(published, published.size)
+  any part in published {
+    are_in_one_request(part, found)
+      and is_in_a_swap(part, published)
+      and not are_undone(published, asked_with(part, published, asked), window)
+      and not are_undone(published, asked_near(part, published, asked, window), window)
+  }
+}
 
 // Returns the positions of those swaps' edits.
 pub fn broken(published: [Edit], window: Duration) -> Set<Size> {
+  proved require are_in_order(published)
+
+  claim every at in result {
+    at < published.size and stands(published[at], published, window)
+  }
+
   var left = Map<Size, Edit>()
   for at, found in published {
+    invariant left.keys() == requested(published, at)
+    invariant are_left(left, published, window)
+
     if found.is_requested {
       left[at] = left_by_employer(found, published[at + 1..], window)
     }
@@ -15,15 +102,21 @@ pub fn broken(published: [Edit], window: Duration) -> Set<Size> {
   var positions = Set<Size>()
   asked = left.keys()
   for at, found in left {
+    invariant every done in positions {
+      done < published.size and stands(published[done], published, window)
+    }
+
     if found == published[at] or positions.has(at) { continue }
-    request = asked.filter(other => share_a_request(found, published[other]))
+    request = in_request_of(published[at], published, asked)
     is_swap = request.any(other => not published[other].lost.is_empty())
       and request.any(other => not published[other].gained.is_empty())
+    proof cancel_if_undone(request, left, published, window)
     if not is_swap or cancel_out(request, left) { continue }
 
     // One edit can withdraw two swaps in a row, without touching the shift in between.
-    nearby =
-      asked.filter(other => -window <= published[other].published - found.published <= window)
+    nearby = in_window_of(published[at], published, asked, window)
+    proof cancel_if_undone(nearby, left, published, window)
+    prove is_in_a_swap(published[at], published)
     if not cancel_out(nearby, left) { positions.extend(request) }
   }
 
@@ -32,6 +125,23 @@ pub fn broken(published: [Edit], window: Duration) -> Set<Size> {
 
 // Returns an edit without the minutes that the employer changed back within its window.
 fn left_by_employer(take found: Edit, later: [Edit], window: Duration) -> Edit {
+  proved require are_in_order(later)
+
+  claim identical(result, Edit { ..old found, gained: result.gained, lost: result.lost })
+  claim every minute: Int {
+    result.gained.has(minute)
+      == ((old found).gained.has(minute) and not any other in later {
+        is_in_time(other, old found, window) and other.lost.has(minute)
+      })
+  }
+
+  claim every minute: Int {
+    result.lost.has(minute)
+      == ((old found).lost.has(minute) and not any other in later {
+        is_in_time(other, old found, window) and other.gained.has(minute)
+      })
+  }
+
   for other in later {
     if other.published - found.published > window { break }
     if other.is_requested { continue }
@@ -42,16 +152,46 @@ fn left_by_employer(take found: Edit, later: [Edit], window: Duration) -> Edit {
   found
 }
 
+// `asked` has the positions of the requested edits.
+fn in_request_of(found: Edit, published: [Edit], asked: [Size]) -> List<Size> {
+  proved require found.is_requested
+    and every at in asked { at < published.size and published[at].is_requested }
+
+  claim result == asked_with(found, published, asked)
+
+  asked.filter(other => share_a_request(found, published[other]))
+}
+
+fn in_window_of(found: Edit, published: [Edit], asked: [Size], window: Duration) -> List<Size> {
+  claim result == asked_near(found, published, asked, window)
+
+  asked.filter(other => -window <= published[other].published - found.published <= window)
+}
+
 fn share_a_request(a: Edit, b: Edit) -> Bool {
   a.version == b.version and a.own_requests.any(request => b.own_requests.has(request))
 }
 
 // Says whether these edits gain each minute as often as they lose it.
 fn cancel_out(positions: [Size], left: Map<Size, Edit>) -> Bool {
+  claim result or any minute: Int { total_change(left, positions, minute) != 0 }
+
   var edges = Map<Int, Int>()
-  for at in positions {
+  for done, at in positions {
+    invariant every minute: Int {
+      step_at(edges, minute)
+        == total_change(left, positions[..done], minute)
+          - total_change(left, positions[..done], minute - 1)
+    }
+
+    invariant total_change(left, positions[..done], Int.min_value() - 1) == 0
+
     count_edges(edit edges, left[at].gained, 1)
     count_edges(edit edges, left[at].lost, -1)
+  }
+
+  prove every minute, step in edges {
+    step == total_change(left, positions, minute) - total_change(left, positions, minute - 1)
   }
 
   edges.all((_, step) => step == 0)
@@ -59,7 +199,19 @@ fn cancel_out(positions: [Size], left: Map<Size, Edit>) -> Bool {
 
 // `edges` has how much a count goes up at each minute.
 fn count_edges(edit edges: Map<Int, Int>, set: MinuteSet, step: Int) {
-  for span in set.spans {
+  claim every minute: Int {
+    step_at(edges, minute)
+      == step_at(old edges, minute) + step * (count_in(set, minute) - count_in(set, minute - 1))
+  }
+
+  for at, span in set.spans {
+    invariant every minute: Int {
+      step_at(edges, minute)
+        == step_at(old edges, minute)
+          + (if covers(set.spans[..at], minute) { step } else { 0 })
+          - (if covers(set.spans[..at], minute - 1) { step } else { 0 })
+    }
+
     edges.get_or_insert(span.start, 0) += step
     edges.get_or_insert(span.end, 0) -= step
   }

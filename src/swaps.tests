@@ -2,7 +2,7 @@ import ./change_pay
 import ./input { Version }
 import ./minutes { MinuteSet }
 import ./rosters
-import ./samples { asked, pay, posted, sample, version }
+import ./samples { asked, outcomes, pay, posted, sample, version }
 import ./statement { Payment }
 import ./input
 
@@ -58,6 +58,21 @@ test "two swaps in a row can be withdrawn to either earlier shift, but not to no
 test "one of a version's requests can be withdrawn without the other" {
   both = asked(asked(version("09 12:00", next_day), "ann", day), "ann", next_day)
   expect pay(sample([posted(day), both, version("09 12:10", each("", "{day}, {next_day}"))])) == ""
+}
+
+test "a request that only gives up minutes, or only takes some on, is partly withdrawn for nothing" {
+  (from, to, expected) = each(
+    (day, "", "cancellation requested, addition correction"),
+    ("", day, "addition requested, move correction"),
+  )
+  given = sample([
+    posted(from),
+    asked(version("09 12:00", to), "ann", day),
+    version("09 12:10", "ann 10 07:00-11:00"),
+  ])
+
+  expect pay(given) == ""
+  expect outcomes(given) == expected
 }
 
 test "a correction onto a shift that was swapped away leaves it on the roster" {

@@ -1,0 +1,51 @@
+// Relates the counts that `broken` keeps to the terms of its claim.
+part of swaps
+
+spec fn step_at(edges: Map<Int, Int>, minute: Int) -> Int { edges.get(minute) else 0 }
+
+// Says that `left` has requested edits, without the minutes that the employer changed back in time.
+spec fn are_left(left: Map<Size, Edit>, published: [Edit], window: Duration) -> Bool {
+  every at, found in left {
+    at < published.size
+      and published[at].is_requested
+      and found.version == published[at].version
+      and found.published == published[at].published
+      and found.own_requests == published[at].own_requests
+      and every minute: Int {
+        net_change(left, at, minute) == lasting_change(published, at, minute, window)
+      }
+  }
+}
+
+spec fn net_change(left: Map<Size, Edit>, at: Size, minute: Int) -> Int {
+  found = left.get(at) else return 0
+  count_in(found.gained, minute) - count_in(found.lost, minute)
+}
+
+spec fn total_change(left: Map<Size, Edit>, positions: [Size], minute: Int) -> Int {
+  positions.sum(at => net_change(left, at, minute))
+}
+
+proof fn cancel_if_undone(
+  positions: [Size],
+  left: Map<Size, Edit>,
+  published: [Edit],
+  window: Duration,
+) {
+  require are_left(left, published, window), every at in positions { left.has(at) }
+
+  claim if are_undone(published, positions, window) {
+    every minute: Int { total_change(left, positions, minute) == 0 }
+  }
+
+  prove every minute: Int {
+    total_change(left, positions, minute)
+      == positions.sum(at => lasting_change(published, at, minute, window))
+  } by {
+    sum_same(
+      positions,
+      at => net_change(left, at, minute),
+      at => lasting_change(published, at, minute, window),
+    )
+  }
+}
