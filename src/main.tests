@@ -1,5 +1,6 @@
 // These tests run the real main on a simulated machine.
 import server/scenarios { CommandResult, run_command }
+import ./samples
 import ./statement { Statement }
 
 const ward: Str = embed "../examples/ward.json"
@@ -38,5 +39,144 @@ test "input that's refused prints where and why, and no pay" with scenarios {
       1,
       "versions[0].shifts[0]: this shift is longer than the agreement's longest_shift",
     )
+  })
+}
+
+// Returns the JSON for Ann's roster, at 40.00 an hour. `terms` has any more of the agreement.
+fn anns_input(versions: List<input.Version>, terms: Str = "") -> Text {
+  listed =
+    json.encode(samples.sample(versions)).cut_text(`"versions":`).1 else panic("they're last")
+  `{"agreement": {`
+    + terms
+    + `
+      "time_zone": "America/Toronto", "move_within": "24h", "correction_window": "30m",
+      "notice_bands": [
+        {"under": "72h", "moved": 10, "canceled": 15, "added": 10},
+        {"under": "24h", "moved": 25, "canceled": 50, "added": 50}
+      ]}, "staff": [{"id": "ann", "hourly_rate": 40}], "versions":
+      `
+    + listed
+}
+
+fn named(id: Str, published: Str, listed: Str) -> input.Version {
+  input.Version { ..samples.version(published, listed), id }
+}
+
+fn expect_report(source: Str, printed: Str) {
+  with_tool(() => {
+    expect run_command("-", input: source) == CommandResult { stdout: "{printed}\n" }
+  })
+}
+
+test "the report when half of a canceled shift is put back" with scenarios {
+  source = anns_input([
+    named("v1", "01 00:00", "ann 03 07:00-15:00"),
+    named("v2", "02 06:50", ""),
+    named("v3", "02 07:10", "ann 03 07:00-11:00"),
+  ])
+  expect_report(source, """
+    ann: 24.00
+      #1  v2  cancellation  2027-03-03 07:00-15:00  paid
+      #2  v3  addition      2027-03-03 07:00-11:00  paid
+      for #1, #2  24.00  canceled  4h at 15%  24h10m notice  2027-03-03 11:00-15:00
+
+    Total: 24.00
+    """)
+}
+
+test "the report when an added shift is trimmed" with scenarios {
+  source = anns_input([
+    named("v1", "01 00:00", ""),
+    named("v2", "02 06:50", "ann 05 07:00-19:00"),
+    named("v3", "02 07:10", "ann 05 07:00-15:00"),
+  ])
+  expect_report(source, """
+    ann: 0.00
+      #1  v2  addition  2027-03-05 07:00-19:00                            enough notice
+      #2  v3  move      2027-03-05 07:00-19:00 to 2027-03-05 07:00-15:00  enough notice
+
+    Total: 0.00
+    """)
+}
+
+test "the report when a moved shift's new times are canceled" with scenarios {
+  source = anns_input([
+    named("v1", "01 00:00", "ann 03 07:00-15:00"),
+    named("v2", "02 06:50", "ann 03 15:00-23:00"),
+    named("v3", "02 07:10", ""),
+  ])
+  expect_report(source, """
+    ann: 48.00
+      #1  v2  move          2027-03-03 07:00-15:00 to 2027-03-03 15:00-23:00  paid
+      #2  v3  cancellation  2027-03-03 15:00-23:00                            paid
+      for #1, #2  48.00  canceled  8h at 15%  24h10m notice  2027-03-03 07:00-15:00
+
+    Total: 48.00
+    """)
+}
+
+test "the report when a correction changes another minute" with scenarios {
+  source = anns_input([
+    named("v1", "01 00:00", "ann 03 07:00-15:00"),
+    named("v2", "02 06:50", "ann 03 16:00-00:00"),
+    named("v3", "02 07:10", "ann 03 15:00-23:00"),
+  ])
+  expect_report(source, """
+    ann: 80.00
+      #1  v2  move  2027-03-03 07:00-15:00 to 2027-03-03 16:00-00:00  paid
+      #2  v3  move  2027-03-03 16:00-00:00 to 2027-03-03 15:00-23:00  paid
+      for #1, #2  80.00  moved  8h at 25%  23h50m notice  2027-03-03 15:00-23:00
+
+    Total: 80.00
+    """)
+}
+
+test "the report when half of a day off is put back" with scenarios {
+  source = anns_input([
+    named("v1", "01 00:00", "ann 03 07:00-15:00"),
+    samples.asked(named("v2", "02 12:00", ""), "ann", "ann 03 07:00-15:00"),
+    named("v3", "02 12:10", "ann 03 07:00-11:00"),
+  ])
+  expect_report(source, """
+    ann: 0.00
+      #1  v2  cancellation  2027-03-03 07:00-15:00  asked for (by ann)
+      #2  v3  addition      2027-03-03 07:00-11:00  corrects an earlier edit
+
+    Total: 0.00
+    """)
+}
+
+test "the report when weekend call is canceled" with scenarios {
+  versions: List<input.Version> = [
+    named("v1", "01 00:00", "ann 05 16:00-08:00"),
+    named("v2", "03 16:00", ""),
+  ]
+  source = anns_input(versions, `"longest_shift": "64h",`).replace("03-06", "03-08")
+  expect_report(source, """
+    ann: 384.00
+      #1  v2  cancellation  2027-03-05 16:00-2027-03-08 08:00  paid
+      for #1  384.00  canceled  64h at 15%  48h notice  2027-03-05 16:00-2027-03-08 08:00
+
+    Total: 384.00
+    """)
+}
+
+test "with no longest_shift, a wrong year is refused, and so is 30h and a clock change"
+    with scenarios {
+  source = anns_input([
+    named("v1", "01 00:00", "ann 01 07:00-15:00, ann 03 23:00-07:00"),
+    named("v2", "02 12:00", "ann 03 07:00-15:00, ann 20 07:00-06:00"),
+  ])
+
+  (slip, place) = each(
+    (source.replace("2027-03-04", "2028-03-04"), "versions[0].shifts[1]"),
+    (
+      source.replace("03-20", "11-06").replace("03-21", "11-07").replace("06:00", "13:00"),
+      "versions[1].shifts[1]",
+    ),
+  )
+  with_tool(() => {
+    expect run_command("-", input: slip)
+      == refused(1, "{place}: this shift is longer than the agreement's longest_shift")
   })
 }
