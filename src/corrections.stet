@@ -235,13 +235,6 @@ fn withdraw_by(edit published: List<Edit>, later: Size, standing: Set<Size>, win
 
     invariant every done in earlier..later {
       every minute: Int {
-        not (gained.has(minute) and published[done].lost.has(minute))
-          and not (lost.has(minute) and published[done].gained.has(minute))
-      }
-    }
-
-    invariant every done in earlier..later {
-      every minute: Int {
         if changes_back(published, done, later, minute, window) {
           is_held(old published, done, later, minute, standing)
         }

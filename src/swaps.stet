@@ -190,6 +190,7 @@ fn cancel_out(positions: [Size], left: Map<Size, Edit>) -> Bool {
     count_edges(edit edges, left[at].lost, -1)
   }
 
+  // Where a step isn't 0, the count on one side of it isn't either.
   prove every minute, step in edges {
     step == total_change(left, positions, minute) - total_change(left, positions, minute - 1)
   }

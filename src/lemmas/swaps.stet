@@ -41,11 +41,5 @@ proof fn cancel_if_undone(
   prove every minute: Int {
     total_change(left, positions, minute)
       == positions.sum(at => lasting_change(published, at, minute, window))
-  } by {
-    sum_same(
-      positions,
-      at => net_change(left, at, minute),
-      at => lasting_change(published, at, minute, window),
-    )
   }
 }
