@@ -71,7 +71,8 @@ pub fn print_payments(source: Str) {
 2. **Corrections.** A minute that's changed back within the correction window never changed. A swap
    is withdrawn whole, or not at all.
 3. **Notice** runs from publication to the start of the earlier shift. An edit earns premiums only if
-   its notice is in a band, and the person didn't ask for it.
+   its notice is in a band, and the person didn't ask for it. A correction that only changes minutes
+   back doesn't restart the notice, and one that changes any other minute restarts it for the whole change.
 4. **Premiums.** Each changed minute is paid once, at the highest of these that it ever earned.
 
 | Premium | The minutes that earn it |
@@ -90,6 +91,7 @@ pub fn print_payments(source: Str) {
 **Proved of every statement that the library returns,** against the input that it was given. The
 terms are in [src/promises.stet](src/promises.stet).
 - Everyone in the staff list is in it, in order.
+- No shift in any version is longer than `longest_shift`, in real elapsed time.
 - Each edit's shifts were removed or added by its version, and it names just the people who asked
   for them in the input. No payment names an edit that the person asked for.
 - Each paid minute went from free to rostered, or back, in an edit that its payment names.
@@ -108,13 +110,20 @@ terms are in [src/promises.stet](src/promises.stet).
 
 **Proved of the correction step alone:** a minute is only erased together with its opposite in another
 edit within the window, one for one. Afterward, no edit that the person didn't ask for still changes
-back a minute of an edit whose window it's in, unless a request in that window changed the minute.
+back a minute of an edit whose window it's in, unless a swap that stands changed the minute, then or
+since. A request only stands if it both gives up minutes and takes some on, and the employer didn't undo
+all of it in time, alone or with the other requests in its window. That such a swap always does stand is
+only tested, and so is finding which edits share a request, and which mistakes were exactly reversed.
+
+**Proved of the step that joins an edit to its corrections:** notice runs from the last of them that
+still has a changed minute, and to the start of the change's old or new shift, or its first changed
+minute. Which edits are joined, and which of those moments it runs to, are only tested.
 
 **Where the proofs stop.** They run from an `Input` to a `Statement`, and say nothing of an input that's
 refused. They share the code that loads a time zone and turns a local time into a moment, so they don't
 check it. They count notice to the minute itself, so the better band that a shift's later minutes get
 from its start is only tested. They would allow a changed minute to be paid at too high a premium of the
-agreement's, or with too little notice stated.
+agreement's, or with too little notice because the wrong edits were joined.
 
 **Only tested:**
 - Which shifts are paired as moves, against an exhaustive search.
@@ -122,9 +131,11 @@ agreement's, or with too little notice stated.
   and guarantees; that enough notice earns nothing; when a request withdraws an edit, or is withdrawn;
   and each payment's notice and full list of edits. These are compared with a minute-by-minute model, on
   generated histories of two people with swaps, corrections, clock changes and varied agreements, and on
-  3,000 chains of edits at 0, 25 and 50 minutes.
+  4,600 chains of edits at 0, 25 and 50 minutes, some across a band's deadline.
 - That a mistake that's withdrawn in the window costs nothing, and that a later version lowers no pay,
-  on the same histories. Question 6 in NOTES.md has the cases where the rules pull apart.
+  on the same histories. Questions 6 and 12 in NOTES.md have the cases where the rules pull apart.
+- That taking back part of a change to one shift never shortens the notice of the rest. Question 11 has
+  the exception, where a corrected shift starts earlier, on another shift's minutes.
 - Without the model, which follows the same rules as the code: that the guarantee makes up just the
   deepest fall in the published hours, that a swapped shift is as safe as a posted one, that a corrected
   move is paid as if it had been right, and that a run of moves earns no other premium.
