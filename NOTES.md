@@ -2,19 +2,14 @@
 
 ## Open questions about the spec
 
-The owner has decided questions 1 to 10, which are under "Other rules". In these two, a decision meets
-a rule that must always hold.
+The owner has decided questions 1 to 12, which are under "Other rules".
 
-11. **Does rule 8 cover a correction that also joins two shifts?** Taken as no, since the moment that
-    notice runs to is to stay as it is. If 15-23 is added after a posted 11-15, and the two are
-    corrected to one shift of 11-21, notice runs from the addition, but to 11:00 and not 15:00. So it
-    can cost more. That's so whenever a corrected shift starts earlier, on another shift's minutes.
-    The alternative is to keep the start that the shift had before the correction.
-12. **Is it meant that question 8 lets a late third edit lower more pay?** Taken as yes, since question
-    6 stands. A 07-15 shift is moved to 03-07 at 06:50 the day before, to 15-19 at 07:15, and canceled
-    at 07:40. Only the first edit has minutes left, so the notice is 24h10m, and at 60.00 an hour the
-    pay falls from 180.00 to 72.00 after the first window has closed. The alternative, a stricter
-    rule 3, is to freeze the pay for the first edit's minutes when its window closes.
+13. **Should a raise that's entered late be back-paid by the next run?** Taken as no, since a run pays
+    what's due less what was due before, and both are priced from the same input. If a raise from
+    March 1 is entered after the run of March 8 was paid, that run then prints more, and no later run
+    pays the difference. A clerk has to print it again and subtract. The same goes for a version that's
+    entered late, with a `published` time at or before a closed cutoff. The alternative is for the input
+    to say when each raise was entered, or what each run paid.
 
 ## Rules that must always hold
 
@@ -28,6 +23,10 @@ a rule that must always hold.
 7. My total is the sum of my payments, and each payment names the edits that caused it.
 8. A correction that only takes back part of a change, in time, never shortens the notice of the rest.
 9. No statement is ever made from a roster with a shift that's longer than the agreement's longest.
+10. A closed run never changes when versions published after its cutoff, later runs, or rate changes
+    that begin after it are added.
+11. No run takes money back, or pays again what an earlier run paid.
+12. Once nothing is held or still to come, my runs add up to my whole statement, to the cent.
 
 ## Other rules
 
@@ -61,6 +60,14 @@ Questions that the owner has decided
 10. **There is a longest shift,** which is 30h unless the agreement sets `longest_shift`. A longer one
     in any version, or in its requests, refuses the input. Exactly the limit is allowed, and each
     listed shift is measured alone, even if it touches another.
+11. **Rule 8 doesn't cover a correction that also joins two shifts.** If 15-23 is added after a posted
+    11-15, and the two are corrected to one shift of 11-21, notice runs from the addition, but to 11:00
+    and not 15:00. So it can cost more. That's so whenever a corrected shift starts earlier, on another
+    shift's minutes.
+12. **A late third edit can lower pay by giving back the first edit's notice.** A 07-15 shift is moved
+    to 03-07 at 06:50 the day before, to 15-19 at 07:15, and canceled at 07:40. Only the first edit has
+    minutes left, so the notice is 24h10m, and at 60.00 an hour the pay falls from 180.00 to 72.00 after
+    the first window has closed. A pay run holds all three edits until the last window has closed.
 
 Edits
 - A shift is a person, a start and an end. Wards and roles aren't compared.
@@ -110,3 +117,16 @@ Premiums
 - A minute belongs to the pay period that it's in, so a shift can be split between two.
 - If premiums tie, the minute stays with the earlier version.
 - A person's total is rounded once, half up, so a single payment can be off by less than a cent.
+
+Raises
+- A rate change splits a payment even if it repeats the rate. The whole statement's JSON doesn't name
+  the rates.
+- If the clocks skip or repeat midnight, a day starts at its first moment.
+
+Pay runs
+- An edit whose window ends exactly at the cutoff isn't held. A minute that starts at the cutoff is
+  the next run's.
+- A run's JSON lists the same edits as its report, so their outcome is `paid` or `held`.
+- A run whose cutoff is before the posted roster pays nothing.
+- Payments are rounded as a running total, which starts from what was due by the previous cutoff.
+- A run is only refused as too large to work out if what's due by its own cutoff is.

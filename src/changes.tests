@@ -164,7 +164,7 @@ test "a change that had enough notice earns no premium of any kind when it's par
     == [:enough_notice, :enough_notice]
 }
 
-// NOTES.md has these two as open questions 11 and 12.
+// NOTES.md has these two as questions 11 and 12.
 test "a correction that also joins an earlier shift has its notice run to that one's start" {
   morning = "ann 10 11:00-15:00"
   (listed, expected) = each(
