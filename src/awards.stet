@@ -1,6 +1,6 @@
 // Settles which premium each minute is paid at, and what that comes to.
 import ./input { Percent, Rate }
-import ./minutes { MinuteSet }
+import ./minutes { MinuteSet, length_of }
 
 pub type Money = Decimal(2)
 
@@ -76,46 +76,57 @@ pub fn keep_highest(earned: [Award]) -> List<Award> {
   kept
 }
 
-// A rate's units times a percent's units times minutes come to this many for each cent.
+// As much of an award as goes in one payment, since it's all at one rate.
+pub data Piece { award: Award, hourly_rate: Rate }
+
+pub fn Piece.of(award: Award, minutes: MinuteSet, hourly_rate: Rate) -> Piece {
+  Piece { award: Award { ..award, minutes }, hourly_rate }
+}
+
+// An exact amount is a rate's units times a percent's units times minutes. This many make a cent.
 const parts_per_cent = 100 * 10_000 * 60
 
-// In hundredths of a percent, times minutes.
-pub spec fn Award.weight(self) -> Int {
-  @percent.units * @minutes.spans.sum(span => span.end - span.start)
+pub spec fn Piece.worth(self) -> Int {
+  @award.percent.units * length_of(@award.minutes.spans) * @hourly_rate.units
 }
 
-pub spec fn weight_of(awards: [Award]) -> Int { awards.sum(award => award.weight()) }
+pub spec fn worth_of(pieces: [Piece]) -> Int { pieces.sum(piece => piece.worth()) }
 
-// A whole hour at 100% weighs 600,000, and a rate is in hundredths of a cent.
-spec fn is_nearest_cent(cents: Int, weight: Int, rate: Rate) -> Bool {
-  (cents * 100 - 50) * 600_000 <= weight * rate.units < (cents * 100 + 50) * 600_000
+// A rate is in hundredths of a cent, and a whole hour at 100% is 600,000 times that.
+spec fn is_nearest_cent(cents: Int, worth: Int) -> Bool {
+  (cents * 100 - 50) * 600_000 <= worth < (cents * 100 + 50) * 600_000
 }
 
-spec fn is_within_a_cent(cents: Int, weight: Int, rate: Rate) -> Bool {
-  (cents - 1) * 100 * 600_000 < weight * rate.units < (cents + 1) * 100 * 600_000
+spec fn is_within_a_cent(cents: Int, worth: Int) -> Bool {
+  (cents - 1) * 100 * 600_000 < worth < (cents + 1) * 100 * 600_000
 }
 
-// Returns an amount for each award, or none if the total is too large to work out. It rounds the
+// Returns none if it's too large to work out.
+fn Piece.exact_amount(self) -> i128? {
+  claim if result is some(exact) { exact == @worth() and exact >= 0 }
+
+  i128(try @award.percent.units.checked_mul(@award.minutes.count())) * @hourly_rate.units
+}
+
+// Returns an amount for each piece, or none if the total is too large to work out. It rounds the
 // running total, half up, so the amounts add up to the exact total rounded just once.
-pub fn price(awards: [Award], rate: Rate) -> List<Money>? {
+pub fn price(pieces: [Piece]) -> List<Money>? {
   claim if result is some(amounts) {
-    amounts.size == awards.size
-      and is_nearest_cent(amounts.sum(amount => amount.units), weight_of(awards), rate)
+    amounts.size == pieces.size
+      and is_nearest_cent(amounts.sum(amount => amount.units), worth_of(pieces))
   }
 
   claim if result is some(amounts) {
-    every at, amount in amounts { is_within_a_cent(amount.units, awards[at].weight(), rate) }
+    every at, amount in amounts { is_within_a_cent(amount.units, pieces[at].worth()) }
   }
 
-  var amounts = List<Money>(), weight = 0, total = 0
-  for at, award in awards {
+  var amounts = List<Money>(), exact: i128 = 0, total = 0
+  for at, piece in pieces {
     invariant amounts.size == at and total == amounts.sum(amount => amount.units)
-    invariant weight == weight_of(awards[..at])
-      and weight >= 0
-      and is_nearest_cent(total, weight, rate)
+    invariant exact == worth_of(pieces[..at]) and exact >= 0 and is_nearest_cent(total, exact)
 
-    weight = try weight.checked_add(try award.percent.units.checked_mul(award.minutes.count()))
-    cents = try weight.mul_div(rate.units, parts_per_cent, :half_up)
+    exact = try exact.checked_add(try piece.exact_amount())
+    cents = try Int.of(try exact.div_round(parts_per_cent, :half_up))
     amounts.push(Money.units(cents - total))
     total = cents
   }

@@ -14,17 +14,21 @@ test "a tie stays with the change that earned it first" {
     == [award(0, 50, 0, 60), award(1, 50, 60, 90)]
 }
 
-test "an hour at 50% is half the hourly rate, with half a cent rounded up" {
-  expect price([award(0, 50, 0, 60)], 40) == [20.00]
-  expect price([award(0, 50, 0, 60)], 40.01) == [20.01]
+fn piece(percent: Percent, minutes: Int, hourly_rate: Rate) -> Piece {
+  Piece { award: award(0, percent, 0, minutes), hourly_rate }
 }
 
-test "rounding doesn't pile up over several awards" {
-  expect price([award(0, 100, 0, 1), award(1, 100, 1, 2), award(2, 100, 2, 3)], 20)
-    == [0.33, 0.34, 0.33]
+test "an hour at 50% is half the hourly rate, with half a cent rounded up" {
+  expect price([piece(50, 60, 40)]) == [20.00]
+  expect price([piece(50, 60, 40.01)]) == [20.01]
+}
+
+test "rounding doesn't pile up over several pieces, even at different rates" {
+  expect price([piece(100, 1, 20), piece(100, 1, 20), piece(100, 1, 20)]) == [0.33, 0.34, 0.33]
+  expect price([piece(50, 60, 40.01), piece(50, 60, 44.01)]) == [20.01, 22.00]
 }
 
 test "a total that's too large isn't worked out" {
-  expect price([award(0, 90_000_000_000_000_000, 0, 2)], 1) is none
-  expect price([award(0, 1_000_000, 0, 60)], 900_000_000_000_000) is none
+  expect price([piece(90_000_000_000_000_000, 2, 1)]) is none
+  expect price([piece(1_000_000, 60, 900_000_000_000_000)]) is none
 }

@@ -3,15 +3,16 @@
 part lemmas/change_pay
 
 import zone
-import ./awards { Award, Money }
+import ./awards { Award, Money, Piece }
 import ./changes { Change }
 import ./clock_times { moment_of }
 import ./edits { Edit }
 import ./findings { Findings }
-import ./input { Input, Invalid, Person, Rate, Version }
+import ./input { Input, Invalid, Person, Version }
 import ./minutes { MinuteSet, Span }
 import ./premiums
 import ./promises { View, is_paid_at }
+import ./rates { Rates }
 import ./rosters { Roster }
 import ./statement { Compensation, Interval, Kind, Outcome, Payment, Statement }
 
@@ -20,7 +21,6 @@ spec fn is_sound(owed: Compensation, person: Person) -> Bool {
     and (every at, found in owed.edits { found.number == at + 1 })
     and promises.pays_no_request(owed)
     and promises.pay_each_minute_once(owed.payments)
-    and promises.are_priced_at(owed.payments, person.hourly_rate)
     and owed.total.units == owed.payments.sum(payment => payment.amount.units)
 }
 
@@ -69,6 +69,12 @@ pub fn calculate(given: Input) -> Statement fails Invalid {
   }
 
   claim if succeeds and input.load_zone(given.agreement.time_zone) returns hospital_zone {
+    every at, owed in result.people {
+      promises.are_priced(owed.payments, given.staff[at], hospital_zone)
+    }
+  }
+
+  claim if succeeds and input.load_zone(given.agreement.time_zone) returns hospital_zone {
     promises.has_no_long_shift(given, hospital_zone)
   }
 
@@ -84,6 +90,7 @@ pub fn calculate(given: Input) -> Statement fails Invalid {
 
   time_zone = input.load_zone(given.agreement.time_zone)
   history = rosters.read_all(given, time_zone)
+  rates.check_order(given.staff)
   var people = List<Compensation>(), total: Money = 0
   for at in 0..given.staff.size {
     too_large = Invalid { place: "staff[{at}]", problem: :too_large }
@@ -107,6 +114,9 @@ fn compensate(given: Input, time_zone: zone.Zone, history: [Roster], at: Size) -
   claim if result is some(owed) { is_sound(owed, given.staff[at]) }
   claim if result is some(owed) { promises.are_agreed(owed.payments, given.agreement) }
   claim if result is some(owed) { follows_from(owed, given, time_zone) }
+  claim if result is some(owed) {
+    promises.are_priced(owed.payments, given.staff[at], time_zone)
+  }
 
   claim if result is some(owed)
       and findings.of_person(given, time_zone, history, at) returns found {
@@ -115,7 +125,7 @@ fn compensate(given: Input, time_zone: zone.Zone, history: [Roster], at: Size) -
 
   person = given.staff[at]
   Findings { published, unrequested, earned } = findings.of_person(given, time_zone, history, at)
-  payments = try settle(earned, unrequested, person.hourly_rate)
+  payments = try settle(earned, unrequested, person, time_zone)
   outcomes = outcomes_of(published, unrequested, payments, given.agreement.notice_bands)
   shown = show(published, outcomes, given.versions)
 
@@ -185,14 +195,26 @@ spec fn is_for(payment: Payment, award: Award, unrequested: [Change]) -> Bool {
     and payment.percent == award.percent
 }
 
-fn settle(earned: [Award], unrequested: [Change], rate: Rate) -> List<Payment>? {
+fn settle(
+  earned: [Award],
+  unrequested: [Change],
+  person: Person,
+  time_zone: zone.Zone,
+) -> List<Payment>? {
   claim if result is some(payments) {
     pay_the_highest(payments, earned, unrequested)
       and promises.pay_each_minute_once(payments)
-      and promises.are_priced_at(payments, rate)
+      and promises.are_priced(payments, person, time_zone)
   }
 
-  itemize(awards.keep_highest(earned).sorted_by(award => award.change), unrequested, rate)
+  pieces = pieces_of(earned, Rates.of(person, time_zone))
+  itemize(pieces, try awards.price(pieces), unrequested)
+}
+
+// Returns what's to be paid, in the order of the payments.
+fn pieces_of(earned: [Award], in_force: Rates) -> List<Piece> {
+  kept = awards.keep_highest(earned).sorted_by(award => award.change)
+  kept.flat_map(award => in_force.split(award))
 }
 
 spec fn describes(payment: Payment, award: Award, unrequested: [Change]) -> Bool {
@@ -200,31 +222,15 @@ spec fn describes(payment: Payment, award: Award, unrequested: [Change]) -> Bool
     and every minute: Int { is_paid_at(payment, minute) == award.minutes.has(minute) }
 }
 
-fn itemize(kept: [Award], unrequested: [Change], rate: Rate) -> List<Payment>? {
-  claim if result is some(payments) {
-    payments.size == kept.size
-      and every at in 0..kept.size { describes(payments[at], kept[at], unrequested) }
+fn itemize(pieces: [Piece], amounts: [Money], unrequested: [Change]) -> List<Payment> {
+  claim result.size == pieces.size and every at, piece in pieces {
+    describes(result[at], piece.award, unrequested) and result[at].amount == amounts[at]
   }
 
-  claim if result is some(payments) { promises.are_priced_at(payments, rate) }
-
-  amounts = try awards.price(kept, rate)
-  var payments = List<Payment>()
-  for at, award in kept {
-    invariant payments.size == at
-    invariant every done in 0..at { describes(payments[done], kept[done], unrequested) }
-    invariant every done in 0..at {
-      promises.counts_its_times(payments[done])
-        and promises.weight(payments[done]) == kept[done].weight()
-        and payments[done].amount == amounts[done]
-    }
-
-    invariant payments.sum(promises.weight) == awards.weight_of(kept[..at])
-    invariant payments.sum(payment => payment.amount.units)
-      == amounts[..at].sum(amount => amount.units)
-
+  List.filled_by(pieces.size, at => {
+    award = pieces[at].award
     change = unrequested[award.change]
-    payments.push(Payment {
+    Payment {
       edits: change.edits.map(index => index + 1),
       notice_minutes: change.notice_minutes(),
       premium: award.premium,
@@ -232,10 +238,8 @@ fn itemize(kept: [Award], unrequested: [Change], rate: Rate) -> List<Payment>? {
       minutes: award.minutes.count(),
       times: award.minutes.spans.map(interval_of),
       amount: amounts[at],
-    })
-  }
-
-  payments
+    }
+  })
 }
 
 // Says why each edit was paid or wasn't.

@@ -1,9 +1,10 @@
 // Builds generated histories of Ann's and Bo's rosters, over the three days of agreements.tests.
 import random { Rng }
+import time
 import ./agreements { Place, Terms }
 import ./change_pay
 import ./clock_times { Length }
-import ./input { Input, Percent, Person, Rate, Request, Shift, Version }
+import ./input { Input, Percent, Person, Rate, RateChange, Request, Shift, Version }
 import ./statement { Compensation, Interval, Payment }
 
 pub const last_minute = 72 * 60
@@ -61,6 +62,13 @@ pub type Actions = List<(Action, Asker)> where 1 <= it.size <= 3
 pub type Posted = List<NewShift> where it.size <= 8
 pub type Updates = List<(Wait, Actions)> where it.size <= 6
 
+pub table Raise | rate: Rate {
+  odd           | 44.4449
+  usual         | 60
+  large         | 90
+  unpaid        | 0
+}
+
 // Generated values lean toward short shifts and few edits. So `rush` is a seed for more, mostly
 // made to one shift in quick succession.
 pub data Script {
@@ -71,6 +79,8 @@ pub data Script {
   rush: u64?,
   // Whether each name has one request in a version, or one a shift.
   has_long_requests: Bool = false,
+  // Any new rate that both nurses get on each of the three days.
+  raises: [Raise?; 3] = [none, none, none],
 }
 
 // A shift, from its first minute to the minute after its last.
@@ -235,6 +245,7 @@ pub fn Script.input(self, history: [Published]) -> Input {
       id: nurse.name,
       hourly_rate: nurse.rate,
       guaranteed_hours: Length { minutes: @guaranteed_minutes(nurse) },
+      rate_changes: @rate_changes(),
     }),
     versions: List.filled_by(history.size, at => Version {
       id: "{at}",
@@ -243,6 +254,27 @@ pub fn Script.input(self, history: [Published]) -> Input {
       requests: @requests(history[at].asked),
     }),
   }
+}
+
+fn Script.rate_changes(self) -> List<RateChange> {
+  first_day = time.Date.read(@terms.place.first_day) else panic("it's a date")
+  var changes = List<RateChange>()
+  for day, raise in @raises {
+    from = first_day.plus_days(day) else panic("it's in range")
+    if raise is some(new) { changes.push(RateChange { from, hourly_rate: new.rate }) }
+  }
+
+  changes
+}
+
+// Returns the day of the last raise that has begun at a minute, if any has.
+pub fn Script.raised_on(self, minute: Int) -> Int? {
+  today = @terms.place.clock(minute) / (24 * 60)
+  @raises.first_items(today + 1).find_last_where(raise => raise is not none)
+}
+
+pub fn Script.rate_at(self, nurse: Nurse, minute: Int) -> Rate {
+  @raises[@raised_on(minute) else return nurse.rate]?.rate else panic("that day has a raise")
 }
 
 fn Script.requests(self, asked: [(Text, Duty)]) -> List<Request> {

@@ -48,7 +48,11 @@ pub data Person {
   id: Text,
   hourly_rate: Rate,
   guaranteed_hours: Length = Length { minutes: 0 },  // For each pay period.
+  rate_changes: List<RateChange> = [],  // In order. `hourly_rate` applies until the first.
 }
+
+// A rate that applies from the start of a day on the hospital's clocks.
+pub data RateChange { from: time.Date, hourly_rate: Rate }
 
 // A whole roster as it was published, and who asked for its edits.
 pub data Version { id: Text, published: Time, shifts: List<Shift>, requests: List<Request> = [] }
@@ -87,6 +91,7 @@ pub table Problem | message: Str {
   long_shift      | "this shift is longer than the agreement's longest_shift"
   overlap         | "this shift overlaps another of the same person's"
   out_of_order    | "this is earlier than the version before it"
+  not_later       | "this has to be later than the one before it"
   not_an_edit     | "this version didn't remove or add this shift"
   too_large       | "the pay is too large to work out"
 }

@@ -180,3 +180,36 @@ test "with no longest_shift, a wrong year is refused, and so is 30h and a clock 
       == refused(1, "{place}: this shift is longer than the agreement's longest_shift")
   })
 }
+
+fn with_rate_changes(source: Str, changes: Str) -> Text {
+  source.replace(`"hourly_rate": 40`, `"hourly_rate": 40, "rate_changes": ` + changes)
+}
+
+test "the report when a raise begins during a canceled night" with scenarios {
+  source = anns_input([named("v1", "01 00:00", "ann 07 23:00-07:00"), named("v2", "07 12:00", "")])
+  expect_report(with_rate_changes(source, `[{"from": "2027-03-08", "hourly_rate": 44}]`), """
+    ann: 174.00
+      #1  v2  cancellation  2027-03-07 23:00-07:00  paid
+      for #1   20.00  canceled  1h at 50%  11h notice  2027-03-07 23:00-00:00
+      for #1  154.00  canceled  7h at 50%  11h notice  2027-03-08 00:00-07:00
+
+    Total: 174.00
+    """)
+}
+
+test "rate changes that are out of order or negative are refused" with scenarios {
+  source = anns_input([named("v1", "01 00:00", "ann 03 07:00-15:00")])
+  (changes, message) = each(
+    (
+      `[{"from": "2027-04-01", "hourly_rate": 44}, {"from": "2027-03-08", "hourly_rate": 42}]`,
+      "staff[0].rate_changes[1].from: this has to be later than the one before it",
+    ),
+    (
+      `[{"from": "2027-04-01", "hourly_rate": -44}]`,
+      `"staff[0].rate_changes[0].hourly_rate": can't be negative`,
+    ),
+  )
+  with_tool(() => {
+    expect run_command("-", input: with_rate_changes(source, changes)) == refused(1, message)
+  })
+}

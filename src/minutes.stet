@@ -166,6 +166,14 @@ pub fn MinuteSet.intersection(self, other: MinuteSet) -> MinuteSet {
   @without(@without(other))
 }
 
+// Returns the minutes that come before `end`.
+pub fn MinuteSet.before(self, end: Int) -> MinuteSet {
+  claim every minute: Int { result.has(minute) == (@has(minute) and minute < end) }
+
+  last = @spans.last() else return self
+  if last.end <= end { self } else { @without(MinuteSet.of([Span { start: end, end: last.end }])) }
+}
+
 // Returns the last `count` minutes, or all of them if there are fewer. A count below 1 gives none.
 pub fn MinuteSet.last_minutes(self, count: Int) -> MinuteSet {
   claim result.is_within(self)

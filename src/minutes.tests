@@ -35,6 +35,7 @@ test "sets agree with plain lists of minutes" (
   expect_minutes(a.union(b), listed(spans_of(first + second)))
   expect_minutes(a.without(b), in_a.filter(minute => not in_b.has(minute)))
   expect_minutes(a.intersection(b), in_a.filter(minute => in_b.has(minute)))
+  expect_minutes(a.before(count), in_a.filter(minute => minute < count))
   expect_minutes(a.last_minutes(count), in_a.last_items(max(count, 0)))
 }
 

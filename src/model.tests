@@ -456,11 +456,13 @@ pub fn expect_model(script: Script, history: [Published], nurse: Nurse) {
   var expected = model(script, history, nurse)
 
   // Exact amounts are in 60,000,000ths of a cent.
-  exact_total = expected.values().sum(paid => paid.percent.units) * nurse.rate.units
+  exact_total =
+    expected.map((minute, paid) => paid.percent.units * script.rate_at(nurse, minute).units).sum()
   expect owed.total.units == (exact_total + 30_000_000) / 60_000_000
   for payment in owed.payments {
     minutes = script.paid_minutes(nurse, payment)
-    exact = minutes.size * payment.percent.units * nurse.rate.units
+    exact = minutes.size * payment.percent.units * script.rate_at(nurse, minutes[0]).units
+    expect minutes.all(minute => script.raised_on(minute) == script.raised_on(minutes[0]))
     expect payment.minutes == minutes.size
     expect (payment.amount.units * 60_000_000 - exact).abs() < 60_000_000
     paid = Paid {

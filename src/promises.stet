@@ -1,9 +1,9 @@
 // The terms of the claims on `calculate`. They read only the input and the statement. All that they
-// share with the code is `moment_in`, which reads a time on the hospital's clocks.
+// share with the code is `moment_in` and `start_of_day`, which read the hospital's clocks.
 import zone { Zone }
 import ./awards { Premium }
 import ./clock_times { Length, Time }
-import ./input { Agreement, Band, Input, Percent, Rate, Request, Shift, Version }
+import ./input { Agreement, Band, Input, Percent, Person, Rate, Request, Shift, Version }
 import ./statement { Compensation, Edit, Interval, Payment }
 
 // Minutes are counted from the start of 1970.
@@ -269,18 +269,44 @@ pub spec fn counts_its_times(payment: Payment) -> Bool {
     }
 }
 
-// In hundredths of a percent, times minutes. Times a rate's units, that's 60,000,000ths of a cent.
-pub spec fn weight(payment: Payment) -> Int { payment.percent.units * payment.minutes }
+// The rate of the last change whose day has begun by a minute, or else the person's own.
+pub spec fn rate_at(person: Person, minute: Int, time_zone: Zone) -> Rate {
+  latest = person.rate_changes.last_where(
+    change => time_zone.start_of_day(change.from).micros() <= minute * 60_000_000
+  )
+  latest?.hourly_rate else person.hourly_rate
+}
 
-// Says that each amount is less than a cent from its minutes times its percentage of the rate, and
-// that together they come to the exact total, rounded half up.
-pub spec fn are_priced_at(payments: [Payment], rate: Rate) -> Bool {
+// The rate at a payment's first minute.
+pub spec fn rate_of(payment: Payment, person: Person, time_zone: Zone) -> Rate {
+  first = payment.times.first() else return 0
+  rate_at(person, first.start.seconds() / 60, time_zone)
+}
+
+// A payment's minutes times its percentage of the rate, in 60,000,000ths of a cent.
+pub spec fn worth(payment: Payment, person: Person, time_zone: Zone) -> Int {
+  payment.percent.units * payment.minutes * rate_of(payment, person, time_zone).units
+}
+
+// Says that one rate is in force for all of a payment, and that its amount is less than a cent from
+// exact.
+pub spec fn is_priced(payment: Payment, person: Person, time_zone: Zone) -> Bool {
+  counts_its_times(payment)
+    and (every minute: Int {
+      if is_paid_at(payment, minute) {
+        rate_at(person, minute, time_zone) == rate_of(payment, person, time_zone)
+      }
+    })
+    and -60_000_000
+      < worth(payment, person, time_zone) - payment.amount.units * 60_000_000
+      < 60_000_000
+}
+
+// Says that each payment is priced, and that together they come to the exact total, rounded half
+// up.
+pub spec fn are_priced(payments: [Payment], person: Person, time_zone: Zone) -> Bool {
   cents = payments.sum(payment => payment.amount.units)
-  -30_000_000 <= payments.sum(weight) * rate.units - cents * 60_000_000 < 30_000_000
-    and every payment in payments {
-      counts_its_times(payment)
-        and -60_000_000
-          < weight(payment) * rate.units - payment.amount.units * 60_000_000
-          < 60_000_000
-    }
+  exact = payments.sum(payment => worth(payment, person, time_zone))
+  -30_000_000 <= exact - cents * 60_000_000 < 30_000_000
+    and every payment in payments { is_priced(payment, person, time_zone) }
 }

@@ -1,7 +1,8 @@
 // Builds the inputs for tests, and sums up the results. Everything happens in March 2027.
+import time
 import ./change_pay
 import ./clock_times { Length, Time }
-import ./input { Agreement, Band, Input, Person, Request, Shift, Version }
+import ./input { Agreement, Band, Input, Person, Rate, RateChange, Request, Shift, Version }
 
 pub fn hours(count: Int) -> Length { Length { minutes: count * 60 } }
 
@@ -32,6 +33,14 @@ pub fn posted(listed: Str) -> Version { version("01 00:00", listed) }
 pub fn asked(take base: Version, by: Str, listed: Str) -> Version {
   request = Request { by: by.words().map(word => Text(word)), shifts: shifts(listed) }
   Version { ..base, requests: base.requests + [request] }
+}
+
+// Takes a day of the month, such as "08".
+pub fn raise(day: Str, hourly_rate: Rate) -> RateChange {
+  RateChange {
+    from: time.Date.read("2027-03-{day}") else panic("a test's date is valid"),
+    hourly_rate,
+  }
 }
 
 // At 60 an hour, a payment's amount is its minutes times its percentage.
