@@ -6,6 +6,7 @@ import zone
 import ./awards { Award, Money, Piece }
 import ./changes { Change }
 import ./clock_times { moment_of }
+import ./cutoffs
 import ./edits { Edit }
 import ./findings { Findings }
 import ./input { Input, Invalid, Person, Version }
@@ -91,6 +92,7 @@ pub fn calculate(given: Input) -> Statement fails Invalid {
   time_zone = input.load_zone(given.agreement.time_zone)
   history = rosters.read_all(given, time_zone)
   rates.check_order(given.staff)
+  _ = cutoffs.read_all(given.pay_runs, time_zone)
   var people = List<Compensation>(), total: Money = 0
   for at in 0..given.staff.size {
     too_large = Invalid { place: "staff[{at}]", problem: :too_large }

@@ -11,7 +11,13 @@ pub type Rate = Decimal(4) where it >= 0, "can't be negative"
 pub type Percent = Decimal(2) where it >= 0, "can't be negative"
 
 // `versions` is in order of publication. The first is the posted roster, which earns nothing.
-pub data Input { agreement: Agreement, staff: List<Person>, versions: List<Version> }
+pub data Input {
+  agreement: Agreement,
+  staff: List<Person>,
+  versions: List<Version>,
+  pay_runs: List<PayRun> = [],
+}
+
 pub Input is Json
 
 pub data Agreement {
@@ -63,6 +69,9 @@ pub data Shift { person: Text, start: Time, end: Time }
 // "employer". An edit that no request lists is the employer's.
 pub data Request { by: List<Text>, shifts: List<Shift> }
 
+// A run pays what has come due since the cutoff of the one before it.
+pub data PayRun { id: Text, cutoff: Time }
+
 pub const employer: Str = "employer"
 
 // An unknown field is refused, since a misspelled one would silently change someone's pay.
@@ -87,6 +96,7 @@ pub table Problem | message: Str {
   unknown_person  | "this person isn't in the staff list"
   unclear_time    | "a clock change skips or repeats this time, so it needs an offset"
   partial_minute  | "a shift has to start and end on a whole minute"
+  partial_cutoff  | "a cutoff has to be a whole minute"
   empty_shift     | "a shift has to end after it starts"
   long_shift      | "this shift is longer than the agreement's longest_shift"
   overlap         | "this shift overlaps another of the same person's"
