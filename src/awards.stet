@@ -76,8 +76,10 @@ pub fn keep_highest(earned: [Award]) -> List<Award> {
   kept
 }
 
-// As much of an award as goes in one payment, since it's all at one rate.
-pub data Piece { award: Award, hourly_rate: Rate }
+// As much of an award as goes in one payment. It's all at one rate, and in a pay run, earlier runs
+// have paid the same percentage for all of it.
+pub data Piece { award: Award, hourly_rate: Rate, percent_paid: Percent? = none }
+  where (percent_paid else 0) <= award.percent
 
 pub fn Piece.of(award: Award, minutes: MinuteSet, hourly_rate: Rate) -> Piece {
   Piece { award: Award { ..award, minutes }, hourly_rate }
@@ -87,15 +89,14 @@ pub fn Piece.of(award: Award, minutes: MinuteSet, hourly_rate: Rate) -> Piece {
 const parts_per_cent = 100 * 10_000 * 60
 
 pub spec fn Piece.worth(self) -> Int {
-  @award.percent.units * length_of(@award.minutes.spans) * @hourly_rate.units
+  (@award.percent.units - (@percent_paid?.units else 0)) * length_of(@award.minutes.spans)
+    * @hourly_rate.units
 }
 
 pub spec fn worth_of(pieces: [Piece]) -> Int { pieces.sum(piece => piece.worth()) }
 
 // A rate is in hundredths of a cent, and a whole hour at 100% is 600,000 times that.
-spec fn is_nearest_cent(cents: Int, worth: Int) -> Bool {
-  (cents * 100 - 50) * 600_000 <= worth < (cents * 100 + 50) * 600_000
-}
+pub spec fn rounded(worth: Int) -> Int { (worth + 50 * 600_000).floor_div(100 * 600_000) }
 
 spec fn is_within_a_cent(cents: Int, worth: Int) -> Bool {
   (cents - 1) * 100 * 600_000 < worth < (cents + 1) * 100 * 600_000
@@ -105,28 +106,48 @@ spec fn is_within_a_cent(cents: Int, worth: Int) -> Bool {
 fn Piece.exact_amount(self) -> i128? {
   claim if result is some(exact) { exact == @worth() and exact >= 0 }
 
-  i128(try @award.percent.units.checked_mul(@award.minutes.count())) * @hourly_rate.units
+  percent = @award.percent.units - (@percent_paid?.units else 0)
+  i128(try percent.checked_mul(@award.minutes.count())) * @hourly_rate.units
+}
+
+pub fn exact_total(pieces: [Piece]) -> i128? {
+  claim if result is some(exact) { exact == worth_of(pieces) and exact >= 0 }
+
+  var exact: i128 = 0
+  for piece in pieces { exact = try exact.checked_add(try piece.exact_amount()) }
+  exact
+}
+
+fn nearest_cent(exact: i128) -> Int? {
+  claim if result is some(cents) and exact >= 0 { cents == rounded(exact) }
+
+  Int.of(try exact.div_round(parts_per_cent, :half_up))
 }
 
 // Returns an amount for each piece, or none if the total is too large to work out. It rounds the
-// running total, half up, so the amounts add up to the exact total rounded just once.
-pub fn price(pieces: [Piece]) -> List<Money>? {
+// running total, half up, so the amounts add up to the exact total rounded just once. That total
+// starts from the exact amount that's been `paid`, so that rounding doesn't pile up over pay runs.
+pub fn price(pieces: [Piece], paid: i128 = 0) -> List<Money>? {
+  proved require paid >= 0
+
   claim if result is some(amounts) {
     amounts.size == pieces.size
-      and is_nearest_cent(amounts.sum(amount => amount.units), worth_of(pieces))
+      and amounts.sum(amount => amount.units) == rounded(paid + worth_of(pieces)) - rounded(paid)
   }
 
   claim if result is some(amounts) {
-    every at, amount in amounts { is_within_a_cent(amount.units, pieces[at].worth()) }
+    every at, amount in amounts {
+      amount >= 0 and is_within_a_cent(amount.units, pieces[at].worth())
+    }
   }
 
-  var amounts = List<Money>(), exact: i128 = 0, total = 0
+  var amounts = List<Money>(), exact = paid, total = try nearest_cent(paid)
   for at, piece in pieces {
-    invariant amounts.size == at and total == amounts.sum(amount => amount.units)
-    invariant exact == worth_of(pieces[..at]) and exact >= 0 and is_nearest_cent(total, exact)
+    invariant amounts.size == at and total == rounded(paid) + amounts.sum(amount => amount.units)
+    invariant exact == paid + worth_of(pieces[..at]) and exact >= 0 and total == rounded(exact)
 
     exact = try exact.checked_add(try piece.exact_amount())
-    cents = try Int.of(try exact.div_round(parts_per_cent, :half_up))
+    cents = try nearest_cent(exact)
     amounts.push(Money.units(cents - total))
     total = cents
   }

@@ -28,6 +28,13 @@ test "rounding doesn't pile up over several pieces, even at different rates" {
   expect price([piece(50, 60, 40.01), piece(50, 60, 44.01)]) == [20.01, 22.00]
 }
 
+test "a top-up is priced at the difference, and rounding carries on from what was paid" {
+  expect price([Piece { ..piece(50, 60, 40), percent_paid: 15 }]) == [14.00]
+  hour = piece(25, 60, 42.5)
+  expect price([hour]) == [10.63]
+  expect price([hour], exact_total([hour]) else panic("it's small")) == [10.62]
+}
+
 test "a total that's too large isn't worked out" {
   expect price([piece(90_000_000_000_000_000, 2, 1)]) is none
   expect price([piece(1_000_000, 60, 900_000_000_000_000)]) is none
