@@ -1,6 +1,6 @@
 // The library's entry point. It reads no file and no clock, so the same input always gives the same
 // statement.
-part lemmas/change_pay
+part pay_runs, lemmas/change_pay
 
 import zone
 import ./awards { Award, Money, Piece }
@@ -9,6 +9,7 @@ import ./clock_times { moment_of }
 import ./cutoffs
 import ./edits { Edit }
 import ./findings { Findings }
+import ./holds { Standing }
 import ./input { Input, Invalid, Person, Version }
 import ./minutes { MinuteSet, Span }
 import ./premiums
@@ -16,6 +17,7 @@ import ./promises { View, is_paid_at }
 import ./rates { Rates }
 import ./rosters { Roster }
 import ./statement { Compensation, Interval, Kind, Outcome, Payment, Statement }
+import ./top_ups
 
 spec fn is_sound(owed: Compensation, person: Person) -> Bool {
   owed.person == person.id
@@ -230,13 +232,15 @@ fn itemize(pieces: [Piece], amounts: [Money], unrequested: [Change]) -> List<Pay
   }
 
   List.filled_by(pieces.size, at => {
-    award = pieces[at].award
+    Piece { award, hourly_rate, percent_paid } = pieces[at]
     change = unrequested[award.change]
     Payment {
       edits: change.edits.map(index => index + 1),
       notice_minutes: change.notice_minutes(),
       premium: award.premium,
       percent: award.percent,
+      percent_paid,
+      hourly_rate: if percent_paid is none { none } else { hourly_rate },
       minutes: award.minutes.count(),
       times: award.minutes.spans.map(interval_of),
       amount: amounts[at],

@@ -6,7 +6,7 @@ import ./awards { Award }
 import ./changes { Change }
 import ./corrections
 import ./edits { Edit }
-import ./input { Input, Version }
+import ./input { Agreement, Input, Person, Version }
 import ./minutes { MinuteSet, Span }
 import ./premiums
 import ./promises { View }
@@ -14,6 +14,20 @@ import ./rosters { Roster }
 
 // A person's edits, the changes among them, and every premium that those earn.
 pub data Findings { published: List<Edit>, unrequested: List<Change>, earned: List<Award> }
+
+// Says that the changes are made of edits that weren't asked for, and that each award is an agreed
+// premium on its change's minutes.
+pub spec fn Findings.is_coherent(self, agreement: Agreement) -> Bool {
+  (every change in @unrequested {
+    changes.is_imposed(change, @published)
+      and change.is_made_of(@published)
+      and change.keeps_notice(@published)
+  })
+    and every award in @earned {
+      premiums.is_for_changed_minutes(award, @unrequested)
+        and premiums.is_agreed(award, @unrequested, agreement)
+    }
+}
 
 // Says that an edit is what's left of one that the person's history has.
 pub spec fn is_left_from(found: Edit, history: [Roster], person: Size) -> Bool {
@@ -60,16 +74,7 @@ pub fn of_person(given: Input, time_zone: zone.Zone, history: [Roster], at: Size
       and found.is_requested == found.requested_by.has(given.staff[at].id)
   }
 
-  claim every change in result.unrequested {
-    changes.is_imposed(change, result.published) and change.is_made_of(result.published)
-  }
-
-  claim every change in result.unrequested { change.keeps_notice(result.published) }
-  claim every award in result.earned { premiums.is_for_changed_minutes(award, result.unrequested) }
-  claim every award in result.earned {
-    premiums.is_agreed(award, result.unrequested, given.agreement)
-  }
-
+  claim result.is_coherent(given.agreement)
   claim every change in result.unrequested {
     premiums.pay_for_notice(result.earned, change, given.agreement.notice_bands)
   }
@@ -78,18 +83,49 @@ pub fn of_person(given: Input, time_zone: zone.Zone, history: [Roster], at: Size
   claim has_new_minutes(result.unrequested, given, View { id: given.staff[at].id, time_zone })
 
   person = given.staff[at]
-  agreement = given.agreement
-  var published = edits.of_person(history, at, person.id, agreement.move_within.minutes)
+  published = edits.of_person(history, at, person.id, given.agreement.move_within.minutes)
   spec whole = published
-  corrections.erase_withdrawn(edit published, agreement.correction_window.duration())
-  unrequested = changes.unrequested(published, agreement, time_zone)
+  found =
+    of_edits(published, person, MinuteSet.of(history[0].shifts[at]), given.agreement, time_zone)
   spec view = View { id: person.id, time_zone }
   proof changes_stand(
-    Trail { given, view, person: at, history, whole, left: published },
-    unrequested,
+    Trail { given, view, person: at, history, whole, left: found.published },
+    found.unrequested,
   )
 
-  posted = MinuteSet.of(history[0].shifts[at])
+  found
+}
+
+// Works as if the person had only these edits. `posted` is their minutes in the first version.
+pub fn of_edits(
+  take published: List<Edit>,
+  person: Person,
+  posted: MinuteSet,
+  agreement: Agreement,
+  time_zone: zone.Zone,
+) -> Findings {
+  proved require edits.are_in_order(published)
+  proved require every found in published { found.withdraws.is_empty() }
+
+  claim corrections.only_withdrawn(
+    old published,
+    result.published,
+    agreement.correction_window.duration(),
+  )
+  claim result.is_coherent(agreement)
+  claim every change in result.unrequested {
+    premiums.pay_for_notice(result.earned, change, agreement.notice_bands)
+  }
+
+  claim every found in result.published { changes.keep_new_minutes(result.unrequested, found) }
+  claim changes.keep_cancellations(
+    result.unrequested,
+    result.published,
+    agreement.correction_window.duration(),
+  )
+
+  corrections.erase_withdrawn(edit published, agreement.correction_window.duration())
+  unrequested = changes.unrequested(published, agreement, time_zone)
   earned = premiums.earned(person, posted, published, unrequested, agreement, time_zone)
   Findings { published, unrequested, earned }
 }

@@ -103,5 +103,6 @@ pub table Problem | message: Str {
   out_of_order    | "this is earlier than the version before it"
   not_later       | "this has to be later than the one before it"
   not_an_edit     | "this version didn't remove or add this shift"
+  unknown_run     | "there's no run with this id"
   too_large       | "the pay is too large to work out"
 }

@@ -2,7 +2,8 @@
 import time
 import ./change_pay
 import ./clock_times { Length, Time }
-import ./input { Agreement, Band, Input, Person, Rate, RateChange, Request, Shift, Version }
+import ./input { Agreement, Band, Input, PayRun, Person, Rate, RateChange, Request, Shift, Version }
+import ./statement { Statement }
 
 pub fn hours(count: Int) -> Length { Length { minutes: count * 60 } }
 
@@ -60,10 +61,18 @@ pub fn sample(versions: [Version]) -> Input {
   }
 }
 
+// The runs "a", "b" and "c" end as the 8th, 15th and 22nd begin.
+pub fn in_runs(versions: [Version]) -> Input {
+  ends = [("a", "08 00:00"), ("b", "15 00:00"), ("c", "22 00:00")]
+  Input { ..sample(versions), pay_runs: ends.map(((id, end)) => PayRun { id, cutoff: at(end) }) }
+}
+
+pub fn pay(given: Input) -> Text { payments_in(change_pay.calculate(given)) }
+
 // Lists the payments, as in "ann #1 canceled 8h 240.00".
-pub fn pay(given: Input) -> Text {
+pub fn payments_in(whole: Statement) -> Text {
   var lines = List<Text>()
-  for owed in change_pay.calculate(given).people {
+  for owed in whole.people {
     for payment in owed.payments {
       numbers = payment.edits.map(number => "#{number}").join("")
       length = Length { minutes: payment.minutes }

@@ -1,15 +1,23 @@
 // What the library returns: what each person is owed, and why.
 import json { Json }
 import ./awards { Money, Premium }
-import ./input { Percent }
+import ./input { Percent, Rate }
 
-// `people` has everyone in the staff list, in its order.
-pub data Statement { time_zone: Text, total: Money, people: List<Compensation> }
+// What's owed for the whole history, or paid in one run.
+pub data Statement {
+  time_zone: Text,
+  run: Text? = none,  // Only a run has this and `cutoff`.
+  cutoff: Moment? = none,
+  total: Money,
+  people: List<Compensation>,  // Everyone in the staff list, in its order.
+}
+
 pub Statement is Json
 
 pub data Compensation { person: Text, total: Money, edits: List<Edit>, payments: List<Payment> }
 
-// An edit as it was published. Each person's are numbered from 1.
+// An edit as it was published. Each person's are numbered from 1. A run lists just those that
+// its payments name, and those that are held.
 pub data Edit {
   number: Int,
   version: Text,
@@ -29,6 +37,7 @@ pub table Outcome | text: Str {
   withdrawn       | "withdrawn in the correction window"
   correction      | "corrects an earlier edit"
   no_premium      | "no further premium"
+  held            | "held"
 }
 
 pub data Payment {
@@ -36,6 +45,8 @@ pub data Payment {
   notice_minutes: Int,  // Negative if the shift had already begun.
   premium: Premium,
   percent: Percent,
+  percent_paid: Percent? = none,  // By earlier runs. Only a run has this and `hourly_rate`.
+  hourly_rate: Rate? = none,
   minutes: Int,
   times: List<Interval>,
   amount: Money,
