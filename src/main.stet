@@ -11,12 +11,19 @@ import ./report
 data Options {
   file: cli.FileOrDash,  // the agreement, staff and versions as JSON, or - for standard input
   json: Bool,            // print the statement as JSON
+  run: Text?,            // print the pay run with this id, instead of the whole statement
 }
 
-Options is cli.Cli { file as "FILE" }
+Options is cli.Cli { file as "FILE", run as "--run ID" }
 
-fn render(source: [u8], as_json: Bool) -> Text {
-  statement = change_pay.calculate(input.parse(source))
+fn render(source: [u8], run: Str?, as_json: Bool) -> Text {
+  given = input.parse(source)
+  statement = if run is some(id) {
+    change_pay.calculate_run(given, id)
+  } else {
+    change_pay.calculate(given)
+  }
+
   if as_json { "{json.pretty(json.encode(statement))}\n" } else { report.text(statement) }
 }
 
@@ -27,7 +34,7 @@ fn complain(exit_code: u8, message: Str) -> u8 {
 fn main() -> u8 {
   options = cli.read<Options>("change-pay") catch e { return cli.report(e) }
   source = io.reader_or_stdin(options.file.path()).read_all() catch e { return complain(2, "{e}") }
-  output = render(source, options.json) catch e { return complain(1, "{e}") }
+  output = render(source, options.run, options.json) catch e { return complain(1, "{e}") }
   io.with_stdout(add => add(output)) catch e { return complain(3, "output was lost: {e}") }
   0
 }

@@ -44,8 +44,8 @@ test "input that's refused prints where and why, and no pay" with scenarios {
 
 // Returns the JSON for Ann's roster, at 40.00 an hour. `terms` has any more of the agreement.
 fn anns_input(versions: List<input.Version>, terms: Str = "") -> Text {
-  listed =
-    json.encode(samples.sample(versions)).cut_text(`"versions":`).1 else panic("they're last")
+  listed = json.encode(samples.sample(versions)).cut_text(`"versions":`).1
+    else panic("they follow the staff")
   `{"agreement": {`
     + terms
     + `
@@ -211,5 +211,160 @@ test "rate changes that are out of order or negative are refused" with scenarios
   )
   with_tool(() => {
     expect run_command("-", input: with_rate_changes(source, changes)) == refused(1, message)
+  })
+}
+
+fn with_runs(source: Str) -> Text {
+  first = `{"id": "mar-a", "cutoff": "2027-03-08T00:00"}`
+  second = `{"id": "mar-b", "cutoff": "2027-03-22T00:00"}`
+  source.replace(`"pay_runs":[]`, `"pay_runs": [` + first + ", " + second + "]")
+}
+
+fn expect_run(source: Str, id: Str, printed: Str) {
+  expect run_command("- --run {id}", input: with_runs(source))
+    == CommandResult { stdout: "{printed}\n" }
+}
+
+fn topped_up() -> Text {
+  later = "ann 07 23:00-07:00, ann 09 07:00-15:00"
+  anns_input([
+    named("v1", "01 00:00", "ann 03 07:00-15:00, {later}"),
+    named("v2", "01 07:00", later),
+    named("v3", "07 12:00", ""),
+    named("v4", "08 09:00", "ann 03 07:00-15:00"),
+  ])
+}
+
+test "two runs split a night, and the second tops up an old shift" with scenarios {
+  with_tool(() => {
+    expect_run(
+      topped_up(),
+      "mar-a",
+      """
+        Run mar-a: up to 2027-03-08 00:00
+
+        ann: 68.00
+          #1  v2  cancellation  2027-03-03 07:00-15:00  paid
+          #2  v3  cancellation  2027-03-07 23:00-07:00  paid
+          for #1  48.00  canceled  8h at 15%  48h notice  2027-03-03 07:00-15:00
+          for #2  20.00  canceled  1h at 50%  11h notice  2027-03-07 23:00-00:00
+
+        Total: 68.00
+        """,
+    )
+    expect_run(
+      topped_up(),
+      "mar-b",
+      """
+        Run mar-b: up to 2027-03-22 00:00
+
+        ann: 300.00
+          #2  v3  cancellation  2027-03-07 23:00-07:00  paid
+          #3  v3  cancellation  2027-03-09 07:00-15:00  paid
+          #4  v4  addition      2027-03-03 07:00-15:00  paid
+          for #2  140.00  canceled  7h at 50%           11h notice  2027-03-08 00:00-07:00
+          for #3   48.00  canceled  8h at 15%           43h notice  2027-03-09 07:00-15:00
+          for #4  112.00  added     8h at 50% less 15%  no notice   2027-03-03 07:00-15:00
+
+        Total: 300.00
+        """,
+    )
+  })
+}
+
+test "a run holds Ann's edits while one is in its window, and pays Bo's" with scenarios {
+  (short, evening) = ("ann 07 07:00-13:00", "ann 07 19:00-23:00")
+  source = anns_input([
+    named("v1", "01 00:00", "ann 07 07:00-15:00, {evening}, bo 07 15:00-23:00"),
+    named("v2", "07 23:20", "{short}, {evening}, bo 07 15:00-23:00"),
+    named("v3", "07 23:30", "{short}, {evening}, bo 07 15:00-23:30"),
+    named("v4", "07 23:45", "{short}, bo 07 15:00-23:30"),
+    named("v5", "08 00:10", "{short}, {evening}, bo 07 15:00-23:30"),
+  ]).replace(`40}]`, `40}, {"id": "bo", "hourly_rate": 40}]`)
+  with_tool(() => {
+    expect_run(
+      source,
+      "mar-a",
+      """
+        Run mar-a: up to 2027-03-08 00:00
+
+        ann: 0.00
+          #1  v2  move          2027-03-07 07:00-15:00 to 2027-03-07 07:00-13:00  held
+          #2  v4  cancellation  2027-03-07 19:00-23:00                            held
+
+        bo: 10.00
+          #1  v3  move  2027-03-07 15:00-23:00 to 2027-03-07 15:00-23:30  paid
+          for #1  10.00  added  30m at 50%  no notice  2027-03-07 23:00-23:30
+
+        Total: 10.00
+        """,
+    )
+    expect_run(
+      source,
+      "mar-b",
+      """
+        Run mar-b: up to 2027-03-22 00:00
+
+        ann: 40.00
+          #1  v2  move  2027-03-07 07:00-15:00 to 2027-03-07 07:00-13:00  paid
+          for #1  40.00  canceled  2h at 50%  no notice  2027-03-07 13:00-15:00
+
+        Total: 40.00
+        """,
+    )
+  })
+}
+
+test "a half cent that one run rounded up isn't paid again by the next" with scenarios {
+  source = anns_input([
+    named("v1", "01 00:00", "ann 03 07:00-15:00, ann 10 07:00-15:00"),
+    named("v2", "02 12:00", "ann 03 08:00-16:00, ann 10 07:00-15:00"),
+    named("v3", "09 12:00", "ann 03 08:00-16:00, ann 10 08:00-16:00"),
+  ]).replace(`"hourly_rate": 40`, `"hourly_rate": 42.5`)
+  with_tool(() => {
+    expect_run(
+      source,
+      "mar-b",
+      """
+        Run mar-b: up to 2027-03-22 00:00
+
+        ann: 10.62
+          #2  v3  move  2027-03-10 07:00-15:00 to 2027-03-10 08:00-16:00  paid
+          for #2  10.62  moved  1h at 25%  19h notice  2027-03-10 15:00-16:00
+
+        Total: 10.62
+        """,
+    )
+  })
+}
+
+test "a run's JSON adds four fields, which the whole statement's doesn't have" with scenarios {
+  source = with_runs(topped_up())
+  with_tool(() => {
+    printed = run_command("- --run mar-b --json", input: source).stdout
+    expect json.decode_strict<Statement>(printed)
+      == change_pay.calculate_run(input.parse(source), "mar-b")
+    whole = run_command("- --json", input: source).stdout
+    for (name, value) in [
+      ("run", `"mar-b"`),
+      ("cutoff", `"2027-03-22T04:00:00.000Z"`),
+      ("hourly_rate", "40.0000"),
+      ("percent_paid", "0.00"),
+      ("percent_paid", "15.00"),
+    ] {
+      expect printed.contains("\"{name}\": {value},")
+      expect not whole.contains(name)
+    }
+  })
+}
+
+test "an unknown run is refused, and so is a bad cutoff, whichever run is asked for"
+    with scenarios {
+  source = with_runs(anns_input([named("v1", "01 00:00", "ann 03 07:00-15:00")]))
+  with_tool(() => {
+    expect run_command("- --run mar-c", input: source)
+      == refused(1, "pay_runs: there's no run with this id")
+    expect run_command(each("- --run mar-a", "-"), input: source.replace("22T00:00", "08T05:00Z"))
+      == refused(1, "pay_runs[1].cutoff: this has to be later than the one before it")
   })
 }

@@ -3,13 +3,19 @@ import printf
 import unicode
 import zone
 import ./clock_times { Length }
-import ./input
+import ./input { Percent }
 import ./statement { Compensation, Edit, Interval, Payment, Statement }
 
-// Leaves out the people whose shifts never changed.
+// Leaves out the people who have no edits to list.
 pub fn text(whole: Statement) -> Text {
   time_zone = input.load_zone(whole.time_zone)
   var written = ""
+  if whole.run is some(id) and whole.cutoff is some(cutoff) {
+    written.add(
+      "Run {printf.replace_control_chars(id)}: up to {time_zone.format("%F %R", cutoff)}\n\n"
+    )
+  }
+
   for owed in whole.people {
     if not owed.edits.is_empty() { written.add("{section(owed, time_zone)}\n") }
   }
@@ -49,15 +55,23 @@ fn payment_row(payment: Payment, time_zone: zone.Zone) -> List<Text> {
     "no"
   }
 
+  less = if payment.percent_paid is some(paid) and paid > 0 {
+    " less {percentage(paid)}"
+  } else {
+    ""
+  }
+
   [
     "for {numbers}",
     "{payment.amount}",
     payment.premium.name.replace("_", " "),
-    "{Length { minutes: payment.minutes }} at {payment.percent.text().without_trailing_zeros()}%",
+    "{Length { minutes: payment.minutes }} at {percentage(payment.percent)}{less}",
     "{notice} notice",
     payment.times.map(part => times(part, time_zone)).join(", "),
   ]
 }
+
+fn percentage(percent: Percent) -> Text { "{percent.text().without_trailing_zeros()}%" }
 
 // The end has its date only if the interval could be a whole day, which a clock change makes 23h.
 fn times(interval: Interval, time_zone: zone.Zone) -> Text {
