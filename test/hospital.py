@@ -1,8 +1,9 @@
 #!/usr/bin/env python3
 # Runs the built program on a large hospital, and on one person's very long roster. The right totals
-# are simple to work out for both.
+# are simple to work out for both, in the whole statement and in the last of 26 pay runs.
 import json
 import os
+import resource
 import subprocess
 from datetime import datetime, timedelta
 from decimal import Decimal
@@ -27,15 +28,37 @@ def shift(person, day, hour):
     return {"person": person, "start": at(day, hour), "end": at(day, hour + 8)}
 
 
-def expect_total(name, people, versions, expected):
-    staff = [{"id": id, "hourly_rate": 40, "guaranteed_hours": "24h"} for id in people]
+def write(name, people, versions, last_cutoff, raises=()):
+    changes = [{"from": at(day, 0)[:10], "hourly_rate": rate} for day, rate in raises]
+    staff = [
+        {"id": id, "hourly_rate": 40, "guaranteed_hours": "24h", "rate_changes": changes}
+        for id in people
+    ]
+    runs = [{"id": str(run), "cutoff": at(last_cutoff - 26 + run, 0)} for run in range(1, 27)]
+    given = {"agreement": AGREEMENT, "staff": staff, "versions": versions, "pay_runs": runs}
     with open(name, "w") as file:
-        file.write(json.dumps({"agreement": AGREEMENT, "staff": staff, "versions": versions}))
+        file.write(json.dumps(given))
+
+
+# Returns the processor time that it took.
+def expect_total(name, expected, *options):
+    started = resource.getrusage(resource.RUSAGE_CHILDREN).ru_utime
     printed = subprocess.run(
-        [os.environ["PROGRAM"], name, "--json"], stdout=subprocess.PIPE, check=True
+        [os.environ["PROGRAM"], name, "--json", *options], stdout=subprocess.PIPE, check=True
     ).stdout
     total = json.loads(printed, parse_float=Decimal)["total"]
-    assert total == expected, f"{name}: expected {expected}, but got {total}"
+    assert total == expected, f"{name} {options}: expected {expected}, but got {total}"
+    return resource.getrusage(resource.RUSAGE_CHILDREN).ru_utime - started
+
+
+# The best of a few tries is compared, since the machine may be busy.
+def expect_totals(name, whole, last_run):
+    tries = [
+        (expect_total(name, whole), expect_total(name, last_run, "--run", "26")) for _ in range(3)
+    ]
+    statement, run = map(min, zip(*tries))
+    print(f"{name}: {statement:.2f}s for the statement, and {run:.2f}s for the last run")
+    assert run <= 3 * statement + 0.1, f"{name}: the last run is too slow"
 
 
 # 1,000 nurses work every other day for six weeks, and each version moves the next day's shifts.
@@ -52,7 +75,8 @@ versions = [
     }
     for version in range(43)
 ]
-expect_total("hospital.json", nurses, versions, 1000 * 21 * 8 * 10)
+write("hospital.json", nurses, versions, last_cutoff=42)
+expect_totals("hospital.json", 1000 * 21 * 8 * 10, 500 * 8 * 10)
 
 # Ten years of daily shifts all move at once, with no notice.
 days = 3650
@@ -64,4 +88,10 @@ versions = [
     }
     for hour in (7, 15)
 ]
-expect_total("decade.json", ["ann"], versions, days * 8 * 10)
+write("decade.json", ["ann"], versions, last_cutoff=days + 1)
+expect_totals("decade.json", days * 8 * 10, days * 8 * 10)
+
+# The rate is doubled on every other day, and the run before the last has paid it all.
+raises = [(day, 80 if day % 2 else 40) for day in range(days)]
+write("raises.json", ["ann"], versions, last_cutoff=days + 2, raises=raises)
+expect_totals("raises.json", days * 8 * 15, 0)
