@@ -31,7 +31,7 @@ spec fn is_honored(award: Award, kept: [Award]) -> Bool {
   }
 }
 
-spec fn is_part_of(part: Award, whole: Award) -> Bool {
+pub spec fn is_part_of(part: Award, whole: Award) -> Bool {
   part.change == whole.change
     and part.premium == whole.premium
     and part.percent == whole.percent
@@ -85,6 +85,18 @@ pub fn Piece.of(award: Award, minutes: MinuteSet, hourly_rate: Rate) -> Piece {
   Piece { award: Award { ..award, minutes }, hourly_rate }
 }
 
+pub spec fn Piece.has(self, minute: Int) -> Bool { @award.minutes.has(minute) }
+
+pub spec fn are_apart(pieces: [Piece]) -> Bool {
+  every a in 0..pieces.size {
+    every b in 0..pieces.size {
+      every minute: Int {
+        if pieces[a].has(minute) and pieces[b].has(minute) { a == b }
+      }
+    }
+  }
+}
+
 // An exact amount is a rate's units times a percent's units times minutes. This many make a cent.
 const parts_per_cent = 100 * 10_000 * 60
 
@@ -98,7 +110,7 @@ pub spec fn worth_of(pieces: [Piece]) -> Int { pieces.sum(piece => piece.worth()
 // A rate is in hundredths of a cent, and a whole hour at 100% is 600,000 times that.
 pub spec fn rounded(worth: Int) -> Int { (worth + 50 * 600_000).floor_div(100 * 600_000) }
 
-spec fn is_within_a_cent(cents: Int, worth: Int) -> Bool {
+pub spec fn is_within_a_cent(cents: Int, worth: Int) -> Bool {
   (cents - 1) * 100 * 600_000 < worth < (cents + 1) * 100 * 600_000
 }
 

@@ -24,6 +24,7 @@ spec fn is_sound(owed: Compensation, person: Person) -> Bool {
     and (every at, found in owed.edits { found.number == at + 1 })
     and promises.pays_no_request(owed)
     and promises.pay_each_minute_once(owed.payments)
+    and (every payment in owed.payments { payment.percent_paid is none })
     and owed.total.units == owed.payments.sum(payment => payment.amount.units)
 }
 
@@ -209,26 +210,74 @@ fn settle(
     pay_the_highest(payments, earned, unrequested)
       and promises.pay_each_minute_once(payments)
       and promises.are_priced(payments, person, time_zone)
+      and every payment in payments { payment.percent_paid is none }
   }
 
-  pieces = pieces_of(earned, Rates.of(person, time_zone))
-  itemize(pieces, try awards.price(pieces), unrequested)
+  in_force = Rates.of(person, time_zone)
+  pieces = pieces_of(earned, in_force)
+  amounts = try awards.price(pieces)
+  payments = itemize(pieces, amounts, unrequested)
+  proof priced_as_pieces(payments, pieces, amounts, unrequested, in_force, person, time_zone)
+  payments
 }
 
 // Returns what's to be paid, in the order of the payments.
 fn pieces_of(earned: [Award], in_force: Rates) -> List<Piece> {
+  claim awards.are_apart(result)
+  claim every piece in result {
+    in_force.fit(piece)
+      and piece.percent_paid is none
+      and any award in earned { awards.is_part_of(piece.award, award) }
+  }
+
+  claim every award in earned {
+    every minute: Int {
+      if award.minutes.has(minute) {
+        any piece in result { piece.has(minute) and piece.award.percent >= award.percent }
+      }
+    }
+  }
+
   kept = awards.keep_highest(earned).sorted_by(award => award.change)
-  kept.flat_map(award => in_force.split(award))
+  prove awards.are_disjoint(kept)
+  var pieces = List<Piece>()
+  for at, award in kept {
+    invariant awards.are_apart(pieces)
+    invariant every piece in pieces {
+      in_force.fit(piece)
+        and piece.percent_paid is none
+        and any done in 0..at { awards.is_part_of(piece.award, kept[done]) }
+    }
+
+    invariant every done in 0..at {
+      every minute: Int {
+        if kept[done].minutes.has(minute) {
+          any piece in pieces {
+            piece.has(minute) and piece.award.percent == kept[done].percent
+          }
+        }
+      }
+    }
+
+    pieces.append(in_force.split(award))
+  }
+
+  pieces
 }
 
-spec fn describes(payment: Payment, award: Award, unrequested: [Change]) -> Bool {
-  is_for(payment, award, unrequested)
-    and every minute: Int { is_paid_at(payment, minute) == award.minutes.has(minute) }
+spec fn describes(payment: Payment, piece: Piece, unrequested: [Change]) -> Bool {
+  is_for(payment, piece.award, unrequested)
+    and payment.percent_paid == piece.percent_paid
+    and (piece.percent_paid is none or payment.hourly_rate == piece.hourly_rate)
+    and payment.minutes == minutes.length_of(piece.award.minutes.spans)
+    and promises.counts_its_times(payment)
+    and (if payment.times.first() is some(first) { piece.has(first.start.seconds() / 60) })
+    and every minute: Int { is_paid_at(payment, minute) == piece.has(minute) }
 }
 
 fn itemize(pieces: [Piece], amounts: [Money], unrequested: [Change]) -> List<Payment> {
   claim result.size == pieces.size and every at, piece in pieces {
-    describes(result[at], piece.award, unrequested) and result[at].amount == amounts[at]
+    describes(result[at], piece, unrequested) and result[at].amount == amounts[at]
   }
 
   List.filled_by(pieces.size, at => {

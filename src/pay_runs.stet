@@ -37,6 +37,8 @@ fn pay_in_run(
   previous: Int?,
   cutoff: Int,
 ) -> Compensation? {
+  proved require rosters.are_in_order(history)
+
   person = given.staff[at]
   account = Account {
     person,
@@ -70,6 +72,8 @@ data Account { person: read Person, posted: MinuteSet, edits: List<Edit> }
 data Due { standing: Standing, unrequested: List<Change>, pieces: List<Piece> }
 
 fn Account.due_by(self, cutoff: Int, agreement: input.Agreement, time_zone: zone.Zone) -> Due {
+  proved require edits.are_in_order(@edits) and every found in @edits { found.withdraws.is_empty() }
+
   standing = holds.at_cutoff(@edits, moment_of(cutoff), agreement.correction_window.duration())
   Findings { unrequested, earned, .. } =
     findings.of_edits(@edits[..standing.settled], @person, @posted, agreement, time_zone)

@@ -283,9 +283,11 @@ pub spec fn rate_of(payment: Payment, person: Person, time_zone: Zone) -> Rate {
   rate_at(person, first.start.seconds() / 60, time_zone)
 }
 
-// A payment's minutes times its percentage of the rate, in 60,000,000ths of a cent.
+// A payment's minutes times its percentage of the rate, less any that was already paid. This is in
+// 60,000,000ths of a cent.
 pub spec fn worth(payment: Payment, person: Person, time_zone: Zone) -> Int {
-  payment.percent.units * payment.minutes * rate_of(payment, person, time_zone).units
+  percent = payment.percent.units - (payment.percent_paid?.units else 0)
+  percent * payment.minutes * rate_of(payment, person, time_zone).units
 }
 
 // Says that one rate is in force for all of a payment, and that its amount is less than a cent from

@@ -1,14 +1,25 @@
 // Finds the hourly rate that's in force at each paid minute.
 import zone
 import ./awards { Award, Piece }
-import ./clock_times { minute_of }
 import ./input { Invalid, Person, Rate }
+import ./promises
 
 // One person's rates. `first` applies until the first of the changes.
 pub data Rates { first: Rate, changes: List<Step> }
 
 // A rate, and the first minute that it applies to.
 pub data Step { start: Int, hourly_rate: Rate }
+
+pub spec fn Rates.at(self, minute: Int) -> Rate {
+  @changes.last_where(step => step.start <= minute)?.hourly_rate else @first
+}
+
+// Says that a piece has some minutes, and that its rate is in force at all of them.
+pub spec fn Rates.fit(self, piece: Piece) -> Bool {
+  not piece.award.minutes.is_empty() and every minute: Int {
+    if piece.has(minute) { @at(minute) == piece.hourly_rate }
+  }
+}
 
 pub fn check_order(staff: [Person]) {
   for at, person in staff {
@@ -21,23 +32,72 @@ pub fn check_order(staff: [Person]) {
 }
 
 pub fn Rates.of(person: Person, time_zone: zone.Zone) -> Rates {
-  Rates {
-    first: person.hourly_rate,
-    changes: person.rate_changes.map(change => Step {
-      start: minute_of(time_zone.start_of_day(change.from).round_up(1m)),
-      hourly_rate: change.hourly_rate,
-    }),
+  claim every minute: Int {
+    result.at(minute) == promises.rate_at(person, minute, time_zone)
   }
+
+  changes = person.rate_changes.map(change => Step {
+    start: first_minute(time_zone.start_of_day(change.from)),
+    hourly_rate: change.hourly_rate,
+  })
+
+  prove every minute: Int {
+    changes.find_last_where(step => step.start <= minute) == person.rate_changes.find_last_where(
+      change => time_zone.start_of_day(change.from).micros() <= minute * 60_000_000
+    )
+  }
+
+  Rates { first: person.hourly_rate, changes }
+}
+
+// Returns the first minute that starts at or after a moment.
+fn first_minute(moment: Moment) -> Int {
+  claim (result - 1) * 60_000_000 < moment.micros() <= result * 60_000_000
+
+  moment.micros().ceil_div(60_000_000)
 }
 
 // Splits an award at each change of rate, and returns the pieces in order of time.
 pub fn Rates.split(self, award: Award) -> List<Piece> {
+  claim awards.are_apart(result)
+  claim every piece in result {
+    @fit(piece) and awards.is_part_of(piece.award, award) and piece.percent_paid is none
+  }
+
+  claim every minute: Int {
+    if award.minutes.has(minute) {
+      any piece in result { piece.has(minute) }
+    }
+  }
+
   var pieces = List<Piece>(), left = award.minutes
-  for step in reverse @changes {
+  for at, step in reverse @changes {
+    invariant left.is_within(award.minutes) and awards.are_apart(pieces)
+    invariant every minute: Int {
+      if left.has(minute) {
+        every done in at..@changes.size { minute < @changes[done].start }
+      }
+    }
+
+    invariant every minute: Int {
+      (award.minutes.has(minute) and not left.has(minute))
+        == any piece in pieces { piece.has(minute) }
+    }
+
+    invariant every piece in pieces {
+      @fit(piece) and awards.is_part_of(piece.award, award) and piece.percent_paid is none
+    }
+
     last = left.spans.last() else break
     if last.end <= step.start { continue }
     earlier = left.before(step.start)
-    pieces.push(Piece.of(award, left.without(earlier), step.hourly_rate))
+    piece = Piece.of(award, left.without(earlier), step.hourly_rate)
+    prove piece.has(last.end - 1)
+    prove every minute: Int {
+      if piece.has(minute) { @changes.find_last_where(it => it.start <= minute) == at }
+    }
+
+    pieces.push(piece)
     left = earlier
   }
 

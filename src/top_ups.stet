@@ -1,28 +1,178 @@
 // Takes what earlier runs paid out of what's due now.
 import ./awards { Piece }
 import ./input { Percent }
-import ./minutes { MinuteSet }
+import ./minutes { MinuteSet, Span, covers }
 
 // Minutes that were paid at one percentage.
 data Level { percent: Percent, minutes: MinuteSet }
 
+// Says that earlier runs paid this percentage for a minute, or that it's 0 and they paid nothing.
+pub spec fn has_had(paid: [Piece], minute: Int, percent: Percent) -> Bool {
+  is_paid_at(paid, minute, percent)
+    or (percent == 0 and every piece in paid { not piece.has(minute) })
+}
+
+spec fn is_paid_at(paid: [Piece], minute: Int, percent: Percent) -> Bool {
+  any piece in paid { piece.has(minute) and piece.award.percent == percent }
+}
+
+pub spec fn is_paid_in_full(paid: [Piece], minute: Int, percent: Percent) -> Bool {
+  any piece in paid { piece.has(minute) and piece.award.percent >= percent }
+}
+
+// Says that a part has some of the minutes that are due, and names what they've been paid, which is
+// nothing or too little.
+pub spec fn tops_up(part: Piece, due: Piece, paid: [Piece]) -> Bool {
+  percent = part.percent_paid else return false
+  awards.is_part_of(part.award, due.award)
+    and part.hourly_rate == due.hourly_rate
+    and not part.award.minutes.is_empty()
+    and (percent == 0 or percent < part.award.percent)
+    and every minute: Int {
+      if part.has(minute) { has_had(paid, minute, percent) }
+    }
+}
+
+spec fn is_covered(due: Piece, parts: [Piece], paid: [Piece]) -> Bool {
+  every minute: Int {
+    if due.has(minute) {
+      is_paid_in_full(paid, minute, due.award.percent) or any part in parts { part.has(minute) }
+    }
+  }
+}
+
 // Returns the minutes that are due a higher percentage than they've been paid. Each piece is split
 // by the percentage already paid, and its parts go in order of their first minute.
 pub fn unpaid(due: [Piece], paid: [Piece]) -> List<Piece> {
+  proved require awards.are_apart(due)
+
+  claim awards.are_apart(result)
+  claim every part in result {
+    any piece in due { tops_up(part, piece, paid) }
+  }
+
+  claim every piece in due { is_covered(piece, result, paid) }
+
   levels = levels_of(paid)
-  due.flat_map(piece => split(piece, levels))
+  var parts = List<Piece>()
+  for at, piece in due {
+    invariant awards.are_apart(parts)
+    invariant every part in parts {
+      any done in 0..at { tops_up(part, due[done], paid) }
+    }
+
+    invariant every done in 0..at { is_covered(due[done], parts, paid) }
+
+    more = split(piece, levels)
+    proof by_levels(piece, more, levels, paid)
+    parts.append(more)
+  }
+
+  parts
+}
+
+spec fn are_levels_of(levels: [Level], paid: [Piece]) -> Bool {
+  (every level in levels {
+    every minute: Int {
+      if level.minutes.has(minute) { is_paid_at(paid, minute, level.percent) }
+    }
+  })
+    and every piece in paid {
+      every minute: Int {
+        if piece.has(minute) {
+          any level in levels { level.minutes.has(minute) }
+        }
+      }
+    }
 }
 
 fn levels_of(paid: [Piece]) -> List<Level> {
-  paid.group_by(piece => piece.award.percent).map((percent, pieces) => Level {
-    percent,
-    minutes: MinuteSet.of(pieces.flat_map(piece => piece.award.minutes.spans)),
-  })
+  claim are_levels_of(result, paid)
+
+  var levels = List<Level>()
+  for at, piece in paid {
+    invariant every level in levels {
+      every minute: Int {
+        level.minutes.has(minute) == is_paid_at(paid, minute, level.percent)
+      }
+    }
+
+    invariant every done in 0..at {
+      any level in levels { level.percent == paid[done].award.percent }
+    }
+
+    percent = piece.award.percent
+    if levels.any(level => level.percent == percent) { continue }
+    levels.push(Level { percent, minutes: minutes_at(paid, percent) })
+  }
+
+  levels
+}
+
+fn minutes_at(paid: [Piece], percent: Percent) -> MinuteSet {
+  claim every minute: Int { result.has(minute) == is_paid_at(paid, minute, percent) }
+
+  var spans = List<Span>()
+  for at, piece in paid {
+    invariant every minute: Int {
+      covers(spans, minute) == is_paid_at(paid[..at], minute, percent)
+    }
+
+    if piece.award.percent == percent { spans.extend(piece.award.minutes.spans) }
+  }
+
+  MinuteSet.of(spans)
+}
+
+spec fn is_split_from(part: Piece, due: Piece, levels: [Level]) -> Bool {
+  percent = part.percent_paid else return false
+  awards.is_part_of(part.award, due.award)
+    and part.hourly_rate == due.hourly_rate
+    and not part.award.minutes.is_empty()
+    and ((percent < part.award.percent and any level in levels {
+      level.percent == percent and part.award.minutes.is_within(level.minutes)
+    })
+      or (percent == 0 and every level in levels {
+        every minute: Int { not (part.has(minute) and level.minutes.has(minute)) }
+      }))
+}
+
+spec fn is_accounted_for(minute: Int, due: Piece, parts: [Piece], levels: [Level]) -> Bool {
+  (any part in parts { part.has(minute) }) or any level in levels {
+    level.minutes.has(minute) and level.percent >= due.award.percent
+  }
+}
+
+proof fn by_levels(due: Piece, parts: [Piece], levels: [Level], paid: [Piece]) {
+  require are_levels_of(levels, paid), every part in parts { is_split_from(part, due, levels) }
+  require every minute: Int {
+    if due.has(minute) { is_accounted_for(minute, due, parts, levels) }
+  }
+
+  claim every part in parts { tops_up(part, due, paid) }
+  claim is_covered(due, parts, paid)
 }
 
 fn split(due: Piece, levels: [Level]) -> List<Piece> {
+  claim awards.are_apart(result)
+  claim every part in result { is_split_from(part, due, levels) }
+  claim every minute: Int {
+    if due.has(minute) { is_accounted_for(minute, due, result, levels) }
+  }
+
   var parts = List<Piece>(), left = due.award.minutes
-  for level in levels {
+  for at, level in levels {
+    invariant awards.are_apart(parts) and every part in parts { is_split_from(part, due, levels) }
+    invariant every minute: Int {
+      if left.has(minute) {
+        due.has(minute)
+          and (every part in parts { not part.has(minute) })
+          and every done in 0..at { not levels[done].minutes.has(minute) }
+      } else {
+        not due.has(minute) or is_accounted_for(minute, due, parts, levels)
+      }
+    }
+
     minutes = left.intersection(level.minutes)
     left = left.without(level.minutes)
     if level.percent < due.award.percent and not minutes.is_empty() {

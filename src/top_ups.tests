@@ -1,5 +1,4 @@
 import ./awards { Award }
-import ./minutes { Span }
 
 fn piece(percent: Percent, start: Int, end: Int) -> Piece {
   minutes = MinuteSet.of([Span { start, end }])

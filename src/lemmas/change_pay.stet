@@ -38,3 +38,42 @@ proof fn names_its_cause(
 
   claim names_an_edit_of(payment, minute, published)
 }
+
+proof fn priced_as_pieces(
+  payments: [Payment],
+  pieces: [Piece],
+  amounts: [Money],
+  unrequested: [Change],
+  in_force: Rates,
+  person: Person,
+  time_zone: zone.Zone,
+) {
+  require payments.size == pieces.size, amounts.size == pieces.size
+  require every minute: Int {
+    in_force.at(minute) == promises.rate_at(person, minute, time_zone)
+  }
+
+  require every at, piece in pieces {
+    describes(payments[at], piece, unrequested)
+      and in_force.fit(piece)
+      and payments[at].amount == amounts[at]
+      and awards.is_within_a_cent(amounts[at].units, piece.worth())
+  }
+
+  claim every at, payment in payments {
+    promises.is_priced(payment, person, time_zone)
+      and promises.rate_of(payment, person, time_zone) == pieces[at].hourly_rate
+  }
+
+  claim payments.sum(payment => payment.amount.units) == amounts.sum(amount => amount.units)
+  claim payments.sum(payment => promises.worth(payment, person, time_zone))
+    == awards.worth_of(pieces)
+
+  prove every at, payment in payments {
+    promises.rate_of(payment, person, time_zone) == pieces[at].hourly_rate
+  }
+
+  prove every at, payment in payments {
+    promises.worth(payment, person, time_zone) == pieces[at].worth()
+  }
+}
