@@ -1,16 +1,17 @@
 // The library's entry point. It reads no file and no clock, so the same input always gives the same
 // statement.
-part pay_runs, lemmas/change_pay
+part pay_runs, lemmas/change_pay, lemmas/pay_runs
 
 import zone
 import ./awards { Award, Money, Piece }
 import ./changes { Change }
 import ./clock_times { moment_of }
+import ./corrections
 import ./cutoffs
 import ./edits { Edit }
 import ./findings { Findings }
 import ./holds { Standing }
-import ./input { Input, Invalid, Person, Version }
+import ./input { Agreement, Input, Invalid, Person, Version }
 import ./minutes { MinuteSet, Span }
 import ./premiums
 import ./promises { View, is_paid_at }
@@ -178,7 +179,9 @@ spec fn shows(shown: statement.Edit, found: Edit, versions: [Version]) -> Bool {
 
 fn show(published: [Edit], outcomes: [Outcome], versions: [Version]) -> List<statement.Edit> {
   claim result.size == published.size and every at, found in published {
-    result[at].number == at + 1 and shows(result[at], found, versions)
+    result[at].number == at + 1
+      and result[at].outcome == outcomes[at]
+      and shows(result[at], found, versions)
   }
 
   List.filled_by(published.size, index => statement.Edit {

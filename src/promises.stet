@@ -312,3 +312,67 @@ pub spec fn are_priced(payments: [Payment], person: Person, time_zone: Zone) -> 
   -30_000_000 <= exact - cents * 60_000_000 < 30_000_000
     and every payment in payments { is_priced(payment, person, time_zone) }
 }
+
+// Says that a run's payment names its rate, is only for minutes before the cutoff, and takes
+// nothing back.
+pub spec fn is_due(payment: Payment, person: Person, cutoff: Moment, time_zone: Zone) -> Bool {
+  is_priced(payment, person, time_zone)
+    and payment.hourly_rate == rate_of(payment, person, time_zone)
+    and payment.amount >= 0
+    and (payment.percent_paid is some(paid) and (paid == 0 or paid < payment.percent))
+    and every minute: Int {
+      if is_paid_at(payment, minute) { minute * 60_000_000 < cutoff.micros() }
+    }
+}
+
+// Says that a run shows an edit as paid, that the person didn't ask for it, and that its window had
+// closed by the cutoff.
+pub spec fn View.is_payable(self, found: Edit, given: Input, cutoff: Moment) -> Bool {
+  found.outcome == :paid and not found.requested_by.has(@id) and any version in given.versions {
+    version.id == found.version
+      and version.published.moment_in(@time_zone) is some(published)
+      and cutoff - published >= 1m * given.agreement.correction_window.minutes
+  }
+}
+
+// Says that a run's payment names only such edits, and that one of them changed each of its
+// minutes.
+pub spec fn View.has_causes(
+  self,
+  payment: Payment,
+  listed: [Edit],
+  given: Input,
+  cutoff: Moment,
+) -> Bool {
+  payment.edits.size > 0
+    and (every number in payment.edits {
+      any found in listed { found.number == number and @is_payable(found, given, cutoff) }
+    })
+    and every minute: Int {
+      if is_paid_at(payment, minute) {
+        any found in listed {
+          payment.edits.has(found.number) and @is_changed_by(minute, found, given.versions)
+        }
+      }
+    }
+}
+
+// All that a run promises one person without comparing it with another run.
+pub spec fn is_sound_run(
+  owed: Compensation,
+  person: Person,
+  given: Input,
+  cutoff: Moment,
+  time_zone: Zone,
+) -> Bool {
+  view = View { id: person.id, time_zone }
+  owed.person == person.id
+    and owed.total.units == owed.payments.sum(payment => payment.amount.units)
+    and pay_each_minute_once(owed.payments)
+    and are_agreed(owed.payments, given.agreement)
+    and view.has_true_edits(owed, given.versions)
+    and every payment in owed.payments {
+      is_due(payment, person, cutoff, time_zone)
+        and view.has_causes(payment, owed.edits, given, cutoff)
+    }
+}

@@ -12,7 +12,7 @@ pub spec fn has_had(paid: [Piece], minute: Int, percent: Percent) -> Bool {
     or (percent == 0 and every piece in paid { not piece.has(minute) })
 }
 
-spec fn is_paid_at(paid: [Piece], minute: Int, percent: Percent) -> Bool {
+pub spec fn is_paid_at(paid: [Piece], minute: Int, percent: Percent) -> Bool {
   any piece in paid { piece.has(minute) and piece.award.percent == percent }
 }
 
@@ -33,7 +33,7 @@ pub spec fn tops_up(part: Piece, due: Piece, paid: [Piece]) -> Bool {
     }
 }
 
-spec fn is_covered(due: Piece, parts: [Piece], paid: [Piece]) -> Bool {
+pub spec fn is_covered(due: Piece, parts: [Piece], paid: [Piece]) -> Bool {
   every minute: Int {
     if due.has(minute) {
       is_paid_in_full(paid, minute, due.award.percent) or any part in parts { part.has(minute) }
