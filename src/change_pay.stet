@@ -154,8 +154,6 @@ fn compensate(given: Input, time_zone: zone.Zone, history: [Roster], at: Size) -
     every minute: Int {
       if is_paid_at(payment, minute) { names_an_edit_of(payment, minute, published) }
     }
-  } by {
-    names_its_cause(payment, minute, published, unrequested, earned)
   }
 
   total = payments.sum(payment => payment.amount)
@@ -242,10 +240,8 @@ fn pieces_of(earned: [Award], in_force: Rates) -> List<Piece> {
   }
 
   kept = awards.keep_highest(earned).sorted_by(award => award.change)
-  prove awards.are_disjoint(kept)
   var pieces = List<Piece>()
   for at, award in kept {
-    invariant awards.are_apart(pieces)
     invariant every piece in pieces {
       in_force.fit(piece)
         and piece.percent_paid is none

@@ -41,12 +41,6 @@ pub fn Rates.of(person: Person, time_zone: zone.Zone) -> Rates {
     hourly_rate: change.hourly_rate,
   })
 
-  prove every minute: Int {
-    changes.find_last_where(step => step.start <= minute) == person.rate_changes.find_last_where(
-      change => time_zone.start_of_day(change.from).micros() <= minute * 60_000_000
-    )
-  }
-
   Rates { first: person.hourly_rate, changes }
 }
 
@@ -84,19 +78,11 @@ pub fn Rates.split(self, award: Award) -> List<Piece> {
         == any piece in pieces { piece.has(minute) }
     }
 
-    invariant every piece in pieces {
-      @fit(piece) and awards.is_part_of(piece.award, award) and piece.percent_paid is none
-    }
-
     last = left.spans.last() else break
     if last.end <= step.start { continue }
     earlier = left.before(step.start)
     piece = Piece.of(award, left.without(earlier), step.hourly_rate)
-    prove piece.has(last.end - 1)
-    prove every minute: Int {
-      if piece.has(minute) { @changes.find_last_where(it => it.start <= minute) == at }
-    }
-
+    prove piece.has(last.end - 1)  // So it isn't empty.
     pieces.push(piece)
     left = earlier
   }

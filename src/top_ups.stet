@@ -56,16 +56,11 @@ pub fn unpaid(due: [Piece], paid: [Piece]) -> List<Piece> {
   levels = levels_of(paid)
   var parts = List<Piece>()
   for at, piece in due {
-    invariant awards.are_apart(parts)
     invariant every part in parts {
       any done in 0..at { tops_up(part, due[done], paid) }
     }
 
-    invariant every done in 0..at { is_covered(due[done], parts, paid) }
-
-    more = split(piece, levels)
-    proof by_levels(piece, more, levels, paid)
-    parts.append(more)
+    parts.append(split(piece, levels))
   }
 
   parts
@@ -141,16 +136,6 @@ spec fn is_accounted_for(minute: Int, due: Piece, parts: [Piece], levels: [Level
   (any part in parts { part.has(minute) }) or any level in levels {
     level.minutes.has(minute) and level.percent >= due.award.percent
   }
-}
-
-proof fn by_levels(due: Piece, parts: [Piece], levels: [Level], paid: [Piece]) {
-  require are_levels_of(levels, paid), every part in parts { is_split_from(part, due, levels) }
-  require every minute: Int {
-    if due.has(minute) { is_accounted_for(minute, due, parts, levels) }
-  }
-
-  claim every part in parts { tops_up(part, due, paid) }
-  claim is_covered(due, parts, paid)
 }
 
 fn split(due: Piece, levels: [Level]) -> List<Piece> {

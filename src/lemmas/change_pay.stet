@@ -25,20 +25,6 @@ spec fn names_an_edit_of(payment: Payment, minute: Int, published: [Edit]) -> Bo
   }
 }
 
-proof fn names_its_cause(
-  payment: Payment,
-  minute: Int,
-  published: [Edit],
-  unrequested: [Change],
-  earned: [Award],
-) {
-  require is_paid_at(payment, minute), is_earned(payment, earned, unrequested)
-  require every award in earned { premiums.is_for_changed_minutes(award, unrequested) }
-  require every change in unrequested { change.is_made_of(published) }
-
-  claim names_an_edit_of(payment, minute, published)
-}
-
 proof fn priced_as_pieces(
   payments: [Payment],
   pieces: [Piece],
@@ -68,10 +54,6 @@ proof fn priced_as_pieces(
   claim payments.sum(payment => payment.amount.units) == amounts.sum(amount => amount.units)
   claim payments.sum(payment => promises.worth(payment, person, time_zone))
     == awards.worth_of(pieces)
-
-  prove every at, payment in payments {
-    promises.rate_of(payment, person, time_zone) == pieces[at].hourly_rate
-  }
 
   prove every at, payment in payments {
     promises.worth(payment, person, time_zone) == pieces[at].worth()

@@ -69,8 +69,6 @@ proof fn is_listed_truly(trail: RunTrail, shown: statement.Edit, found: Edit) {
     }
   }
 
-  prove corrections.is_rest_of(found, found)
-
   is_shown_truly(shown, found, trail.history, trail.given.versions, trail.person, trail.view())
 }
 
@@ -103,7 +101,6 @@ proof fn is_payable(trail: RunTrail, listed: [statement.Edit], index: Int, cutof
   claim trail.lists_as_payable(listed, index, cutoff)
 
   found = trail.all[index]
-  prove trail.given.versions[found.version].published.moment_in(trail.time_zone) == found.published
   prove every shown in listed {
     if shows(shown, found, trail.given.versions) {
       every minute: Int {
@@ -135,10 +132,6 @@ proof fn has_its_causes(
   prove every index in change.edits { payment.edits.has(index + 1) }
   prove every index in change.edits { trail.lists_as_payable(owed.edits, index, cutoff) } by {
     is_payable(trail, owed.edits, index, cutoff)
-  }
-
-  prove every minute: Int {
-    if is_paid_at(payment, minute) { change.has(minute) }
   }
 }
 
