@@ -198,6 +198,8 @@ spec fn Due.has_earned(self, piece: Piece, end: Int) -> Bool {
 // `end` is the cutoff's minute.
 fn Account.due_by(self, end: Int) -> Due {
   claim result.is_for_settled(@edits, @agreement, end)
+  claim result.standing
+    == holds.at_cutoff(@edits, moment_of(end), @agreement.correction_window.duration())
 
   // Each minute before the cutoff is due once, at the highest premium that was found for it.
   claim awards.are_apart(result.pieces)
@@ -217,7 +219,11 @@ fn Account.due_by(self, end: Int) -> Due {
 }
 
 // Returns what the runs up to a cutoff have paid, which is nothing if there haven't been any.
-fn Account.paid_by(self, end: Int?) -> List<Piece> { @due_by(end else return []).pieces }
+fn Account.paid_by(self, end: Int?) -> List<Piece> {
+  claim if end is some(minute) { result == @due_by(minute).pieces } else { result.is_empty() }
+
+  @due_by(end else return []).pieces
+}
 
 // Prices the pieces that are left of what's `due` once some has been `paid`.
 fn price_rest(left: [Piece], due: [Piece], paid: [Piece]) -> List<Money>? {
