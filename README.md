@@ -2,14 +2,15 @@
 
 A library that compares the published versions of a hospital roster, and works out the premiums owed
 for short-notice changes that staff didn't ask for. It returns each person's pay, tied to the edits
-that caused it. A small command drives it.
+that caused it, for the whole history or for one pay run. A small command drives it.
 
 ## Running it
 
 Build it with `stet build`, and then:
 
-    tmp/main examples/ward.json          # a report for people
-    tmp/main examples/ward.json --json   # the same for payroll, with times in UTC
+    tmp/main examples/ward.json               # a report for people
+    tmp/main examples/ward.json --json        # the same for payroll, with times in UTC
+    tmp/main examples/ward.json --run mar-a   # just what one pay run pays, with or without --json
 
 The report ([examples/ward.txt](examples/ward.txt)) begins:
 
@@ -26,6 +27,7 @@ The file `-` is standard input. It exits with 1 if the input is refused, and say
 
 Build an `Input` ([src/input.stet](src/input.stet)), or read one from JSON. `calculate` returns a
 `Statement` ([src/statement.stet](src/statement.stet)), or fails with `input.Invalid`.
+`calculate_run(given, id)` does the same for one pay run.
 
 ```stet
 import /src/change_pay
@@ -54,14 +56,18 @@ pub fn print_payments(source: Str) {
 | `agreement.rest`? | The `minimum` rest between shifts, and the `percent` for cutting into it |
 | `agreement.night`? | Night runs `from` one time `to` another, and carries `percent` |
 | `agreement.guarantee`? | Pay periods of `period_days`, one of which begins on `period_start`, and the `percent` for a shortfall |
-| `staff` | Each person's `id`, `hourly_rate` and `guaranteed_hours`? for a period |
+| `staff` | Each person's `id`, `hourly_rate`, `guaranteed_hours`? for a period and `rate_changes`? |
+| `staff[].rate_changes`? | In order, each new `hourly_rate`, and the date that it applies `from` |
 | `versions` | In order, each one's `id`, when it was `published`, its `shifts` and its `requests`? |
+| `pay_runs`? | In order, each run's `id` and its `cutoff`, which is a time on a whole minute |
 
 - **Each version lists the whole roster, including past shifts.** A shift that's left out is canceled.
 - A request says who asked (`by`, with staff ids or `employer`) for its `shifts` to be removed or
   added. For a move or a swap, list the old shifts and the new ones. Other edits are the employer's.
 - A time is local, as in `2027-03-01T07:00`, or has an offset. A length is like `30m`, `37.5h` or `14d`.
-- A percentage is of the person's hourly rate, and is on top of ordinary pay.
+- A percentage is of the person's hourly rate, and is on top of ordinary pay. A minute is priced at
+  the rate in force at that minute, and a rate changes at the start of a day on the hospital's clocks.
+  A payment is split at each change.
 
 ## How pay is worked out
 
@@ -84,11 +90,30 @@ pub fn print_payments(source: Str) {
 | `lost_night` | Night minutes that the edit took away, less those that it gave |
 | `guarantee` | Lost minutes that take a pay period below the guaranteed hours |
 
+## Pay runs
+
+A run pays what's due by its cutoff, less what was due by the previous run's.
+
+- **What's due.** Only versions published at or before the cutoff count. An edit is *held* if its
+  correction window ends after the cutoff, and so is any edit of the same person's that has a held edit
+  in its window. Pay is worked out without the held edits, and only minutes before the cutoff are due.
+- **Top-ups.** A minute that has since earned a higher percentage gets the difference, which reads
+  `8h at 50% less 15%`. A payment is split by the percentage already paid, in order of first minute.
+- **Rounding.** A person's total is all that's due, rounded once, half up, less the same for the
+  previous run.
+- **What's shown.** A run lists the edits that its payments name and those that are held, under their
+  usual numbers. Its JSON has everyone, and adds `run` and `cutoff`, and each payment's `hourly_rate`
+  and `percent_paid`.
+- The whole input is checked, whichever run is asked for. An unknown id is refused at `pay_runs`.
+
+Nothing is stored between runs, so **a raise or a version that's backdated into a closed run changes that
+run, and no later run pays the difference.**
+
 [NOTES.md](NOTES.md) has the finer points, and the questions that the spec leaves open.
 
 ## What's proved, and what's tested
 
-**Proved of every statement that the library returns,** against the input that it was given. The
+**Proved of every whole statement that the library returns,** against the input that it was given. The
 terms are in [src/promises.stet](src/promises.stet).
 - Everyone in the staff list is in it, in order.
 - No shift in any version is longer than `longest_shift`, in real elapsed time.
@@ -103,10 +128,30 @@ terms are in [src/promises.stet](src/promises.stet).
 - No minute is paid twice, and each is paid at the highest of the premiums that were found for it.
 - The notice that a payment states is in a band, and its percentage is one that the agreement gives for
   its premium at that notice.
-- A payment's `minutes` is the length of its `times`, and its amount is less than a cent from those
-  minutes at its percentage of the person's rate.
+- A payment's `minutes` is the length of its `times`, and one rate is in force for all of them. Its
+  amount is less than a cent from those minutes at its percentage of that rate.
 - A person's total is the sum of their payments, and is the exact total rounded once, half up. The
   grand total is the sum of those.
+
+**Proved of every pay run:**
+- It has the id and cutoff that were asked for, and everyone in the staff list, in order. As in the
+  statement, no shift is too long, each listed edit is a true one, each percentage is the agreement's,
+  no minute is in two payments, and the totals are sums.
+- Each paid minute is before the cutoff, and was changed by an edit that its payment names. Each edit
+  that a payment names is listed, wasn't asked for by the person, and had its window closed by the cutoff.
+- No amount is negative, and a top-up's percentage is higher than the one already paid.
+- A payment's `hourly_rate` is in force for all of its minutes, and its amount is less than a cent from
+  those minutes at that rate, for its `percent` less its `percent_paid`.
+- It pays just the minutes that are due more than they were by the previous cutoff, and `percent_paid` is
+  what they were due then. Here, what's due is what the code found: each minute before the cutoff, at the
+  highest premium that was found for it without the held edits.
+
+**Checked on every run:** a person's exact payments come to all that's due, less all that was due before.
+The program stops rather than print a run where they don't. Given that, their total is proved to be the
+difference between those two, each rounded once, half up.
+
+**Proved of the step that holds edits:** no edit that's held or published after the cutoff is in the window
+of one that's paid. An edit is only held if its window is still open, or has a held edit in it.
 
 **Proved of the correction step alone:** a minute is only erased together with its opposite in another
 edit within the window, one for one. Afterward, no edit that the person didn't ask for still changes
@@ -120,7 +165,7 @@ still has a changed minute, and to the start of the change's old or new shift, o
 minute. Which edits are joined, and which of those moments it runs to, are only tested.
 
 **Where the proofs stop.** They run from an `Input` to a `Statement`, and say nothing of an input that's
-refused. They share the code that loads a time zone and turns a local time into a moment, so they don't
+refused. They share the code that loads a time zone and turns a local time or a date into a moment, so they don't
 check it. They count notice to the minute itself, so the better band that a shift's later minutes get
 from its start is only tested. They would allow a changed minute to be paid at too high a premium of the
 agreement's, or with too little notice because the wrong edits were joined.
@@ -139,9 +184,15 @@ agreement's, or with too little notice because the wrong edits were joined.
 - Without the model, which follows the same rules as the code: that the guarantee makes up just the
   deepest fall in the published hours, that a swapped shift is as safe as a posted one, that a corrected
   move is paid as if it had been right, and that a run of moves earns no other premium.
+- That a closed run doesn't change when later versions, runs or raises are added, that no minute's pay
+  falls from one run to the next, and that the runs add up to the statement. These are tried on the
+  generated histories, with raises and with cutoffs at the edges of windows. Each run is also compared
+  with a model that works from whole statements, which covers the order of its payments and which edits
+  it lists.
 - Each edit's kind and outcome, reading JSON and local times, accepting good input and refusing bad,
   and both kinds of output.
 
 Arithmetic and indexes are checked at run time.
 
-A roster of 1,000 nurses in 43 versions (900,000 shifts, 72 MB) takes about a second and 270 MB.
+A roster of 1,000 nurses in 43 versions (900,000 shifts, 72 MB) takes about a second and 270 MB. The last
+of 26 runs takes up to twice as long as the statement.
