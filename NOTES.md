@@ -2,14 +2,16 @@
 
 ## Open questions about the spec
 
-The owner has decided questions 1 to 12, which are under "Other rules".
+The owner has decided questions 1 to 13, which are under "Other rules".
 
-13. **Should a raise that's entered late be back-paid by the next run?** Taken as no, since a run pays
-    what's due less what was due before, and both are priced from the same input. If a raise from
-    March 1 is entered after the run of March 8 was paid, that run then prints more, and no later run
-    pays the difference. A clerk has to print it again and subtract. The same goes for a version that's
-    entered late, with a `published` time at or before a closed cutoff. The alternative is for the input
-    to say when each raise was entered, or what each run paid.
+14. **What should happen when a rate that's entered late lowers pay that a run has already paid?** Say
+    that a run paid 8h at 50% of 40.00, and a rate of 38.00 is then entered for that day. What's due less
+    what was due is -8.00, which breaks rule 11, and leaving it out breaks rule 12. Taken as: the first
+    run that knows of the change is refused, naming it, and so is every later run. That's so even if the
+    person's other pay would cover it, and **it holds up everyone's run** until payroll moves the change's
+    `from` past the minutes that were paid. Closed runs and the whole statement still print. The
+    alternatives are to let a run take money back, or to let the nurse keep it and have the whole statement
+    show those minutes at the old rate.
 
 ## Rules that must always hold
 
@@ -24,7 +26,8 @@ The owner has decided questions 1 to 12, which are under "Other rules".
 8. A correction that only takes back part of a change, in time, never shortens the notice of the rest.
 9. No statement is ever made from a roster with a shift that's longer than the agreement's longest.
 10. A closed run never changes when versions published after its cutoff, later runs, or rate changes
-    that begin after it are added.
+    that begin after it are added. Nor does a rate change that was entered after its cutoff change it,
+    whatever date it applies from.
 11. No run takes money back, or pays again what an earlier run paid.
 12. Once nothing is held or still to come, my runs add up to my whole statement, to the cent.
 
@@ -68,6 +71,10 @@ Questions that the owner has decided
     to 03-07 at 06:50 the day before, to 15-19 at 07:15, and canceled at 07:40. Only the first edit has
     minutes left, so the notice is 24h10m, and at 60.00 an hour the pay falls from 180.00 to 72.00 after
     the first window has closed. A pay run holds all three edits until the last window has closed.
+13. **A rate that's entered late is back-paid, but a version isn't.** A run only knows the rate changes
+    that were `entered` at or before its cutoff, or have no such time. The first run that knows of one
+    settles the minutes that earlier runs paid at the old rate. A version that's entered late, with a
+    `published` time at or before a closed cutoff, changes that run, and no later run pays the difference.
 
 Edits
 - A shift is a person, a start and an end. Wards and roles aren't compared.
@@ -122,6 +129,10 @@ Raises
 - A rate change splits a payment even if it repeats the rate. The whole statement's JSON doesn't name
   the rates.
 - If the clocks skip or repeat midnight, a day starts at its first moment.
+- `entered` needn't be a whole minute, and may be before `from`.
+- A late change that repeats the rate settles nothing, so a top-up of its minutes names no rates.
+- A late, lower rate is accepted where no minute's pay falls: if its minutes haven't been paid, or have
+  since earned a percentage that makes up for it. If that's exact, they're listed for 0.00.
 
 Pay runs
 - An edit whose window ends exactly at the cutoff isn't held. A minute that starts at the cutoff is
