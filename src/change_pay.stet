@@ -95,7 +95,7 @@ pub fn calculate(given: Input) -> Statement fails Invalid {
 
   time_zone = input.load_zone(given.agreement.time_zone)
   history = rosters.read_all(given, time_zone)
-  rates.check_order(given.staff)
+  rates.check_changes(given.staff, time_zone)
   _ = cutoffs.read_all(given.pay_runs, time_zone)
   var people = List<Compensation>(), total: Money = 0
   for at in 0..given.staff.size {

@@ -54,11 +54,15 @@ pub data Person {
   id: Text,
   hourly_rate: Rate,
   guaranteed_hours: Length = Length { minutes: 0 },  // For each pay period.
-  rate_changes: List<RateChange> = [],  // In order. `hourly_rate` applies until the first.
+  rate_changes: List<RateChange> = [],  // In order of `from`. `hourly_rate` applies until then.
 }
 
 // A rate that applies from the start of a day on the hospital's clocks.
-pub data RateChange { from: time.Date, hourly_rate: Rate }
+pub data RateChange {
+  from: time.Date,
+  hourly_rate: Rate,
+  entered: Time? = none,  // When payroll learned of it. Without this, it has always been known.
+}
 
 // A whole roster as it was published, and who asked for its edits.
 pub data Version { id: Text, published: Time, shifts: List<Shift>, requests: List<Request> = [] }

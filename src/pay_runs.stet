@@ -58,7 +58,7 @@ pub fn calculate_run(given: Input, id: Str) -> Statement fails Invalid {
 
   time_zone = input.load_zone(given.agreement.time_zone)
   history = rosters.read_all(given, time_zone)
-  rates.check_order(given.staff)
+  rates.check_changes(given.staff, time_zone)
   ends = cutoffs.read_all(given.pay_runs, time_zone)
   position = given.pay_runs.find_where(run => run.id == id)
     else fail Invalid { place: "pay_runs", problem: :unknown_run }

@@ -1,7 +1,7 @@
 // Pay runs on small rosters. runs.tests has the generated ones.
 import ./change_pay { calculate_run }
 import ./input { Input, Invalid, PayRun, Version }
-import ./samples { asked, at, in_runs, posted, raise, sample, version }
+import ./samples { asked, at, in_runs, late, posted, raise, sample, version }
 
 // Lists a run's payments, as in "ann #1 canceled 8h 240.00".
 fn paid_in(given: Input, id: Str) -> Text { samples.payments_in(calculate_run(given, id)) }
@@ -82,6 +82,8 @@ test "what comes after a run is checked too" {
   var given = in_runs([posted(day)])
   given.pay_runs.push(PayRun { id: "b", cutoff: at("31 00:00") })
   expect calculate_run(given, "a") fails Invalid { place: "pay_runs[3].id", .. }
+  given.staff[1].rate_changes = [late("30", 61, "14 02:30")]
+  expect calculate_run(given, "a") fails Invalid { place: "staff[1].rate_changes[0].entered", .. }
   given.staff[1].rate_changes = [raise("30", 61), raise("29", 62)]
   expect calculate_run(given, "a") fails Invalid { place: "staff[1].rate_changes[1].from", .. }
   given.versions.push(version("30 12:00", "cy 31 07:00-15:00"))

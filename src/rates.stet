@@ -21,11 +21,15 @@ pub spec fn Rates.fit(self, piece: Piece) -> Bool {
   }
 }
 
-pub fn check_order(staff: [Person]) {
+pub fn check_changes(staff: [Person], time_zone: zone.Zone) {
   for at, person in staff {
-    for next in 1..person.rate_changes.size {
-      if person.rate_changes[next].from <= person.rate_changes[next - 1].from {
-        fail Invalid { place: "staff[{at}].rate_changes[{next}].from", problem: :not_later }
+    for index, change in person.rate_changes {
+      if index > 0 and change.from <= person.rate_changes[index - 1].from {
+        fail Invalid { place: "staff[{at}].rate_changes[{index}].from", problem: :not_later }
+      }
+
+      if change.entered is some(written) and written.moment_in(time_zone) is none {
+        fail Invalid { place: "staff[{at}].rate_changes[{index}].entered", problem: :unclear_time }
       }
     }
   }

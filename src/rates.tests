@@ -1,7 +1,7 @@
 import ./change_pay
 import ./histories { Nurse, Script }
 import ./input { Input, RateChange }
-import ./samples { pay, posted, raise, sample, version }
+import ./samples { late, pay, posted, raise, sample, version }
 
 // Ann's shift is canceled at noon on the 7th.
 fn canceled(shift: Str, changes: [RateChange]) -> Input {
@@ -44,6 +44,23 @@ test "a change that isn't later than the one before is refused" {
     place: "staff[0].rate_changes[2].from",
     problem: :not_later,
   }
+}
+
+test "the whole statement uses every change, in whatever order they were entered" {
+  changes = [late("07", 66, "31 09:00"), late("08", 30, "02 09:00:30")]
+  expect pay(canceled("07 23:00-07:00", changes))
+    == "ann #1 canceled 1h 33.00, ann #1 canceled 7h 105.00"
+}
+
+test "a change that's entered at an unclear time is refused, unless it has an offset" {
+  unclear = canceled("08 07:00-15:00", [raise("02", 61), late("08", 66, "14 02:30")])
+  expect change_pay.calculate(unclear) fails Invalid {
+    place: "staff[0].rate_changes[1].entered",
+    problem: :unclear_time,
+  }
+
+  expect pay(canceled("08 07:00-15:00", [late("08", 66, "14 02:30-05:00")]))
+    == "ann #1 canceled 8h 264.00"
 }
 
 test "raises only split each payment where it stands, in order of time" (

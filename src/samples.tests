@@ -44,6 +44,11 @@ pub fn raise(day: Str, hourly_rate: Rate) -> RateChange {
   }
 }
 
+// A rate change that payroll learned of at a time such as "10 09:00".
+pub fn late(day: Str, hourly_rate: Rate, entered: Str) -> RateChange {
+  RateChange { ..raise(day, hourly_rate), entered: at(entered) }
+}
+
 // At 60 an hour, a payment's amount is its minutes times its percentage.
 pub fn sample(versions: [Version]) -> Input {
   Input {
