@@ -77,9 +77,20 @@ pub fn keep_highest(earned: [Award]) -> List<Award> {
 }
 
 // As much of an award as goes in one payment. It's all at one rate, and in a pay run, earlier runs
-// have paid the same percentage for all of it.
-pub data Piece { award: Award, hourly_rate: Rate, percent_paid: Percent? = none }
-  where (percent_paid else 0) <= award.percent
+// have paid the same for all of it.
+pub data Piece {
+  award: Award,
+  hourly_rate: Rate,
+  percent_paid: Percent? = none,
+  rate_paid: Rate? = none,  // Only if that was a percentage of some other rate.
+}
+  where hourly_pay(percent_paid else 0, rate_paid else hourly_rate)
+    <= hourly_pay(award.percent, hourly_rate)
+
+// What an hour earns, in millionths of a cent.
+pub fn hourly_pay(percent: Percent, hourly_rate: Rate) -> i128 {
+  i128(percent.units) * hourly_rate.units
+}
 
 pub fn Piece.of(award: Award, minutes: MinuteSet, hourly_rate: Rate) -> Piece {
   Piece { award: Award { ..award, minutes }, hourly_rate }
@@ -101,8 +112,8 @@ pub spec fn are_apart(pieces: [Piece]) -> Bool {
 const parts_per_cent = 100 * 10_000 * 60
 
 pub spec fn Piece.worth(self) -> Int {
-  (@award.percent.units - (@percent_paid?.units else 0)) * length_of(@award.minutes.spans)
-    * @hourly_rate.units
+  paid = (@percent_paid?.units else 0) * (@rate_paid else @hourly_rate).units
+  (@award.percent.units * @hourly_rate.units - paid) * length_of(@award.minutes.spans)
 }
 
 pub spec fn worth_of(pieces: [Piece]) -> Int { pieces.sum(piece => piece.worth()) }
@@ -118,8 +129,13 @@ pub spec fn is_within_a_cent(cents: Int, worth: Int) -> Bool {
 fn Piece.exact_amount(self) -> i128? {
   claim if result is some(exact) { exact == @worth() and exact >= 0 }
 
-  percent = @award.percent.units - (@percent_paid?.units else 0)
-  i128(try percent.checked_mul(@award.minutes.count())) * @hourly_rate.units
+  minutes = @award.minutes.count()
+  due = try exact_pay(minutes, @award.percent, @hourly_rate)
+  due - try exact_pay(minutes, @percent_paid else 0, @rate_paid else @hourly_rate)
+}
+
+fn exact_pay(minutes: Int, percent: Percent, hourly_rate: Rate) -> i128? {
+  i128(try percent.units.checked_mul(minutes)) * hourly_rate.units
 }
 
 pub fn exact_total(pieces: [Piece]) -> i128? {

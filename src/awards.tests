@@ -35,6 +35,12 @@ test "a top-up is priced at the difference, and rounding carries on from what wa
   expect price([hour], exact_total([hour]) else panic("it's small")) == [10.62]
 }
 
+test "back pay is priced at what's due now, less what was paid at the old rate" {
+  expect price([Piece { ..piece(50, 60, 42), percent_paid: 50, rate_paid: 40 }]) == [1.00]
+  expect price([Piece { ..piece(50, 60, 42), percent_paid: 15, rate_paid: 40 }]) == [15.00]
+  expect price([Piece { ..piece(50, 60, 12), percent_paid: 15, rate_paid: 40 }]) == [0.00]
+}
+
 test "a total that's too large isn't worked out" {
   expect price([piece(90_000_000_000_000_000, 2, 1)]) is none
   expect price([piece(1_000_000, 60, 900_000_000_000_000)]) is none

@@ -267,6 +267,7 @@ fn pieces_of(earned: [Award], in_force: Rates) -> List<Piece> {
 spec fn describes(payment: Payment, piece: Piece, unrequested: [Change]) -> Bool {
   is_for(payment, piece.award, unrequested)
     and payment.percent_paid == piece.percent_paid
+    and payment.rate_paid == piece.rate_paid
     and (piece.percent_paid is none or payment.hourly_rate == piece.hourly_rate)
     and payment.minutes == minutes.length_of(piece.award.minutes.spans)
     and promises.counts_its_times(payment)
@@ -280,7 +281,7 @@ fn itemize(pieces: [Piece], amounts: [Money], unrequested: [Change]) -> List<Pay
   }
 
   List.filled_by(pieces.size, at => {
-    Piece { award, hourly_rate, percent_paid } = pieces[at]
+    Piece { award, hourly_rate, percent_paid, rate_paid } = pieces[at]
     change = unrequested[award.change]
     Payment {
       edits: change.edits.map(index => index + 1),
@@ -289,6 +290,7 @@ fn itemize(pieces: [Piece], amounts: [Money], unrequested: [Change]) -> List<Pay
       percent: award.percent,
       percent_paid,
       hourly_rate: if percent_paid is none { none } else { hourly_rate },
+      rate_paid,
       minutes: award.minutes.count(),
       times: award.minutes.spans.map(interval_of),
       amount: amounts[at],

@@ -3,7 +3,7 @@ import printf
 import unicode
 import zone
 import ./clock_times { Length }
-import ./input { Percent }
+import ./input { Percent, Rate }
 import ./statement { Compensation, Edit, Interval, Payment, Statement }
 
 // Leaves out the people who have no edits to list.
@@ -55,21 +55,31 @@ fn payment_row(payment: Payment, time_zone: zone.Zone) -> List<Text> {
     "no"
   }
 
-  less = if payment.percent_paid is some(paid) and paid > 0 {
-    " less {percentage(paid)}"
-  } else {
-    ""
-  }
-
   [
     "for {numbers}",
     "{payment.amount}",
     payment.premium.name.replace("_", " "),
-    "{Length { minutes: payment.minutes }} at {percentage(payment.percent)}{less}",
+    "{Length { minutes: payment.minutes }} at {pricing(payment)}",
     "{notice} notice",
     payment.times.map(part => times(part, time_zone)).join(", "),
   ]
 }
+
+// Names the rates only where a payment settles minutes that were paid at another.
+fn pricing(payment: Payment) -> Text {
+  due = percentage(payment.percent)
+  paid = payment.percent_paid else 0
+  if payment.hourly_rate is some(rate) and payment.rate_paid is some(rate_paid) {
+    "{due} of {rate_text(rate)} less {percentage(paid)} of {rate_text(rate_paid)}"
+  } else if paid > 0 {
+    "{due} less {percentage(paid)}"
+  } else {
+    due
+  }
+}
+
+// A rate has four decimals, and the last two are only shown if they're needed.
+fn rate_text(rate: Rate) -> Text { rate.text().trim_suffix("0").trim_suffix("0") }
 
 fn percentage(percent: Percent) -> Text { "{percent.text().without_trailing_zeros()}%" }
 

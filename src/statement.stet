@@ -47,6 +47,7 @@ pub data Payment {
   percent: Percent,
   percent_paid: Percent? = none,  // By earlier runs. Only a run has this and `hourly_rate`.
   hourly_rate: Rate? = none,
+  rate_paid: Rate? = none,  // Only if earlier runs paid for these minutes at another rate.
   minutes: Int,
   times: List<Interval>,
   amount: Money,
