@@ -108,5 +108,6 @@ pub table Problem | message: Str {
   not_later       | "this has to be later than the one before it"
   not_an_edit     | "this version didn't remove or add this shift"
   unknown_run     | "there's no run with this id"
+  takes_back      | "this lowers pay that an earlier run has paid, and no run takes money back"
   too_large       | "the pay is too large to work out"
 }

@@ -89,7 +89,7 @@ fn pay_in_run(
   at: Size,
   previous: Int?,
   end: Int,
-) -> Compensation? {
+) -> Compensation? fails Invalid {
   proved require rosters.are_in_order(history)
   proved require at < given.staff.size
     and rosters.match_versions(history, given.versions, at, View {
@@ -97,11 +97,12 @@ fn pay_in_run(
       time_zone,
     })
 
-  claim if result is some(owed) and moment_of(end) returns cutoff {
+  claim if succeeds and result is some(owed) and moment_of(end) returns cutoff {
     promises.is_sound_run(owed, given.staff[at], given, cutoff, time_zone)
   }
 
-  claim if result is some(owed)
+  claim if succeeds
+      and result is some(owed)
       and Account.of(given, time_zone, history, at) returns own
       and own.due_by(end) returns now
       and own.paid_by(previous) returns before {
@@ -111,7 +112,7 @@ fn pay_in_run(
   account = Account.of(given, time_zone, history, at)
   due = account.due_by(end)
   paid = account.paid_by(previous)
-  pieces = top_ups.unpaid(due.pieces, paid)
+  pieces = account.unpaid(due.pieces, paid, previous, end)
   amounts = try price_rest(pieces, due.pieces, paid)
   payments = itemize(pieces, amounts, due.found.unrequested)
   Standing { settled, published } = due.standing
@@ -138,9 +139,10 @@ fn pay_in_run(
 // What a person's pay is worked out from, at any cutoff.
 type Account {
   person: read Person,
+  position: Size,  // In the staff list.
   agreement: read Agreement,
   time_zone: read zone.Zone,
-  in_force: Rates,
+  in_force: Rates,    // With every change, whenever it was entered.
   posted: MinuteSet,  // Their minutes in the first version.
   edits: List<Edit>,  // As they were published.
 }
@@ -165,6 +167,7 @@ fn Account.of(given: Input, time_zone: zone.Zone, history: [Roster], at: Size) -
   person = given.staff[at]
   Account {
     person,
+    position: at,
     agreement: given.agreement,
     time_zone,
     in_force: Rates.of(person, time_zone),
@@ -215,14 +218,30 @@ fn Account.due_by(self, end: Int) -> Due {
   standing = holds.at_cutoff(@edits, moment_of(end), @agreement.correction_window.duration())
   found = findings.of_edits(@edits[..standing.settled], @person, @posted, @agreement, @time_zone)
   so_far = found.earned.map(award => Award { ..award, minutes: award.minutes.before(end) })
-  Due { standing, found, pieces: pieces_of(so_far, @in_force) }
+  Due { standing, found, pieces: pieces_of(so_far, @rates_by(end)) }
 }
+
+fn Account.rates_by(self, end: Int) -> Rates { @in_force.known_by(moment_of(end)) }
 
 // Returns what the runs up to a cutoff have paid, which is nothing if there haven't been any.
 fn Account.paid_by(self, end: Int?) -> List<Piece> {
   claim if end is some(minute) { result == @due_by(minute).pieces } else { result.is_empty() }
 
   @due_by(end else return []).pieces
+}
+
+// Returns what's left of what's `due` by `end`, once the runs up to `previous` have `paid` some.
+fn Account.unpaid(self, due: [Piece], paid: [Piece], previous: Int?, end: Int) -> List<Piece>
+    fails Invalid {
+  proved require awards.are_apart(due)
+
+  // The first run has nothing `paid`, so it doesn't use these rates.
+  paid_at = @rates_by(previous else end)
+  top_ups.unpaid(due, paid, paid_at) catch overpaid {
+    change = @in_force.find_change(overpaid.minute, moment_of(end))
+      else panic("only a change of rate can lower a minute's pay")
+    fail Invalid { place: "staff[{@position}].rate_changes[{change}]", problem: :takes_back }
+  }
 }
 
 // Prices the pieces that are left of what's `due` once some has been `paid`.
@@ -238,7 +257,7 @@ fn price_rest(left: [Piece], due: [Piece], paid: [Piece]) -> List<Money>? {
 
   already = try awards.exact_total(paid)
 
-  // An edit that's paid is out of reach of every later one, so no minute's pay can have fallen.
+  // An edit that's paid is out of reach of every later one, so no percentage can have fallen.
   if try awards.exact_total(left) != try awards.exact_total(due) - already {
     panic("what's due only grows")
   }

@@ -1,6 +1,6 @@
 // Pay runs on small rosters. runs.tests has the generated ones.
 import ./change_pay { calculate_run }
-import ./input { Input, Invalid, PayRun, Version }
+import ./input { Input, Invalid, PayRun, Rate, RateChange, Version }
 import ./samples { asked, at, in_runs, late, posted, raise, sample, version }
 
 // Lists a run's payments, as in "ann #1 canceled 8h 240.00".
@@ -98,4 +98,56 @@ test "a run is refused if what's due by its own cutoff is too large" {
     place: "staff[0]",
     problem: :too_large,
   }
+}
+
+// Ann's shifts are canceled at noon on the 7th, and she has these rate changes.
+fn canceled(listed: Str, changes: [RateChange]) -> Input {
+  var given = in_runs([posted(listed), version("07 12:00", "")])
+  given.staff[0].rate_changes = copy changes
+  given
+}
+
+test "the first run that knows of a raise settles what earlier runs paid, and no other does" {
+  given = canceled(night, [late("01", 66, each("08 00:00:01", "15 00:00"))])
+  expect paid_in(given, "a") == "ann #1 canceled 1h 30.00"
+  expect paid_in(given, "b") == "ann #1 canceled 1h 3.00, ann #1 canceled 7h 231.00"
+  expect calculate_run(given, "b").people[0].payments.map(payment => payment.rate_paid)
+    == [60.0000, none]
+  expect (paid_in(given, "c"), shown_in(given, "c")) == ("", "")
+}
+
+test "a change that's entered later doesn't split a run, or replace one that begins after it" {
+  given = canceled("ann 05 23:00-07:00", [late("01", 63, "20 09:00"), late("06", 66, "10 09:00")])
+  expect paid_in(given, "a") == "ann #1 canceled 8h 240.00"
+  expect paid_in(given, "b") == "ann #1 canceled 7h 21.00"
+  expect paid_in(given, "c") == "ann #1 canceled 1h 1.50"
+}
+
+test "a late change that repeats the rate lists nothing again" {
+  expect paid_in(canceled(day, [late("01", 60, "10 09:00")]), "b") == ""
+}
+
+test "a late cut refuses the run that would take pay back, but not one that's closed" {
+  given = canceled(day, [raise("01", 66), late("02", 63, "10 09:00"), late("03", 70, "30 09:00")])
+  expect paid_in(given, "a") == "ann #1 canceled 8h 264.00"
+  expect calculate_run(given, "b") fails Invalid {
+    place: "staff[0].rate_changes[1]",
+    problem: :takes_back,
+  }
+}
+
+test "a late cut is refused even if the run's other pay would cover it" {
+  expect calculate_run(canceled(night, [late("01", 59.9999, "10 09:00")]), "b") fails Invalid {
+    place: "staff[0].rate_changes[0]",
+    problem: :takes_back,
+  }
+}
+
+test "a late cut is accepted where no minute's pay falls" {
+  expect paid_in(canceled(night, [late("08", 30, "10 09:00")]), "b") == "ann #1 canceled 7h 105.00"
+  var given = in_runs([posted(day), version("05 12:00", ""), version("09 12:00", day)])
+  (rate, amount): (Rate, Str) = each((30, "24.00"), (22.5, "0.00"))
+  given.staff[0].rate_changes = [late("01", rate, "10 09:00")]
+  expect paid_in(given, "a") == "ann #1 canceled 8h 72.00"
+  expect paid_in(given, "b") == "ann #2 added 8h {amount}"
 }

@@ -7,8 +7,10 @@ import ./promises
 // One person's rates. `first` applies until the first of the changes.
 pub data Rates { first: Rate, changes: List<Step> }
 
-// A rate, and the first minute that it applies to.
-pub data Step { start: Int, hourly_rate: Rate }
+// A rate, the first minute that it applies to, and when payroll learned of it.
+pub data Step { start: Int, hourly_rate: Rate, entered: Moment? }
+
+fn Step.is_known_by(self, cutoff: Moment) -> Bool { (@entered else return true) <= cutoff }
 
 pub spec fn Rates.at(self, minute: Int) -> Rate {
   @changes.last_where(step => step.start <= minute)?.hourly_rate else @first
@@ -43,9 +45,20 @@ pub fn Rates.of(person: Person, time_zone: zone.Zone) -> Rates {
   changes = person.rate_changes.map(change => Step {
     start: first_minute(time_zone.start_of_day(change.from)),
     hourly_rate: change.hourly_rate,
+    entered: change.entered.map(written => written.moment_in(time_zone) else panic("it's checked")),
   })
 
   Rates { first: person.hourly_rate, changes }
+}
+
+// Leaves out the changes that were entered after a cutoff.
+pub fn Rates.known_by(self, cutoff: Moment) -> Rates {
+  Rates { first: @first, changes: @changes.filter(step => step.is_known_by(cutoff)) }
+}
+
+// Returns the position of the change that sets a minute's rate, among those known by a cutoff.
+pub fn Rates.find_change(self, minute: Int, cutoff: Moment) -> Int? {
+  @changes.find_last_where(step => step.is_known_by(cutoff) and step.start <= minute)
 }
 
 // Returns the first minute that starts at or after a moment.

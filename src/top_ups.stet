@@ -1,7 +1,11 @@
 // Takes what earlier runs paid out of what's due now.
-import ./awards { Piece }
+import ./awards { Award, Piece, hourly_pay }
 import ./input { Percent }
 import ./minutes { MinuteSet, Span, covers }
+import ./rates { Rates }
+
+// Says that a minute has been paid more than it's now due.
+pub data Overpaid { minute: Int }
 
 // Minutes that were paid at one percentage.
 data Level { percent: Percent, minutes: MinuteSet }
@@ -41,17 +45,19 @@ pub spec fn is_covered(due: Piece, parts: [Piece], paid: [Piece]) -> Bool {
   }
 }
 
-// Returns the minutes that are due a higher percentage than they've been paid. Each piece is split
-// by the percentage already paid, and its parts go in order of their first minute.
-pub fn unpaid(due: [Piece], paid: [Piece]) -> List<Piece> {
+// Returns the minutes that are due a higher percentage than they've been paid, or another rate than
+// the one in `paid_at`. Each piece is split by what was already paid, and its parts go in order of
+// their first minute.
+pub fn unpaid(due: [Piece], paid: [Piece], paid_at: Rates) -> List<Piece> fails Overpaid {
   proved require awards.are_apart(due)
 
-  claim awards.are_apart(result)
-  claim every part in result {
-    any piece in due { tops_up(part, piece, paid) }
+  claim if succeeds {
+    awards.are_apart(result)
+      and (every part in result {
+        any piece in due { tops_up(part, piece, paid) }
+      })
+      and every piece in due { is_covered(piece, result, paid) }
   }
-
-  claim every piece in due { is_covered(piece, result, paid) }
 
   levels = levels_of(paid)
   var parts = List<Piece>()
@@ -60,7 +66,7 @@ pub fn unpaid(due: [Piece], paid: [Piece]) -> List<Piece> {
       any done in 0..at { tops_up(part, due[done], paid) }
     }
 
-    parts.append(split(piece, levels))
+    parts.append(split(piece, levels, paid_at))
   }
 
   parts
@@ -138,11 +144,13 @@ spec fn is_accounted_for(minute: Int, due: Piece, parts: [Piece], levels: [Level
   }
 }
 
-fn split(due: Piece, levels: [Level]) -> List<Piece> {
-  claim awards.are_apart(result)
-  claim every part in result { is_split_from(part, due, levels) }
-  claim every minute: Int {
-    if due.has(minute) { is_accounted_for(minute, due, result, levels) }
+fn split(due: Piece, levels: [Level], paid_at: Rates) -> List<Piece> fails Overpaid {
+  claim if succeeds {
+    awards.are_apart(result)
+      and (every part in result { is_split_from(part, due, levels) })
+      and every minute: Int {
+        if due.has(minute) { is_accounted_for(minute, due, result, levels) }
+      }
   }
 
   var parts = List<Piece>(), left = due.award.minutes
@@ -160,15 +168,31 @@ fn split(due: Piece, levels: [Level]) -> List<Piece> {
 
     minutes = left.intersection(level.minutes)
     left = left.without(level.minutes)
-    if level.percent < due.award.percent and not minutes.is_empty() {
-      parts.push(part_of(due, minutes, level.percent))
+    if level.percent <= due.award.percent {
+      parts.append(top_up(Piece.of(due.award, minutes, due.hourly_rate), level.percent, paid_at))
     }
   }
 
-  if not left.is_empty() { parts.push(part_of(due, left, 0)) }
+  if not left.is_empty() {
+    parts.push(Piece { ..Piece.of(due.award, left, due.hourly_rate), percent_paid: 0 })
+  }
+
   parts.sorted_by(part => part.award.minutes.spans[0].start)
 }
 
-fn part_of(due: Piece, minutes: MinuteSet, percent_paid: Percent) -> Piece {
-  Piece { ..Piece.of(due.award, minutes, due.hourly_rate), percent_paid }
+// Returns what's left to pay of a piece whose minutes have all been paid one percentage.
+fn top_up(due: Piece, percent_paid: Percent, paid_at: Rates) -> List<Piece> fails Overpaid {
+  var parts = List<Piece>()
+  for Piece { award, hourly_rate: old_rate, .. } in paid_at.split(due.award) {
+    if hourly_pay(percent_paid, old_rate) > hourly_pay(award.percent, due.hourly_rate) {
+      fail Overpaid { minute: award.minutes.spans[0].start }
+    }
+
+    rate_paid = if old_rate == due.hourly_rate { none } else { old_rate }
+    if percent_paid < award.percent or rate_paid is not none {
+      parts.push(Piece { award, hourly_rate: due.hourly_rate, percent_paid, rate_paid })
+    }
+  }
+
+  parts
 }

@@ -7,7 +7,7 @@ fn piece(percent: Percent, start: Int, end: Int) -> Piece {
 
 // Lists what's left of an hour that's due at 50%, as in "0-20 less 15.00".
 fn left_after(paid: [Piece]) -> Text {
-  unpaid([piece(50, 0, 60)], paid)
+  unpaid([piece(50, 0, 60)], paid, Rates { first: 60, changes: [] })
     .map(part => {
       times = part.award.minutes.spans.map(span => "{span.start}-{span.end}")
       "{times.join(" ")} less {part.percent_paid else panic("a run says what was paid")}"
