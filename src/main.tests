@@ -214,6 +214,7 @@ test "rate changes that are out of order or negative are refused" with scenarios
   })
 }
 
+// Adds two runs to an input that has none.
 fn with_runs(source: Str) -> Text {
   first = `{"id": "mar-a", "cutoff": "2027-03-08T00:00"}`
   second = `{"id": "mar-b", "cutoff": "2027-03-22T00:00"}`
@@ -366,5 +367,161 @@ test "an unknown run is refused, and so is a bad cutoff, whichever run is asked 
       == refused(1, "pay_runs: there's no run with this id")
     expect run_command(each("- --run mar-a", "-"), input: source.replace("22T00:00", "08T05:00Z"))
       == refused(1, "pay_runs[1].cutoff: this has to be later than the one before it")
+  })
+}
+
+// Adds Ann's rate changes, and the runs "a", "b" and "c".
+fn settled_late(versions: List<input.Version>, changes: [(Str, Str, Str)]) -> Text {
+  listed = changes.map(((from, rate, entered)) => {
+    "\{\"from\": \"2027-{from}\", \"hourly_rate\": {rate}, \"entered\": \"2027-{entered}\"}"
+  })
+
+  runs = `
+    "pay_runs": [
+      {"id": "a", "cutoff": "2027-03-08T00:00"},
+      {"id": "b", "cutoff": "2027-03-22T00:00"},
+      {"id": "c", "cutoff": "2027-04-05T00:00"}
+    ]
+    `
+  with_rate_changes(anns_input(versions), "[{listed.join(", ")}]").replace(`"pay_runs":[]`, runs)
+}
+
+// Ann's day shift on the 3rd is canceled with 19h notice.
+fn one_cancellation(changes: [(Str, Str, Str)]) -> Text {
+  settled_late(
+    [named("v1", "01 00:00", "ann 03 07:00-15:00"), named("v2", "02 12:00", "")],
+    changes,
+  )
+}
+
+test "a late raise and a top-up are in one payment, and the closed run isn't split" with scenarios {
+  night = "ann 03 19:00-07:00"
+  source = settled_late(
+    [named("v1", "01 00:00", night), named("v2", "01 12:00", ""), named("v3", "09 12:00", night)],
+    [("03-04", "41.125", "03-22T00:00")],
+  )
+  with_tool(() => {
+    expect_run(
+      source,
+      "a",
+      """
+        Run a: up to 2027-03-08 00:00
+
+        ann: 72.00
+          #1  v2  cancellation  2027-03-03 19:00-07:00  paid
+          for #1  72.00  canceled  12h at 15%  55h notice  2027-03-03 19:00-07:00
+
+        Total: 72.00
+        """,
+    )
+    expect_run(
+      source,
+      "b",
+      """
+        Run b: up to 2027-03-22 00:00
+
+        ann: 171.94
+          #2  v3  addition  2027-03-03 19:00-07:00  paid
+          for #2   70.00  added  5h at 50% less 15%                     no notice  2027-03-03 19:00-00:00
+          for #2  101.94  added  7h at 50% of 41.125 less 15% of 40.00  no notice  2027-03-04 00:00-07:00
+
+        Total: 171.94
+        """,
+    )
+  })
+
+  expect_report(source, """
+    ann: 243.94
+      #1  v2  cancellation  2027-03-03 19:00-07:00  no further premium
+      #2  v3  addition      2027-03-03 19:00-07:00  paid
+      for #2  100.00  added  5h at 50%  no notice  2027-03-03 19:00-00:00
+      for #2  143.94  added  7h at 50%  no notice  2027-03-04 00:00-07:00
+
+    Total: 243.94
+    """)
+}
+
+test "back pay has its usual place among a run's payments" with scenarios {
+  source = settled_late(
+    [
+      named("v1", "01 00:00", "ann 03 07:00-15:00, ann 10 07:00-15:00"),
+      named("v2", "02 12:00", "ann 10 07:00-15:00"),
+      named("v3", "09 12:00", ""),
+    ],
+    [("03-01", "42", "03-10T09:00")],
+  )
+  with_tool(() => {
+    expect_run(
+      source,
+      "b",
+      """
+        Run b: up to 2027-03-22 00:00
+
+        ann: 176.00
+          #1  v2  cancellation  2027-03-03 07:00-15:00  paid
+          #2  v3  cancellation  2027-03-10 07:00-15:00  paid
+          for #1    8.00  canceled  8h at 50% of 42.00 less 50% of 40.00  19h notice  2027-03-03 07:00-15:00
+          for #2  168.00  canceled  8h at 50%                             19h notice  2027-03-10 07:00-15:00
+
+        Total: 176.00
+        """,
+    )
+  })
+}
+
+test "a second late raise is paid less the first" with scenarios {
+  source = one_cancellation([("03-01", "42", "03-10T09:00"), ("03-02", "43", "03-22T00:01")])
+  with_tool(() => {
+    expect_run(
+      source,
+      "c",
+      """
+        Run c: up to 2027-04-05 00:00
+
+        ann: 4.00
+          #1  v2  cancellation  2027-03-03 07:00-15:00  paid
+          for #1  4.00  canceled  8h at 50% of 43.00 less 50% of 42.00  19h notice  2027-03-03 07:00-15:00
+
+        Total: 4.00
+        """,
+    )
+  })
+}
+
+test "in the JSON, only back pay has rate_paid, after hourly_rate" with scenarios {
+  source = one_cancellation([("03-01", "42", "03-10T09:00")])
+  shift = `{"start":"2027-03-03T12:00:00.000Z","end":"2027-03-03T20:00:00.000Z"}`
+  expected = `{"time_zone":"America/Toronto","run":"b","cutoff":"2027-03-22T04:00:00.000Z",`
+    + `"total":8.00,"people":[{"person":"ann","total":8.00,`
+    + `"edits":[{"number":1,"version":"v2","kind":"cancellation","before":`
+    + shift
+    + `,"requested_by":[],"outcome":"paid"}],`
+    + `"payments":[{"edits":[1],"notice_minutes":1140,"premium":"canceled","percent":50.00,`
+    + `"percent_paid":50.00,"hourly_rate":42.0000,"rate_paid":40.0000,"minutes":480,`
+    + `"times":[`
+    + shift
+    + `],"amount":8.00}]}]}`
+  with_tool(() => {
+    expect run_command("- --run b --json", input: source)
+      == CommandResult { stdout: "{json.pretty(expected)}\n" }
+    other = run_command(each("- --run a --json", "- --json"), input: source).stdout
+    expect other.contains("amount") and not other.contains("rate_paid")
+  })
+}
+
+test "an unclear time of entry is refused, and so is a run that would take pay back"
+    with scenarios {
+  with_tool(() => {
+    expect run_command("-", input: one_cancellation([("03-01", "42", "03-14T02:30")])) == refused(
+      1,
+      "staff[0].rate_changes[0].entered: "
+        + "a clock change skips or repeats this time, so it needs an offset",
+    )
+    expect run_command("- --run b", input: one_cancellation([("03-01", "38", "03-10T09:00")]))
+      == refused(
+        1,
+        "staff[0].rate_changes[0]: "
+          + "this lowers pay that an earlier run has paid, and no run takes money back",
+      )
   })
 }
