@@ -65,7 +65,7 @@ pub fn calculate_run(given: Input, id: Str) -> Statement fails Invalid {
   var people = List<Compensation>(), total: Money = 0
   for at in 0..given.staff.size {
     too_large = Invalid { place: "staff[{at}]", problem: :too_large }
-    owed = pay_in_run(given, time_zone, history, at, ends.get(position - 1), ends[position])
+    owed = pay_in_run(given, time_zone, history, at, ends[..position], ends[position])
       else fail too_large
     total = total.checked_add(owed.total) else fail too_large
     people.push(owed)
@@ -80,14 +80,14 @@ pub fn calculate_run(given: Input, id: Str) -> Statement fails Invalid {
   }
 }
 
-// `previous` is the cutoff of the run before, if there's one. Returns none if the amounts are too
-// large to work out.
+// `earlier` has the cutoffs of the runs before. Returns none if the amounts are too large to work
+// out.
 fn pay_in_run(
   given: Input,
   time_zone: zone.Zone,
   history: [Roster],
   at: Size,
-  previous: Int?,
+  earlier: [Int],
   end: Int,
 ) -> Compensation? fails Invalid {
   proved require rosters.are_in_order(history)
@@ -105,14 +105,15 @@ fn pay_in_run(
       and result is some(owed)
       and Account.of(given, time_zone, history, at) returns own
       and own.due_by(end) returns now
-      and own.paid_by(previous) returns before {
+      and own.paid_by(earlier.last()) returns before {
     pays_the_rest(owed, now.pieces, before)
   }
 
   account = Account.of(given, time_zone, history, at)
+  account.check_runs(earlier)
   due = account.due_by(end)
-  paid = account.paid_by(previous)
-  pieces = account.unpaid(due.pieces, paid, previous, end)
+  paid = account.paid_by(earlier.last())
+  pieces = account.unpaid(due.pieces, paid, earlier.last(), end)
   amounts = try price_rest(pieces, due.pieces, paid)
   payments = itemize(pieces, amounts, due.found.unrequested)
   Standing { settled, published } = due.standing
@@ -218,10 +219,8 @@ fn Account.due_by(self, end: Int) -> Due {
   standing = holds.at_cutoff(@edits, moment_of(end), @agreement.correction_window.duration())
   found = findings.of_edits(@edits[..standing.settled], @person, @posted, @agreement, @time_zone)
   so_far = found.earned.map(award => Award { ..award, minutes: award.minutes.before(end) })
-  Due { standing, found, pieces: pieces_of(so_far, @rates_by(end)) }
+  Due { standing, found, pieces: pieces_of(so_far, @in_force.known_by(end)) }
 }
-
-fn Account.rates_by(self, end: Int) -> Rates { @in_force.known_by(moment_of(end)) }
 
 // Returns what the runs up to a cutoff have paid, which is nothing if there haven't been any.
 fn Account.paid_by(self, end: Int?) -> List<Piece> {
@@ -236,11 +235,24 @@ fn Account.unpaid(self, due: [Piece], paid: [Piece], previous: Int?, end: Int) -
   proved require awards.are_apart(due)
 
   // The first run has nothing `paid`, so it doesn't use these rates.
-  paid_at = @rates_by(previous else end)
+  paid_at = @in_force.known_by(previous else end)
   top_ups.unpaid(due, paid, paid_at) catch overpaid {
-    change = @in_force.find_change(overpaid.minute, moment_of(end))
+    change = @in_force.find_change(overpaid.minute, end)
       else panic("only a change of rate can lower a minute's pay")
     fail Invalid { place: "staff[{@position}].rate_changes[{change}]", problem: :takes_back }
+  }
+}
+
+// Fails if one of these runs would take pay back. That run is never paid, so a later one can't
+// start from what was due by its cutoff.
+fn Account.check_runs(self, ends: [Int]) fails Invalid {
+  for run in 1..ends.size {
+    (previous, end) = (ends[run - 1], ends[run])
+
+    // Working out every run would be slow, and only a late cut can take pay back.
+    if @in_force.has_late_cut(previous, end) {
+      _ = @unpaid(@due_by(end).pieces, @paid_by(previous), previous, end)
+    }
   }
 }
 

@@ -136,6 +136,21 @@ test "a late cut refuses the run that would take pay back, but not one that's cl
   }
 }
 
+test "the runs after a refused one are refused too, even once the cut is made good" {
+  given = canceled(day, [late("01", 50, "10 09:00"), late("02", 66, "16 09:00")])
+  expect calculate_run(given, each("b", "c")) fails Invalid {
+    place: "staff[0].rate_changes[0]",
+    problem: :takes_back,
+  }
+
+  expect samples.pay(given) == "ann #1 canceled 8h 264.00"
+}
+
+test "a late cut that's made good before the next cutoff takes nothing back" {
+  given = canceled(day, [late("01", 50, "10 09:00"), late("02", 66, "11 09:00")])
+  expect (paid_in(given, "b"), paid_in(given, "c")) == ("ann #1 canceled 8h 24.00", "")
+}
+
 test "a late cut is refused even if the run's other pay would cover it" {
   expect calculate_run(canceled(night, [late("01", 59.9999, "10 09:00")]), "b") fails Invalid {
     place: "staff[0].rate_changes[0]",

@@ -1,6 +1,7 @@
 // Finds the hourly rate that's in force at each paid minute.
 import zone
 import ./awards { Award, Piece }
+import ./clock_times { moment_of }
 import ./input { Invalid, Person, Rate }
 import ./promises
 
@@ -10,7 +11,8 @@ pub data Rates { first: Rate, changes: List<Step> }
 // A rate, the first minute that it applies to, and when payroll learned of it.
 pub data Step { start: Int, hourly_rate: Rate, entered: Moment? }
 
-fn Step.is_known_by(self, cutoff: Moment) -> Bool { (@entered else return true) <= cutoff }
+// A cutoff is given as its minute.
+fn Step.is_known_by(self, cutoff: Int) -> Bool { (@entered else return true) <= moment_of(cutoff) }
 
 pub spec fn Rates.at(self, minute: Int) -> Rate {
   @changes.last_where(step => step.start <= minute)?.hourly_rate else @first
@@ -52,13 +54,28 @@ pub fn Rates.of(person: Person, time_zone: zone.Zone) -> Rates {
 }
 
 // Leaves out the changes that were entered after a cutoff.
-pub fn Rates.known_by(self, cutoff: Moment) -> Rates {
+pub fn Rates.known_by(self, cutoff: Int) -> Rates {
   Rates { first: @first, changes: @changes.filter(step => step.is_known_by(cutoff)) }
 }
 
 // Returns the position of the change that sets a minute's rate, among those known by a cutoff.
-pub fn Rates.find_change(self, minute: Int, cutoff: Moment) -> Int? {
+pub fn Rates.find_change(self, minute: Int, cutoff: Int) -> Int? {
   @changes.find_last_where(step => step.is_known_by(cutoff) and step.start <= minute)
+}
+
+// Says that a change that was entered between two cutoffs begins before the first of them, and is
+// lower than the rate that was known then.
+pub fn Rates.has_late_cut(self, previous: Int, end: Int) -> Bool {
+  var old_rate = @first
+  for step in @changes {
+    if step.is_known_by(previous) {
+      old_rate = step.hourly_rate
+    } else if step.is_known_by(end) and step.start < previous {
+      if step.hourly_rate < old_rate { return true }
+    }
+  }
+
+  false
 }
 
 // Returns the first minute that starts at or after a moment.
