@@ -2,7 +2,8 @@
 // minute at a time, and against NOTES.md's rules 10 to 12.
 import ./change_pay
 import ./histories { Nurse, Published, Raise, Script, differing }
-import ./input { Input, PayRun, Percent }
+import ./input { Input, Invalid, PayRun, Percent, Rate }
+import ./report
 import ./statement { Compensation, Outcome, Payment }
 
 // How much later than usual the versions are published, so that more shifts are past.
@@ -30,8 +31,16 @@ type Cutoffs = List<Cutoff> where it.size <= 5
 
 data Drawn { script: Script, delay: Delay, first: (Position, After), more: Cutoffs }
 
-// The last of the cutoffs comes after every shift and window.
-data Payroll { script: Script, history: List<Published>, cutoffs: List<Moment> }
+// A new rate for each day, and when it's entered, which is some minutes after one of the cutoffs.
+type LateRaises = [(Raise, Position, After)?; 3]
+
+// The last of the cutoffs comes after every shift, window and entry.
+data Payroll {
+  script: Script,
+  history: List<Published>,
+  cutoffs: List<Moment>,
+  entered: [Moment?; 3] = [none, none, none],  // For each day's raise.
+}
 
 fn Drawn.payroll(self) -> Payroll {
   history = @script.play().map(version => Published { ..version, at: version.at + @delay.duration })
@@ -48,10 +57,43 @@ fn Drawn.payroll(self) -> Payroll {
   }
 }
 
+fn Drawn.with_late(self, raises: LateRaises) -> Payroll {
+  var payroll = @payroll()
+  for day, late in raises {
+    (raise, at, after) = late else continue
+    payroll.script.raises[day] = raise
+    payroll.entered[day] = payroll.cutoffs[at % (payroll.cutoffs.size - 1)] + 1m * after.minutes
+  }
+
+  payroll
+}
+
 // Each run's id is its position.
 fn Payroll.input(self) -> Input {
   runs = List.filled_by(@cutoffs.size, at => PayRun { id: "{at}", cutoff: :exact(@cutoffs[at]) })
-  Input { ..@script.input(@history), pay_runs: runs }
+  var given = Input { ..@script.input(@history), pay_runs: runs }
+  for edit person in given.staff {
+    for at, day in [0, 1, 2].filter(day => @script.raises[day] is not none) {
+      if @entered[day] is some(moment) { person.rate_changes[at].entered = :exact(moment) }
+    }
+  }
+
+  given
+}
+
+// Returns the payroll as it would be if the raises entered after a cutoff had never been.
+fn Payroll.known_by(self, cutoff: Moment) -> Payroll {
+  var known = copy self
+  for day, entered in @entered {
+    if entered is some(moment) and moment > cutoff { known.script.raises[day] = none }
+  }
+
+  known
+}
+
+// Returns a run, or the reason that it's refused.
+fn Payroll.printed(self, at: Int) -> Text {
+  report.text(change_pay.calculate_run(@input(), "{at}") catch e { return e.problem.name })
 }
 
 fn Payroll.run(self, at: Int, nurse: Nurse) -> Compensation {
@@ -89,50 +131,60 @@ fn Payroll.due(self, cutoff: Moment, nurse: Nurse) -> List<(Payment, List<Int>)>
     asked: @history[at].asked.filter(((_, shift)) => shift.nurse == nurse),
   })
 
-  @script.owed(counted, nurse).payments.map(
-    payment => (
-      payment,
-      @script.paid_minutes(nurse, payment)
-        .filter(minute => @script.terms.place.moment(minute) < cutoff),
+  @known_by(cutoff).script
+    .owed(counted, nurse).payments
+    .map(
+      payment => (
+        payment,
+        @script.paid_minutes(nurse, payment)
+          .filter(minute => @script.terms.place.moment(minute) < cutoff),
+      )
     )
-  )
 }
 
-// In 60,000,000ths of a cent.
-fn Payroll.worth(self, nurse: Nurse, minutes: [Int], percent: Int) -> Int {
-  minutes.sum(minute => percent * @script.rate_at(nurse, minute).units)
+// A percentage of a rate.
+data Price { percent: Percent, rate: Rate }
+
+// For one minute, in 60,000,000ths of a cent.
+fn Price.worth(self) -> Int { @percent.units * @rate.units }
+
+// Returns the price of each minute that's due by a run's cutoff. Nothing's due before the first.
+fn Payroll.prices(self, run: Int, nurse: Nurse) -> Map<Int, Price> {
+  cutoff = @cutoffs.get(run) else return Map()
+  known = @known_by(cutoff).script
+  Map.of_pairs(@due(cutoff, nurse).flat_map(((payment, minutes)) => {
+    minutes.map(it => (it, Price { percent: payment.percent, rate: known.rate_at(nurse, it) }))
+  }))
 }
 
-fn Payroll.cents(self, nurse: Nurse, due: [(Payment, List<Int>)]) -> Int {
-  exact = due.sum(((payment, minutes)) => @worth(nurse, minutes, payment.percent.units))
-  (exact + 30_000_000) / 60_000_000
+fn cents_for(prices: Map<Int, Price>) -> Int {
+  (prices.values().sum(price => price.worth()) + 30_000_000) / 60_000_000
 }
 
 fn Payroll.expect_payments(self, run: Int, nurse: Nurse) {
   owed = @run(run, nurse)
-  due = @due(@cutoffs[run], nurse)
-  before = if run == 0 { [] } else { @due(@cutoffs[run - 1], nurse) }
-  expect owed.total.units == @cents(nurse, due) - @cents(nurse, before)
+  (due, paid) = (@prices(run, nurse), @prices(run - 1, nurse))
+  expect owed.total.units == cents_for(due) - cents_for(paid)
   expect owed.total == owed.payments.sum(payment => payment.amount)
 
-  paid =
-    Map.of_pairs(before.flat_map(((payment, minutes)) => minutes.map(it => (it, payment.percent))))
   var actual = owed.payments.reversed()
-  for (whole, minutes) in due {
-    for percent_paid, piece in minutes.group_by(minute => paid.get(minute) else 0) {
-      if percent_paid == whole.percent { continue }
+  for (whole, minutes) in @due(@cutoffs[run], nurse) {
+    now = due.get(minutes.first() else continue) else panic("it's due")
+    for before, piece in minutes.group_by(it => paid.get(it) else Price { ..now, percent: 0 }) {
+      if before == now { continue }
       payment = actual.pop() else panic("a payment is missing")
       expect @script.paid_minutes(nurse, payment) == piece
       expect payment == Payment {
         ..whole,
-        percent_paid,
-        hourly_rate: @script.rate_at(nurse, piece[0]),
+        percent_paid: before.percent,
+        hourly_rate: now.rate,
+        rate_paid: if before.rate == now.rate { none } else { before.rate },
         minutes: piece.size,
         times: payment.times,
         amount: payment.amount,
       }
 
-      exact = @worth(nurse, piece, whole.percent.units - percent_paid.units)
+      exact = piece.size * (now.worth() - before.worth())
       expect (payment.amount.units * 60_000_000 - exact).abs() < 60_000_000
     }
   }
@@ -143,6 +195,30 @@ fn Payroll.expect_payments(self, run: Int, nurse: Nurse) {
 test "a run pays what's due by its cutoff, less what was due before" (drawn: Drawn, nurse: Nurse) {
   payroll = drawn.payroll()
   for run in 0..payroll.cutoffs.size { payroll.expect_payments(run, nurse) }
+}
+
+// Says that some minute is due less by a run's cutoff than it was by the one before.
+fn Payroll.takes_back(self, run: Int) -> Bool {
+  Nurse.all.any(nurse => {
+    due = @prices(run, nurse)
+    @prices(run - 1, nurse).any((minute, paid) => paid.worth() > (due.get(minute)?.worth() else 0))
+  })
+}
+
+test "so it does with late raises, and is only refused once some minute's pay has fallen" (
+  drawn: Drawn,
+  raises: LateRaises,
+) {
+  payroll = drawn.with_late(raises)
+  var has_fallen = false
+  for run in 0..payroll.cutoffs.size {
+    has_fallen = has_fallen or payroll.takes_back(run)
+    if has_fallen {
+      expect payroll.run(run, :ann) fails Invalid { problem: :takes_back, .. }
+    } else {
+      for nurse in Nurse.all { payroll.expect_payments(run, nurse) }
+    }
+  }
 }
 
 test "a run lists the edits that it pays or holds, as the statement does" (
@@ -209,4 +285,45 @@ test "runs take nothing back, pay nothing twice, and add up to the statement" (
 
   expect paid == drawn.script.percents(payroll.history, nurse)
   expect cents == drawn.script.owed(payroll.history, nurse).total.units
+}
+
+test "a closed run doesn't depend on the raises that were entered after it" (
+  drawn: Drawn,
+  raises: LateRaises,
+) {
+  payroll = drawn.with_late(raises)
+  for run, cutoff in payroll.cutoffs {
+    expect payroll.printed(run) == payroll.known_by(cutoff).printed(run)
+  }
+}
+
+test "with late raises, runs take nothing back, pay nothing twice, and add up unless refused" (
+  drawn: Drawn,
+  raises: LateRaises,
+  nurse: Nurse,
+) {
+  payroll = drawn.with_late(raises)
+  var paid = Map<Int, Int>(), cents = 0
+  for run in 0..payroll.cutoffs.size {
+    owed = payroll.run(run, nurse) catch Invalid { problem: :takes_back, .. } {
+      expect payroll.printed(payroll.cutoffs.size - 1) == "takes_back"
+      return
+    }
+
+    for payment in owed.payments {
+      expect payment.amount >= 0
+      cents += payment.amount.units
+      rate = payment.hourly_rate else panic("a run names its rates")
+      now = Price { percent: payment.percent, rate }
+      before = Price { percent: payment.percent_paid else 0, rate: payment.rate_paid else rate }
+      for minute in drawn.script.paid_minutes(nurse, payment) {
+        expect (paid.get(minute) else 0) == before.worth() and before.worth() <= now.worth()
+        paid[minute] = now.worth()
+      }
+    }
+  }
+
+  whole = change_pay.calculate(payroll.input()).people[Int(nurse)]
+  expect whole == payroll.script.owed(payroll.history, nurse)
+  expect cents == whole.total.units
 }
