@@ -28,8 +28,12 @@ def shift(person, day, hour):
     return {"person": person, "start": at(day, hour), "end": at(day, hour + 8)}
 
 
-def write(name, people, versions, last_cutoff, raises=()):
-    changes = [{"from": at(day, 0)[:10], "hourly_rate": rate} for day, rate in raises]
+def change(day, rate, entered_on=None):
+    entered = {} if entered_on is None else {"entered": at(entered_on, 9)}
+    return {"from": at(day, 0)[:10], "hourly_rate": rate, **entered}
+
+
+def write(name, people, versions, last_cutoff, changes=()):
     staff = [
         {"id": id, "hourly_rate": 40, "guaranteed_hours": "24h", "rate_changes": changes}
         for id in people
@@ -78,6 +82,11 @@ versions = [
 write("hospital.json", nurses, versions, last_cutoff=42)
 expect_totals("hospital.json", 1000 * 21 * 8 * 10, 500 * 8 * 10)
 
+# Every run learns of a change. The last raises 16 days that were paid at 44, and pays one new day.
+raises = [change(day, 44, entered_on=16 + day) for day in range(25)] + [change(25, 48, 41)]
+write("settled.json", nurses, versions, last_cutoff=42, changes=raises)
+expect_totals("settled.json", 500 * 8 * (25 * 11 + 17 * 12), 500 * 8 * (16 * 1 + 12))
+
 # Ten years of daily shifts all move at once, with no notice.
 days = 3650
 versions = [
@@ -92,6 +101,12 @@ write("decade.json", ["ann"], versions, last_cutoff=days + 1)
 expect_totals("decade.json", days * 8 * 10, days * 8 * 10)
 
 # The rate is doubled on every other day, and the run before the last has paid it all.
-raises = [(day, 80 if day % 2 else 40) for day in range(days)]
-write("raises.json", ["ann"], versions, last_cutoff=days + 2, raises=raises)
+raises = [change(day, 80 if day % 2 else 40) for day in range(days)]
+write("raises.json", ["ann"], versions, last_cutoff=days + 2, changes=raises)
 expect_totals("raises.json", days * 8 * 15, 0)
+
+# Each day has a rate of its own, and the last run is the first to know of any.
+raises = [change(day, 41 + day, entered_on=days + 1) for day in range(days)]
+write("back_pay.json", ["ann"], versions, last_cutoff=days + 2, changes=raises)
+back_pay = 2 * sum(1 + day for day in range(days))
+expect_totals("back_pay.json", days * 8 * 10 + back_pay, back_pay)
