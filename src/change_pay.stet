@@ -218,7 +218,7 @@ fn settle(
   pieces = pieces_of(earned, in_force)
   amounts = try awards.price(pieces)
   payments = itemize(pieces, amounts, unrequested)
-  proof priced_as_pieces(payments, pieces, amounts, unrequested, in_force, person, time_zone)
+  proof priced_as_pieces(payments, pieces, amounts, unrequested, in_force, person, time_zone, none)
   payments
 }
 

@@ -1,22 +1,24 @@
 // Works out what one pay run pays: what's due by its cutoff, less what was due by the one before.
 part of change_pay
 
-// Says that a run pays just the minutes that are `due` more than they've been `paid`, and that its
-// total is the difference once each side has been rounded.
+// Says that a run pays just the minutes that are `due` something other than they've been `paid`,
+// and that its total is the difference once each side has been rounded.
 spec fn pays_the_rest(owed: Compensation, due: [Piece], paid: [Piece]) -> Bool {
   owed.total.units == awards.rounded(awards.worth_of(due)) - awards.rounded(awards.worth_of(paid))
     and (every payment in owed.payments {
-      payment.percent_paid is some(percent_paid) and every minute: Int {
-        if is_paid_at(payment, minute) {
-          top_ups.is_paid_at(due, minute, payment.percent)
-            and top_ups.has_had(paid, minute, percent_paid)
+      payment.percent_paid is some(percent_paid)
+        and payment.hourly_rate is some(rate)
+        and every minute: Int {
+          if is_paid_at(payment, minute) {
+            top_ups.is_priced_at(due, minute, payment.percent, rate)
+              and top_ups.has_had(paid, minute, percent_paid, rate, payment.rate_paid)
+          }
         }
-      }
     })
     and every piece in due {
       every minute: Int {
         if piece.has(minute) {
-          top_ups.is_paid_in_full(paid, minute, piece.award.percent)
+          top_ups.is_settled(paid, minute, piece)
             or any payment in owed.payments { is_paid_at(payment, minute) }
         }
       }
@@ -53,6 +55,16 @@ pub fn calculate_run(given: Input, id: Str) -> Statement fails Invalid {
           and account.paid_by(minutes.get(wanted - 1)) returns paid {
         pays_the_rest(owed, due.pieces, paid)
       }
+    }
+  }
+
+  claim if succeeds
+      and input.load_zone(given.agreement.time_zone) returns hospital_zone
+      and given.pay_runs.find_where(run => run.id == id) is some(wanted)
+      and wanted > 0
+      and given.pay_runs[wanted - 1].cutoff.moment_in(hospital_zone) is some(previous) {
+    every at, owed in result.people {
+      promises.name_the_old_rates(owed.payments, given.staff[at], hospital_zone, previous)
     }
   }
 
@@ -109,6 +121,13 @@ fn pay_in_run(
     pays_the_rest(owed, now.pieces, before)
   }
 
+  claim if succeeds
+      and result is some(owed)
+      and earlier.last() is some(minute)
+      and moment_of(minute) returns previous {
+    promises.name_the_old_rates(owed.payments, given.staff[at], time_zone, previous)
+  }
+
   account = Account.of(given, time_zone, history, at)
   account.check_runs(earlier)
   due = account.due_by(end)
@@ -121,16 +140,18 @@ fn pay_in_run(
   total = payments.sum(payment => payment.amount)
   owed = Compensation { person: given.staff[at].id, total, edits: shown, payments }
 
+  spec in_force = account.in_force.known_by(end)
   spec trail = RunTrail { given, time_zone, history, person: at, all: account.edits, end, due }
-  proof are_left_of_due(trail, pieces, paid, account.in_force)
+  proof are_left_of_due(trail, pieces, paid, in_force)
   proof priced_as_pieces(
     owed.payments,
     pieces,
     amounts,
     due.found.unrequested,
-    account.in_force,
+    in_force,
     given.staff[at],
     time_zone,
+    moment_of(end),
   )
   proof run_is_sound(trail, owed, pieces, moment_of(end))
   proof run_pays_the_rest(owed, pieces, due, paid)
@@ -160,7 +181,10 @@ fn Account.of(given: Input, time_zone: zone.Zone, history: [Roster], at: Size) -
 
   claim identical(result.agreement, given.agreement)
   claim every minute: Int {
-    result.in_force.at(minute) == promises.rate_at(given.staff[at], minute, time_zone)
+    every cutoff: Moment {
+      result.in_force.known_at(minute, cutoff)
+        == promises.rate_at(given.staff[at], minute, time_zone, cutoff)
+    }
   }
 
   claim are_own_edits(result.edits, history, at, given.staff[at].id)
@@ -207,7 +231,10 @@ fn Account.due_by(self, end: Int) -> Due {
 
   // Each minute before the cutoff is due once, at the highest premium that was found for it.
   claim awards.are_apart(result.pieces)
-  claim every piece in result.pieces { @in_force.fit(piece) and result.has_earned(piece, end) }
+  claim every piece in result.pieces {
+    @in_force.known_by(end).fit(piece) and result.has_earned(piece, end)
+  }
+
   claim every award in result.found.earned {
     every minute: Int {
       if award.minutes.has(minute) and minute < end {
@@ -233,6 +260,9 @@ fn Account.paid_by(self, end: Int?) -> List<Piece> {
 fn Account.unpaid(self, due: [Piece], paid: [Piece], previous: Int?, end: Int) -> List<Piece>
     fails Invalid {
   proved require awards.are_apart(due)
+  proved require every piece in paid { @in_force.known_by(previous else end).fit(piece) }
+
+  claim if succeeds { top_ups.is_rest(result, due, paid) }
 
   // The first run has nothing `paid`, so it doesn't use these rates.
   paid_at = @in_force.known_by(previous else end)

@@ -3,7 +3,9 @@
 import zone { Zone }
 import ./awards { Premium }
 import ./clock_times { Length, Time }
-import ./input { Agreement, Band, Input, Percent, Person, Rate, Request, Shift, Version }
+import ./input {
+  Agreement, Band, Input, Percent, Person, Rate, RateChange, Request, Shift, Version,
+}
 import ./statement { Compensation, Edit, Interval, Payment }
 
 // Minutes are counted from the start of 1970.
@@ -269,38 +271,48 @@ pub spec fn counts_its_times(payment: Payment) -> Bool {
     }
 }
 
-// The rate of the last change whose day has begun by a minute, or else the person's own.
-pub spec fn rate_at(person: Person, minute: Int, time_zone: Zone) -> Rate {
-  latest = person.rate_changes.last_where(
-    change => time_zone.start_of_day(change.from).micros() <= minute * 60_000_000
-  )
+// Says that a run with this cutoff knows of a change. The whole statement has no cutoff.
+pub spec fn is_known(change: RateChange, time_zone: Zone, cutoff: Moment?) -> Bool {
+  end = cutoff else return true
+  written = change.entered else return true
+  written.moment_in(time_zone) is some(entered) and entered <= end
+}
+
+// The rate of the last known change whose day has begun by a minute, or else the person's own.
+pub spec fn rate_at(person: Person, minute: Int, time_zone: Zone, cutoff: Moment?) -> Rate {
+  latest = person.rate_changes.last_where(change => {
+    is_known(change, time_zone, cutoff)
+      and time_zone.start_of_day(change.from).micros() <= minute * 60_000_000
+  })
+
   latest?.hourly_rate else person.hourly_rate
 }
 
 // The rate at a payment's first minute.
-pub spec fn rate_of(payment: Payment, person: Person, time_zone: Zone) -> Rate {
+pub spec fn rate_of(payment: Payment, person: Person, time_zone: Zone, cutoff: Moment?) -> Rate {
   first = payment.times.first() else return 0
-  rate_at(person, first.start.seconds() / 60, time_zone)
+  rate_at(person, first.start.seconds() / 60, time_zone, cutoff)
 }
 
 // A payment's minutes times its percentage of the rate, less any that was already paid. This is in
 // 60,000,000ths of a cent.
-pub spec fn worth(payment: Payment, person: Person, time_zone: Zone) -> Int {
-  percent = payment.percent.units - (payment.percent_paid?.units else 0)
-  percent * payment.minutes * rate_of(payment, person, time_zone).units
+pub spec fn worth(payment: Payment, person: Person, time_zone: Zone, cutoff: Moment?) -> Int {
+  rate = rate_of(payment, person, time_zone, cutoff)
+  paid = (payment.percent_paid?.units else 0) * (payment.rate_paid else rate).units
+  (payment.percent.units * rate.units - paid) * payment.minutes
 }
 
 // Says that one rate is in force for all of a payment, and that its amount is less than a cent from
 // exact.
-pub spec fn is_priced(payment: Payment, person: Person, time_zone: Zone) -> Bool {
+pub spec fn is_priced(payment: Payment, person: Person, time_zone: Zone, cutoff: Moment?) -> Bool {
   counts_its_times(payment)
     and (every minute: Int {
       if is_paid_at(payment, minute) {
-        rate_at(person, minute, time_zone) == rate_of(payment, person, time_zone)
+        rate_at(person, minute, time_zone, cutoff) == rate_of(payment, person, time_zone, cutoff)
       }
     })
     and -60_000_000
-      < worth(payment, person, time_zone) - payment.amount.units * 60_000_000
+      < worth(payment, person, time_zone, cutoff) - payment.amount.units * 60_000_000
       < 60_000_000
 }
 
@@ -308,18 +320,46 @@ pub spec fn is_priced(payment: Payment, person: Person, time_zone: Zone) -> Bool
 // up.
 pub spec fn are_priced(payments: [Payment], person: Person, time_zone: Zone) -> Bool {
   cents = payments.sum(payment => payment.amount.units)
-  exact = payments.sum(payment => worth(payment, person, time_zone))
+  exact = payments.sum(payment => worth(payment, person, time_zone, none))
   -30_000_000 <= exact - cents * 60_000_000 < 30_000_000
-    and every payment in payments { is_priced(payment, person, time_zone) }
+    and every payment in payments { is_priced(payment, person, time_zone, none) }
+}
+
+// Says that a payment's minutes are new, or are due a higher percentage or another rate than
+// they've had, and that their pay doesn't fall.
+pub spec fn is_further_pay(payment: Payment) -> Bool {
+  paid = payment.percent_paid else return false
+  rate = payment.hourly_rate else return false
+  old_rate = payment.rate_paid else return paid == 0 or paid < payment.percent
+  old_rate != rate
+    and paid <= payment.percent
+    and paid.units * old_rate.units <= payment.percent.units * rate.units
+}
+
+// Says that minutes that have been paid are said to have had the rate known by the `previous`
+// cutoff.
+pub spec fn name_the_old_rates(
+  payments: [Payment],
+  person: Person,
+  time_zone: Zone,
+  previous: Moment,
+) -> Bool {
+  every payment in payments {
+    every minute: Int {
+      if is_paid_at(payment, minute) and payment.percent_paid is some(paid) and paid > 0 {
+        (payment.rate_paid else payment.hourly_rate) == rate_at(person, minute, time_zone, previous)
+      }
+    }
+  }
 }
 
 // Says that a run's payment names its rate, is only for minutes before the cutoff, and takes
 // nothing back.
 pub spec fn is_due(payment: Payment, person: Person, cutoff: Moment, time_zone: Zone) -> Bool {
-  is_priced(payment, person, time_zone)
-    and payment.hourly_rate == rate_of(payment, person, time_zone)
+  is_priced(payment, person, time_zone, cutoff)
+    and payment.hourly_rate == rate_of(payment, person, time_zone, cutoff)
     and payment.amount >= 0
-    and (payment.percent_paid is some(paid) and (paid == 0 or paid < payment.percent))
+    and is_further_pay(payment)
     and every minute: Int {
       if is_paid_at(payment, minute) { minute * 60_000_000 < cutoff.micros() }
     }

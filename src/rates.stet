@@ -18,6 +18,20 @@ pub spec fn Rates.at(self, minute: Int) -> Rate {
   @changes.last_where(step => step.start <= minute)?.hourly_rate else @first
 }
 
+// The rate at a minute, going by the changes that were entered by a cutoff.
+pub spec fn Rates.known_at(self, minute: Int, cutoff: Moment) -> Rate {
+  latest =
+    @changes.last_where(step => (step.entered else cutoff) <= cutoff and step.start <= minute)
+  latest?.hourly_rate else @first
+}
+
+// Says that these are a person's rates, as far as a run with this cutoff knows them.
+pub spec fn Rates.are_of(self, person: Person, time_zone: zone.Zone, cutoff: Moment?) -> Bool {
+  every minute: Int {
+    @at(minute) == promises.rate_at(person, minute, time_zone, cutoff)
+  }
+}
+
 // Says that a piece has some minutes, and that its rate is in force at all of them.
 pub spec fn Rates.fit(self, piece: Piece) -> Bool {
   not piece.award.minutes.is_empty() and every minute: Int {
@@ -40,8 +54,11 @@ pub fn check_changes(staff: [Person], time_zone: zone.Zone) {
 }
 
 pub fn Rates.of(person: Person, time_zone: zone.Zone) -> Rates {
+  claim result.are_of(person, time_zone, none)
   claim every minute: Int {
-    result.at(minute) == promises.rate_at(person, minute, time_zone)
+    every cutoff: Moment {
+      result.known_at(minute, cutoff) == promises.rate_at(person, minute, time_zone, cutoff)
+    }
   }
 
   changes = person.rate_changes.map(change => Step {
@@ -55,6 +72,10 @@ pub fn Rates.of(person: Person, time_zone: zone.Zone) -> Rates {
 
 // Leaves out the changes that were entered after a cutoff.
 pub fn Rates.known_by(self, cutoff: Int) -> Rates {
+  claim if moment_of(cutoff) returns end {
+    every minute: Int { result.at(minute) == @known_at(minute, end) }
+  }
+
   Rates { first: @first, changes: @changes.filter(step => step.is_known_by(cutoff)) }
 }
 

@@ -33,11 +33,10 @@ proof fn priced_as_pieces(
   in_force: Rates,
   person: Person,
   time_zone: zone.Zone,
+  cutoff: Moment?,
 ) {
   require payments.size == pieces.size, amounts.size == pieces.size
-  require every minute: Int {
-    in_force.at(minute) == promises.rate_at(person, minute, time_zone)
-  }
+  require in_force.are_of(person, time_zone, cutoff)
 
   require every at, piece in pieces {
     describes(payments[at], piece, unrequested)
@@ -47,15 +46,15 @@ proof fn priced_as_pieces(
   }
 
   claim every at, payment in payments {
-    promises.is_priced(payment, person, time_zone)
-      and promises.rate_of(payment, person, time_zone) == pieces[at].hourly_rate
+    promises.is_priced(payment, person, time_zone, cutoff)
+      and promises.rate_of(payment, person, time_zone, cutoff) == pieces[at].hourly_rate
   }
 
   claim payments.sum(payment => payment.amount.units) == amounts.sum(amount => amount.units)
-  claim payments.sum(payment => promises.worth(payment, person, time_zone))
+  claim payments.sum(payment => promises.worth(payment, person, time_zone, cutoff))
     == awards.worth_of(pieces)
 
   prove every at, payment in payments {
-    promises.worth(payment, person, time_zone) == pieces[at].worth()
+    promises.worth(payment, person, time_zone, cutoff) == pieces[at].worth()
   }
 }

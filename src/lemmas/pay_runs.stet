@@ -38,10 +38,6 @@ spec fn is_topped_up(part: Piece, due: Due, paid: [Piece]) -> Bool {
   any piece in due.pieces { top_ups.tops_up(part, piece, paid) }
 }
 
-spec fn says_what_was_paid(part: Piece) -> Bool {
-  part.percent_paid is some(paid) and (paid == 0 or paid < part.award.percent)
-}
-
 proof fn are_left_of_due(trail: RunTrail, left: [Piece], paid: [Piece], in_force: Rates) {
   require every piece in trail.due.pieces {
     in_force.fit(piece) and trail.due.has_earned(piece, trail.end)
@@ -50,7 +46,7 @@ proof fn are_left_of_due(trail: RunTrail, left: [Piece], paid: [Piece], in_force
   require every part in left { is_topped_up(part, trail.due, paid) }
 
   claim every part in left {
-    in_force.fit(part) and trail.due.has_earned(part, trail.end) and says_what_was_paid(part)
+    in_force.fit(part) and trail.due.has_earned(part, trail.end) and top_ups.is_further_pay(part)
   }
 }
 
@@ -143,10 +139,10 @@ proof fn run_is_sound(trail: RunTrail, owed: Compensation, pieces: [Piece], cuto
   require every at, payment in owed.payments {
     describes(payment, pieces[at], trail.due.found.unrequested)
       and trail.due.has_earned(pieces[at], trail.end)
-      and says_what_was_paid(pieces[at])
+      and top_ups.is_further_pay(pieces[at])
       and payment.amount >= 0
-      and promises.is_priced(payment, trail.given.staff[trail.person], trail.time_zone)
-      and promises.rate_of(payment, trail.given.staff[trail.person], trail.time_zone)
+      and promises.is_priced(payment, trail.given.staff[trail.person], trail.time_zone, cutoff)
+      and promises.rate_of(payment, trail.given.staff[trail.person], trail.time_zone, cutoff)
         == pieces[at].hourly_rate
   }
 
