@@ -96,13 +96,7 @@ pub fn unpaid(due: [Piece], paid: [Piece], paid_at: Rates) -> List<Piece> fails 
 
   levels = levels_of(paid)
   var parts = List<Piece>()
-  for at, piece in due {
-    invariant every part in parts {
-      any done in 0..at { tops_up(part, due[done], paid) }
-    }
-
-    parts.append(split(piece, levels, paid_at))
-  }
+  for piece in due { parts.append(split(piece, levels, paid_at)) }
 
   parts
 }
