@@ -57,7 +57,7 @@ pub fn print_payments(source: Str) {
 | `agreement.night`? | Night runs `from` one time `to` another, and carries `percent` |
 | `agreement.guarantee`? | Pay periods of `period_days`, one of which begins on `period_start`, and the `percent` for a shortfall |
 | `staff` | Each person's `id`, `hourly_rate`, `guaranteed_hours`? for a period and `rate_changes`? |
-| `staff[].rate_changes`? | In order, each new `hourly_rate`, and the date that it applies `from` |
+| `staff[].rate_changes`? | Each new `hourly_rate`, in order of the date that it applies `from`, and when it was `entered`? |
 | `versions` | In order, each one's `id`, when it was `published`, its `shifts` and its `requests`? |
 | `pay_runs`? | In order, each run's `id` and its `cutoff`, which is a time on a whole minute |
 
@@ -68,6 +68,8 @@ pub fn print_payments(source: Str) {
 - A percentage is of the person's hourly rate, and is on top of ordinary pay. A minute is priced at
   the rate in force at that minute, and a rate changes at the start of a day on the hospital's clocks.
   A payment is split at each change.
+- `entered` is the time when payroll learned of a rate change. Without it, the change has always been
+  known. The whole statement uses every change.
 
 ## How pay is worked out
 
@@ -97,17 +99,24 @@ A run pays what's due by its cutoff, less what was due by the previous run's.
 - **What's due.** Only versions published at or before the cutoff count. An edit is *held* if its
   correction window ends after the cutoff, and so is any edit of the same person's that has a held edit
   in its window. Pay is worked out without the held edits, and only minutes before the cutoff are due.
+  They're priced, and split, by only the rate changes entered at or before the cutoff.
 - **Top-ups.** A minute that has since earned a higher percentage gets the difference, which reads
   `8h at 50% less 15%`. A payment is split by the percentage already paid, in order of first minute.
+- **Back pay.** The first run that knows of a rate change settles the minutes that earlier runs paid at
+  the old rate. That reads `8h at 50% of 42.00 less 50% of 40.00`, or in one payment with a top-up,
+  `8h at 50% of 42.00 less 15% of 40.00`.
+- **Late cuts.** No run takes money back. If a late change would lower what a minute has been paid, the
+  first run that knows of it is refused, naming the change, and so are those after it. Move the change's
+  `from` past the minutes that were paid. This is open question 14 in NOTES.md.
 - **Rounding.** A person's total is all that's due, rounded once, half up, less the same for the
   previous run.
 - **What's shown.** A run lists the edits that its payments name and those that are held, under their
   usual numbers. Its JSON has everyone, and adds `run` and `cutoff`, and each payment's `hourly_rate`
-  and `percent_paid`.
+  and `percent_paid`. Back pay also has `rate_paid`.
 - The whole input is checked, whichever run is asked for. An unknown id is refused at `pay_runs`.
 
-Nothing is stored between runs, so **a raise or a version that's backdated into a closed run changes that
-run, and no later run pays the difference.**
+Nothing is stored between runs, so **a version that's backdated into a closed run changes that run, and
+no later run pays the difference. So does a backdated rate change that has no `entered`.**
 
 [NOTES.md](NOTES.md) has the finer points, and the questions that the spec leaves open.
 
@@ -139,12 +148,16 @@ terms are in [src/promises.stet](src/promises.stet).
   no minute is in two payments, and the totals are sums.
 - Each paid minute is before the cutoff, and was changed by an edit that its payment names. Each edit
   that a payment names is listed, wasn't asked for by the person, and had its window closed by the cutoff.
-- No amount is negative, and a top-up's percentage is higher than the one already paid.
-- A payment's `hourly_rate` is in force for all of its minutes, and its amount is less than a cent from
-  those minutes at that rate, for its `percent` less its `percent_paid`.
-- It pays just the minutes that are due more than they were by the previous cutoff, and `percent_paid` is
-  what they were due then. Here, what's due is what the code found: each minute before the cutoff, at the
-  highest premium that was found for it without the held edits.
+- No amount is negative, and no payment lowers its minutes' pay. A minute is only paid again at a higher
+  percentage or another rate.
+- A payment's `hourly_rate` is in force for all of its minutes, going by the changes entered by the cutoff.
+  If they've been paid before, `rate_paid` is their rate by the changes entered by the previous cutoff,
+  and is left out just when that's the same.
+- Its amount is less than a cent from those minutes at `percent` of `hourly_rate`, less `percent_paid` of
+  the old rate.
+- It pays just the minutes that are due a higher percentage or another rate than they were by the previous
+  cutoff, and `percent_paid` is what they were due then. Here, what's due is what the code found: each
+  minute before the cutoff, at the highest premium that was found for it without the held edits.
 
 **Checked on every run:** a person's exact payments come to all that's due, less all that was due before.
 The program stops rather than print a run where they don't. Given that, their total is proved to be the
@@ -184,15 +197,18 @@ agreement's, or with too little notice because the wrong edits were joined.
 - Without the model, which follows the same rules as the code: that the guarantee makes up just the
   deepest fall in the published hours, that a swapped shift is as safe as a posted one, that a corrected
   move is paid as if it had been right, and that a run of moves earns no other premium.
-- That a closed run doesn't change when later versions, runs or raises are added, that no minute's pay
-  falls from one run to the next, and that the runs add up to the statement. These are tried on the
-  generated histories, with raises and with cutoffs at the edges of windows. Each run is also compared
-  with a model that works from whole statements, which covers the order of its payments and which edits
-  it lists.
+- That a closed run doesn't change when later versions, runs or raises are added, or rate changes that
+  were entered after it, that no minute's percentage falls from one run to the next, and that the runs add
+  up to the statement. These are tried on the generated histories, with raises, with cutoffs at the edges
+  of windows, and with changes entered at and around cutoffs. Each run is also compared with a model that
+  works from whole statements, which covers how its payments are split and ordered, and which edits it lists.
+- That a late cut refuses a run just when it, or an earlier run, would take pay back.
 - Each edit's kind and outcome, reading JSON and local times, accepting good input and refusing bad,
   and both kinds of output.
 
 Arithmetic and indexes are checked at run time.
 
 A roster of 1,000 nurses in 43 versions (900,000 shifts, 72 MB) takes about a second and 270 MB. The last
-of 26 runs takes up to twice as long as the statement.
+of 26 runs takes up to twice as long as the statement, with or without late raises. An earlier run that
+learned of a late cut is worked out again for that person, so a cut for everyone in each of the 26 makes
+the last take about ten times as long.

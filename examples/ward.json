@@ -15,7 +15,11 @@
   "staff": [
     {"id": "ann", "hourly_rate": 48.00},
     {"id": "bo", "hourly_rate": 42.50, "guaranteed_hours": "12h"},
-    {"id": "cy", "hourly_rate": 45.00, "rate_changes": [{"from": "2027-03-04", "hourly_rate": 46.35}]}
+    {
+      "id": "cy",
+      "hourly_rate": 45.00,
+      "rate_changes": [{"from": "2027-03-04", "hourly_rate": 46.35, "entered": "2027-03-10T09:00"}]
+    }
   ],
   "pay_runs": [
     {"id": "mar-a", "cutoff": "2027-03-04T00:00"},
