@@ -1,0 +1,111 @@
+# Reviews
+
+## 2027-01-08, after back pay (4c59390)
+
+Five bugs, all in lost rest and corrections. None was found in pay runs or back pay, but see the first
+question for the owner.
+
+### What was tried
+
+- 5,000 random histories with requests, corrections, late raises and late cuts. Each run was compared
+  with a separate minute-by-minute pricing of the program's whole statements. The totals, the paid
+  minutes and the refusals all agreed, the runs added up, and nothing panicked.
+- Some thousands of corrected edits, each compared with publishing the final roster at once. Many
+  differ only as NOTES.md allows, and only the shortest were read, so there may be more like bugs 1 and 3.
+- Odd times, lengths, rates, zones and ids; repeated keys; input that's empty, cut short or doubled; the
+  program's own output as input; and a full disk. Each was handled or refused.
+- The large rosters in test/, and one person in 1,500 versions (110 MB). Each took under a second.
+
+### Bugs, worst first
+
+Each case uses this input, with its own `versions`. Days are in March 2027, so Mon is 2027-03-01. The
+first version is published on 2027-02-01T09:00, every shift is Ann's, and there are no requests.
+
+```json
+{"agreement": {"time_zone": "America/Toronto", "move_within": "24h", "correction_window": "30m",
+   "notice_bands": [{"under": "72h", "moved": 10, "canceled": 15, "added": 10},
+                    {"under": "24h", "moved": 25, "canceled": 50, "added": 50}],
+   "rest": {"minimum": "11h", "percent": 100}},
+ "staff": [{"id": "ann", "hourly_rate": 40}], "versions": []}
+```
+
+**1. Lost rest goes unpaid when a move is corrected to an addition.**
+
+| Published | Shifts |
+|-|-|
+| First | Mon 15-23, Tue 07-15 |
+| Mon 12:00 | Mon 15-23, Tue 23-07 |
+| Mon 12:10 | Mon 15-23, Tue 07-15, Tue 23-07 |
+
+- Right: **140.00**, for 3h of lost rest and 5h added at 10%. The day shift was put back in time, so it
+  never changed, and the night is an extra shift after only 8h of rest. Question 9 doesn't apply, since
+  she now has both short rests. The program pays 140.00 if the last roster is published at 12:00.
+- Got: **32.00**, for `added 8h at 10%`, and no lost rest.
+
+**2. A shift that moves from one short rest to another is paid lost rest, if the rest changes sides.**
+
+| Published | Shifts |
+|-|-|
+| First | Mon 15-23, Tue 07-15, Wed 07-15 |
+| Mon 12:00 | Mon 15-23, Tue 15-23, Wed 07-15 |
+
+- Right: **80.00**, for 8h moved at 25%. The shift had rests of 8h and 16h, and has 16h and 8h. The owner
+  decided in question 9 that such a shift "loses no rest, if it has as much as it had". If that was meant
+  for each side alone, NOTES.md needs to say so.
+- Got: **170.00**, with `lost rest 3h at 100%`. The opposite move does the same.
+
+**3. A stray shift that's withdrawn in time turns a move into a cancellation and an addition.**
+
+| Published | Shifts |
+|-|-|
+| First | Tue 15-23 |
+| Tue 00:00 | Tue 07-15, Tue 23-07 |
+| Tue 00:10 | Tue 23-07 |
+
+- Right: **80.00**, for 8h moved at 25%. The withdrawn shift costs nothing (rule 4), and what's left is one
+  move (rule 6). The program pays 80.00 without the stray shift, or if the night is the one withdrawn.
+- Got: **320.00**, for `canceled 8h at 50%` and `added 8h at 50%`.
+
+**4. A back-to-back shift that's corrected in time to one longer shift is still paid as lost rest.**
+
+| Published | Shifts |
+|-|-|
+| First | Tue 11-15 |
+| Mon 12:00 | Tue 11-15, Tue 15-23 |
+| Mon 12:10 | Tue 11-23 |
+
+- Right: **160.00**, for 8h added at 50%. NOTES.md says that making one shift longer loses no rest in this
+  way. The program pays 160.00 if 11-23 is published at 12:00, and 159.67 if the correction ends at 22:59.
+- Got: **320.00**, for `lost rest 8h at 100%`.
+
+**5. Question 11's notice isn't used when the correction keeps only a few of the added hours.** The input
+is as in bug 4, but the last version has Tue 11-18.
+
+- Right: **60.00**, for 3h at 50% with 23h of notice. Question 11 runs notice to 11:00 "whenever a corrected
+  shift starts earlier, on another shift's minutes". The program does so for 11-21, and pays 60.00 if 11-18
+  is published at 12:00.
+- Got: **12.00**, for `added 3h at 10%`, with `27h notice`.
+
+### For the owner to decide
+
+These follow the rules as they're written, but could hurt someone. In the first four, Wed 07-15 is canceled
+on Tue at 12:00, and there are runs with cutoffs at the start of March 8, 22 and 29.
+
+1. **A late settlement can't replace a rate that starts on the same day.** With 41.00 from March 1, the
+   first run pays 164.00. Add 42.00 from March 1, entered on March 10, and even that closed run is refused,
+   at `rate_changes[1].from`. The ticket on pay runs asks for that refusal, but the one on back pay says
+   that a closed run never changes, "whatever date it applies from". If the clerk overwrites the 41.00,
+   the first run reprints as 160.00, and the second pays 8.00. **So Ann gets 172.00 where she's owed 168.00,
+   with no warning.** Should two changes be able to share a `from`?
+2. **One person's late cut stops everyone's run** (question 14). With 38.00 from March 1, entered on
+   March 10, the second and third runs are refused.
+3. **Backdated pay is never paid** (question 13). If the cancellation is only entered once the first run
+   has paid 0.00, that run reprints as 160.00, and the next pays nothing. Likewise, a backdated 42.00 with
+   no `entered` turns the first run's 160.00 into 168.00, and no run pays the 8.00.
+4. **An `entered` with the wrong year puts off a raise silently.** With 42.00 entered in 2072, the statement
+   says 168.00, and the runs pay 160.00.
+5. **A move that's made in two steps costs four times as much.** Remove Tue 07-15 on Mon at 18:00, and add
+   Tue 15-23 at 18:05. That pays 320.00, against 80.00 for a move. NOTES.md says that they stay separate.
+6. **A past shift that drops out of the roster is paid as canceled** (question 5). A version on March 15
+   that omits March 2 pays 160.00 for it, so an export of just the coming weeks would overpay everyone.
+7. **Pay can fall after its window has closed** (question 12). That case does fall from 180.00 to 72.00.
