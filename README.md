@@ -156,32 +156,43 @@ terms are in [src/promises.stet](src/promises.stet).
 - Its amount is less than a cent from those minutes at `percent` of `hourly_rate`, less `percent_paid` of
   the old rate.
 - It pays just the minutes that are due a higher percentage or another rate than they were by the previous
-  cutoff, and `percent_paid` is what they were due then. Here, what's due is what the code found: each
-  minute before the cutoff, at the highest premium that was found for it without the held edits.
+  cutoff, and `percent_paid` is what they were due then.
+
+Two limits apply to all of these:
+- *Paid before* means due by the previous cutoff, going by today's input. If an old rate, version or cutoff
+  has been altered since, that may not be what payroll paid.
+- *Due* means the highest premium that the code found for a minute, without the held edits. The least pay
+  for a minute that you're given or lose is proved of the whole statement, and only tested of runs.
 
 **Checked on every run:** a person's exact payments come to all that's due, less all that was due before.
 The program stops rather than print a run where they don't. Given that, their total is proved to be the
 difference between those two, each rounded once, half up.
 
-**Proved of the step that holds edits:** no edit that's held or published after the cutoff is in the window
-of one that's paid. An edit is only held if its window is still open, or has a held edit in it.
+**Proved of the step that holds a person's edits:** an edit is only paid once none of their held or later
+edits is in its window. It's only held if its window is still open, or has a held edit in it.
 
-**Proved of the correction step alone:** a minute is only erased together with its opposite in another
-edit within the window, one for one. Afterward, no edit that the person didn't ask for still changes
-back a minute of an edit whose window it's in, unless a swap that stands changed the minute, then or
-since. A request only stands if it both gives up minutes and takes some on, and the employer didn't undo
-all of it in time, alone or with the other requests in its window. That such a swap always does stand is
-only tested, and so is finding which edits share a request, and which mistakes were exactly reversed.
+**Proved of the step that erases withdrawn minutes,** but not of the pay that follows:
+- A change to a minute is only erased together with one opposite change within the window.
+- Every minute that's changed back in time, without your asking, is erased, unless a swap that stands
+  changed it, then or since.
+- A request only stands as a swap if it both gives up minutes and takes some on, and the employer didn't
+  undo all of it in time, alone or with the other requests in its window.
+
+That such a swap always does stand is only tested. So is finding which edits share a request, and which
+mistakes were exactly reversed.
 
 **Proved of the step that joins an edit to its corrections:** notice runs from the last of them that
 still has a changed minute, and to the start of the change's old or new shift, or its first changed
 minute. Which edits are joined, and which of those moments it runs to, are only tested.
 
-**Where the proofs stop.** They run from an `Input` to a `Statement`, and say nothing of an input that's
-refused. They share the code that loads a time zone and turns a local time or a date into a moment, so they don't
-check it. They count notice to the minute itself, so the better band that a shift's later minutes get
-from its start is only tested. They would allow a changed minute to be paid at too high a premium of the
-agreement's, or with too little notice because the wrong edits were joined.
+**Where the proofs stop.**
+- **They don't show that a changed minute gets the right premium.** They would allow lost rest, a lost night
+  or a guarantee to go unpaid, a minute to get a premium that it didn't earn, or the wrong notice.
+  [REVIEWS.md](REVIEWS.md) has cases that the tests missed too.
+- The least pay that's proved counts notice to the minute itself. Notice really runs to the start of the
+  shift, which can put its later minutes in a better band. That is only tested.
+- They run from an `Input` to a `Statement`, and don't show that good input is accepted.
+- They don't check the code that loads a time zone, or turns a local time or a date into a moment.
 
 **Only tested:**
 - Which shifts are paired as moves, against an exhaustive search.
