@@ -109,3 +109,129 @@ on Tue at 12:00, and there are runs with cutoffs at the start of March 8, 22 and
 6. **A past shift that drops out of the roster is paid as canceled** (question 5). A version on March 15
    that omits March 2 pays 160.00 for it, so an export of just the coming weeks would overpay everyone.
 7. **Pay can fall after its window has closed** (question 12). That case does fall from 180.00 to 72.00.
+
+## 2027-01-08, a second look at the same code (76e3c3c)
+
+Six more bugs, in the guarantee, pairing, lost rest and requests. The numbers carry on from the review
+above, whose bugs are still there.
+
+### What was tried
+
+- Over 300,000 random histories of up to three versions after the first, many with requests. They were
+  checked for lost rest, nights or guaranteed hours that the published rosters don't account for, for pay
+  that falls after its window, and for requests that raise pay. Only the shortest of each kind were read.
+- 18,000 longer histories with rest, nights and the guarantee, cut into runs at the edges of windows. The
+  runs always added up, and nothing panicked.
+- Shifts with handovers, clock changes in five zones, far-off years, huge pay periods, and control
+  characters in a version's id. Only the handovers found a bug.
+- Ten years of shifts corrected or swapped at once, and one request by 300 nurses. The slowest took 3s.
+
+### Bugs, worst first
+
+The input is as above, with `"guarantee": {"period_start": "2027-03-01", "period_days": 7, "percent": 100}`
+in the agreement. Ann has `guaranteed_hours` only where it says so, and a request is `by` her alone.
+
+**6. Correcting another shift wipes out the guarantee, even after its window.** Ann is guaranteed 16h.
+
+| Published | Shifts |
+|-|-|
+| First | Wed 07-15, Fri 07-15 |
+| Mon 12:00 | Fri 15-23 |
+| Mon 12:25 | Fri 23-07 |
+| Mon 12:50 | Fri 07-15 |
+
+- Right: **320.00**, for 8h guaranteed. Wednesday was canceled at short notice and never replaced, so every
+  later version leaves her 8h short. The program pays that until the last version, which comes after the
+  cancellation's window (rule 3). Friday's edits all have enough notice.
+- Got: **48.00**, for `canceled 8h at 15%`.
+- One correction is enough: publish just Sun 07-15 at 12:00, and just Fri 15-23 at 12:10. That pays 48.00,
+  though either of those rosters alone pays 320.00.
+
+**7. Days that become nights are paid as a cancellation and an addition, if the shifts have a handover.**
+
+| Published | Shifts |
+|-|-|
+| First | Tue 07:00-15:30, Wed 07:00-15:30 |
+| Mon 12:00 | Tue 23:00-07:30, Wed 23:00-07:30 |
+
+- Right: **119.00**, for two moves of 8h30m, at 25% and 10% (rule 6). The program pays that if Wednesday's
+  move is published at 12:00 and Tuesday's at 12:36. It also finds two moves if the nights end at 07:00.
+- Got: **236.00**. Tuesday's day is canceled, Wednesday's day moves to Tuesday night, and Wednesday's night
+  is added. Nights that become days pay 253.00. That does keep "the most minutes in place", so that line
+  of NOTES.md conflicts with rule 6 on an everyday roster.
+
+**8. A corrected shift's rest is measured against shifts that it was never rostered with.**
+
+| Published | Shifts |
+|-|-|
+| First | Tue 15-23 |
+| Mon 12:00 | Tue 15-23, Wed 11-19 |
+| Mon 12:10 | Tue 07-15, Wed 07-15 |
+
+- Right: **112.00**, for 8h moved at 25% and 8h added at 10%. No version has less than 12h of rest. The
+  program pays 112.00 without the middle version.
+- Got: **220.00**, with `lost rest 3h at 100%`.
+- It underpays too. Start with no shifts, add Wed 11-19 at 12:00, and at 12:10 correct it to Wed 07-15 and
+  add Tue 15-23 at her request. That leaves 8h of rest, and pays **32.00**, but **140.00** without the
+  middle version. NOTES.md says that a version's requested edits count as made first.
+- It can pay lost rest to someone who never has two shifts. Move Wed 07-15 to 11-19 at 12:00, remove that at
+  her request at 12:10, and put back 07-15 at 12:20. That pays **160.00**, for `lost rest 4h at 100%`.
+
+**9. The same shortfall is made up twice, if the posted roster was already short.** Ann is guaranteed 24h.
+
+| Published | Shifts |
+|-|-|
+| First | Wed 07-15, Thu 07-15 |
+| Mon 12:00 | Thu 07-15 |
+| Mon 14:00 | Wed 07-15, Thu 07-15, with a request for Wed 07-15 |
+| Mon 16:00 | Wed 07-15 |
+
+- Right: **368.00**, for 8h guaranteed and 8h canceled at 15%. She's never more than 8h below the posted
+  roster, and NOTES.md says that no shortfall is made up twice. The program pays 368.00 without the
+  request, or if she's guaranteed 16h.
+- Got: **640.00**, for 16h guaranteed. So it does if the hours come back as Sat 07-15, with enough notice.
+
+**10. A move to the wrong day that's corrected in time is paid as a cancellation and an addition.**
+
+| Published | Shifts |
+|-|-|
+| First | Wed 07-15 |
+| Mon 12:00 | Thu 07-15 |
+| Mon 12:10 | Tue 07-15 |
+
+- Right: **80.00**, for 8h moved at 25%, as without the middle version. The first and last times are within
+  `move_within`, and README.md says that a corrected move is paid as if it had been right (rules 4 and 6).
+- Got: **208.00**, for `canceled 8h at 15%` and `added 8h at 50%`. Likewise, Tue 07-15, then Wed 15-23, then
+  Tue 15-23 pays 192.00 and not 80.00. Unlike bug 3, there's only ever one shift.
+
+**11. Asking to undo a correction doubles the pay.**
+
+| Published | Shifts |
+|-|-|
+| First | Tue 07-15 |
+| Mon 12:00 | Tue 15-23 |
+| Mon 12:25 | Tue 23-07 |
+| Mon 12:50 | Tue 15-23, with a request for Tue 23-07 and Tue 15-23 |
+
+- Right: **80.00**, for 8h moved at 25%. Her request exactly reverses the second edit in time, which leaves
+  the first move (rules 1 and 6). The program pays 80.00 before the last version, or with it and no request.
+- Got: **160.00**, for `canceled 8h at 50%`.
+
+### For the owner to decide
+
+These follow the rules as they're written, but could hurt someone.
+
+8. **Dropping an old run from `pay_runs` pays it again.** In the case that the first four questions use,
+   the runs pay 160.00 and 0.00. List only the second, and it pays 160.00, with no warning.
+9. **A new agreement reprices closed runs, and nobody pays the difference.** Only rates have dates. In that
+   case, raise `canceled` from 50 to 75, and the first run reprints as 240.00 while the second pays 0.00.
+10. **Turning down a replacement shift can earn the guarantee.** With 8h guaranteed, Wed 07-15 is replaced
+    by Fri 15-23 on Mon at 12:00. If Ann asks to drop Friday at 12:10, she gets 320.00. At 12:36, it's 48.00.
+11. **Ann can be paid for a shift that she asked for.** Add Tue 07-15 on Mon at 12:00, and at 12:10 replace
+    it with Tue 08-16, which she requested. The seven hours that they share pay 140.00.
+12. **Lost rest that's mended in time is still paid.** Add Tue 23-07 to a posted Tue 07-15 on Mon at 12:00,
+    and remove the day shift at 12:10. That pays 300.00, with 3h of lost rest, against 80.00 for a move.
+13. **Rest can be cut with no premium for it.** Tue 19-03 and Wed 11-23 become Wed 03-15 and Wed 19-23.
+    Her rest falls from 8h to 4h, and none is paid as lost, since the minutes beside it were already rostered.
+14. **"The same shift tomorrow" isn't a move when the clocks go back.** Moving 07-15 from November 6 to 7 is
+    25h, so with 19h of notice it pays 192.00. A week later, the same move pays 80.00.
