@@ -525,3 +525,36 @@ test "an unclear time of entry is refused, and so is a run that would take pay b
       )
   })
 }
+
+test "days that become nights are two moves, though a night runs into the next day's handover"
+    with scenarios {
+  source = anns_input([
+    named("v1", "01 00:00", "ann 02 07:00-15:30, ann 03 07:00-15:30"),
+    named("v2", "01 12:00", "ann 02 23:00-07:30, ann 03 23:00-07:30"),
+  ])
+  expect_report(source, """
+    ann: 114.00
+      #1  v2  move  2027-03-02 07:00-15:30 to 2027-03-02 23:00-07:30  paid
+      #2  v2  move  2027-03-03 07:00-15:30 to 2027-03-03 23:00-07:30  paid
+      for #1  80.00  moved  8h at 25%     19h notice  2027-03-02 23:00-07:00
+      for #2  34.00  moved  8h30m at 10%  43h notice  2027-03-03 23:00-07:30
+
+    Total: 114.00
+    """)
+}
+
+test "so are nights that become days, with a handover of a whole hour" with scenarios {
+  source = anns_input([
+    named("v1", "01 00:00", "ann 02 23:00-08:00, ann 03 23:00-08:00"),
+    named("v2", "01 12:00", "ann 02 07:00-16:00, ann 03 07:00-16:00"),
+  ])
+  expect_report(source, """
+    ann: 122.00
+      #1  v2  move  2027-03-02 23:00-08:00 to 2027-03-02 07:00-16:00  paid
+      #2  v2  move  2027-03-03 23:00-08:00 to 2027-03-03 07:00-16:00  paid
+      for #1  90.00  moved  9h at 25%  19h notice  2027-03-02 07:00-16:00
+      for #2  32.00  moved  8h at 10%  43h notice  2027-03-03 08:00-16:00
+
+    Total: 122.00
+    """)
+}
