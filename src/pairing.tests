@@ -1,15 +1,15 @@
-// These tests count in hours, from midnight on a Monday.
-fn span(start: Int, end: Int) -> Span { Span { start, end } }
+// Takes hours, counted from midnight on a Monday.
+fn span(start: Int, end: Int) -> Span { Span { start: start * 60, end: end * 60 } }
 
 // Describes each pairing by its starts, with a dash for a missing shift.
 fn starts(removed: [Span], added: [Span]) -> Text {
-  pair(removed, added, 24)
+  pair(removed, added, 24 * 60)
     .map(pairing => "{label(pairing.before)}>{label(pairing.after)}")
     .join(" ")
 }
 
 fn label(shift: Span?) -> Text {
-  if shift is some(found) { "{found.start}" } else { "-" }
+  if shift is some(found) { "{found.start / 60}" } else { "-" }
 }
 
 test "a shift moves up to the reach, and past it is a cancellation and an addition" {
@@ -21,6 +21,28 @@ test "a shift moves up to the reach, and past it is a cancellation and an additi
 
 test "a run of days that become nights is a run of moves" {
   expect starts([span(7, 15), span(31, 39)], [span(23, 31), span(47, 55)]) == "7>23 31>47"
+}
+
+type Handover = Int where 0 <= it <= 60
+type Days = Int where 1 <= it <= 7
+
+// Returns the same shift on each day. Each runs into the next shift of the day by its handover.
+fn daily(days: Days, start: Int, hours: Int, handover: Handover) -> List<Span> {
+  List.filled_by(days, day => {
+    shift = span(day * 24 + start, day * 24 + start + hours)
+    Span { ..shift, end: shift.end + handover }
+  })
+}
+
+test "a run that changes to another shift of the day is all moves, with any handover up to an hour" (
+  days: Days,
+  handover: Handover,
+) {
+  hours = each(6, 8, 12)
+  before = daily(days, 7 + each(0..24 / hours) * hours, hours, handover)
+  after = daily(days, 7 + each(0..24 / hours) * hours, hours, handover)
+  expect pair(before, after, 24 * 60)
+    == List.filled_by(days, day => Pairing { before: before[day], after: after[day] })
 }
 
 test "a shift that's only nudged stays with itself" {
@@ -40,7 +62,7 @@ type Reach = Int where 0 <= it <= 12
 fn shifts_of(layout: Layout) -> List<Span> {
   var shifts = List<Span>(), end = 0
   for (gap, length) in layout {
-    shifts.push(span(end + gap, end + gap + length))
+    shifts.push(Span { start: end + gap, end: end + gap + length })
     end += gap + length
   }
 
