@@ -79,7 +79,7 @@ Questions that the owner has decided
 Edits
 - A shift is a person, a start and an end. Wards and roles aren't compared.
 - Moves keep their order. Pairing keeps the most minutes in place, then makes the most moves, then
-  the shortest, and a tie goes to the earlier shift.
+  the shortest, and a tie goes to the earlier shift. README.md has the limit for a handover.
 - A shift that the person asked about is only paired with another that they asked about.
 - Every length is real elapsed time. Only nights and pay periods go by the local clocks.
 - A person's shifts may touch, but not overlap. Two versions may be published at the same moment.

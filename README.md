@@ -75,7 +75,9 @@ pub fn print_payments(source: Str) {
 
 1. **Edits.** Each version is compared with the one before. A person's removed and added shifts are
    paired as moves if they overlap or start within `move_within`. The rest are cancellations and
-   additions. A minute has changed if it went from free to rostered, or back.
+   additions. Pairing keeps the most minutes in place, but **two shifts that share an hour or less count
+   as keeping none,** since that's a handover. They can still be paired. A minute has changed if it went
+   from free to rostered, or back.
 2. **Corrections.** A minute that's changed back within the correction window never changed. A swap
    is withdrawn whole, or not at all.
 3. **Notice** runs from publication to the start of the earlier shift. An edit earns premiums only if
@@ -195,7 +197,8 @@ minute. Which edits are joined, and which of those moments it runs to, are only 
 - They don't check the code that loads a time zone, or turns a local time or a date into a moment.
 
 **Only tested:**
-- Which shifts are paired as moves, against an exhaustive search.
+- Which shifts are paired as moves, against an exhaustive search, and that a run of shifts that changes
+  its time of day is all moves, with any handover up to an hour.
 - Exactly which minutes earn which premium, including a shortened shift and all lost rest, lost nights
   and guarantees; that enough notice earns nothing; when a request withdraws an edit, or is withdrawn;
   and each payment's notice and full list of edits. These are compared with a minute-by-minute model, on

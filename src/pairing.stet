@@ -62,6 +62,14 @@ fn Plan.beats(self, other: Plan) -> Bool {
   (@kept, @moves, -@distance) > (other.kept, other.moves, -other.distance)
 }
 
+const longest_handover = 60  // In minutes.
+
+// A night that runs into the next day's handover hasn't kept that day's shift in place.
+fn kept_in_place(before: Span, after: Span) -> Int {
+  shared = before.overlap(after)
+  if shared > longest_handover { shared } else { 0 }
+}
+
 // Aligns the two lists as a diff does, but only tries the shifts that are within reach.
 fn best_moves(removed: [Span], added: [Span], reach: Int) -> List<Move> {
   // best[n] is the best plan for the removed shifts so far and the first n added ones.
@@ -74,7 +82,7 @@ fn best_moves(removed: [Span], added: [Span], reach: Int) -> List<Move> {
     // Going backward, a plan never builds on one that already moves this shift.
     for to in reverse first..end {
       plan = Plan {
-        kept: best[to].kept + shift.overlap(added[to]),
+        kept: best[to].kept + kept_in_place(shift, added[to]),
         moves: best[to].moves + 1,
         distance: best[to].distance + (added[to].start - shift.start).abs(),
         last: tried.size,

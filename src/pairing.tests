@@ -45,6 +45,19 @@ test "a run that changes to another shift of the day is all moves, with any hand
     == List.filled_by(days, day => Pairing { before: before[day], after: after[day] })
 }
 
+test "shifts that share more than an hour stay together" {
+  [before, after] = [7, 23].map(start => {
+    daily(2, start, 8, 60).map(shift => Span { ..shift, end: shift.end + 1 })
+  }) else panic("there are two")
+
+  expect starts(before, after) == "7>- 31>23 ->47"
+}
+
+test "shifts that only share a handover can still be a move, even out of reach" {
+  expect pair([span(7, 16)], [span(15, 24)], 0)
+    == [Pairing { before: span(7, 16), after: span(15, 24) }]
+}
+
 test "a shift that's only nudged stays with itself" {
   expect starts([span(7, 15), span(31, 39)], [span(30, 38), span(55, 63)]) == "7>- 31>30 ->55"
 }
@@ -54,6 +67,7 @@ test "a tie goes to the earlier shift" {
   expect starts([span(7, 15), span(31, 39)], [span(19, 27)]) == "7>19 31>-"
 }
 
+// These count half hours, so that two shifts may share less than an hour, just that, or more.
 type Gap = Int where 0 <= it <= 6
 type Length = Int where 1 <= it <= 6
 type Layout = List<(Gap, Length)> where it.size <= 5
@@ -62,7 +76,7 @@ type Reach = Int where 0 <= it <= 12
 fn shifts_of(layout: Layout) -> List<Span> {
   var shifts = List<Span>(), end = 0
   for (gap, length) in layout {
-    shifts.push(Span { start: end + gap, end: end + gap + length })
+    shifts.push(Span { start: (end + gap) * 30, end: (end + gap + length) * 30 })
     end += gap + length
   }
 
@@ -74,7 +88,7 @@ fn with_move(score: (Int, Int, Int), from: Span, to: Span, reach: Int) -> (Int, 
   shared = min(from.end, to.end) - max(from.start, to.start)
   distance = (from.start - to.start).abs()
   if shared <= 0 and distance > reach { return none }
-  (score.0 + max(shared, 0), score.1 + 1, score.2 - distance)
+  (score.0 + (if shared <= 60 { 0 } else { shared }), score.1 + 1, score.2 - distance)
 }
 
 fn best_score(removed: [Span], added: [Span], reach: Int) -> (Int, Int, Int) {
@@ -91,8 +105,9 @@ fn best_score(removed: [Span], added: [Span], reach: Int) -> (Int, Int, Int) {
 test "every shift is used once, and no other pairing is better" (
   first: Layout,
   second: Layout,
-  reach: Reach,
+  half_hours: Reach,
 ) {
+  reach = half_hours * 30
   removed = shifts_of(first)
   added = shifts_of(second)
   pairings = pair(removed, added, reach)
