@@ -558,3 +558,37 @@ test "so are nights that become days, with a handover of a whole hour" with scen
     Total: 122.00
     """)
 }
+
+test "a rate that's corrected leaves the closed run as it was, and the next pays the rest"
+    with scenarios {
+  source = one_cancellation([("03-01", "42", "03-10T09:00")])
+    .replace(`"rate_changes": [`, `"rate_changes": [{"from": "2027-03-01", "hourly_rate": 41}, `)
+  with_tool(() => {
+    expect_run(
+      source,
+      "a",
+      """
+        Run a: up to 2027-03-08 00:00
+
+        ann: 164.00
+          #1  v2  cancellation  2027-03-03 07:00-15:00  paid
+          for #1  164.00  canceled  8h at 50%  19h notice  2027-03-03 07:00-15:00
+
+        Total: 164.00
+        """,
+    )
+    expect_run(
+      source,
+      "b",
+      """
+        Run b: up to 2027-03-22 00:00
+
+        ann: 4.00
+          #1  v2  cancellation  2027-03-03 07:00-15:00  paid
+          for #1  4.00  canceled  8h at 50% of 42.00 less 50% of 41.00  19h notice  2027-03-03 07:00-15:00
+
+        Total: 4.00
+        """,
+    )
+  })
+}
