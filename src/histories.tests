@@ -257,14 +257,12 @@ pub fn Script.input(self, history: [Published]) -> Input {
 }
 
 fn Script.rate_changes(self) -> List<RateChange> {
-  first_day = time.Date.read(@terms.place.first_day) else panic("it's a date")
-  var changes = List<RateChange>()
-  for day, raise in @raises {
-    from = first_day.plus_days(day) else panic("it's in range")
-    if raise is some(new) { changes.push(RateChange { from, hourly_rate: new.rate }) }
-  }
+  [0, 1, 2].filter_map(day => @raises[day].map(raise => @rate_change(day, raise)))
+}
 
-  changes
+pub fn Script.rate_change(self, day: Int, raise: Raise) -> RateChange {
+  first_day = time.Date.read(@terms.place.first_day) else panic("it's a date")
+  RateChange { from: first_day.plus_days(day) else panic("it's in range"), hourly_rate: raise.rate }
 }
 
 // Returns the day of the last raise that has begun at a minute, if any has.

@@ -1,8 +1,9 @@
 // Tries pay runs on generated histories: against a slow model that works from whole statements, a
 // minute at a time, and against NOTES.md's rules 10 to 12.
+import ./agreements { Day }
 import ./change_pay
 import ./histories { Nurse, Published, Raise, Script, differing }
-import ./input { Input, Invalid, PayRun, Percent, Rate }
+import ./input { Input, Invalid, PayRun, Percent, Rate, RateChange }
 import ./report
 import ./statement { Compensation, Outcome, Payment }
 
@@ -31,15 +32,18 @@ type Cutoffs = List<Cutoff> where it.size <= 5
 
 data Drawn { script: Script, delay: Delay, first: (Position, After), more: Cutoffs }
 
-// A new rate for each day, and when it's entered, which is some minutes after one of the cutoffs.
-type LateRaises = [(Raise, Position, After)?; 3]
+// A new rate for a day, and when it's entered, which is some minutes after one of the cutoffs. It
+// corrects any rate that the day already has.
+type LateRaises = List<(Day, Raise, Position, After)> where it.size <= 6
+
+data Entry { day: Day, raise: Raise, entered: Moment }
 
 // The last of the cutoffs comes after every shift, window and entry.
 data Payroll {
   script: Script,
   history: List<Published>,
   cutoffs: List<Moment>,
-  entered: [Moment?; 3] = [none, none, none],  // For each day's raise.
+  late: List<Entry> = [],  // In order of entry. The script's own raises have always been known.
 }
 
 fn Drawn.payroll(self) -> Payroll {
@@ -59,12 +63,13 @@ fn Drawn.payroll(self) -> Payroll {
 
 fn Drawn.with_late(self, raises: LateRaises) -> Payroll {
   var payroll = @payroll()
-  for day, late in raises {
-    (raise, at, after) = late else continue
-    payroll.script.raises[day] = raise
-    payroll.entered[day] = payroll.cutoffs[at % (payroll.cutoffs.size - 1)] + 1m * after.minutes
+  for (day, raise, at, after) in raises {
+    entered = payroll.cutoffs[at % (payroll.cutoffs.size - 1)] + 1m * after.minutes
+    payroll.late.retain(entry => (entry.day, entry.entered) != (day, entered))
+    payroll.late.push(Entry { day, raise, entered })
   }
 
+  payroll.late.sort_by(entry => entry.entered)
   payroll
 }
 
@@ -72,10 +77,13 @@ fn Drawn.with_late(self, raises: LateRaises) -> Payroll {
 fn Payroll.input(self) -> Input {
   runs = List.filled_by(@cutoffs.size, at => PayRun { id: "{at}", cutoff: :exact(@cutoffs[at]) })
   var given = Input { ..@script.input(@history), pay_runs: runs }
+  late = @late.map(entry => RateChange {
+    ..@script.rate_change(entry.day, entry.raise),
+    entered: :exact(entry.entered),
+  })
+
   for edit person in given.staff {
-    for at, day in [0, 1, 2].filter(day => @script.raises[day] is not none) {
-      if @entered[day] is some(moment) { person.rate_changes[at].entered = :exact(moment) }
-    }
+    person.rate_changes = (person.rate_changes + late).sorted_by(change => change.from)
   }
 
   given
@@ -83,12 +91,14 @@ fn Payroll.input(self) -> Input {
 
 // Returns the payroll as it would be if the raises entered after a cutoff had never been.
 fn Payroll.known_by(self, cutoff: Moment) -> Payroll {
-  var known = copy self
-  for day, entered in @entered {
-    if entered is some(moment) and moment > cutoff { known.script.raises[day] = none }
-  }
+  Payroll { ..self, late: @late.filter(entry => entry.entered <= cutoff) }
+}
 
-  known
+// Returns the script as if each day had only ever had the last rate that was entered for it.
+fn Payroll.latest(self) -> Script {
+  var script = copy @script
+  for entry in @late { script.raises[entry.day] = entry.raise }
+  script
 }
 
 // Returns a run, or the reason that it's refused.
@@ -131,7 +141,8 @@ fn Payroll.due(self, cutoff: Moment, nurse: Nurse) -> List<(Payment, List<Int>)>
     asked: @history[at].asked.filter(((_, shift)) => shift.nurse == nurse),
   })
 
-  @known_by(cutoff).script
+  @known_by(cutoff)
+    .latest()
     .owed(counted, nurse).payments
     .map(
       payment => (
@@ -151,7 +162,7 @@ fn Price.worth(self) -> Int { @percent.units * @rate.units }
 // Returns the price of each minute that's due by a run's cutoff. Nothing's due before the first.
 fn Payroll.prices(self, run: Int, nurse: Nurse) -> Map<Int, Price> {
   cutoff = @cutoffs.get(run) else return Map()
-  known = @known_by(cutoff).script
+  known = @known_by(cutoff).latest()
   Map.of_pairs(@due(cutoff, nurse).flat_map(((payment, minutes)) => {
     minutes.map(it => (it, Price { percent: payment.percent, rate: known.rate_at(nurse, it) }))
   }))
@@ -287,7 +298,7 @@ test "runs take nothing back, pay nothing twice, and add up to the statement" (
   expect cents == drawn.script.owed(payroll.history, nurse).total.units
 }
 
-test "a closed run doesn't depend on the raises that were entered after it" (
+test "a closed run doesn't depend on the raises and corrections entered after it" (
   drawn: Drawn,
   raises: LateRaises,
 ) {
@@ -324,6 +335,6 @@ test "with late raises, runs take nothing back, pay nothing twice, and add up un
   }
 
   whole = change_pay.calculate(payroll.input()).people[Int(nurse)]
-  expect whole == payroll.script.owed(payroll.history, nurse)
+  expect whole == payroll.latest().owed(payroll.history, nurse)
   expect cents == whole.total.units
 }
