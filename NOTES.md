@@ -2,16 +2,7 @@
 
 ## Open questions about the spec
 
-The owner has decided questions 1 to 13, which are under "Other rules".
-
-14. **What should happen when a rate that's entered late lowers pay that a run has already paid?** Say
-    that a run paid 8h at 50% of 40.00, and a rate of 38.00 is then entered for that day. What's due less
-    what was due is -8.00, which breaks rule 11, and leaving it out breaks rule 12. Taken as: the first
-    run that knows of the change is refused, naming it, and so is every later run. That's so even if the
-    person's other pay would cover it, and **it holds up everyone's run** until payroll moves the change's
-    `from` past the minutes that were paid. Closed runs and the whole statement still print. The
-    alternatives are to let a run take money back, or to let the nurse keep it and have the whole statement
-    show those minutes at the old rate.
+None. The owner has decided questions 1 to 14, which are under "Other rules".
 
 ## Rules that must always hold
 
@@ -27,7 +18,7 @@ The owner has decided questions 1 to 13, which are under "Other rules".
 9. No statement is ever made from a roster with a shift that's longer than the agreement's longest.
 10. A closed run never changes when versions published after its cutoff, later runs, or rate changes
     that begin after it are added. Nor does a rate change that was entered after its cutoff change it,
-    whatever date it applies from.
+    whatever date it applies from, even if it corrects one of that run's rates.
 11. No run takes money back, or pays again what an earlier run paid.
 12. Once nothing is held or still to come, my runs add up to my whole statement, to the cent.
 
@@ -75,6 +66,11 @@ Questions that the owner has decided
     that were `entered` at or before its cutoff, or have no such time. The first run that knows of one
     settles the minutes that earlier runs paid at the old rate. A version that's entered late, with a
     `published` time at or before a closed cutoff, changes that run, and no later run pays the difference.
+14. **A late rate that lowers pay that a run has paid refuses the first run that knows of it,** and every
+    later run, since someone has to look at an overpayment. That covers a rate that's corrected downward.
+    It's so even if the person's other pay would cover it, and it holds up everyone's run until payroll
+    moves the change's `from` past the minutes that were paid. Closed runs and the whole statement still
+    print.
 
 Edits
 - A shift is a person, a start and an end. Wards and roles aren't compared.

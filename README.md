@@ -69,7 +69,10 @@ pub fn print_payments(source: Str) {
   the rate in force at that minute, and a rate changes at the start of a day on the hospital's clocks.
   A payment is split at each change.
 - `entered` is the time when payroll learned of a rate change. Without it, the change has always been
-  known. The whole statement uses every change.
+  known.
+- To correct a rate, list another change after it, with the same `from` and a later `entered`. One with
+  no `entered` counts as the earliest. A run uses the last of them that it knows, and the whole statement
+  uses the last of all.
 
 ## How pay is worked out
 
@@ -109,7 +112,7 @@ A run pays what's due by its cutoff, less what was due by the previous run's.
   `8h at 50% of 42.00 less 15% of 40.00`.
 - **Late cuts.** No run takes money back. If a late change would lower what a minute has been paid, the
   first run that knows of it is refused, naming the change, and so are those after it. Move the change's
-  `from` past the minutes that were paid. This is open question 14 in NOTES.md.
+  `from` past the minutes that were paid. The same goes for a rate that's corrected downward.
 - **Rounding.** A person's total is all that's due, rounded once, half up, less the same for the
   previous run.
 - **What's shown.** A run lists the edits that its payments name and those that are held, under their
@@ -214,8 +217,9 @@ minute. Which edits are joined, and which of those moments it runs to, are only 
 - That a closed run doesn't change when later versions, runs or raises are added, or rate changes that
   were entered after it, that no minute's percentage falls from one run to the next, and that the runs add
   up to the statement. These are tried on the generated histories, with raises, with cutoffs at the edges
-  of windows, and with changes entered at and around cutoffs. Each run is also compared with a model that
-  works from whole statements, which covers how its payments are split and ordered, and which edits it lists.
+  of windows, and with changes and corrections to them entered at and around cutoffs. Each run is also
+  compared with a model that works from whole statements, which covers how its payments are split and
+  ordered, and which edits it lists.
 - That a late cut refuses a run just when it, or an earlier run, would take pay back.
 - Each edit's kind and outcome, reading JSON and local times, accepting good input and refusing bad,
   and both kinds of output.

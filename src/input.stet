@@ -57,7 +57,8 @@ pub data Person {
   rate_changes: List<RateChange> = [],  // In order of `from`. `hourly_rate` applies until then.
 }
 
-// A rate that applies from the start of a day on the hospital's clocks.
+// A rate that applies from the start of a day on the hospital's clocks. It replaces any with the
+// same `from`, which have to be listed and entered before it.
 pub data RateChange {
   from: time.Date,
   hourly_rate: Rate,

@@ -136,6 +136,17 @@ test "a late cut refuses the run that would take pay back, but not one that's cl
   }
 }
 
+test "so does a rate that's corrected downward" {
+  given = canceled(day, [raise("01", 66), late("01", 63, "10 09:00")])
+  expect paid_in(given, "a") == "ann #1 canceled 8h 264.00"
+  expect calculate_run(given, each("b", "c")) fails Invalid {
+    place: "staff[0].rate_changes[1]",
+    problem: :takes_back,
+  }
+
+  expect samples.pay(given) == "ann #1 canceled 8h 252.00"
+}
+
 test "the runs after a refused one are refused too, even once the cut is made good" {
   given = canceled(day, [late("01", 50, "10 09:00"), late("02", 66, "16 09:00")])
   expect calculate_run(given, each("b", "c")) fails Invalid {

@@ -2,7 +2,7 @@
 import zone
 import ./awards { Award, Piece }
 import ./clock_times { moment_of }
-import ./input { Invalid, Person, Rate }
+import ./input { Invalid, Person, Rate, RateChange }
 import ./promises
 
 // One person's rates. `first` applies until the first of the changes.
@@ -42,7 +42,7 @@ pub spec fn Rates.fit(self, piece: Piece) -> Bool {
 pub fn check_changes(staff: [Person], time_zone: zone.Zone) {
   for at, person in staff {
     for index, change in person.rate_changes {
-      if index > 0 and change.from <= person.rate_changes[index - 1].from {
+      if index > 0 and not can_follow(change, person.rate_changes[index - 1], time_zone) {
         fail Invalid { place: "staff[{at}].rate_changes[{index}].from", problem: :not_later }
       }
 
@@ -51,6 +51,15 @@ pub fn check_changes(staff: [Person], time_zone: zone.Zone) {
       }
     }
   }
+}
+
+// A change from the same day as the one before corrects it, so it has to have been entered later.
+fn can_follow(change: RateChange, previous: RateChange, time_zone: zone.Zone) -> Bool {
+  if change.from != previous.from { return change.from > previous.from }
+  written = change.entered else return false
+  entered = written.moment_in(time_zone) else return true  // It's refused as unclear instead.
+  earlier = (previous.entered else return true).moment_in(time_zone) else panic("it's checked")
+  entered > earlier
 }
 
 pub fn Rates.of(person: Person, time_zone: zone.Zone) -> Rates {

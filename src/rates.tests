@@ -46,6 +46,20 @@ test "a change that isn't later than the one before is refused" {
   }
 }
 
+test "changes can share a day, and the whole statement uses the last, in one payment" {
+  changes = [raise("08", 90), late("08", 30, "02 09:00"), late("08", 66, "02 09:00:01")]
+  expect pay(canceled("08 07:00-15:00", changes[each(0, 1)..])) == "ann #1 canceled 8h 264.00"
+}
+
+test "a change that shares a day is refused, unless it was entered later than the one before" {
+  last = each(raise("08", 63), late("08", 63, each("10 09:00", "10 13:00Z", "09 09:00")))
+  changes = [raise("08", 61), late("08", 62, "10 09:00"), last]
+  expect change_pay.calculate(canceled("08 07:00-15:00", changes)) fails Invalid {
+    place: "staff[0].rate_changes[2].from",
+    problem: :not_later,
+  }
+}
+
 test "the whole statement uses every change, in whatever order they were entered" {
   changes = [late("07", 66, "31 09:00"), late("08", 30, "02 09:00:30")]
   expect pay(canceled("07 23:00-07:00", changes))
@@ -53,7 +67,7 @@ test "the whole statement uses every change, in whatever order they were entered
 }
 
 test "a change that's entered at an unclear time is refused, unless it has an offset" {
-  unclear = canceled("08 07:00-15:00", [raise("02", 61), late("08", 66, "14 02:30")])
+  unclear = canceled("08 07:00-15:00", [raise(each("02", "08"), 61), late("08", 66, "14 02:30")])
   expect change_pay.calculate(unclear) fails Invalid {
     place: "staff[0].rate_changes[1].entered",
     problem: :unclear_time,
