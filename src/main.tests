@@ -592,3 +592,49 @@ test "a rate that's corrected leaves the closed run as it was, and the next pays
     )
   })
 }
+
+// Adds 11h of rest and a weekly guarantee, both at 100%. The versions after the first are published
+// at these times on the 1st.
+fn corrected_input(first: Str, later: [(Str, Str)]) -> Text {
+  var versions: List<input.Version> = [named("v1", "01 00:00", first)]
+  for at, (published, listed) in later {
+    versions.push(named("v{at + 2}", "01 {published}", listed))
+  }
+
+  anns_input(versions, rest_and_guarantee)
+}
+
+const rest_and_guarantee: Str = `
+  "rest": {"minimum": "11h", "percent": 100},
+  "guarantee": {"period_start": "2027-03-01", "period_days": 7, "percent": 100},
+  `
+
+fn guaranteed_16h(later: [(Str, Str)]) -> Text {
+  corrected_input("ann 03 07:00-15:00, ann 05 07:00-15:00", later)
+    .replace(`"hourly_rate": 40`, `"hourly_rate": 40, "guaranteed_hours": "16h"`)
+}
+
+fn total_of(source: Str) -> Text { "{change_pay.calculate(input.parse(source)).total}" }
+
+test "Wednesday's guarantee stays while Friday is corrected twice" with scenarios {
+  source = guaranteed_16h([
+    ("12:00", "ann 05 15:00-23:00"),
+    ("12:25", "ann 05 23:00-07:00"),
+    ("12:50", "ann 05 07:00-15:00"),
+  ])
+  expect_report(source, """
+    ann: 320.00
+      #1  v2  cancellation  2027-03-03 07:00-15:00                            paid
+      #2  v2  move          2027-03-05 07:00-15:00 to 2027-03-05 15:00-23:00  enough notice
+      #3  v3  move          2027-03-05 15:00-23:00 to 2027-03-05 23:00-07:00  enough notice
+      #4  v4  move          2027-03-05 23:00-07:00 to 2027-03-05 07:00-15:00  enough notice
+      for #1  320.00  guarantee  8h at 100%  43h notice  2027-03-03 07:00-15:00
+
+    Total: 320.00
+    """)
+}
+
+test "and when Friday is put on Sunday by mistake" {
+  source = guaranteed_16h([("12:00", "ann 07 07:00-15:00"), ("12:10", "ann 05 15:00-23:00")])
+  expect total_of(source) == "320.00"
+}
