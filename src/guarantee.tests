@@ -1,6 +1,9 @@
+import random { Rng }
 import time
+import ./histories { Duty, Guaranteed, Published, Script }
 import ./input { Guarantee, Input, Invalid }
 import ./samples { asked, hours, pay, posted, sample, version }
+import ./weeks { draw_shift }
 
 // Ann is guaranteed some hours in each week, and one of those starts on the 8th.
 fn guaranteed(count: Int, versions: [input.Version]) -> Input {
@@ -112,4 +115,56 @@ test "guaranteed hours need a period" {
   var given = guaranteed(8, [posted(both)])
   given.agreement.guarantee = none
   expect pay(given) fails Invalid { place: "staff[0].guaranteed_hours", problem: :no_guarantee }
+}
+
+// Returns the minutes that the guarantee makes up.
+fn made_up(script: Script, history: [Published]) -> List<Int> {
+  script.owed(history, :ann).payments
+    .filter(payment => payment.premium == :guarantee)
+    .flat_map(payment => script.paid_minutes(:ann, payment))
+}
+
+// Returns a week in which one of two other shifts is moved in each version, sometimes by request.
+// Their first times after the cancellation have enough notice, so neither replaces that shift.
+fn with_others_moved(edit rng: Rng, canceled: Duty, canceled_in: Int) -> List<Published> {
+  var others: List<Duty> = [draw_shift(edit rng, 4, [])], minutes = 0
+  others.push(draw_shift(edit rng, 4, others))
+  var history: List<Published> = [weeks.posted(others + [canceled])]
+  for version in 1..=4 {
+    at = if rng.chance(0.8) { 0 } else { 1 }
+    old_shift = others[at]
+    taken: List<Duty> = [canceled, old_shift, others[1 - at]]
+    had = history
+      .flat_map(earlier => earlier.shifts)
+      .filter(shift => not weeks.overlaps(shift, taken))
+    others[at] = if not had.is_empty() and rng.chance(0.3) {
+      weeks.draw(edit rng, had)
+    } else {
+      draw_shift(edit rng, if version <= canceled_in { 4 } else { 1 }, taken)
+    }
+
+    var next = weeks.listing(minutes, others + [canceled].filter(_ => version < canceled_in))
+    if rng.chance(0.15) { next.asked = [("ann", old_shift), ("ann", others[at])] }
+    history.push(next)
+    minutes += weeks.draw(edit rng, [10, 25])
+  }
+
+  history
+}
+
+test "moving other shifts never costs the guarantee for one that was canceled" (seed: u64) {
+  var rng = random.new(seed)
+  for _ in 0..20 {
+    canceled = weeks.shift_at(1 + rng.below(2), 7)
+    canceled_in = 1 + rng.below(3)
+    history = with_others_moved(edit rng, canceled, canceled_in)
+
+    // She was posted for 24h, and is left with 16h.
+    hours: Guaranteed = weeks.draw(edit rng, [20, 24, 30])
+    for last in canceled_in..history.size {
+      paid = made_up(weeks.week(hours), history[..last + 1])
+      expect paid.count(minute => canceled.start <= minute < canceled.end)
+        == min(hours - 16, 8) * 60
+    }
+  }
 }
