@@ -21,6 +21,8 @@ None. The owner has decided questions 1 to 14, which are under "Other rules".
     whatever date it applies from, even if it corrects one of that run's rates.
 11. No run takes money back, or pays again what an earlier run paid.
 12. Once nothing is held or still to come, my runs add up to my whole statement, to the cent.
+13. Correcting another shift never costs me the guarantee for hours that were canceled and never
+    replaced.
 
 ## Other rules
 
@@ -116,7 +118,14 @@ Premiums
   none is made up twice, and hours that a later version adds don't take it back. If the minutes that
   deepen it were already made up, it's paid on those of the latest edit that are still lost.
 - A shift that's withdrawn still counts toward the guarantee, as far as the version that withdrew it
-  left other hours in its place.
+  left other hours in its place. Unless those have short notice, it first makes up for hours that went
+  with enough notice or by request.
+- A shift that's removed by mistake still counts as gone, as far as the version that put it back removed
+  others. If both had short notice, it's the others that are made up.
+- What a version earned of the guarantee stays on the same shifts when others are corrected, less any
+  hours that the corrections add. But if a shift is canceled while an earlier short-notice change is
+  still being corrected, the same hours may be paid on that change's minutes instead.
+- A shift that a version adds at short notice replaces any that it cancels, however far apart they are.
 - A minute belongs to the pay period that it's in, so a shift can be split between two.
 - If premiums tie, the minute stays with the earlier version.
 - A person's total is rounded once, half up, so a single payment can be off by less than a cent.

@@ -214,6 +214,7 @@ minute. Which edits are joined, and which of those moments it runs to, are only 
 - Without the model, which follows the same rules as the code: that the guarantee makes up just the
   deepest fall in the published hours, that a swapped shift is as safe as a posted one, that a corrected
   move is paid as if it had been right, and that a run of moves earns no other premium.
+- Also without it, on generated weeks: that moving other shifts never costs a canceled one its guarantee.
 - That a closed run doesn't change when later versions, runs or raises are added, or rate changes that
   were entered after it, that no minute's percentage falls from one run to the next, and that the runs add
   up to the statement. These are tried on the generated histories, with raises, with cutoffs at the edges

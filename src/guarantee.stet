@@ -4,16 +4,18 @@ import ./awards { Award }
 import ./calendar { Periods }
 import ./changes { Change }
 import ./edits { Edit }
-import ./input { Guarantee, Percent, Person }
+import ./first_edits { FirstEdits }
+import ./input { Band, Guarantee, Percent, Person }
 import ./minutes { MinuteSet }
-import ./stand_ins
+import ./stand_ins { StandIn }
 
 // How one person's guarantee is counted, in minutes, and what a shortfall earns.
 pub type Terms {
   periods: Periods,
   guaranteed: Int,
   pub readonly percent: Percent,
-  stand_ins: List<Map<Int, Int>>,  // By version and period.
+  stand_ins: List<Map<Int, StandIn>>,  // By version and period.
+  first_edits: FirstEdits,
 }
 
 pub fn Terms.of(
@@ -21,6 +23,7 @@ pub fn Terms.of(
   person: Person,
   published: [Edit],
   unrequested: [Change],
+  bands: [Band],
   time_zone: zone.Zone,
 ) -> Terms {
   periods = Periods.of(rule, time_zone)
@@ -28,7 +31,8 @@ pub fn Terms.of(
     periods,
     guaranteed: person.guaranteed_hours.minutes,
     percent: rule.percent,
-    stand_ins: stand_ins.by_version(published, unrequested, periods),
+    stand_ins: stand_ins.by_version(published, unrequested, bands, periods),
+    first_edits: FirstEdits.of(published, bands, periods),
   }
 }
 
@@ -40,7 +44,8 @@ pub type Ledger {
 
 type Account {
   lost: MinuteSet = MinuteSet.new(),
-  removed: Int = 0,  // How many minutes they took away, less those that were given since.
+  removed: Int = 0,           // How many minutes they took away, less those that were given since.
+  removed_at_first: Int = 0,  // The same, going by their edits as those were published.
   made_up: MinuteSet = MinuteSet.new(),
 }
 
@@ -95,9 +100,20 @@ pub fn Ledger.make_up(
 
     edit account = @accounts.get_or_insert(period, Account {})
     in_period = left.get(period) else MinuteSet.new()
-    standing_in = terms.stand_ins[version].get(period) else 0
-    owed =
-      account.record(by_change.values().sum(), terms.guaranteed - in_period.count(), standing_in)
+    stand_in = terms.stand_ins[version].get(period) else StandIn {}
+    short_by = terms.guaranteed - in_period.count() - stand_in.minutes
+
+    // What the version earned when it was published comes first, so that it stays on the same
+    // changes however the others are corrected.
+    at_first = Map.of_pairs(by_change.map((at, count) => {
+      (at, terms.first_edits.removed(unrequested[at], period, count))
+    }))
+
+    replaced = terms.first_edits.replaced(version, period)
+    earned = account.record_first(at_first.values().sum() - replaced, short_by, stand_in)
+    account.share_out(earned, unrequested, @positions, at_first, in_period, edit found)
+
+    owed = account.record(by_change.values().sum(), earned, short_by, stand_in)
     account.share_out(owed, unrequested, @positions, by_change, in_period, edit found)
   }
 
@@ -109,11 +125,23 @@ pub fn Ledger.make_up(
   })
 }
 
-// Returns how many minutes are newly owed. Hours that were made up once aren't owed again if
-// they're restored and then canceled again.
-fn Account.record(edit self, removed: Int, short_by: Int, standing_in: Int) -> Int {
+// Returns how many minutes a version earned when it was published, less any that its corrections
+// have added. Those that they took away don't count yet.
+fn Account.record_first(edit self, removed: Int, short_by: Int, stand_in: StandIn) -> Int {
+  still_removed = removed - max(0, stand_in.unlisted)
+  @removed_at_first = max(0, @removed_at_first + still_removed)
+  @owed(still_removed, min(@removed_at_first, short_by + min(0, stand_in.unlisted)))
+}
+
+// Returns how many more minutes a version is owed, with its corrections, than it `earned` at first.
+fn Account.record(edit self, removed: Int, earned: Int, short_by: Int, stand_in: StandIn) -> Int {
   @removed = max(0, @removed + removed)
-  min(removed, min(@removed, short_by) - standing_in - @made_up.count())
+  @owed(removed - earned, min(@removed - stand_in.for_paid, short_by))
+}
+
+// Hours that were made up once aren't owed again if they're restored and then canceled again.
+fn Account.owed(self, removed: Int, shortfall: Int) -> Int {
+  max(0, min(removed, shortfall - @made_up.count()))
 }
 
 // Picks the minutes to pay. A minute is only paid once, so where this version's changes lost
@@ -132,6 +160,7 @@ fn Account.share_out(
 
   claim are_lost_by(found, positions, unrequested)
 
+  if owed == 0 { return }
   limits = positions.map(at => (at, owed)) + positions.map(at => (at, by_change.get(at) else 0))
   var remaining = owed
   for (at, most) in reverse limits {

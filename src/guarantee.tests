@@ -111,6 +111,38 @@ test "nor does a third edit that's too late to join the first" {
   expect pay(given) == "ann #1#2 canceled 8h 240.00, ann #3 added 9h 54.00"
 }
 
+// The pay when Ann's shift on the 10th is canceled at noon the day before, and her others are
+// edited in the same version and then corrected. Any on the 13th or 14th has enough notice.
+fn beside(count: Int, others: Str, mistake: Str, meant: Str) -> Text {
+  pay(guaranteed(count, [
+    posted("{first}, {others}"),
+    version("09 12:00", mistake),
+    version("09 12:10", meant),
+  ]))
+}
+
+test "canceling the wrong shift with enough notice, and then the right one, keeps the guarantee" {
+  (saturday, sunday) = ("ann 13 07:00-15:00", "ann 14 07:00-15:00")
+  expect beside(16, "{saturday}, {sunday}", saturday, sunday) == "ann #1 guarantee 8h 480.00"
+  expect beside(16, "{saturday}, {sunday}", saturday, "{saturday}, {sunday}")
+    == "ann #1 canceled 8h 240.00"
+}
+
+test "so does correcting another shift to a time that has short notice" {
+  expect beside(16, "ann 14 07:00-15:00", "ann 12 15:00-23:00", "ann 12 07:00-15:00")
+    == "ann #1 guarantee 8h 480.00, ann #2#4 added 8h 48.00"
+}
+
+test "a replacement that's withdrawn doesn't count just because another shift is put back" {
+  sunday = "ann 14 07:00-15:00"
+  expect beside(16, sunday, "ann 11 23:00-07:00", sunday) == "ann #1 guarantee 8h 480.00"
+}
+
+test "a correction that makes another shift longer does replace the hours" {
+  expect beside(each(16, 40), second, "ann 11 15:00-23:00", "ann 11 19:00-11:00")
+    == "ann #1 canceled 8h 240.00, ann #2#3 added 8h 48.00, ann #2#3 moved 8h 24.00"
+}
+
 test "guaranteed hours need a period" {
   var given = guaranteed(8, [posted(both)])
   given.agreement.guarantee = none

@@ -1,8 +1,10 @@
 // Compares the library with a slow model of README.md's rules, which looks at one minute at a time.
 // The model takes the pairs of shifts from the statement, since pairing.tests checks those.
+import random
 import ./awards { Premium }
 import ./histories { Duty, Nurse, Published, Script, differing }
 import ./input { Percent }
+import ./weeks
 
 // `before` and `after` each have one shift or none.
 pub data ModelChange {
@@ -35,10 +37,12 @@ type Model {
   nurse: Nurse,
   history: List<Published>,
   changes: List<ModelChange> = [],
-  withdrawals: List<(Int, Int)> = [],  // The versions of each edit and of one that withdrew it.
+  as_published: List<ModelChange> = [],        // The edits, with all the minutes of their shifts.
+  withdrawals: List<(ModelChange, Int)> = [],  // One of those, and a version that withdrew it.
   best: Map<Int, Paid> = Map(),
   so_far: List<ModelChange> = [],
   removed: Map<Int, Int> = Map(),
+  removed_at_first: Map<Int, Int> = Map(),
   made_up: Set<Int> = Set(),
 }
 
@@ -50,6 +54,11 @@ fn Model.notice_minutes(self, one: ModelChange) -> Int {
   start = (changed.map(shift => shift.start) + one.gained + one.lost).min()
     else panic("it changed a minute")
   (@script.terms.place.moment(start) - one.published).seconds().floor_div(60)
+}
+
+fn Model.is_short_notice(self, one: ModelChange) -> Bool {
+  bands = @script.terms.agreement().notice_bands
+  not one.is_asked and bands.any(band => @notice_minutes(one) < band.under.minutes)
 }
 
 fn Model.raise(edit self, one: ModelChange, minutes: [Int], premium: Premium, percent: Percent) {
@@ -184,40 +193,131 @@ fn Model.in_period(self, minutes: [Int], period: Int) -> List<Int> {
   })
 }
 
-// Counts a version's lasting minutes in a period, and its withdrawn ones as far as they're
-// replaced.
-fn Model.counted(self, version: Int, period: Int) -> Int {
+fn Model.taken_from(self, one: ModelChange, period: Int) -> Int {
+  @in_period(one.lost, period).size - @in_period(one.gained, period).size
+}
+
+// A version's minutes in a period, and how many short-notice changes have added by then.
+data Count { all: Int, short_notice: Int }
+
+fn Model.lasting(self, version: Int, period: Int) -> Count {
   var worked = Set.of(@history[0].minutes(@nurse))
   for at in 1..=version {
     apply(edit worked, @changes.filter(one => one.version == at))
   }
 
-  lasting = @in_period(worked.keys(), period).size
-  later = @withdrawals.filter(((made, withdrawn)) => made <= version < withdrawn)
-  settled = later.map(((_, withdrawn)) => withdrawn).max() else return lasting
-  listed = @in_period(@history[version].minutes(@nurse), period).size
-  max(lasting, min(listed, @counted(settled, period)))
+  made = @changes.filter(one => one.version <= version and @is_short_notice(one))
+  Count {
+    all: @in_period(worked.keys(), period).size,
+    short_notice: -made.sum(one => @taken_from(one, period)),
+  }
 }
 
-fn Model.pay_guarantee(edit self, made: [ModelChange], without: Set<Int>, worked: Set<Int>) {
-  (_, _, share) = @script.terms.guarantee else return
+fn Model.listed(self, version: Int, period: Int) -> Int {
+  @in_period(@history[version].minutes(@nurse), period).size
+}
+
+// Counts a version's withdrawn minutes too, as far as they're replaced, and leaves out those that
+// were put back, as far as others went in their place, unless both had short notice.
+fn Model.counted(self, version: Int, period: Int) -> Count {
+  lasting = @lasting(version, period)
+  later = @withdrawals.filter(((made, withdrawn)) => made.version <= version < withdrawn)
+  settled = @counted(later.map(((_, withdrawn)) => withdrawn).max() else return lasting, period)
+  listed = @listed(version, period)
+  paid = settled.short_notice - lasting.short_notice
+  unpaid = later.map(((made, _)) => made).filter(made => not @is_short_notice(made))
+  put_back = unpaid.sum(made => @in_period(made.lost, period).size)
+  all = if listed > lasting.all {
+    max(lasting.all, min(listed, settled.all))
+  } else {
+    min(lasting.all, max(listed, max(settled.all, min(settled.all - paid, lasting.all - put_back))))
+  }
+
+  // Unless its replacement has short notice, a withdrawn shift first makes up for unpaid losses.
+  standing = max(0, all - lasting.all)
+  var right = version - 1
+  while @listed(right, period) != @lasting(right, period).all { right -= 1 }
+  had = @lasting(right, period)
+  lost_unpaid = (had.all - had.short_notice) - (lasting.all - lasting.short_notice)
+  Count {
+    all,
+    short_notice: lasting.short_notice + max(paid, standing - lost_unpaid).clamp(0, standing),
+  }
+}
+
+fn Model.is_withdrawn(self, number: Int) -> Bool {
+  @withdrawals.any(((made, _)) => made.edits[0] == number)
+}
+
+// Counts the minutes that a change still takes from a period, and did when it was published.
+fn Model.taken_at_first(self, one: ModelChange, period: Int) -> Int {
+  taken = @taken_from(one, period)
+  if not one.edits.any(number => @is_withdrawn(number)) { return taken }
+  if not @is_withdrawn(one.edits[0]) { return max(0, taken) }
+  first = @as_published[one.edits[0] - 1]
+  if @is_short_notice(first) { max(0, min(taken, @taken_from(first, period))) } else { 0 }
+}
+
+// Counts the minutes that a corrected version gave in place of those, when it was published.
+fn Model.replaced_at_first(self, version: Int, period: Int) -> Int {
+  if @withdrawals.all(((made, _)) => made.version != version) { return 0 }
+  all = @as_published.filter(one => one.version == version)
+  new = all.filter(one => one.withdraws.is_empty())
+  taken_back = all.filter(one => not new.has(one)).sum(one => max(0, @taken_from(one, period)))
+  paid = new.filter(one => @is_short_notice(one) and @is_withdrawn(one.edits[0]))
+  unpaid = new.filter(one => not @is_short_notice(one))
+  paid.sum(one => max(0, -@taken_from(one, period)))
+    + max(0, -unpaid.sum(one => @taken_from(one, period)) - taken_back)
+}
+
+fn Model.pay_guarantee(edit self, made: [ModelChange], worked: Set<Int>) {
   guaranteed = @script.guaranteed_minutes(@nurse)
+  version = made[0].version
   @so_far.extend(made)
   for period in periods {
-    left = @in_period(worked.keys(), period).size
-    removed_now = @in_period(without.keys(), period).size - left
-    @removed[period] = max(0, (@removed.get(period) else 0) + removed_now)
-    caused = min(@removed[period], guaranteed - left) - (@counted(made[0].version, period) - left)
-    var owed = min(removed_now, caused - @in_period(@made_up.keys(), period).size)
-    for at, one in reverse @so_far[..] + made {
-      lost = @in_period(one.lost, period)
-      most = if at < @so_far.size { owed } else { lost.size - @in_period(one.gained, period).size }
-      taken = tail(lost.filter(it => not worked.has(it) and not @made_up.has(it)), min(owed, most))
-      @raise(one, taken, :guarantee, share.percent)
-      owed -= taken.size
-      @made_up.extend(taken)
-    }
+    if made.all(one => @in_period(one.gained + one.lost, period).is_empty()) { continue }
+    (counted, listed) = (@counted(version, period), @listed(version, period))
+
+    // First as the version was published, less the hours that its corrections added.
+    at_first = made.map(one => @taken_at_first(one, period))
+    removed_then =
+      at_first.sum() - @replaced_at_first(version, period) - max(0, counted.all - listed)
+    @removed_at_first[period] = max(0, (@removed_at_first.get(period) else 0) + removed_then)
+    short_then = min(@removed_at_first[period], guaranteed - max(listed, counted.all))
+    earned = @make_up(period, removed_then, short_then, at_first, worked)
+
+    // And then with its corrections.
+    taken = made.map(one => @taken_from(one, period))
+    @removed[period] = max(0, (@removed.get(period) else 0) + taken.sum())
+    replaced = counted.short_notice - @lasting(version, period).short_notice
+    short = min(@removed[period] - replaced, guaranteed - counted.all)
+    _ = @make_up(period, taken.sum() - earned, short, taken, worked)
   }
+}
+
+// Pays what's left of a shortfall, up to the minutes `removed`, and returns how many were owed.
+// `limits` has the most that each of the latest version's changes takes in the first round.
+fn Model.make_up(
+  edit self,
+  period: Int,
+  removed: Int,
+  short: Int,
+  limits: [Int],
+  worked: Set<Int>,
+) -> Int {
+  (_, _, share) = @script.terms.guarantee else panic("it has a guarantee")
+  total = max(0, min(removed, short - @in_period(@made_up.keys(), period).size))
+  var owed = total
+  for at, one in reverse @so_far + @so_far.last_items(limits.size) {
+    most = limits.get(at - @so_far.size) else owed
+    lost = @in_period(one.lost, period)
+    taken = tail(lost.filter(it => not worked.has(it) and not @made_up.has(it)), min(owed, most))
+    @raise(one, taken, :guarantee, share.percent)
+    owed -= taken.size
+    @made_up.extend(taken)
+  }
+
+  total
 }
 
 fn apply(edit worked: Set<Int>, changes: [ModelChange]) {
@@ -230,14 +330,10 @@ fn apply(edit worked: Set<Int>, changes: [ModelChange]) {
 fn model(script: Script, history: [Published], nurse: Nurse) -> Map<Int, Paid> {
   var pay = Model { script, nurse, history: copy history }
   pay.correct(changes_of(script, history, nurse))
-  bands = script.terms.agreement().notice_bands
   var worked = Set.of(history[0].minutes(nurse))
   for version in 1..history.size {
     all = pay.changes.filter(one => one.version == version)
-    made = all.filter(one => {
-      not one.is_asked and bands.any(band => pay.notice_minutes(one) < band.under.minutes)
-    })
-
+    made = all.filter(one => pay.is_short_notice(one))
     unpaid = all.filter(one => not made.has(one))
     apply(edit worked, unpaid)
     if made.is_empty() { continue }
@@ -246,7 +342,7 @@ fn model(script: Script, history: [Published], nurse: Nurse) -> Map<Int, Paid> {
     pay.pay_notice(Together { made, unpaid, worked })
     pay.pay_rest(made, without, worked)
     pay.pay_nights(Together { made, unpaid, worked })
-    pay.pay_guarantee(made, without, worked)
+    pay.pay_guarantee(made, worked)
   }
 
   pay.best
@@ -436,12 +532,20 @@ fn Model.correct(edit self, edits: [ModelChange]) {
   }
 
   @changes = changes.filter(one => one.gained.size + one.lost.size > 0)
+  @as_published = edits.map(made => ModelChange {
+    ..made,
+    gained: minutes_in(made.after),
+    lost: minutes_in(made.before),
+    withdraws: left.filter(one => one.edits == made.edits).flat_map(one => one.withdraws),
+  })
+
   for pair in reversals(edits, window).chunks(2) {
-    @withdrawals.push((pair[0].version, pair[1].version))
+    @withdrawals.push((@as_published[pair[0].edits[0] - 1], pair[1].version))
+    @as_published[pair[1].edits[0] - 1].withdraws = pair[0].edits
   }
 
   for one in left {
-    for number in one.withdraws { @withdrawals.push((edits[number - 1].version, one.version)) }
+    for number in one.withdraws { @withdrawals.push((@as_published[number - 1], one.version)) }
   }
 }
 
@@ -480,6 +584,15 @@ pub fn expect_model(script: Script, history: [Published], nurse: Nurse) {
 
 test "every minute is paid what the model says, for the same edits" (script: Script) {
   for nurse in Nurse.all { expect_model(script, script.play(), nurse) }
+}
+
+test "and so it is over a whole week" (seed: u64) {
+  var rng = random.new(seed)
+  expect_model(
+    weeks.week(weeks.draw(edit rng, [8, 12, 16, 30])),
+    weeks.draw_history(edit rng),
+    :ann,
+  )
 }
 
 test "the edits list each shift that was removed or added, and who asked for it" (script: Script) {

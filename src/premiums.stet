@@ -75,7 +75,9 @@ pub fn earned(
 
   var awards = List<Award>(), rostered = posted, ledger = guarantee.Ledger.new()
   guarantee_terms = agreement.guarantee.map(
-    rule => guarantee.Terms.of(rule, person, published, unrequested, time_zone)
+    rule => guarantee.Terms.of(
+      rule, person, published, unrequested, agreement.notice_bands, time_zone,
+    )
   )
   all_steps = steps(published, unrequested, agreement.notice_bands)
   for count, step in all_steps {
