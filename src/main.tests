@@ -638,3 +638,27 @@ test "and when Friday is put on Sunday by mistake" {
   source = guaranteed_16h([("12:00", "ann 07 07:00-15:00"), ("12:10", "ann 05 15:00-23:00")])
   expect total_of(source) == "320.00"
 }
+
+test "a move to the wrong day that's corrected in time is one move" with scenarios {
+  source = corrected_input("ann 03 07:00-15:00", [
+    ("12:00", "ann 04 07:00-15:00"),
+    ("12:10", "ann 02 07:00-15:00"),
+  ])
+  expect_report(source, """
+    ann: 80.00
+      #1  v2  move          2027-03-03 07:00-15:00 to 2027-03-04 07:00-15:00  paid
+      #2  v3  addition      2027-03-02 07:00-15:00                            paid
+      #3  v3  cancellation  2027-03-04 07:00-15:00                            paid
+      for #1, #2, #3  80.00  moved  8h at 25%  18h50m notice  2027-03-02 07:00-15:00
+
+    Total: 80.00
+    """)
+}
+
+test "and so is one whose wrong day was out of the first shift's reach" {
+  source = corrected_input("ann 02 07:00-15:00", [
+    ("12:00", "ann 03 15:00-23:00"),
+    ("12:10", "ann 02 15:00-23:00"),
+  ])
+  expect total_of(source) == "80.00"
+}
