@@ -74,9 +74,7 @@ fn each_full_shift() -> Slot { each(Slot.all.filter(slot => slot.end - slot.star
 
 test "a move that's corrected to another time is paid as if it had been right" {
   (first, wrong, meant) = (each_full_shift(), each_full_shift(), each_full_shift())
-  corrected = chain([first, wrong, meant])
-  if script.owed(corrected, :ann).edits.any(found => found.kind != :move) { return }
-  expect premiums(corrected) == premiums(chain([first, first, meant]))
+  expect premiums(chain([first, wrong, meant])) == premiums(chain([first, first, meant]))
 }
 
 fn premiums(history: [Published]) -> Map<Int, Premium> {
