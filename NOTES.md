@@ -2,7 +2,11 @@
 
 ## Open questions about the spec
 
-None. The owner has decided questions 1 to 14, which are under "Other rules".
+The owner has decided questions 1 to 14, which are under "Other rules".
+
+15. **Is it one move if the second edit takes back none of the first's minutes?** Say that 07-15 is cut
+    to 07-11, which becomes 15-23 ten minutes later. Taken as: no. Nothing was withdrawn, so the cut and
+    the move are each paid, with their own notice.
 
 ## Rules that must always hold
 
@@ -93,7 +97,9 @@ Corrections
 - If the employer partly withdraws its edit within the window, by changing the same shift again, the
   two are paid as one change from the first times to the last, with notice as in question 8.
   If those times are too far apart for a move, that's a cancellation and an addition.
-  A cancellation and a later addition that share no minute stay separate.
+  A plain cancellation and a later addition that share no minute stay separate.
+- A wrong shift makes just one move, however many are taken off with it or put on in its place. The shift
+  that it was paired with comes first, and the others are paired as a version's own are.
 - An edit that's in time for a correction, but too late for the first edit, joins them only if it
   just replaces the minutes that it withdraws. It can't have more of them, in all or in any pay
   period, make up for a lost night, give back a minute that was lost since the first edit, or bring

@@ -82,7 +82,10 @@ pub fn print_payments(source: Str) {
    as keeping none,** since that's a handover. They can still be paired. A minute has changed if it went
    from free to rostered, or back.
 2. **Corrections.** A minute that's changed back within the correction window never changed. A swap
-   is withdrawn whole, or not at all.
+   is withdrawn whole, or not at all. If a version takes a shift off and puts another on, and the
+   employer replaces that one within the window, it's one move if the first and last times could be,
+   however far away the mistake was. The edits are listed as they were published, and the payment names
+   them all.
 3. **Notice** runs from publication to the start of the earlier shift. An edit earns premiums only if
    its notice is in a band, and the person didn't ask for it. A correction that only changes minutes
    back doesn't restart the notice, and one that changes any other minute restarts it for the whole change.
@@ -214,7 +217,8 @@ minute. Which edits are joined, and which of those moments it runs to, are only 
 - Without the model, which follows the same rules as the code: that the guarantee makes up just the
   deepest fall in the published hours, that a swapped shift is as safe as a posted one, that a corrected
   move is paid as if it had been right, and that a run of moves earns no other premium.
-- Also without it, on generated weeks: that moving other shifts never costs a canceled one its guarantee.
+- Also without it, on generated weeks: that moving other shifts never costs a canceled one its guarantee,
+  and that a move by way of wrong days is paid as if it had been right.
 - That a closed run doesn't change when later versions, runs or raises are added, or rate changes that
   were entered after it, that no minute's percentage falls from one run to the next, and that the runs add
   up to the statement. These are tried on the generated histories, with raises, with cutoffs at the edges

@@ -2,6 +2,7 @@
 import zone
 import ./calendar
 import ./clock_times { moment_of }
+import ./detours
 import ./edits { Edit, are_within }
 import ./input { Agreement }
 import ./minutes { MinuteSet, Span }
@@ -125,7 +126,7 @@ pub fn unrequested(published: [Edit], agreement: Agreement, time_zone: zone.Zone
   claim every found in published { keep_new_minutes(result, found) }
   claim keep_cancellations(result, published, agreement.correction_window.duration())
 
-  var changes = List<Change>()
+  var changes = List<Change>(), has_withdrawal = false
   for at, next in published {
     invariant every done in 0..at { keep_new_minutes(changes, published[done]) }
 
@@ -146,17 +147,24 @@ pub fn unrequested(published: [Edit], agreement: Agreement, time_zone: zone.Zone
       }
     }
 
-    if next.is_requested { continue }
-    corrected = if next.withdraws.is_empty() {
-      none
-    } else {
-      changes.find_last_where(change => corrects(next, change, published, agreement, time_zone))
+    if not next.is_requested {
+      corrected = if next.withdraws.is_empty() {
+        none
+      } else {
+        has_withdrawal = true
+        changes.find_last_where(change => corrects(next, change, published, agreement, time_zone))
+      }
+
+      if corrected is some(index) {
+        changes[index].absorb(at, next)
+      } else {
+        changes.push(Change.of(at, next))
+      }
     }
 
-    if corrected is some(index) {
-      changes[index].absorb(at, next)
-    } else {
-      changes.push(Change.of(at, next))
+    if has_withdrawal and published.get(at + 1)?.version != next.version {
+      changes = detours.join(changes, next.version, next.published, published, agreement, time_zone)
+      has_withdrawal = false
     }
   }
 
@@ -181,15 +189,18 @@ fn corrects(
     return false
   }
 
-  // Joining would put it ahead of the edits in between, so it mustn't change their minutes again.
-  overtakes = published.any(other => {
-    change.version < other.version < next.version and share_minutes(other, next)
-  })
-
-  if overtakes { return false }
+  if overtakes(next, change, published) { return false }
 
   next.published - published[change.edits[0]].published <= agreement.correction_window.duration()
     or leaves_earned_pay(next, change, published, agreement, time_zone)
+}
+
+// Joining a change puts an edit ahead of those in between, so it mustn't change their minutes
+// again.
+pub fn overtakes(next: Edit, change: Change, published: [Edit]) -> Bool {
+  published.any(other => {
+    change.version < other.version < next.version and share_minutes(other, next)
+  })
 }
 
 fn share_minutes(earlier: Edit, later: Edit) -> Bool {
@@ -200,7 +211,7 @@ fn share_minutes(earlier: Edit, later: Edit) -> Bool {
 // An edit can be in time to correct a correction, but too late for the change's first edit, whose
 // pay has been earned. It then joins the change only if it does no more than replace the minutes
 // that it took back, with ones that make up for no more of what was lost.
-fn leaves_earned_pay(
+pub fn leaves_earned_pay(
   next: Edit,
   change: Change,
   published: [Edit],
@@ -238,7 +249,7 @@ fn leaves_earned_pay(
   })
 }
 
-fn is_too_far(before: Span?, after: Span?, reach: Int) -> Bool {
+pub fn is_too_far(before: Span?, after: Span?, reach: Int) -> Bool {
   before is some(from) and after is some(to) and not pairing.can_move(from, to, reach)
 }
 

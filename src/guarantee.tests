@@ -194,6 +194,9 @@ test "moving other shifts never costs the guarantee for one that was canceled" (
     // She was posted for 24h, and is left with 16h.
     hours: Guaranteed = weeks.draw(edit rng, [20, 24, 30])
     for last in canceled_in..history.size {
+      // A shift that's corrected in time to within a move of the canceled one does replace it.
+      is_near = history[last].shifts.any(shift => (shift.start - canceled.start).abs() <= 24 * 60)
+      if is_near and history[last].at - history[canceled_in].at <= 30m { break }
       paid = made_up(weeks.week(hours), history[..last + 1])
       expect paid.count(minute => canceled.start <= minute < canceled.end)
         == min(hours - 16, 8) * 60

@@ -4,6 +4,8 @@ import random
 import ./awards { Premium }
 import ./histories { Duty, Nurse, Published, Script, differing }
 import ./input { Percent }
+import ./minutes { Span }
+import ./pairing
 import ./weeks
 
 // `before` and `after` each have one shift or none.
@@ -433,8 +435,17 @@ fn Model.broken_swaps(self, edits: [ModelChange], window: Duration) -> List<Int>
 
 // Follows each minute through the edits, and takes it out of any two that cancel out.
 fn Model.without_withdrawn(self, edits: [ModelChange], window: Duration) -> List<ModelChange> {
-  reversed = reversals(edits, window)
-  var left = edits.filter(one => not reversed.has(one)), changed_by = Map<Int, List<Int>>()
+  var left = copy edits, changed_by = Map<Int, List<Int>>()
+  for pair in reversals(edits, window).chunks(2) {
+    for one in pair {
+      left[one.edits[0] - 1] = ModelChange { ..one, gained: [], lost: [] }
+    }
+
+    edit fix = left[pair[1].edits[0] - 1]
+    fix.withdraws = pair[0].edits
+    fix.taken_back = pair[0].gained.map(minute => (pair[0].edits[0], minute))
+  }
+
   broken = @broken_swaps(left, window)
   for at, one in copy left {
     for index, minute in one.gained + one.lost {
@@ -490,21 +501,159 @@ fn Model.is_like_for_like(
     and periods.all(period => @in_period(one.gained, period).size <= @in_period(taken, period).size)
 }
 
+fn jumps_ahead(one: ModelChange, change: ModelChange, left: [ModelChange]) -> Bool {
+  left.any(other => {
+    change.version < other.version < one.version
+      and (Set.of(other.lost).has_any(Set.of(one.gained))
+        or Set.of(other.gained).has_any(Set.of(one.lost)))
+  })
+}
+
+// The changes up to a version, and what's left of every edit.
+data Latest { changes: List<ModelChange>, left: List<ModelChange>, version: Int }
+
+fn Latest.versions(self, one: ModelChange) -> List<Int> {
+  one.edits.map(number => @left[number - 1].version)
+}
+
+fn Latest.last(self, one: ModelChange) -> ModelChange { @left[one.edits[one.edits.size - 1] - 1] }
+
+// Returns the withdrawn shifts that lead back from a version to an `earlier` one, if any do.
+fn Latest.trail(self, version: Int, earlier: Int, gone: [ModelChange]) -> List<ModelChange>? {
+  if version == earlier { return [] }
+  put_on = gone.filter(one => one.version == earlier).sorted_by(one => one.before.size)
+  for one in put_on {
+    if @trail(version, @last(one).version, gone) is some(rest) { return rest + [one] }
+  }
+
+  none
+}
+
+fn Latest.shortest_trail(
+  self,
+  version: Int,
+  earlier: [Int],
+  gone: [ModelChange],
+) -> List<ModelChange>? {
+  earlier.reversed().filter_map(other => @trail(version, other, gone)).first()
+}
+
+fn spans_of(shifts: [Duty]) -> List<Span> {
+  shifts.map(shift => Span { start: shift.start, end: shift.end }).sorted_by(span => span.start)
+}
+
+fn Model.is_move(self, one: ModelChange) -> Bool {
+  one.before.size + one.after.size == 2 and not @is_too_far(one.before, one.after)
+}
+
+fn Model.is_open(self, one: ModelChange, latest: Latest) -> Bool {
+  @history[latest.version].at - @history[one.version].at <= 1m * @script.terms.window.minutes
+}
+
+fn Model.can_become(self, from: ModelChange, to: ModelChange, latest: Latest) -> Bool {
+  last = latest.last(from)
+  made = latest.left.filter(one => to.edits.has(one.edits[0]))
+  is_put_back = from.lost.is_empty()
+    and not minutes_in(from.before).any(minute => { to.after[0].start <= minute < to.after[0].end })
+
+  not is_put_back
+    and not made.any(one => jumps_ahead(one, from, latest.left))
+    and (@is_open(from, latest)
+      or (from.after.is_empty()
+        and to.version == latest.version
+        and @is_like_for_like(
+          ModelChange { ..last, after: to.after, gained: to.gained },
+          ModelChange { ..from, after: last.before },
+          latest.left,
+        )))
+}
+
+// Returns each old shift's change, that of the shift that it ended as, and those in between.
+fn Model.detours(self, latest: Latest) -> List<List<ModelChange>> {
+  own = latest.changes.filter(one => not one.is_asked)
+  edited = own.filter(one => latest.last(one).version == latest.version)
+  var ends = edited.filter(one => not one.after.is_empty() and not @is_move(one))
+  var gone = own.filter(one => one.after.is_empty() and one.edits.size > 1)
+  var found = List<List<ModelChange>>()
+  rounds = List.filled_by(latest.version, version => [(version, false), (version, true)])
+  for (version, was_corrected) in reverse rounds.flat_map(both => copy both[..]) {
+    starts = own.filter(one => {
+      (one.version, one.edits.size > 1) == (version, was_corrected)
+        and not (one.before.is_empty() or @is_move(one))
+        and (@is_open(one, latest) or edited.has(one))
+    })
+
+    versions = starts.flat_map(one => latest.versions(one))
+    traced = ends.filter(one => latest.shortest_trail(one.version, versions, gone) is not none)
+    moves = pairing.pair(
+      spans_of(starts.flat_map(one => one.before)),
+      spans_of(traced.flat_map(one => one.after)),
+      @script.terms.reach.minutes,
+    )
+      .filter_map(
+        move => (
+          try starts.first_where(one => spans_of(one.before)[0] == move.before),
+          try traced.first_where(one => spans_of(one.after)[0] == move.after),
+        )
+      )
+
+    for (from, to) in moves {
+      trail = latest.shortest_trail(to.version, latest.versions(from), gone) else continue
+      if not @can_become(from, to, latest) { continue }
+      found.push(trail + [to, from])
+      ends.retain(one => one != to)
+      gone.retain(one => one != from and not trail.has(one))
+    }
+  }
+
+  for one in edited {
+    if not (@is_move(one) and @is_open(one, latest) and latest.last(one).before.is_empty()) {
+      continue
+    }
+
+    earlier = latest.versions(one)[..one.edits.size - 1]
+    trail = latest.shortest_trail(latest.version, earlier, gone) else continue
+    found.push(trail + [one, one])
+    gone.retain(other => not trail.has(other))
+  }
+
+  found.map(parts => parts.reversed())
+}
+
+// Makes one move of each shift that was taken off, and the one that finally took its place.
+fn Model.with_detours(self, latest: Latest) -> List<ModelChange> {
+  withdraws = latest.left.any(one => {
+    one.version == latest.version and not one.is_asked and not one.withdraws.is_empty()
+  })
+
+  found = @detours(latest).filter(_ => withdraws)
+  latest.changes.flat_map(one => {
+    moves = found.filter(parts => parts[0] == one).map(parts => ModelChange {
+      ..one,
+      edits: Set.of(parts.flat_map(part => part.edits)).keys().sorted(),
+      after: parts[1].after,
+      gained: parts[1].gained,
+    })
+
+    var rest = copy one
+    if not moves.is_empty() { rest = ModelChange { ..rest, before: [], lost: [] } }
+    if found.any(parts => parts[1] == one) { rest = ModelChange { ..rest, after: [], gained: [] } }
+    is_empty = rest.before.size + rest.after.size + rest.gained.size + rest.lost.size == 0
+    moves + [rest].filter(_ => not (is_empty and found.any(parts => parts.has(one))))
+  })
+}
+
 // Joins each of the employer's corrections to the change that it corrects.
 fn Model.correct(edit self, edits: [ModelChange]) {
   window = 1m * @script.terms.window.minutes
   left = @without_withdrawn(edits, window)
   var changes = List<ModelChange>()
-  for one in left {
+  for count, one in left {
     found = changes.find_last_where(change => {
       not (one.is_asked or change.is_asked)
         and change.after == one.before
         and one.withdraws.any(number => change.edits.has(number))
-        and not left.any(other => {
-          change.version < other.version < one.version
-            and (Set.of(other.lost).has_any(Set.of(one.gained))
-              or Set.of(other.gained).has_any(Set.of(one.lost)))
-        })
+        and not jumps_ahead(one, change, left)
         and (one.published - edits[change.edits[0] - 1].published <= window
           or @is_like_for_like(one, change, left))
     })
@@ -516,6 +665,10 @@ fn Model.correct(edit self, edits: [ModelChange]) {
       changes[at].lost += one.lost
     } else {
       changes.push(one)
+    }
+
+    if left.get(count + 1)?.version != one.version {
+      changes = @with_detours(Latest { changes, left, version: one.version })
     }
   }
 
@@ -532,17 +685,11 @@ fn Model.correct(edit self, edits: [ModelChange]) {
   }
 
   @changes = changes.filter(one => one.gained.size + one.lost.size > 0)
-  @as_published = edits.map(made => ModelChange {
+  @as_published = left.map(made => ModelChange {
     ..made,
     gained: minutes_in(made.after),
     lost: minutes_in(made.before),
-    withdraws: left.filter(one => one.edits == made.edits).flat_map(one => one.withdraws),
   })
-
-  for pair in reversals(edits, window).chunks(2) {
-    @withdrawals.push((@as_published[pair[0].edits[0] - 1], pair[1].version))
-    @as_published[pair[1].edits[0] - 1].withdraws = pair[0].edits
-  }
 
   for one in left {
     for number in one.withdraws { @withdrawals.push((@as_published[number - 1], one.version)) }
