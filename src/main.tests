@@ -662,3 +662,40 @@ test "and so is one whose wrong day was out of the first shift's reach" {
   ])
   expect total_of(source) == "80.00"
 }
+
+test "a corrected shift loses no rest to a shift that moved in the same version" with scenarios {
+  source = corrected_input("ann 02 15:00-23:00", [
+    ("12:00", "ann 02 15:00-23:00, ann 03 11:00-19:00"),
+    ("12:10", "ann 02 07:00-15:00, ann 03 07:00-15:00"),
+  ])
+  expect_report(source, """
+    ann: 112.00
+      #1  v2  addition  2027-03-03 11:00-19:00                            paid
+      #2  v3  move      2027-03-02 15:00-23:00 to 2027-03-02 07:00-15:00  paid
+      #3  v3  move      2027-03-03 11:00-19:00 to 2027-03-03 07:00-15:00  paid
+      for #1, #3  32.00  added  8h at 10%  42h50m notice  2027-03-03 07:00-15:00
+      for #2      80.00  moved  8h at 25%  18h50m notice  2027-03-02 07:00-15:00
+
+    Total: 112.00
+    """)
+}
+
+test "but it does to one that was asked for in that version" with scenarios {
+  late = "ann 02 15:00-23:00"
+  versions: List<input.Version> = [
+    named("v1", "01 00:00", ""),
+    named("v2", "01 12:00", "ann 03 11:00-19:00"),
+    samples.asked(named("v3", "01 12:10", "{late}, ann 03 07:00-15:00"), "ann", late),
+  ]
+
+  expect_report(anns_input(versions, rest_and_guarantee), """
+    ann: 140.00
+      #1  v2  addition  2027-03-03 11:00-19:00                            paid
+      #2  v3  addition  2027-03-02 15:00-23:00                            asked for (by ann)
+      #3  v3  move      2027-03-03 11:00-19:00 to 2027-03-03 07:00-15:00  paid
+      for #1, #3  120.00  lost rest  3h at 100%  42h50m notice  2027-03-03 07:00-10:00
+      for #1, #3   20.00  added      5h at 10%   42h50m notice  2027-03-03 10:00-15:00
+
+    Total: 140.00
+    """)
+}

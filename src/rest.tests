@@ -92,7 +92,13 @@ test "a shift that grows loses the same rest, whatever parts it was listed in" {
     == replaced("{around}, ann 10 07:00-19:00", grown)
 }
 
-// NOTES.md has this as an open question.
+test "someone who never has two shifts loses no rest" {
+  (day, nudged) = ("ann 10 07:00-15:00", "ann 10 11:00-19:00")
+  dropped = asked(version("09 12:10", ""), "ann", nudged)
+  expect rest_pay([posted(day), version("09 12:00", nudged), dropped, version("09 12:20", day)]) == ""
+}
+
+// NOTES.md has this as question 9.
 test "a shift that moves from one short rest to another loses none" {
   days = "ann 10 07:00-15:00, ann 11 07:00-15:00"
   expect replaced("{days}, ann 10 15:00-19:00", "{days}, ann 11 15:00-19:00") == ""
