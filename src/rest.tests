@@ -1,5 +1,8 @@
+import random
+import ./histories { Duty, Nurse, Published, Script }
 import ./input { Rest }
 import ./samples { asked, hours, pay, posted, sample, version }
+import ./weeks { draw, listing }
 
 // Lists just the payments for lost rest, which is 11 hours at 100%.
 fn rest_pay(versions: [input.Version]) -> Text {
@@ -95,11 +98,84 @@ test "a shift that grows loses the same rest, whatever parts it was listed in" {
 test "someone who never has two shifts loses no rest" {
   (day, nudged) = ("ann 10 07:00-15:00", "ann 10 11:00-19:00")
   dropped = asked(version("09 12:10", ""), "ann", nudged)
-  expect rest_pay([posted(day), version("09 12:00", nudged), dropped, version("09 12:20", day)]) == ""
+  expect rest_pay([posted(day), version("09 12:00", nudged), dropped, version("09 12:20", day)])
+    == ""
 }
 
 // NOTES.md has this as question 9.
 test "a shift that moves from one short rest to another loses none" {
   days = "ann 10 07:00-15:00, ann 11 07:00-15:00"
   expect replaced("{days}, ann 10 15:00-19:00", "{days}, ann 11 15:00-19:00") == ""
+}
+
+fn lost_rest(script: Script, history: [Published], nurse: Nurse) -> List<Int> {
+  script.owed(history, nurse).payments
+    .filter(payment => payment.premium == :lost_rest)
+    .flat_map(payment => script.paid_minutes(nurse, payment))
+    .sorted()
+}
+
+// Expects that some version has each of those minutes in one shift, and another within the minimum.
+fn expect_real_rests(script: Script, history: [Published], nurse: Nurse) {
+  (limit, _) = script.terms.rest else return
+  for minute in lost_rest(script, history, nurse) {
+    expect history.any(version => {
+      version.has_minute(nurse, minute) and version.shifts.any(other => {
+        other.nurse == nurse
+          and (0 <= minute - other.end < limit.minutes or 0 < other.start - minute <= limit.minutes)
+      })
+    })
+  }
+}
+
+test "rest is only lost between shifts that some version rostered together" (
+  script: Script,
+  nurse: Nurse,
+) {
+  expect_real_rests(script, script.play(), nurse)
+}
+
+test "and so it is over a whole week" (seed: u64) {
+  var rng = random.new(seed)
+  for _ in 0..20 {
+    expect_real_rests(weeks.week(0), weeks.draw_history(edit rng), :ann)
+  }
+}
+
+test "a corrected addition loses the rest that it would have without the wrong version" (
+  seed: u64,
+) {
+  var rng = random.new(seed)
+  for _ in 0..20 {
+    meant = weeks.shift_at(2, 7)
+    slip = draw(edit rng, [-4, -1, 1, 4]) * 60
+    wrong = Duty { ..meant, start: meant.start + slip, end: meant.end + slip }
+
+    // The shift before it and the one after may each be added, moved or removed with the
+    // correction.
+    var had = List<Duty>(), has = List<Duty>(), asked = List<(Text, Duty)>()
+    for hours in [[-13, -9, -5], [19, 23, 27]] {
+      before = [weeks.shift_at(2, draw(edit rng, hours))].filter(_ => rng.chance(0.7))
+      after = [weeks.shift_at(2, draw(edit rng, hours))].filter(_ => rng.chance(0.7))
+      if rng.chance(0.3) {
+        asked += histories.differing(before, after).map(it => (Text("ann"), it))
+      }
+
+      had += before
+      has += after
+    }
+
+    last = Published { ..listing(10, has + [meant]), asked }
+    corrected = [weeks.posted(had), listing(0, had + [wrong]), last]
+
+    // Without the wrong version, a removed shift may be paired with the one that was meant.
+    direct = [corrected[0], last]
+    edits = weeks.week(0).owed(direct, :ann).edits
+    is_added = edits.any(found => {
+      found.before is none and found.after.map(it => weeks.week(0).duty(:ann, it)) == meant
+    })
+
+    if not is_added { continue }
+    expect lost_rest(weeks.week(0), corrected, :ann) == lost_rest(weeks.week(0), direct, :ann)
+  }
 }
