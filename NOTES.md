@@ -27,6 +27,7 @@ The owner has decided questions 1 to 14, which are under "Other rules".
 12. Once nothing is held or still to come, my runs add up to my whole statement, to the cent.
 13. Correcting another shift never costs me the guarantee for hours that were canceled and never
     replaced.
+14. I'm only paid for lost rest between shifts that some version rostered together.
 
 ## Other rules
 
@@ -56,7 +57,8 @@ Questions that the owner has decided
    one change, notice runs from the last of them that still has a changed minute of its own, once the
    minutes that were changed back in time are set aside. If that's in no band, the change earns no
    premium of any kind, and is reported as having enough notice.
-9. **A shift that moves from one short rest to another loses no rest,** if it has as much as it had.
+9. **A shift that moves from one short rest to another loses no rest,** if it has as much as it had. The
+   rest before a shift and the rest after it are each compared alone.
 10. **There is a longest shift,** which is 30h unless the agreement sets `longest_shift`. A longer one
     in any version, or in its requests, refuses the input. Exactly the limit is allowed, and each
     listed shift is measured alone, even if it touches another.
@@ -119,6 +121,9 @@ Premiums
   cut from both sides is paid once, on the later shift first. A shift that's added back to back with
   another has no rest, but making one shift longer doesn't count as that. Shifts that are joined
   into one had the rest that was around them all.
+- A corrected shift's rest is measured in the version of its last correction, and the edits since its
+  first count as made with it. A correction that's too late for the first edit doesn't mend the rest
+  that was cut before it.
 - For rest and the guarantee, a version's requested and long-notice edits count as made first.
 - The guarantee pays for the deepest shortfall that short-notice changes ever caused in a period. So
   none is made up twice, and hours that a later version adds don't take it back. If the minutes that

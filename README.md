@@ -218,7 +218,9 @@ minute. Which edits are joined, and which of those moments it runs to, are only 
   deepest fall in the published hours, that a swapped shift is as safe as a posted one, that a corrected
   move is paid as if it had been right, and that a run of moves earns no other premium.
 - Also without it, on generated weeks: that moving other shifts never costs a canceled one its guarantee,
-  and that a move by way of wrong days is paid as if it had been right.
+  that a move by way of wrong days is paid as if it had been right, that rest is only lost between shifts
+  that some version rostered together, and that a corrected addition loses the rest that it would have
+  without the wrong version.
 - That a closed run doesn't change when later versions, runs or raises are added, or rate changes that
   were entered after it, that no minute's percentage falls from one run to the next, and that the runs add
   up to the statement. These are tried on the generated histories, with raises, with cutoffs at the edges

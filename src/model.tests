@@ -144,28 +144,91 @@ fn Rests.old_edges(self, one: ModelChange, step: Int) -> List<Int> {
   last.map(minute => minute + step) + [shift.start - 1, shift.end]
 }
 
-fn Rests.lost_at_start(self, one: ModelChange) -> List<Int> {
+// Returns the minute at which the rest before a shift starts, and those that the shift took from
+// it.
+fn Rests.lost_at_start(self, one: ModelChange) -> (Int, List<Int>) {
   start = one.after[0].start
   had = @free(@without, @old_edges(one, -1).min(), -1)
   has = @free(@worked, start - 1, -1)
-  one.gained.filter(minute => 0 <= minute - start < had - has)
+  (
+    start - has,
+    one.gained.filter(minute => @worked.has(minute) and 0 <= minute - start < had - has),
+  )
 }
 
-fn Model.pay_rest(edit self, made: [ModelChange], without: Set<Int>, worked: Set<Int>) {
-  (limit, share) = @script.terms.rest else return
-  rests = Rests { without, worked, minimum: limit.minutes }
-  for one in made {
-    end = (one.after.first() else continue).end
-    @raise(one, rests.lost_at_start(one), :lost_rest, share.percent)
+fn Model.last_version(self, one: ModelChange) -> Int {
+  @as_published[one.edits[one.edits.size - 1] - 1].version
+}
 
-    has = rests.free(worked, end, 1)
-    had = rests.free(without, rests.old_edges(one, 1).max(), 1)
-    next = made.filter(other => {
-      other.after.any(shift => shift.start - rests.free(worked, shift.start - 1, -1) == end)
+// Returns the short-notice changes that had an edit both by `last`, and from `first` on.
+fn Model.made_during(self, first: Int, last: Int) -> List<ModelChange> {
+  @changes.filter(one => {
+    @is_short_notice(one) and one.version <= last and @last_version(one) >= first
+  })
+}
+
+// Returns the rosters that a change's rest is measured in. Each has the lasting minutes that one
+// version listed, and not by mistake.
+fn Model.rests_of(self, one: ModelChange, minimum: Int) -> List<Rests> {
+  window = 1m * @script.terms.window.minutes
+  first = one.edits
+      .map(number => @as_published[number - 1].version)
+      .filter(version => @history[version].at - @history[one.version].at <= window)
+      .max()
+    else panic("it has an edit")
+  shift = one.after[0]
+  var found = List<Rests>()
+  for version in first..@history.size {
+    last = min(version, @last_version(one))
+    var without = @worked_in(last)
+    for other in reverse @made_during(one.version, last) {
+      apply(edit without, [ModelChange { ..other, gained: other.lost, lost: other.gained }])
+    }
+
+    mistaken = Set.of(@as_published.filter(other => other.version > version).flat_map(other => {
+      other.taken_back
+        .filter(((number, _)) => @as_published[number - 1].version <= version)
+        .map(((_, minute)) => minute)
+    }))
+
+    near = @worked_in(last)
+      .intersection(@worked_in(version))
+      .filter(minute => shift.start - minimum <= minute < shift.end + minimum)
+    listed = near.filter(it => @history[version].has_minute(@nurse, it) and not mistaken.has(it))
+    grown = @history[version].shifts.filter(other => {
+      other.nurse == @nurse and weeks.overlaps(other, [shift])
     })
 
-    short = had - has - next.sum(other => rests.lost_at_start(other).size)
-    @raise(one, one.gained.filter(minute => end - short <= minute < end), :lost_rest, share.percent)
+    beyond = minutes_in(grown).filter(minute => not shift.start <= minute < shift.end)
+    found.push(Rests { without, worked: listed.difference(Set.of(beyond)), minimum })
+    if version >= @last_version(one) and listed == near { break }
+  }
+
+  found
+}
+
+fn Model.pay_rest(edit self, made: [ModelChange]) {
+  (limit, share) = @script.terms.rest else return
+  for one in made {
+    end = (one.after.first() else continue).end
+    var counted = Set<Int>()
+    for other in @made_during(one.version, @last_version(one)) {
+      if (other.after.first() else continue).start < end { continue }
+      for rests in @rests_of(other, limit.minutes) {
+        (start, taken) = rests.lost_at_start(other)
+        if start == end { counted.extend(taken) }
+      }
+    }
+
+    for rests in @rests_of(one, limit.minutes) {
+      @raise(one, rests.lost_at_start(one).1, :lost_rest, share.percent)
+
+      has = rests.free(rests.worked, end, 1)
+      had = rests.free(rests.without, rests.old_edges(one, 1).max(), 1)
+      short = had - has - counted.size
+      at_end = one.gained.filter(it => rests.worked.has(it) and end - short <= it < end)
+      @raise(one, at_end, :lost_rest, share.percent)
+    }
   }
 }
 
@@ -202,15 +265,19 @@ fn Model.taken_from(self, one: ModelChange, period: Int) -> Int {
 // A version's minutes in a period, and how many short-notice changes have added by then.
 data Count { all: Int, short_notice: Int }
 
-fn Model.lasting(self, version: Int, period: Int) -> Count {
+fn Model.worked_in(self, version: Int) -> Set<Int> {
   var worked = Set.of(@history[0].minutes(@nurse))
   for at in 1..=version {
     apply(edit worked, @changes.filter(one => one.version == at))
   }
 
+  worked
+}
+
+fn Model.lasting(self, version: Int, period: Int) -> Count {
   made = @changes.filter(one => one.version <= version and @is_short_notice(one))
   Count {
-    all: @in_period(worked.keys(), period).size,
+    all: @in_period(@worked_in(version).keys(), period).size,
     short_notice: -made.sum(one => @taken_from(one, period)),
   }
 }
@@ -339,10 +406,9 @@ fn model(script: Script, history: [Published], nurse: Nurse) -> Map<Int, Paid> {
     unpaid = all.filter(one => not made.has(one))
     apply(edit worked, unpaid)
     if made.is_empty() { continue }
-    without = worked
     apply(edit worked, made)
     pay.pay_notice(Together { made, unpaid, worked })
-    pay.pay_rest(made, without, worked)
+    pay.pay_rest(made)
     pay.pay_nights(Together { made, unpaid, worked })
     pay.pay_guarantee(made, worked)
   }

@@ -73,13 +73,20 @@ pub fn earned(
   claim every award in result { is_agreed(award, unrequested, agreement) }
   claim every change in unrequested { pay_for_notice(result, change, agreement.notice_bands) }
 
-  var awards = List<Award>(), rostered = posted, ledger = guarantee.Ledger.new()
+  var awards = List<Award>(), ledger = guarantee.Ledger.new()
   guarantee_terms = agreement.guarantee.map(
     rule => guarantee.Terms.of(
       rule, person, published, unrequested, agreement.notice_bands, time_zone,
     )
   )
   all_steps = steps(published, unrequested, agreement.notice_bands)
+  lasting = minutes_by_version(posted, all_steps, unrequested)
+  lost_rest = agreement.rest.map(rule => {
+    paid = all_steps.flat_map(step => step.positions)
+    window = agreement.correction_window.duration()
+    rest.lost(unrequested, paid, published, lasting, window, rule.minimum.minutes)
+  })
+
   for count, step in all_steps {
     invariant every award in awards { is_agreed(award, unrequested, agreement) }
     invariant are_short_notice(ledger.positions, unrequested, agreement.notice_bands)
@@ -89,16 +96,13 @@ pub fn earned(
       }
     }
 
-    // The edits that earn nothing count as made first, so that nothing they cause is paid for.
-    before = with_changes(rostered, step.unpaid)
     made = step.positions.map(at => unrequested[at])
-    rostered = with_changes(before, made)
+    rostered = lasting[step.version]
     run_of = losses.runs(made + step.unpaid, rostered)
     awards.append(step.for_notice(made, run_of, agreement.notice_bands))
 
-    if agreement.rest is some(rule) {
-      found = rest.lost(made, before, rostered, rule.minimum.minutes)
-      awards.append(step.awards(:lost_rest, rule.percent, found))
+    if agreement.rest is some(rule) and lost_rest is some(found) {
+      awards.append(step.awards(:lost_rest, rule.percent, step.positions.map(at => found[at])))
     }
 
     if agreement.night is some(rule) {
@@ -112,6 +116,24 @@ pub fn earned(
   }
 
   awards.filter(award => award.percent > 0)
+}
+
+// Returns the person's minutes in each version, up to the last that changed them.
+fn minutes_by_version(
+  posted: MinuteSet,
+  all_steps: [Step],
+  unrequested: [Change],
+) -> List<MinuteSet> {
+  var found: List<MinuteSet> = [posted]
+  for step in all_steps {
+    found.grow_to(step.version, found[found.size - 1])
+
+    // The edits that earn nothing count as made first, so that nothing they cause is paid for.
+    before = with_changes(found[found.size - 1], step.unpaid)
+    found.push(with_changes(before, step.positions.map(at => unrequested[at])))
+  }
+
+  found
 }
 
 fn with_changes(rostered: MinuteSet, made: [Change]) -> MinuteSet {

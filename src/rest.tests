@@ -102,6 +102,48 @@ test "someone who never has two shifts loses no rest" {
     == ""
 }
 
+test "minutes that are put back as part of the same shift cut no rest" {
+  expect rest_pay([
+    posted("ann 10 07:00-11:00, {late}"),
+    version("09 12:00", "ann 10 11:00-19:00"),
+    version("09 12:10", "ann 10 07:00-15:00"),
+  ]) == ""
+}
+
+test "nor do minutes that the same shift had before a late correction" {
+  expect rest_pay([
+    posted(""),
+    version("09 12:00", "ann 11 07:00-15:00"),
+    version("09 12:10", "ann 11 11:00-19:00"),
+    version("09 12:35", "ann 11 16:00-00:00"),
+    version("09 13:00", "ann 11 08:00-16:00"),
+  ]) == ""
+}
+
+test "a shift that's put back does count, once it's listed with the new one" {
+  early = "ann 11 07:00-15:00"
+  expect rest_pay([
+    posted("{late}, ann 11 16:00-00:00"),
+    version("09 12:00", early),
+    version("09 12:10", "{late}, ann 11 07:00-{each("15", "16")}:00"),
+  ]) == "ann #2 lost_rest 3h 180.00"
+}
+
+test "a third edit is too late to mend the rest that the first cut" {
+  expect rest_pay([
+    posted(late),
+    version("09 12:00", "{late}, ann 11 07:00-15:00"),
+    version("09 12:25", "{late}, ann 11 08:00-16:00"),
+    version("09 12:50", "ann 11 08:00-15:00"),
+  ]) == "ann #1#2#4 lost_rest 2h 120.00"
+}
+
+test "the rest before a shift and the rest after it are each compared alone" {
+  around = "ann 09 15:00-23:00, ann 11 07:00-15:00"
+  expect replaced("{around}, ann 10 07:00-15:00", "{around}, {late}")
+    == "ann #1 lost_rest 3h 180.00"
+}
+
 // NOTES.md has this as question 9.
 test "a shift that moves from one short rest to another loses none" {
   days = "ann 10 07:00-15:00, ann 11 07:00-15:00"
