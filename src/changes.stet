@@ -130,46 +130,61 @@ pub fn unrequested(published: [Edit], agreement: Agreement, time_zone: zone.Zone
   for at, next in published {
     invariant every done in 0..at { keep_new_minutes(changes, published[done]) }
 
-    invariant every change in changes {
-      every index in change.edits {
-        any last in index..at { published[last].after == change.after }
-      }
-    }
+    invariant every change in changes { detours.is_sound(change, published, at - 1) }
+    invariant keep_lone_edits(changes, published, at, agreement.correction_window.duration())
 
-    invariant every change in changes {
-      every later in at..published.size { change.published <= published[later].published }
-    }
-
-    invariant every change in changes { change.keeps_notice(published) }
-    invariant every done in 0..at {
-      if stands_alone(published, done, agreement.correction_window.duration()) {
-        any change in changes { change.is_just(done, published[done]) }
-      }
-    }
-
-    if not next.is_requested {
-      corrected = if next.withdraws.is_empty() {
-        none
-      } else {
-        has_withdrawal = true
-        changes.find_last_where(change => corrects(next, change, published, agreement, time_zone))
-      }
-
-      if corrected is some(index) {
-        changes[index].absorb(at, next)
-      } else {
-        changes.push(Change.of(at, next))
-      }
-    }
-
+    add_edit(edit changes, at, published, agreement, time_zone)
+    if not next.is_requested and not next.withdraws.is_empty() { has_withdrawal = true }
     if has_withdrawal and published.get(at + 1)?.version != next.version {
-      changes = detours.join(changes, next.version, next.published, published, agreement, time_zone)
+      changes = detours.join(changes, at, published, agreement, time_zone)
       has_withdrawal = false
     }
   }
 
   split_far(changes, agreement.move_within.minutes)
     .filter(change => not (change.gained.is_empty() and change.lost.is_empty()))
+}
+
+// Says that each cancellation before `end` that stands alone is a change of its own.
+spec fn keep_lone_edits(changes: [Change], published: [Edit], end: Int, window: Duration) -> Bool {
+  every at in 0..end {
+    if stands_alone(published, at, window) {
+      any change in changes { change.is_just(at, published[at]) }
+    }
+  }
+}
+
+// Joins the edit at `at` to the change that it corrects, or else makes it a change of its own.
+fn add_edit(
+  edit changes: List<Change>,
+  at: Size,
+  published: [Edit],
+  agreement: Agreement,
+  time_zone: zone.Zone,
+) {
+  proved require edits.are_in_order(published) and at < published.size
+  proved require withdraw_in_time(published, agreement.correction_window.duration())
+  proved require every change in changes { detours.is_sound(change, published, at - 1) }
+  proved require every done in 0..at { keep_new_minutes(changes, published[done]) }
+  proved require keep_lone_edits(changes, published, at, agreement.correction_window.duration())
+
+  claim every change in changes { detours.is_sound(change, published, at) }
+  claim every done in 0..at + 1 { keep_new_minutes(changes, published[done]) }
+  claim keep_lone_edits(changes, published, at + 1, agreement.correction_window.duration())
+
+  next = published[at]
+  if next.is_requested { return }
+  corrected = if next.withdraws.is_empty() {
+    none
+  } else {
+    changes.find_last_where(change => corrects(next, change, published, agreement, time_zone))
+  }
+
+  if corrected is some(index) {
+    changes[index].absorb(at, next)
+  } else {
+    changes.push(Change.of(at, next))
+  }
 }
 
 // A shift that's moved to the wrong time, and then to the right one, has moved once. On their own,

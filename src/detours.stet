@@ -1,5 +1,7 @@
 // Finds the moves that went by way of a wrong shift. If that was too far from the old shift or the
 // right one to be paired with it, the move is listed as cancellations and additions.
+part lemmas/detours
+
 import zone
 import ./changes { Change, is_too_far }
 import ./edits { Edit, minutes_of }
@@ -7,29 +9,73 @@ import ./input { Agreement }
 import ./minutes { MinuteSet }
 import ./pairing
 
-// Says that the old shift of the change at `from` became the new shift of the one at `to`. `by_way`
-// has the positions of any others whose new shifts were withdrawn in between.
-data Detour { from: Size, to: Size, by_way: List<Size> }
+// Says that a change's old shift became the new shift of the one at `to`. `by_way` has the
+// positions of any others whose new shifts were withdrawn in between.
+data Detour { to: Size, by_way: List<Size> }
 
-// Joins each shift that an earlier version took off to the one that `version` has finally put in
-// its place, if they could be a move. `so_far` has the changes up to and including that version's.
+// Joins each shift that an earlier version took off to the one that the latest has finally put in
+// its place, if they could be a move. That version's edits end with the one at `last`.
 pub fn join(
   so_far: [Change],
-  version: Size,
-  now: Moment,
+  last: Size,
   published: [Edit],
   agreement: Agreement,
   time_zone: zone.Zone,
 ) -> List<Change> {
-  found = Search { so_far, version, now, published, agreement, time_zone }.detours()
-  starts = Map.of(found, detour => (detour.from, detour))
-  ends = Set.of(found.map(detour => detour.to))
-  passed = Set.of(found.flat_map(detour => detour.by_way))
+  proved require edits.are_in_order(published) and last < published.size
+  proved require every change in so_far { is_sound(change, published, last) }
+
+  claim every change in result { is_sound(change, published, last) }
+  claim every change in so_far { keep_new_minutes(result, change) }
+  claim every change in so_far {
+    if change.before is not none
+        and change.after is none
+        and not may_be_replaced(change, published, agreement.correction_window.duration()) {
+      result.has(change)
+    }
+  }
+
+  latest =
+    published[..last + 1].find_last_where(made => made.after is not none) else return copy so_far
+  if published[latest].version != published[last].version { return copy so_far }
+
+  found = Search { so_far, latest, published, agreement, time_zone }.detours()
+  with_moves(so_far, found, last, published)
+}
+
+// Puts a move in the place of each change that has a detour, and keeps what's left of the others.
+fn with_moves(
+  so_far: [Change],
+  found: Map<Size, Detour>,
+  last: Size,
+  published: [Edit],
+) -> List<Change> {
+  proved require edits.are_in_order(published) and has_new_shift(published, last)
+  proved require every change in so_far { is_sound(change, published, last) }
+  proved require every from, _ in found { from < so_far.size }
+
+  claim every change in result { is_sound(change, published, last) }
+  claim every at, change in so_far {
+    keep_new_minutes(result, change)
+      and (is_involved(at, found) or change.before is none or result.has(change))
+  }
+
+  ends = starts_by_end(found)
+  passed = Set.of(found.values().flat_map(detour => detour.by_way))
   var joined = List<Change>()
   for at, change in so_far {
+    invariant every done in joined { is_sound(done, published, last) }
+    invariant every done in 0..at { ends.has(done) or keep_new_minutes(joined, so_far[done]) }
+    invariant every to, from in ends { from >= at or keep_new_minutes(joined, so_far[to]) }
+    invariant every done in 0..at {
+      found.has(done) or ends.has(done) or so_far[done].before is none or joined.has(so_far[done])
+    }
+
     var left = copy change
-    if starts.get(at) is some(detour) {
-      joined.push(as_one(detour, so_far, published))
+    if found.get(at) is some(detour) {
+      move = as_one(at, detour, so_far, published)
+      proof move_is_sound(move, change, so_far[detour.to], so_far, published, last)
+      joined.push(move)
       left = Change { ..left, before: none, lost: MinuteSet.new() }
     }
 
@@ -37,11 +83,19 @@ pub fn join(
       left = Change { ..left, after: none, gained: MinuteSet.new() }
     }
 
-    is_used = starts.has(at) or ends.has(at) or passed.has(at)
+    is_used = found.has(at) or ends.has(at) or passed.has(at)
     if not (is_used and is_spent(left)) { joined.push(left) }
   }
 
   joined
+}
+
+fn starts_by_end(found: Map<Size, Detour>) -> Map<Size, Size> {
+  claim every to, from in result { found.get(from)?.to == to }
+
+  var starts = Map<Size, Size>()
+  for from, detour in found { starts[detour.to] = from }
+  starts
 }
 
 fn is_spent(change: Change) -> Bool {
@@ -51,15 +105,20 @@ fn is_spent(change: Change) -> Bool {
     and change.lost.is_empty()
 }
 
-fn as_one(detour: Detour, so_far: [Change], published: [Edit]) -> Change {
-  (from, to) = (so_far[detour.from], so_far[detour.to])
-  var edits = (from.edits + to.edits + detour.by_way.flat_map(at => so_far[at].edits)).sorted()
-  edits.dedup()
-  last = edits.last_where(at => not published[at].changes_nothing())
+fn as_one(at: Size, detour: Detour, so_far: [Change], published: [Edit]) -> Change {
+  proved require edits.are_in_order(published)
+
+  claim is_joined(result, so_far[at], so_far[detour.to], so_far, published)
+
+  (from, to) = (so_far[at], so_far[detour.to])
+  made = Set.of(from.edits + to.edits + detour.by_way.flat_map(other => so_far[other].edits))
+    .keys()
+    .sorted()
+  notice_from = made.filter(index => not published[index].changes_nothing()).max()
   Change {
     ..from,
-    edits,
-    published: if last is some(at) { published[at].published } else { from.published },
+    edits: made,
+    published: if notice_from is some(index) { published[index].published } else { from.published },
     after: to.after,
     gained: to.gained,
   }
@@ -67,12 +126,13 @@ fn as_one(detour: Detour, so_far: [Change], published: [Edit]) -> Change {
 
 type Search {
   so_far: [Change],
-  version: Size,
-  now: Moment,
+  latest: Size,  // The position of the last edit that put a shift on.
   published: [Edit],
   agreement: read Agreement,
   time_zone: read zone.Zone,
 }
+
+fn Search.version(self) -> Size { @published[@latest].version }
 
 fn Search.last_edit(self, at: Size) -> read Edit {
   @published[@so_far[at].edits.last() else panic("a change has an edit")]
@@ -92,9 +152,22 @@ fn Search.is_move(self, change: Change) -> Bool {
     and not is_too_far(change.before, change.after, @agreement.move_within.minutes)
 }
 
-fn Search.detours(self) -> List<Detour> {
+spec fn Search.are_possible(self, found: Map<Size, Detour>) -> Bool {
+  every from, detour in found {
+    from < @so_far.size
+      and @so_far.get(detour.to)?.after is not none
+      and may_be_replaced(@so_far[from], @published, @agreement.correction_window.duration())
+  }
+}
+
+// Returns the detours by the position of the change that has the old shift.
+fn Search.detours(self) -> Map<Size, Detour> {
+  proved require @published.get(@latest) is some(added) and added.after is not none
+
+  claim @are_possible(result)
+
   var ends = @positions((at, change) => {
-    change.after is not none and not @is_move(change) and @last_edit(at).version == @version
+    change.after is not none and not @is_move(change) and @last_edit(at).version == @version()
   }).sorted_by(at => @so_far[at].after?.start else 0)
 
   // The changes whose new shift was withdrawn. Each makes way for just one other, and they're used
@@ -105,18 +178,24 @@ fn Search.detours(self) -> List<Detour> {
   starts = @positions((at, change) => {
     change.before is not none
       and not @is_move(change)
-      and change.version < @version
-      and (@is_in_time(change) or @last_edit(at).version == @version)
+      and change.version < @version()
+      and (@is_in_time(change) or @last_edit(at).version == @version())
   })
 
   // A shift that was paired with the wrong one has the first claim on its replacement.
-  var found = List<Detour>()
+  var found = Map<Size, Detour>()
   groups = starts.group_by(at => (@so_far[at].version, @so_far[at].edits.size > 1))
   for key in reverse groups.keys().sorted() {
+    invariant @are_possible(found)
+    invariant every at in ends { @so_far.get(at)?.after is not none }
+
     for (from, to) in @pairs(groups[key], ends, vacant) {
+      invariant @are_possible(found)
+      invariant every at in ends { @so_far.get(at)?.after is not none }
+
       by_way = @way_back(@so_far[to].version, @versions_of(from), vacant) else continue
       if not @can_join(from, to) { continue }
-      found.push(Detour { from, to, by_way })
+      found[from] = Detour { to, by_way }
       ends.retain(at => at != to)
       vacant.retain(at => at != from and not by_way.has(at))
     }
@@ -124,10 +203,12 @@ fn Search.detours(self) -> List<Detour> {
 
   // An addition that gives back some of a canceled shift has joined it already, but on its own.
   for at in @positions((_, change) => @is_move(change) and @is_in_time(change)) {
-    if @last_edit(at).version != @version or @last_edit(at).before is not none { continue }
+    invariant @are_possible(found)
+
+    if @last_edit(at).version != @version() or @last_edit(at).before is not none { continue }
     versions = @versions_of(at)
-    by_way = @way_back(@version, versions[..versions.size - 1], vacant) else continue
-    found.push(Detour { from: at, to: at, by_way })
+    by_way = @way_back(@version(), versions[..versions.size - 1], vacant) else continue
+    found[at] = Detour { to: at, by_way }
     vacant.retain(other => not by_way.has(other))
   }
 
@@ -136,6 +217,8 @@ fn Search.detours(self) -> List<Detour> {
 
 // Pairs the shifts that one version took off with the `ends` that can be traced back to it.
 fn Search.pairs(self, starts: [Size], ends: [Size], vacant: [Size]) -> List<(Size, Size)> {
+  claim every pair in result { ends.has(pair.1) }
+
   versions = Set.of(starts.flat_map(at => @versions_of(at))).keys()
   traced = Set.of(ends.map(at => @so_far[at].version))
     .filter(version => @way_back(version, versions, vacant) is not none)
@@ -164,11 +247,17 @@ fn Search.way_back(self, version: Size, earlier: [Size], vacant: [Size]) -> List
 }
 
 fn Search.is_in_time(self, change: Change) -> Bool {
-  @now - @published[change.edits[0]].published <= @agreement.correction_window.duration()
+  first = change.edits[0]
+  window = @agreement.correction_window.duration()
+  first < @latest and @published[@latest].published - @published[first].published <= window
 }
 
 // The conditions are those for any correction.
 fn Search.can_join(self, from: Size, to: Size) -> Bool {
+  claim if result {
+    from < @so_far.size and (@so_far[from].edits.size > 1 or @is_in_time(@so_far[from]))
+  }
+
   (start, end) = (@so_far[from], @so_far[to])
   if end.edits.any(at => changes.overtakes(@published[at], start, @published)) { return false }
 
@@ -177,8 +266,9 @@ fn Search.can_join(self, from: Size, to: Size) -> Bool {
   if start.lost.is_empty() and kept.is_empty() { return false }
   if @is_in_time(start) { return true }
   withdrawal = @last_edit(from)
-  start.after is none
-    and end.version == @version
+  start.edits.size > 1
+    and start.after is none
+    and end.version == @version()
     and changes.leaves_earned_pay(
       Edit { ..withdrawal, after: end.after, gained: end.gained },
       Change { ..start, after: withdrawal.before },

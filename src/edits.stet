@@ -57,9 +57,15 @@ pub spec fn are_within(edits: [Edit], a: Int, b: Int, window: Duration) -> Bool 
     and edits[max(a, b)].published - edits[min(a, b)].published <= window
 }
 
+// Says that the edits are in order of time, and that a version's were published together.
 pub spec fn are_in_order(edits: [Edit]) -> Bool {
   every later in 0..edits.size {
-    every earlier in 0..later { edits[earlier].published <= edits[later].published }
+    every earlier in 0..later {
+      edits[earlier].published <= edits[later].published
+        and if edits[earlier].version == edits[later].version {
+          edits[earlier].published == edits[later].published
+        }
+    }
   }
 }
 

@@ -1,0 +1,105 @@
+// The terms of the claims on joining a detour, and why the move that it makes is sound.
+part of detours
+
+// Says that a change is made of edits up to the one at `last`, and has their minutes and notice.
+// If it has a new shift, one was put on no earlier than any of them.
+pub spec fn is_sound(change: Change, published: [Edit], last: Int) -> Bool {
+  changes.is_imposed(change, published)
+    and change.is_made_of(published)
+    and change.keeps_notice(published)
+    and (every index in change.edits { index <= last })
+    and 0 <= last < published.size
+    and change.published <= published[last].published
+    and (change.after is none or every index in change.edits {
+      any other in 0..last + 1 {
+        published[other].after is not none
+          and published[index].published <= published[other].published
+      }
+    })
+}
+
+spec fn keep_new_minutes(joined: [Change], change: Change) -> Bool {
+  every minute: Int {
+    if change.gained.has(minute) { changes.gain(joined, minute, change.published) }
+  }
+}
+
+// Says that a change has a correction, or that some edit in its window puts a shift on.
+spec fn may_be_replaced(change: Change, published: [Edit], window: Duration) -> Bool {
+  change.edits.size != 1 or any other, found in published {
+    found.after is not none and edits.are_within(published, change.edits[0], other, window)
+  }
+}
+
+// Says that an edit that puts a shift on was published together with the one at `last`.
+spec fn has_new_shift(published: [Edit], last: Int) -> Bool {
+  0 <= last < published.size and any at in 0..last + 1 {
+    published[at].after is not none and published[at].published == published[last].published
+  }
+}
+
+spec fn is_involved(at: Int, found: Map<Size, Detour>) -> Bool {
+  any from, detour in found { from == at or detour.to == at }
+}
+
+// Says that a move has one change's lost minutes and another's new ones, and the edits of both.
+spec fn is_joined(
+  move: Change,
+  from: Change,
+  to: Change,
+  all: [Change],
+  published: [Edit],
+) -> Bool {
+  move.lost == from.lost
+    and move.gained == to.gained
+    and (every index in from.edits { move.edits.has(index) })
+    and (every index in to.edits { move.edits.has(index) })
+    and (every index in move.edits {
+      any change in all { change.edits.has(index) }
+    })
+    and (move.keeps_notice(published) or not move.is_made_of(published))
+    and (move.published == from.published
+      or any index in move.edits { published.get(index)?.published == move.published })
+}
+
+proof fn move_is_sound(
+  move: Change,
+  from: Change,
+  to: Change,
+  all: [Change],
+  published: [Edit],
+  last: Int,
+) {
+  require edits.are_in_order(published), has_new_shift(published, last)
+  require is_joined(move, from, to, all, published)
+  require is_sound(from, published, last), is_sound(to, published, last)
+  require every change in all { is_sound(change, published, last) }
+
+  claim is_sound(move, published, last)
+  claim every minute: Int {
+    if to.gained.has(minute) { to.published <= move.published }
+  }
+
+  is_made_of_both(move, from, to, published)
+  prove every index in move.edits { index <= last and not published[index].is_requested }
+
+  keeps_new_minutes(move, to, published)
+}
+
+proof fn is_made_of_both(move: Change, from: Change, to: Change, published: [Edit]) {
+  require from.is_made_of(published), to.is_made_of(published)
+  require move.lost == from.lost, move.gained == to.gained
+  require every index in from.edits { move.edits.has(index) }
+  require every index in to.edits { move.edits.has(index) }
+
+  claim move.is_made_of(published)
+}
+
+proof fn keeps_new_minutes(move: Change, end: Change, published: [Edit]) {
+  require move.keeps_notice(published), end.keeps_notice(published), move.gained == end.gained
+  require every index in end.edits { move.edits.has(index) }
+
+  claim every minute: Int {
+    if end.gained.has(minute) { end.published <= move.published }
+  }
+}
