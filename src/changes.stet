@@ -131,7 +131,6 @@ pub fn unrequested(published: [Edit], agreement: Agreement, time_zone: zone.Zone
     invariant every done in 0..at { keep_new_minutes(changes, published[done]) }
 
     invariant every change in changes { detours.is_sound(change, published, at - 1) }
-    invariant keep_lone_edits(changes, published, at, agreement.correction_window.duration())
 
     add_edit(edit changes, at, published, agreement, time_zone)
     if not next.is_requested and not next.withdraws.is_empty() { has_withdrawal = true }

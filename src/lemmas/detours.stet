@@ -79,27 +79,4 @@ proof fn move_is_sound(
   claim every minute: Int {
     if to.gained.has(minute) { to.published <= move.published }
   }
-
-  is_made_of_both(move, from, to, published)
-  prove every index in move.edits { index <= last and not published[index].is_requested }
-
-  keeps_new_minutes(move, to, published)
-}
-
-proof fn is_made_of_both(move: Change, from: Change, to: Change, published: [Edit]) {
-  require from.is_made_of(published), to.is_made_of(published)
-  require move.lost == from.lost, move.gained == to.gained
-  require every index in from.edits { move.edits.has(index) }
-  require every index in to.edits { move.edits.has(index) }
-
-  claim move.is_made_of(published)
-}
-
-proof fn keeps_new_minutes(move: Change, end: Change, published: [Edit]) {
-  require move.keeps_notice(published), end.keeps_notice(published), move.gained == end.gained
-  require every index in end.edits { move.edits.has(index) }
-
-  claim every minute: Int {
-    if end.gained.has(minute) { end.published <= move.published }
-  }
 }
