@@ -87,6 +87,22 @@ raises = [change(day, 44, entered_on=16 + day) for day in range(25)] + [change(2
 write("settled.json", nurses, versions, last_cutoff=42, changes=raises)
 expect_totals("settled.json", 500 * 8 * (25 * 11 + 17 * 12), 500 * 8 * (16 * 1 + 12))
 
+# Their six weeks are all put two months late by mistake, and then on evenings, with no notice.
+versions = [
+    {
+        "id": str(version),
+        "published": f"{at(120, 12)[:-2]}{version}0",
+        "shifts": [
+            shift(nurse, day + late_by, hour)
+            for number, nurse in enumerate(nurses)
+            for day in range(number % 2, 42, 2)
+        ],
+    }
+    for version, (late_by, hour) in enumerate([(0, 7), (63, 7), (0, 15)])
+]
+write("corrected.json", nurses, versions, last_cutoff=121)
+expect_totals("corrected.json", 1000 * 21 * 8 * 10, 1000 * 21 * 8 * 10)
+
 # Ten years of daily shifts all move at once, with no notice.
 days = 3650
 versions = [
