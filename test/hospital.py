@@ -55,12 +55,15 @@ def expect_total(name, expected, *options):
     return resource.getrusage(resource.RUSAGE_CHILDREN).ru_utime - started
 
 
-# The best of a few tries is compared, since the machine may be busy.
+# The best of a few tries is compared, since the machine may be busy. That can double every one of
+# three, so a run that looks too slow gets up to eight.
 def expect_totals(name, whole, last_run):
-    tries = [
-        (expect_total(name, whole), expect_total(name, last_run, "--run", "26")) for _ in range(3)
-    ]
-    statement, run = map(min, zip(*tries))
+    tries = []
+    for _ in range(8):
+        tries.append((expect_total(name, whole), expect_total(name, last_run, "--run", "26")))
+        statement, run = map(min, zip(*tries))
+        if len(tries) >= 3 and run <= 3 * statement + 0.1:
+            break
     print(f"{name}: {statement:.2f}s for the statement, and {run:.2f}s for the last run")
     assert run <= 3 * statement + 0.1, f"{name}: the last run is too slow"
 
