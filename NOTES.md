@@ -7,6 +7,10 @@ The owner has decided questions 1 to 14, which are under "Other rules".
 15. **Is it one move if the second edit takes back none of the first's minutes?** Say that 07-15 is cut
     to 07-11, which becomes 15-23 ten minutes later. Taken as: no. Nothing was withdrawn, so the cut and
     the move are each paid, with their own notice.
+16. **What if a shift is corrected to a time that's too far for it to move, but near a canceled one?** Say
+    that one version cancels Wednesday and moves Friday, which is then corrected to Tuesday. Taken as:
+    Wednesday moved to Tuesday and Friday was canceled, as without the wrong version. Wednesday was then
+    replaced, so it earns no guarantee. The alternative is to leave it canceled, and pay Tuesday as added.
 
 ## Rules that must always hold
 

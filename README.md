@@ -208,8 +208,9 @@ minute. Which edits are joined, and which of those moments it runs to, are only 
 - Exactly which minutes earn which premium, including a shortened shift and all lost rest, lost nights
   and guarantees; that enough notice earns nothing; when a request withdraws an edit, or is withdrawn;
   and each payment's notice and full list of edits. These are compared with a minute-by-minute model, on
-  generated histories of two people with swaps, corrections, clock changes and varied agreements, and on
-  4,600 chains of edits at 0, 25 and 50 minutes, some across a band's deadline.
+  generated histories of two people with swaps, corrections, clock changes and varied agreements, on
+  generated weeks with shifts put on any day, and on 4,600 chains of edits at 0, 25 and 50 minutes, some
+  across a band's deadline.
 - That a mistake that's withdrawn in the window costs nothing, and that a later version lowers no pay,
   on the same histories. Questions 6 and 12 in NOTES.md have the cases where the rules pull apart.
 - That taking back part of a change to one shift never shortens the notice of the rest. Question 11 has

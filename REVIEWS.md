@@ -1,5 +1,8 @@
 # Reviews
 
+Bugs 6, 7, 8 and 10 have since been fixed, and so has the owner's first question. Bug 2 was decided to be
+right, in question 9 of NOTES.md. Bugs 1, 3, 4, 5, 9 and 11 are still there.
+
 ## 2027-01-08, after back pay (4c59390)
 
 Five bugs, all in lost rest and corrections. None was found in pay runs or back pay, but see the first

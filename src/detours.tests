@@ -84,6 +84,12 @@ test "the shift that went to the wrong day is the one that moves, though another
     == "ann #1 canceled 8h 72.00, ann #2#3#4 moved 8h 120.00"
 }
 
+// NOTES.md has this as question 16.
+test "but the other moves if only it can" {
+  expect corrected("{day}, ann 13 07:00-15:00", "ann 13 15:00-23:00", "12:10", late)
+    == "ann #1#2#3#4 moved 8h 120.00"
+}
+
 test "a run of days that's put in the wrong week, and then on nights, is a run of moves" {
   expect corrected(
     "{day}, ann 11 07:00-15:00",
