@@ -82,10 +82,11 @@ pub fn print_payments(source: Str) {
    as keeping none,** since that's a handover. They can still be paired. A minute has changed if it went
    from free to rostered, or back.
 2. **Corrections.** A minute that's changed back within the correction window never changed. A swap
-   is withdrawn whole, or not at all. If a version takes a shift off and puts another on, and the
-   employer replaces that one within the window, it's one move if the first and last times could be,
-   however far away the mistake was. The edits are listed as they were published, and the payment names
-   them all.
+   is withdrawn whole, or not at all. If the employer changes the same shift again within the window,
+   the edits are paid as one change from the first times to the last. That's one move if those times
+   could be, however far away the mistake was. The exception is a second edit that takes back none of the
+   first's minutes: if 07-15 is cut to 07-11 and then becomes 15-23, the cut and the move are each paid,
+   with their own notice. Edits are listed as they were published, and a payment names all of its own.
 3. **Notice** runs from publication to the start of the earlier shift. An edit earns premiums only if
    its notice is in a band, and the person didn't ask for it. A correction that only changes minutes
    back doesn't restart the notice, and one that changes any other minute restarts it for the whole change.
@@ -115,7 +116,8 @@ A run pays what's due by its cutoff, less what was due by the previous run's.
   `8h at 50% of 42.00 less 15% of 40.00`.
 - **Late cuts.** No run takes money back. If a late change would lower what a minute has been paid, the
   first run that knows of it is refused, naming the change, and so are those after it. Move the change's
-  `from` past the minutes that were paid. The same goes for a rate that's corrected downward.
+  `from` past the minutes that were paid. The same goes for a rate that's corrected downward. It holds up
+  everyone's run, though closed runs and the whole statement still print.
 - **Rounding.** A person's total is all that's due, rounded once, half up, less the same for the
   previous run.
 - **What's shown.** A run lists the edits that its payments name and those that are held, under their
@@ -212,8 +214,8 @@ minute. Which edits are joined, and which of those moments it runs to, are only 
   generated weeks with shifts put on any day, and on 4,600 chains of edits at 0, 25 and 50 minutes, some
   across a band's deadline.
 - That a mistake that's withdrawn in the window costs nothing, and that a later version lowers no pay,
-  on the same histories. Questions 6 and 12 in NOTES.md have the cases where the rules pull apart.
-- That taking back part of a change to one shift never shortens the notice of the rest. Question 11 has
+  on the same histories. NOTES.md has the exception, which is a late third edit.
+- That taking back part of a change to one shift never shortens the notice of the rest. Rule 8 has
   the exception, where a corrected shift starts earlier, on another shift's minutes.
 - Without the model, which follows the same rules as the code: that the guarantee makes up just the
   deepest fall in the published hours, that a swapped shift is as safe as a posted one, that a corrected

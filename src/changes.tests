@@ -97,19 +97,6 @@ test "a correction that could join either of two changes joins the later" {
   ])) == "ann #1 canceled 8h 240.00, ann #3#4 moved 1h 3.00"
 }
 
-// This is question 6 in NOTES.md.
-test "the short notice of a wrong shift goes when its correction is withdrawn" {
-  versions = [
-    posted("ann 10 15:00-23:00"),
-    version("09 12:00", "ann 10 03:00-07:00"),
-    version("09 12:25", "ann 10 07:00-11:00"),
-    version("09 12:50", ""),
-  ]
-
-  expect pay(sample(versions[..3])) == "ann #1#2 canceled 4h 120.00, ann #1#2 moved 4h 60.00"
-  expect pay(sample(versions)) == "ann #1#2#3 canceled 8h 72.00"
-}
-
 // The pay and its notice, when an edit just meets the 24h deadline and its correction just misses.
 fn across_deadline(first: Str, second: Str, third: Str) -> Text {
   given = sample([posted(first), version("09 06:50", second), version("09 07:10", third)])
@@ -164,7 +151,7 @@ test "a change that had enough notice earns no premium of any kind when it's par
     == [:enough_notice, :enough_notice]
 }
 
-// NOTES.md has these two as questions 11 and 12.
+// This is the exception to the rule that taking minutes back never shortens the notice.
 test "a correction that also joins an earlier shift has its notice run to that one's start" {
   morning = "ann 10 11:00-15:00"
   (listed, expected) = each(
@@ -176,6 +163,19 @@ test "a correction that also joins an earlier shift has its notice run to that o
     version("09 12:00", "{morning}, ann 10 15:00-23:00"),
     version("09 12:10", listed),
   ])) == expected
+}
+
+// In these two, a late third edit lowers pay after the first edit's window has closed.
+test "the short notice of a wrong shift goes when its correction is withdrawn" {
+  versions = [
+    posted("ann 10 15:00-23:00"),
+    version("09 12:00", "ann 10 03:00-07:00"),
+    version("09 12:25", "ann 10 07:00-11:00"),
+    version("09 12:50", ""),
+  ]
+
+  expect pay(sample(versions[..3])) == "ann #1#2 canceled 4h 120.00, ann #1#2 moved 4h 60.00"
+  expect pay(sample(versions)) == "ann #1#2#3 canceled 8h 72.00"
 }
 
 test "a late withdrawal of a correction's shift leaves the first edit's notice" {

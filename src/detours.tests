@@ -84,8 +84,7 @@ test "the shift that went to the wrong day is the one that moves, though another
     == "ann #1 canceled 8h 72.00, ann #2#3#4 moved 8h 120.00"
 }
 
-// NOTES.md has this as question 16.
-test "but the other moves if only it can" {
+test "a canceled shift is the one that moves, if only it is near the corrected time" {
   expect corrected("{day}, ann 13 07:00-15:00", "ann 13 15:00-23:00", "12:10", late)
     == "ann #1#2#3#4 moved 8h 120.00"
 }

@@ -52,7 +52,7 @@ test "a request holds an earlier edit, but a colleague's edit doesn't" {
     == "#1 paid"
 }
 
-test "pay that a third edit lowers, as in question 12, is held until it has" {
+test "pay that a late third edit could lower is held until the last window has closed" {
   var given = in_runs([
     posted("ann 10 07:00-15:00"),
     version("11 06:50", "ann 10 03:00-07:00"),

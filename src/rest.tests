@@ -144,7 +144,6 @@ test "the rest before a shift and the rest after it are each compared alone" {
     == "ann #1 lost_rest 3h 180.00"
 }
 
-// NOTES.md has this as question 9.
 test "a shift that moves from one short rest to another loses none" {
   days = "ann 10 07:00-15:00, ann 11 07:00-15:00"
   expect replaced("{days}, ann 10 15:00-19:00", "{days}, ann 11 15:00-19:00") == ""
