@@ -139,11 +139,9 @@ test "a change that had enough notice earns no premium of any kind when it's par
     )
   )
 
-  [from, to] =
-    ["23:00", "07:00"].filter_map(text => time.TimeOfDay.read(text)) else panic("they're times")
   period_start = time.Date.read("2027-03-01") else panic("it's a date")
   given.agreement.rest = input.Rest { minimum: samples.hours(11), percent: 100 }
-  given.agreement.night = input.Night { from, to, percent: 20 }
+  given.agreement.night = samples.overnight()
   given.agreement.guarantee = input.Guarantee { period_start, period_days: 7, percent: 100 }
   given.staff[0].guaranteed_hours = samples.hours(8)
   expect pay(given) == ""

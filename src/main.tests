@@ -3,7 +3,7 @@
 import server/scenarios { CommandResult, run_command }
 import ./command_inputs { input_of, one_cancellation, time_of, with_runs }
 import ./input { Input, Shift }
-import ./samples { late, posted, raise, version }
+import ./samples { asked, late, posted, raise, version }
 import ./statement { Statement }
 
 const ward: Str = embed "../examples/ward.json"
@@ -13,7 +13,7 @@ pub fn with_tool(scene: fn()) {
   scenarios.run(main, autostart: false, files: [("ward", ward)], scene)
 }
 
-fn expect_result(command: Str, source: Str, expected: CommandResult) {
+pub fn expect_result(command: Str, source: Str, expected: CommandResult) {
   with_tool(() => { expect run_command(command, input: source) == expected })
 }
 
@@ -55,6 +55,15 @@ test "input that's refused prints where and why, and no pay" with scenarios {
       "versions[0].shifts[0]: this shift is longer than the agreement's longest_shift",
     )
   })
+}
+
+test "a request with the wrong times is refused" with scenarios {
+  request = asked(version("01 12:00", ""), "ann", "ann 02 07:00-14:00")
+  expect_result(
+    "-",
+    json.encode(input_of([posted("ann 02 07:00-15:00"), request])),
+    refused(1, "versions[1].requests[0].shifts[0]: this version didn't remove or add this shift"),
+  )
 }
 
 test "with no longest_shift, a wrong year is refused, and so is 30h and a clock change"
@@ -119,5 +128,15 @@ test "an unclear time of entry is refused, and so is a run that would take pay b
     "- --run b",
     json.encode(one_cancellation([late("01", 38, "10 09:00")])),
     refused(1, "staff[0].rate_changes[0]: {takes_back}"),
+  )
+}
+
+test "a rate that's corrected downward refuses the run, and is the change that's named"
+    with scenarios {
+  given = one_cancellation([raise("01", 42), late("01", 41, "10 09:00")])
+  expect_result(
+    "- --run b",
+    json.encode(given),
+    refused(1, "staff[0].rate_changes[1]: {takes_back}"),
   )
 }

@@ -1,9 +1,10 @@
-// Checks the whole statement as the command prints it: moves, corrections, lost rest, the guarantee
-// and raises.
-import server/scenarios
+// Checks the whole statement as the command prints it: moves, swaps, corrections, lost rest, the
+// guarantee and raises.
+import json
+import server/scenarios { CommandResult }
 import ./change_pay
 import ./command_inputs { input_of, with_rest_and_guarantee }
-import ./main { expect_report }
+import ./main { expect_report, expect_result }
 import ./samples { asked, hours, posted, raise, version }
 
 test "days that become nights are two moves, though a night runs into the next day's handover"
@@ -49,6 +50,55 @@ test "a canceled weekend on call is shown with both of its dates" with scenarios
       for #1  384.00  canceled  64h at 15%  48h notice  2027-03-05 16:00-2027-03-08 08:00
 
     Total: 384.00
+    """)
+}
+
+test "a swap is only paid to someone who didn't ask for it" with scenarios {
+  (first, second) =
+    ("ann 02 07:00-15:00, bo 02 15:00-23:00", "ann 04 07:00-15:00, bo 04 15:00-23:00")
+  (first_swapped, second_swapped) =
+    ("ann 02 15:00-23:00, bo 02 07:00-15:00", "ann 04 15:00-23:00, bo 04 07:00-15:00")
+  one = version("01 12:00", "{first_swapped}, {second}")
+  both = version("03 12:00", "{first_swapped}, {second_swapped}")
+  given = with_rest_and_guarantee([
+    posted("{first}, {second}"),
+    asked(one, "ann bo", "{first}, {first_swapped}"),
+    asked(both, "ann", "{second}, {second_swapped}"),
+  ])
+  expect_report(given, """
+    ann: 0.00
+      #1  v2  move  2027-03-02 07:00-15:00 to 2027-03-02 15:00-23:00  asked for (by ann, bo)
+      #2  v3  move  2027-03-04 07:00-15:00 to 2027-03-04 15:00-23:00  asked for (by ann)
+
+    bo: 80.00
+      #1  v2  move  2027-03-02 15:00-23:00 to 2027-03-02 07:00-15:00  asked for (by ann, bo)
+      #2  v3  move  2027-03-04 15:00-23:00 to 2027-03-04 07:00-15:00  paid (by ann)
+      for #2  80.00  moved  8h at 25%  19h notice  2027-03-04 07:00-15:00
+
+    Total: 80.00
+    """)
+}
+
+test "a cancellation is withdrawn at the window's last moment, but not a minute later"
+    with scenarios {
+  both = "ann 02 07:00-15:00, bo 02 07:00-15:00"
+  given = with_rest_and_guarantee([
+    posted(both),
+    version("01 12:00", ""),
+    version("01 12:30", "ann 02 07:00-15:00"),
+    version("01 12:31", both),
+  ])
+  expect_report(given, """
+    ann: 0.00
+      #1  v2  cancellation  2027-03-02 07:00-15:00  withdrawn in the correction window
+      #2  v3  addition      2027-03-02 07:00-15:00  corrects an earlier edit
+
+    bo: 160.00
+      #1  v2  cancellation  2027-03-02 07:00-15:00  paid
+      #2  v4  addition      2027-03-02 07:00-15:00  no further premium
+      for #1  160.00  canceled  8h at 50%  19h notice  2027-03-02 07:00-15:00
+
+    Total: 160.00
     """)
 }
 
@@ -128,6 +178,24 @@ test "putting back half of a requested day off costs nothing" with scenarios {
       #2  v3  addition      2027-03-03 07:00-11:00  corrects an earlier edit
 
     Total: 0.00
+    """)
+}
+
+test "a second edit that takes back none of the first's minutes is paid by itself" with scenarios {
+  given = with_rest_and_guarantee([
+    posted("ann 02 07:00-15:00"),
+    version("01 12:00", "ann 02 07:00-11:00"),
+    version("01 12:10", "ann 02 15:00-23:00"),
+  ])
+  expect_report(given, """
+    ann: 200.00
+      #1  v2  move  2027-03-02 07:00-15:00 to 2027-03-02 07:00-11:00  paid
+      #2  v3  move  2027-03-02 07:00-11:00 to 2027-03-02 15:00-23:00  paid
+      for #1  80.00  canceled  4h at 50%  19h notice     2027-03-02 11:00-15:00
+      for #2  80.00  added     4h at 50%  18h50m notice  2027-03-02 19:00-23:00
+      for #2  40.00  moved     4h at 25%  18h50m notice  2027-03-02 15:00-19:00
+
+    Total: 200.00
     """)
 }
 
@@ -224,6 +292,40 @@ test "Wednesday's guarantee stays when Friday is put on Sunday by mistake" {
   expect change_pay.calculate(given).total == 320.00
 }
 
+test "Wednesday has moved, and earns no guarantee, if Friday is corrected to Tuesday"
+    with scenarios {
+  versions = [
+    posted("ann 03 07:00-15:00, ann 05 07:00-15:00"),
+    version("01 12:00", "ann 05 15:00-23:00"),
+    version("01 12:10", "ann 02 07:00-15:00"),
+  ]
+  given = with_rest_and_guarantee(versions, guaranteed_hours: 16)
+  expect_report(given, """
+    ann: 80.00
+      #1  v2  cancellation  2027-03-03 07:00-15:00                            paid
+      #2  v2  move          2027-03-05 07:00-15:00 to 2027-03-05 15:00-23:00  paid
+      #3  v3  addition      2027-03-02 07:00-15:00                            paid
+      #4  v3  cancellation  2027-03-05 15:00-23:00                            paid
+      for #1, #2, #3, #4  80.00  moved  8h at 25%  18h50m notice  2027-03-02 07:00-15:00
+
+    Total: 80.00
+    """)
+}
+
+test "a canceled night with a clock change is part guarantee and part lost night" with scenarios {
+  versions = [posted("ann 13 23:00-07:00"), version("12 12:00", "")]
+  var given = with_rest_and_guarantee(versions, guaranteed_hours: 3)
+  given.agreement.night = samples.overnight()
+  expect_report(given, """
+    ann: 152.00
+      #1  v2  cancellation  2027-03-13 23:00-07:00  paid
+      for #1  120.00  guarantee   3h at 100%  35h notice  2027-03-14 04:00-07:00
+      for #1   32.00  lost night  4h at 20%   35h notice  2027-03-13 23:00-04:00
+
+    Total: 152.00
+    """)
+}
+
 test "a raise that begins during a canceled night splits its payment" with scenarios {
   var given = input_of([posted("ann 07 23:00-07:00"), version("07 12:00", "")])
   given.staff[0].rate_changes = [raise("08", 44)]
@@ -235,4 +337,31 @@ test "a raise that begins during a canceled night splits its payment" with scena
 
     Total: 174.00
     """)
+}
+
+test "the JSON has each edit and payment, with times in UTC" with scenarios {
+  given = with_rest_and_guarantee([
+    posted("ann 02 07:00-15:00"),
+    version("01 12:00", "ann 02 15:00-17:00"),
+  ])
+  expected = `
+    {"time_zone": "America/Toronto", "total": 140.00, "people": [{
+    "person": "ann", "total": 140.00,
+    "edits": [{"number": 1, "version": "v2", "kind": "move",
+      "before": {"start": "2027-03-02T12:00:00.000Z", "end": "2027-03-02T20:00:00.000Z"},
+      "after": {"start": "2027-03-02T20:00:00.000Z", "end": "2027-03-02T22:00:00.000Z"},
+      "requested_by": [], "outcome": "paid"}],
+    "payments": [
+      {"edits": [1], "notice_minutes": 1140, "premium": "canceled", "percent": 50.00,
+        "minutes": 360,
+        "times": [{"start": "2027-03-02T14:00:00.000Z", "end": "2027-03-02T20:00:00.000Z"}],
+        "amount": 120.00},
+      {"edits": [1], "notice_minutes": 1140, "premium": "moved", "percent": 25.00,
+        "minutes": 120,
+        "times": [{"start": "2027-03-02T20:00:00.000Z", "end": "2027-03-02T22:00:00.000Z"}],
+        "amount": 20.00}]}]}
+    `
+  expect_result("- --json", json.encode(given), CommandResult {
+    stdout: "{json.pretty(expected)}\n",
+  })
 }

@@ -2,7 +2,9 @@
 import time
 import ./change_pay
 import ./clock_times { Length, Time }
-import ./input { Agreement, Band, Input, PayRun, Person, Rate, RateChange, Request, Shift, Version }
+import ./input {
+  Agreement, Band, Input, Night, PayRun, Person, Rate, RateChange, Request, Shift, Version,
+}
 import ./statement { Statement }
 
 pub fn hours(count: Int) -> Length { Length { minutes: count * 60 } }
@@ -47,6 +49,13 @@ pub fn raise(day: Str, hourly_rate: Rate) -> RateChange {
 // A rate change that payroll learned of at a time such as "10 09:00".
 pub fn late(day: Str, hourly_rate: Rate, entered: Str) -> RateChange {
   RateChange { ..raise(day, hourly_rate), entered: at(entered) }
+}
+
+// Nights are from 23:00 to 07:00, at 20%.
+pub fn overnight() -> Night {
+  [from, to] =
+    ["23:00", "07:00"].filter_map(text => time.TimeOfDay.read(text)) else panic("they're times")
+  Night { from, to, percent: 20 }
 }
 
 // At 60 an hour, a payment's amount is its minutes times its percentage.
