@@ -1,21 +1,16 @@
 import time
 import ./change_pay
 import ./clock_times { Length }
-import ./samples { asked, pay, posted, sample, version }
+import ./samples { asked, corrected, corrected_twice, pay, posted, sample, version }
 
 const day: Str = "ann 10 07:00-15:00"
 
-// The pay when Ann's day shift is replaced at noon the day before, and again ten minutes later.
-fn corrected(mistake: Str, meant: Str) -> Text {
-  pay(sample([posted(day), version("09 12:00", mistake), version("09 12:10", meant)]))
-}
-
 test corrected {
-  "ann 10 23:00-07:00", "ann 10 15:00-23:00"               => "ann #1#2 moved 8h 120.00"
-  "ann 10 19:00-03:00", "ann 10 08:00-16:00"               => "ann #1#2 moved 1h 15.00"
-  "ann 10 15:00-23:00", ""                                 => "ann #1#2 canceled 8h 240.00"
-  "", "ann 10 09:00-17:00"                                 => "ann #1#2 moved 2h 30.00"
-  "{day}, ann 10 16:00-18:00", "{day}, ann 10 20:00-22:00" => "ann #1#2 added 2h 12.00"
+  day, "ann 10 23:00-07:00", "ann 10 15:00-23:00"               => "ann #1#2 moved 8h 120.00"
+  day, "ann 10 19:00-03:00", "ann 10 08:00-16:00"               => "ann #1#2 moved 1h 15.00"
+  day, "ann 10 15:00-23:00", ""                                 => "ann #1#2 canceled 8h 240.00"
+  day, "", "ann 10 09:00-17:00"                                 => "ann #1#2 moved 2h 30.00"
+  day, "{day}, ann 10 16:00-18:00", "{day}, ann 10 20:00-22:00" => "ann #1#2 added 2h 12.00"
 }
 
 test "notice runs from the correction, and to the shift that was meant" {
@@ -33,7 +28,7 @@ test "notice runs from the correction, and to the shift that was meant" {
 }
 
 test "a correction can't walk a shift further than a move can go" {
-  expect corrected("ann 11 07:00-15:00", "ann 12 07:00-15:00")
+  expect corrected(day, "ann 11 07:00-15:00", "ann 12 07:00-15:00")
     == "ann #1#2 canceled 8h 240.00, ann #1#2 added 8h 48.00"
 }
 
@@ -48,31 +43,20 @@ test "a chain of corrections can't cancel a shift for free" {
   expect pay(given) == "ann #1#2#3 canceled 8h 240.00"
 }
 
-// The pay when Ann's day shift is moved at noon, corrected at 12:25, and corrected again at 12:50.
-fn corrected_twice(meant: Str) -> Text {
-  pay(sample([
-    posted(day),
-    version("09 12:00", "ann 10 15:00-23:00"),
-    version("09 12:25", "ann 10 23:00-07:00"),
-    version("09 12:50", meant),
-  ]))
-}
-
-test corrected_twice {
-  "ann 11 07:00-15:00" => "ann #1#2#3 moved 8h 120.00"
-  "ann 10 22:00-06:00" => "ann #1#2#3 moved 8h 120.00"
-  "ann 10 23:00-03:00" => "ann #1#2#3 canceled 4h 120.00, ann #1#2#3 moved 4h 60.00"
-  day                  => "ann #1#2 canceled 8h 240.00"
-  "ann 11 07:00-16:00" => "ann #1#2 canceled 8h 240.00, ann #3 added 9h 54.00"
+test "a third edit joins the first two only if it just replaces the second's minutes" {
+  (meant, expected) = each(
+    ("ann 11 07:00-15:00", "ann #1#2#3 moved 8h 120.00"),
+    ("ann 10 22:00-06:00", "ann #1#2#3 moved 8h 120.00"),
+    ("ann 10 23:00-03:00", "ann #1#2#3 canceled 4h 120.00, ann #1#2#3 moved 4h 60.00"),
+    (day, "ann #1#2 canceled 8h 240.00"),
+    ("ann 11 07:00-16:00", "ann #1#2 canceled 8h 240.00, ann #3 added 9h 54.00"),
+  )
+  expect corrected_twice(day, "ann 10 15:00-23:00", "ann 10 23:00-07:00", meant) == expected
 }
 
 test "a third move that comes back in reach is too late to undo the cancellation" {
-  expect pay(sample([
-    posted(day),
-    version("09 12:00", "ann 10 15:00-23:00"),
-    version("09 12:25", "ann 11 15:00-23:00"),
-    version("09 12:50", "ann 11 07:00-15:00"),
-  ])) == "ann #1#2 canceled 8h 240.00, ann #3 added 8h 48.00"
+  expect corrected_twice(day, "ann 10 15:00-23:00", "ann 11 15:00-23:00", "ann 11 07:00-15:00")
+    == "ann #1#2 canceled 8h 240.00, ann #3 added 8h 48.00"
 }
 
 test "correcting a requested edit doesn't make the request earn anything" {

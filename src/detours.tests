@@ -1,13 +1,8 @@
 // Tries moves that go by way of wrong shifts, however far away those are.
 import random { Rng }
-import ./histories { Duty, Published }
-import ./samples { asked, pay, posted, sample, version }
-import ./statement { Payment }
-import ./weeks { draw, listing }
-
-fn unnumbered(payments: [Payment]) -> List<Payment> {
-  payments.map(payment => Payment { ..payment, edits: [] })
-}
+import ./histories { Duty, Published, draw }
+import ./samples { asked, corrected, corrected_twice, pay, posted, sample, unnumbered, version }
+import ./weeks { listing }
 
 fn shifted(shift: Duty, hours: Int) -> Duty {
   Duty { ..shift, start: shift.start + hours * 60, end: shift.end + hours * 60 }
@@ -43,21 +38,16 @@ const day: Str = "ann 10 07:00-15:00"
 const late: Str = "ann 10 15:00-23:00"
 const far: Str = "ann 20 07:00-15:00"
 
-// The pay when Ann's roster is changed at noon on the 9th, and again at this time.
-fn corrected(first: Str, wrong: Str, at: Str, meant: Str) -> Text {
-  pay(sample([posted(first), version("09 12:00", wrong), version("09 {at}", meant)]))
-}
-
 test "the wrong shift has to be replaced within the window, by the employer" {
-  expect corrected(day, far, "12:30", late) == "ann #1#2#3#4 moved 8h 120.00"
-  expect corrected(day, far, "12:31", late) == "ann #1 canceled 8h 240.00, ann #3 added 8h 48.00"
+  expect corrected(day, far, late, "12:30") == "ann #1#2#3#4 moved 8h 120.00"
+  expect corrected(day, far, late, "12:31") == "ann #1 canceled 8h 240.00, ann #3 added 8h 48.00"
   request = asked(version("09 12:10", late), "ann", "{far}, {late}")
   expect pay(sample([posted(day), version("09 12:00", far), request]))
     == "ann #1 canceled 8h 240.00"
 }
 
 test "a plain cancellation and a later addition stay separate" {
-  expect corrected(day, "", "12:10", late) == "ann #1 canceled 8h 240.00, ann #2 added 8h 48.00"
+  expect corrected(day, "", late) == "ann #1 canceled 8h 240.00, ann #2 added 8h 48.00"
   (off, on) = (version("09 12:00", ""), version("09 12:05", far))
   expect pay(sample([posted(day), off, on, version("09 12:10", late)]))
     == "ann #1 canceled 8h 240.00, ann #3 added 8h 48.00"
@@ -70,22 +60,22 @@ test "a plain cancellation and a later addition stay separate" {
 }
 
 test "and so do times that are too far apart for a move" {
-  expect corrected(day, far, "12:10", "ann 11 07:01-15:01")
+  expect corrected(day, far, "ann 11 07:01-15:01")
     == "ann #1 canceled 8h 240.00, ann #3 added 8h 48.00"
 }
 
 test "one wrong shift makes just one move" {
-  expect corrected("{day}, ann 11 07:00-15:00", far, "12:10", "{late}, ann 11 15:00-23:00")
+  expect corrected("{day}, ann 11 07:00-15:00", far, "{late}, ann 11 15:00-23:00")
     == "ann #1#3#4#6 moved 8h 120.00, ann #2 canceled 8h 72.00, ann #5 added 8h 48.00"
 }
 
 test "the shift that went to the wrong day is the one that moves, though another is nearer" {
-  expect corrected("{late}, ann 11 07:00-15:00", "ann 12 07:00-15:00", "12:10", day)
+  expect corrected("{late}, ann 11 07:00-15:00", "ann 12 07:00-15:00", day)
     == "ann #1 canceled 8h 72.00, ann #2#3#4 moved 8h 120.00"
 }
 
 test "a canceled shift is the one that moves, if only it is near the corrected time" {
-  expect corrected("{day}, ann 13 07:00-15:00", "ann 13 15:00-23:00", "12:10", late)
+  expect corrected("{day}, ann 13 07:00-15:00", "ann 13 15:00-23:00", late)
     == "ann #1#2#3#4 moved 8h 120.00"
 }
 
@@ -93,24 +83,13 @@ test "a run of days that's put in the wrong week, and then on nights, is a run o
   expect corrected(
     "{day}, ann 11 07:00-15:00",
     "ann 17 07:00-15:00, ann 18 07:00-15:00",
-    "12:10",
     "ann 10 23:00-07:00, ann 11 23:00-07:00",
   ) == "ann #1#3#5#7 moved 8h 120.00, ann #2#4#6#8 moved 8h 24.00"
 }
 
-// The pay when Ann's day shift is changed at 12:00, 12:25 and 12:50.
-fn corrected_twice(first: Str, second: Str, third: Str) -> Text {
-  pay(sample([
-    posted(day),
-    version("09 12:00", first),
-    version("09 12:25", second),
-    version("09 12:50", third),
-  ]))
-}
-
 test "a third edit is too late to undo a cancellation, but can carry a move on" {
-  expect corrected_twice(far, "ann 25 07:00-15:00", late)
+  expect corrected_twice(day, far, "ann 25 07:00-15:00", late)
     == "ann #1 canceled 8h 240.00, ann #5 added 8h 48.00"
-  expect corrected_twice(far, "ann 11 07:00-15:00", "ann 09 15:00-23:00")
+  expect corrected_twice(day, far, "ann 11 07:00-15:00", "ann 09 15:00-23:00")
     == "ann #1#2#3#4#5#6 moved 8h 120.00"
 }

@@ -1,6 +1,6 @@
 import random { Rng }
 import time
-import ./histories { Duty, Guaranteed, Published, Script }
+import ./histories { Duty, Guaranteed, Published, Script, draw }
 import ./input { Guarantee, Input, Invalid }
 import ./samples { asked, hours, pay, posted, sample, version }
 import ./weeks { draw_shift }
@@ -170,7 +170,7 @@ fn with_others_moved(edit rng: Rng, canceled: Duty, canceled_in: Int) -> List<Pu
       .flat_map(earlier => earlier.shifts)
       .filter(shift => not weeks.overlaps(shift, taken))
     others[at] = if not had.is_empty() and rng.chance(0.3) {
-      weeks.draw(edit rng, had)
+      draw(edit rng, had)
     } else {
       draw_shift(edit rng, if version <= canceled_in { 4 } else { 1 }, taken)
     }
@@ -178,7 +178,7 @@ fn with_others_moved(edit rng: Rng, canceled: Duty, canceled_in: Int) -> List<Pu
     var next = weeks.listing(minutes, others + [canceled].filter(_ => version < canceled_in))
     if rng.chance(0.15) { next.asked = [("ann", old_shift), ("ann", others[at])] }
     history.push(next)
-    minutes += weeks.draw(edit rng, [10, 25])
+    minutes += draw(edit rng, [10, 25])
   }
 
   history
@@ -192,7 +192,7 @@ test "moving other shifts never costs the guarantee for one that was canceled" (
     history = with_others_moved(edit rng, canceled, canceled_in)
 
     // She was posted for 24h, and is left with 16h.
-    hours: Guaranteed = weeks.draw(edit rng, [20, 24, 30])
+    hours: Guaranteed = draw(edit rng, [20, 24, 30])
     for last in canceled_in..history.size {
       // A shift that's corrected in time to within a move of the canceled one does replace it.
       is_near = history[last].shifts.any(shift => (shift.start - canceled.start).abs() <= 24 * 60)

@@ -112,7 +112,9 @@ fn NewShift.duty(self) -> Duty {
   Duty { nurse: @nurse, start, end: start + @hours * 60 }
 }
 
-fn draw<T: Copy>(edit rng: Rng, items: [T]) -> T { rng.choice(items) else panic("there are some") }
+pub fn draw<T: Copy>(edit rng: Rng, items: [T]) -> T {
+  rng.choice(items) else panic("there are some")
+}
 
 fn draw_part(edit rng: Rng) -> Part {
   if rng.chance(0.7) { :whole } else { draw(edit rng, Part.all) }

@@ -2,7 +2,7 @@
 // The model takes the pairs of shifts from the statement, since pairing.tests checks those.
 import random
 import ./awards { Premium }
-import ./histories { Duty, Nurse, Published, Script, differing }
+import ./histories { Duty, Nurse, Published, Script, differing, draw }
 import ./input { Percent }
 import ./minutes { Span }
 import ./pairing
@@ -801,11 +801,7 @@ test "every minute is paid what the model says, for the same edits" (script: Scr
 
 test "and so it is over a whole week" (seed: u64) {
   var rng = random.new(seed)
-  expect_model(
-    weeks.week(weeks.draw(edit rng, [8, 12, 16, 30])),
-    weeks.draw_history(edit rng),
-    :ann,
-  )
+  expect_model(weeks.week(draw(edit rng, [8, 12, 16, 30])), weeks.draw_history(edit rng), :ann)
 }
 
 test "the edits list each shift that was removed or added, and who asked for it" (script: Script) {

@@ -1,8 +1,8 @@
 import random
-import ./histories { Duty, Nurse, Published, Script }
+import ./histories { Duty, Nurse, Published, Script, draw }
 import ./input { Rest }
 import ./samples { asked, hours, pay, posted, sample, version }
-import ./weeks { draw, listing }
+import ./weeks { listing }
 
 // Lists just the payments for lost rest, which is 11 hours at 100%.
 fn rest_pay(versions: [input.Version]) -> Text {

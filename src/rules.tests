@@ -2,7 +2,7 @@
 import ./agreements { Day, PeriodDays, Terms }
 import ./histories { Actions, Nurse, Published, Script, differing }
 import ./model
-import ./statement { Payment }
+import ./samples { unnumbered }
 
 fn window_of(script: Script) -> Duration { 1m * script.terms.window.minutes }
 
@@ -81,11 +81,6 @@ test "any mistake that's withdrawn in the window changes nobody's pay" (
   }
 }
 
-// Returns the payments without their edits' numbers, which any edit in between would shift.
-fn unnumbered(script: Script, history: [Published], nurse: Nurse) -> List<Payment> {
-  script.owed(history, nurse).payments.map(payment => Payment { ..payment, edits: [] })
-}
-
 test "nor does a mistake that's made and withdrawn among other corrections" (
   script: Script,
   mistake: Actions,
@@ -104,7 +99,8 @@ test "nor does a mistake that's made and withdrawn among other corrections" (
     with_slip = history[..at] + [slip, fix] + history[at..]
 
     if model.reverses_an_edit(script, with_slip, nurse, at) { continue }
-    expect unnumbered(script, with_slip, nurse) == unnumbered(script, history, nurse)
+    expect unnumbered(script.owed(with_slip, nurse).payments)
+      == unnumbered(script.owed(history, nurse).payments)
   }
 }
 

@@ -5,7 +5,7 @@ import ./clock_times { Length, Time }
 import ./input {
   Agreement, Band, Input, Night, PayRun, Person, Rate, RateChange, Request, Shift, Version,
 }
-import ./statement { Statement }
+import ./statement { Payment, Statement }
 
 pub fn hours(count: Int) -> Length { Length { minutes: count * 60 } }
 
@@ -83,6 +83,21 @@ pub fn in_runs(versions: [Version]) -> Input {
 
 pub fn pay(given: Input) -> Text { payments_in(change_pay.calculate(given)) }
 
+// The pay when the `first` roster is changed at noon on the 9th, and corrected at this time.
+pub fn corrected(first: Str, mistake: Str, meant: Str, clock: Str = "12:10") -> Text {
+  pay(sample([posted(first), version("09 12:00", mistake), version("09 {clock}", meant)]))
+}
+
+// The pay when the `first` roster is changed at noon on the 9th, and again at 12:25 and 12:50.
+pub fn corrected_twice(first: Str, mistake: Str, second_mistake: Str, meant: Str) -> Text {
+  pay(sample([
+    posted(first),
+    version("09 12:00", mistake),
+    version("09 12:25", second_mistake),
+    version("09 12:50", meant),
+  ]))
+}
+
 // Lists the payments, as in "ann #1 canceled 8h 240.00".
 pub fn payments_in(whole: Statement) -> Text {
   var lines = List<Text>()
@@ -95,6 +110,11 @@ pub fn payments_in(whole: Statement) -> Text {
   }
 
   lines.join(", ")
+}
+
+// Returns the payments without their edits' numbers, which any edit in between would shift.
+pub fn unnumbered(payments: [Payment]) -> List<Payment> {
+  payments.map(payment => Payment { ..payment, edits: [] })
 }
 
 // Lists Ann's edits, as in "move paid, addition requested".

@@ -2,7 +2,7 @@ import ./change_pay
 import ./input { Version }
 import ./minutes { MinuteSet }
 import ./rosters
-import ./samples { asked, outcomes, pay, posted, sample, version }
+import ./samples { asked, outcomes, pay, posted, sample, unnumbered, version }
 import ./statement { Payment }
 import ./input
 
@@ -89,9 +89,8 @@ test "a correction onto a shift that was swapped away leaves it on the roster" {
   expect pay(given) == "ann #4 added 8h 192.00, ann #5 lost_rest 1h 60.00"
 }
 
-fn unnumbered(versions: [Version]) -> List<Payment> {
-  payments = change_pay.calculate(sample(versions)).people[0].payments
-  payments.map(payment => Payment { ..payment, edits: [] })
+fn anns_payments(versions: [Version]) -> List<Payment> {
+  unnumbered(change_pay.calculate(sample(versions)).people[0].payments)
 }
 
 fn worked(listed: Str) -> MinuteSet {
@@ -111,11 +110,11 @@ test "unless the old roster comes back, a swap is as safe as if it had been post
   last = version(each("09 12:00", "09 12:30"), listed)
   is_withdrawn = worked(from).without(worked(to)).without(worked(listed)).is_empty()
     and worked(to).without(worked(from)).intersection(worked(listed)).is_empty()
-  paid = unnumbered([posted(from), Version { ..swap("09 12:00", from, to), id: "swap" }, last])
+  paid = anns_payments([posted(from), Version { ..swap("09 12:00", from, to), id: "swap" }, last])
   if is_withdrawn {
     expect paid.sum(payment => payment.minutes)
-      == unnumbered([posted(from), last]).sum(payment => payment.minutes)
+      == anns_payments([posted(from), last]).sum(payment => payment.minutes)
   } else {
-    expect paid == unnumbered([posted(to), last])
+    expect paid == anns_payments([posted(to), last])
   }
 }

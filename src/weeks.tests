@@ -3,7 +3,7 @@
 // out of reach, or given enough notice.
 import random { Rng }
 import ./agreements { Terms }
-import ./histories { Duty, Published, Script, differing }
+import ./histories { Duty, Published, Script, differing, draw }
 
 // The week is one pay period, and the first edit is published at noon on its first day. So there's
 // short notice until noon on the fourth.
@@ -39,10 +39,6 @@ pub fn posted(shifts: [Duty]) -> Published { listing(-7 * 24 * 60, shifts) }
 
 pub fn overlaps(shift: Duty, others: [Duty]) -> Bool {
   others.any(other => shift.start < other.end and other.start < shift.end)
-}
-
-pub fn draw<T: Copy>(edit rng: Rng, items: [T]) -> T {
-  rng.choice(items) else panic("there are some")
 }
 
 // Returns a shift that overlaps none of the others, from `first_day` to the end of the week.
