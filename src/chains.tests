@@ -2,22 +2,23 @@
 // so the third edit is in time to correct the second, and too late to correct the first.
 import ./agreements { Terms }
 import ./awards { Premium }
-import ./histories { Duty, Published, Script }
+import ./histories { Published, Script }
 import ./model
+import ./slots { Slot, chain }
 
-// In hours. The second pay period starts at 48.
-table Slot   | start: Int | end: Int {
-  off        | 0          | 0
-  day        | 7          | 15
-  nudged     | 9          | 17
-  short      | 7          | 10
-  late       | 15         | 23
-  night      | 23         | 31
-  next_day   | 31         | 39
-  long       | 31         | 43
-  next_late  | 39         | 47
-  next_night | 47         | 55
-}
+// The second pay period starts an hour into the last of these.
+const tried: List<Slot> = [
+  :off,
+  :day,
+  :nudged,
+  :short,
+  :late,
+  :night,
+  :next_day,
+  :next_long,
+  :next_late,
+  :next_night,
+]
 
 // Its one band has every edit here, so notice makes no difference.
 const script = Script {
@@ -36,50 +37,43 @@ const script = Script {
   rush: none,
 }
 
-fn chain(slots: [Slot]) -> List<Published> {
-  List.filled_by(slots.size, at => Published {
-    at: script.terms.place.moment(25 * (at - 1)),
-    shifts: [Duty { nurse: :ann, start: slots[at].start * 60, end: slots[at].end * 60 }].filter(
-      _ => slots[at] != :off
-    ),
-  })
-}
+fn history_of(slots: [Slot]) -> List<Published> { chain(slots, script.terms.place.moment(0), 25m) }
 
 fn each_chain() -> List<Slot> {
-  [each(Slot.off, :day, :night), each(Slot.all), each(Slot.all), each(Slot.all)]
+  [each(Slot.off, :day, :night), each(tried), each(tried), each(tried)]
 }
 
 test "a chain is paid what the model says, for the same edits" {
-  model.expect_model(script, chain(each_chain()), :ann)
+  model.expect_model(script, history_of(each_chain()), :ann)
 }
 
 test "the third edit can't take away what the first earned for the posted shift" {
   slots = each_chain()
-  first = script.percents(chain(slots[..2]), :ann)
-  second = script.percents(chain(slots[..3]), :ann)
-  third = script.percents(chain(slots), :ann)
+  first = script.percents(history_of(slots[..2]), :ann)
+  second = script.percents(history_of(slots[..3]), :ann)
+  third = script.percents(history_of(slots), :ann)
   for minute in slots[0].start * 60..slots[0].end * 60 {
     expect (third.get(minute) else 0) >= min(first.get(minute) else 0, second.get(minute) else 0)
   }
 }
 
 test "a second edit that the third reverses costs nothing" {
-  slots = [each(Slot.all), each(Slot.all), each(Slot.all)]
-  if model.reverses_an_edit(script, chain(slots), :ann, 2) { return }
-  expect script.percents(chain(slots[..] + [slots[1]]), :ann)
-    == script.percents(chain(slots[..2]), :ann)
+  slots = [each(tried), each(tried), each(tried)]
+  if model.reverses_an_edit(script, history_of(slots), :ann, 2) { return }
+  expect script.percents(history_of(slots[..] + [slots[1]]), :ann)
+    == script.percents(history_of(slots[..2]), :ann)
 }
 
-fn each_full_shift() -> Slot { each(Slot.all.filter(slot => slot.end - slot.start == 8)) }
+fn each_full_shift() -> Slot { each(tried.filter(slot => slot.end - slot.start == 8)) }
 
 test "a move that's corrected to another time is paid as if it had been right" {
   (first, wrong, meant) = (each_full_shift(), each_full_shift(), each_full_shift())
-  corrected = chain([first, wrong, meant])
+  corrected = history_of([first, wrong, meant])
 
   // An addition that can't be the same shift takes effect in its own version.
   is_far = (first.start - meant.start).abs() > 24
   if is_far and script.owed(corrected, :ann).edits.any(found => found.kind != :move) { return }
-  expect premiums(corrected) == premiums(chain([first, first, meant]))
+  expect premiums(corrected) == premiums(history_of([first, first, meant]))
 }
 
 fn premiums(history: [Published]) -> Map<Int, Premium> {
@@ -92,7 +86,7 @@ fn premiums(history: [Published]) -> Map<Int, Premium> {
 }
 
 fn paid(slots: [Slot]) -> List<(Premium, Int, List<Int>)> {
-  payments = script.owed(chain(slots), :ann).payments
+  payments = script.owed(history_of(slots), :ann).payments
   payments.map(payment => (payment.premium, payment.minutes, payment.edits))
 }
 
@@ -109,7 +103,8 @@ test "three moves that end out of reach are a cancellation and an addition" {
 test "a third move to another night doesn't take back the premium for the first" {
   var nights_only = script
   nights_only.terms.guarantee = none
-  payments = nights_only.owed(chain([:night, :next_day, :next_late, :next_night]), :ann).payments
+  payments =
+    nights_only.owed(history_of([:night, :next_day, :next_late, :next_night]), :ann).payments
   expect payments.map(payment => (payment.premium, payment.minutes, payment.edits))
     == [(:lost_night, 480, [1, 2]), (:added, 480, [3])]
 }

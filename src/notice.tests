@@ -1,22 +1,22 @@
 // Tries corrections that are published just after a deadline that their edit met. Generated
 // histories seldom have a deadline inside a window.
 import ./agreements { Terms }
-import ./histories { Duty, Published, Script }
+import ./histories { Script }
 import ./model
+import ./slots { Slot, chain }
 
-// In hours.
-table Slot       | start: Int | end: Int {
-  off            | 0          | 0
-  early          | 3          | 11
-  morning        | 7          | 11
-  day            | 7          | 15
-  long           | 7          | 19
-  afternoon      | 11         | 15
-  late           | 15         | 23
-  night          | 19         | 31
-  next_day       | 31         | 39
-  next_afternoon | 35         | 39
-}
+const tried: List<Slot> = [
+  :off,
+  :early,
+  :morning,
+  :day,
+  :long,
+  :afternoon,
+  :late,
+  :long_night,
+  :next_day,
+  :next_afternoon,
+]
 
 // Its bands are for under 24h and under 72h.
 const script = Script {
@@ -35,17 +35,8 @@ const script = Script {
   rush: none,
 }
 
-// The first edit is 10 minutes ahead of a deadline for 07:00, and the others follow `gap` apart.
-fn chain(slots: [Slot], deadline: Duration, gap: Duration) -> List<Published> {
-  List.filled_by(slots.size, at => Published {
-    at: script.terms.place.moment(7 * 60) - deadline - 10m + gap * (at - 1),
-    shifts: [Duty { nurse: :ann, start: slots[at].start * 60, end: slots[at].end * 60 }].filter(
-      _ => slots[at] != :off
-    ),
-  })
-}
-
-fn Slot.has(self, hour: Int) -> Bool { @start <= hour < @end }
+// Returns the moment that's 10 minutes ahead of a deadline for 07:00.
+fn just_before(deadline: Duration) -> Moment { script.terms.place.moment(7 * 60) - deadline - 10m }
 
 fn only_takes_back(posted: Slot, edited: Slot, corrected: Slot) -> Bool {
   for hour in 0..48 {
@@ -58,11 +49,11 @@ fn only_takes_back(posted: Slot, edited: Slot, corrected: Slot) -> Bool {
 }
 
 test "a correction that only takes minutes back never shortens the notice of the rest" {
-  slots = [each(Slot.all), each(Slot.all), each(Slot.all)]
+  slots = [each(tried), each(tried), each(tried)]
   if not only_takes_back(slots[0], slots[1], slots[2]) { return }
-  deadline = each(24h, 72h)
-  before = script.owed(chain(slots[..2], deadline, 30m), :ann)
-  after = script.owed(chain(slots, deadline, 30m), :ann)
+  first_edit = just_before(each(24h, 72h))
+  before = script.owed(chain(slots[..2], first_edit, 30m), :ann)
+  after = script.owed(chain(slots, first_edit, 30m), :ann)
   for payment in after.payments {
     expect before.payments.any(earlier => {
       payment.edits.has(earlier.edits[0]) and earlier.notice_minutes <= payment.notice_minutes
@@ -70,19 +61,19 @@ test "a correction that only takes minutes back never shortens the notice of the
   }
 
   // Nor does it matter when in the window it comes.
-  expect after == script.owed(chain(slots, deadline, 0m), :ann)
+  expect after == script.owed(chain(slots, first_edit, 0m), :ann)
 }
 
 fn each_chain() -> List<Slot> {
-  [each(Slot.off, :day), each(Slot.all), each(Slot.all), each(Slot.off, :morning, :day, :late)]
+  [each(Slot.off, :day), each(tried), each(tried), each(Slot.off, :morning, :day, :late)]
 }
 
 test "a chain across a deadline is paid what the model says" {
-  model.expect_model(script, chain(each_chain(), each(24h, 72h), 25m), :ann)
+  model.expect_model(script, chain(each_chain(), just_before(each(24h, 72h)), 25m), :ann)
 }
 
 test "once a correction's window has passed, taking its minutes back lowers no pay" {
-  var history = chain(each_chain(), each(24h, 72h), 30m)
+  var history = chain(each_chain(), just_before(each(24h, 72h)), 30m)
   history[3].at += 1s
   later = script.percents(history, :ann)
   for minute, percent in script.percents(history[..3], :ann) {
