@@ -7,7 +7,9 @@ import resource
 import subprocess
 from datetime import datetime, timedelta
 from decimal import Decimal
+from functools import cache
 
+TRIES = 5
 FIRST_DAY = datetime(2027, 1, 4)
 AGREEMENT = {
     "time_zone": "America/Regina",
@@ -20,6 +22,7 @@ AGREEMENT = {
 }
 
 
+@cache
 def at(day, hour):
     return (FIRST_DAY + timedelta(days=day, hours=hour)).isoformat(timespec="minutes")
 
@@ -55,15 +58,13 @@ def expect_total(name, expected, *options):
     return resource.getrusage(resource.RUSAGE_CHILDREN).ru_utime - started
 
 
-# The best of a few tries is compared, since the machine may be busy. That can double every one of
-# three, so a run that looks too slow gets up to eight.
+# The best of a fixed number of tries is compared, since a busy machine can double any one of them.
 def expect_totals(name, whole, last_run):
-    tries = []
-    for _ in range(8):
-        tries.append((expect_total(name, whole), expect_total(name, last_run, "--run", "26")))
-        statement, run = map(min, zip(*tries))
-        if len(tries) >= 3 and run <= 3 * statement + 0.1:
-            break
+    tries = [
+        (expect_total(name, whole), expect_total(name, last_run, "--run", "26"))
+        for _ in range(TRIES)
+    ]
+    statement, run = map(min, zip(*tries))
     print(f"{name}: {statement:.2f}s for the statement, and {run:.2f}s for the last run")
     assert run <= 3 * statement + 0.1, f"{name}: the last run is too slow"
 
