@@ -10,7 +10,7 @@ import ./corrections
 import ./cutoffs
 import ./edits { Edit }
 import ./findings { Findings }
-import ./holds { Standing }
+import ./holds { Division }
 import ./input { Agreement, Input, Invalid, Person, Version }
 import ./minutes { MinuteSet, Span }
 import ./premiums
@@ -130,13 +130,13 @@ fn compensate(given: Input, time_zone: zone.Zone, history: [Roster], at: Size) -
   }
 
   person = given.staff[at]
-  Findings { published, unrequested, earned } = findings.of_person(given, time_zone, history, at)
+  Findings { all_edits, unrequested, earned } = findings.of_person(given, time_zone, history, at)
   payments = try settle(earned, unrequested, person, time_zone)
-  outcomes = outcomes_of(published, unrequested, payments, given.agreement.notice_bands)
-  shown = show(published, outcomes, given.versions)
+  outcomes = outcomes_of(all_edits, unrequested, payments, given.agreement.notice_bands)
+  shown = show(all_edits, outcomes, given.versions)
 
   spec view = View { id: person.id, time_zone }
-  prove every index, found in published {
+  prove every index, found in all_edits {
     1 <= found.version < given.versions.size
       and view.is_edit(
         shown[index],
@@ -152,7 +152,7 @@ fn compensate(given: Input, time_zone: zone.Zone, history: [Roster], at: Size) -
 
   prove every payment in payments {
     every minute: Int {
-      if is_paid_at(payment, minute) { names_an_edit_of(payment, minute, published) }
+      if is_paid_at(payment, minute) { names_an_edit_of(payment, minute, all_edits) }
     }
   }
 
@@ -175,20 +175,20 @@ spec fn shows(shown: statement.Edit, found: Edit, versions: [Version]) -> Bool {
     and shown.requested_by == found.requested_by
 }
 
-fn show(published: [Edit], outcomes: [Outcome], versions: [Version]) -> List<statement.Edit> {
-  claim result.size == published.size and every at, found in published {
+fn show(all_edits: [Edit], outcomes: [Outcome], versions: [Version]) -> List<statement.Edit> {
+  claim result.size == all_edits.size and every at, found in all_edits {
     result[at].number == at + 1
       and result[at].outcome == outcomes[at]
       and shows(result[at], found, versions)
   }
 
-  List.filled_by(published.size, index => statement.Edit {
+  List.filled_by(all_edits.size, index => statement.Edit {
     number: index + 1,
-    version: versions[published[index].version].id,
-    kind: kind_of(published[index]),
-    before: published[index].before.map(interval_of),
-    after: published[index].after.map(interval_of),
-    requested_by: published[index].requested_by,
+    version: versions[all_edits[index].version].id,
+    kind: kind_of(all_edits[index]),
+    before: all_edits[index].before.map(interval_of),
+    after: all_edits[index].after.map(interval_of),
+    requested_by: all_edits[index].requested_by,
     outcome: outcomes[index],
   })
 }
@@ -300,16 +300,16 @@ fn itemize(pieces: [Piece], amounts: [Money], unrequested: [Change]) -> List<Pay
 
 // Says why each edit was paid or wasn't.
 fn outcomes_of(
-  published: [Edit],
+  all_edits: [Edit],
   unrequested: [Change],
   payments: [Payment],
   bands: [input.Band],
 ) -> List<Outcome> {
-  var outcomes = List.filled(published.size, Outcome.no_premium)
-  for at, found in published {
+  var outcomes = List.filled(all_edits.size, Outcome.no_premium)
+  for at, found in all_edits {
     if found.changes_nothing() and not found.withdraws.is_empty() { outcomes[at] = :correction }
     for index, _ in found.withdraws {
-      if published[index].changes_nothing() { outcomes[index] = :withdrawn }
+      if all_edits[index].changes_nothing() { outcomes[index] = :withdrawn }
     }
 
     if found.is_requested { outcomes[at] = :requested }

@@ -22,35 +22,35 @@ pub data Change {
 }
 
 // Says that a change is made of at least one edit, and that the person asked for none of them.
-pub spec fn is_imposed(change: Change, published: [Edit]) -> Bool {
+pub spec fn is_imposed(change: Change, all_edits: [Edit]) -> Bool {
   change.edits.size > 0
-    and every index in change.edits { index < published.size and not published[index].is_requested }
+    and every index in change.edits { index < all_edits.size and not all_edits[index].is_requested }
 }
 
 pub spec fn Change.has(self, minute: Int) -> Bool { @gained.has(minute) or @lost.has(minute) }
 
 // Says that a change has no minute that one of its edits doesn't.
-pub spec fn Change.is_made_of(self, published: [Edit]) -> Bool {
+pub spec fn Change.is_made_of(self, all_edits: [Edit]) -> Bool {
   every minute: Int {
     if @has(minute) {
-      any index in @edits { index < published.size and published[index].has(minute) }
+      any index in @edits { index < all_edits.size and all_edits[index].has(minute) }
     }
   }
 }
 
-spec fn has_own_minute(published: [Edit], at: Int) -> Bool {
-  0 <= at < published.size and published[at].gained.spans.size + published[at].lost.spans.size > 0
+spec fn has_own_minute(all_edits: [Edit], at: Int) -> Bool {
+  0 <= at < all_edits.size and all_edits[at].gained.spans.size + all_edits[at].lost.spans.size > 0
 }
 
 // Says that a change's notice runs from the last of its edits that still has a changed minute.
-pub spec fn Change.keeps_notice(self, published: [Edit]) -> Bool {
+pub spec fn Change.keeps_notice(self, all_edits: [Edit]) -> Bool {
   (every index in @edits {
-    if has_own_minute(published, index) { published[index].published <= @published }
+    if has_own_minute(all_edits, index) { all_edits[index].published <= @published }
   })
     and every minute: Int {
       if @has(minute) {
         any index in @edits {
-          has_own_minute(published, index) and published[index].published == @published
+          has_own_minute(all_edits, index) and all_edits[index].published == @published
         }
       }
     }
@@ -79,18 +79,18 @@ pub spec fn cancel(changes: [Change], minute: Int, moment: Moment) -> Bool {
 }
 
 // Says that the edit at `at` is the employer's cancellation, with only cancellations in its window.
-pub spec fn stands_alone(published: [Edit], at: Int, window: Duration) -> Bool {
-  0 <= at < published.size and not published[at].is_requested and every other, found in published {
-    if other == at or are_within(published, at, other, window) {
+pub spec fn stands_alone(all_edits: [Edit], at: Int, window: Duration) -> Bool {
+  0 <= at < all_edits.size and not all_edits[at].is_requested and every other, found in all_edits {
+    if other == at or are_within(all_edits, at, other, window) {
       found.before is not none and found.after is none
     }
   }
 }
 
-pub spec fn withdraw_in_time(published: [Edit], window: Duration) -> Bool {
-  every at, found in published {
+pub spec fn withdraw_in_time(all_edits: [Edit], window: Duration) -> Bool {
+  every at, found in all_edits {
     every other: Size {
-      if found.withdraws.has(other) { are_within(published, at, other, window) }
+      if found.withdraws.has(other) { are_within(all_edits, at, other, window) }
     }
   }
 }
@@ -106,9 +106,9 @@ pub spec fn Change.is_just(self, at: Int, found: Edit) -> Bool {
 }
 
 // Says that a cancellation with only cancellations in its window is a change of its own.
-pub spec fn keep_cancellations(changes: [Change], published: [Edit], window: Duration) -> Bool {
-  every at, found in published {
-    if stands_alone(published, at, window) and not found.lost.is_empty() {
+pub spec fn keep_cancellations(changes: [Change], all_edits: [Edit], window: Duration) -> Bool {
+  every at, found in all_edits {
+    if stands_alone(all_edits, at, window) and not found.lost.is_empty() {
       any change in changes { change.is_just(at, found) }
     }
   }
@@ -116,26 +116,26 @@ pub spec fn keep_cancellations(changes: [Change], published: [Edit], window: Dur
 
 // Returns the changes in order of version, and then of time. Withdrawn minutes have to be erased
 // from the edits first.
-pub fn unrequested(published: [Edit], agreement: Agreement, time_zone: zone.Zone) -> List<Change> {
-  proved require edits.are_in_order(published)
-  proved require withdraw_in_time(published, agreement.correction_window.duration())
+pub fn unrequested(all_edits: [Edit], agreement: Agreement, time_zone: zone.Zone) -> List<Change> {
+  proved require edits.are_in_order(all_edits)
+  proved require withdraw_in_time(all_edits, agreement.correction_window.duration())
 
-  claim every change in result { is_imposed(change, published) }
-  claim every change in result { change.is_made_of(published) }
-  claim every change in result { change.keeps_notice(published) }
-  claim every found in published { keep_new_minutes(result, found) }
-  claim keep_cancellations(result, published, agreement.correction_window.duration())
+  claim every change in result { is_imposed(change, all_edits) }
+  claim every change in result { change.is_made_of(all_edits) }
+  claim every change in result { change.keeps_notice(all_edits) }
+  claim every found in all_edits { keep_new_minutes(result, found) }
+  claim keep_cancellations(result, all_edits, agreement.correction_window.duration())
 
   var changes = List<Change>(), has_withdrawal = false
-  for at, next in published {
-    invariant every done in 0..at { keep_new_minutes(changes, published[done]) }
+  for at, next in all_edits {
+    invariant every done in 0..at { keep_new_minutes(changes, all_edits[done]) }
 
-    invariant every change in changes { detours.is_sound(change, published, at - 1) }
+    invariant every change in changes { detours.is_sound(change, all_edits, at - 1) }
 
-    add_edit(edit changes, at, published, agreement, time_zone)
+    add_edit(edit changes, at, all_edits, agreement, time_zone)
     if not next.is_requested and not next.withdraws.is_empty() { has_withdrawal = true }
-    if has_withdrawal and published.get(at + 1)?.version != next.version {
-      changes = detours.join(changes, at, published, agreement, time_zone)
+    if has_withdrawal and all_edits.get(at + 1)?.version != next.version {
+      changes = detours.join(changes, at, all_edits, agreement, time_zone)
       has_withdrawal = false
     }
   }
@@ -145,10 +145,10 @@ pub fn unrequested(published: [Edit], agreement: Agreement, time_zone: zone.Zone
 }
 
 // Says that each cancellation before `end` that stands alone is a change of its own.
-spec fn keep_lone_edits(changes: [Change], published: [Edit], end: Int, window: Duration) -> Bool {
+spec fn keep_lone_edits(changes: [Change], all_edits: [Edit], end: Int, window: Duration) -> Bool {
   every at in 0..end {
-    if stands_alone(published, at, window) {
-      any change in changes { change.is_just(at, published[at]) }
+    if stands_alone(all_edits, at, window) {
+      any change in changes { change.is_just(at, all_edits[at]) }
     }
   }
 }
@@ -157,26 +157,26 @@ spec fn keep_lone_edits(changes: [Change], published: [Edit], end: Int, window: 
 fn add_edit(
   edit changes: List<Change>,
   at: Size,
-  published: [Edit],
+  all_edits: [Edit],
   agreement: Agreement,
   time_zone: zone.Zone,
 ) {
-  proved require edits.are_in_order(published) and at < published.size
-  proved require withdraw_in_time(published, agreement.correction_window.duration())
-  proved require every change in changes { detours.is_sound(change, published, at - 1) }
-  proved require every done in 0..at { keep_new_minutes(changes, published[done]) }
-  proved require keep_lone_edits(changes, published, at, agreement.correction_window.duration())
+  proved require edits.are_in_order(all_edits) and at < all_edits.size
+  proved require withdraw_in_time(all_edits, agreement.correction_window.duration())
+  proved require every change in changes { detours.is_sound(change, all_edits, at - 1) }
+  proved require every done in 0..at { keep_new_minutes(changes, all_edits[done]) }
+  proved require keep_lone_edits(changes, all_edits, at, agreement.correction_window.duration())
 
-  claim every change in changes { detours.is_sound(change, published, at) }
-  claim every done in 0..at + 1 { keep_new_minutes(changes, published[done]) }
-  claim keep_lone_edits(changes, published, at + 1, agreement.correction_window.duration())
+  claim every change in changes { detours.is_sound(change, all_edits, at) }
+  claim every done in 0..at + 1 { keep_new_minutes(changes, all_edits[done]) }
+  claim keep_lone_edits(changes, all_edits, at + 1, agreement.correction_window.duration())
 
-  next = published[at]
+  next = all_edits[at]
   if next.is_requested { return }
   corrected = if next.withdraws.is_empty() {
     none
   } else {
-    changes.find_last_where(change => corrects(next, change, published, agreement, time_zone))
+    changes.find_last_where(change => corrects(next, change, all_edits, agreement, time_zone))
   }
 
   if corrected is some(index) {
@@ -191,7 +191,7 @@ fn add_edit(
 fn corrects(
   next: Edit,
   change: Change,
-  published: [Edit],
+  all_edits: [Edit],
   agreement: Agreement,
   time_zone: zone.Zone,
 ) -> Bool {
@@ -203,16 +203,16 @@ fn corrects(
     return false
   }
 
-  if overtakes(next, change, published) { return false }
+  if overtakes(next, change, all_edits) { return false }
 
-  next.published - published[change.edits[0]].published <= agreement.correction_window.duration()
-    or leaves_earned_pay(next, change, published, agreement, time_zone)
+  next.published - all_edits[change.edits[0]].published <= agreement.correction_window.duration()
+    or leaves_earned_pay(next, change, all_edits, agreement, time_zone)
 }
 
 // Joining a change puts an edit ahead of those in between, so it mustn't change their minutes
 // again.
-pub fn overtakes(next: Edit, change: Change, published: [Edit]) -> Bool {
-  published.any(other => {
+pub fn overtakes(next: Edit, change: Change, all_edits: [Edit]) -> Bool {
+  all_edits.any(other => {
     change.version < other.version < next.version and share_minutes(other, next)
   })
 }
@@ -228,7 +228,7 @@ fn share_minutes(earlier: Edit, later: Edit) -> Bool {
 pub fn leaves_earned_pay(
   next: Edit,
   change: Change,
-  published: [Edit],
+  all_edits: [Edit],
   agreement: Agreement,
   time_zone: zone.Zone,
 ) -> Bool {
@@ -243,7 +243,7 @@ pub fn leaves_earned_pay(
     return false
   }
 
-  gives_back = published.any(other => {
+  gives_back = all_edits.any(other => {
     change.version <= other.version < next.version
       and not other.lost.intersection(next.gained).is_empty()
   })

@@ -100,59 +100,59 @@ spec fn changes_nothing_back(before: [Edit], after: [Edit], later: Int, window: 
 
 // If one edit changes a minute and another changes it back within the window, neither counts as
 // having changed it.
-pub fn erase_withdrawn(edit published: List<Edit>, window: Duration) {
-  proved require are_in_order(published)
+pub fn erase_withdrawn(edit all_edits: List<Edit>, window: Duration) {
+  proved require are_in_order(all_edits)
 
   // A minute is only erased along with its opposite in an edit within the window, and one for one.
-  claim only_withdrawn(old published, published, window)
-  claim are_balanced(old published, published)
+  claim only_withdrawn(old all_edits, all_edits, window)
+  claim are_balanced(old all_edits, all_edits)
 
   // All that the employer changed back in time is erased, except in a swap that stands. A mistake
   // that was exactly reversed was never made, so it doesn't count toward undoing a swap.
-  claim if without_reversed(old published, window) returns made {
-    every later in 0..published.size { changes_nothing_back(made, published, later, window) }
+  claim if without_reversed(old all_edits, window) returns made {
+    every later in 0..all_edits.size { changes_nothing_back(made, all_edits, later, window) }
   }
 
-  published = without_reversed(published, window)
-  erase_changed_back(edit published, window)
+  all_edits = without_reversed(all_edits, window)
+  erase_changed_back(edit all_edits, window)
 }
 
 // Erases the employer's mistakes that it reversed exactly. This comes first, so that such a mistake
 // doesn't withdraw any of an earlier edit, which would leave the reversal to be paid as a new one.
-fn without_reversed(take published: List<Edit>, window: Duration) -> List<Edit> {
-  claim only_withdrawn(old published, result, window)
-  claim are_balanced(old published, result)
-  claim every at, found in old published {
+fn without_reversed(take all_edits: List<Edit>, window: Duration) -> List<Edit> {
+  claim only_withdrawn(old all_edits, result, window)
+  claim are_balanced(old all_edits, result)
+  claim every at, found in old all_edits {
     if found.is_requested { result[at] == found }
   }
 
-  for later in 0..published.size {
-    invariant only_withdrawn(old published, published, window)
+  for later in 0..all_edits.size {
+    invariant only_withdrawn(old all_edits, all_edits, window)
 
-    earlier = reversed_by(published, later, window) else continue
-    published[later].withdraws[earlier] = published[earlier].gained
-    erase_all(edit published[earlier])
-    erase_all(edit published[later])
+    earlier = reversed_by(all_edits, later, window) else continue
+    all_edits[later].withdraws[earlier] = all_edits[earlier].gained
+    erase_all(edit all_edits[earlier])
+    erase_all(edit all_edits[later])
   }
 
-  published
+  all_edits
 }
 
 // Returns the last edit that changed any of a later one's minutes the other way, if it's in the
 // window, changed just those minutes, and neither was asked for.
-fn reversed_by(published: [Edit], later: Size, window: Duration) -> Size? {
+fn reversed_by(all_edits: [Edit], later: Size, window: Duration) -> Size? {
   claim if result is some(earlier) {
-    are_within(published, earlier, later, window)
-      and not published[earlier].is_requested
-      and not published[later].is_requested
-      and published[later].gained == published[earlier].lost
-      and published[later].lost == published[earlier].gained
+    are_within(all_edits, earlier, later, window)
+      and not all_edits[earlier].is_requested
+      and not all_edits[later].is_requested
+      and all_edits[later].gained == all_edits[earlier].lost
+      and all_edits[later].lost == all_edits[earlier].gained
   }
 
-  fix = published[later]
+  fix = all_edits[later]
   if fix.is_requested { return none }
   for earlier in reverse 0..later {
-    mistake = published[earlier]
+    mistake = all_edits[earlier]
     if fix.published - mistake.published > window { break }
     if mistake.version == fix.version { continue }
     given_back = fix.gained.intersection(mistake.lost)
@@ -166,23 +166,23 @@ fn reversed_by(published: [Edit], later: Size, window: Duration) -> Size? {
 }
 
 // Each minute's window starts when it's changed, so publishing again doesn't extend it.
-fn erase_changed_back(edit published: List<Edit>, window: Duration) {
-  proved require are_in_order(published)
+fn erase_changed_back(edit all_edits: List<Edit>, window: Duration) {
+  proved require are_in_order(all_edits)
 
-  claim only_withdrawn(old published, published, window)
-  claim are_balanced(old published, published)
-  claim every later in 0..published.size {
-    changes_nothing_back(old published, published, later, window)
+  claim only_withdrawn(old all_edits, all_edits, window)
+  claim are_balanced(old all_edits, all_edits)
+  claim every later in 0..all_edits.size {
+    changes_nothing_back(old all_edits, all_edits, later, window)
   }
 
-  standing = swaps.broken(published, window)
-  for later in 0..published.size {
-    invariant only_withdrawn(old published, published, window)
+  standing = swaps.broken(all_edits, window)
+  for later in 0..all_edits.size {
+    invariant only_withdrawn(old all_edits, all_edits, window)
     invariant every done in 0..later {
-      leaves_only_standing(old published, published, done, standing, window)
+      leaves_only_standing(old all_edits, all_edits, done, standing, window)
     }
 
-    withdraw_by(edit published, later, standing, window)
+    withdraw_by(edit all_edits, later, standing, window)
   }
 }
 
@@ -211,47 +211,47 @@ spec fn leaves_only_standing(
 
 // Erases the minutes that the edit at `later` changes back, from it and from the earlier edits.
 // The employer can't withdraw the requested edits in `standing`.
-fn withdraw_by(edit published: List<Edit>, later: Size, standing: Set<Size>, window: Duration) {
-  proved require are_in_order(published)
+fn withdraw_by(edit all_edits: List<Edit>, later: Size, standing: Set<Size>, window: Duration) {
+  proved require are_in_order(all_edits)
 
-  claim only_withdrawn(old published, published, window)
-  claim are_balanced(old published, published)
-  claim leaves_only_standing(old published, published, later, standing, window)
+  claim only_withdrawn(old all_edits, all_edits, window)
+  claim are_balanced(old all_edits, all_edits)
+  claim leaves_only_standing(old all_edits, all_edits, later, standing, window)
 
   // A minute is only matched with its latest change, even if that one can't be withdrawn.
-  var gained = published[later].gained, lost = published[later].lost
+  var gained = all_edits[later].gained, lost = all_edits[later].lost
   for earlier in reverse 0..later {
-    invariant only_withdrawn(old published, published, window)
+    invariant only_withdrawn(old all_edits, all_edits, window)
     invariant every minute: Int {
-      (if gained.has(minute) { published[later].gained.has(minute) })
-        and (if lost.has(minute) { published[later].lost.has(minute) })
+      (if gained.has(minute) { all_edits[later].gained.has(minute) })
+        and (if lost.has(minute) { all_edits[later].lost.has(minute) })
     }
 
-    invariant published[later].is_requested or every minute: Int {
-      is_held(old published, earlier, later, minute, standing)
-        or (gained.has(minute) == published[later].gained.has(minute)
-          and lost.has(minute) == published[later].lost.has(minute))
+    invariant all_edits[later].is_requested or every minute: Int {
+      is_held(old all_edits, earlier, later, minute, standing)
+        or (gained.has(minute) == all_edits[later].gained.has(minute)
+          and lost.has(minute) == all_edits[later].lost.has(minute))
     }
 
     invariant every done in earlier..later {
       every minute: Int {
-        if changes_back(published, done, later, minute, window) {
-          is_held(old published, done, later, minute, standing)
+        if changes_back(all_edits, done, later, minute, window) {
+          is_held(old all_edits, done, later, minute, standing)
         }
       }
     }
 
-    if published[later].published - published[earlier].published > window { break }
-    given_back = gained.intersection(published[earlier].lost)
-    taken_back = lost.intersection(published[earlier].gained)
+    if all_edits[later].published - all_edits[earlier].published > window { break }
+    given_back = gained.intersection(all_edits[earlier].lost)
+    taken_back = lost.intersection(all_edits[earlier].gained)
     if given_back.is_empty() and taken_back.is_empty() { continue }
     gained = gained.without(given_back)
     lost = lost.without(taken_back)
-    if not can_withdraw(published[later], published[earlier], standing.has(earlier)) { continue }
+    if not can_withdraw(all_edits[later], all_edits[earlier], standing.has(earlier)) { continue }
 
-    erase(edit published[earlier], gained: taken_back, lost: given_back)
-    erase(edit published[later], gained: given_back, lost: taken_back)
-    published[later].withdraws[earlier] = taken_back
+    erase(edit all_edits[earlier], gained: taken_back, lost: given_back)
+    erase(edit all_edits[later], gained: given_back, lost: taken_back)
+    all_edits[later].withdraws[earlier] = taken_back
   }
 }
 

@@ -18,29 +18,29 @@ data Detour { to: Size, by_way: List<Size> }
 pub fn join(
   so_far: [Change],
   last: Size,
-  published: [Edit],
+  all_edits: [Edit],
   agreement: Agreement,
   time_zone: zone.Zone,
 ) -> List<Change> {
-  proved require edits.are_in_order(published) and last < published.size
-  proved require every change in so_far { is_sound(change, published, last) }
+  proved require edits.are_in_order(all_edits) and last < all_edits.size
+  proved require every change in so_far { is_sound(change, all_edits, last) }
 
-  claim every change in result { is_sound(change, published, last) }
+  claim every change in result { is_sound(change, all_edits, last) }
   claim every change in so_far { keep_new_minutes(result, change) }
   claim every change in so_far {
     if change.before is not none
         and change.after is none
-        and not may_be_replaced(change, published, agreement.correction_window.duration()) {
+        and not may_be_replaced(change, all_edits, agreement.correction_window.duration()) {
       result.has(change)
     }
   }
 
   latest =
-    published[..last + 1].find_last_where(made => made.after is not none) else return copy so_far
-  if published[latest].version != published[last].version { return copy so_far }
+    all_edits[..last + 1].find_last_where(made => made.after is not none) else return copy so_far
+  if all_edits[latest].version != all_edits[last].version { return copy so_far }
 
-  found = Search { so_far, latest, published, agreement, time_zone }.detours()
-  with_moves(so_far, found, last, published)
+  found = Search { so_far, latest, all_edits, agreement, time_zone }.detours()
+  with_moves(so_far, found, last, all_edits)
 }
 
 // Puts a move in the place of each change that has a detour, and keeps what's left of the others.
@@ -48,13 +48,13 @@ fn with_moves(
   so_far: [Change],
   found: Map<Size, Detour>,
   last: Size,
-  published: [Edit],
+  all_edits: [Edit],
 ) -> List<Change> {
-  proved require edits.are_in_order(published) and has_new_shift(published, last)
-  proved require every change in so_far { is_sound(change, published, last) }
+  proved require edits.are_in_order(all_edits) and has_new_shift(all_edits, last)
+  proved require every change in so_far { is_sound(change, all_edits, last) }
   proved require every from, _ in found { from < so_far.size }
 
-  claim every change in result { is_sound(change, published, last) }
+  claim every change in result { is_sound(change, all_edits, last) }
   claim every at, change in so_far {
     keep_new_minutes(result, change)
       and (is_involved(at, found) or change.before is none or result.has(change))
@@ -64,7 +64,7 @@ fn with_moves(
   passed = Set.of(found.values().flat_map(detour => detour.by_way))
   var joined = List<Change>()
   for at, change in so_far {
-    invariant every done in joined { is_sound(done, published, last) }
+    invariant every done in joined { is_sound(done, all_edits, last) }
     invariant every done in 0..at { ends.has(done) or keep_new_minutes(joined, so_far[done]) }
     invariant every to, from in ends { from >= at or keep_new_minutes(joined, so_far[to]) }
     invariant every done in 0..at {
@@ -73,8 +73,8 @@ fn with_moves(
 
     var left = copy change
     if found.get(at) is some(detour) {
-      move = as_one(at, detour, so_far, published)
-      proof move_is_sound(move, change, so_far[detour.to], so_far, published, last)
+      move = as_one(at, detour, so_far, all_edits)
+      proof move_is_sound(move, change, so_far[detour.to], so_far, all_edits, last)
       joined.push(move)
       left = Change { ..left, before: none, lost: MinuteSet.new() }
     }
@@ -105,20 +105,20 @@ fn is_spent(change: Change) -> Bool {
     and change.lost.is_empty()
 }
 
-fn as_one(at: Size, detour: Detour, so_far: [Change], published: [Edit]) -> Change {
-  proved require edits.are_in_order(published)
+fn as_one(at: Size, detour: Detour, so_far: [Change], all_edits: [Edit]) -> Change {
+  proved require edits.are_in_order(all_edits)
 
-  claim is_joined(result, so_far[at], so_far[detour.to], so_far, published)
+  claim is_joined(result, so_far[at], so_far[detour.to], so_far, all_edits)
 
   (from, to) = (so_far[at], so_far[detour.to])
   made = Set.of(from.edits + to.edits + detour.by_way.flat_map(other => so_far[other].edits))
     .keys()
     .sorted()
-  notice_from = made.filter(index => not published[index].changes_nothing()).max()
+  notice_from = made.filter(index => not all_edits[index].changes_nothing()).max()
   Change {
     ..from,
     edits: made,
-    published: if notice_from is some(index) { published[index].published } else { from.published },
+    published: if notice_from is some(index) { all_edits[index].published } else { from.published },
     after: to.after,
     gained: to.gained,
   }
@@ -127,19 +127,19 @@ fn as_one(at: Size, detour: Detour, so_far: [Change], published: [Edit]) -> Chan
 type Search {
   so_far: [Change],
   latest: Size,  // The position of the last edit that put a shift on.
-  published: [Edit],
+  all_edits: [Edit],
   agreement: read Agreement,
   time_zone: read zone.Zone,
 }
 
-fn Search.version(self) -> Size { @published[@latest].version }
+fn Search.version(self) -> Size { @all_edits[@latest].version }
 
 fn Search.last_edit(self, at: Size) -> read Edit {
-  @published[@so_far[at].edits.last() else panic("a change has an edit")]
+  @all_edits[@so_far[at].edits.last() else panic("a change has an edit")]
 }
 
 fn Search.versions_of(self, at: Size) -> List<Size> {
-  @so_far[at].edits.map(index => @published[index].version)
+  @so_far[at].edits.map(index => @all_edits[index].version)
 }
 
 fn Search.positions(self, keep: fn(Size, Change) -> Bool) -> List<Size> {
@@ -156,13 +156,13 @@ spec fn Search.are_possible(self, found: Map<Size, Detour>) -> Bool {
   every from, detour in found {
     from < @so_far.size
       and @so_far.get(detour.to)?.after is not none
-      and may_be_replaced(@so_far[from], @published, @agreement.correction_window.duration())
+      and may_be_replaced(@so_far[from], @all_edits, @agreement.correction_window.duration())
   }
 }
 
 // Returns the detours by the position of the change that has the old shift.
 fn Search.detours(self) -> Map<Size, Detour> {
-  proved require @published.get(@latest) is some(added) and added.after is not none
+  proved require @all_edits.get(@latest) is some(added) and added.after is not none
 
   claim @are_possible(result)
 
@@ -249,7 +249,7 @@ fn Search.way_back(self, version: Size, earlier: [Size], vacant: [Size]) -> List
 fn Search.is_in_time(self, change: Change) -> Bool {
   first = change.edits[0]
   window = @agreement.correction_window.duration()
-  first < @latest and @published[@latest].published - @published[first].published <= window
+  first < @latest and @all_edits[@latest].published - @all_edits[first].published <= window
 }
 
 // The conditions are those for any correction.
@@ -259,7 +259,7 @@ fn Search.can_join(self, from: Size, to: Size) -> Bool {
   }
 
   (start, end) = (@so_far[from], @so_far[to])
-  if end.edits.any(at => changes.overtakes(@published[at], start, @published)) { return false }
+  if end.edits.any(at => changes.overtakes(@all_edits[at], start, @all_edits)) { return false }
 
   // A shift that was put back whole hasn't moved to another time.
   kept = minutes_of(start.before).intersection(minutes_of(end.after))
@@ -272,7 +272,7 @@ fn Search.can_join(self, from: Size, to: Size) -> Bool {
     and changes.leaves_earned_pay(
       Edit { ..withdrawal, after: end.after, gained: end.gained },
       Change { ..start, after: withdrawal.before },
-      @published,
+      @all_edits,
       @agreement,
       @time_zone,
     )

@@ -13,15 +13,15 @@ import ./promises { View }
 import ./rosters { Roster }
 
 // A person's edits, the changes among them, and every premium that those earn.
-pub data Findings { published: List<Edit>, unrequested: List<Change>, earned: List<Award> }
+pub data Findings { all_edits: List<Edit>, unrequested: List<Change>, earned: List<Award> }
 
 // Says that the changes are made of edits that weren't asked for, and that each award is an agreed
 // premium on its change's minutes.
 pub spec fn Findings.is_coherent(self, agreement: Agreement) -> Bool {
   (every change in @unrequested {
-    changes.is_imposed(change, @published)
-      and change.is_made_of(@published)
-      and change.keeps_notice(@published)
+    changes.is_imposed(change, @all_edits)
+      and change.is_made_of(@all_edits)
+      and change.keeps_notice(@all_edits)
   })
     and every award in @earned {
       premiums.is_for_changed_minutes(award, @unrequested)
@@ -69,7 +69,7 @@ pub fn of_person(given: Input, time_zone: zone.Zone, history: [Roster], at: Size
       time_zone,
     })
 
-  claim every found in result.published {
+  claim every found in result.all_edits {
     is_left_from(found, history, at)
       and found.is_requested == found.requested_by.has(given.staff[at].id)
   }
@@ -83,13 +83,13 @@ pub fn of_person(given: Input, time_zone: zone.Zone, history: [Roster], at: Size
   claim has_new_minutes(result.unrequested, given, View { id: given.staff[at].id, time_zone })
 
   person = given.staff[at]
-  published = edits.of_person(history, at, person.id, given.agreement.move_within.minutes)
-  spec whole = published
+  all_edits = edits.of_person(history, at, person.id, given.agreement.move_within.minutes)
+  spec whole = all_edits
   found =
-    of_edits(published, person, MinuteSet.of(history[0].shifts[at]), given.agreement, time_zone)
+    of_edits(all_edits, person, MinuteSet.of(history[0].shifts[at]), given.agreement, time_zone)
   spec view = View { id: person.id, time_zone }
   proof changes_stand(
-    Trail { given, view, person: at, history, whole, left: found.published },
+    Trail { given, view, person: at, history, whole, left: found.all_edits },
     found.unrequested,
   )
 
@@ -98,18 +98,18 @@ pub fn of_person(given: Input, time_zone: zone.Zone, history: [Roster], at: Size
 
 // Works as if the person had only these edits. `posted` is their minutes in the first version.
 pub fn of_edits(
-  take published: List<Edit>,
+  take all_edits: List<Edit>,
   person: Person,
   posted: MinuteSet,
   agreement: Agreement,
   time_zone: zone.Zone,
 ) -> Findings {
-  proved require edits.are_in_order(published)
-  proved require every found in published { found.withdraws.is_empty() }
+  proved require edits.are_in_order(all_edits)
+  proved require every found in all_edits { found.withdraws.is_empty() }
 
   claim corrections.only_withdrawn(
-    old published,
-    result.published,
+    old all_edits,
+    result.all_edits,
     agreement.correction_window.duration(),
   )
   claim result.is_coherent(agreement)
@@ -117,15 +117,15 @@ pub fn of_edits(
     premiums.pay_for_notice(result.earned, change, agreement.notice_bands)
   }
 
-  claim every found in result.published { changes.keep_new_minutes(result.unrequested, found) }
+  claim every found in result.all_edits { changes.keep_new_minutes(result.unrequested, found) }
   claim changes.keep_cancellations(
     result.unrequested,
-    result.published,
+    result.all_edits,
     agreement.correction_window.duration(),
   )
 
-  corrections.erase_withdrawn(edit published, agreement.correction_window.duration())
-  unrequested = changes.unrequested(published, agreement, time_zone)
-  earned = premiums.earned(person, posted, published, unrequested, agreement, time_zone)
-  Findings { published, unrequested, earned }
+  corrections.erase_withdrawn(edit all_edits, agreement.correction_window.duration())
+  unrequested = changes.unrequested(all_edits, agreement, time_zone)
+  earned = premiums.earned(person, posted, all_edits, unrequested, agreement, time_zone)
+  Findings { all_edits, unrequested, earned }
 }

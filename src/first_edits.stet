@@ -16,12 +16,12 @@ pub type FirstEdits {
   replacements: Map<(Size, Int), Int>,  // By version and period.
 }
 
-pub fn FirstEdits.of(published: [Edit], bands: [Band], periods: Periods) -> FirstEdits {
-  positions = Set.of(published.flat_map(found => found.withdraws.keys()))
-  versions = Set.of(positions.map(at => published[at].version))
+pub fn FirstEdits.of(all_edits: [Edit], bands: [Band], periods: Periods) -> FirstEdits {
+  positions = Set.of(all_edits.flat_map(found => found.withdraws.keys()))
+  versions = Set.of(positions.map(at => all_edits[at].version))
   var withdrawn = Map<Size, Removed>()
   var replacements = Map<(Size, Int), Int>(), unpaid = Map<(Size, Int), Int>()
-  for at, found in published {
+  for at, found in all_edits {
     if not versions.has(found.version) { continue }
     removed = removed_by(found, periods)
     is_paid = was_short_notice(found, bands)

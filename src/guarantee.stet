@@ -21,7 +21,7 @@ pub type Terms {
 pub fn Terms.of(
   rule: Guarantee,
   person: Person,
-  published: [Edit],
+  all_edits: [Edit],
   unrequested: [Change],
   bands: [Band],
   time_zone: zone.Zone,
@@ -31,8 +31,8 @@ pub fn Terms.of(
     periods,
     guaranteed: person.guaranteed_hours.minutes,
     percent: rule.percent,
-    stand_ins: stand_ins.by_version(published, unrequested, bands, periods),
-    first_edits: FirstEdits.of(published, bands, periods),
+    stand_ins: stand_ins.by_version(all_edits, unrequested, bands, periods),
+    first_edits: FirstEdits.of(all_edits, bands, periods),
   }
 }
 

@@ -17,8 +17,8 @@ fn edit_at(published: Moment) -> Edit {
 // Returns how many edits are settled and held, if they came this long after the cutoff.
 fn counts(window: Duration, offsets: [Duration]) -> (Int, Int) {
   cutoff = Moment.epoch()
-  standing = at_cutoff(offsets.map(offset => edit_at(cutoff + offset)), cutoff, window)
-  (standing.settled, standing.published - standing.settled)
+  division = at_cutoff(offsets.map(offset => edit_at(cutoff + offset)), cutoff, window)
+  (division.settled, division.known - division.settled)
 }
 
 test "an edit is held if its window ends after the cutoff" {

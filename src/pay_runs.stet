@@ -135,8 +135,8 @@ fn pay_in_run(
   pieces = account.unpaid(due.pieces, paid, earlier.last(), end)
   amounts = try price_rest(pieces, due.pieces, paid)
   payments = itemize(pieces, amounts, due.found.unrequested)
-  Standing { settled, published } = due.standing
-  shown = show_in_run(account.edits[..published], settled, payments, given.versions)
+  Division { settled, known } = due.division
+  shown = show_in_run(account.edits[..known], settled, payments, given.versions)
   total = payments.sum(payment => payment.amount)
   owed = Compensation { person: given.staff[at].id, total, edits: shown, payments }
 
@@ -202,14 +202,14 @@ fn Account.of(given: Input, time_zone: zone.Zone, history: [Roster], at: Size) -
 }
 
 // All that's due by a cutoff, whichever run pays it. `found` is for the settled edits alone.
-data Due { standing: Standing, found: Findings, pieces: List<Piece> }
+data Due { division: Division, found: Findings, pieces: List<Piece> }
 
 // Says that what was found is for the edits that are settled, and that their windows have closed.
 spec fn Due.is_for_settled(self, all: [Edit], agreement: Agreement, end: Int) -> Bool {
   @found.is_coherent(agreement)
-    and @found.published.size == @standing.settled
-    and @standing.settled <= @standing.published <= all.size
-    and every at, found in @found.published {
+    and @found.all_edits.size == @division.settled
+    and @division.settled <= @division.known <= all.size
+    and every at, found in @found.all_edits {
       corrections.is_rest_of(found, all[at])
         and end * 60_000_000 - found.published.micros()
           >= agreement.correction_window.duration().micros()
@@ -226,7 +226,7 @@ spec fn Due.has_earned(self, piece: Piece, end: Int) -> Bool {
 // `end` is the cutoff's minute.
 fn Account.due_by(self, end: Int) -> Due {
   claim result.is_for_settled(@edits, @agreement, end)
-  claim result.standing
+  claim result.division
     == holds.at_cutoff(@edits, moment_of(end), @agreement.correction_window.duration())
 
   // Each minute before the cutoff is due once, at the highest premium that was found for it.
@@ -243,10 +243,10 @@ fn Account.due_by(self, end: Int) -> Due {
     }
   }
 
-  standing = holds.at_cutoff(@edits, moment_of(end), @agreement.correction_window.duration())
-  found = findings.of_edits(@edits[..standing.settled], @person, @posted, @agreement, @time_zone)
+  division = holds.at_cutoff(@edits, moment_of(end), @agreement.correction_window.duration())
+  found = findings.of_edits(@edits[..division.settled], @person, @posted, @agreement, @time_zone)
   so_far = found.earned.map(award => Award { ..award, minutes: award.minutes.before(end) })
-  Due { standing, found, pieces: pieces_of(so_far, @in_force.known_by(end)) }
+  Due { division, found, pieces: pieces_of(so_far, @in_force.known_by(end)) }
 }
 
 // Returns what the runs up to a cutoff have paid, which is nothing if there haven't been any.
@@ -310,17 +310,17 @@ fn price_rest(left: [Piece], due: [Piece], paid: [Piece]) -> List<Money>? {
 // Says that each listed edit has its usual number, and that those that payments name are listed.
 spec fn lists_named(
   listed: [statement.Edit],
-  published: [Edit],
+  known: [Edit],
   settled: Int,
   payments: [Payment],
   versions: [Version],
 ) -> Bool {
   (every shown in listed {
-    1 <= shown.number <= published.size and shows(shown, published[shown.number - 1], versions)
+    1 <= shown.number <= known.size and shows(shown, known[shown.number - 1], versions)
   })
     and every payment in payments {
       every number in payment.edits {
-        if 1 <= number <= min(settled, published.size) {
+        if 1 <= number <= min(settled, known.size) {
           any shown in listed { shown.number == number and shown.outcome == :paid }
         }
       }
@@ -329,16 +329,15 @@ spec fn lists_named(
 
 // Lists the edits that a run's payments name, and those from `settled` on, which are held.
 fn show_in_run(
-  published: [Edit],
+  known: [Edit],
   settled: Size,
   payments: [Payment],
   versions: [Version],
 ) -> List<statement.Edit> {
-  claim lists_named(result, published, settled, payments, versions)
+  claim lists_named(result, known, settled, payments, versions)
 
   outcomes =
-    List.filled_by(published.size, at => if at < settled { Outcome.paid } else { Outcome.held })
+    List.filled_by(known.size, at => if at < settled { Outcome.paid } else { Outcome.held })
   named = Set.of(payments.flat_map(payment => payment.edits))
-  show(published, outcomes, versions)
-    .filter(shown => shown.outcome == :held or named.has(shown.number))
+  show(known, outcomes, versions).filter(shown => shown.outcome == :held or named.has(shown.number))
 }

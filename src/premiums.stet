@@ -64,7 +64,7 @@ spec fn is_in_a_band(change: Change, bands: [Band]) -> Bool {
 pub fn earned(
   person: Person,
   posted: MinuteSet,
-  published: [Edit],
+  all_edits: [Edit],
   unrequested: [Change],
   agreement: Agreement,
   time_zone: zone.Zone,
@@ -76,15 +76,15 @@ pub fn earned(
   var awards = List<Award>(), ledger = guarantee.Ledger.new()
   guarantee_terms = agreement.guarantee.map(
     rule => guarantee.Terms.of(
-      rule, person, published, unrequested, agreement.notice_bands, time_zone,
+      rule, person, all_edits, unrequested, agreement.notice_bands, time_zone,
     )
   )
-  all_steps = steps(published, unrequested, agreement.notice_bands)
+  all_steps = steps(all_edits, unrequested, agreement.notice_bands)
   lasting = minutes_by_version(posted, all_steps, unrequested)
   lost_rest = agreement.rest.map(rule => {
     paid = all_steps.flat_map(step => step.positions)
     window = agreement.correction_window.duration()
-    rest.lost(unrequested, paid, published, lasting, window, rule.minimum.minutes)
+    rest.lost(unrequested, paid, all_edits, lasting, window, rule.minimum.minutes)
   })
 
   for count, step in all_steps {
@@ -157,7 +157,7 @@ spec fn are_short_notice(positions: [Size], unrequested: [Change], bands: [Band]
 }
 
 // Returns a Step for each version that changed the person's roster, in order.
-fn steps(published: [Edit], unrequested: [Change], bands: [Band]) -> List<Step> {
+fn steps(all_edits: [Edit], unrequested: [Change], bands: [Band]) -> List<Step> {
   claim every at, change in unrequested {
     if is_in_a_band(change, bands) {
       any step in result { step.positions.has(at) }
@@ -167,7 +167,7 @@ fn steps(published: [Edit], unrequested: [Change], bands: [Band]) -> List<Step> 
   claim every step in result { are_short_notice(step.positions, unrequested, bands) }
 
   var by_version = Map<Size, Step>()
-  for at, found in published {
+  for at, found in all_edits {
     edit step = by_version.get_or_insert(found.version, Step { version: found.version })
     if found.is_requested and not found.changes_nothing() { step.unpaid.push(Change.of(at, found)) }
   }

@@ -6,8 +6,8 @@ import ./minutes { MinuteSet, Span }
 // The versions of a change's first edit, of its last in that one's window, and of its last of all.
 data Versions { first: Size, in_time: Size, last: Size }
 
-fn Versions.of(change: Change, published: [Edit], window: Duration) -> Versions {
-  made = change.edits.map(at => (published[at].version, published[at].published))
+fn Versions.of(change: Change, all_edits: [Edit], window: Duration) -> Versions {
+  made = change.edits.map(at => (all_edits[at].version, all_edits[at].published))
   in_time = made.count(((_, moment)) => moment - made[0].1 <= window)
   Versions { first: change.version, in_time: made[in_time - 1].0, last: made[made.size - 1].0 }
 }
@@ -23,7 +23,7 @@ fn Versions.meet(self, other: Versions) -> Bool { @first <= other.last and other
 pub fn lost(
   unrequested: [Change],
   paid: [Size],
-  published: [Edit],
+  all_edits: [Edit],
   lasting: [MinuteSet],
   window: Duration,
   minimum: Int,
@@ -31,8 +31,8 @@ pub fn lost(
   claim result.size == unrequested.size
     and every at, part in result { part.is_within(unrequested[at].gained) }
 
-  versions = unrequested.map(change => Versions.of(change, published, window))
-  listed_in = listings(lasting, published)
+  versions = unrequested.map(change => Versions.of(change, all_edits, window))
+  listed_in = listings(lasting, all_edits)
   var paid_in = List.filled(lasting.size, List<Size>())
   for at in paid {
     for version in versions[at].first..=versions[at].last { paid_in[version].push(at) }
@@ -93,19 +93,19 @@ fn Listing.extensions(self, shift: Span) -> MinuteSet {
   MinuteSet.of(@edited.filter(other => other.overlap(shift) > 0)).without(MinuteSet.of([shift]))
 }
 
-fn listings(lasting: [MinuteSet], published: [Edit]) -> List<Listing> {
+fn listings(lasting: [MinuteSet], all_edits: [Edit]) -> List<Listing> {
   var found = List.filled(lasting.size, Listing {})
-  if published.all(made => made.withdraws.is_empty()) { return found }
+  if all_edits.all(made => made.withdraws.is_empty()) { return found }
 
   var mistaken = List.filled(lasting.size, List<Span>())
-  for made in published {
+  for made in all_edits {
     for at, taken_back in made.withdraws {
-      for version in published[at].version..made.version { mistaken[version] += taken_back.spans }
+      for version in all_edits[at].version..made.version { mistaken[version] += taken_back.spans }
     }
   }
 
   var listed = copy lasting[0], edited = List<Span>()
-  by_version = published.group_by(made => made.version)
+  by_version = all_edits.group_by(made => made.version)
   for version in 1..lasting.size {
     if by_version.get(version) is some(own) {
       removed = Set.of(own.filter_map(made => made.before))

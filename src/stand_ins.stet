@@ -18,14 +18,14 @@ pub data StandIn {
 
 // Returns the stand-ins for each version up to the last edit's, by period.
 pub fn by_version(
-  published: [Edit],
+  all_edits: [Edit],
   unrequested: [Change],
   bands: [Band],
   periods: Periods,
 ) -> List<Map<Int, StandIn>> {
-  versions = (published.last() else return []).version + 1
+  versions = (all_edits.last() else return []).version + 1
   var listed = Tally { periods, versions }, lasting = Tally { periods, versions }
-  for found in published {
+  for found in all_edits {
     listed.add(found.version, minutes_of(found.after), minutes_of(found.before))
     if found.is_requested { lasting.add(found.version, found.gained, found.lost) }
   }
@@ -38,8 +38,8 @@ pub fn by_version(
     }
   }
 
-  taken_off = unpaid_removals(published, bands, Tally { periods, versions })
-  settled_by = settling_versions(published, versions)
+  taken_off = unpaid_removals(all_edits, bands, Tally { periods, versions })
+  settled_by = settling_versions(all_edits, versions)
   var stand_ins = List.filled(versions, Map<Int, StandIn>())
   for period in listed.steps.keys() {
     (as_listed, wrongly_off) = (listed.totals(period), taken_off.totals(period))
@@ -85,12 +85,12 @@ fn unpaid_losses(listed: [Int], lasting: [Int], paid: [Int]) -> List<Int> {
 }
 
 // Counts each shift that was taken off with enough notice, or by request, until that's withdrawn.
-fn unpaid_removals(published: [Edit], bands: [Band], take tally: Tally) -> Tally {
-  for found in published {
+fn unpaid_removals(all_edits: [Edit], bands: [Band], take tally: Tally) -> Tally {
+  for found in all_edits {
     for at, _ in found.withdraws {
-      if first_edits.was_short_notice(published[at], bands) { continue }
-      shift = minutes_of(published[at].before)
-      tally.add(published[at].version, gained: shift, lost: MinuteSet.new())
+      if first_edits.was_short_notice(all_edits[at], bands) { continue }
+      shift = minutes_of(all_edits[at].before)
+      tally.add(all_edits[at].version, gained: shift, lost: MinuteSet.new())
       tally.add(found.version, gained: MinuteSet.new(), lost: shift)
     }
   }
@@ -99,10 +99,10 @@ fn unpaid_removals(published: [Edit], bands: [Band], take tally: Tally) -> Tally
 }
 
 // Returns, for each version, the last one that withdraws anything in it, or else itself.
-fn settling_versions(published: [Edit], versions: Size) -> List<Int> {
+fn settling_versions(all_edits: [Edit], versions: Size) -> List<Int> {
   var last = List.filled_by(versions, version => Int(version))
-  for found in published {
-    for at, _ in found.withdraws { last[published[at].version] = found.version }
+  for found in all_edits {
+    for at, _ in found.withdraws { last[all_edits[at].version] = found.version }
   }
 
   for version in 1..versions { last[version] = max(last[version], last[version - 1]) }

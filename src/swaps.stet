@@ -13,11 +13,11 @@ spec fn are_in_one_request(a: Edit, b: Edit) -> Bool {
 }
 
 // Says that an edit's request both gives up minutes and takes some on.
-spec fn is_in_a_swap(found: Edit, published: [Edit]) -> Bool {
-  (any other in published {
+spec fn is_in_a_swap(found: Edit, all_edits: [Edit]) -> Bool {
+  (any other in all_edits {
     are_in_one_request(found, other) and not other.lost.is_empty()
   })
-    and any other in published {
+    and any other in all_edits {
       are_in_one_request(found, other) and not other.gained.is_empty()
     }
 }
@@ -29,9 +29,9 @@ spec fn is_in_time(other: Edit, request: Edit, window: Duration) -> Bool {
 
 // This is 1 if an edit gained a minute and -1 if it lost it, unless the employer changed it back in
 // time.
-spec fn lasting_change(published: [Edit], at: Int, minute: Int, window: Duration) -> Int {
-  found = published.get(at) else return 0
-  later = published[at + 1..]
+spec fn lasting_change(all_edits: [Edit], at: Int, minute: Int, window: Duration) -> Int {
+  found = all_edits.get(at) else return 0
+  later = all_edits[at + 1..]
   is_taken = any other in later { is_in_time(other, found, window) and other.lost.has(minute) }
   is_given = any other in later {
     is_in_time(other, found, window) and other.gained.has(minute)
@@ -45,57 +45,57 @@ spec fn count_in(set: MinuteSet, minute: Int) -> Int {
   if set.has(minute) { 1 } else { 0 }
 }
 
-spec fn are_undone(published: [Edit], positions: [Int], window: Duration) -> Bool {
+spec fn are_undone(all_edits: [Edit], positions: [Int], window: Duration) -> Bool {
   every minute: Int {
-    positions.sum(at => lasting_change(published, at, minute, window)) == 0
+    positions.sum(at => lasting_change(all_edits, at, minute, window)) == 0
   }
 }
 
 // Returns the positions of the requested edits before `end`.
-spec fn requested(published: [Edit], end: Int) -> [Int] {
-  claim every at in result { 0 <= at < published.size }
+spec fn requested(all_edits: [Edit], end: Int) -> [Int] {
+  claim every at in result { 0 <= at < all_edits.size }
 
-  range_list(0, end).filter(at => published.get(at) is some(found) and found.is_requested)
+  range_list(0, end).filter(at => all_edits.get(at) is some(found) and found.is_requested)
 }
 
-spec fn asked_with(found: Edit, published: [Edit], asked: [Int]) -> [Int] {
-  asked.filter(at => published.get(at) is some(other) and are_in_one_request(found, other))
+spec fn asked_with(found: Edit, all_edits: [Edit], asked: [Int]) -> [Int] {
+  asked.filter(at => all_edits.get(at) is some(other) and are_in_one_request(found, other))
 }
 
-spec fn asked_near(found: Edit, published: [Edit], asked: [Int], window: Duration) -> [Int] {
+spec fn asked_near(found: Edit, all_edits: [Edit], asked: [Int], window: Duration) -> [Int] {
   asked.filter(
-    at => published.get(at) is some(other)
+    at => all_edits.get(at) is some(other)
       and -window <= other.published - found.published <= window
   )
 }
 
 // Says that an edit is in a swap that the employer didn't wholly undo in time, either alone or
 // together with the other requests in its window.
-pub spec fn stands(found: Edit, published: [Edit], window: Duration) -> Bool {
-  asked = requested(published, published.size)
-  any part in published {
+pub spec fn stands(found: Edit, all_edits: [Edit], window: Duration) -> Bool {
+  asked = requested(all_edits, all_edits.size)
+  any part in all_edits {
     are_in_one_request(part, found)
-      and is_in_a_swap(part, published)
-      and not are_undone(published, asked_with(part, published, asked), window)
-      and not are_undone(published, asked_near(part, published, asked, window), window)
+      and is_in_a_swap(part, all_edits)
+      and not are_undone(all_edits, asked_with(part, all_edits, asked), window)
+      and not are_undone(all_edits, asked_near(part, all_edits, asked, window), window)
   }
 }
 
 // Returns the positions of those swaps' edits.
-pub fn broken(published: [Edit], window: Duration) -> Set<Size> {
-  proved require are_in_order(published)
+pub fn broken(all_edits: [Edit], window: Duration) -> Set<Size> {
+  proved require are_in_order(all_edits)
 
   claim every at in result {
-    at < published.size and stands(published[at], published, window)
+    at < all_edits.size and stands(all_edits[at], all_edits, window)
   }
 
   var left = Map<Size, Edit>()
-  for at, found in published {
-    invariant left.keys() == requested(published, at)
-    invariant are_left(left, published, window)
+  for at, found in all_edits {
+    invariant left.keys() == requested(all_edits, at)
+    invariant are_left(left, all_edits, window)
 
     if found.is_requested {
-      left[at] = left_by_employer(found, published[at + 1..], window)
+      left[at] = left_by_employer(found, all_edits[at + 1..], window)
     }
   }
 
@@ -103,20 +103,20 @@ pub fn broken(published: [Edit], window: Duration) -> Set<Size> {
   asked = left.keys()
   for at, found in left {
     invariant every done in positions {
-      done < published.size and stands(published[done], published, window)
+      done < all_edits.size and stands(all_edits[done], all_edits, window)
     }
 
-    if found == published[at] or positions.has(at) { continue }
-    request = in_request_of(published[at], published, asked)
-    is_swap = request.any(other => not published[other].lost.is_empty())
-      and request.any(other => not published[other].gained.is_empty())
-    proof cancel_if_undone(request, left, published, window)
+    if found == all_edits[at] or positions.has(at) { continue }
+    request = in_request_of(all_edits[at], all_edits, asked)
+    is_swap = request.any(other => not all_edits[other].lost.is_empty())
+      and request.any(other => not all_edits[other].gained.is_empty())
+    proof cancel_if_undone(request, left, all_edits, window)
     if not is_swap or cancel_out(request, left) { continue }
 
     // One edit can withdraw two swaps in a row, without touching the shift in between.
-    nearby = in_window_of(published[at], published, asked, window)
-    proof cancel_if_undone(nearby, left, published, window)
-    prove is_in_a_swap(published[at], published)
+    nearby = in_window_of(all_edits[at], all_edits, asked, window)
+    proof cancel_if_undone(nearby, left, all_edits, window)
+    prove is_in_a_swap(all_edits[at], all_edits)
     if not cancel_out(nearby, left) { positions.extend(request) }
   }
 
@@ -153,19 +153,19 @@ fn left_by_employer(take found: Edit, later: [Edit], window: Duration) -> Edit {
 }
 
 // `asked` has the positions of the requested edits.
-fn in_request_of(found: Edit, published: [Edit], asked: [Size]) -> List<Size> {
+fn in_request_of(found: Edit, all_edits: [Edit], asked: [Size]) -> List<Size> {
   proved require found.is_requested
-    and every at in asked { at < published.size and published[at].is_requested }
+    and every at in asked { at < all_edits.size and all_edits[at].is_requested }
 
-  claim result == asked_with(found, published, asked)
+  claim result == asked_with(found, all_edits, asked)
 
-  asked.filter(other => share_a_request(found, published[other]))
+  asked.filter(other => share_a_request(found, all_edits[other]))
 }
 
-fn in_window_of(found: Edit, published: [Edit], asked: [Size], window: Duration) -> List<Size> {
-  claim result == asked_near(found, published, asked, window)
+fn in_window_of(found: Edit, all_edits: [Edit], asked: [Size], window: Duration) -> List<Size> {
+  claim result == asked_near(found, all_edits, asked, window)
 
-  asked.filter(other => -window <= published[other].published - found.published <= window)
+  asked.filter(other => -window <= all_edits[other].published - found.published <= window)
 }
 
 fn share_a_request(a: Edit, b: Edit) -> Bool {

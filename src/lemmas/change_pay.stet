@@ -19,9 +19,9 @@ proof fn is_shown_truly(
   }
 }
 
-spec fn names_an_edit_of(payment: Payment, minute: Int, published: [Edit]) -> Bool {
+spec fn names_an_edit_of(payment: Payment, minute: Int, all_edits: [Edit]) -> Bool {
   any number in payment.edits {
-    1 <= number <= published.size and published[number - 1].has(minute)
+    1 <= number <= all_edits.size and all_edits[number - 1].has(minute)
   }
 }
 

@@ -3,17 +3,17 @@ part of detours
 
 // Says that a change is made of edits up to the one at `last`, and has their minutes and notice.
 // If it has a new shift, one was put on no earlier than any of them.
-pub spec fn is_sound(change: Change, published: [Edit], last: Int) -> Bool {
-  changes.is_imposed(change, published)
-    and change.is_made_of(published)
-    and change.keeps_notice(published)
+pub spec fn is_sound(change: Change, all_edits: [Edit], last: Int) -> Bool {
+  changes.is_imposed(change, all_edits)
+    and change.is_made_of(all_edits)
+    and change.keeps_notice(all_edits)
     and (every index in change.edits { index <= last })
-    and 0 <= last < published.size
-    and change.published <= published[last].published
+    and 0 <= last < all_edits.size
+    and change.published <= all_edits[last].published
     and (change.after is none or every index in change.edits {
       any other in 0..last + 1 {
-        published[other].after is not none
-          and published[index].published <= published[other].published
+        all_edits[other].after is not none
+          and all_edits[index].published <= all_edits[other].published
       }
     })
 }
@@ -25,16 +25,16 @@ spec fn keep_new_minutes(joined: [Change], change: Change) -> Bool {
 }
 
 // Says that a change has a correction, or that some edit in its window puts a shift on.
-spec fn may_be_replaced(change: Change, published: [Edit], window: Duration) -> Bool {
-  change.edits.size != 1 or any other, found in published {
-    found.after is not none and edits.are_within(published, change.edits[0], other, window)
+spec fn may_be_replaced(change: Change, all_edits: [Edit], window: Duration) -> Bool {
+  change.edits.size != 1 or any other, found in all_edits {
+    found.after is not none and edits.are_within(all_edits, change.edits[0], other, window)
   }
 }
 
 // Says that an edit that puts a shift on was published together with the one at `last`.
-spec fn has_new_shift(published: [Edit], last: Int) -> Bool {
-  0 <= last < published.size and any at in 0..last + 1 {
-    published[at].after is not none and published[at].published == published[last].published
+spec fn has_new_shift(all_edits: [Edit], last: Int) -> Bool {
+  0 <= last < all_edits.size and any at in 0..last + 1 {
+    all_edits[at].after is not none and all_edits[at].published == all_edits[last].published
   }
 }
 
@@ -48,7 +48,7 @@ spec fn is_joined(
   from: Change,
   to: Change,
   all: [Change],
-  published: [Edit],
+  all_edits: [Edit],
 ) -> Bool {
   move.lost == from.lost
     and move.gained == to.gained
@@ -57,9 +57,9 @@ spec fn is_joined(
     and (every index in move.edits {
       any change in all { change.edits.has(index) }
     })
-    and (move.keeps_notice(published) or not move.is_made_of(published))
+    and (move.keeps_notice(all_edits) or not move.is_made_of(all_edits))
     and (move.published == from.published
-      or any index in move.edits { published.get(index)?.published == move.published })
+      or any index in move.edits { all_edits.get(index)?.published == move.published })
 }
 
 proof fn move_is_sound(
@@ -67,15 +67,15 @@ proof fn move_is_sound(
   from: Change,
   to: Change,
   all: [Change],
-  published: [Edit],
+  all_edits: [Edit],
   last: Int,
 ) {
-  require edits.are_in_order(published), has_new_shift(published, last)
-  require is_joined(move, from, to, all, published)
-  require is_sound(from, published, last), is_sound(to, published, last)
-  require every change in all { is_sound(change, published, last) }
+  require edits.are_in_order(all_edits), has_new_shift(all_edits, last)
+  require is_joined(move, from, to, all, all_edits)
+  require is_sound(from, all_edits, last), is_sound(to, all_edits, last)
+  require every change in all { is_sound(change, all_edits, last) }
 
-  claim is_sound(move, published, last)
+  claim is_sound(move, all_edits, last)
   claim every minute: Int {
     if to.gained.has(minute) { to.published <= move.published }
   }

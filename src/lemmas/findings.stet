@@ -23,8 +23,8 @@ spec fn Trail.is_valid(self) -> Bool {
     and corrections.only_withdrawn(@whole, @left, @window())
 }
 
-spec fn is_gained(published: [Edit], minute: Int, moment: Moment) -> Bool {
-  any found in published {
+spec fn is_gained(all_edits: [Edit], minute: Int, moment: Moment) -> Bool {
+  any found in all_edits {
     found.gained.has(minute) and found.published == moment and not found.is_requested
   }
 }

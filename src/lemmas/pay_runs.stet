@@ -24,11 +24,11 @@ spec fn RunTrail.is_valid(self) -> Bool {
 }
 
 spec fn RunTrail.lists(self, listed: [statement.Edit], payments: [Payment]) -> Bool {
-  @due.standing.published <= @all.size
+  @due.division.known <= @all.size
     and lists_named(
       listed,
-      @all[..@due.standing.published],
-      @due.standing.settled,
+      @all[..@due.division.known],
+      @due.division.settled,
       payments,
       @given.versions,
     )
@@ -75,9 +75,9 @@ spec fn RunTrail.lists_as_payable(
   index: Int,
   cutoff: Moment,
 ) -> Bool {
-  0 <= index < @due.found.published.size and any shown in listed {
+  0 <= index < @due.found.all_edits.size and any shown in listed {
     shown.number == index + 1 and @view().is_payable(shown, @given, cutoff) and every minute: Int {
-      if @due.found.published[index].has(minute) {
+      if @due.found.all_edits[index].has(minute) {
         @view().is_changed_by(minute, shown, @given.versions)
       }
     }
@@ -86,8 +86,8 @@ spec fn RunTrail.lists_as_payable(
 
 proof fn is_payable(trail: RunTrail, listed: [statement.Edit], index: Int, cutoff: Moment) {
   require trail.is_valid(), cutoff.micros() == trail.end * 60_000_000
-  require 0 <= index < trail.due.found.published.size
-    and not trail.due.found.published[index].is_requested
+  require 0 <= index < trail.due.found.all_edits.size
+    and not trail.due.found.all_edits[index].is_requested
   require any shown in listed {
     shown.number == index + 1
       and shown.outcome == :paid
