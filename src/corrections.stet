@@ -74,7 +74,7 @@ spec fn changes_back(
 
 // Says that a swap that stands changed this minute, in the edit at `earlier` or one after it and
 // before `later`.
-spec fn is_held_by_swap(
+spec fn is_blocked_by_swap(
   edits: [Edit],
   earlier: Int,
   later: Int,
@@ -92,7 +92,7 @@ spec fn changes_nothing_back(before: [Edit], after: [Edit], later: Int, window: 
   every earlier in 0..later {
     every minute: Int {
       if changes_back(after, earlier, later, minute, window) {
-        is_held_by_swap(before, earlier, later, minute, window)
+        is_blocked_by_swap(before, earlier, later, minute, window)
       }
     }
   }
@@ -186,7 +186,13 @@ fn erase_changed_back(edit all_edits: List<Edit>, window: Duration) {
   }
 }
 
-spec fn is_held(edits: [Edit], earlier: Int, later: Int, minute: Int, standing: Set<Size>) -> Bool {
+spec fn is_blocked(
+  edits: [Edit],
+  earlier: Int,
+  later: Int,
+  minute: Int,
+  standing: Set<Size>,
+) -> Bool {
   any at, found in edits {
     earlier <= at < later and found.has(minute) and standing.has(at)
   }
@@ -203,7 +209,7 @@ spec fn leaves_only_standing(
   every earlier in 0..later {
     every minute: Int {
       if changes_back(after, earlier, later, minute, window) {
-        is_held(before, earlier, later, minute, standing)
+        is_blocked(before, earlier, later, minute, standing)
       }
     }
   }
@@ -228,7 +234,7 @@ fn withdraw_by(edit all_edits: List<Edit>, later: Size, standing: Set<Size>, win
     }
 
     invariant all_edits[later].is_requested or every minute: Int {
-      is_held(old all_edits, earlier, later, minute, standing)
+      is_blocked(old all_edits, earlier, later, minute, standing)
         or (gained.has(minute) == all_edits[later].gained.has(minute)
           and lost.has(minute) == all_edits[later].lost.has(minute))
     }
@@ -236,7 +242,7 @@ fn withdraw_by(edit all_edits: List<Edit>, later: Size, standing: Set<Size>, win
     invariant every done in earlier..later {
       every minute: Int {
         if changes_back(all_edits, done, later, minute, window) {
-          is_held(old all_edits, done, later, minute, standing)
+          is_blocked(old all_edits, done, later, minute, standing)
         }
       }
     }

@@ -79,7 +79,7 @@ test "a canceled shift is the one that moves, if only it is near the corrected t
     == "ann #1#2#3#4 moved 8h 120.00"
 }
 
-test "a run of days that's put in the wrong week, and then on nights, is a run of moves" {
+test "a series of days that's put in the wrong week, and then on nights, is a series of moves" {
   expect corrected(
     "{day}, ann 11 07:00-15:00",
     "ann 17 07:00-15:00, ann 18 07:00-15:00",

@@ -39,17 +39,17 @@ pub fn Terms.of(
 // What one person's short-notice changes have done so far.
 pub type Ledger {
   pub readonly positions: List<Size>,  // Those of the changes, in order.
-  accounts: Map<Int, Account>,         // By period.
+  shortfalls: Map<Int, Shortfall>,     // By period.
 }
 
-type Account {
+type Shortfall {
   lost: MinuteSet = MinuteSet.new(),
   removed: Int = 0,           // How many minutes they took away, less those that were given since.
   removed_at_first: Int = 0,  // The same, going by their edits as those were published.
   made_up: MinuteSet = MinuteSet.new(),
 }
 
-pub fn Ledger.new() -> Ledger { Ledger { positions: [], accounts: Map() } }
+pub fn Ledger.new() -> Ledger { Ledger { positions: [], shortfalls: Map() } }
 
 // Minutes that are made up, by the position of the change that lost them.
 type Shares = Map<Size, MinuteSet>
@@ -85,7 +85,7 @@ pub fn Ledger.make_up(
   for at in positions {
     for period, lost in terms.periods.split(unrequested[at].lost) {
       removed.get_or_insert(period, Map())[at] = lost.count()
-      @accounts.get_or_insert(period, Account {}).lost.add(lost)
+      @shortfalls.get_or_insert(period, Shortfall {}).lost.add(lost)
     }
 
     for period, gained in terms.periods.split(unrequested[at].gained) {
@@ -98,7 +98,7 @@ pub fn Ledger.make_up(
   for period, by_change in removed {
     invariant are_lost_by(found, @positions, unrequested)
 
-    edit account = @accounts.get_or_insert(period, Account {})
+    edit shortfall = @shortfalls.get_or_insert(period, Shortfall {})
     in_period = left.get(period) else MinuteSet.new()
     stand_in = terms.stand_ins[version].get(period) else StandIn {}
     short_by = terms.guaranteed - in_period.count() - stand_in.minutes
@@ -110,11 +110,11 @@ pub fn Ledger.make_up(
     }))
 
     replaced = terms.first_edits.replaced(version, period)
-    earned = account.record_first(at_first.values().sum() - replaced, short_by, stand_in)
-    account.share_out(earned, unrequested, @positions, at_first, in_period, edit found)
+    earned = shortfall.record_first(at_first.values().sum() - replaced, short_by, stand_in)
+    shortfall.share_out(earned, unrequested, @positions, at_first, in_period, edit found)
 
-    owed = account.record(by_change.values().sum(), earned, short_by, stand_in)
-    account.share_out(owed, unrequested, @positions, by_change, in_period, edit found)
+    owed = shortfall.record(by_change.values().sum(), earned, short_by, stand_in)
+    shortfall.share_out(owed, unrequested, @positions, by_change, in_period, edit found)
   }
 
   found.map((at, minutes) => Award {
@@ -127,27 +127,27 @@ pub fn Ledger.make_up(
 
 // Returns how many minutes a version earned when it was published, less any that its corrections
 // have added. Those that they took away don't count yet.
-fn Account.record_first(edit self, removed: Int, short_by: Int, stand_in: StandIn) -> Int {
+fn Shortfall.record_first(edit self, removed: Int, short_by: Int, stand_in: StandIn) -> Int {
   still_removed = removed - max(0, stand_in.unlisted)
   @removed_at_first = max(0, @removed_at_first + still_removed)
   @owed(still_removed, min(@removed_at_first, short_by + min(0, stand_in.unlisted)))
 }
 
 // Returns how many more minutes a version is owed, with its corrections, than it `earned` at first.
-fn Account.record(edit self, removed: Int, earned: Int, short_by: Int, stand_in: StandIn) -> Int {
+fn Shortfall.record(edit self, removed: Int, earned: Int, short_by: Int, stand_in: StandIn) -> Int {
   @removed = max(0, @removed + removed)
   @owed(removed - earned, min(@removed - stand_in.for_paid, short_by))
 }
 
 // Hours that were made up once aren't owed again if they're restored and then canceled again.
-fn Account.owed(self, removed: Int, shortfall: Int) -> Int {
+fn Shortfall.owed(self, removed: Int, shortfall: Int) -> Int {
   max(0, min(removed, shortfall - @made_up.count()))
 }
 
 // Picks the minutes to pay. A minute is only paid once, so where this version's changes lost
 // minutes that were already made up, the rest goes on others that are still lost, from the latest
 // change back.
-fn Account.share_out(
+fn Shortfall.share_out(
   edit self,
   owed: Int,
   unrequested: [Change],

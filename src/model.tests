@@ -76,38 +76,38 @@ data Together { made: List<ModelChange>, unpaid: List<ModelChange>, worked: Set<
 fn minutes_in(shifts: [Duty]) -> List<Int> { shifts.flat_map(shift => shift.minutes()) }
 
 // Returns the changes that can be reached from one, through minutes that are or were worked.
-fn Together.run_of(self, one: ModelChange) -> List<ModelChange> {
+fn Together.cluster_of(self, one: ModelChange) -> List<ModelChange> {
   all = @made + @unpaid
   var unseen = @worked.union(Set.of(all.flat_map(other => minutes_in(other.before + other.after))))
-  var run = List<ModelChange>(), next = (one.before + one.after).map(shift => shift.start)
+  var cluster = List<ModelChange>(), next = (one.before + one.after).map(shift => shift.start)
   while next.pop() is some(minute) {
     if not unseen.swap_remove(minute) { continue }
     next += [minute - 1, minute + 1]
     for other in all {
       starts = (other.before + other.after).map(shift => shift.start)
       if not starts.has(minute) { continue }
-      run.push_unique(other)
+      cluster.push_unique(other)
       next += starts
     }
   }
 
-  run.push_unique(one)
-  run
+  cluster.push_unique(one)
+  cluster
 }
 
 // Returns how many more minutes of some kind a change lost than it gained, when it's `among` these.
 fn Together.net_loss(self, one: ModelChange, among: [ModelChange], count: fn([Int]) -> Int) -> Int {
-  run = @run_of(one).filter(other => among.has(other))
-  by_shifts = run.map(other => count(minutes_in(other.before)) - count(minutes_in(other.after)))
-  by_minutes = run.map(other => count(other.lost) - count(other.gained))
+  cluster = @cluster_of(one).filter(other => among.has(other))
+  by_shifts = cluster.map(other => count(minutes_in(other.before)) - count(minutes_in(other.after)))
+  by_minutes = cluster.map(other => count(other.lost) - count(other.gained))
   var adds_up = by_shifts.sum() == by_minutes.sum()
-  for at, other in run {
+  for at, other in cluster {
     if @made.has(other) and not -count(other.gained) <= by_shifts[at] <= count(other.lost) {
       adds_up = false
     }
   }
 
-  own = run.find(one) else panic("a change is in its own run")
+  own = cluster.find(one) else panic("a change is in its own cluster")
   if adds_up { by_shifts[own] } else { by_minutes[own] }
 }
 

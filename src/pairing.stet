@@ -7,7 +7,8 @@ pub data Pairing { before: Span?, after: Span? }
 // Two shifts can be a move if they overlap, or if they start at most `reach` minutes apart.
 // Of the ways to pair shifts in order, this picks the one that keeps the most minutes in place,
 // then the one with the most moves, then the one with the shortest moves. Pairing the closest two
-// first would get a run of days that become nights wrong, as each night is closest to the next day.
+// first would get a series of days that become nights wrong, as each night is closest to the next
+// day.
 //
 // Each list has to be in order, with no overlaps.
 pub fn pair(removed: [Span], added: [Span], reach: Int) -> List<Pairing> {

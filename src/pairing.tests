@@ -19,7 +19,7 @@ test "a shift moves up to the reach, and past it is a cancellation and an additi
   expect starts([], []) == ""
 }
 
-test "a run of days that become nights is a run of moves" {
+test "a series of days that become nights is a series of moves" {
   expect starts([span(7, 15), span(31, 39)], [span(23, 31), span(47, 55)]) == "7>23 31>47"
 }
 
@@ -34,7 +34,7 @@ fn daily(days: Days, start: Int, hours: Int, handover: Handover) -> List<Span> {
   })
 }
 
-test "a run that changes to another shift of the day is all moves, with any handover up to an hour" (
+test "a series that changes to another shift of the day is all moves, with any handover up to an hour" (
   days: Days,
   handover: Handover,
 ) {

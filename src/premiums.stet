@@ -98,15 +98,15 @@ pub fn earned(
 
     made = step.positions.map(at => unrequested[at])
     rostered = lasting[step.version]
-    run_of = losses.runs(made + step.unpaid, rostered)
-    awards.append(step.for_notice(made, run_of, agreement.notice_bands))
+    cluster_of = losses.clusters(made + step.unpaid, rostered)
+    awards.append(step.for_notice(made, cluster_of, agreement.notice_bands))
 
     if agreement.rest is some(rule) and lost_rest is some(found) {
       awards.append(step.awards(:lost_rest, rule.percent, step.positions.map(at => found[at])))
     }
 
     if agreement.night is some(rule) {
-      found = lost_nights(made, step.unpaid, run_of, rule, time_zone)
+      found = lost_nights(made, step.unpaid, cluster_of, rule, time_zone)
       awards.append(step.awards(:lost_night, rule.percent, found))
     }
 
@@ -202,7 +202,7 @@ fn Step.awards(self, premium: Premium, percent: Percent, found: [MinuteSet]) -> 
 
 // Returns how many of each change's lost minutes weren't replaced, or if it's negative, how many of
 // its gained minutes replace none.
-fn shortenings(made: [Change], unpaid: [Change], run_of: [Size]) -> List<Int> {
+fn shortenings(made: [Change], unpaid: [Change], cluster_of: [Size]) -> List<Int> {
   claim result.size == made.size and every at, change in made {
     if change.is_cancellation() { result[at] >= minutes.length_of(change.lost.spans) }
   }
@@ -221,13 +221,13 @@ fn shortenings(made: [Change], unpaid: [Change], run_of: [Size]) -> List<Int> {
     gained: change.gained.count(),
   })
 
-  losses.net(counts, run_of, made.size)
+  losses.net(counts, cluster_of, made.size)
 }
 
 fn length_of(shift: Span?) -> Int { (shift else return 0).length() }
 
 // `made` has the step's changes.
-fn Step.for_notice(self, made: [Change], run_of: [Size], bands: [Band]) -> List<Award> {
+fn Step.for_notice(self, made: [Change], cluster_of: [Size], bands: [Band]) -> List<Award> {
   claim every award in result {
     any at in 0..made.size {
       @positions.get(at) == award.change
@@ -239,8 +239,8 @@ fn Step.for_notice(self, made: [Change], run_of: [Size], bands: [Band]) -> List<
   claim every change in made { pay_for_notice(result, change, bands) }
 
   var awards = List<Award>()
-  unreplaced = shortenings(made, [], run_of)
-  for at, shortened_by in shortenings(made, @unpaid, run_of) {
+  unreplaced = shortenings(made, [], cluster_of)
+  for at, shortened_by in shortenings(made, @unpaid, cluster_of) {
     awards.append(for_notice(@positions[at], made[at], shortened_by, unreplaced[at], bands))
   }
 
@@ -299,14 +299,14 @@ fn for_notice(
 fn lost_nights(
   made: [Change],
   unpaid: [Change],
-  run_of: [Size],
+  cluster_of: [Size],
   night: Night,
   time_zone: zone.Zone,
 ) -> List<MinuteSet> {
   claim result.size == made.size and every at, part in result { part.is_within(made[at].lost) }
 
   counts = (made + unpaid).map(change => night_loss(change, night, time_zone))
-  fewer = losses.net(counts, run_of, made.size)
+  fewer = losses.net(counts, cluster_of, made.size)
   List.filled_by(
     made.size,
     at => calendar.nights(made[at].lost, night, time_zone).last_minutes(fewer[at]),

@@ -55,7 +55,7 @@ test "a double shift that's cut to one in the middle is paid for all that it los
     == "ann #1 canceled 4h 120.00, ann #2 canceled 4h 120.00"
 }
 
-test "a run of moves isn't paid as shortened because its last one had enough notice" {
+test "a series of moves isn't paid as shortened because its last one had enough notice" {
   expect replaced(
     "ann 12 07:00-19:30, ann 13 07:00-19:30",
     "ann 12 19:00-07:30, ann 13 19:00-07:30",
@@ -78,7 +78,7 @@ test "a night in two parts loses nothing by moving within the night" {
 }
 
 // Returns three shifts from `start`, in minutes from 18:00 on the 10th.
-fn run(start: Int, length: Int, gap: Int) -> List<input.Shift> {
+fn three_shifts(start: Int, length: Int, gap: Int) -> List<input.Shift> {
   origin = time.parse("2027-03-10T18:00:00-05:00") else panic("it's a time")
   List.filled_by(3, at => input.Shift {
     person: "ann",
@@ -88,9 +88,9 @@ fn run(start: Int, length: Int, gap: Int) -> List<input.Shift> {
 }
 
 // The night is from 18:00 to 17:00, so it has all of the shifts. A band ends in the middle of them.
-test "a run of shifts that all move earns only moved, whichever of them are paid" {
+test "a series of shifts that all move earns only moved, whichever of them are paid" {
   (length, gap, by) = (each(120, 240), each(0, 10, 60), each(-50, -1, 1, 20, 50))
-  (before, after) = (run(60, length, gap), run(60 + by, length, gap))
+  (before, after) = (three_shifts(60, length, gap), three_shifts(60 + by, length, gap))
   (double, cut) = each(("", ""), ("ann 09 07:00-11:00, ann 09 11:00-15:00", "ann 09 09:00-13:00"))
   var given = sample([posted(double), version(each("07 20:00", "07 23:30", "09 06:00"), cut)])
   given.agreement.night = Night { from: hour(18), to: hour(17), percent: 20 }

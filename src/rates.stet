@@ -6,22 +6,24 @@ import ./input { Invalid, Person, Rate, RateChange }
 import ./promises
 
 // One person's rates. `first` applies until the first of the changes.
-pub data Rates { first: Rate, changes: List<Step> }
+pub data Rates { first: Rate, changes: List<DatedRate> }
 
 // A rate, the first minute that it applies to, and when payroll learned of it.
-pub data Step { start: Int, hourly_rate: Rate, entered: Moment? }
+pub data DatedRate { start: Int, hourly_rate: Rate, entered: Moment? }
 
 // A cutoff is given as its minute.
-fn Step.is_known_by(self, cutoff: Int) -> Bool { (@entered else return true) <= moment_of(cutoff) }
+fn DatedRate.is_known_by(self, cutoff: Int) -> Bool {
+  (@entered else return true) <= moment_of(cutoff)
+}
 
 pub spec fn Rates.at(self, minute: Int) -> Rate {
-  @changes.last_where(step => step.start <= minute)?.hourly_rate else @first
+  @changes.last_where(dated => dated.start <= minute)?.hourly_rate else @first
 }
 
 // The rate at a minute, going by the changes that were entered by a cutoff.
 pub spec fn Rates.known_at(self, minute: Int, cutoff: Moment) -> Rate {
   latest =
-    @changes.last_where(step => (step.entered else cutoff) <= cutoff and step.start <= minute)
+    @changes.last_where(dated => (dated.entered else cutoff) <= cutoff and dated.start <= minute)
   latest?.hourly_rate else @first
 }
 
@@ -70,7 +72,7 @@ pub fn Rates.of(person: Person, time_zone: zone.Zone) -> Rates {
     }
   }
 
-  changes = person.rate_changes.map(change => Step {
+  changes = person.rate_changes.map(change => DatedRate {
     start: first_minute(time_zone.start_of_day(change.from)),
     hourly_rate: change.hourly_rate,
     entered: change.entered.map(written => written.moment_in(time_zone) else panic("it's checked")),
@@ -85,23 +87,23 @@ pub fn Rates.known_by(self, cutoff: Int) -> Rates {
     every minute: Int { result.at(minute) == @known_at(minute, end) }
   }
 
-  Rates { first: @first, changes: @changes.filter(step => step.is_known_by(cutoff)) }
+  Rates { first: @first, changes: @changes.filter(dated => dated.is_known_by(cutoff)) }
 }
 
 // Returns the position of the change that sets a minute's rate, among those known by a cutoff.
 pub fn Rates.find_change(self, minute: Int, cutoff: Int) -> Int? {
-  @changes.find_last_where(step => step.is_known_by(cutoff) and step.start <= minute)
+  @changes.find_last_where(dated => dated.is_known_by(cutoff) and dated.start <= minute)
 }
 
 // Says that a change that was entered between two cutoffs begins before the first of them, and is
 // lower than the rate that was known then.
 pub fn Rates.has_late_cut(self, previous: Int, end: Int) -> Bool {
   var old_rate = @first
-  for step in @changes {
-    if step.is_known_by(previous) {
-      old_rate = step.hourly_rate
-    } else if step.is_known_by(end) and step.start < previous {
-      if step.hourly_rate < old_rate { return true }
+  for dated in @changes {
+    if dated.is_known_by(previous) {
+      old_rate = dated.hourly_rate
+    } else if dated.is_known_by(end) and dated.start < previous {
+      if dated.hourly_rate < old_rate { return true }
     }
   }
 
@@ -129,7 +131,7 @@ pub fn Rates.split(self, award: Award) -> List<Piece> {
   }
 
   var pieces = List<Piece>(), left = award.minutes
-  for at, step in reverse @changes {
+  for at, dated in reverse @changes {
     invariant left.is_within(award.minutes) and awards.are_apart(pieces)
     invariant every minute: Int {
       if left.has(minute) {
@@ -143,9 +145,9 @@ pub fn Rates.split(self, award: Award) -> List<Piece> {
     }
 
     last = left.spans.last() else break
-    if last.end <= step.start { continue }
-    earlier = left.before(step.start)
-    piece = Piece.of(award, left.without(earlier), step.hourly_rate)
+    if last.end <= dated.start { continue }
+    earlier = left.before(dated.start)
+    piece = Piece.of(award, left.without(earlier), dated.hourly_rate)
     prove piece.has(last.end - 1)  // So it isn't empty.
     pieces.push(piece)
     left = earlier
