@@ -20,7 +20,7 @@ import ./rosters { Roster }
 import ./statement { Compensation, Interval, Kind, Outcome, Payment, Statement }
 import ./top_ups
 
-spec fn is_sound(owed: Compensation, person: Person) -> Bool {
+spec fn is_well_formed(owed: Compensation, person: Person) -> Bool {
   owed.person == person.id
     and (every at, found in owed.edits { found.number == at + 1 })
     and promises.pays_no_request(owed)
@@ -58,7 +58,7 @@ spec fn is_earned(payment: Payment, earned: [Award], unrequested: [Change]) -> B
 pub fn calculate(given: Input) -> Statement fails Invalid {
   claim if succeeds {
     result.people.size == given.staff.size
-      and every at, owed in result.people { is_sound(owed, given.staff[at]) }
+      and every at, owed in result.people { is_well_formed(owed, given.staff[at]) }
   }
 
   claim if succeeds {
@@ -117,7 +117,7 @@ fn compensate(given: Input, time_zone: zone.Zone, history: [Roster], at: Size) -
       time_zone,
     })
 
-  claim if result is some(owed) { is_sound(owed, given.staff[at]) }
+  claim if result is some(owed) { is_well_formed(owed, given.staff[at]) }
   claim if result is some(owed) { promises.are_agreed(owed.payments, given.agreement) }
   claim if result is some(owed) { follows_from(owed, given, time_zone) }
   claim if result is some(owed) {

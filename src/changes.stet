@@ -1,12 +1,7 @@
-// Picks out the changes that a person didn't ask for, and the notice that they had of each.
-import zone
-import ./calendar
+// A change that a person didn't ask for, and the notice that they had of it.
 import ./clock_times { moment_of }
-import ./detours
-import ./edits { Edit, are_within }
-import ./input { Agreement }
+import ./edits { Edit }
 import ./minutes { MinuteSet, Span }
-import ./pairing
 
 // An edit, together with any that corrected it. It takes effect in the first edit's version, as if
 // that had been right, but its notice runs from the last one that still has a changed minute. Its
@@ -56,43 +51,21 @@ pub spec fn Change.keeps_notice(self, all_edits: [Edit]) -> Bool {
     }
 }
 
-// Says that a change gained a minute, and wasn't published before `since`.
-pub spec fn gain(changes: [Change], minute: Int, since: Moment) -> Bool {
-  any change in changes { change.gained.has(minute) and change.published >= since }
-}
-
-pub spec fn keep_new_minutes(changes: [Change], found: Edit) -> Bool {
-  found.is_requested or every minute: Int {
-    if found.gained.has(minute) { gain(changes, minute, found.published) }
-  }
-}
-
-pub spec fn Change.is_cancellation(self) -> Bool {
-  @after is none and @gained.is_empty() and @before is some(shift) and @lost.is_inside(shift)
-}
-
-// Says that a cancellation that was published at this moment lost a minute.
-pub spec fn cancel(changes: [Change], minute: Int, moment: Moment) -> Bool {
-  any change in changes {
-    change.is_cancellation() and change.lost.has(minute) and change.published == moment
-  }
-}
-
-// Says that the edit at `at` is the employer's cancellation, with only cancellations in its window.
-pub spec fn stands_alone(all_edits: [Edit], at: Int, window: Duration) -> Bool {
-  0 <= at < all_edits.size and not all_edits[at].is_requested and every other, found in all_edits {
-    if other == at or are_within(all_edits, at, other, window) {
-      found.before is not none and found.after is none
-    }
-  }
-}
-
-pub spec fn withdraw_in_time(all_edits: [Edit], window: Duration) -> Bool {
-  every at, found in all_edits {
-    every other: Size {
-      if found.withdraws.has(other) { are_within(all_edits, at, other, window) }
-    }
-  }
+// Says that a change is made of edits up to the one at `last`, and has their minutes and notice.
+// If it has a new shift, one was put on no earlier than any of them.
+pub spec fn is_sound(change: Change, all_edits: [Edit], last: Int) -> Bool {
+  is_imposed(change, all_edits)
+    and change.is_made_of(all_edits)
+    and change.keeps_notice(all_edits)
+    and (every index in change.edits { index <= last })
+    and 0 <= last < all_edits.size
+    and change.published <= all_edits[last].published
+    and (change.after is none or every index in change.edits {
+      any other in 0..last + 1 {
+        all_edits[other].after is not none
+          and all_edits[index].published <= all_edits[other].published
+      }
+    })
 }
 
 pub spec fn Change.is_just(self, at: Int, found: Edit) -> Bool {
@@ -105,204 +78,27 @@ pub spec fn Change.is_just(self, at: Int, found: Edit) -> Bool {
     and @lost == found.lost
 }
 
-// Says that a cancellation with only cancellations in its window is a change of its own.
-pub spec fn keep_cancellations(changes: [Change], all_edits: [Edit], window: Duration) -> Bool {
-  every at, found in all_edits {
-    if stands_alone(all_edits, at, window) and not found.lost.is_empty() {
-      any change in changes { change.is_just(at, found) }
-    }
-  }
-}
-
-// Returns the changes in order of version, and then of time. Withdrawn minutes have to be erased
-// from the edits first.
-pub fn unrequested(all_edits: [Edit], agreement: Agreement, time_zone: zone.Zone) -> List<Change> {
-  proved require edits.are_in_order(all_edits)
-  proved require withdraw_in_time(all_edits, agreement.correction_window.duration())
-
-  claim every change in result { is_imposed(change, all_edits) }
-  claim every change in result { change.is_made_of(all_edits) }
-  claim every change in result { change.keeps_notice(all_edits) }
-  claim every found in all_edits { keep_new_minutes(result, found) }
-  claim keep_cancellations(result, all_edits, agreement.correction_window.duration())
-
-  var changes = List<Change>(), has_withdrawal = false
-  for at, next in all_edits {
-    invariant every done in 0..at { keep_new_minutes(changes, all_edits[done]) }
-
-    invariant every change in changes { detours.is_sound(change, all_edits, at - 1) }
-
-    add_edit(edit changes, at, all_edits, agreement, time_zone)
-    if not next.is_requested and not next.withdraws.is_empty() { has_withdrawal = true }
-    if has_withdrawal and all_edits.get(at + 1)?.version != next.version {
-      changes = detours.join(changes, at, all_edits, agreement, time_zone)
-      has_withdrawal = false
-    }
-  }
-
-  split_far(changes, agreement.move_within.minutes)
-    .filter(change => not (change.gained.is_empty() and change.lost.is_empty()))
-}
-
-// Says that each cancellation before `end` that stands alone is a change of its own.
-spec fn keep_lone_edits(changes: [Change], all_edits: [Edit], end: Int, window: Duration) -> Bool {
-  every at in 0..end {
-    if stands_alone(all_edits, at, window) {
-      any change in changes { change.is_just(at, all_edits[at]) }
-    }
-  }
-}
-
-// Joins the edit at `at` to the change that it corrects, or else makes it a change of its own.
-fn add_edit(
-  edit changes: List<Change>,
-  at: Size,
-  all_edits: [Edit],
-  agreement: Agreement,
-  time_zone: zone.Zone,
-) {
-  proved require edits.are_in_order(all_edits) and at < all_edits.size
-  proved require withdraw_in_time(all_edits, agreement.correction_window.duration())
-  proved require every change in changes { detours.is_sound(change, all_edits, at - 1) }
-  proved require every done in 0..at { keep_new_minutes(changes, all_edits[done]) }
-  proved require keep_lone_edits(changes, all_edits, at, agreement.correction_window.duration())
-
-  claim every change in changes { detours.is_sound(change, all_edits, at) }
-  claim every done in 0..at + 1 { keep_new_minutes(changes, all_edits[done]) }
-  claim keep_lone_edits(changes, all_edits, at + 1, agreement.correction_window.duration())
-
-  next = all_edits[at]
-  if next.is_requested { return }
-  corrected = if next.withdraws.is_empty() {
-    none
-  } else {
-    changes.find_last_where(change => corrects(next, change, all_edits, agreement, time_zone))
-  }
-
-  if corrected is some(index) {
-    changes[index].absorb(at, next)
-  } else {
-    changes.push(Change.of(at, next))
-  }
-}
-
-// A shift that's moved to the wrong time, and then to the right one, has moved once. On their own,
-// what's left of those two edits would be a cancellation and an addition.
-fn corrects(
-  next: Edit,
-  change: Change,
-  all_edits: [Edit],
-  agreement: Agreement,
-  time_zone: zone.Zone,
-) -> Bool {
-  claim if result {
-    next.before == change.after and any index in change.edits { next.withdraws.has(index) }
-  }
-
-  if next.before != change.after or not change.edits.any(index => next.withdraws.has(index)) {
-    return false
-  }
-
-  if overtakes(next, change, all_edits) { return false }
-
-  next.published - all_edits[change.edits[0]].published <= agreement.correction_window.duration()
-    or leaves_earned_pay(next, change, all_edits, agreement, time_zone)
-}
-
-// Joining a change puts an edit ahead of those in between, so it mustn't change their minutes
-// again.
-pub fn overtakes(next: Edit, change: Change, all_edits: [Edit]) -> Bool {
-  all_edits.any(other => {
-    change.version < other.version < next.version and share_minutes(other, next)
-  })
-}
-
-fn share_minutes(earlier: Edit, later: Edit) -> Bool {
-  not earlier.lost.intersection(later.gained).is_empty()
-    or not earlier.gained.intersection(later.lost).is_empty()
-}
-
-// An edit can be in time to correct a correction, but too late for the change's first edit, whose
-// pay has been earned. It then joins the change only if it does no more than replace the minutes
-// that it took back, with ones that make up for no more of what was lost.
-pub fn leaves_earned_pay(
-  next: Edit,
-  change: Change,
-  all_edits: [Edit],
-  agreement: Agreement,
-  time_zone: zone.Zone,
-) -> Bool {
-  var replaced = MinuteSet.new()
-  for index in change.edits { replaced.add(next.withdraws.get(index) else continue) }
-  if not next.lost.is_empty() or next.gained.count() > replaced.count() { return false }
-
-  reach = agreement.move_within.minutes
-  if is_too_far(change.before, change.after, reach)
-      and next.after is not none
-      and not is_too_far(change.before, next.after, reach) {
-    return false
-  }
-
-  gives_back = all_edits.any(other => {
-    change.version <= other.version < next.version
-      and not other.lost.intersection(next.gained).is_empty()
-  })
-
-  if gives_back { return false }
-
-  if agreement.night is some(night)
-      and not calendar.nights(change.lost, night, time_zone).is_empty() {
-    had = calendar.nights(replaced, night, time_zone)
-    if calendar.nights(next.gained, night, time_zone).count() > had.count() { return false }
-  }
-
-  periods = calendar.Periods.of(agreement.guarantee else return true, time_zone)
-  had = periods.split(replaced)
-  periods.split(next.gained).all((period, new) => {
-    had.get(period) is some(old_minutes) and new.count() <= old_minutes.count()
-  })
-}
-
-pub fn is_too_far(before: Span?, after: Span?, reach: Int) -> Bool {
-  before is some(from) and after is some(to) and not pairing.can_move(from, to, reach)
-}
-
-spec fn Change.is_part_of(self, whole: Change) -> Bool {
+pub spec fn Change.is_part_of(self, whole: Change) -> Bool {
   @edits == whole.edits
     and @published == whole.published
     and @gained.is_within(whole.gained)
     and @lost.is_within(whole.lost)
 }
 
-// Says that one of the parts has a change's new minutes, and is all of it if it leaves no shift.
-spec fn is_kept(whole: Change, parts: [Change]) -> Bool {
-  any part in parts {
-    part.gained == whole.gained
-      and part.published == whole.published
-      and (whole.after is not none or part == whole)
-  }
+// Says that a change gained a minute, and wasn't published before `since`.
+pub spec fn gain(changes: [Change], minute: Int, since: Moment) -> Bool {
+  any change in changes { change.gained.has(minute) and change.published >= since }
 }
 
-// Corrections can take a shift further than one move could, which makes it a cancellation and an
-// addition.
-fn split_far(changes: [Change], reach: Int) -> List<Change> {
-  claim every part in result {
-    any whole in changes { part.is_part_of(whole) }
+pub spec fn Change.is_cancellation(self) -> Bool {
+  @after is none and @gained.is_empty() and @before is some(shift) and @lost.is_inside(shift)
+}
+
+// Says that a cancellation that was published at this moment lost a minute.
+pub spec fn cancel(changes: [Change], minute: Int, moment: Moment) -> Bool {
+  any change in changes {
+    change.is_cancellation() and change.lost.has(minute) and change.published == moment
   }
-
-  claim every whole in changes { is_kept(whole, result) }
-
-  var parts = List<Change>()
-  for change in changes {
-    if is_too_far(change.before, change.after, reach) {
-      parts.push(Change { ..change, after: none, gained: MinuteSet.new() })
-      parts.push(Change { ..change, before: none, lost: MinuteSet.new() })
-    } else {
-      parts.push(change)
-    }
-  }
-
-  parts
 }
 
 pub fn Change.of(at: Size, first: Edit) -> Change {
@@ -317,7 +113,7 @@ pub fn Change.of(at: Size, first: Edit) -> Change {
   }
 }
 
-fn Change.absorb(edit self, at: Size, correction: Edit) {
+pub fn Change.absorb(edit self, at: Size, correction: Edit) {
   @edits.push(at)
   if not correction.changes_nothing() { @published = correction.published }
   @after = correction.after

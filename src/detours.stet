@@ -3,9 +3,10 @@
 part lemmas/detours
 
 import zone
-import ./changes { Change, is_too_far }
+import ./changes { Change, is_sound }
 import ./edits { Edit, minutes_of }
 import ./input { Agreement }
+import ./join_rules { is_too_far, leaves_earned_pay, overtakes }
 import ./minutes { MinuteSet }
 import ./pairing
 
@@ -26,7 +27,7 @@ pub fn join(
   proved require every change in so_far { is_sound(change, all_edits, last) }
 
   claim every change in result { is_sound(change, all_edits, last) }
-  claim every change in so_far { keep_new_minutes(result, change) }
+  claim every change in so_far { carry_gains(result, change) }
   claim every change in so_far {
     if change.before is not none
         and change.after is none
@@ -56,7 +57,7 @@ fn with_moves(
 
   claim every change in result { is_sound(change, all_edits, last) }
   claim every at, change in so_far {
-    keep_new_minutes(result, change)
+    carry_gains(result, change)
       and (is_involved(at, found) or change.before is none or result.has(change))
   }
 
@@ -65,8 +66,8 @@ fn with_moves(
   var joined = List<Change>()
   for at, change in so_far {
     invariant every done in joined { is_sound(done, all_edits, last) }
-    invariant every done in 0..at { ends.has(done) or keep_new_minutes(joined, so_far[done]) }
-    invariant every to, from in ends { from >= at or keep_new_minutes(joined, so_far[to]) }
+    invariant every done in 0..at { ends.has(done) or carry_gains(joined, so_far[done]) }
+    invariant every to, from in ends { from >= at or carry_gains(joined, so_far[to]) }
     invariant every done in 0..at {
       found.has(done) or ends.has(done) or so_far[done].before is none or joined.has(so_far[done])
     }
@@ -259,7 +260,7 @@ fn Search.can_join(self, from: Size, to: Size) -> Bool {
   }
 
   (start, end) = (@so_far[from], @so_far[to])
-  if end.edits.any(at => changes.overtakes(@all_edits[at], start, @all_edits)) { return false }
+  if end.edits.any(at => overtakes(@all_edits[at], start, @all_edits)) { return false }
 
   // A shift that was put back whole hasn't moved to another time.
   kept = minutes_of(start.before).intersection(minutes_of(end.after))
@@ -269,7 +270,7 @@ fn Search.can_join(self, from: Size, to: Size) -> Bool {
   start.edits.size > 1
     and start.after is none
     and end.version == @version()
-    and changes.leaves_earned_pay(
+    and leaves_earned_pay(
       Edit { ..withdrawal, after: end.after, gained: end.gained },
       Change { ..start, after: withdrawal.before },
       @all_edits,

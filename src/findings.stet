@@ -7,6 +7,7 @@ import ./changes { Change }
 import ./corrections
 import ./edits { Edit }
 import ./input { Agreement, Input, Person, Version }
+import ./joins
 import ./minutes { MinuteSet, Span }
 import ./premiums
 import ./promises { View }
@@ -117,15 +118,15 @@ pub fn of_edits(
     premiums.pay_for_notice(result.earned, change, agreement.notice_bands)
   }
 
-  claim every found in result.all_edits { changes.keep_new_minutes(result.unrequested, found) }
-  claim changes.keep_cancellations(
+  claim every found in result.all_edits { joins.keep_new_minutes(result.unrequested, found) }
+  claim joins.keep_cancellations(
     result.unrequested,
     result.all_edits,
     agreement.correction_window.duration(),
   )
 
   corrections.erase_withdrawn(edit all_edits, agreement.correction_window.duration())
-  unrequested = changes.unrequested(all_edits, agreement, time_zone)
+  unrequested = joins.unrequested(all_edits, agreement, time_zone)
   earned = premiums.earned(person, posted, all_edits, unrequested, agreement, time_zone)
   Findings { all_edits, unrequested, earned }
 }

@@ -1,24 +1,8 @@
 // The terms of the claims on joining a detour, and why the move that it makes is sound.
 part of detours
 
-// Says that a change is made of edits up to the one at `last`, and has their minutes and notice.
-// If it has a new shift, one was put on no earlier than any of them.
-pub spec fn is_sound(change: Change, all_edits: [Edit], last: Int) -> Bool {
-  changes.is_imposed(change, all_edits)
-    and change.is_made_of(all_edits)
-    and change.keeps_notice(all_edits)
-    and (every index in change.edits { index <= last })
-    and 0 <= last < all_edits.size
-    and change.published <= all_edits[last].published
-    and (change.after is none or every index in change.edits {
-      any other in 0..last + 1 {
-        all_edits[other].after is not none
-          and all_edits[index].published <= all_edits[other].published
-      }
-    })
-}
-
-spec fn keep_new_minutes(joined: [Change], change: Change) -> Bool {
+// Says that the joined changes have all of a change's new minutes, with no more notice.
+spec fn carry_gains(joined: [Change], change: Change) -> Bool {
   every minute: Int {
     if change.gained.has(minute) { changes.gain(joined, minute, change.published) }
   }

@@ -57,7 +57,7 @@ proof fn cancellation_stands(
   moment: Moment,
 ) {
   require trail.is_valid(), trail.view.is_canceled(minute, trail.given, version, moment)
-  require changes.keep_cancellations(unrequested, trail.left, trail.window())
+  require joins.keep_cancellations(unrequested, trail.left, trail.window())
 
   claim changes.cancel(unrequested, minute, moment)
 
@@ -125,7 +125,7 @@ proof fn is_not_erased(
   window: Duration,
 ) {
   require corrections.only_withdrawn(whole, left, window), edits.are_in_order(whole), window >= 0m
-  require changes.keep_cancellations(unrequested, left, window)
+  require joins.keep_cancellations(unrequested, left, window)
   require 0 <= at < whole.size and whole[at].lost.has(minute)
   require Int.min_value() <= minute <= Int.max_value()
   require every found in whole {
@@ -145,8 +145,8 @@ proof fn is_not_erased(
 }
 
 proof fn changes_stand(trail: Trail, unrequested: [Change]) {
-  require trail.is_valid(), changes.keep_cancellations(unrequested, trail.left, trail.window())
-  require every found in trail.left { changes.keep_new_minutes(unrequested, found) }
+  require trail.is_valid(), joins.keep_cancellations(unrequested, trail.left, trail.window())
+  require every found in trail.left { joins.keep_new_minutes(unrequested, found) }
 
   claim has_new_minutes(unrequested, trail.given, trail.view)
   claim has_cancellations(unrequested, trail.given, trail.view)
