@@ -113,12 +113,21 @@ pub fn Change.of(at: Size, first: Edit) -> Change {
   }
 }
 
-pub fn Change.absorb(edit self, at: Size, correction: Edit) {
+// Adds the edit at `at`, which changes this change's shift again.
+pub fn Change.absorb(edit self, at: Size, all_edits: [Edit]) {
+  correction = all_edits[at]
   @edits.push(at)
-  if not correction.changes_nothing() { @published = correction.published }
   @after = correction.after
   @gained.add(correction.gained)
   @lost.add(correction.lost)
+  @restart_notice([at], all_edits)
+}
+
+// Starts the notice again at the last of these edits that still has a changed minute, if any has.
+pub fn Change.restart_notice(edit self, positions: [Size], all_edits: [Edit]) {
+  if positions.filter(at => not all_edits[at].changes_nothing()).max() is some(last) {
+    @published = all_edits[last].published
+  }
 }
 
 // Notice runs to the start of the earliest shift that lost or gained minutes. It's negative if that

@@ -6,7 +6,7 @@ import zone
 import ./changes { Change, is_sound }
 import ./edits { Edit, minutes_of }
 import ./input { Agreement }
-import ./join_rules { is_too_far, leaves_earned_pay, overtakes }
+import ./join_rules { Replacement, is_too_far, leaves_earned_pay, overtakes }
 import ./minutes { MinuteSet }
 import ./pairing
 
@@ -115,14 +115,9 @@ fn as_one(at: Size, detour: Detour, so_far: [Change], all_edits: [Edit]) -> Chan
   made = Set.of(from.edits + to.edits + detour.by_way.flat_map(other => so_far[other].edits))
     .keys()
     .sorted()
-  notice_from = made.filter(index => not all_edits[index].changes_nothing()).max()
-  Change {
-    ..from,
-    edits: made,
-    published: if notice_from is some(index) { all_edits[index].published } else { from.published },
-    after: to.after,
-    gained: to.gained,
-  }
+  var move = Change { ..from, edits: made, after: to.after, gained: to.gained }
+  move.restart_notice(made, all_edits)
+  move
 }
 
 type Search {
@@ -266,15 +261,9 @@ fn Search.can_join(self, from: Size, to: Size) -> Bool {
   kept = minutes_of(start.before).intersection(minutes_of(end.after))
   if start.lost.is_empty() and kept.is_empty() { return false }
   if @is_in_time(start) { return true }
-  withdrawal = @last_edit(from)
+  replacement = Replacement { shift: end.after, gained: end.gained }
   start.edits.size > 1
     and start.after is none
     and end.version == @version()
-    and leaves_earned_pay(
-      Edit { ..withdrawal, after: end.after, gained: end.gained },
-      Change { ..start, after: withdrawal.before },
-      @all_edits,
-      @agreement,
-      @time_zone,
-    )
+    and leaves_earned_pay(start, @last_edit(from), replacement, @all_edits, @agreement, @time_zone)
 }

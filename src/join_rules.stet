@@ -21,43 +21,50 @@ fn share_minutes(earlier: Edit, later: Edit) -> Bool {
     or not earlier.gained.intersection(later.lost).is_empty()
 }
 
-// An edit can be in time to correct a correction, but too late for the change's first edit, whose
+// What a correction leaves in place of the shift that it withdraws, with the minutes that are new.
+pub data Replacement { shift: Span?, gained: read MinuteSet }
+
+// An edit can be in time to withdraw a correction, but too late for the change's first edit, whose
 // pay has been earned. It then joins the change only if it does no more than replace the minutes
 // that it took back, with ones that make up for no more of what was lost.
 pub fn leaves_earned_pay(
-  next: Edit,
   change: Change,
+  withdrawal: Edit,
+  replacement: Replacement,
   all_edits: [Edit],
   agreement: Agreement,
   time_zone: zone.Zone,
 ) -> Bool {
-  var replaced = MinuteSet.new()
-  for index in change.edits { replaced.add(next.withdraws.get(index) else continue) }
-  if not next.lost.is_empty() or next.gained.count() > replaced.count() { return false }
-
-  reach = agreement.move_within.minutes
-  if is_too_far(change.before, change.after, reach)
-      and next.after is not none
-      and not is_too_far(change.before, next.after, reach) {
-    return false
+  Replacement { shift, gained } = replacement
+  var taken_back = MinuteSet.new()
+  for index in change.edits {
+    taken_back.add(withdrawal.withdraws.get(index) else continue)
   }
 
+  if not withdrawal.lost.is_empty() or gained.count() > taken_back.count() { return false }
+
+  reach = agreement.move_within.minutes
+  comes_back_in_reach = is_too_far(change.before, withdrawal.before, reach)
+    and shift is not none
+    and not is_too_far(change.before, shift, reach)
+  if comes_back_in_reach { return false }
+
   gives_back = all_edits.any(other => {
-    change.version <= other.version < next.version
-      and not other.lost.intersection(next.gained).is_empty()
+    change.version <= other.version < withdrawal.version
+      and not other.lost.intersection(gained).is_empty()
   })
 
   if gives_back { return false }
 
   if agreement.night is some(night)
       and not calendar.nights(change.lost, night, time_zone).is_empty() {
-    had = calendar.nights(replaced, night, time_zone)
-    if calendar.nights(next.gained, night, time_zone).count() > had.count() { return false }
+    had = calendar.nights(taken_back, night, time_zone)
+    if calendar.nights(gained, night, time_zone).count() > had.count() { return false }
   }
 
   periods = calendar.Periods.of(agreement.guarantee else return true, time_zone)
-  had = periods.split(replaced)
-  periods.split(next.gained).all((period, new) => {
+  had = periods.split(taken_back)
+  periods.split(gained).all((period, new) => {
     had.get(period) is some(old_minutes) and new.count() <= old_minutes.count()
   })
 }

@@ -4,7 +4,7 @@ import ./changes { Change, gain, is_imposed, is_sound }
 import ./detours
 import ./edits { Edit, are_within }
 import ./input { Agreement }
-import ./join_rules { is_too_far, leaves_earned_pay, overtakes }
+import ./join_rules { Replacement, is_too_far, leaves_earned_pay, overtakes }
 import ./minutes { MinuteSet }
 
 pub spec fn keep_new_minutes(changes: [Change], found: Edit) -> Bool {
@@ -105,7 +105,7 @@ fn add_edit(
   }
 
   if corrected is some(index) {
-    changes[index].absorb(at, next)
+    changes[index].absorb(at, all_edits)
   } else {
     changes.push(Change.of(at, next))
   }
@@ -130,8 +130,9 @@ fn corrects(
 
   if overtakes(next, change, all_edits) { return false }
 
+  replacement = Replacement { shift: next.after, gained: next.gained }
   next.published - all_edits[change.edits[0]].published <= agreement.correction_window.duration()
-    or leaves_earned_pay(next, change, all_edits, agreement, time_zone)
+    or leaves_earned_pay(change, next, replacement, all_edits, agreement, time_zone)
 }
 
 // Says that one of the parts has a change's new minutes, and is all of it if it leaves no shift.
