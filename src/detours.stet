@@ -134,6 +134,8 @@ fn Search.last_edit(self, at: Size) -> read Edit {
   @all_edits[@so_far[at].edits.last() else panic("a change has an edit")]
 }
 
+fn Search.is_just_edited(self, at: Size) -> Bool { @last_edit(at).version == @version() }
+
 fn Search.versions_of(self, at: Size) -> List<Size> {
   @so_far[at].edits.map(index => @all_edits[index].version)
 }
@@ -148,6 +150,10 @@ fn Search.is_move(self, change: Change) -> Bool {
     and not is_too_far(change.before, change.after, @agreement.move_within.minutes)
 }
 
+spec fn Search.has_latest(self) -> Bool {
+  @all_edits.get(@latest) is some(added) and added.after is not none
+}
+
 spec fn Search.are_possible(self, found: Map<Size, Detour>) -> Bool {
   every from, detour in found {
     from < @so_far.size
@@ -156,59 +162,98 @@ spec fn Search.are_possible(self, found: Map<Size, Detour>) -> Bool {
   }
 }
 
+// The detours so far, and the positions of the `vacant` changes that none of them has used.
+type Progress { found: Map<Size, Detour> = Map(), vacant: List<Size> }
+
+// A wrong shift makes way for just one move.
+fn Progress.add(edit self, from: Size, take detour: Detour) {
+  @vacant.retain(at => at != from and not detour.by_way.has(at))
+  @found[from] = detour
+}
+
 // Returns the detours by the position of the change that has the old shift.
+//
+// A move's old and new shifts are usually in separate changes. But if the new one gave back some of
+// the old one's minutes, they're in one change already, which only lacks the wrong shifts between.
 fn Search.detours(self) -> Map<Size, Detour> {
-  proved require @all_edits.get(@latest) is some(added) and added.after is not none
+  proved require @has_latest()
 
   claim @are_possible(result)
 
-  var ends = @positions((at, change) => {
-    change.after is not none and not @is_move(change) and @last_edit(at).version == @version()
-  }).sorted_by(at => @so_far[at].after?.start else 0)
+  var progress = Progress { vacant: @vacant() }
+  @trace_separate_shifts(edit progress)
+  @trace_joined_shifts(edit progress)
+  progress.found
+}
 
-  // The changes whose new shift was withdrawn. Each makes way for just one other, and they're used
-  // from the end.
-  var vacant = @positions((_, change) => change.after is none and change.edits.size > 1)
-    .reversed()
-    .sorted_by(at => (@so_far[at].version, @so_far[at].before is none))
-  starts = @positions((at, change) => {
+fn Search.trace_separate_shifts(self, edit progress: Progress) {
+  proved require @has_latest() and @are_possible(progress.found)
+
+  claim @are_possible(progress.found)
+
+  var ends = @ends()
+  for starts in @starts() {
+    invariant @are_possible(progress.found)
+    invariant every at in ends { @so_far.get(at)?.after is not none }
+
+    for (from, to) in @pairs(starts, ends, progress.vacant) {
+      invariant @are_possible(progress.found)
+      invariant every at in ends { @so_far.get(at)?.after is not none }
+
+      by_way = @way_back(@so_far[to].version, @versions_of(from), progress.vacant) else continue
+      if not @can_join(from, to) { continue }
+      progress.add(from, Detour { to, by_way })
+      ends.retain(at => at != to)
+    }
+  }
+}
+
+fn Search.trace_joined_shifts(self, edit progress: Progress) {
+  proved require @has_latest() and @are_possible(progress.found)
+
+  claim @are_possible(progress.found)
+
+  moves = @positions((at, change) => {
+    @is_move(change)
+      and @is_in_time(change)
+      and @is_just_edited(at)
+      and @last_edit(at).before is none
+  })
+
+  for at in moves {
+    invariant @are_possible(progress.found)
+
+    versions = @versions_of(at)
+    by_way = @way_back(@version(), versions[..versions.size - 1], progress.vacant) else continue
+    progress.add(at, Detour { to: at, by_way })
+  }
+}
+
+// Returns the changes whose old shift could still move, in the groups that are paired together. The
+// latest version's come first, and in each, those that were paired with the wrong shift.
+fn Search.starts(self) -> List<List<Size>> {
+  groups = @positions((at, change) => {
     change.before is not none
       and not @is_move(change)
       and change.version < @version()
-      and (@is_in_time(change) or @last_edit(at).version == @version())
-  })
+      and (@is_in_time(change) or @is_just_edited(at))
+  }).group_by(at => (@so_far[at].version, @so_far[at].edits.size > 1))
 
-  // A shift that was paired with the wrong one has the first claim on its replacement.
-  var found = Map<Size, Detour>()
-  groups = starts.group_by(at => (@so_far[at].version, @so_far[at].edits.size > 1))
-  for key in reverse groups.keys().sorted() {
-    invariant @are_possible(found)
-    invariant every at in ends { @so_far.get(at)?.after is not none }
+  groups.keys().sorted().reversed().map(key => groups[key])
+}
 
-    for (from, to) in @pairs(groups[key], ends, vacant) {
-      invariant @are_possible(found)
-      invariant every at in ends { @so_far.get(at)?.after is not none }
+// Returns the changes whose new shift could end a move, in order of time.
+fn Search.ends(self) -> List<Size> {
+  @positions((at, change) => {
+    change.after is not none and not @is_move(change) and @is_just_edited(at)
+  }).sorted_by(at => @so_far[at].after?.start else 0)
+}
 
-      by_way = @way_back(@so_far[to].version, @versions_of(from), vacant) else continue
-      if not @can_join(from, to) { continue }
-      found[from] = Detour { to, by_way }
-      ends.retain(at => at != to)
-      vacant.retain(at => at != from and not by_way.has(at))
-    }
-  }
-
-  // An addition that gives back some of a canceled shift has joined it already, but on its own.
-  for at in @positions((_, change) => @is_move(change) and @is_in_time(change)) {
-    invariant @are_possible(found)
-
-    if @last_edit(at).version != @version() or @last_edit(at).before is not none { continue }
-    versions = @versions_of(at)
-    by_way = @way_back(@version(), versions[..versions.size - 1], vacant) else continue
-    found[at] = Detour { to: at, by_way }
-    vacant.retain(other => not by_way.has(other))
-  }
-
-  found
+// Returns the changes whose new shift was withdrawn. They're used from the end.
+fn Search.vacant(self) -> List<Size> {
+  @positions((_, change) => change.after is none and change.edits.size > 1)
+    .reversed()
+    .sorted_by(at => (@so_far[at].version, @so_far[at].before is none))
 }
 
 // Pairs the shifts that one version took off with the `ends` that can be traced back to it.
