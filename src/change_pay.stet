@@ -13,7 +13,7 @@ import ./findings { Findings }
 import ./holds { Division }
 import ./input { Agreement, Input, Invalid, Person, Version }
 import ./minutes { MinuteSet, Span }
-import ./premiums
+import ./notice_bands { is_short_notice }
 import ./promises { View, is_paid_at }
 import ./rates { Rates }
 import ./rosters { Roster }
@@ -316,7 +316,7 @@ fn outcomes_of(
   }
 
   for change in unrequested {
-    if premiums.is_short_notice(bands, change.notice()) { continue }
+    if is_short_notice(bands, change.notice()) { continue }
     for index in change.edits { outcomes[index] = :enough_notice }
   }
 

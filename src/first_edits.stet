@@ -5,7 +5,7 @@ import ./changes { Change }
 import ./clock_times { moment_of }
 import ./edits { Edit, minutes_of }
 import ./input { Band }
-import ./premiums
+import ./notice_bands { is_short_notice }
 
 // How many more minutes an edit took from each period than it gave.
 type Removed = Map<Int, Int>
@@ -50,7 +50,7 @@ pub fn FirstEdits.of(all_edits: [Edit], bands: [Band], periods: Periods) -> Firs
 // Says that an edit was imposed at short notice, going by its own times.
 pub fn was_short_notice(found: Edit, bands: [Band]) -> Bool {
   start = minutes_of(found.before).union(minutes_of(found.after)).spans[0].start
-  not found.is_requested and premiums.is_short_notice(bands, moment_of(start) - found.published)
+  not found.is_requested and is_short_notice(bands, moment_of(start) - found.published)
 }
 
 fn removed_by(found: Edit, periods: Periods) -> Removed {

@@ -8,16 +8,10 @@ import ./guarantee
 import ./input { Agreement, Band, Night, Percent, Person }
 import ./losses { Loss }
 import ./minutes { MinuteSet, Span }
+import ./notice_bands { applies }
 import ./promises
 import ./rest
-
-// Every band applies to a change that was published after its shift began.
-fn applies(band: Band, notice: Duration) -> Bool { notice < band.under.duration() }
-
-// Only a change in one of the bands earns any premium.
-pub fn is_short_notice(bands: [Band], notice: Duration) -> Bool {
-  bands.any(band => applies(band, notice))
-}
+import ./timelines { Revision, Timeline, are_short_notice }
 
 pub spec fn is_for_changed_minutes(award: Award, unrequested: [Change]) -> Bool {
   award.change < unrequested.size and every minute: Int {
@@ -51,14 +45,6 @@ pub spec fn pay_for_notice(found: [Award], change: Change, bands: [Band]) -> Boo
   }
 }
 
-spec fn is_in_a_band(change: Change, bands: [Band]) -> Bool {
-  any band in bands {
-    any minute: Int {
-      change.has(minute) and promises.is_under(band, change.published, minute)
-    }
-  }
-}
-
 // Returns the awards in order of version. They may overlap. `posted` is the person's minutes in the
 // first version.
 pub fn earned(
@@ -79,121 +65,56 @@ pub fn earned(
       rule, person, all_edits, unrequested, agreement.notice_bands, time_zone,
     )
   )
-  all_steps = steps(all_edits, unrequested, agreement.notice_bands)
-  lasting = minutes_by_version(posted, all_steps, unrequested)
+  timeline = Timeline.of(posted, all_edits, unrequested, agreement.notice_bands)
   lost_rest = agreement.rest.map(rule => {
-    paid = all_steps.flat_map(step => step.positions)
+    paid = timeline.revisions.flat_map(revision => revision.paid)
     window = agreement.correction_window.duration()
-    rest.lost(unrequested, paid, all_edits, lasting, window, rule.minimum.minutes)
+    rest.lost(unrequested, paid, all_edits, timeline.lasting, window, rule.minimum.minutes)
   })
 
-  for count, step in all_steps {
+  for version, revision in timeline.revisions {
     invariant every award in awards { is_agreed(award, unrequested, agreement) }
     invariant are_short_notice(ledger.positions, unrequested, agreement.notice_bands)
-    invariant every done in 0..count {
-      every at in all_steps[done].positions {
+    invariant every done in 0..version {
+      every at in timeline.revisions[done].paid {
         at < unrequested.size and pay_for_notice(awards, unrequested[at], agreement.notice_bands)
       }
     }
 
-    made = step.positions.map(at => unrequested[at])
-    rostered = lasting[step.version]
-    cluster_of = losses.clusters(made + step.unpaid, rostered)
-    awards.append(step.for_notice(made, cluster_of, agreement.notice_bands))
+    if revision.paid.is_empty() { continue }
+    made = revision.paid.map(at => unrequested[at])
+    rostered = timeline.lasting[version]
+    cluster_of = losses.clusters(made + revision.unpaid, rostered)
+    awards.append(notice_awards(revision, made, cluster_of, agreement.notice_bands))
 
     if agreement.rest is some(rule) and lost_rest is some(found) {
-      awards.append(step.awards(:lost_rest, rule.percent, step.positions.map(at => found[at])))
+      awards.append(
+        awards_for(revision.paid, :lost_rest, rule.percent, revision.paid.map(at => found[at]))
+      )
     }
 
     if agreement.night is some(rule) {
-      found = lost_nights(made, step.unpaid, cluster_of, rule, time_zone)
-      awards.append(step.awards(:lost_night, rule.percent, found))
+      found = lost_nights(made, revision.unpaid, cluster_of, rule, time_zone)
+      awards.append(awards_for(revision.paid, :lost_night, rule.percent, found))
     }
 
     if guarantee_terms is some(terms) {
-      awards.append(ledger.make_up(unrequested, step.version, step.positions, rostered, terms))
+      awards.append(ledger.make_up(unrequested, version, revision.paid, rostered, terms))
     }
   }
 
   awards.filter(award => award.percent > 0)
 }
 
-// Returns the person's minutes in each version, up to the last that changed them.
-fn minutes_by_version(
-  posted: MinuteSet,
-  all_steps: [Step],
-  unrequested: [Change],
-) -> List<MinuteSet> {
-  var found: List<MinuteSet> = [posted]
-  for step in all_steps {
-    found.grow_to(step.version, found[found.size - 1])
-
-    // The edits that earn nothing count as made first, so that nothing they cause is paid for.
-    before = with_changes(found[found.size - 1], step.unpaid)
-    found.push(with_changes(before, step.positions.map(at => unrequested[at])))
-  }
-
-  found
-}
-
-fn with_changes(rostered: MinuteSet, made: [Change]) -> MinuteSet {
-  lost = MinuteSet.of(made.flat_map(change => change.lost.spans))
-  gained = MinuteSet.of(made.flat_map(change => change.gained.spans))
-  rostered.without(lost).union(gained)
-}
-
-// What one version did to the person's roster.
-type Step {
-  version: Size,
-  positions: List<Size> = [],  // Those of its short-notice changes.
-  unpaid: List<Change> = [],   // Those that were asked for, or had enough notice.
-}
-
-spec fn are_short_notice(positions: [Size], unrequested: [Change], bands: [Band]) -> Bool {
-  every at in positions {
-    at < unrequested.size
-      and any band in bands { unrequested[at].notice_minutes() < band.under.minutes }
-  }
-}
-
-// Returns a Step for each version that changed the person's roster, in order.
-fn steps(all_edits: [Edit], unrequested: [Change], bands: [Band]) -> List<Step> {
-  claim every at, change in unrequested {
-    if is_in_a_band(change, bands) {
-      any step in result { step.positions.has(at) }
-    }
-  }
-
-  claim every step in result { are_short_notice(step.positions, unrequested, bands) }
-
-  var by_version = Map<Size, Step>()
-  for at, found in all_edits {
-    edit step = by_version.get_or_insert(found.version, Step { version: found.version })
-    if found.is_requested and not found.changes_nothing() { step.unpaid.push(Change.of(at, found)) }
-  }
-
-  for at, change in unrequested {
-    invariant every done in 0..at {
-      if is_in_a_band(unrequested[done], bands) {
-        by_version.get(unrequested[done].version) is some(found) and found.positions.has(done)
-      }
-    }
-
-    edit step = by_version.get(change.version) else panic("a change has an edit in its version")
-    if is_short_notice(bands, change.notice()) {
-      step.positions.push(at)
-    } else {
-      step.unpaid.push(change)
-    }
-  }
-
-  by_version.values()
-}
-
-// `found` has the minutes for each of the step's changes.
-fn Step.awards(self, premium: Premium, percent: Percent, found: [MinuteSet]) -> List<Award> {
+// `found` has the minutes for each of the changes at `positions`.
+fn awards_for(
+  positions: [Size],
+  premium: Premium,
+  percent: Percent,
+  found: [MinuteSet],
+) -> List<Award> {
   List.filled_by(found.size, at => Award {
-    change: @positions[at],
+    change: positions[at],
     premium,
     percent,
     minutes: found[at],
@@ -226,11 +147,16 @@ fn shortenings(made: [Change], unpaid: [Change], cluster_of: [Size]) -> List<Int
 
 fn length_of(shift: Span?) -> Int { (shift else return 0).length() }
 
-// `made` has the step's changes.
-fn Step.for_notice(self, made: [Change], cluster_of: [Size], bands: [Band]) -> List<Award> {
+// `made` has the revision's changes.
+fn notice_awards(
+  revision: Revision,
+  made: [Change],
+  cluster_of: [Size],
+  bands: [Band],
+) -> List<Award> {
   claim every award in result {
     any at in 0..made.size {
-      @positions.get(at) == award.change
+      revision.paid.get(at) == award.change
         and is_part_of(award, made[at])
         and is_from_a_band(award, made[at], bands)
     }
@@ -240,8 +166,8 @@ fn Step.for_notice(self, made: [Change], cluster_of: [Size], bands: [Band]) -> L
 
   var awards = List<Award>()
   unreplaced = shortenings(made, [], cluster_of)
-  for at, shortened_by in shortenings(made, @unpaid, cluster_of) {
-    awards.append(for_notice(@positions[at], made[at], shortened_by, unreplaced[at], bands))
+  for at, shortened_by in shortenings(made, revision.unpaid, cluster_of) {
+    awards.append(for_notice(revision.paid[at], made[at], shortened_by, unreplaced[at], bands))
   }
 
   awards

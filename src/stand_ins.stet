@@ -7,7 +7,7 @@ import ./edits { Edit, minutes_of }
 import ./first_edits
 import ./input { Band }
 import ./minutes { MinuteSet }
-import ./premiums
+import ./notice_bands { is_short_notice }
 
 // How many minutes a version counts as having in a period, beyond those that last.
 pub data StandIn {
@@ -33,7 +33,7 @@ pub fn by_version(
   var short_notice = Tally { periods, versions }
   for change in unrequested {
     lasting.add(change.version, change.gained, change.lost)
-    if premiums.is_short_notice(bands, change.notice()) {
+    if is_short_notice(bands, change.notice()) {
       short_notice.add(change.version, change.gained, change.lost)
     }
   }
