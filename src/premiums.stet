@@ -67,9 +67,8 @@ pub fn earned(
   )
   timeline = Timeline.of(posted, all_edits, unrequested, agreement.notice_bands)
   lost_rest = agreement.rest.map(rule => {
-    paid = timeline.revisions.flat_map(revision => revision.paid)
     window = agreement.correction_window.duration()
-    rest.lost(unrequested, paid, all_edits, timeline.lasting, window, rule.minimum.minutes)
+    rest.lost(timeline, window, rule.minimum.minutes)
   })
 
   for version, revision in timeline.revisions {

@@ -2,6 +2,7 @@
 import ./changes { Change }
 import ./edits { Edit }
 import ./minutes { MinuteSet, Span }
+import ./timelines { Listing, Timeline }
 
 // The versions of a change's first edit, of its last in that one's window, and of its last of all.
 data Versions { first: Size, in_time: Size, last: Size }
@@ -17,108 +18,112 @@ fn Versions.meet(self, other: Versions) -> Bool { @first <= other.last and other
 
 // Returns, for each change, its new minutes that cut into the minimum rest before or after its
 // shift. Rest that was already short only counts as far as it got shorter.
-//
-// `paid` has the positions of the short-notice changes, in order. `lasting` has the person's
-// minutes in each version, where a corrected change takes effect in its first.
-pub fn lost(
-  unrequested: [Change],
-  paid: [Size],
-  all_edits: [Edit],
-  lasting: [MinuteSet],
-  window: Duration,
-  minimum: Int,
-) -> List<MinuteSet> {
-  claim result.size == unrequested.size
-    and every at, part in result { part.is_within(unrequested[at].gained) }
+pub fn lost(timeline: Timeline, window: Duration, minimum: Int) -> List<MinuteSet> {
+  claim result.size == timeline.unrequested.size
+    and every at, part in result { part.is_within(timeline.unrequested[at].gained) }
 
-  versions = unrequested.map(change => Versions.of(change, all_edits, window))
-  listed_in = listings(lasting, all_edits)
-  var paid_in = List.filled(lasting.size, List<Size>())
+  unrequested = timeline.unrequested
+  paid = timeline.revisions.flat_map(revision => revision.paid)
+  var survey = Survey.of(timeline, paid, window, minimum), cuts = Cuts {}
+  var found = List.filled(unrequested.size, MinuteSet.new())
+  for at in reverse paid.sorted_by(at => unrequested[at].after?.start else 0) {
+    shift = unrequested[at].after else continue
+    already_cut = cuts.count(shift.end, survey.versions[at])
+    for measured in survey.measure(at, shift) {
+      Measurement { had, has, worked } = measured
+      gained = unrequested[at].gained.intersection(worked)
+      at_start = within(gained, shift.start, shift.start + had.before - has.before)
+      at_end = within(gained, shift.end - (had.after - has.after - already_cut), shift.end)
+      cuts.add(shift.start - has.before, survey.versions[at], at_start)
+      found[at].add(at_start.union(at_end))
+    }
+  }
+
+  found
+}
+
+// If the shifts on both sides of a rest changed, it's only lost once. So this has the minutes that
+// later shifts have cut from each rest, by the minute at which that rest starts.
+type Cuts { by_start: Map<Int, List<Cut>> = Map() }
+data Cut { made_in: Versions, minutes: MinuteSet }
+
+fn Cuts.add(edit self, start: Int, made_in: Versions, minutes: MinuteSet) {
+  if not minutes.is_empty() {
+    @by_start.get_or_insert(start, []).push(Cut { made_in, minutes })
+  }
+}
+
+// Counts the minutes that were cut from a rest together with a change in these versions.
+fn Cuts.count(self, start: Int, versions: Versions) -> Int {
+  together = (@by_start.get(start) else return 0).filter(cut => cut.made_in.meet(versions))
+  MinuteSet.of(together.flat_map(cut => cut.minutes.spans)).count()
+}
+
+// The free minutes just before a shift and just after it, each counted up to the minimum.
+data Rests { before: Int, after: Int }
+
+// The rests that a shift had without its change, and those that it has among the `worked` minutes.
+data Measurement { had: Rests, has: Rests, worked: MinuteSet }
+
+// Measures the rests around one person's changed shifts.
+type Survey {
+  timeline: read Timeline,
+  minimum: Int,
+  versions: List<Versions>,  // For each change.
+  listings: List<Listing>,  // For each version.
+  paid_in: List<List<Size>>,  // For each version, the short-notice changes that were being made.
+  baselines: Map<(Size, Size), MinuteSet> = Map(),  // Saves rebuilding a roster for each change.
+}
+
+fn Survey.of(timeline: Timeline, paid: [Size], window: Duration, minimum: Int) -> Survey {
+  versions = timeline.unrequested.map(change => Versions.of(change, timeline.all_edits, window))
+  var paid_in = List.filled(timeline.revisions.size, List<Size>())
   for at in paid {
     for version in versions[at].first..=versions[at].last { paid_in[version].push(at) }
   }
 
-  var found = List.filled(unrequested.size, MinuteSet.new())
-  var without_paid = Map<(Size, Size), MinuteSet>()
+  Survey { timeline, minimum, versions, listings: timeline.listings(), paid_in }
+}
 
-  // If the shifts on both sides of a rest changed, it's only lost once. So this has the minutes
-  // that later shifts have taken from each rest, by the minute at which that rest starts.
-  var counted = Map<Int, List<(Versions, MinuteSet)>>()
-  for at in reverse paid.sorted_by(at => unrequested[at].after?.start else 0) {
-    (change, own) = (unrequested[at], versions[at])
-    shift = change.after else continue
-    taken_later = (counted.get(shift.end) else []).filter(((other, _)) => other.meet(own))
-    already = MinuteSet.of(taken_later.flat_map(((_, taken)) => taken.spans)).count()
-
-    // The shift is measured in its last edit's version. An edit that's too late for the first can't
-    // mend what that earned, so those since count too. So do later ones, while a correction is
-    // still to list a shift beside it.
-    for version in own.in_time..lasting.size {
-      made_by = min(version, own.last)
-      before = without_paid.get_or_insert_by((own.first, made_by), () => {
-        undone(lasting[made_by], paid_in[own.first..made_by + 1], unrequested)
-      })
-
-      (had_earlier, had_later) = rests_before(change.before, shift, before, minimum)
-      around = within(lasting[made_by], shift.start - minimum, shift.end + minimum)
-        .intersection(lasting[version])
-      var listed = around.without(listed_in[version].ahead)
-      is_complete = listed == around
-      if version != own.last {
-        listed = listed.without(listed_in[version].extensions(shift))
-      }
-
-      gained = change.gained.intersection(listed)
-      (has_earlier, has_later) = rests_around(shift, listed, minimum)
-      at_start = within(gained, shift.start, shift.start + had_earlier - has_earlier)
-      at_end = within(gained, shift.end - (had_later - has_later - already), shift.end)
-      if not at_start.is_empty() {
-        counted.get_or_insert(shift.start - has_earlier, []).push((own, at_start))
-      }
-
-      found[at].add(at_start.union(at_end))
-      if version >= own.last and is_complete { break }
-    }
+// Measures the new shift of the change at `at`, in each version that counts.
+//
+// That's its last edit's version. An edit that's too late for the first can't mend what that
+// earned, so those since the last one in time count too. So do later ones, while a correction is
+// still to list a shift beside it.
+fn Survey.measure(edit self, at: Size, shift: Span) -> List<Measurement> {
+  own = @versions[at]
+  var found = List<Measurement>()
+  for version in own.in_time..@listings.size {
+    made_by = min(version, own.last)
+    lasting = within(@timeline.lasting[made_by], shift.start - @minimum, shift.end + @minimum)
+      .intersection(@timeline.lasting[version])
+    listed = lasting.intersection(@listings[version].minutes)
+    worked = listed.without(other_minutes_of(shift, @listings[version]))
+    had = @old_rests(at, shift, made_by)
+    found.push(Measurement { had, has: rests_around(shift, worked, @minimum), worked })
+    if version >= own.last and listed == lasting { break }
   }
 
   found
 }
 
-// What a version listed. `ahead` has the lasting minutes that it didn't, or only did by mistake,
-// since a later correction put them on or back. `edited` has its shifts that weren't posted.
-data Listing { ahead: MinuteSet = MinuteSet.new(), edited: List<Span> = [] }
-
-// Returns the other minutes that a shift had in this version, which aren't a shift beside it.
-fn Listing.extensions(self, shift: Span) -> MinuteSet {
-  MinuteSet.of(@edited.filter(other => other.overlap(shift) > 0)).without(MinuteSet.of([shift]))
+// An edited shift that overlaps this one is the same shift at other times, so its other minutes
+// aren't a shift beside it.
+fn other_minutes_of(shift: Span, listing: Listing) -> MinuteSet {
+  MinuteSet.of(listing.edited_during(shift)).without(MinuteSet.of([shift]))
 }
 
-fn listings(lasting: [MinuteSet], all_edits: [Edit]) -> List<Listing> {
-  var found = List.filled(lasting.size, Listing {})
-  if all_edits.all(made => made.withdraws.is_empty()) { return found }
+// Returns the rests that a change's shift had without the short-notice changes that were made with
+// it, up to the version `made_by`. A new shift had the minimum.
+fn Survey.old_rests(edit self, at: Size, shift: Span, made_by: Size) -> Rests {
+  old_shift = @timeline.unrequested[at].before
+    else return Rests { before: @minimum, after: @minimum }
+  first = @versions[at].first
+  baseline = @baselines.get_or_insert_by((first, made_by), () => {
+    undone(@timeline.lasting[made_by], @paid_in[first..made_by + 1], @timeline.unrequested)
+  })
 
-  var mistaken = List.filled(lasting.size, List<Span>())
-  for made in all_edits {
-    for at, taken_back in made.withdraws {
-      for version in all_edits[at].version..made.version { mistaken[version] += taken_back.spans }
-    }
-  }
-
-  var listed = copy lasting[0], edited = List<Span>()
-  by_version = all_edits.group_by(made => made.version)
-  for version in 1..lasting.size {
-    if by_version.get(version) is some(own) {
-      removed = Set.of(own.filter_map(made => made.before))
-      added = own.filter_map(made => made.after)
-      listed = listed.without(MinuteSet.of(removed.keys())).union(MinuteSet.of(added))
-      edited = edited.filter(shift => not removed.has(shift)) + added
-    }
-
-    right = listed.without(MinuteSet.of(mistaken[version]))
-    found[version] = Listing { ahead: lasting[version].without(right), edited }
-  }
-
-  found
+  rests_around(with_joined(old_shift, shift, baseline), baseline, @minimum)
 }
 
 // Returns the minutes without the changes at these positions, which are listed by version.
@@ -133,12 +138,6 @@ fn undone(take rostered: MinuteSet, positions: [List<Size>], unrequested: [Chang
   rostered
 }
 
-// Returns the rests that a shift had before it was changed. A new shift had the minimum.
-fn rests_before(old_shift: Span?, shift: Span, rostered: MinuteSet, minimum: Int) -> (Int, Int) {
-  whole = with_joined(old_shift else return (minimum, minimum), shift, rostered)
-  rests_around(whole, rostered, minimum)
-}
-
 // Stretches an old shift over any other work that the new one takes in, since the rest that can be
 // lost is the one beyond that.
 fn with_joined(old_shift: Span, shift: Span, rostered: MinuteSet) -> Span {
@@ -151,14 +150,13 @@ fn with_joined(old_shift: Span, shift: Span, rostered: MinuteSet) -> Span {
   Span { start, end }
 }
 
-// Returns the free minutes just before a shift and just after it, each counted up to `minimum`.
-fn rests_around(shift: Span, rostered: MinuteSet, minimum: Int) -> (Int, Int) {
+fn rests_around(shift: Span, rostered: MinuteSet, minimum: Int) -> Rests {
   earlier = within(rostered, shift.start - minimum, shift.start).spans.last()
   later = within(rostered, shift.end, shift.end + minimum).spans.first()
-  (
-    if earlier is some(work) { shift.start - work.end } else { minimum },
-    if later is some(work) { work.start - shift.end } else { minimum },
-  )
+  Rests {
+    before: if earlier is some(work) { shift.start - work.end } else { minimum },
+    after: if later is some(work) { work.start - shift.end } else { minimum },
+  }
 }
 
 fn within(set: MinuteSet, start: Int, end: Int) -> MinuteSet {

@@ -5,7 +5,7 @@
 import ./changes { Change }
 import ./edits { Edit }
 import ./input { Band }
-import ./minutes { MinuteSet }
+import ./minutes { MinuteSet, Span }
 import ./notice_bands { is_short_notice }
 import ./promises
 
@@ -19,6 +19,8 @@ pub data Timeline {
 
 // What one version did to the person's roster.
 pub data Revision {
+  taken_off: List<Span> = [],  // The shifts that it stopped listing.
+  put_on: List<Span> = [],
   paid: List<Size> = [],      // The positions of its short-notice changes.
   unpaid: List<Change> = [],  // Those that were asked for, or had enough notice.
 }
@@ -75,6 +77,8 @@ fn revisions_of(all_edits: [Edit], unrequested: [Change], bands: [Band]) -> List
   var revisions = List.filled((all_edits.last()?.version else 0) + 1, Revision {})
   for at, found in all_edits {
     edit revision = revisions[found.version]
+    if found.before is some(shift) { revision.taken_off.push(shift) }
+    if found.after is some(shift) { revision.put_on.push(shift) }
     if found.is_requested and not found.changes_nothing() {
       revision.unpaid.push(Change.of(at, found))
     }
@@ -99,8 +103,64 @@ fn revisions_of(all_edits: [Edit], unrequested: [Change], bands: [Band]) -> List
 }
 
 fn with_changes(take rostered: MinuteSet, made: [Change]) -> MinuteSet {
-  if made.is_empty() { return rostered }
-  lost = MinuteSet.of(made.flat_map(change => change.lost.spans))
-  gained = MinuteSet.of(made.flat_map(change => change.gained.spans))
-  rostered.without(lost).union(gained)
+  lost = made.flat_map(change => change.lost.spans)
+  with_spans(rostered, lost, gained: made.flat_map(change => change.gained.spans))
+}
+
+fn with_spans(take rostered: MinuteSet, lost: [Span], gained: [Span]) -> MinuteSet {
+  if not lost.is_empty() { rostered = rostered.without(MinuteSet.of(lost)) }
+  if not gained.is_empty() { rostered.add(MinuteSet.of(gained)) }
+  rostered
+}
+
+// What a version listed.
+pub data Listing {
+  minutes: MinuteSet,  // Without those that a later correction withdrew.
+  edited: List<Span>,  // Its shifts that some edit put on, in order.
+}
+
+// Returns the edited shifts that overlap a span.
+pub fn Listing.edited_during(self, span: Span) -> [Span] {
+  first = @edited.partition_point(shift => shift.end <= span.start)
+  @edited[first..@edited.partition_point(shift => shift.start < span.end)]
+}
+
+// Returns a Listing for each version.
+pub fn Timeline.listings(self) -> List<Listing> {
+  var found = List<Listing>(), edited = List<Span>()
+  by_version = @rightly_listed()
+  for version, minutes in take by_version {
+    taken_off = Set.of(@revisions[version].taken_off)
+    if not taken_off.is_empty() { edited.retain(shift => not taken_off.has(shift)) }
+    edited.extend(@revisions[version].put_on)
+    edited.sort_by(shift => shift.start)
+    found.push(Listing { minutes, edited })
+  }
+
+  found
+}
+
+// Returns the minutes that each version listed, and not by mistake.
+fn Timeline.rightly_listed(self) -> List<MinuteSet> {
+  if not @has_withdrawals() { return @lasting }
+
+  var mistaken = List.filled(@revisions.size, List<Span>())
+  for made in @all_edits {
+    for at, taken_back in made.withdraws {
+      for version in @all_edits[at].version..made.version { mistaken[version] += taken_back.spans }
+    }
+  }
+
+  var found = List<MinuteSet>(), listed = copy @lasting[0]
+  for version, revision in @revisions {
+    listed = with_spans(listed, lost: revision.taken_off, gained: revision.put_on)
+    found.push(with_spans(listed, lost: mistaken[version], gained: []))
+  }
+
+  found
+}
+
+// Without any, every version listed just what lasts.
+pub fn Timeline.has_withdrawals(self) -> Bool {
+  @all_edits.any(found => not found.withdraws.is_empty())
 }
