@@ -2,10 +2,9 @@
 // published, before any of them was withdrawn.
 import ./calendar { Periods }
 import ./changes { Change }
-import ./clock_times { moment_of }
 import ./edits { Edit, minutes_of }
 import ./input { Band }
-import ./notice_bands { is_short_notice }
+import ./notice_bands { was_short_notice }
 
 // How many more minutes an edit took from each period than it gave.
 type Removed = Map<Int, Int>
@@ -45,12 +44,6 @@ pub fn FirstEdits.of(all_edits: [Edit], bands: [Band], periods: Periods) -> Firs
   // or were withdrawn.
   for key, count in unpaid { replacements.get_or_insert(key, 0) += max(0, -count) }
   FirstEdits { withdrawn, replacements }
-}
-
-// Says that an edit was imposed at short notice, going by its own times.
-pub fn was_short_notice(found: Edit, bands: [Band]) -> Bool {
-  start = minutes_of(found.before).union(minutes_of(found.after)).spans[0].start
-  not found.is_requested and is_short_notice(bands, moment_of(start) - found.published)
 }
 
 fn removed_by(found: Edit, periods: Periods) -> Removed {

@@ -3,26 +3,25 @@ import zone
 import ./awards { Award }
 import ./calendar { Periods }
 import ./changes { Change }
-import ./edits { Edit }
 import ./first_edits { FirstEdits }
 import ./input { Band, Guarantee, Percent, Person }
 import ./minutes { MinuteSet }
 import ./stand_ins { StandIn }
+import ./timelines { Timeline }
 
 // How one person's guarantee is counted, in minutes, and what a shortfall earns.
 pub type Terms {
   periods: Periods,
   guaranteed: Int,
   pub readonly percent: Percent,
-  stand_ins: List<Map<Int, StandIn>>,  // By version and period.
+  stand_ins: Map<(Size, Int), StandIn>,  // By version and period.
   first_edits: FirstEdits,
 }
 
 pub fn Terms.of(
   rule: Guarantee,
   person: Person,
-  all_edits: [Edit],
-  unrequested: [Change],
+  timeline: Timeline,
   bands: [Band],
   time_zone: zone.Zone,
 ) -> Terms {
@@ -31,8 +30,8 @@ pub fn Terms.of(
     periods,
     guaranteed: person.guaranteed_hours.minutes,
     percent: rule.percent,
-    stand_ins: stand_ins.by_version(all_edits, unrequested, bands, periods),
-    first_edits: FirstEdits.of(all_edits, bands, periods),
+    stand_ins: stand_ins.find(timeline, bands, periods),
+    first_edits: FirstEdits.of(timeline.all_edits, bands, periods),
   }
 }
 
@@ -100,7 +99,7 @@ pub fn Ledger.make_up(
 
     edit shortfall = @shortfalls.get_or_insert(period, Shortfall {})
     in_period = left.get(period) else MinuteSet.new()
-    stand_in = terms.stand_ins[version].get(period) else StandIn {}
+    stand_in = terms.stand_ins.get((version, period)) else StandIn {}
     short_by = terms.guaranteed - in_period.count() - stand_in.minutes
 
     // What the version earned when it was published comes first, so that it stays on the same
@@ -128,9 +127,9 @@ pub fn Ledger.make_up(
 // Returns how many minutes a version earned when it was published, less any that its corrections
 // have added. Those that they took away don't count yet.
 fn Shortfall.record_first(edit self, removed: Int, short_by: Int, stand_in: StandIn) -> Int {
-  still_removed = removed - max(0, stand_in.unlisted)
+  still_removed = removed - stand_in.restored
   @removed_at_first = max(0, @removed_at_first + still_removed)
-  @owed(still_removed, min(@removed_at_first, short_by + min(0, stand_in.unlisted)))
+  @owed(still_removed, min(@removed_at_first, short_by - stand_in.dropped))
 }
 
 // Returns how many more minutes a version is owed, with its corrections, than it `earned` at first.

@@ -59,13 +59,11 @@ pub fn earned(
   claim every award in result { is_agreed(award, unrequested, agreement) }
   claim every change in unrequested { pay_for_notice(result, change, agreement.notice_bands) }
 
+  timeline = Timeline.of(posted, all_edits, unrequested, agreement.notice_bands)
   var awards = List<Award>(), ledger = guarantee.Ledger.new()
   guarantee_terms = agreement.guarantee.map(
-    rule => guarantee.Terms.of(
-      rule, person, all_edits, unrequested, agreement.notice_bands, time_zone,
-    )
+    rule => guarantee.Terms.of(rule, person, timeline, agreement.notice_bands, time_zone)
   )
-  timeline = Timeline.of(posted, all_edits, unrequested, agreement.notice_bands)
   lost_rest = agreement.rest.map(rule => {
     window = agreement.correction_window.duration()
     rest.lost(timeline, window, rule.minimum.minutes)

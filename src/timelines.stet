@@ -2,12 +2,14 @@
 //
 // What a version *listed* isn't always what *lasts* of it. A minute that's changed back in time
 // never changed, and a corrected change takes effect in its first edit's version.
+import ./calendar { Periods }
 import ./changes { Change }
 import ./edits { Edit }
 import ./input { Band }
 import ./minutes { MinuteSet, Span }
 import ./notice_bands { is_short_notice }
 import ./promises
+import ./tallies { Tally, net_losses }
 
 // `revisions` and `lasting` have an item for each version, up to the last that has an edit.
 pub data Timeline {
@@ -163,4 +165,53 @@ fn Timeline.rightly_listed(self) -> List<MinuteSet> {
 // Without any, every version listed just what lasts.
 pub fn Timeline.has_withdrawals(self) -> Bool {
   @all_edits.any(found => not found.withdraws.is_empty())
+}
+
+// Returns, for each version, the last one that withdraws anything it listed or left out, or else
+// itself.
+pub fn Timeline.correcting_versions(self) -> List<Size> {
+  var last = List.filled_by(@revisions.size, version => Size(version))
+  for found in @all_edits {
+    for at, _ in found.withdraws { last[@all_edits[at].version] = found.version }
+  }
+
+  for version in 1..last.size { last[version] = max(last[version], last[version - 1]) }
+  last
+}
+
+// A version's net loss in one pay period since the posted roster. It's counted as it was `listed`,
+// and as it lasts, which is the sum of what `paid` and `unpaid` changes did.
+pub data Balance { listed: Int, paid: Int, unpaid: Int }
+
+// Returns the minutes that the version listed beyond those that last. It's negative if it had
+// fewer.
+pub fn Balance.mistaken(self) -> Int { @paid + @unpaid - @listed }
+
+// Returns each version's balance, in each period that has an edit.
+pub fn Timeline.balances(self, periods: Periods) -> Map<Int, List<Balance>> {
+  count = @revisions.size
+  var listed = Tally.new(count), paid = Tally.new(count), unpaid = Tally.new(count)
+  for version, revision in @revisions {
+    (taken_off, put_on) = (MinuteSet.of(revision.taken_off), MinuteSet.of(revision.put_on))
+    listed.add_all(version, net_losses(periods, taken_off, put_on))
+    for at in revision.paid {
+      paid.add_all(version, net_losses(periods, @unrequested[at].lost, @unrequested[at].gained))
+    }
+
+    for change in revision.unpaid {
+      unpaid.add_all(version, net_losses(periods, change.lost, change.gained))
+    }
+  }
+
+  Map.of(listed.periods(), period => {
+    (as_listed, by_paid, by_unpaid) =
+      (listed.totals(period), paid.totals(period), unpaid.totals(period))
+    balances = List.filled_by(count, version => Balance {
+      listed: as_listed[version],
+      paid: by_paid[version],
+      unpaid: by_unpaid[version],
+    })
+
+    (period, balances)
+  })
 }
