@@ -1,12 +1,14 @@
 // Finds the guaranteed minutes that changes took away.
+//
+// readings.stet counts what each version took from each pay period, and stand_ins.stet allows for
+// its mistakes. This module works out how far that deepens a shortfall, and which minutes to pay.
 import zone
 import ./awards { Award }
 import ./calendar { Periods }
 import ./changes { Change }
-import ./first_edits { FirstEdits }
 import ./input { Band, Guarantee, Percent, Person }
 import ./minutes { MinuteSet }
-import ./stand_ins { StandIn }
+import ./readings { Reading, Readings }
 import ./timelines { Timeline }
 
 // How one person's guarantee is counted, in minutes, and what a shortfall earns.
@@ -14,8 +16,7 @@ pub type Terms {
   periods: Periods,
   guaranteed: Int,
   pub readonly percent: Percent,
-  stand_ins: Map<(Size, Int), StandIn>,  // By version and period.
-  first_edits: FirstEdits,
+  readings: Readings,
 }
 
 pub fn Terms.of(
@@ -30,8 +31,7 @@ pub fn Terms.of(
     periods,
     guaranteed: person.guaranteed_hours.minutes,
     percent: rule.percent,
-    stand_ins: stand_ins.find(timeline, bands, periods),
-    first_edits: FirstEdits.of(timeline.all_edits, bands, periods),
+    readings: Readings.of(timeline, bands, periods),
   }
 }
 
@@ -41,10 +41,10 @@ pub type Ledger {
   shortfalls: Map<Int, Shortfall>,     // By period.
 }
 
+// What they've done to one period.
 type Shortfall {
   lost: MinuteSet = MinuteSet.new(),
-  removed: Int = 0,           // How many minutes they took away, less those that were given since.
-  removed_at_first: Int = 0,  // The same, going by their edits as those were published.
+  falls: [Int; 2] = [0, 0],  // For each Stage, how far they've brought it down from its highest.
   made_up: MinuteSet = MinuteSet.new(),
 }
 
@@ -61,59 +61,44 @@ spec fn are_lost_by(found: Shares, positions: [Size], unrequested: [Change]) -> 
   every at, minutes in found { positions.has(at) and is_lost_by(at, minutes, unrequested) }
 }
 
-// Records one version's short-notice changes, which are at `positions`, and returns awards for as
-// far as they deepened a shortfall. `rostered` is the person's minutes after them.
-pub fn Ledger.make_up(
-  edit self,
-  unrequested: [Change],
-  version: Size,
-  positions: [Size],
-  rostered: MinuteSet,
-  terms: Terms,
-) -> List<Award> {
-  claim every award in result { is_lost_by(award.change, award.minutes, unrequested) }
-  claim @positions == old @positions + positions
+// Records one version's short-notice changes, and returns awards for as far as they deepened a
+// shortfall.
+pub fn Ledger.make_up(edit self, timeline: Timeline, version: Size, terms: Terms) -> List<Award> {
+  claim every award in result {
+    is_lost_by(award.change, award.minutes, timeline.unrequested)
+  }
+
+  claim @positions == old @positions + timeline.revisions[version].paid
   claim every award in result {
     @positions.has(award.change) and award.premium == :guarantee and award.percent == terms.percent
   }
 
-  @positions.extend(positions)
-
-  // For each period, the changes in it and how many more minutes each lost than it gained.
-  var removed = Map<Int, Map<Size, Int>>()
-  for at in positions {
-    for period, lost in terms.periods.split(unrequested[at].lost) {
-      removed.get_or_insert(period, Map())[at] = lost.count()
-      @shortfalls.get_or_insert(period, Shortfall {}).lost.add(lost)
-    }
-
-    for period, gained in terms.periods.split(unrequested[at].gained) {
-      removed.get_or_insert(period, Map()).get_or_insert(at, 0) -= gained.count()
-    }
+  unrequested = timeline.unrequested
+  paid = timeline.revisions[version].paid
+  @positions.extend(paid)
+  lost = MinuteSet.of(paid.flat_map(at => unrequested[at].lost.spans))
+  for period, part in terms.periods.split(lost) {
+    @shortfalls.get_or_insert(period, Shortfall {}).lost.add(part)
   }
 
   var found: Shares = Map()
-  left = terms.periods.split(rostered)
-  for period, by_change in removed {
+  rostered = terms.periods.split(timeline.lasting[version])
+  for period, stages in terms.readings.by_period(version) {
     invariant are_lost_by(found, @positions, unrequested)
 
     edit shortfall = @shortfalls.get_or_insert(period, Shortfall {})
-    in_period = left.get(period) else MinuteSet.new()
-    stand_in = terms.stand_ins.get((version, period)) else StandIn {}
-    short_by = terms.guaranteed - in_period.count() - stand_in.minutes
+    left = rostered.get(period) else MinuteSet.new()
+    var earned = 0
+    for reading in stages {
+      invariant are_lost_by(found, @positions, unrequested)
 
-    // What the version earned when it was published comes first, so that it stays on the same
-    // changes however the others are corrected.
-    at_first = Map.of_pairs(by_change.map((at, count) => {
-      (at, terms.first_edits.removed(unrequested[at], period, count))
-    }))
-
-    replaced = terms.first_edits.replaced(version, period)
-    earned = shortfall.record_first(at_first.values().sum() - replaced, short_by, stand_in)
-    shortfall.share_out(earned, unrequested, @positions, at_first, in_period, edit found)
-
-    owed = shortfall.record(by_change.values().sum(), earned, short_by, stand_in)
-    shortfall.share_out(owed, unrequested, @positions, by_change, in_period, edit found)
+      // A version earns no more than it took away.
+      outstanding = shortfall.record(reading, terms.guaranteed - left.count())
+      owed = min(outstanding, reading.net_loss - earned)
+      if owed <= 0 { continue }
+      shortfall.share_out(owed, reading.by_change, left, @positions, unrequested, edit found)
+      earned += owed
+    }
   }
 
   found.map((at, minutes) => Award {
@@ -124,51 +109,58 @@ pub fn Ledger.make_up(
   })
 }
 
-// Returns how many minutes a version earned when it was published, less any that its corrections
-// have added. Those that they took away don't count yet.
-fn Shortfall.record_first(edit self, removed: Int, short_by: Int, stand_in: StandIn) -> Int {
-  still_removed = removed - stand_in.restored
-  @removed_at_first = max(0, @removed_at_first + still_removed)
-  @owed(still_removed, min(@removed_at_first, short_by - stand_in.dropped))
+// Records a version whose lasting minutes are `short_by` this many. Returns how much of the
+// shortfall is the doing of short-notice changes, and hasn't been made up. So hours that were made
+// up once aren't owed again if they're restored and then canceled again.
+fn Shortfall.record(edit self, reading: Reading, short_by: Int) -> Int {
+  edit fall = @falls[Int(reading.stage)]
+  fall = max(0, fall + reading.net_loss)
+  caused = fall - reading.extra_for_paid
+  below_guarantee = short_by - reading.extra
+  min(caused, below_guarantee) - @made_up.count()
 }
 
-// Returns how many more minutes a version is owed, with its corrections, than it `earned` at first.
-fn Shortfall.record(edit self, removed: Int, earned: Int, short_by: Int, stand_in: StandIn) -> Int {
-  @removed = max(0, @removed + removed)
-  @owed(removed - earned, min(@removed - stand_in.for_paid, short_by))
-}
-
-// Hours that were made up once aren't owed again if they're restored and then canceled again.
-fn Shortfall.owed(self, removed: Int, shortfall: Int) -> Int {
-  max(0, min(removed, shortfall - @made_up.count()))
-}
-
-// Picks the minutes to pay. A minute is only paid once, so where this version's changes lost
-// minutes that were already made up, the rest goes on others that are still lost, from the latest
-// change back.
+// Picks the minutes to pay, from the latest change back. `left` has those that are still rostered.
 fn Shortfall.share_out(
   edit self,
   owed: Int,
-  unrequested: [Change],
-  positions: [Size],
   by_change: Map<Size, Int>,
   left: MinuteSet,
+  positions: [Size],
+  unrequested: [Change],
   edit found: Shares,
 ) {
   proved require are_lost_by(found, positions, unrequested)
 
   claim are_lost_by(found, positions, unrequested)
 
-  if owed == 0 { return }
-  limits = positions.map(at => (at, owed)) + positions.map(at => (at, by_change.get(at) else 0))
+  // This version's changes come first, each up to its own net loss.
   var remaining = owed
-  for (at, most) in reverse limits {
-    if remaining <= 0 { break }
-    if most <= 0 { continue }
-    unpaid = unrequested[at].lost.intersection(@lost).without(left).without(@made_up)
-    taken = unpaid.last_minutes(min(remaining, most))
-    remaining -= taken.count()
-    @made_up.add(taken)
-    found.get_or_insert(at, MinuteSet.new()).add(taken)
+  for at in reverse positions {
+    if remaining == 0 { return }
+    most = min(remaining, by_change.get(at) else continue)
+    remaining -= @pay(at, unrequested[at], most, left, edit found)
   }
+
+  // A minute is only paid once. If some of theirs were already made up, any change takes the rest.
+  for at in reverse positions {
+    if remaining == 0 { return }
+    remaining -= @pay(at, unrequested[at], remaining, left, edit found)
+  }
+}
+
+// Makes up at `most` this many of a change's minutes that are still lost, and returns how many.
+fn Shortfall.pay(
+  edit self,
+  at: Size,
+  change: Change,
+  most: Int,
+  left: MinuteSet,
+  edit found: Shares,
+) -> Int {
+  if most <= 0 { return 0 }
+  taken = change.lost.intersection(@lost).without(left).without(@made_up).last_minutes(most)
+  @made_up.add(taken)
+  found.get_or_insert(at, MinuteSet.new()).add(taken)
+  taken.count()
 }

@@ -95,9 +95,7 @@ pub fn earned(
       awards.append(awards_for(revision.paid, :lost_night, rule.percent, found))
     }
 
-    if guarantee_terms is some(terms) {
-      awards.append(ledger.make_up(unrequested, version, revision.paid, rostered, terms))
-    }
+    if guarantee_terms is some(terms) { awards.append(ledger.make_up(timeline, version, terms)) }
   }
 
   awards.filter(award => award.percent > 0)
