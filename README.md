@@ -116,8 +116,7 @@ A run pays what's due by its cutoff, less what was due by the previous run's.
   `8h at 50% of 42.00 less 15% of 40.00`.
 - **Late cuts.** No run takes money back. If a late change would lower what a minute has been paid, the
   first run that knows of it is refused, naming the change, and so are those after it. Move the change's
-  `from` past the minutes that were paid. The same goes for a rate that's corrected downward. It holds up
-  everyone's run, though closed runs and the whole statement still print.
+  `from` past the minutes that were paid. The same goes for a rate that's corrected downward.
 - **Rounding.** A person's total is all that's due, rounded once, half up, less the same for the
   previous run.
 - **What's shown.** A run lists the edits that its payments name and those that are held, under their
@@ -125,10 +124,47 @@ A run pays what's due by its cutoff, less what was due by the previous run's.
   and `percent_paid`. Back pay also has `rate_paid`.
 - The whole input is checked, whichever run is asked for. An unknown id is refused at `pay_runs`.
 
-Nothing is stored between runs, so **a version that's backdated into a closed run changes that run, and
-no later run pays the difference. So does a backdated rate change that has no `entered`.**
+[NOTES.md](NOTES.md) has the rules that must always hold, and the finer points.
 
-[NOTES.md](NOTES.md) has the finer points, and the questions that the spec leaves open.
+## Limits
+
+### Keeping the input from one run to the next
+
+The program stores nothing, so it works out what earlier runs paid from today's input. It gives no warning
+of any of these.
+
+- **Dropping an old run overpays.** If you take a run out of `pay_runs`, the next one pays it all again.
+  Keep every run in the list.
+- **Changing the agreement reprices closed runs,** and no later run settles the difference. So better terms
+  **underpay,** and worse ones leave an **overpayment.** If `canceled` goes from 50 to 75, a run that paid
+  160.00 reprints as 240.00, and nobody gets the 80.00. Only hourly rates have dates.
+- **Backdating a version into a closed run** changes that run in the same way, and so does backdating a
+  rate that has no `entered`. That **underpays** if it adds pay, and **overpays** if it takes some away.
+  Always give a late rate its `entered`.
+- **Leaving past shifts out of a version overpays,** since they're paid as canceled.
+
+### Known wrong answers
+
+These six are wrong, and have to be put right by hand. Each breaks a rule in [NOTES.md](NOTES.md). The
+amounts are at 40.00 an hour, under the example's agreement, and each correction is within the window.
+
+| What happens | The wrong answer | The rule that it breaks |
+|-|-|-|
+| A move is corrected to an extra shift. After Monday 15-23, Tuesday 07-15 is moved to 23-07, and then put back with the night kept | **Underpays.** It pays 32.00 instead of 140.00, leaving out the rest lost before the night | Rule 2: each minute gets the highest premium that it earned |
+| A stray shift is published with a move, and withdrawn. 15-23 becomes 07-15 and 23-07, and then just 23-07 | **Overpays.** It pays 320.00 instead of 80.00, as a cancellation and an addition | Rules 4 and 6: a withdrawn change costs nothing, and a move is paid as one move |
+| A back-to-back shift is corrected to one long one. 15-23 is added after 11-15, and the two become 11-23 | **Overpays.** It pays 320.00 instead of 160.00, as lost rest | "Lost rest": a longer shift isn't a back-to-back one |
+| The same correction keeps only a few of the added hours, so the two become 11-18 | **Underpays.** It pays 12.00 instead of 60.00, counting notice to 15:00 and not 11:00 | Rule 8's exception: notice runs to the corrected shift's start |
+| Someone who was posted below their guaranteed hours loses a shift, asks for it back, and then loses another | **Overpays.** It pays 640.00 instead of 368.00, making up both shifts | "The guarantee": no shortfall is made up twice |
+| Someone asks to undo a correction. 07-15 moves to 15-23, is corrected to 23-07, and goes back to 15-23 at their request | **Overpays.** It pays 160.00 instead of 80.00, as a cancellation | Rules 1 and 6: a request earns nothing, and a move is paid as one move |
+
+### Answers that follow the rules, but may surprise you
+
+- **A requested shift can be paid for, which overpays.** If the employer adds 07-15, and ten minutes later
+  replaces it with 08-16 at the person's request, the seven hours that they share still pay 140.00.
+- **Moving a shift to the next day overpays when the clocks go back.** That day has 25 hours, which is past
+  a `move_within` of 24h. So it pays 192.00 as a cancellation and an addition, where a move pays 80.00.
+- **One person's late cut in rate holds up everyone's run.** That neither overpays nor underpays, but the
+  run is refused until you move the cut's date. Closed runs and the whole statement still print.
 
 ## What's proved, and what's tested
 
@@ -198,7 +234,6 @@ minute. Which edits are joined, and which of those moments it runs to, are only 
 **Where the proofs stop.**
 - **They don't show that a changed minute gets the right premium.** They would allow lost rest, a lost night
   or a guarantee to go unpaid, a minute to get a premium that it didn't earn, or the wrong notice.
-  [REVIEWS.md](REVIEWS.md) has cases that the tests missed too.
 - The least pay that's proved counts notice to the minute itself. Notice really runs to the start of the
   shift, which can put its later minutes in a better band. That is only tested.
 - They run from an `Input` to a `Statement`, and don't show that good input is accepted.
