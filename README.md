@@ -1,27 +1,50 @@
 # Posted Roster Change Pay
 
-A library that compares the published versions of a hospital roster, and works out the premiums owed
-for short-notice changes that staff didn't ask for. It returns each person's pay, tied to the edits
-that caused it, for the whole history or for one pay run. A small command drives it.
+Nurses plan their lives around a posted roster, and their agreement pays them a premium when it changes at
+short notice without their asking. This library works out those premiums for payroll. It compares the
+published versions of a roster, and returns each person's pay with the edits that caused it, for the whole
+history or for one pay run. A small command drives it.
 
 ## Running it
 
-Build it with `stet build`, and then:
+The command reads one JSON file, which has the agreement, the staff and every version of the roster.
+Build it, and run it on [examples/ward.json](examples/ward.json):
 
-    tmp/main examples/ward.json               # a report for people
-    tmp/main examples/ward.json --json        # the same for payroll, with times in UTC
-    tmp/main examples/ward.json --run mar-a   # just what one pay run pays, with or without --json
+    stet build
+    tmp/main examples/ward.json
 
-The report ([examples/ward.txt](examples/ward.txt)) begins:
+The second command prints:
 
-    ann: 204.00
-      #1  v2  move  2027-03-02 15:00-23:00 to 2027-03-02 07:00-15:00  paid
-      #2  v4  move  2027-03-05 07:00-15:00 to 2027-03-05 15:00-23:00  asked for (by ann, bo)
-      for #1  144.00  lost rest  3h at 100%  19h notice  2027-03-02 07:00-10:00
-      for #1   60.00  moved      5h at 25%   19h notice  2027-03-02 10:00-15:00
+```text
+ann: 204.00
+  #1  v2  move  2027-03-02 15:00-23:00 to 2027-03-02 07:00-15:00  paid
+  #2  v4  move  2027-03-05 07:00-15:00 to 2027-03-05 15:00-23:00  asked for (by ann, bo)
+  for #1  144.00  lost rest  3h at 100%  19h notice  2027-03-02 07:00-10:00
+  for #1   60.00  moved      5h at 25%   19h notice  2027-03-02 10:00-15:00
 
-The file `-` is standard input. It exits with 1 if the input is refused, and says where and why, with
-2 for a wrong option or a file that can't be read, and with 3 if the output was lost.
+bo: 204.00
+  #1  v2  cancellation  2027-03-03 23:00-07:00                            paid
+  #2  v4  move          2027-03-05 15:00-23:00 to 2027-03-05 07:00-15:00  asked for (by ann, bo)
+  for #1  170.00  guarantee   4h at 100%  59h notice  2027-03-04 03:00-07:00
+  for #1   34.00  lost night  4h at 20%   59h notice  2027-03-03 23:00-03:00
+
+cy: 0.00
+  #1  v2  cancellation  2027-03-02 07:00-15:00  withdrawn in the correction window
+  #2  v3  addition      2027-03-02 07:00-15:00  corrects an earlier edit
+
+Total: 408.00
+```
+
+Each person has their numbered edits, and then the payments for them. Ann's evening shift was moved to the
+morning with 19 hours' notice, which also cut into her rest. Bo's night was canceled, which left Bo short
+of guaranteed hours. Their swap earns nothing, since they both asked for it. Nor does Cy's cancellation,
+which was withdrawn after 20 minutes.
+
+Add `--run mar-a` to print just what that pay run pays, and `--json` to get either answer as JSON, with
+times in UTC. The file `-` is standard input.
+
+The command exits with 1 if the input is refused, and says where and why. It exits with 2 for a wrong
+option or a file that can't be read, and with 3 if the output was lost.
 
 ## Calling the library
 
@@ -168,110 +191,51 @@ amounts are at 40.00 an hour, under the example's agreement, and each correction
 
 ## What's proved, and what's tested
 
-**Proved of every whole statement that the library returns,** against the input that it was given. The
-terms are in [src/promises.stet](src/promises.stet).
-- Everyone in the staff list is in it, in order.
-- No shift in any version is longer than `longest_shift`, in real elapsed time.
-- Each edit's shifts were removed or added by its version, and it names just the people who asked
-  for them in the input. No payment names an edit that the person asked for.
-- Each paid minute went from free to rostered, or back, in an edit that its payment names.
-- A minute that you're given without asking, with less than a band's notice, is paid at least the
-  lower of that band's `moved` and `added`. This leaves out a minute that another version freed
-  within the correction window, before or after.
-- A minute that you lose without asking, with less than a band's notice, is paid at least that band's
-  `canceled`, if neither that version nor another within the window gives you a new or altered shift.
-- No minute is paid twice, and each is paid at the highest of the premiums that were found for it.
-- The notice that a payment states is in a band, and its percentage is one that the agreement gives for
-  its premium at that notice.
-- A payment's `minutes` is the length of its `times`, and one rate is in force for all of them. Its
-  amount is less than a cent from those minutes at its percentage of that rate.
-- A person's total is the sum of their payments, and is the exact total rounded once, half up. The
-  grand total is the sum of those.
+`stet prove` checks the proofs, whose terms are in [src/promises.stet](src/promises.stet), and
+`stet test --scripts` runs the tests.
 
-**Proved of every pay run:**
-- It has the id and cutoff that were asked for, and everyone in the staff list, in order. As in the
-  statement, no shift is too long, each listed edit is a true one, each percentage is the agreement's,
-  no minute is in two payments, and the totals are sums.
-- Each paid minute is before the cutoff, and was changed by an edit that its payment names. Each edit
-  that a payment names is listed, wasn't asked for by the person, and had its window closed by the cutoff.
-- No amount is negative, and no payment lowers its minutes' pay. A minute is only paid again at a higher
-  percentage or another rate.
-- A payment's `hourly_rate` is in force for all of its minutes, going by the changes entered by the cutoff.
-  If they've been paid before, `rate_paid` is their rate by the changes entered by the previous cutoff,
-  and is left out just when that's the same.
-- Its amount is less than a cent from those minutes at `percent` of `hourly_rate`, less `percent_paid` of
-  the old rate.
-- It pays just the minutes that are due a higher percentage or another rate than they were by the previous
-  cutoff, and `percent_paid` is what they were due then.
+**This is proved of every statement and pay run that the library returns:**
+- Everyone is listed, and no shift is longer than `longest_shift`. Each listed edit really happened, and
+  names just those who asked for it.
+- No payment names an edit that the person asked for. Each paid minute was changed by an edit that its
+  payment names, and is in no other payment of that statement or run.
+- Each percentage is one that the agreement gives for the payment's premium and stated notice. Each amount
+  is less than a cent from exact at the rate in force, and the totals are the sums of the payments.
 
-Two limits apply to all of these:
-- *Paid before* means due by the previous cutoff, going by today's input. If an old rate, version or cutoff
-  has been altered since, that may not be what payroll paid.
-- *Due* means the highest premium that the code found for a minute, without the held edits. The least pay
-  for a minute that you're given or lose is proved of the whole statement, and only tested of runs.
+**This is also proved of the whole statement:**
+- Each minute is paid the highest premium that was found for it, and a person's total is rounded once,
+  half up.
+- A minute that you're given without asking, less than a band's notice ahead, is paid at least the lower of
+  that band's `moved` and `added`, unless a version within the window, before or after, freed it.
+- One that you lose in that way is paid at least `canceled`, if neither that version nor another within the
+  window gives you a new or altered shift.
 
-**Checked on every run:** a person's exact payments come to all that's due, less all that was due before.
-The program stops rather than print a run where they don't. Given that, their total is proved to be the
-difference between those two, each rounded once, half up.
+**This is also proved of a pay run:**
+- It only pays for minutes before its cutoff, and for edits whose windows had closed, at the rates entered
+  by then.
+- It pays just the minutes that are due a higher percentage or another rate than by the previous cutoff,
+  less what they were due then, and never takes money back. *Due* means the highest premium that was found
+  in today's input, without the held edits, which may not be what payroll really paid.
 
-**Proved of the step that holds a person's edits:** an edit is only paid once none of their held or later
-edits is in its window. It's only held if its window is still open, or has a held edit in it.
+**Every run checks** that a person's exact payments come to all that's due, less what was due before. The
+program stops rather than print a run where they don't. Arithmetic and indexes are checked as it runs too.
 
-**Proved of the step that erases withdrawn minutes,** but not of the pay that follows:
-- A change to a minute is only erased together with one opposite change within the window.
-- Every minute that's changed back in time, without your asking, is erased, unless a swap that stands
-  changed it, then or since.
-- A request only stands as a swap if it both gives up minutes and takes some on, and the employer didn't
-  undo all of it in time, alone or with the other requests in its window.
+**The proofs don't show that a minute gets the right premium,** as the wrong answers above bear out. The
+steps that erase withdrawn minutes, join corrections and hold edits have narrower proofs of their own.
+The rest is only tested:
+- Which shifts are paired as moves is compared with an exhaustive search.
+- Which edits are joined, each payment's notice, and which minutes earn which premium are compared with a
+  minute-by-minute model, on generated histories. That includes all lost rest, lost nights and guarantees.
+- The model follows the same rules as the code, so other tests do without it. They check, for example, that
+  a withdrawn mistake costs nothing, that a later version lowers no pay, and that a corrected move is paid
+  as if it had been right.
+- Runs are compared with a model of their own. Tests check that a closed run doesn't change, and that the
+  runs add up to the statement.
+- Examples cover reading JSON, time zones and local times, accepting good input and refusing bad, each
+  edit's kind and outcome, and both kinds of output.
 
-That such a swap always does stand is only tested. So is finding which edits share a request, and which
-mistakes were exactly reversed.
-
-**Proved of the step that joins an edit to its corrections:** notice runs from the last of them that
-still has a changed minute, and to the start of the change's old or new shift, or its first changed
-minute. Which edits are joined, and which of those moments it runs to, are only tested.
-
-**Where the proofs stop.**
-- **They don't show that a changed minute gets the right premium.** They would allow lost rest, a lost night
-  or a guarantee to go unpaid, a minute to get a premium that it didn't earn, or the wrong notice.
-- The least pay that's proved counts notice to the minute itself. Notice really runs to the start of the
-  shift, which can put its later minutes in a better band. That is only tested.
-- They run from an `Input` to a `Statement`, and don't show that good input is accepted.
-- They don't check the code that loads a time zone, or turns a local time or a date into a moment.
-
-**Only tested:**
-- Which shifts are paired as moves, against an exhaustive search, and that a run of shifts that changes
-  its time of day is all moves, with any handover up to an hour.
-- Exactly which minutes earn which premium, including a shortened shift and all lost rest, lost nights
-  and guarantees; that enough notice earns nothing; when a request withdraws an edit, or is withdrawn;
-  and each payment's notice and full list of edits. These are compared with a minute-by-minute model, on
-  generated histories of two people with swaps, corrections, clock changes and varied agreements, on
-  generated weeks with shifts put on any day, and on 4,600 chains of edits at 0, 25 and 50 minutes, some
-  across a band's deadline.
-- That a mistake that's withdrawn in the window costs nothing, and that a later version lowers no pay,
-  on the same histories. NOTES.md has the exception, which is a late third edit.
-- That taking back part of a change to one shift never shortens the notice of the rest. Rule 8 has
-  the exception, where a corrected shift starts earlier, on another shift's minutes.
-- Without the model, which follows the same rules as the code: that the guarantee makes up just the
-  deepest fall in the published hours, that a swapped shift is as safe as a posted one, that a corrected
-  move is paid as if it had been right, and that a run of moves earns no other premium.
-- Also without it, on generated weeks: that moving other shifts never costs a canceled one its guarantee,
-  that a move by way of wrong days is paid as if it had been right, that rest is only lost between shifts
-  that some version rostered together, and that a corrected addition loses the rest that it would have
-  without the wrong version.
-- That a closed run doesn't change when later versions, runs or raises are added, or rate changes that
-  were entered after it, that no minute's percentage falls from one run to the next, and that the runs add
-  up to the statement. These are tried on the generated histories, with raises, with cutoffs at the edges
-  of windows, and with changes and corrections to them entered at and around cutoffs. Each run is also
-  compared with a model that works from whole statements, which covers how its payments are split and
-  ordered, and which edits it lists.
-- That a late cut refuses a run just when it, or an earlier run, would take pay back.
-- Each edit's kind and outcome, reading JSON and local times, accepting good input and refusing bad,
-  and both kinds of output.
-
-Arithmetic and indexes are checked at run time.
+## Speed
 
 A roster of 1,000 nurses in 43 versions (900,000 shifts, 72 MB) takes about a second and 270 MB. The last
-of 26 runs takes up to twice as long as the statement, with or without late raises. An earlier run that
-learned of a late cut is worked out again for that person, so a cut for everyone in each of the 26 makes
-the last take about ten times as long.
+of 26 runs takes up to about twice as long as the statement, or ten times if every run learned of a late
+cut for everyone. Correcting thousands of one person's shifts at once can take several seconds.

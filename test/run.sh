@@ -6,6 +6,7 @@ examples=$(dirname "$0")/../examples
 cp "$examples/ward.json" .
 "$PROGRAM" ward.json > report.txt
 diff "$examples/ward.txt" report.txt
+sed -n '/^```text$/,/^```$/p' "$examples/../README.md" | grep -v '^```' | diff - report.txt
 
 code=0
 echo '{}' | "$PROGRAM" - > out 2> err || code=$?
