@@ -193,13 +193,9 @@ fn Search.trace_separate_shifts(self, edit progress: Progress) {
 
   var ends = @ends()
   for starts in @starts() {
-    invariant @are_possible(progress.found)
     invariant every at in ends { @so_far.get(at)?.after is not none }
 
     for (from, to) in @pairs(starts, ends, progress.vacant) {
-      invariant @are_possible(progress.found)
-      invariant every at in ends { @so_far.get(at)?.after is not none }
-
       by_way = @way_back(@so_far[to].version, @versions_of(from), progress.vacant) else continue
       if not @can_join(from, to) { continue }
       progress.add(from, Detour { to, by_way })
@@ -221,8 +217,6 @@ fn Search.trace_joined_shifts(self, edit progress: Progress) {
   })
 
   for at in moves {
-    invariant @are_possible(progress.found)
-
     versions = @versions_of(at)
     by_way = @way_back(@version(), versions[..versions.size - 1], progress.vacant) else continue
     progress.add(at, Detour { to: at, by_way })

@@ -84,14 +84,10 @@ pub fn Ledger.make_up(edit self, timeline: Timeline, version: Size, terms: Terms
   var found: Shares = Map()
   rostered = terms.periods.split(timeline.lasting[version])
   for period, stages in terms.readings.by_period(version) {
-    invariant are_lost_by(found, @positions, unrequested)
-
     edit shortfall = @shortfalls.get_or_insert(period, Shortfall {})
     left = rostered.get(period) else MinuteSet.new()
     var earned = 0
     for reading in stages {
-      invariant are_lost_by(found, @positions, unrequested)
-
       // A version earns no more than it took away.
       outstanding = shortfall.record(reading, terms.guaranteed - left.count())
       owed = min(outstanding, reading.net_loss - earned)

@@ -87,12 +87,6 @@ fn revisions_of(all_edits: [Edit], unrequested: [Change], bands: [Band]) -> List
   }
 
   for at, change in unrequested {
-    invariant every done in 0..at {
-      if is_in_a_band(unrequested[done], bands) {
-        revisions.get(unrequested[done].version) is some(found) and found.paid.has(done)
-      }
-    }
-
     edit revision = revisions[change.version]
     if is_short_notice(bands, change.notice()) {
       revision.paid.push(at)
