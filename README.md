@@ -105,11 +105,12 @@ pub fn print_payments(source: Str) {
    as keeping none,** since that's a handover. They can still be paired. A minute has changed if it went
    from free to rostered, or back.
 2. **Corrections.** A minute that's changed back within the correction window never changed. A swap
-   is withdrawn whole, or not at all. If the employer changes the same shift again within the window,
-   the edits are paid as one change from the first times to the last. That's one move if those times
-   could be, however far away the mistake was. The exception is a second edit that takes back none of the
-   first's minutes: if 07-15 is cut to 07-11 and then becomes 15-23, the cut and the move are each paid,
-   with their own notice. Edits are listed as they were published, and a payment names all of its own.
+   is withdrawn whole, or not at all. If the employer corrects its own edit within the window, by changing
+   the same shift again, they're paid as one change from the first times to the last. If the edit took a
+   shift off and put a wrong one on, that's one move if those times could be, however far away the mistake
+   was. The exception is a second edit that takes back none of the first's minutes: if 07-15 is cut to
+   07-11 and then becomes 15-23, the cut and the move are each paid, with their own notice. The edits are
+   listed as they were published, and a change's payment names them all.
 3. **Notice** runs from publication to the start of the earlier shift. An edit earns premiums only if
    its notice is in a band, and the person didn't ask for it. A correction that only changes minutes
    back doesn't restart the notice, and one that changes any other minute restarts it for the whole change.
@@ -177,7 +178,7 @@ amounts are at 40.00 an hour, under the example's agreement, and each correction
 | A stray shift is published with a move, and withdrawn. 15-23 becomes 07-15 and 23-07, and then just 23-07 | **Overpays.** It pays 320.00 instead of 80.00, as a cancellation and an addition | Rules 4 and 6: a withdrawn change costs nothing, and a move is paid as one move |
 | A back-to-back shift is corrected to one long one. 15-23 is added after 11-15, and the two become 11-23 | **Overpays.** It pays 320.00 instead of 160.00, as lost rest | "Lost rest": a longer shift isn't a back-to-back one |
 | The same correction keeps only a few of the added hours, so the two become 11-18 | **Underpays.** It pays 12.00 instead of 60.00, counting notice to 15:00 and not 11:00 | Rule 8's exception: notice runs to the corrected shift's start |
-| Someone who was posted below their guaranteed hours loses a shift, asks for it back, and then loses another | **Overpays.** It pays 640.00 instead of 368.00, making up both shifts | "The guarantee": no shortfall is made up twice |
+| Someone posted below their guarantee, with 16h of 24h, loses a shift, asks for it back, and then loses the other. (If the employer instead adds another day with enough notice, 640.00 is right) | **Overpays.** It pays 640.00 instead of 368.00, making up both shifts | "The guarantee": no shortfall is made up twice |
 | Someone asks to undo a correction. 07-15 moves to 15-23, is corrected to 23-07, and goes back to 15-23 at their request | **Overpays.** It pays 160.00 instead of 80.00, as a cancellation | Rules 1 and 6: a request earns nothing, and a move is paid as one move |
 
 ### Answers that follow the rules, but may surprise you
@@ -227,10 +228,10 @@ The rest is only tested:
 - Which edits are joined, each payment's notice, and which minutes earn which premium are compared with a
   minute-by-minute model, on generated histories. That includes all lost rest, lost nights and guarantees.
 - The model follows the same rules as the code, so other tests do without it. They check, for example, that
-  a withdrawn mistake costs nothing, that a later version lowers no pay, and that a corrected move is paid
-  as if it had been right.
-- Runs are compared with a model of their own. Tests check that a closed run doesn't change, and that the
-  runs add up to the statement.
+  a withdrawn mistake costs nothing, that a version after the window lowers no pay, and that a corrected
+  move is paid as if it had been right.
+- Runs are compared with a model of their own. Tests check that later versions, runs and raises don't
+  change a closed run, and that the runs add up to the statement.
 - Examples cover reading JSON, time zones and local times, accepting good input and refusing bad, each
   edit's kind and outcome, and both kinds of output.
 

@@ -6,8 +6,11 @@ import ./command_inputs { one_cancellation, time_of, with_rest_and_guarantee }
 import ./input { Shift, Version }
 import ./samples { asked, posted, version }
 
+// The agreement has the same premiums as the example's.
 fn total(versions: [Version], guaranteed_hours: Int = 0) -> Money {
-  calculate(with_rest_and_guarantee(versions, guaranteed_hours)).total
+  var given = with_rest_and_guarantee(versions, guaranteed_hours)
+  given.agreement.night = samples.overnight()
+  calculate(given).total
 }
 
 const day: Str = "ann 02 07:00-15:00"
